@@ -1,0 +1,31 @@
+# Notes
+
+## Open questions
+- **Can a refusal hint at a declaration?** The brief wants a sign-up refused when it would use up the appeal reserve, and someone who knows a family is no part of that reserve. So a teacher who is refused for that reason may guess that a colleague has declared something. The refusal names nobody and no family, and teachers aren't shown the reserve, or warned of this refusal before they ask.
+- **Is the reserve kept for each child, or for each group?** For each group, as the registrar's grid shows it. Knowing one family on a panel rules someone out of all of that panel's appeals.
+- **Is an observer involved?** Yes. They were in the room, so they can't hear the appeal.
+- **What does declaring do once the interview has begun?** It still releases the place. The person stays barred from those appeals, and the registrar is told that they had already sat.
+
+## Rules that must always hold
+Who may do what:
+- A visitor sees nothing. People join only by the registrar's invitation.
+- A teacher sees the timetable, the applicants and who is on each coming panel. They take, move and give up their own places, mark their own busy times and declare the families that they know.
+- The registrar also sees the grid, the declarations and the alerts. Only she changes the staff, their caps, the timetable and the applicants, or someone else's place. She is held to the same rules as a teacher when she does.
+
+Places:
+- A sign-up succeeds exactly when the person is eligible, free and under their cap, the place is open, and an appeal chair and one colleague would still be left uninvolved.
+  - *Eligible:* they're on the roster and have declared no family on the panel. A chair is senior, and a subject interviewer teaches the panel's subject. Anyone may observe.
+  - *Free:* they have no other place, and no busy time, that overlaps the panel. Back to back is fine.
+  - *Open:* nobody holds the place, and the panel hasn't begun.
+  - *Uninvolved:* on the roster, never sat on the panel, holds no place on it and has declared none of its families. An appeal chair is senior. Caps and busy times don't limit appeals.
+- When two people click together, one goes first, and the other is judged by what's left.
+- No place has two holders, nobody is in two places at once, and nobody is over their cap.
+- Nobody holds a place on a coming panel that they aren't qualified for.
+- A refused move keeps the original place.
+- Whoever has sat on a panel is barred from its applicants' appeals until the round is cleared.
+
+Declarations:
+- Declaring a connection always succeeds, even if it leaves a panel or an appeal short.
+- Nobody holds a place on a panel that interviews a family they have declared.
+- The registrar is alerted whenever a declaration empties a place or leaves an appeal short.
+- Only the registrar and the declarer can see a declaration.
