@@ -1,5 +1,6 @@
 // A member of staff, as they're saved.
 import ../share/subject { Subject }
+import ./span { Span }
 
 // A form shows the message that follows each `where`.
 pub type Name = Text
@@ -17,4 +18,7 @@ pub data Profile {
   is_on_roster: Bool = true,
 }
 
-pub data Colleague { profile: Profile }
+// `busy` has the times at which they've said that they can't sit.
+pub data Colleague { profile: Profile, busy: List<Span> = [] }
+
+pub fn Colleague.is_busy_during(self, span: Span) -> Bool { @busy.any(busy => busy.overlaps(span)) }

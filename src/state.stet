@@ -1,13 +1,39 @@
 // What the server saves. Rows are held in memory, and each change is synced to a log on disk before
 // the reply is sent.
+part brief, reserve, seating
+
 import server/members
+import server/private_rows { Private }
 import server/saved_state
 import server/store
-import ./colleague { Colleague }
+import ../share/duty { Duty }
+import ../share/obstacle { Obstacle }
+import ./colleague { Colleague, Profile }
+import ./panel { Panel }
 import ./roles { Role }
+import ./span { Span }
+
+pub type Note = Text where it.char_count() <= 500, "Keep the note to 500 characters."
+
+// Someone's word that they know a family.
+pub data Declaration { note: Note, made_at: Moment }
+
+pub data PanelIndexes { holder: store.Index<Text> }
+
+pub PanelIndexes is store.Indexes<Int, Panel> {
+  fn add_keys(edit self, _id: Int, panel: Panel) {
+    if panel.chair is some(id) { @holder.add(id) }
+    if panel.interviewer is some(id) { @holder.add(id) }
+    if panel.observer is some(id) { @holder.add(id) }
+  }
+}
 
 pub type State {
   pub colleagues: store.Table<Text, Colleague> = store.Table(),  // by account id
+  pub panels: store.Table<Int, Panel, store.InMemory, PanelIndexes> = store.Table(),
+
+  // The key is the declarer and the family. That's a secret too, so the whole table is private.
+  declarations: store.Table<(Text, Int), Private<Declaration>> = store.Table(),
 }
 
 pub State is store.Tables
@@ -30,7 +56,7 @@ pub State is saved_state.Stored {
 
   // This runs after every change. If a rule is broken, nothing is saved.
   fn rules(before: State, after: State, edit tx: saved_state.Tx) {
-    State { colleagues } = after
+    State { colleagues, panels: _, declarations: _ } = after
     is_registrar = tx.role >= Role.registrar.rank()
 
     // The server adds the first registrar to an empty State, before it takes any requests.

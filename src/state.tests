@@ -1,6 +1,7 @@
 // These tests break each rule in `State.rules` on purpose. The mutations never do, so nothing else
 // would notice if a rule were weakened or removed.
-import ./colleague { Profile }
+
+pub fn empty_state() -> State { State {} }
 
 test "only the registrar changes the staff list" {
   var before = State {}

@@ -1,0 +1,40 @@
+// Why someone can't have a place, and how to tell them.
+import ./subject { Subject }
+
+pub type Obstacle =
+  | begun
+  | off_roster
+  | knows_family
+  | not_senior
+  | other_subject(Subject)
+  | taken
+  | clash
+  | busy
+  | at_cap
+  | needed_for_appeals
+
+// `name` is none if the reader is the one who can't have the place.
+pub fn Obstacle.explain(self, name: Str?) -> Text {
+  (they_are, they_have) = match name {
+    some(them) => ("{them} is", "{them} has")
+    none => ("You're", "You have")
+  }
+
+  match self {
+    :begun => "This panel has begun, so its places are closed."
+    :off_roster => "{they_are} not on the roster."
+    :knows_family => "{they_have} declared a family on this panel."
+    :not_senior => "Only senior staff can chair."
+    :other_subject(subject) => "This place is for a teacher of {subject.label}."
+    :taken => "This place has been taken."
+    :clash => "{they_have} another place at this time."
+    :busy => "{they_are} busy at this time."
+    :at_cap => "{they_have} reached the cap on places."
+
+    // This mustn't say why the others can't hear the appeals, since that may be a declaration.
+    :needed_for_appeals => "{they_are} needed in reserve to hear this group's appeals."
+  }
+}
+
+expect Obstacle.busy.explain(none) == "You're busy at this time."
+expect Obstacle.clash.explain("Ann") == "Ann has another place at this time."

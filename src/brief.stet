@@ -1,0 +1,68 @@
+// When a sign-up has to succeed, in the brief's own terms. None of this is built. It repeats
+// seating.stet on purpose, and shares no test with it, so that one slip can't change both.
+part of state
+
+spec fn State.meets_brief(self, id: Str, panel: Panel, duty: Duty, now: Moment) -> Bool {
+  @colleagues.row(id) is some(person)
+    and @is_eligible(id, person.profile, panel, duty)
+    and @is_free(id, person, panel.span)
+    and @panels.rows_with(it => it.holder, id).size() < person.profile.cap
+    and is_open(panel, duty, now)
+    and @leaves_reserve(id, panel)
+}
+
+spec fn State.is_eligible(self, id: Str, profile: Profile, panel: Panel, duty: Duty) -> Bool {
+  profile.is_on_roster and @is_stranger_to(id, panel) and match duty {
+    :chair => profile.is_senior
+    :interviewer => profile.subject == some(panel.subject)
+    :observer => true
+  }
+}
+
+spec fn State.is_free(self, id: Str, person: Colleague, span: Span) -> Bool {
+  @sits_nowhere_during(id, span) and every busy in person.busy { are_apart(busy, span) }
+}
+
+spec fn State.sits_nowhere_during(self, id: Str, span: Span) -> Bool {
+  every panel_id: Int {
+    if @panels.row(panel_id) is some(other) and holds_place(id, other) {
+      are_apart(other.span, span)
+    }
+  }
+}
+
+spec fn is_open(panel: Panel, duty: Duty, now: Moment) -> Bool {
+  now < panel.span.starts and match duty {
+    :chair => panel.chair is none
+    :interviewer => panel.interviewer is none
+    :observer => panel.observer is none
+  }
+}
+
+spec fn State.leaves_reserve(self, id: Str, panel: Panel) -> Bool {
+  any chair: Text {
+    chair != id
+      and @colleagues.row(chair)?.profile.is_senior == true
+      and @is_uninvolved(chair, panel)
+      and any second: Text {
+        second != id and second != chair and @is_uninvolved(second, panel)
+      }
+  }
+}
+
+spec fn State.is_uninvolved(self, id: Str, panel: Panel) -> Bool {
+  @colleagues.row(id)?.profile.is_on_roster == true
+    and not holds_place(id, panel)
+    and not panel.also_sat.has(id)
+    and @is_stranger_to(id, panel)
+}
+
+spec fn State.is_stranger_to(self, id: Str, panel: Panel) -> Bool {
+  every applicant in panel.applicants { @declarations.row((id, applicant.family_id)) is none }
+}
+
+spec fn holds_place(id: Str, panel: Panel) -> Bool {
+  panel.chair == id or panel.interviewer == id or panel.observer == id
+}
+
+spec fn are_apart(a: Span, b: Span) -> Bool { a.ends <= b.starts or b.ends <= a.starts }

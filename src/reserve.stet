@@ -1,0 +1,25 @@
+// Who is left to hear a panel's appeals. These answers depend on everyone's declarations, so they
+// stay inside this module.
+part of state
+
+fn State.knows_family_on(self, id: Str, panel: Panel) -> Bool {
+  panel.applicants.any(applicant => @declarations.has((id, applicant.family_id)))
+}
+
+fn State.can_hear_appeals(self, id: Str, panel: Panel) -> Bool {
+  @colleagues.get(id)?.profile.is_on_roster == true
+    and not panel.involves(id)
+    and not @knows_family_on(id, panel)
+}
+
+fn State.is_senior(self, id: Str) -> Bool { @colleagues.get(id)?.profile.is_senior == true }
+
+// Whether a senior colleague and one other are left to hear this panel's appeals.
+fn State.has_reserve(self, panel: Panel) -> Bool {
+  everyone = @colleagues.all().keys()
+  everyone.any(chair => {
+    @is_senior(chair)
+      and @can_hear_appeals(chair, panel)
+      and everyone.any(second => second != chair and @can_hear_appeals(second, panel))
+  })
+}

@@ -1,0 +1,8 @@
+// A stretch of time, which includes its start but not its end.
+pub data Span { starts: Moment, ends: Moment } where starts < ends
+
+pub fn Span.overlaps(self, other: Span) -> Bool {
+  claim result == (max(@starts, other.starts) < min(@ends, other.ends))
+
+  @starts < other.ends and other.starts < @ends
+}
