@@ -11,7 +11,7 @@ pub type Obstacle =
   | clash
   | busy
   | at_cap
-  | needed_for_appeals
+  | no_reserve
 
 // `name` is none if the reader is the one who can't have the place.
 pub fn Obstacle.explain(self, name: Str?) -> Text {
@@ -32,7 +32,7 @@ pub fn Obstacle.explain(self, name: Str?) -> Text {
     :at_cap => "{they_have} reached the cap on places."
 
     // This mustn't say why the others can't hear the appeals, since that may be a declaration.
-    :needed_for_appeals => "{they_are} needed in reserve to hear this group's appeals."
+    :no_reserve => "That would leave too few uninvolved colleagues to hear this group's appeals."
   }
 }
 

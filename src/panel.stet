@@ -44,3 +44,21 @@ pub fn Panel.seats(self, id: Str) -> Bool { @chair == id or @interviewer == id o
 pub fn Panel.involves(self, id: Str) -> Bool { @seats(id) or @also_sat.has(id) }
 
 pub fn Panel.has_begun(self, now: Moment) -> Bool { now >= @span.starts }
+
+pub fn Panel.duty_of(self, id: Str) -> Duty? { Duty.all.first_where(duty => @holder(duty) == id) }
+
+pub fn Panel.interviews(self, family_id: Int) -> Bool {
+  @applicants.any(applicant => applicant.family_id == family_id)
+}
+
+// Empties someone's place. Once the panel has begun they've met its applicants, so they stay barred.
+pub fn Panel.release(edit self, id: Str, now: Moment) {
+  if @seats(id) and @has_begun(now) { @record_sitter(id) }
+  if @chair == id { @chair = none }
+  if @interviewer == id { @interviewer = none }
+  if @observer == id { @observer = none }
+}
+
+pub fn Panel.record_sitter(edit self, id: Str) {
+  if not @also_sat.has(id) { @also_sat.push(id) }
+}

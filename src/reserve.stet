@@ -23,3 +23,12 @@ fn State.has_reserve(self, panel: Panel) -> Bool {
       and everyone.any(second => second != chair and @can_hear_appeals(second, panel))
   })
 }
+
+fn State.shortage(self, panel: Panel) -> Shortage? {
+  if @has_reserve(panel) { return none }
+  if @reserve(panel).any(id => @is_senior(id)) { :no_second } else { :no_chair }
+}
+
+fn State.reserve(self, panel: Panel) -> List<Text> {
+  @colleagues.all().keys().filter(id => @can_hear_appeals(id, panel))
+}

@@ -40,7 +40,7 @@ fn State.obstacle(self, id: Str, panel: Panel, duty: Duty, now: Moment) -> Obsta
   if @personal_obstacle(id, panel, duty, now) is some(found) { return found }
   var filled = copy panel
   filled.set_holder(duty, id)
-  if @has_reserve(filled) { none } else { :needed_for_appeals }
+  if @has_reserve(filled) { none } else { :no_reserve }
 }
 
 // Gives someone a place, or else changes nothing and says why not.
@@ -61,4 +61,29 @@ pub fn State.sign_up(edit self, id: Str, panel_id: Int, duty: Duty, now: Moment)
   panel.set_holder(duty, id)
   @panels.put(panel_id, panel)
   none
+}
+
+pub fn State.release(edit self, id: Str, panel_id: Int, now: Moment) {
+  _ = @panels.update(panel_id, panel => panel.release(id, now))
+}
+
+// Swaps someone's place on the panel `from` for another place, which is judged as if they had given
+// up the first. So it may be at the same time, or on the same panel, or they may be at their cap.
+pub fn State.move_place(
+  edit self,
+  id: Str,
+  from: Int,
+  to: Int,
+  duty: Duty,
+  now: Moment,
+) -> Obstacle? {
+  require @panels.has(to)
+  claim if result is none { @panels.row(to)?.holder(duty) == id } else { identical(self, old self) }
+
+  var rehearsal = copy self
+  rehearsal.release(id, from, now)
+  if rehearsal.sign_up(id, to, duty, now) is some(found) { return found }
+
+  @release(id, from, now)
+  @sign_up(id, to, duty, now)
 }

@@ -37,7 +37,7 @@ test "the last uninvolved senior can't even observe" {
   var school = small_school()
   expect school.sign_up("bo", 1, :chair, hour(0)) is none
   expect school.sign_up("ann", 1, :interviewer, hour(0)) is none
-  expect school.sign_up("cy", 1, :observer, hour(0)) == :needed_for_appeals
+  expect school.sign_up("cy", 1, :observer, hour(0)) == :no_reserve
   expect school.sign_up("di", 1, :observer, hour(0)) is none
 }
 
@@ -48,5 +48,24 @@ test "the appeal chair needs a colleague, who may be senior too" {
   }
 
   expect school.sign_up("ann", 1, :chair, hour(0)) is none
-  expect school.sign_up("bo", 1, :observer, hour(0)) == :needed_for_appeals
+  expect school.sign_up("bo", 1, :observer, hour(0)) == :no_reserve
+}
+
+test "a move works at the cap, to an overlapping panel, and within one panel" {
+  var school = small_school()
+  for panel_id in [1, 4] {
+    expect school.sign_up("ann", panel_id, :chair, hour(0)) is none
+  }
+
+  expect school.move_place("ann", 1, 2, :chair, hour(0)) is none
+  expect school.move_place("ann", 2, 2, :observer, hour(0)) is none
+  expect school.panels_of("ann") == [2, 4] and school.panels.get(2)?.duty_of("ann") == :observer
+}
+
+test "a refused move keeps the original place" {
+  var school = small_school()
+  expect school.sign_up("ann", 1, :chair, hour(0)) is none
+  expect school.sign_up("bo", 4, :chair, hour(0)) is none
+  expect school.move_place("ann", 1, 4, :chair, hour(0)) == :taken
+  expect school.panels_of("ann") == [1]
 }

@@ -1,6 +1,6 @@
 // What the server saves. Rows are held in memory, and each change is synced to a log on disk before
 // the reply is sent.
-part brief, reserve, seating
+part brief, declaring, reserve, seating
 
 import server/members
 import server/private_rows { Private }
@@ -8,15 +8,14 @@ import server/saved_state
 import server/store
 import ../share/duty { Duty }
 import ../share/obstacle { Obstacle }
-import ./colleague { Colleague, Profile }
+import ../share/shortage { Shortage }
+import ./colleague { Colleague, Name, Profile }
 import ./panel { Panel }
 import ./roles { Role }
 import ./span { Span }
 
-pub type Note = Text where it.char_count() <= 500, "Keep the note to 500 characters."
-
-// Someone's word that they know a family.
-pub data Declaration { note: Note, made_at: Moment }
+// `parents` tells apart two families that have the same surname.
+pub data Family { surname: Name, parents: Name }
 
 pub data PanelIndexes { holder: store.Index<Text> }
 
@@ -31,12 +30,18 @@ pub PanelIndexes is store.Indexes<Int, Panel> {
 pub type State {
   pub colleagues: store.Table<Text, Colleague> = store.Table(),  // by account id
   pub panels: store.Table<Int, Panel, store.InMemory, PanelIndexes> = store.Table(),
+  pub families: store.Table<Int, Family> = store.Table(),
 
   // The key is the declarer and the family. That's a secret too, so the whole table is private.
   declarations: store.Table<(Text, Int), Private<Declaration>> = store.Table(),
+  alerts: store.Table<Int, Private<Alert>> = store.Table(),  // numbered from 0
 }
 
 pub State is store.Tables
+
+pub fn State.name_of(self, id: Str) -> Text {
+  @colleagues.get(id)?.profile.name else "A former colleague"
+}
 
 pub const database = saved_state.Database<State>.new()
 
@@ -56,7 +61,7 @@ pub State is saved_state.Stored {
 
   // This runs after every change. If a rule is broken, nothing is saved.
   fn rules(before: State, after: State, edit tx: saved_state.Tx) {
-    State { colleagues, panels: _, declarations: _ } = after
+    State { colleagues, panels: _, families: _, declarations: _, alerts: _ } = after
     is_registrar = tx.role >= Role.registrar.rank()
 
     // The server adds the first registrar to an empty State, before it takes any requests.

@@ -1,0 +1,66 @@
+// Declaring a connection with a family, and the alert that it may raise.
+part of state
+
+pub type Note = Text where it.char_count() <= 500, "Keep the note to 500 characters."
+
+// Someone's word that they know a family.
+pub data Declaration { note: Note, made_at: Moment }
+
+// What a declaration did to one panel.
+pub data Effect { panel_name: Text, released: Duty?, had_sat: Bool, shortage: Shortage? }
+
+// An alert keeps the names as they were, so that it still makes sense after a panel is deleted.
+pub data Alert {
+  raised_at: Moment,
+  declarer: Text,
+  surname: Text,
+  effects: List<Effect>,
+  is_dealt_with: Bool = false,
+}
+
+// The made-up owner of every alert's private row.
+const alert_owner = "registrar"
+
+// This can't be refused. Declaring the same family again only replaces the note.
+pub fn State.declare(edit self, id: Str, family_id: Int, note: Note, now: Moment) fails nothing {
+  claim @declarations.has((id, family_id))
+
+  is_repeat = @declarations.has((id, family_id))
+  @declarations.put((id, family_id), Private(id, Declaration { note, made_at: now }))
+  effects = @step_aside(id, family_id, now)
+  if is_repeat or effects.is_empty() { return }
+
+  alert = Alert {
+    raised_at: now,
+    declarer: @name_of(id),
+    surname: @families.get(family_id)?.surname else "",
+    effects,
+  }
+
+  @alerts.put(@alerts.size(), Private(alert_owner, alert))
+}
+
+// Takes someone off a family's panels, and returns what the registrar needs to hear about that.
+fn State.step_aside(edit self, id: Str, family_id: Int, now: Moment) -> List<Effect> {
+  var effects = List<Effect>()
+  for panel_id in @panels.all().keys() {
+    var panel = @panels.get(panel_id) else continue
+    if not panel.interviews(family_id) { continue }
+
+    released = panel.duty_of(id)
+    panel.release(id, now)
+    effect = Effect {
+      panel_name: panel.name,
+      released,
+      had_sat: panel.also_sat.has(id),
+      shortage: @shortage(panel),
+    }
+
+    if effect.matters() { effects.push(effect) }
+    @panels.put(panel_id, panel)
+  }
+
+  effects
+}
+
+fn Effect.matters(self) -> Bool { @released is not none or @had_sat or @shortage is not none }
