@@ -3,7 +3,7 @@ import ../share/subject { Subject }
 import ./colleague { Colleague, Profile }
 import ./panel { Applicant, Panel }
 import ./span { Span }
-import ./state { State }
+import ./state { Family, State }
 
 pub fn hour(n: Int) -> Moment { Moment.epoch() + 1h * n }
 pub fn hours(from: Int, to: Int) -> Span { Span { starts: hour(from), ends: hour(to) } }
@@ -27,6 +27,7 @@ pub fn small_school() -> State {
     }
 
     school.panels.put(i + 1, panel)
+    school.families.put(i + 1, Family { surname: "Family {i + 1}", parents: "Pat" })
   }
 
   school

@@ -62,3 +62,30 @@ pub fn Panel.release(edit self, id: Str, now: Moment) {
 pub fn Panel.record_sitter(edit self, id: Str) {
   if not @also_sat.has(id) { @also_sat.push(id) }
 }
+
+pub fn Panel.seats_twice(self, id: Str) -> Bool {
+  (@chair == id and (@interviewer == id or @observer == id)) or (@interviewer == id and @observer == id)
+}
+
+// Whether anyone has met the applicants. That stays true if the panel is then given a later date.
+pub fn Panel.has_sat(self, now: Moment) -> Bool {
+  not @also_sat.is_empty() or (@has_begun(now) and Duty.all.any(duty => @holder(duty) is not none))
+}
+
+// Whether this still has all of `earlier`'s applicants, and all who had met them.
+pub fn Panel.keeps_record_of(self, earlier: Panel, now: Moment) -> Bool {
+  earlier.applicants.all(applicant => @applicants.has(applicant))
+    and earlier.also_sat.all(id => @also_sat.has(id))
+    and Duty.all.all(duty => {
+      id = earlier.holder(duty) else return true
+      not earlier.has_begun(now) or @also_sat.has(id) or (@has_begun(now) and @seats(id))
+    })
+}
+
+// This panel as if someone had never had anything to do with it.
+pub fn Panel.without(self, id: Str) -> Panel {
+  var rest = copy self
+  rest.release(id, @span.starts)
+  rest.also_sat.retain(other => other != id)
+  rest
+}

@@ -90,13 +90,37 @@ export mutation update(
   }
 
   db.colleagues.put(id, person)
+  check_places_still_suit(db, id, person.profile, tx.now)
   person.profile
+}
+
+fn check_places_still_suit(db: State, id: Str, profile: Profile, now: Moment) {
+  if db.load(id) > profile.cap {
+    fail calls.invalid(
+      "{profile.name} already holds {db.load(id).with_noun("place", "places")}, which is over that cap."
+    )
+  }
+
+  if db.panels_of(id).first_where(panel_id => not db.suits(id, panel_id, now)) is some(panel_id) {
+    name = db.panels.get(panel_id)?.name else never
+    fail calls.invalid(
+      "{profile.name} wouldn't qualify for their place on {name}. Release it first."
+    )
+  }
 }
 
 // Removes someone who hasn't accepted, which ends their link and frees their address.
 export mutation withdraw(registrar: Registrar, edit db: State, edit tx: Tx, id: Text) {
   members.withdraw_invitation(edit tx, id, members.as_staff(registrar), database)
-  db.colleagues.remove(id)
+  db.release_coming_places(id, tx.now)
+  if not db.panels_of(id).is_empty()
+      or db.panels.all().values().any(panel => panel.also_sat.has(id)) {
+    fail calls.invalid(
+      "{db.name_of(id)} has sat on a panel, so has to stay on record. Disable them instead."
+    )
+  }
+
+  db.remove_colleague(id)
 }
 
 export mutation set_role(registrar: Registrar, edit _db: State, edit tx: Tx, id: Text, role: Role) {
@@ -106,6 +130,7 @@ export mutation set_role(registrar: Registrar, edit _db: State, edit tx: Tx, id:
 // For someone who has left. They can't sign in, and they come off the roster.
 export mutation disable(registrar: Registrar, edit db: State, edit tx: Tx, id: Text) {
   members.disable(edit tx, id, members.as_staff(registrar), database)
+  db.release_coming_places(id, tx.now)
   _ = db.colleagues.update(id, leaver => { leaver.profile.is_on_roster = false })
 }
 

@@ -81,9 +81,17 @@ pub fn State.move_place(
   claim if result is none { @panels.row(to)?.holder(duty) == id } else { identical(self, old self) }
 
   var rehearsal = copy self
+
+  // allow(lost-edit): the rehearsal only finds out whether the move would work.
   rehearsal.release(id, from, now)
   if rehearsal.sign_up(id, to, duty, now) is some(found) { return found }
 
   @release(id, from, now)
   @sign_up(id, to, duty, now)
+}
+
+pub fn State.release_coming_places(edit self, id: Str, now: Moment) {
+  for panel_id in @panels_of(id) {
+    if @panels.get(panel_id)?.has_begun(now) == false { @release(id, panel_id, now) }
+  }
 }

@@ -1,0 +1,92 @@
+// These tests break each rule on purpose. The mutations never do, so nothing else would notice if a
+// rule were weakened or removed.
+import ./fixtures { hour, hours, small_school }
+
+// Returns the name of the rule that an edit breaks, or "". Beforehand, Ann chairs panel 1 and Bo
+// has declared family 1.
+fn broken_by(user_id: Str, at_hour: Int = 0, make_edit: fn(edit State)) -> Text {
+  var before = small_school()
+  force(edit before, "ann", 1, :chair)
+  before.declare("bo", 1, "", hour(0))
+
+  role = if user_id == "registrar" { Role.registrar } else { Role.teacher }
+  var after = copy before, tx = saved_state.fake_tx(user_id, hour(at_hour), role.rank())
+  make_edit(edit after)
+  saved_state.run_rules(before, after, edit tx)
+  if tx.broken_rule is some(rule) { "{rule.text()}" } else { "" }
+}
+
+// Sets a place's holder with none of the checks.
+fn force(edit school: State, id: Text?, panel_id: Int, duty: Duty) {
+  _ = school.panels.update(panel_id, panel => panel.set_holder(duty, id))
+}
+
+fn edit_ann(edit school: State, make_edit: fn(edit Colleague)) {
+  _ = school.colleagues.update("ann", make_edit)
+}
+
+test "nobody is over their cap" {
+  expect broken_by("ann", it => force(edit it, "ann", 3, :chair)) == ""
+  expect broken_by("ann", it => {
+    for id in [3, 4] { force(edit it, "ann", id, :chair) }
+  }).contains("cap")
+
+  expect broken_by("registrar", it => edit_ann(edit it, ann => { ann.profile.cap = 0 }))
+    .contains("cap")
+}
+
+test "nobody is in two places at once" {
+  expect broken_by("ann", it => force(edit it, "ann", each(1, 2), :observer)).contains("at once")
+  expect broken_by("ann", it => edit_ann(edit it, ann => ann.busy.push(hours(8, 10))))
+    .contains("at once")
+}
+
+test "nobody interviews a family that they have declared" {
+  expect broken_by("bo", it => force(edit it, "bo", 4, :chair)).contains("have declared")
+}
+
+test "everyone on a coming panel is qualified for their place" {
+  expect broken_by("ed", it => force(edit it, "ed", 3, each(:chair, :interviewer)))
+    .contains("qualified")
+  at_hour = each(8, 9)
+  broken = broken_by("registrar", at_hour, it => edit_ann(edit it, ann => {
+    ann.profile.is_on_roster = false
+  }))
+
+  expect broken.contains("qualified") == (at_hour == 8)
+}
+
+test "a place is only taken if it's open, and leaves an appeal reserve" {
+  expect broken_by("cy", it => force(edit it, "cy", 1, :observer)).contains("reserve")
+  expect broken_by("ed", 9, it => force(edit it, "ed", 1, :observer)).contains("open")
+  expect broken_by("registrar", it => force(edit it, "cy", 1, :chair)).contains("open")
+}
+
+test "whoever has interviewed a child stays barred from their appeal" {
+  expect broken_by("ann", 8, it => force(edit it, none, 1, :chair)) == ""
+  expect broken_by("ann", 9, it => force(edit it, none, 1, :chair)).contains("barred")
+  expect broken_by("registrar", 9, it => it.panels.remove(1)).contains("barred")
+  expect broken_by("registrar", 9, it => {
+    _ = it.panels.update(1, panel => panel.applicants.clear())
+  }).contains("barred")
+}
+
+test "a teacher changes only what's their own" {
+  user_id = each("di", "registrar")
+  expected = if user_id == "di" { "a teacher changes only what's their own" } else { "" }
+  expect broken_by(user_id, it => force(edit it, none, 1, :chair)) == expected
+  expect broken_by(user_id, it => force(edit it, "ed", 1, :observer)) == expected
+  expect broken_by(user_id, it => edit_ann(edit it, ann => { ann.profile.cap = 9 })) == expected
+  expect broken_by(user_id, it => edit_ann(edit it, ann => ann.busy.push(hours(1, 2)))) == expected
+  expect broken_by(user_id, it => it.panels.remove(2)) == expected
+  expect broken_by(user_id, it => it.families.remove(2)) == expected
+  expect broken_by("ann", it => edit_ann(edit it, ann => { ann.profile.cap = 9 })).contains("own")
+}
+
+test "people declare for themselves, and only the registrar strikes out" {
+  expect broken_by("di", it => it.declare("di", 2, "", hour(0))) == ""
+  expect broken_by(each("ed", "registrar"), it => it.declare("di", 2, "", hour(0)))
+    .contains("themselves")
+  expect broken_by("bo", it => it.declarations.remove(("bo", 1))).contains("strikes out")
+  expect broken_by("registrar", it => it.declarations.remove(("bo", 1))) == ""
+}
