@@ -1,13 +1,24 @@
 // Who may see and do what. Queries and mutations get their rows from these functions, and don't
 // test the user themselves.
-import calls
-import server/backend { User }
-import ./colleague { Colleague }
-import ./roles
-import ./state { State }
+part of state
 
-pub fn is_registrar(user: User) -> Bool { roles.with_rank(user.role) is :registrar }
+pub fn is_registrar(user: User) -> Bool { user.role >= Role.registrar.rank() }
 
-pub fn colleague(db: State, id: Str) -> Colleague {
-  db.colleagues.get(id) else fail calls.not_found("That person is no longer on the staff list.")
+// ## What all staff may see
+
+pub fn State.colleague(self, id: Str) -> Colleague {
+  @colleagues.get(id) else fail calls.not_found("That person is no longer on the staff list.")
+}
+
+pub fn State.panel(self, id: Int) -> Panel {
+  @panels.get(id) else fail calls.not_found("That panel is no longer on the timetable.")
+}
+
+// Every panel with its id, earliest first.
+pub fn State.timetable(self) -> List<(Int, Panel)> {
+  @panels.all().to_list().sorted_by(((_, panel)) => panel.span.starts)
+}
+
+pub fn State.full_name(self, applicant: Applicant) -> Text {
+  "{applicant.first_name} {@families.get(applicant.family_id)?.surname else ""}"
 }

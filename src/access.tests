@@ -2,7 +2,6 @@ import server/access_test { Customer }
 import server/scenarios { anonymous }
 import server/two_worlds
 import ./account { signed_in }
-import ./colleague { Profile }
 import ./main { play }
 import ./people { invited, joined }
 
@@ -37,7 +36,7 @@ fn set_up_users(name: Str) -> Customer {
   Customer {
     people: [teacher],
     staff: [copy registrar],
-    staff_only: ["/_calls/people/*"],
+    staff_only: ["/_calls/people/*", "/_calls/timetable/*"],
     refused: [(signed_out, "/_calls/account/me")],
     leavers: [(leaver, registrar.new_call(Server.people.disable(leaver_id)))],
   }

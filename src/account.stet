@@ -1,16 +1,15 @@
 // Signing in, and a user's own account.
 import server/backend { Password, Session, User }
-import ./access
 import ./state { database, State }
 
 pub data Me { id: Text, name: Text, is_registrar: Bool, is_on_roster: Bool }
 
 export query me(user: User, db: State) -> Me {
-  profile = access.colleague(db, user.id).profile
+  profile = db.colleague(user.id).profile
   Me {
     id: user.id,
     name: profile.name,
-    is_registrar: access.is_registrar(user),
+    is_registrar: state.is_registrar(user),
     is_on_roster: profile.is_on_roster,
   }
 }

@@ -51,7 +51,8 @@ pub fn Panel.interviews(self, family_id: Int) -> Bool {
   @applicants.any(applicant => applicant.family_id == family_id)
 }
 
-// Empties someone's place. Once the panel has begun they've met its applicants, so they stay barred.
+// Empties someone's place. Once the panel has begun they've met its applicants, so they stay
+// barred.
 pub fn Panel.release(edit self, id: Str, now: Moment) {
   if @seats(id) and @has_begun(now) { @record_sitter(id) }
   if @chair == id { @chair = none }
@@ -63,8 +64,15 @@ pub fn Panel.record_sitter(edit self, id: Str) {
   if not @also_sat.has(id) { @also_sat.push(id) }
 }
 
+pub fn Panel.record_holders(edit self) {
+  for duty in Duty.all {
+    if @holder(duty) is some(id) { @record_sitter(id) }
+  }
+}
+
 pub fn Panel.seats_twice(self, id: Str) -> Bool {
-  (@chair == id and (@interviewer == id or @observer == id)) or (@interviewer == id and @observer == id)
+  (@chair == id and (@interviewer == id or @observer == id))
+    or (@interviewer == id and @observer == id)
 }
 
 // Whether anyone has met the applicants. That stays true if the panel is then given a later date.

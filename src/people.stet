@@ -8,7 +8,6 @@ import fields
 import server/backend { After, Tx }
 import server/members
 import server/password_reset
-import ./access
 import ./account_mail
 import ./colleague { Colleague, Profile }
 import ./roles { Registrar, Role }
@@ -83,7 +82,7 @@ export mutation update(
   id: Text,
   change: Edit<Profile>,
 ) -> Profile {
-  var person = access.colleague(db, id)
+  var person = db.colleague(id)
   person.profile = change.over(person.profile)
   if person.profile.is_on_roster and tx.members.get(id)?.disabled == true {
     fail calls.invalid("Enable their account before putting them back on the roster.")

@@ -9,7 +9,7 @@ pub State is saved_state.Stored {
 
   fn rules(before: State, after: State, edit tx: saved_state.Tx) {
     // A new table won't compile until it's listed here.
-    State { colleagues: _, panels, families, declarations, alerts: _ } = after
+    State { colleagues: _, panels, families, declarations, alerts: _, last_id: _ } = after
     now = tx.now
 
     // The first four are true of an empty roster, and these keep them true.
@@ -62,16 +62,16 @@ pub State is saved_state.Stored {
     )
     proved require kept_record
 
-    is_registrar = tx.role >= Role.registrar.rank()
+    by_registrar = tx.role >= Role.registrar.rank()
     tx.guard_rule(
       "a teacher changes only what's their own",
-      is_registrar or after.differs_only_for(tx.user_id, before),
+      by_registrar or after.differs_only_for(tx.user_id, before),
     )
 
     // The sample school comes with declarations of its own.
-    is_loading_sample = is_registrar and before.families.size() == 0
+    is_loading_sample = by_registrar and before.families.size() == 0
     only_own_word = declarations.all_changes(before.declarations, (key, _, changed) => {
-      if changed is none { is_registrar } else { key.0 == tx.user_id or is_loading_sample }
+      if changed is none { by_registrar } else { key.0 == tx.user_id or is_loading_sample }
     })
 
     tx.guard_rule(

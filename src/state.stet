@@ -1,7 +1,9 @@
 // What the server saves. Rows are held in memory, and each change is synced to a log on disk before
 // the reply is sent.
-part brief, declaring, reserve, rules, seating, soundness
+part access, brief, declaring, reserve, rules, seating, soundness
 
+import calls
+import server/backend { User }
 import server/members
 import server/private_rows { Private }
 import server/saved_state
@@ -10,7 +12,7 @@ import ../share/duty { Duty }
 import ../share/obstacle { Obstacle }
 import ../share/shortage { Shortage }
 import ./colleague { Colleague, Name, Profile }
-import ./panel { Panel }
+import ./panel { Applicant, Panel }
 import ./roles { Role }
 import ./span { Span }
 
@@ -35,9 +37,18 @@ pub type State {
   // The key is the declarer and the family. That's a secret too, so the whole table is private.
   declarations: store.Table<(Text, Int), Private<Declaration>> = store.Table(),
   alerts: store.Table<Int, Private<Alert>> = store.Table(),  // numbered from 0
+
+  last_id: Int = 0,
 }
 
 pub State is store.Tables
+
+// Numbers a panel, a family or an applicant. Teachers see these ids, so nothing secret may use one
+// up, which would leave a gap.
+pub fn State.new_id(edit self) -> Int {
+  @last_id += 1
+  @last_id
+}
 
 pub fn State.name_of(self, id: Str) -> Text {
   @colleagues.get(id)?.profile.name else "A former colleague"

@@ -8,6 +8,7 @@ import ./account_screen
 import ./reset_screens
 import ./sign_in { SignInForm }
 import ./staff_screen
+import ./timetable_screen
 
 const config = site.Config {}
 

@@ -43,6 +43,7 @@ pub view Shell(children: view()) in Layout {
       <a class="brand" href="/"><Icon name={icons.graduation_cap}/>"Panel Roster"</a>
       <nav>
         if @me.is_registrar {
+          <NavLink section="timetable"><Icon name={icons.calendar_days}/>"Timetable"</NavLink>
           <NavLink section="staff"><Icon name={icons.users}/>"Staff"</NavLink>
         }
       </nav>

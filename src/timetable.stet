@@ -1,0 +1,94 @@
+// The registrar's timetable of panels.
+import calls { Edit, Seen }
+import fields
+import server/backend { Now, Tx }
+import ../share/duty { Duty }
+import ./panel { Panel }
+import ./roles { Registrar }
+import ./school_time
+import ./sitting { Details, Sitting }
+import ./span { Span }
+import ./state { State }
+
+pub data ListedPanel { sitting: Sitting, applicants: Text, has_begun: Bool, has_sat: Bool }
+
+pub ListedPanel is fields.Fields
+
+fn listed(db: State, id: Int, panel: Panel, now: Moment) -> ListedPanel {
+  ListedPanel {
+    sitting: Sitting(id, panel),
+    applicants: panel.applicants.map(applicant => db.full_name(applicant)).join(", "),
+    has_begun: panel.has_begun(now),
+    has_sat: panel.has_sat(now),
+  }
+}
+
+export query list(_: Registrar, db: State, now: Now) -> List<ListedPanel> {
+  db.timetable().map(((id, panel)) => listed(db, id, panel, now))
+}
+
+export query one(_: Registrar, db: State, now: Now, id: Int) -> ListedPanel {
+  listed(db, id, db.panel(id), now)
+}
+
+export mutation add(_: Registrar, edit db: State, edit tx: Tx, details: Details) -> Int {
+  Details { name, subject, room, slot } = details
+  span = school_time.span_of(slot)
+  check_is_coming(span, tx.now)
+  id = db.new_id()
+  db.panels.insert(id, Panel { name, subject, room, span })
+  id
+}
+
+// A panel that has begun can be given a new date, as when snow has put it off. Nobody can tell
+// whether its members met the applicants, so they stay barred from the appeals.
+export mutation update(
+  _: Registrar,
+  edit db: State,
+  edit tx: Tx,
+  id: Int,
+  change: Edit<Details>,
+) -> Details {
+  var panel = db.panel(id)
+  Details { name, subject, room, slot } = change.over(Sitting(id, panel).details)
+  span = school_time.span_of(slot)
+  if span != panel.span {
+    check_is_coming(span, tx.now)
+    if panel.has_begun(tx.now) { panel.record_holders() }
+  }
+
+  edited = Panel { ..panel, name, subject, room, span }
+  db.panels.put(id, edited)
+  for duty in Duty.all { check_holder_can_stay(db, id, edited, duty, tx.now) }
+  Sitting(id, edited).details
+}
+
+fn check_is_coming(span: Span, now: Moment) {
+  if span.starts <= now { fail calls.invalid("That time has already passed.") }
+}
+
+fn check_holder_can_stay(db: State, panel_id: Int, panel: Panel, duty: Duty, now: Moment) {
+  id = panel.holder(duty) else return
+  if not db.is_only_engagement(id, panel_id, panel) {
+    fail calls.invalid("{db.name_of(id)} isn't free at that time. Release their place first.")
+  }
+
+  if not db.suits(id, panel_id, now) {
+    fail calls.invalid(
+      "{db.name_of(id)} wouldn't qualify as {duty.noun}. Release their place first."
+    )
+  }
+}
+
+export mutation delete(_: Registrar, edit db: State, edit tx: Tx, seen: Seen<ListedPanel>) {
+  id = seen.value.sitting.id
+  panel = db.panel(id)
+  if panel.has_sat(tx.now) {
+    fail calls.invalid(
+      "This panel has sat, so it's kept as the record of who can't hear its appeals."
+    )
+  }
+
+  seen.check_unchanged(listed(db, id, panel, tx.now))
+  db.panels.remove(id)
+}
