@@ -22,3 +22,14 @@ pub fn State.timetable(self) -> List<(Int, Panel)> {
 pub fn State.full_name(self, applicant: Applicant) -> Text {
   "{applicant.first_name} {@families.get(applicant.family_id)?.surname else ""}"
 }
+
+// ## What only the registrar may see
+// Each of these depends on people's declarations, so takes a Registrar, which only the server's own
+// check of the caller can supply.
+
+pub fn State.holder_who_knows(self, _: Registrar, panel: Panel, family_id: Int) -> Text? {
+  duty = try Duty.all.first_where(
+    it => panel.holder(it) is some(id) and @declarations.has((id, family_id))
+  )
+  panel.holder(duty)
+}

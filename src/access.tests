@@ -36,7 +36,7 @@ fn set_up_users(name: Str) -> Customer {
   Customer {
     people: [teacher],
     staff: [copy registrar],
-    staff_only: ["/_calls/people/*", "/_calls/timetable/*"],
+    staff_only: ["/_calls/applicants/*", "/_calls/people/*", "/_calls/timetable/*"],
     refused: [(signed_out, "/_calls/account/me")],
     leavers: [(leaver, registrar.new_call(Server.people.disable(leaver_id)))],
   }

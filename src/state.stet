@@ -13,7 +13,7 @@ import ../share/obstacle { Obstacle }
 import ../share/shortage { Shortage }
 import ./colleague { Colleague, Name, Profile }
 import ./panel { Applicant, Panel }
-import ./roles { Role }
+import ./roles { Registrar, Role }
 import ./span { Span }
 
 // `parents` tells apart two families that have the same surname.

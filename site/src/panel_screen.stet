@@ -7,6 +7,7 @@ import widgets/toasts
 import ../../share/subject { Subject }
 import ../../src/sitting { Details }
 import ../../src/timetable
+import ./applicant_list { ApplicantList }
 import ./layout { Field, Shell }
 import ./when { SlotFields }
 
@@ -59,6 +60,10 @@ view PanelScreen(id: Int) at "/timetable/{id}" in Shell {
           <PanelFields details={edit @draft}/>
           <footer><button class="primary">"Save"</button></footer>
         </form>
+      </section>
+      <section class="wide">
+        <h2>"Applicants"</h2>
+        <ApplicantList panel_id={id} has_begun={@panel.has_begun} has_sat={@panel.has_sat}/>
       </section>
     </div>
   </main>

@@ -1,0 +1,78 @@
+// A panel's applicants, with the form that adds one.
+import text_search
+import widgets/combobox { Combobox }
+import ../../src/applicants
+import ./layout { Field }
+
+pub view ApplicantList(panel_id: Int, has_begun: Bool, has_sat: Bool) {
+  live loaded = Server.applicants.group(panel_id)
+
+  group = @loaded else return
+
+  if group.is_empty() { <p class="empty">"This panel has no applicants yet."</p> }
+  <ul class="list applicants" tabindex="-1">
+    for applicant in group {
+      <li>
+        <div>{applicant.name}<small>"Child of {applicant.parents}"</small></div>
+        if not has_sat {
+          <button
+            class="ghost small"
+            aria-label="Remove {applicant.name}"
+            on.click={await Server.applicants.remove(panel_id, applicant.id)}
+          >
+            "Remove"
+          </button>
+        }
+      </li>
+    }
+  </ul>
+  if not has_begun { <NewApplicantForm panel_id={panel_id}/> }
+}
+
+view NewApplicantForm(panel_id: Int) {
+  var surname = ""
+  var parents = ""
+  live families = Server.applicants.families()
+  live matches = (@families else []).filter(
+    listed => not @surname.is_blank() and text_search.contains(listed.surname, @surname)
+  )
+
+  <form
+    class="card"
+    on.submit={
+      await Server.applicants.add(panel_id, form)
+      form.reset()
+      (@surname, @parents) = ("", "")
+      Window.focus("first-name")
+    }
+  >
+    <div class="field-row">
+      <Field label="First name" name="first_name" id="first-name" required autocomplete="off"/>
+      <label>
+        "Surname"
+        <Combobox
+          name="surname"
+          required
+          text={@surname}
+          options={@matches}
+          no_options=""
+          on.input={@surname = value}
+          on.pick={(@surname, @parents) = (value.surname, value.parents)}
+        >
+          view row(listed) { "{listed.surname} ({listed.parents})" }
+        </Combobox>
+      </label>
+    </div>
+    <Field
+      label="Parents or guardians"
+      name="parents"
+      value={edit @parents}
+      required
+      autocomplete="off"
+    />
+    <small class="muted">
+      "For a sibling, pick the family that's offered under Surname, so that one declaration covers both children."
+    </small>
+    <footer><button>"Add applicant"</button></footer>
+  </form>
+}

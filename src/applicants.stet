@@ -1,0 +1,95 @@
+// Each panel's group of applicants, which the registrar keeps.
+import calls
+import unicode
+import server/backend { Tx }
+import ./colleague { Name }
+import ./panel { Applicant }
+import ./roles { Registrar }
+import ./state { Family, State }
+
+const max_group_size = 12
+
+pub data ListedApplicant { key id: Int, name: Text, parents: Text }
+pub data ListedFamily { key id: Int, surname: Text, parents: Text }
+pub data NewApplicant { first_name: Name, surname: Name, parents: Name }
+
+export query group(_: Registrar, db: State, panel_id: Int) -> List<ListedApplicant> {
+  db.panel(panel_id).applicants.map(applicant => ListedApplicant {
+    id: applicant.id,
+    name: db.full_name(applicant),
+    parents: db.families.get(applicant.family_id)?.parents else "",
+  })
+}
+
+// This includes the families that have no applicant at present, whose declarations still stand.
+export query families(_: Registrar, db: State) -> List<ListedFamily> {
+  db.families.all()
+    .to_list()
+    .map(((id, Family { surname, parents })) => ListedFamily { id, surname, parents })
+}
+
+export mutation add(
+  registrar: Registrar,
+  edit db: State,
+  edit tx: Tx,
+  panel_id: Int,
+  child: NewApplicant,
+) {
+  var panel = db.panel(panel_id)
+  if panel.has_begun(tx.now) {
+    fail calls.invalid("This panel has begun, so its group is closed.")
+  }
+
+  if panel.applicants.size >= max_group_size {
+    fail calls.invalid("A panel can interview up to {max_group_size} applicants.")
+  }
+
+  NewApplicant { first_name, surname, parents } = child
+  family_id = find_or_add(edit db, Family { surname, parents })
+  applicant = Applicant { id: db.new_id(), first_name, family_id }
+  check_is_unplaced(db, applicant)
+  if db.holder_who_knows(registrar, panel, family_id) is some(id) {
+    fail calls.invalid(
+      "{db.name_of(id)} is on this panel, and has declared that family. Release their place first."
+    )
+  }
+
+  panel.applicants.push(applicant)
+  db.panels.put(panel_id, panel)
+}
+
+// The same surname and parents mean the same family, so a declaration covers a later sibling too.
+fn find_or_add(edit db: State, family: Family) -> Int {
+  known = db.families.all().to_list().first_where(((_, other)) => {
+    is_same_name(other.surname, family.surname) and is_same_name(other.parents, family.parents)
+  })
+
+  if known is some((id, _)) { return id }
+
+  id = db.new_id()
+  db.families.insert(id, family)
+  id
+}
+
+// A child in two groups could have an appeal heard by someone from their other panel.
+fn check_is_unplaced(db: State, applicant: Applicant) {
+  placed = db.panels.all().values().first_where(panel => panel.applicants.any(other => {
+    other.family_id == applicant.family_id and is_same_name(other.first_name, applicant.first_name)
+  }))
+
+  if placed is some(panel) {
+    fail calls.invalid("{db.full_name(applicant)} is already with {panel.name}.")
+  }
+}
+
+fn is_same_name(a: Str, b: Str) -> Bool { unicode.name_key(a) == unicode.name_key(b) }
+
+export mutation remove(_: Registrar, edit db: State, edit tx: Tx, panel_id: Int, id: Int) {
+  var panel = db.panel(panel_id)
+  if panel.has_sat(tx.now) {
+    fail calls.invalid("This panel has sat, so its applicants stay on record.")
+  }
+
+  panel.applicants.retain(applicant => applicant.id != id)
+  db.panels.put(panel_id, panel)
+}

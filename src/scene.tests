@@ -1,0 +1,71 @@
+// A small school on a running server, for the scenes.
+import server/scenarios { TestClient }
+import ../share/subject { Subject }
+import ./account { signed_in }
+import ./applicants { NewApplicant }
+import ./colleague { Profile }
+import ./people { invited }
+import ./school_time { slot }
+import ./sitting { Details, Sitting }
+import ./timetable
+
+pub data Teacher { client: TestClient, id: Text }
+
+// Ann, Bo and Cy are senior, and Di and Ed aren't. Ann and Di teach maths, and each cap is 2.
+// All three panels are for maths. Oak and Elm overlap tomorrow, and Yew is the day after.
+// Oak has Ada Okafor and Ben Marsh, Elm has Cal Singh, and Yew has Ada's twin, Obi.
+pub data School {
+  registrar: TestClient,
+  ann: Teacher,
+  bo: Teacher,
+  cy: Teacher,
+  di: Teacher,
+  ed: Teacher,
+  oak: Sitting,
+  elm: Sitting,
+  yew: Sitting,
+}
+
+pub fn open_school() -> School {
+  registrar = signed_in("registrar")
+
+  // These are added out of order, so that a list which isn't sorted shows up.
+  yew = add_panel(registrar, "Yew", "2027-03-03", "09:00", "10:00", ["Obi Okafor"])
+  oak = add_panel(registrar, "Oak", "2027-03-02", "09:00", "11:00", ["Ada Okafor", "Ben Marsh"])
+  elm = add_panel(registrar, "Elm", "2027-03-02", "10:00", "12:00", ["Cal Singh"])
+  School {
+    ed: teacher("Ed", :english, is_senior: false),
+    ann: teacher("Ann", :maths, is_senior: true),
+    bo: teacher("Bo", :english, is_senior: true),
+    cy: teacher("Cy", :english, is_senior: true),
+    di: teacher("Di", :maths, is_senior: false),
+    registrar,
+    oak,
+    elm,
+    yew,
+  }
+}
+
+fn teacher(name: Str, subject: Subject, is_senior: Bool) -> Teacher {
+  (client, id) = invited(Profile { name, subject, is_senior, cap: 2 })
+  Teacher { client, id }
+}
+
+pub fn add_panel(
+  registrar: TestClient,
+  name: Str,
+  day: Str,
+  from: Str,
+  to: Str,
+  children: [Str],
+) -> Sitting {
+  details = Details { name, subject: :maths, room: "Hall", slot: slot(day, from, to) }
+  id = registrar.send(Server.timetable.add(details))
+  for full_name in children { registrar.send(Server.applicants.add(id, child(full_name))) }
+  Sitting { id, details }
+}
+
+pub fn child(full_name: Str) -> NewApplicant {
+  (first_name, some(surname)) = full_name.cut(' ') else never
+  NewApplicant { first_name, surname, parents: "Pat {surname}" }
+}
