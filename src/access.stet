@@ -23,6 +23,26 @@ pub fn State.full_name(self, applicant: Applicant) -> Text {
   "{applicant.first_name} {@families.get(applicant.family_id)?.surname else ""}"
 }
 
+// ## Acting for someone
+
+// Permission to handle one person's places. Only this module can make one.
+pub check Acting { pub readonly id: Text, pub readonly is_for_self: Bool, is_by_registrar: Bool }
+
+pub fn State.acting_for(self, user: User, colleague_id: Str) -> Acting {
+  claim if succeeds { result.id == user.id or is_registrar(user) }
+
+  is_for_self = colleague_id == user.id
+  if not is_for_self and not is_registrar(user) { fail calls.forbidden("Only the registrar can change someone else's places.") }
+  _ = @colleague(colleague_id)
+  Acting { id: colleague_id, is_for_self, is_by_registrar: is_registrar(user) }
+}
+
+// Why a place would be refused, as far as the asker may know beforehand. A teacher who could watch
+// the appeal reserve run out would learn when a colleague had declared a family.
+pub fn State.foreseen_obstacle(self, acting: Acting, panel: Panel, duty: Duty, now: Moment) -> Obstacle? {
+  if acting.is_by_registrar { @obstacle(acting.id, panel, duty, now) } else { @personal_obstacle(acting.id, panel, duty, now) }
+}
+
 // ## What only the registrar may see
 // Each of these depends on people's declarations, so takes a Registrar, which only the server's own
 // check of the caller can supply.

@@ -5,6 +5,7 @@ import ./account
 import ./account_mail
 import ./applicants
 import ./people
+import ./places
 import ./reset
 import ./state { database }
 import ./timetable
@@ -20,6 +21,7 @@ pub fn add(edit router: backend.Router) {
   account.add_routes(edit router)
   applicants.add_routes(edit router)
   people.add_routes(edit router)
+  places.add_routes(edit router)
   reset.add_routes(edit router)
   timetable.add_routes(edit router)
   backend.add_sign_out(edit router, database)

@@ -1,10 +1,13 @@
 // A small school on a running server, for the scenes.
+import calls { ExportCall, Seen }
 import server/scenarios { TestClient }
+import ../share/duty { Duty }
 import ../share/subject { Subject }
 import ./account { signed_in }
 import ./applicants { NewApplicant }
 import ./colleague { Profile }
 import ./people { invited }
+import ./places
 import ./school_time { slot }
 import ./sitting { Details, Sitting }
 import ./timetable
@@ -69,3 +72,9 @@ pub fn child(full_name: Str) -> NewApplicant {
   (first_name, some(surname)) = full_name.cut(' ') else never
   NewApplicant { first_name, surname, parents: "Pat {surname}" }
 }
+
+pub fn sign_up_call(person: Teacher, panel: Sitting, duty: Duty) -> ExportCall<()> {
+  Server.places.sign_up(person.id, Seen.of(panel), duty)
+}
+
+pub fn Teacher.takes(self, panel: Sitting, duty: Duty) { @client.send(sign_up_call(self, panel, duty)) }

@@ -67,6 +67,13 @@ pub fn State.release(edit self, id: Str, panel_id: Int, now: Moment) {
   _ = @panels.update(panel_id, panel => panel.release(id, now))
 }
 
+// The roster as it would be if someone gave up a place.
+pub fn State.without_place(self, id: Str, panel_id: Int, now: Moment) -> State {
+  var freed = copy self
+  freed.release(id, panel_id, now)
+  freed
+}
+
 // Swaps someone's place on the panel `from` for another place, which is judged as if they had given
 // up the first. So it may be at the same time, or on the same panel, or they may be at their cap.
 pub fn State.move_place(
@@ -80,11 +87,8 @@ pub fn State.move_place(
   require @panels.has(to)
   claim if result is none { @panels.row(to)?.holder(duty) == id } else { identical(self, old self) }
 
-  var rehearsal = copy self
-
-  // allow(lost-edit): the rehearsal only finds out whether the move would work.
-  rehearsal.release(id, from, now)
-  if rehearsal.sign_up(id, to, duty, now) is some(found) { return found }
+  freed = @without_place(id, from, now)
+  if freed.obstacle(id, freed.panels.get(to) else never, duty, now) is some(found) { return found }
 
   @release(id, from, now)
   @sign_up(id, to, duty, now)

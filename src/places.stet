@@ -1,0 +1,112 @@
+// Taking, moving and giving up places. Teachers act for themselves, and the registrar for anyone.
+// Each mutation is one transaction, so of two that arrive together, the second sees the first.
+import calls { Seen }
+import server/backend { Now, Tx, User }
+import ../share/duty { Duty }
+import ../share/obstacle { Obstacle }
+import ./roles { Registrar }
+import ./sitting { Sitting }
+import ./state { Acting, State }
+
+export mutation sign_up(
+  user: User,
+  edit db: State,
+  edit tx: Tx,
+  colleague_id: Text,
+  seen: Seen<Sitting>,
+  duty: Duty,
+) {
+  acting = db.acting_for(user, colleague_id)
+  check_as_shown(db, seen)
+  if db.sign_up(acting.id, seen.value.id, duty, tx.now) is some(obstacle) {
+    fail calls.invalid(explain(db, acting, obstacle))
+  }
+}
+
+export mutation give_up(
+  user: User,
+  edit db: State,
+  edit tx: Tx,
+  colleague_id: Text,
+  panel_id: Int,
+) {
+  acting = db.acting_for(user, colleague_id)
+  check_can_leave(db, acting, panel_id, tx.now)
+  db.release(acting.id, panel_id, tx.now)
+}
+
+export mutation move(
+  user: User,
+  edit db: State,
+  edit tx: Tx,
+  colleague_id: Text,
+  from: Int,
+  to: Seen<Sitting>,
+  duty: Duty,
+) {
+  acting = db.acting_for(user, colleague_id)
+  check_can_leave(db, acting, from, tx.now)
+  check_as_shown(db, to)
+  if db.move_place(acting.id, from, to.value.id, duty, tx.now) is some(obstacle) {
+    fail calls.invalid(
+      "{explain(db, acting, obstacle)} The place on {db.panel(from).name} has been kept."
+    )
+  }
+}
+
+// Someone who stepped in on the day has met the applicants, whatever the rules would have said.
+export mutation record_stand_in(
+  _: Registrar,
+  edit db: State,
+  edit tx: Tx,
+  colleague_id: Text,
+  panel_id: Int,
+) {
+  _ = db.colleague(colleague_id)
+  var panel = db.panel(panel_id)
+  if not panel.has_begun(tx.now) {
+    fail calls.invalid("This panel hasn't begun. Give them a place instead.")
+  }
+
+  panel.record_sitter(colleague_id)
+  db.panels.put(panel_id, panel)
+}
+
+pub data Destination { sitting: Sitting, duties: List<Duty> }
+
+// The places that someone could ask for in exchange for theirs on the panel `from`.
+export query destinations(
+  user: User,
+  db: State,
+  now: Now,
+  colleague_id: Text,
+  from: Int,
+) -> List<Destination> {
+  acting = db.acting_for(user, colleague_id)
+  freed = db.without_place(acting.id, from, now)
+  freed.timetable().filter_map(((id, panel)) => {
+    duties = Duty.all.filter(duty => freed.foreseen_obstacle(acting, panel, duty, now) is none)
+    if duties.is_empty() { none } else { Destination { sitting: Sitting(id, panel), duties } }
+  })
+}
+
+fn check_as_shown(db: State, seen: Seen<Sitting>) {
+  id = seen.value.id
+  seen.check_unchanged(
+    Sitting(id, db.panel(id)),
+    message: "That panel's details have just changed. Check them, and try again.",
+  )
+}
+
+fn check_can_leave(db: State, acting: Acting, panel_id: Int, now: Moment) {
+  panel = db.panel(panel_id)
+  if not panel.seats(acting.id) {
+    fail calls.invalid("That place on {panel.name} has already been released.")
+  }
+
+  if panel.has_begun(now) { fail calls.invalid(explain(db, acting, :begun)) }
+}
+
+fn explain(db: State, acting: Acting, obstacle: Obstacle) -> Text {
+  if acting.is_for_self { obstacle.explain(none) } else { obstacle.explain(db.name_of(acting.id)) }
+}

@@ -1,0 +1,144 @@
+// What happens between people who call the server directly, as anyone could.
+import calls { Edit }
+import tasks
+import server/scenarios { anonymous, kill, start, wait }
+import ./main { play }
+import ./scene { open_school, sign_up_call }
+import ./school_time { slot }
+import ./sitting { Details }
+import ./timetable
+
+with scenarios
+
+const no_reserve = "That would leave too few uninvolved colleagues to hear this group's appeals."
+
+test "five people race for one place, and just one gets it" {
+  play(() => {
+    school = open_school()
+    racers = [school.ann, school.bo, school.cy, school.di, school.ed]
+    simulate(only: [], () => {
+      replies = tasks.map_index(
+        5,
+        i => racers[i].client.post_call(sign_up_call(racers[i], school.oak, :observer)),
+      )
+      expect replies.count(reply => reply.status() == 200) == 1
+      expect replies.count(reply => reply.contains("This place has been taken.")) == 4
+    })
+  })
+}
+
+test "the last two seniors race for different places, and one is kept in reserve" {
+  play(() => {
+    school = open_school()
+    school.bo.takes(school.oak, :chair)
+    wishes = [(school.ann, Duty.interviewer), (school.cy, Duty.observer)]
+    simulate(only: [], () => {
+      replies = tasks.map_index(2, i => {
+        (senior, duty) = wishes[i]
+        senior.client.post_call(sign_up_call(senior, school.oak, duty))
+      })
+
+      expect replies.count(reply => reply.status() == 200) == 1
+      expect replies.count(reply => reply.contains("too few uninvolved")) == 1
+    })
+  })
+}
+
+test "one person on two devices can't take overlapping places" {
+  play(() => {
+    school = open_school()
+    panels = [school.oak, school.elm]
+    simulate(only: [], () => {
+      replies = tasks.map_index(
+        2,
+        i => school.ed.client.post_call(sign_up_call(school.ed, panels[i], :observer)),
+      )
+      expect replies.count(reply => reply.status() == 200) == 1
+    })
+  })
+}
+
+test "a refused move keeps the original place, even after a restart" {
+  play(() => {
+    school = open_school()
+    school.bo.takes(school.oak, :chair)
+    school.ann.takes(school.oak, :interviewer)
+    school.cy.takes(school.elm, :chair)
+    moving = Server.places.move(school.cy.id, school.elm.id, Seen.of(school.oak), :observer)
+    expect school.cy.client.send(moving) fails e
+      and e.message == "{no_reserve} The place on Elm has been kept."
+
+    kill()
+    start([])
+    school.cy.client.send(Server.places.give_up(school.cy.id, school.elm.id))
+    expect school.cy.client.send(moving) fails e
+      and e.message == "That place on Elm has already been released."
+  })
+}
+
+test "a move is made once, even if the server crashes or its disk fails" {
+  play(() => {
+    school = open_school()
+    school.ann.takes(school.oak, :chair)
+    moving = Server.places.move(school.ann.id, school.oak.id, Seen.of(school.elm), :chair)
+    same_call = school.ann.client.with_header("idempotency-key", "the-move")
+    _ = simulate(() => same_call.post_call(moving))
+    same_call.send(moving)
+    expect school.bo.takes(school.elm, :chair) fails e and e.message == "This place has been taken."
+    school.bo.takes(school.oak, :chair)
+  })
+}
+
+test "only the registrar acts for someone else, and she's held to the same rules" {
+  play(() => {
+    school = open_school()
+    (ann, ed) = (school.ann, school.ed.client)
+    school.registrar.send(sign_up_call(ann, school.oak, :chair))
+    expect school.registrar.send(sign_up_call(ann, school.elm, :chair)) fails e
+      and e.message == "Ann has another place at this time."
+
+    expect anonymous().send(sign_up_call(ann, school.yew, :chair)) fails e and e.kind is :signed_out
+    expect ed.send(Server.places.destinations(ann.id, school.oak.id)) fails e
+      and e.kind is :forbidden
+    for call in [
+      sign_up_call(ann, school.yew, :chair),
+      Server.places.give_up(ann.id, school.oak.id),
+      Server.places.move(ann.id, school.oak.id, Seen.of(school.yew), :chair),
+      Server.places.record_stand_in(school.ed.id, school.oak.id),
+    ] {
+      expect ed.send(call) fails e and e.kind is :forbidden
+    }
+  })
+}
+
+test "nobody is signed up for a time that they weren't shown" {
+  play(() => {
+    school = open_school()
+    later = Details { ..school.yew.details, slot: slot("2027-03-05", "09:00", "10:00") }
+    _ = school.registrar.send(
+      Server.timetable.update(school.yew.id, Edit.of(school.yew.details, later))
+    )
+    expect school.ann.takes(school.yew, :chair) fails e
+      and e.message.contains("details have just changed")
+    school.ann.takes(Sitting { id: school.yew.id, details: later }, :chair)
+  })
+}
+
+test "once a panel has begun, nobody joins it or leaves it" {
+  play(() => {
+    school = open_school()
+    ann = school.ann
+    ann.takes(school.oak, :chair)
+    expect school.registrar.send(Server.places.record_stand_in(school.ed.id, school.oak.id)) fails e
+      and e.message.contains("hasn't begun")
+    wait(24h)
+    for call in [
+      sign_up_call(school.ed, school.oak, :observer),
+      Server.places.give_up(ann.id, school.oak.id),
+      Server.places.move(ann.id, school.oak.id, Seen.of(school.yew), :chair),
+    ] {
+      expect school.registrar.send(call) fails e
+        and e.message == "This panel has begun, so its places are closed."
+    }
+  })
+}
