@@ -32,15 +32,28 @@ pub fn State.acting_for(self, user: User, colleague_id: Str) -> Acting {
   claim if succeeds { result.id == user.id or is_registrar(user) }
 
   is_for_self = colleague_id == user.id
-  if not is_for_self and not is_registrar(user) { fail calls.forbidden("Only the registrar can change someone else's places.") }
+  if not is_for_self and not is_registrar(user) {
+    fail calls.forbidden("Only the registrar can change someone else's places.")
+  }
+
   _ = @colleague(colleague_id)
   Acting { id: colleague_id, is_for_self, is_by_registrar: is_registrar(user) }
 }
 
 // Why a place would be refused, as far as the asker may know beforehand. A teacher who could watch
 // the appeal reserve run out would learn when a colleague had declared a family.
-pub fn State.foreseen_obstacle(self, acting: Acting, panel: Panel, duty: Duty, now: Moment) -> Obstacle? {
-  if acting.is_by_registrar { @obstacle(acting.id, panel, duty, now) } else { @personal_obstacle(acting.id, panel, duty, now) }
+pub fn State.foreseen_obstacle(
+  self,
+  acting: Acting,
+  panel: Panel,
+  duty: Duty,
+  now: Moment,
+) -> Obstacle? {
+  if acting.is_by_registrar {
+    @obstacle(acting.id, panel, duty, now)
+  } else {
+    @personal_obstacle(acting.id, panel, duty, now)
+  }
 }
 
 // ## What only the registrar may see

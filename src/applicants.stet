@@ -73,7 +73,8 @@ fn find_or_add(edit db: State, family: Family) -> Int {
 
 // A child in two groups could have an appeal heard by someone from their other panel.
 fn check_is_unplaced(db: State, applicant: Applicant) {
-  placed = db.panels.all().values().first_where(panel => panel.applicants.any(other => {
+  panels = db.panels.all().values()
+  placed = panels.first_where(panel => panel.applicants.any(other => {
     other.family_id == applicant.family_id and is_same_name(other.first_name, applicant.first_name)
   }))
 

@@ -1,9 +1,11 @@
 import test_tabs { css }
-import server/scenarios { TestClient, anonymous, checkpoint }
+import server/scenarios { TestClient, anonymous, checkpoint, wait }
 import ./account { mailed_code, signed_in }
 import ./main { play }
 import ./people
+import ./places
 import ./reset
+import ./scene { open_school }
 
 // Returns someone whom the registrar has invited, and their account's id.
 pub fn invited(profile: Profile) -> (TestClient, Text) {
@@ -92,5 +94,47 @@ test "a registrar's successor can disable her, but not themselves" with scenario
     ann.send(Server.people.disable(listed(ann, "Registrar").id))
     expect first.send(Server.people.list()) fails e and e.kind is :signed_out
     expect ann.send(Server.people.disable(ann_id)) fails e and e.kind is :forbidden
+  })
+}
+
+test "a profile can't be changed so that it no longer suits someone's places" with scenarios {
+  play(() => {
+    school = open_school()
+    school.ann.takes(school.oak, :chair)
+    school.ann.takes(school.yew, :interviewer)
+    was = listed(school.registrar, "Ann").profile
+    for (changed, reason) in [
+      (Profile { ..was, cap: 1 }, "already holds 2 places"),
+      (Profile { ..was, is_senior: false }, "place on Oak"),
+      (Profile { ..was, subject: none }, "place on Yew"),
+      (Profile { ..was, is_on_roster: false }, "wouldn't qualify"),
+    ] {
+      expect school.registrar.send(
+        Server.people.update(school.ann.id, Edit.of(was, changed))
+      ) fails e and e.message.contains(reason)
+    }
+  })
+}
+
+test "a leaver's coming places are released, and those that have sat stay on record"
+    with scenarios {
+  play(() => {
+    school = open_school()
+    registrar = school.registrar
+    registrar.send(Server.people.invite(Profile { name: "Flo" }, "flo@example.com"))
+    flo = listed(registrar, "Flo").id
+    for panel in [school.oak, school.yew] {
+      registrar.send(Server.places.sign_up(flo, calls.Seen.of(panel), :observer))
+    }
+
+    wait(24h)
+
+    expect registrar.send(Server.people.withdraw(flo)) fails e
+      and e.message.contains("stay on record")
+    expect school.ed.takes(school.yew, :observer) fails _
+    registrar.send(Server.people.disable(flo))
+    school.ed.takes(school.yew, :observer)
+    expect registrar.send(Server.people.withdraw(flo)) fails e
+      and e.message.contains("stay on record")
   })
 }

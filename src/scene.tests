@@ -77,4 +77,6 @@ pub fn sign_up_call(person: Teacher, panel: Sitting, duty: Duty) -> ExportCall<(
   Server.places.sign_up(person.id, Seen.of(panel), duty)
 }
 
-pub fn Teacher.takes(self, panel: Sitting, duty: Duty) { @client.send(sign_up_call(self, panel, duty)) }
+pub fn Teacher.takes(self, panel: Sitting, duty: Duty) {
+  @client.send(sign_up_call(self, panel, duty))
+}

@@ -1,7 +1,10 @@
 import test_tabs { css }
-import server/scenarios
+import server/scenarios { wait }
 import ./account { signed_in }
+import ./applicants
 import ./main { play }
+import ./places
+import ./scene { open_school }
 
 test "the registrar adds a panel, is told of her mistakes, edits it and deletes it"
     with scenarios, test_tabs {
@@ -32,5 +35,54 @@ test "the registrar adds a panel, is told of her mistakes, edits it and deletes 
     tab.click("Delete this panel")
     tab.click("Delete")
     expect tab.is_visible("There are no panels yet.")
+  })
+}
+
+test "a panel can't be changed so that one of its members clashes or doesn't qualify"
+    with scenarios {
+  play(() => {
+    school = open_school()
+    (id, was) = (school.yew.id, school.yew.details)
+    school.di.takes(school.oak, :observer)
+    school.di.takes(school.yew, :interviewer)
+
+    clashing = Details { ..was, slot: school_time.slot("2027-03-02", "10:59", "12:00") }
+    expect school.registrar.send(Server.timetable.update(id, Edit.of(was, clashing))) fails e
+      and e.message == "Di isn't free at that time. Release their place first."
+    expect school.registrar.send(Server.timetable.update(id, Edit.of(was, Details {
+      ..was,
+      subject: :art,
+    }))) fails e
+      and e.message == "Di wouldn't qualify as subject interviewer. Release their place first."
+
+    back_to_back = Details { ..was, slot: school_time.slot("2027-03-02", "11:00", "12:00") }
+    expect school.registrar.send(Server.timetable.update(id, Edit.of(was, back_to_back)))
+      == back_to_back
+  })
+}
+
+test "a panel that has sat keeps its record, even when it's given a new date" with scenarios {
+  play(() => {
+    school = open_school()
+    (registrar, oak) = (school.registrar, school.oak)
+    school.bo.takes(oak, :chair)
+    school.ann.takes(oak, :interviewer)
+    wait(24h)
+
+    seen = Seen.of(registrar.send(Server.timetable.one(oak.id)))
+    expect registrar.send(Server.timetable.delete(seen)) fails e and e.message.contains("has sat")
+
+    details = Details { ..oak.details, slot: school_time.slot("2027-03-09", "09:00", "11:00") }
+    _ = registrar.send(Server.timetable.update(oak.id, Edit.of(oak.details, details)))
+    for sitter in [school.ann, school.bo] {
+      registrar.send(Server.places.give_up(sitter.id, oak.id))
+    }
+
+    // Cy is still the only senior who could hear the appeals.
+    expect school.cy.takes(Sitting { id: oak.id, details }, :chair) fails e
+      and e.message.contains("too few uninvolved")
+    ada = registrar.send(Server.applicants.group(oak.id))[0].id
+    expect registrar.send(Server.applicants.remove(oak.id, ada)) fails e
+      and e.message.contains("has sat")
   })
 }
