@@ -36,5 +36,19 @@ pub fn Obstacle.explain(self, name: Str?) -> Text {
   }
 }
 
+// A few words for a teacher, to go where the button would have been.
+pub fn Obstacle.hint(self) -> Text {
+  match self {
+    :begun | :taken | :no_reserve => "Closed"
+    :off_roster => "Open"
+    :knows_family => "You know a family"
+    :not_senior => "Senior staff"
+    :other_subject(subject) => "{subject.label} teachers"
+    :clash => "Clashes with your place"
+    :busy => "You're busy"
+    :at_cap => "You're at your cap"
+  }
+}
+
 expect Obstacle.busy.explain(none) == "You're busy at this time."
 expect Obstacle.clash.explain("Ann") == "Ann has another place at this time."

@@ -21,3 +21,23 @@
 .sign-in-again[open] { display: grid; gap: 1rem }
 .sign-in-again > .row { order: -1 }
 .sign-in-again::backdrop { background: var(--background) }
+
+/* A place's letter */
+.duty {
+  display: inline-grid; place-items: center; flex: none; width: 1.5rem; height: 1.5rem;
+  border: 1.5px solid var(--duty); border-radius: 5px;
+  background: var(--duty); color: var(--background); font-size: 0.75rem; font-weight: 700; line-height: 1;
+  print-color-adjust: exact;
+}
+.duty-chair { --duty: light-dark(#27457f, #9db8ee) }
+.duty-interviewer { --duty: light-dark(#0e6f6a, #6fd0c7) }
+.duty-observer { --duty: light-dark(#7a4a8c, #d2a8e2) }
+.duty.unfilled { border: 1.5px dashed var(--input); background: none; color: var(--muted-foreground) }
+
+/* Someone's load against their cap */
+.load-bar { display: flex; gap: 2px; height: 0.45rem; overflow: hidden; print-color-adjust: exact }
+.load-bar i { flex: 1; border-radius: 2px; background: var(--accent) }
+.load-bar .used { background: var(--ring) }
+.load-bar.at-cap .used { background: var(--warning-mark) }
+
+dialog.move { width: 36rem }

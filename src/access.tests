@@ -9,7 +9,11 @@ import ./people { invited, joined }
 // It finds each export by itself.
 test "each route keeps users apart" with scenarios {
   set_time_limit(5m)
-  access_test.run(play, set_up_users, [:shared("/_calls/reset/*")])
+  access_test.run(play, set_up_users, [
+    :shared("/_calls/reset/*"),
+    :shared_reply("/_calls/board/mine"),  // Everyone sees who is on each coming panel.
+    :shared_table("panels"),
+  ])
 }
 
 // The test above lets a `:shared` route send anything. This one plays a scene twice, changing only
@@ -36,7 +40,7 @@ fn set_up_users(name: Str) -> Customer {
   Customer {
     people: [teacher],
     staff: [copy registrar],
-    staff_only: ["/_calls/applicants/*", "/_calls/people/*", "/_calls/timetable/*"],
+    staff_only: ["/_calls/applicants/*", "/_calls/people/*", "/_calls/places/record_stand_in", "/_calls/timetable/*"],
     refused: [(signed_out, "/_calls/account/me")],
     leavers: [(leaver, registrar.new_call(Server.people.disable(leaver_id)))],
   }

@@ -83,9 +83,12 @@ export query destinations(
   from: Int,
 ) -> List<Destination> {
   acting = db.acting_for(user, colleague_id)
+  present_duty = db.panels.get(from)?.duty_of(acting.id)
   freed = db.without_place(acting.id, from, now)
   freed.timetable().filter_map(((id, panel)) => {
-    duties = Duty.all.filter(duty => freed.foreseen_obstacle(acting, panel, duty, now) is none)
+    duties = Duty.all.filter(duty => {
+      (id != from or duty != present_duty) and freed.foreseen_obstacle(acting, panel, duty, now) is none
+    })
     if duties.is_empty() { none } else { Destination { sitting: Sitting(id, panel), duties } }
   })
 }

@@ -5,6 +5,7 @@ import site
 import ../../src/account
 import ./layout { Porch, Shell }
 import ./account_screen
+import ./board_screen
 import ./reset_screens
 import ./sign_in { SignInForm }
 import ./staff_screen
@@ -17,7 +18,7 @@ view Home() at "/" in Shell {
   live me = await Server.account.me()
 
   task send_on {
-    router.replace(if @me.is_registrar { "/staff" } else { "/account" })
+    router.replace(if @me.is_registrar { "/staff" } else { "/panels" })
   }
 
   <main></main>
