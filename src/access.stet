@@ -56,6 +56,17 @@ pub fn State.foreseen_obstacle(
   }
 }
 
+// ## Declarations
+
+// This is the only way to read a declaration. To anyone else, it's as if there were none.
+pub fn State.declaration(self, user: User, declarer_id: Str, family_id: Int) -> Declaration? {
+  claim if result is not none { user.id == declarer_id or user.role >= Role.registrar.rank() }
+
+  if user.id != declarer_id and not is_registrar(user) { return none }
+  stored = try @declarations.get((declarer_id, family_id))
+  stored.read(private_rows.read_as(declarer_id))
+}
+
 // ## What only the registrar may see
 // Each of these depends on people's declarations, so takes a Registrar, which only the server's own
 // check of the caller can supply.

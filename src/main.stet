@@ -10,10 +10,14 @@ import server/compression
 import server/config
 import server/earlier_pages
 import server/http
+import server/private_rows
 import server/saved_state
 import ./people
 import ./routes
 import ./state { database }
+
+// Only this can look inside a private row, and its own claim says for whom.
+claim never uses private_rows.read_as except [state.State.declaration]
 
 fn main() {
   system.private_file_modes()  // so that this machine's other users can't read what it saves

@@ -5,6 +5,7 @@ import ./account
 import ./account_mail
 import ./applicants
 import ./board
+import ./connections
 import ./people
 import ./places
 import ./reset
@@ -22,6 +23,7 @@ pub fn add(edit router: backend.Router) {
   account.add_routes(edit router)
   applicants.add_routes(edit router)
   board.add_routes(edit router)
+  connections.add_routes(edit router)
   people.add_routes(edit router)
   places.add_routes(edit router)
   reset.add_routes(edit router)

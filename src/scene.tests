@@ -6,6 +6,7 @@ import ../share/subject { Subject }
 import ./account { signed_in }
 import ./applicants { NewApplicant }
 import ./colleague { Profile }
+import ./connections
 import ./people { invited }
 import ./places
 import ./school_time { slot }
@@ -80,3 +81,10 @@ pub fn sign_up_call(person: Teacher, panel: Sitting, duty: Duty) -> ExportCall<(
 pub fn Teacher.takes(self, panel: Sitting, duty: Duty) {
   @client.send(sign_up_call(self, panel, duty))
 }
+
+pub fn Teacher.declaring(self, surname: Str, note: Str = "") -> ExportCall<()> {
+  families = @client.send(Server.connections.families())
+  Server.connections.declare(families.first_where(it => it.surname == surname)?.id else never, note)
+}
+
+pub fn Teacher.declares(self, surname: Str) { @client.send(@declaring(surname)) }

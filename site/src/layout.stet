@@ -46,6 +46,10 @@ pub view Shell(children: view()) in Layout {
           <NavLink section="timetable"><Icon name={icons.calendar_days}/>"Timetable"</NavLink>
           <NavLink section="staff"><Icon name={icons.users}/>"Staff"</NavLink>
         }
+        if @me.is_on_roster or not @me.is_registrar {
+          <NavLink section="panels"><Icon name={icons.clipboard_list}/>"Panels"</NavLink>
+          <NavLink section="families"><Icon name={icons.handshake}/>"Families"</NavLink>
+        }
       </nav>
       <div class="row">
         <menus.Menu class="ghost" aria-label="Account">

@@ -1,0 +1,48 @@
+// The applicants' families, and each person's own declarations of those that they know.
+import calls
+import fields
+import server/backend { Tx, User }
+import ./state { Note, State }
+
+pub data FamilyRow {
+  key id: Int,
+  surname: Text,
+  parents: Text,
+  children: Text,
+  my_note: Text?,         // It's none unless the user has declared this family.
+  my_panels: List<Text>,  // Declaring would release the user's places on these.
+}
+
+pub FamilyRow is fields.Fields
+
+export query families(user: User, db: State) -> List<FamilyRow> {
+  timetable = db.timetable().map(((_, panel)) => panel)
+  db.families.all().to_list().filter_map(((id, family)) => {
+    panels = timetable.filter(panel => panel.interviews(id))
+    my_note = db.declaration(user, user.id, id)?.note
+    if panels.is_empty() and my_note is none { return none }
+
+    children = panels.flat_map(panel => {
+      panel.applicants
+        .filter(child => child.family_id == id)
+        .map(child => "{child.first_name} ({panel.name})")
+    })
+
+    FamilyRow {
+      id,
+      surname: family.surname,
+      parents: family.parents,
+      children: children.join(", "),
+      my_note,
+      my_panels: panels.filter(panel => panel.seats(user.id)).map(panel => Text(panel.name)),
+    }
+  })
+}
+
+// This takes no Seen, since a declaration has to go through however stale the screen is.
+export mutation declare(user: User, edit db: State, edit tx: Tx, family_id: Int, note: Note) {
+  claim succeeds == (old db.families).has(family_id)
+
+  if not db.families.has(family_id) { fail calls.not_found("That family is no longer applying.") }
+  db.declare(user.id, family_id, note, tx.now)
+}

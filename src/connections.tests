@@ -1,0 +1,102 @@
+import tasks
+import test_tabs { css }
+import server/scenarios { anonymous, wait }
+import server/two_worlds
+import ./applicants
+import ./board { places_on }
+import ./main { play }
+import ./places
+import ./scene { child, open_school }
+
+with scenarios
+
+test "a teacher declares a family, and loses their places on both twins' panels" with test_tabs {
+  play(() => {
+    school = open_school()
+    for panel in [school.oak, school.yew] { school.ann.takes(panel, :chair) }
+    tab = school.ann.client.open_tab("/families")
+    expect tab.texts(css("tbody td:nth-child(3)"))
+      == ["Ben (Oak)", "Ada (Oak), Obi (Yew)", "Cal (Elm)"]
+
+    tab.click("I know them: Okafor, Pat Okafor")
+    expect tab.is_visible("This releases your place on Oak and Yew.")
+    tab.type("How do you know them? (optional)", "Neighbours")
+    tab.click("Declare")
+    expect tab.texts(css("tbody td:nth-child(4)"))
+      == ["I know them", "Declared Neighbours", "I know them"]
+    tab.click("I know them: Singh, Pat Singh")
+    expect not tab.has_text(css("dialog"), "releases")
+
+    tab.visit("/panels")
+    expect tab.is_visible("0 of 2") and places_on(tab, "Yew")[0] == "You know a family"
+    expect places_on(tab, "Elm")[0] == "Sign up"
+  })
+}
+
+test "an applicant can't be put before someone who has declared their family" {
+  play(() => {
+    school = open_school()
+    school.ann.declares("Marsh")
+    school.ann.takes(school.elm, :chair)
+    expect school.registrar.send(Server.applicants.add(school.elm.id, child("Zara Marsh"))) fails e
+      and e.message.starts_with("Ann is on this panel, and has declared that family.")
+  })
+}
+
+test "a declaration that races a sign-up wins, whichever arrives first" {
+  play(() => {
+    school = open_school()
+    ann = school.ann
+    requests = [
+      (school.registrar, scene.sign_up_call(ann, school.oak, :chair)),
+      (ann.client, ann.declaring("Marsh")),
+    ]
+    simulate(only: [], () => {
+      replies = tasks.map_index(2, i => requests[i].0.post_call(requests[i].1))
+      expect replies[1].status() == 200 and ann.client.send(Server.board.mine()).own.is_empty()
+    })
+  })
+}
+
+// Each of these plays a scene twice, changing only the secret. A colleague and a visitor then make
+// every call, and the test fails if any of their replies differ.
+test "a colleague's screens don't show a declaration, even one that uses up the reserve" {
+  set_time_limit(5m)
+  two_worlds.run(
+    play,
+    worlds => {
+      school = open_school()
+      school.ann.takes(school.oak, :chair)
+      for senior in [school.bo, school.cy] { senior.declares("Okafor") }
+      wait(24h)
+      declaring = school.ann.declaring("Okafor", note: "Neighbours")
+      _ = worlds.secretly(
+        owner: school.ann.client,
+        outsiders: [school.ed.client, anonymous()],
+        () => school.ann.client.post_call(declaring),
+      )
+    },
+    except: ["POST /_calls/account/sign_in"],
+  )  // Its reply is a session's random token.
+}
+
+test "to a colleague, a place that a declaration releases looks like one that was given up" {
+  set_time_limit(5m)
+  two_worlds.run(play, worlds => {
+    school = open_school()
+    ann = school.ann
+    ann.takes(school.oak, :chair)
+    declaring = ann.declaring("Marsh")
+    _ = worlds.secretly_either(
+      owner: ann.client,
+      outsiders: [school.ed.client, anonymous()],
+      () => ann.client.post_call(declaring),
+      () => ann.client.post_call(Server.places.give_up(ann.id, school.oak.id)),
+    )
+    school.ed.takes(school.oak, :observer)
+    school.ed.client.send(
+      Server.places.move(school.ed.id, school.oak.id, calls.Seen.of(school.elm), :observer)
+    )
+    school.ed.declares("Marsh")
+  })
+}
