@@ -67,6 +67,14 @@ pub fn State.declaration(self, user: User, declarer_id: Str, family_id: Int) -> 
   stored.read(private_rows.read_as(declarer_id))
 }
 
+pub fn State.waiting_alerts(self, user: User) -> List<(Int, Alert)> {
+  claim result.is_empty() or user.role >= Role.registrar.rank()
+
+  if not is_registrar(user) { return [] }
+  reader = private_rows.read_as(alert_owner)
+  @alerts.all().to_list().filter_map(((id, stored)) => (id, copy (try stored.read(reader))))
+}
+
 // ## What only the registrar may see
 // Each of these depends on people's declarations, so takes a Registrar, which only the server's own
 // check of the caller can supply.
@@ -77,3 +85,6 @@ pub fn State.holder_who_knows(self, _: Registrar, panel: Panel, family_id: Int) 
   )
   panel.holder(duty)
 }
+
+// Each declarer's id, with the family that they've declared.
+pub fn State.connections(self, _: Registrar) -> List<(Text, Int)> { @declarations.all().keys() }

@@ -15,7 +15,6 @@ pub data Alert {
   declarer: Text,
   surname: Text,
   effects: List<Effect>,
-  is_dealt_with: Bool = false,
 }
 
 // The made-up owner of every alert's private row.
@@ -37,7 +36,8 @@ pub fn State.declare(edit self, id: Str, family_id: Int, note: Note, now: Moment
     effects,
   }
 
-  @alerts.put(@alerts.size(), Private(alert_owner, alert))
+  @last_alert_id += 1
+  @alerts.put(@last_alert_id, Private(alert_owner, alert))
 }
 
 // Takes someone off a family's panels, and returns what the registrar needs to hear about that.
@@ -64,3 +64,7 @@ fn State.step_aside(edit self, id: Str, family_id: Int, now: Moment) -> List<Eff
 }
 
 fn Effect.matters(self) -> Bool { @released is not none or @had_sat or @shortage is not none }
+
+pub fn State.strike_out(edit self, id: Str, family_id: Int) { @declarations.remove((id, family_id)) }
+
+pub fn State.dismiss_alert(edit self, id: Int) { @alerts.remove(id) }

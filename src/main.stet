@@ -16,8 +16,8 @@ import ./people
 import ./routes
 import ./state { database }
 
-// Only this can look inside a private row, and its own claim says for whom.
-claim never uses private_rows.read_as except [state.State.declaration]
+// Only these can look inside a private row, and their own claims say for whom.
+claim never uses private_rows.read_as except [state.State.declaration, state.State.waiting_alerts]
 
 fn main() {
   system.private_file_modes()  // so that this machine's other users can't read what it saves

@@ -36,9 +36,10 @@ pub type State {
 
   // The key is the declarer and the family. That's a secret too, so the whole table is private.
   declarations: store.Table<(Text, Int), Private<Declaration>> = store.Table(),
-  alerts: store.Table<Int, Private<Alert>> = store.Table(),  // numbered from 0
+  alerts: store.Table<Int, Private<Alert>> = store.Table(),
 
   last_id: Int = 0,
+  last_alert_id: Int = 0,
 }
 
 pub State is store.Tables

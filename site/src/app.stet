@@ -6,6 +6,7 @@ import ../../src/account
 import ./layout { Porch, Shell }
 import ./account_screen
 import ./board_screen
+import ./declarations_screen
 import ./families_screen
 import ./reset_screens
 import ./sign_in { SignInForm }

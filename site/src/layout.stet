@@ -6,6 +6,7 @@ import widgets/dialog
 import widgets/menus
 import widgets/toasts
 import ../../src/account
+import ../../src/alerts
 import ./sign_in { SignInAgain }
 
 // Goes around every screen.
@@ -43,6 +44,7 @@ pub view Shell(children: view()) in Layout {
       <a class="brand" href="/"><Icon name={icons.graduation_cap}/>"Panel Roster"</a>
       <nav>
         if @me.is_registrar {
+          <NavLink section="declarations"><Icon name={icons.bell}/>"Declarations"<AlertCount/></NavLink>
           <NavLink section="timetable"><Icon name={icons.calendar_days}/>"Timetable"</NavLink>
           <NavLink section="staff"><Icon name={icons.users}/>"Staff"</NavLink>
         }
@@ -63,6 +65,13 @@ pub view Shell(children: view()) in Layout {
     </header>
     children()
   </div>
+}
+
+view AlertCount() {
+  live waiting = Server.alerts.waiting()
+
+  count = @waiting?.size else 0
+  <span role="status">if count > 0 { <span class="badge danger" aria-label={count.with_noun("alert", "alerts")}>"{count}"</span> }</span>
 }
 
 view NavLink(section: Str, children: view()) {

@@ -1,0 +1,80 @@
+// The registrar's alerts, and her register of everyone's declarations.
+import extra/data_table { DataTable }
+import widgets/dialog
+import widgets/relative_time { RelativeTime }
+import ../../src/alerts { ListedAlert, ListedDeclaration }
+import ./layout { Shell }
+
+view DeclarationsScreen() at "/declarations" in Shell {
+  live waiting = await Server.alerts.waiting()
+  live register = await Server.alerts.declarations()
+
+  <title>"Declarations"</title>
+  <main class="flow">
+    <header>
+      <hgroup>
+        <h1>"Declarations"</h1>
+        <p>"Each is private to you and the colleague who made it."</p>
+      </hgroup>
+    </header>
+    <section tabindex="-1">
+      <h2>"Alerts"</h2>
+      if @waiting.is_empty() {
+        <p class="muted">"Nothing is waiting. You'll be alerted when a declaration empties a place or leaves an appeal short."</p>
+      }
+      for alert in @waiting { <AlertCard alert={alert}/> }
+    </section>
+    <section>
+      <h2>"Register"</h2>
+      <Register rows={@register}/>
+    </section>
+  </main>
+}
+
+view AlertCard(alert: ListedAlert) {
+  <article class="card row" class.short={alert.effects.any(effect => effect.shortage is not none)}>
+    <div>
+      <h3>"{alert.declarer} knows the {alert.surname} family"</h3>
+      <small class="muted"><RelativeTime at={alert.raised_at} is_past={true}/></small>
+      for i, effect in alert.effects key i {
+        <p>
+          <strong>"{effect.panel_name}:"</strong>
+          if effect.released is some(duty) { " Their place as {duty.noun} was released." }
+          if effect.had_sat { <span class="warning">" They had already sat on this panel."</span> }
+          if effect.shortage is some(shortage) { <span class="danger">" {shortage.sentence}"</span> }
+        </p>
+      }
+    </div>
+    <button class="end" aria-label="Dismiss {alert.declarer}, {alert.surname}" on.click={await Server.alerts.dismiss(alert.id)}>"Dismiss"</button>
+  </article>
+}
+
+view Register(rows: List<ListedDeclaration>) {
+  live columns = [
+    data_table.column("declarer", "Colleague"),
+    data_table.column("family", "Family", cell_class: "wrap"),
+    data_table.column("panels", "Panels"),
+    data_table.column("note", "Connection", cell_class: "wrap"),
+    data_table.column("made_at", "Declared"),
+    data_table.actions_column("Actions", width: 110),
+  ]
+  live table = data_table.table(rows, row => "{row.declarer_id}/{row.family_id}", @columns, default_sort: "-made_at")
+
+  fn strike_out(row: ListedDeclaration) {
+    detail = "Only do this if it was a mistake. {row.declarer} could then interview this family, or hear its appeal."
+    if await dialog.confirm("Strike out this declaration?", detail: detail, accept: "Strike it out", is_destructive: true) {
+      await Server.alerts.strike_out(row.declarer_id, row.family_id)
+    }
+  }
+
+  <DataTable table={@table} label="Register" empty="Nobody has declared a family.">
+    view cell(row, field) {
+      match field {
+        "declarer" => <strong>{row.declarer}</strong>
+        "made_at" => <RelativeTime at={row.made_at} is_past={true}/>
+        "actions" => <button class="small ghost" aria-label="Strike out {row.declarer}, {row.family}" on.click={await strike_out(row)}>"Strike out"</button>
+        else => "{@table.cell_text(row, field)}"
+      }
+    }
+  </DataTable>
+}

@@ -1,0 +1,63 @@
+// What the registrar sees of people's declarations, and of what those have done to the roster.
+import fields
+import server/backend { User }
+import ./roles { Registrar }
+import ./state { Effect, State }
+
+pub data ListedAlert {
+  key id: Int,
+  raised_at: Moment,
+  declarer: Text,
+  surname: Text,
+  effects: List<Effect>,
+}
+
+// The alerts that she hasn't dealt with, newest first. To a teacher there are never any.
+export query waiting(user: User, db: State) -> List<ListedAlert> {
+  db.waiting_alerts(user).reversed().map(((id, alert)) => ListedAlert {
+    id,
+    raised_at: alert.raised_at,
+    declarer: alert.declarer,
+    surname: alert.surname,
+    effects: alert.effects,
+  })
+}
+
+export mutation dismiss(_: Registrar, edit db: State, id: Int) { db.dismiss_alert(id) }
+
+pub data ListedDeclaration {
+  declarer_id: Text,
+  family_id: Int,
+  declarer: Text,
+  family: Text,
+  panels: Text,
+  note: Text,
+  made_at: Moment,
+}
+
+pub ListedDeclaration is fields.Fields
+
+export query declarations(registrar: Registrar, db: State) -> List<ListedDeclaration> {
+  timetable = db.timetable().map(((_, panel)) => panel)
+  db.connections(registrar).filter_map(((declarer_id, family_id)) => {
+    declaration = try db.declaration(User.of_staff(registrar), declarer_id, family_id)
+    family = try db.families.get(family_id)
+    ListedDeclaration {
+      declarer_id,
+      family_id,
+      declarer: db.name_of(declarer_id),
+      family: "{family.surname} ({family.parents})",
+      panels: timetable
+        .filter(panel => panel.interviews(family_id))
+        .map(panel => Text(panel.name))
+        .join(", "),
+      note: declaration.note,
+      made_at: declaration.made_at,
+    }
+  })
+}
+
+// For a declaration that was made by mistake. It doesn't give back a place that was released.
+export mutation strike_out(_: Registrar, edit db: State, declarer_id: Text, family_id: Int) {
+  db.strike_out(declarer_id, family_id)
+}

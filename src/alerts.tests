@@ -1,0 +1,66 @@
+import test_tabs { css }
+import server/scenarios { becomes_true, kill, start, wait }
+import ./main { play }
+import ./scene { open_school }
+
+with scenarios
+
+test "the registrar is alerted at once to a released place and a shortage" with test_tabs {
+  play(() => {
+    school = open_school()
+    school.ann.takes(school.oak, :chair)
+    school.di.takes(school.yew, :interviewer)
+    tab = school.registrar.open_tab("/declarations")
+    expect tab.is_visible("Nobody has declared a family.") and tab.count(css("nav .badge")) == 0
+
+    for teacher in [school.di, school.bo, school.cy] { teacher.declares("Okafor") }
+    expect becomes_true(5s, () => tab.texts(css("nav .badge")) == ["2"])
+    expect tab.texts(css("article h3, article p")) == [
+      "Cy knows the Okafor family",
+      "Oak: No senior colleague is left to chair its appeals.",
+      "Di knows the Okafor family",
+      "Yew: Their place as subject interviewer was released.",
+    ]
+
+    wait(1s)
+    tab.click("Dismiss Cy, Okafor")
+    expect tab.texts(css("article h3")) == ["Di knows the Okafor family"]
+    expect tab.count(css("tbody tr")) == 3
+  })
+}
+
+test "dismissing an alert twice doesn't lose a later one, and alerts outlast a restart" {
+  play(() => {
+    school = open_school()
+    school.ann.takes(school.oak, :chair)
+    school.bo.takes(school.elm, :chair)
+    school.ann.declares("Marsh")
+    dismissing = Server.alerts.dismiss(school.registrar.send(Server.alerts.waiting())[0].id)
+    school.registrar.send(dismissing)
+    school.bo.declares("Singh")
+    school.registrar.send(dismissing)
+
+    kill()
+    start([])
+    expect school.registrar.send(Server.alerts.waiting()).map(alert => alert.declarer) == ["Bo"]
+    expect school.ed.client.send(Server.alerts.waiting()).is_empty()
+  })
+}
+
+test "only the registrar can strike out a mistaken declaration" with test_tabs {
+  play(() => {
+    school = open_school()
+    ann = school.ann
+    ann.client.send(ann.declaring("Okafor", note: "Neighbours"))
+    family_id = school.registrar.send(Server.alerts.declarations())[0].family_id
+    expect ann.client.send(Server.alerts.strike_out(ann.id, family_id)) fails e
+      and e.kind is :forbidden
+
+    tab = school.registrar.open_tab("/declarations")
+    expect tab.texts(css("tbody td"))[..4]
+      == ["Ann", "Okafor (Pat Okafor)", "Oak, Yew", "Neighbours"]
+    tab.click("Strike out Ann, Okafor (Pat Okafor)")
+    tab.click("Strike it out")
+    ann.takes(school.oak, :chair)
+  })
+}
