@@ -6,6 +6,7 @@ import ./account_mail
 import ./alerts
 import ./applicants
 import ./board
+import ./busy_times
 import ./connections
 import ./people
 import ./places
@@ -25,6 +26,7 @@ pub fn add(edit router: backend.Router) {
   alerts.add_routes(edit router)
   applicants.add_routes(edit router)
   board.add_routes(edit router)
+  busy_times.add_routes(edit router)
   connections.add_routes(edit router)
   people.add_routes(edit router)
   places.add_routes(edit router)

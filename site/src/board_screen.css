@@ -4,7 +4,6 @@ ul { list-style: none; margin: 0; padding: 0 }
 
 @media (min-width: 52rem) {
   .beside { grid-template-columns: 19rem minmax(0, 1fr) }
-  .own { position: sticky; top: calc(var(--look-bars) + 1rem) }
 }
 
 .own ul:empty { display: none }

@@ -6,6 +6,7 @@ import ../../share/duty { Duty }
 import ../../src/board { Board, ComingPanel, OwnPlace }
 import ../../src/places
 import ../../src/sitting { Sitting }
+import ./busy_card { BusyCard }
 import ./layout { Shell }
 import ./marks { DutyMark, LoadBar }
 import ./move_dialog { MoveDialog }
@@ -26,7 +27,10 @@ view BoardScreen(edit only_open: Bool = false) at "/panels" in Shell {
       <label><input type="checkbox" role="switch" checked={edit @only_open}/>"Only panels I can join"</label>
     </header>
     <div class="beside">
-      <OwnPlaces mine={@mine}/>
+      <aside class="stack">
+        <OwnPlaces mine={@mine}/>
+        <BusyCard/>
+      </aside>
       <div class="days">
         if @shown.is_empty() {
           <p class="empty">if @mine.coming.is_empty() { "No panels are coming up." } else { "There's no panel that you can join at the moment." }</p>
@@ -49,7 +53,7 @@ view BoardScreen(edit only_open: Bool = false) at "/panels" in Shell {
 view OwnPlaces(mine: Board) {
   var moving_from: Sitting? = none
 
-  <aside class="card stack own">
+  <div class="card stack own">
     <div class="row">
       <h2>"Your places"</h2>
       <span class="end muted tally">"{mine.own.size} of {mine.profile.cap}"</span>
@@ -66,7 +70,7 @@ view OwnPlaces(mine: Board) {
       }
     </ul>
     if @moving_from is some(from) { <MoveDialog colleague_id={mine.my_id} from={from} on.close={@moving_from = none}/> }
-  </aside>
+  </div>
 }
 
 view OwnPlaceRow(place: OwnPlace, my_id: Str, on.move) {
