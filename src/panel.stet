@@ -47,6 +47,8 @@ pub fn Panel.has_begun(self, now: Moment) -> Bool { now >= @span.starts }
 
 pub fn Panel.duty_of(self, id: Str) -> Duty? { Duty.all.first_where(duty => @holder(duty) == id) }
 
+pub fn Panel.empty_duties(self) -> List<Duty> { Duty.all.filter(duty => @holder(duty) is none) }
+
 pub fn Panel.interviews(self, family_id: Int) -> Bool {
   @applicants.any(applicant => applicant.family_id == family_id)
 }

@@ -8,6 +8,7 @@ import ./applicants
 import ./board
 import ./busy_times
 import ./connections
+import ./grid
 import ./people
 import ./places
 import ./reset
@@ -28,6 +29,7 @@ pub fn add(edit router: backend.Router) {
   board.add_routes(edit router)
   busy_times.add_routes(edit router)
   connections.add_routes(edit router)
+  grid.add_routes(edit router)
   people.add_routes(edit router)
   places.add_routes(edit router)
   reset.add_routes(edit router)
