@@ -12,6 +12,7 @@ import ./grid
 import ./people
 import ./places
 import ./reset
+import ./round
 import ./state { database }
 import ./timetable
 
@@ -33,6 +34,7 @@ pub fn add(edit router: backend.Router) {
   people.add_routes(edit router)
   places.add_routes(edit router)
   reset.add_routes(edit router)
+  round.add_routes(edit router)
   timetable.add_routes(edit router)
   backend.add_sign_out(edit router, database)
   router.background(() => account_mail.send_links(database))

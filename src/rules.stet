@@ -9,7 +9,7 @@ pub State is saved_state.Stored {
 
   fn rules(before: State, after: State, edit tx: saved_state.Tx) {
     // A new table won't compile until it's listed here.
-    State { colleagues: _, panels, families, declarations, alerts: _, last_id: _, last_alert_id: _ } = after
+    State { colleagues: _, panels, families: _, declarations, alerts: _, last_id: _, last_alert_id: _ } = after
     now = tx.now
 
     // The first four are true of an empty roster, and these keep them true.
@@ -50,7 +50,6 @@ pub State is saved_state.Stored {
     )
     proved require kept_reserve
 
-    is_cleared = panels.size() == 0 and families.size() == 0
     sitters_stay_barred = panels.all_changes(before.panels, (_, was, changed) => {
       earlier = was else return true
       not earlier.has_sat(now) or (changed is some(panel) and panel.keeps_record_of(earlier, now))
@@ -58,7 +57,7 @@ pub State is saved_state.Stored {
 
     kept_record = tx.keeps_rule(
       "whoever has interviewed a child stays barred from their appeal",
-      is_cleared or sitters_stay_barred,
+      after.is_round_empty() or sitters_stay_barred,
     )
     proved require kept_record
 

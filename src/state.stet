@@ -60,6 +60,15 @@ pub fn State.remove_colleague(edit self, id: Str) {
   @colleagues.remove(id)
 }
 
+pub fn State.is_round_empty(self) -> Bool { @panels.size() == 0 and @families.size() == 0 }
+
+pub fn State.clear_round(edit self) {
+  @panels.clear()
+  @families.clear()
+  @declarations.clear()
+  @alerts.clear()
+}
+
 pub const database = saved_state.Database<State>.new()
 
 // People sign in with an email address that they've shown is theirs. Their session is in a cookie.

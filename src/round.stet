@@ -1,0 +1,99 @@
+// Starting and ending a round of admissions: loading the sample school, and clearing everything.
+import calls
+import time
+import server/backend { Tx }
+import server/members
+import ./colleague { Colleague, Profile }
+import ./panel { Applicant, Panel }
+import ./roles { Registrar }
+import ./sample
+import ./school_time { Slot }
+import ./span { Span }
+import ./state { database, Family, State }
+
+export query is_empty(_: Registrar, db: State) -> Bool { db.is_round_empty() }
+
+// The sample's panels are in the week after next, so that there's time to try it.
+export mutation load_sample(_: Registrar, edit db: State, edit tx: Tx) {
+  if not db.is_round_empty() {
+    fail calls.invalid("The sample can only be loaded into an empty round.")
+  }
+
+  // The rules still check this change when it runs, and a test loads it.
+  tx.skip_proof()
+  monday = school_time.today(tx.now).monday().plus_days(14) else never
+  staff = sample.Teacher.all.map(teacher => add_teacher(edit db, edit tx, teacher, monday))
+  families = sample.Family.all.map(family => add_family(edit db, family))
+  panels = sample.Panel.all.map(panel => add_panel(edit db, panel, families, monday))
+
+  for (panel, duty, teacher) in sample.places {
+    // A teacher who is left from an earlier sample may have been edited, and so be refused.
+    _ = db.sign_up(staff[Int(teacher)], panels[Int(panel)], duty, tx.now)
+  }
+
+  for (teacher, family, note) in sample.declarations {
+    db.declare(staff[Int(teacher)], families[Int(family)], note, tx.now)
+  }
+}
+
+// Their account has no password. To sign in as them, the registrar sends them an invitation.
+fn add_teacher(edit db: State, edit tx: Tx, teacher: sample.Teacher, monday: time.Date) -> Text {
+  if tx.members.by_name(teacher.email()) is some(member) { return member.id }
+
+  member = members.add_account(edit tx, teacher.email(), members.no_password(), database)
+  profile = Profile {
+    name: teacher.full_name,
+    subject: teacher.subject,
+    is_senior: teacher.is_senior,
+    cap: teacher.cap,
+  }
+
+  busy = sample.busy_times
+    .filter(it => it.0 == teacher)
+    .map(((_, day, from, to)) => span_in_week(monday, day, from, to))
+  db.colleagues.insert(member.id, Colleague { profile, busy })
+  member.id
+}
+
+fn add_family(edit db: State, family: sample.Family) -> Int {
+  id = db.new_id()
+  db.families.insert(id, Family { surname: family.surname, parents: family.parents })
+  id
+}
+
+fn add_panel(edit db: State, panel: sample.Panel, family_ids: [Int], monday: time.Date) -> Int {
+  applicants = sample.applicants.filter(it => it.0 == panel).map(((_, first_name, family)) => {
+    Applicant { id: db.new_id(), first_name, family_id: family_ids[Int(family)] }
+  })
+
+  (id, span) = (db.new_id(), span_in_week(monday, panel.day, panel.from, panel.to))
+  db.panels.insert(id, Panel {
+    name: panel.title,
+    subject: panel.subject,
+    room: panel.room,
+    span,
+    applicants,
+  })
+
+  id
+}
+
+fn span_in_week(monday: time.Date, day: Int, from: Str, to: Str) -> Span {
+  school_time.span_of(Slot {
+    day: monday.plus_days(day) else never,
+    from: time.TimeOfDay.parse(from) else never,
+    to: time.TimeOfDay.parse(to) else never,
+  })
+}
+
+// For when the last appeal has been heard. The staff stay, apart from the sample's teachers whom
+// nobody has signed in as, who would otherwise be counted in a real round's reserve.
+export mutation clear(registrar: Registrar, edit db: State, edit tx: Tx) {
+  db.clear_round()
+  for teacher in sample.Teacher.all {
+    member = tx.members.by_name(teacher.email()) else continue
+    if not member.invited { continue }
+    members.withdraw_invitation(edit tx, member.id, members.as_staff(registrar), database)
+    db.colleagues.remove(member.id)
+  }
+}

@@ -1,0 +1,56 @@
+import test_tabs { css }
+import server/scenarios { TestClient, anonymous, checkpoint, move_clock }
+import ./account { mailed_code, signed_in }
+import ./alerts
+import ./board
+import ./grid
+import ./main { play }
+import ./people { joined, listed }
+import ./reset
+
+with scenarios
+
+pub fn sample_teacher(teacher: sample.Teacher) -> TestClient {
+  (registrar, since) = (signed_in("registrar"), checkpoint())
+  registrar.send(
+    Server.people.invite(listed(registrar, teacher.full_name).profile, teacher.email())
+  )
+  code = mailed_code(teacher.name, since, domain: "school.example")
+  anonymous().send(Server.reset.set_password(code, "a-password"))
+  signed_in(teacher.name, domain: "school.example")
+}
+
+test "the sample loads once, with every place that it lists but the one that's released" {
+  play(() => {
+    registrar = signed_in("registrar")
+    registrar.send(Server.round.load_sample())
+    whole = registrar.send(Server.grid.whole())
+    expect whole.rows.size == 14
+      and whole.columns.size == 10
+      and whole.rows.sum(row => row.load) == 18
+    expect registrar.send(Server.alerts.waiting()).map(alert => alert.declarer) == ["Yusuf Idris"]
+    expect sample_teacher(:duffy).send(Server.board.mine()).own.size == 2
+    expect registrar.send(Server.round.load_sample()) fails e and e.message.contains("empty round")
+  })
+}
+
+test "clearing a round that has sat keeps just the staff who have signed in" with test_tabs {
+  play(() => {
+    (registrar, _) = (signed_in("registrar"), joined("ann"))
+    registrar.send(Server.round.load_sample())
+    _ = sample_teacher(:duffy)
+    move_clock(24h * 21)
+
+    tab = registrar.open_tab("/timetable")
+    tab.click("Clear this round")
+    expect tab.is_disabled("Clear it")
+    tab.type("Type “clear” to confirm", "clear")
+    tab.click("Clear it")
+    expect registrar.send(Server.people.list()).size == 3
+    expect registrar.send(Server.alerts.declarations()).is_empty()
+    expect registrar.send(Server.alerts.waiting()).is_empty()
+
+    tab.click("Load a sample school")
+    expect tab.count(css("tbody tr")) == 10 and registrar.send(Server.people.list()).size == 16
+  })
+}
