@@ -92,7 +92,9 @@ pub fn State.connections(self, _: Registrar) -> List<(Text, Int)> { @declaration
 // The surnames of the families on this panel that someone has declared.
 pub fn State.families_known(self, _: Registrar, id: Str, panel: Panel) -> List<Text> {
   declared = @declarations.all().under(id).keys().map(key => key.1)
-  declared.filter(family_id => panel.interviews(family_id)).filter_map(family_id => Text((try @families.get(family_id)).surname))
+  declared
+    .filter(family_id => panel.interviews(family_id))
+    .filter_map(family_id => Text((try @families.get(family_id)).surname))
 }
 
 // The ids of those who could hear a panel's appeals. `chairs` are the senior ones.
@@ -101,8 +103,14 @@ pub data Reserve { chairs: List<Text>, others: List<Text>, shortage: Shortage? }
 pub fn State.reserve_for(self, _: Registrar, panel: Panel) -> Reserve {
   // Nobody is offered for the appeal of a child whom they've interviewed or declared, and nobody
   // else is left out.
-  claim every id: Text { (result.chairs.has(id) or result.others.has(id)) == @is_uninvolved(id, panel) }
+  claim every id: Text {
+    (result.chairs.has(id) or result.others.has(id)) == @is_uninvolved(id, panel)
+  }
 
   free = @reserve(panel)
-  Reserve { chairs: free.filter(id => @is_senior(id)), others: free.filter(id => not @is_senior(id)), shortage: @shortage(panel) }
+  Reserve {
+    chairs: free.filter(id => @is_senior(id)),
+    others: free.filter(id => not @is_senior(id)),
+    shortage: @shortage(panel),
+  }
 }

@@ -40,7 +40,15 @@ fn set_up_users(name: Str) -> Customer {
   Customer {
     people: [teacher],
     staff: [copy registrar],
-    staff_only: ["/_calls/alerts/* except /_calls/alerts/waiting", "/_calls/applicants/*", "/_calls/grid/*", "/_calls/people/*", "/_calls/places/record_stand_in", "/_calls/round/*", "/_calls/timetable/*"],
+    staff_only: [
+      "/_calls/alerts/* except /_calls/alerts/waiting",
+      "/_calls/applicants/*",
+      "/_calls/grid/*",
+      "/_calls/people/*",
+      "/_calls/places/record_stand_in",
+      "/_calls/round/*",
+      "/_calls/timetable/*",
+    ],
     refused: [(signed_out, "/_calls/account/me")],
     leavers: [(leaver, registrar.new_call(Server.people.disable(leaver_id)))],
   }

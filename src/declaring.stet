@@ -10,12 +10,7 @@ pub data Declaration { note: Note, made_at: Moment }
 pub data Effect { panel_name: Text, released: Duty?, had_sat: Bool, shortage: Shortage? }
 
 // An alert keeps the names as they were, so that it still makes sense after a panel is deleted.
-pub data Alert {
-  raised_at: Moment,
-  declarer: Text,
-  surname: Text,
-  effects: List<Effect>,
-}
+pub data Alert { raised_at: Moment, declarer: Text, surname: Text, effects: List<Effect> }
 
 // The made-up owner of every alert's private row.
 const alert_owner = "registrar"
@@ -65,6 +60,8 @@ fn State.step_aside(edit self, id: Str, family_id: Int, now: Moment) -> List<Eff
 
 fn Effect.matters(self) -> Bool { @released is not none or @had_sat or @shortage is not none }
 
-pub fn State.strike_out(edit self, id: Str, family_id: Int) { @declarations.remove((id, family_id)) }
+pub fn State.strike_out(edit self, id: Str, family_id: Int) {
+  @declarations.remove((id, family_id))
+}
 
 pub fn State.dismiss_alert(edit self, id: Int) { @alerts.remove(id) }

@@ -1,4 +1,5 @@
 // The registrar's grid of staff against panels.
+import fields
 import server/backend { Now, User }
 import ../share/duty { Duty }
 import ../share/obstacle { Obstacle }
@@ -24,6 +25,8 @@ pub data Column {
 
 // `cells` has one for each column.
 pub data Row { key id: Text, profile: Profile, load: Int, cells: List<Cell> }
+
+pub Row is fields.Fields
 
 pub data Cell {
   standing: Standing,

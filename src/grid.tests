@@ -1,6 +1,9 @@
 import calls
-import server/scenarios
+import test_tabs { css }
+import server/scenarios { becomes_true, wait }
+import ./account { signed_in }
 import ./main { play }
+import ./people
 import ./places
 import ./scene { School, open_school }
 
@@ -41,5 +44,65 @@ test "the grid offers a place just when the server would give it" {
     // Oak needs both Cy and Ed in reserve. Either could observe Elm, and Yew could have Bo, Cy or
     // Di.
     expect given == 5
+  })
+}
+
+// ## Through the page
+
+test "an empty roster offers the sample, and a teacher can't open the grid" with test_tabs {
+  play(() => {
+    tab = signed_in("registrar").open_tab("/")
+    tab.click("Load a sample school")
+    expect tab.is_visible("12 places to fill")
+    expect people.joined("ann")
+      .open_tab("/grid")
+      .is_visible("You don't have permission to do that.")
+  })
+}
+
+test "the grid shows the empty places, the loads and who is left for appeals" with test_tabs {
+  play(() => {
+    school = half_filled_school()
+    tab = school.registrar.open_tab("/")
+    expect tab.texts(css("thead strong")) == ["Oak", "Elm", "Yew"]
+    expect tab.texts(css("thead .unfilled")) == ["O", "S", "O", "C", "S"]
+    expect tab.texts(css("tbody .name")) == ["Ann", "Bo", "Cy", "Di", "Ed"]
+    expect tab.texts(css("tbody .load")) == ["2/2", "1/2", "0/2", "1/2", "0/2"]
+    expect tab.texts(css("tbody .duty")) == ["C", "O", "C", "S"]
+    expect tab.texts(css(".reserve"))
+      == ["1 chair 1 other", "2 chairs 2 others", "2 chairs 2 others"]
+    expect tab.count(css(".reserve.tight")) == 1 and tab.count(css("td.engaged")) == 3
+    expect tab.texts(css(".totals span"))
+      == ["5 places to fill", "1 at their cap", "Every appeal can be heard"]
+    for label in [
+      "Bo, Oak: Knows a family",
+      "Cy, Oak: Needed for appeals",
+      "Ed, Oak: Needed for appeals",
+      "Ann, Elm: Free for appeals",
+    ] {
+      expect tab.count(square(label)) == 1
+    }
+
+    school.cy.declares("Okafor")
+    expect becomes_true(5s, () => tab.is_visible("Short for appeals: Oak"))
+    expect tab.texts(css(".reserve.short")) == ["0 chairs 1 other"]
+    expect tab.count(square("Bo, Yew: Needed for appeals")) == 1
+      and tab.count(square("Ed, Yew: Free for appeals")) == 1
+  })
+}
+
+// The cell whose label begins with this.
+fn square(label: Str) -> Text { css("td[aria-label^='{label}']") }
+
+test "the keys move the cursor, which stays with its person through a search" with test_tabs {
+  play(() => {
+    tab = half_filled_school().registrar.open_tab("/")
+    tab.click(square("Ann, Oak"))
+    for key in ["up", "down", "down", "down", "end", "right", "left"] { tab.press(key) }
+    expect tab.is_focused(square("Di, Elm"))
+    tab.type("Find staff", "maths")
+    wait(1s)
+    expect tab.texts(css("tbody .name")) == ["Ann", "Di"]
+    expect tab.attribute(square("Di, Elm"), "aria-selected") == "true"
   })
 }

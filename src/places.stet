@@ -87,8 +87,10 @@ export query destinations(
   freed = db.without_place(acting.id, from, now)
   freed.timetable().filter_map(((id, panel)) => {
     duties = Duty.all.filter(duty => {
-      (id != from or duty != present_duty) and freed.foreseen_obstacle(acting, panel, duty, now) is none
+      (id != from or duty != present_duty)
+        and freed.foreseen_obstacle(acting, panel, duty, now) is none
     })
+
     if duties.is_empty() { none } else { Destination { sitting: Sitting(id, panel), duties } }
   })
 }

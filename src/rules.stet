@@ -9,7 +9,16 @@ pub State is saved_state.Stored {
 
   fn rules(before: State, after: State, edit tx: saved_state.Tx) {
     // A new table won't compile until it's listed here.
-    State { colleagues: _, panels, families: _, declarations, alerts: _, last_id: _, last_alert_id: _ } = after
+    State {
+      colleagues: _,
+      panels,
+      families: _,
+      declarations,
+      alerts: _,
+      last_id: _,
+      last_alert_id: _,
+    } = after
+
     now = tx.now
 
     // The first four are true of an empty roster, and these keep them true.

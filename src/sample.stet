@@ -2,63 +2,63 @@
 import ../share/duty { Duty }
 import ../share/subject { Subject }
 
-pub table Teacher | full_name: Str | subject: Subject | is_senior: Bool | cap: Int {
-  ashworth | "Helen Ashworth" | :english | true | 3
-  banerjee | "Ravi Banerjee" | :maths | true | 3
-  castellan | "Miriam Castellan" | :languages | true | 3
-  duffy | "Owen Duffy" | :science | true | 2
-  eze | "Grace Eze" | :humanities | true | 3
-  fairley | "Tom Fairley" | :maths | false | 3
-  gill | "Simran Gill" | :maths | false | 2
-  holt | "Imogen Holt" | :english | false | 4
-  idris | "Yusuf Idris" | :english | false | 3
-  jansen | "Petra Jansen" | :science | false | 3
-  kowal | "Daniel Kowal" | :science | false | 2
-  laurent | "Celine Laurent" | :languages | false | 3
-  mbeki | "Felix Mbeki" | :music | false | 2
-  novak | "Anna Novak" | :art | false | 4
+pub table Teacher | full_name: Str     | subject: Subject | is_senior: Bool | cap: Int {
+  ashworth        | "Helen Ashworth"   | :english         | true            | 3
+  banerjee        | "Ravi Banerjee"    | :maths           | true            | 3
+  castellan       | "Miriam Castellan" | :languages       | true            | 3
+  duffy           | "Owen Duffy"       | :science         | true            | 2
+  eze             | "Grace Eze"        | :humanities      | true            | 3
+  fairley         | "Tom Fairley"      | :maths           | false           | 3
+  gill            | "Simran Gill"      | :maths           | false           | 2
+  holt            | "Imogen Holt"      | :english         | false           | 4
+  idris           | "Yusuf Idris"      | :english         | false           | 3
+  jansen          | "Petra Jansen"     | :science         | false           | 3
+  kowal           | "Daniel Kowal"     | :science         | false           | 2
+  laurent         | "Celine Laurent"   | :languages       | false           | 3
+  mbeki           | "Felix Mbeki"      | :music           | false           | 2
+  novak           | "Anna Novak"       | :art             | false           | 4
 }
 
 // `day` counts from Monday, which is 0.
-pub table Panel | title: Str | subject: Subject | room: Str | day: Int | from: Str | to: Str {
-  alder | "Alder" | :maths | "Old Library" | 0 | "09:00" | "10:30"
-  birch | "Birch" | :english | "Room 12" | 0 | "09:30" | "11:00"
-  cedar | "Cedar" | :science | "Lab 2" | 0 | "14:00" | "15:30"
-  elm | "Elm" | :english | "Old Library" | 1 | "09:00" | "10:30"
-  hazel | "Hazel" | :languages | "Room 7" | 1 | "11:00" | "12:30"
-  larch | "Larch" | :maths | "Room 12" | 1 | "11:00" | "12:30"
-  maple | "Maple" | :music | "Recital Room" | 2 | "09:30" | "11:00"
-  oak | "Oak" | :science | "Lab 2" | 2 | "13:30" | "15:00"
-  rowan | "Rowan" | :maths | "Old Library" | 3 | "09:00" | "10:30"
-  willow | "Willow" | :english | "Room 12" | 3 | "10:30" | "12:00"
+pub table Panel | title: Str | subject: Subject | room: Str      | day: Int | from: Str | to: Str {
+  alder         | "Alder"    | :maths           | "Old Library"  | 0        | "09:00"   | "10:30"
+  birch         | "Birch"    | :english         | "Room 12"      | 0        | "09:30"   | "11:00"
+  cedar         | "Cedar"    | :science         | "Lab 2"        | 0        | "14:00"   | "15:30"
+  elm           | "Elm"      | :english         | "Old Library"  | 1        | "09:00"   | "10:30"
+  hazel         | "Hazel"    | :languages       | "Room 7"       | 1        | "11:00"   | "12:30"
+  larch         | "Larch"    | :maths           | "Room 12"      | 1        | "11:00"   | "12:30"
+  maple         | "Maple"    | :music           | "Recital Room" | 2        | "09:30"   | "11:00"
+  oak           | "Oak"      | :science         | "Lab 2"        | 2        | "13:30"   | "15:00"
+  rowan         | "Rowan"    | :maths           | "Old Library"  | 3        | "09:00"   | "10:30"
+  willow        | "Willow"   | :english         | "Room 12"      | 3        | "10:30"   | "12:00"
 }
 
 pub table Family | surname: Str | parents: Str {
-  abara | "Abara" | "Chidi and Ngozi Abara"
-  bellamy | "Bellamy" | "Kate Bellamy"
-  chen | "Chen" | "Wei and Laura Chen"
-  doyle | "Doyle" | "Niamh and Sean Doyle"
-  ellery | "Ellery" | "Marcus Ellery"
-  farouk | "Farouk" | "Amira and Hassan Farouk"
-  greer | "Greer" | "Fiona Greer and Jo Platt"
-  hallam | "Hallam" | "Robert and Susan Hallam"
-  iyer | "Iyer" | "Lakshmi and Arun Iyer"
-  joyce | "Joyce" | "Bridget Joyce"
-  kessler | "Kessler" | "David and Ruth Kessler"
-  lindo | "Lindo" | "Marcia Lindo"
-  moretti | "Moretti" | "Paolo and Claire Moretti"
-  nash | "Nash" | "Stephen Nash"
-  osei | "Osei" | "Abena and Kofi Osei"
-  pryce | "Pryce" | "Gwen and Huw Pryce"
-  quinn | "Quinn" | "Alison Quinn"
-  rahman | "Rahman" | "Nadia and Tariq Rahman"
-  sato | "Sato" | "Emi and Ken Sato"
-  thorne | "Thorne" | "Judith Thorne"
-  usher | "Usher" | "Neil and Pam Usher"
-  varga | "Varga" | "Eszter Varga"
-  whitlock | "Whitlock" | "James and Priya Whitlock"
-  yilmaz | "Yilmaz" | "Deniz and Elif Yilmaz"
-  zielinski | "Zielinski" | "Marta Zielinska"
+  abara          | "Abara"      | "Chidi and Ngozi Abara"
+  bellamy        | "Bellamy"    | "Kate Bellamy"
+  chen           | "Chen"       | "Wei and Laura Chen"
+  doyle          | "Doyle"      | "Niamh and Sean Doyle"
+  ellery         | "Ellery"     | "Marcus Ellery"
+  farouk         | "Farouk"     | "Amira and Hassan Farouk"
+  greer          | "Greer"      | "Fiona Greer and Jo Platt"
+  hallam         | "Hallam"     | "Robert and Susan Hallam"
+  iyer           | "Iyer"       | "Lakshmi and Arun Iyer"
+  joyce          | "Joyce"      | "Bridget Joyce"
+  kessler        | "Kessler"    | "David and Ruth Kessler"
+  lindo          | "Lindo"      | "Marcia Lindo"
+  moretti        | "Moretti"    | "Paolo and Claire Moretti"
+  nash           | "Nash"       | "Stephen Nash"
+  osei           | "Osei"       | "Abena and Kofi Osei"
+  pryce          | "Pryce"      | "Gwen and Huw Pryce"
+  quinn          | "Quinn"      | "Alison Quinn"
+  rahman         | "Rahman"     | "Nadia and Tariq Rahman"
+  sato           | "Sato"       | "Emi and Ken Sato"
+  thorne         | "Thorne"     | "Judith Thorne"
+  usher          | "Usher"      | "Neil and Pam Usher"
+  varga          | "Varga"      | "Eszter Varga"
+  whitlock       | "Whitlock"   | "James and Priya Whitlock"
+  yilmaz         | "Yilmaz"     | "Deniz and Elif Yilmaz"
+  zielinski      | "Zielinski"  | "Marta Zielinska"
 }
 
 // The Abaras and the Hallams have twins, who are on different panels.

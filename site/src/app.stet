@@ -8,6 +8,7 @@ import ./account_screen
 import ./board_screen
 import ./declarations_screen
 import ./families_screen
+import ./grid_screen
 import ./reset_screens
 import ./sign_in { SignInForm }
 import ./staff_screen
@@ -20,7 +21,7 @@ view Home() at "/" in Shell {
   live me = await Server.account.me()
 
   task send_on {
-    router.replace(if @me.is_registrar { "/staff" } else { "/panels" })
+    router.replace(if @me.is_registrar { "/grid" } else { "/panels" })
   }
 
   <main></main>

@@ -14,7 +14,9 @@ import ./when
 
 view BoardScreen(edit only_open: Bool = false) at "/panels" in Shell {
   live mine = await Server.board.mine()
-  live shown = @mine.coming.filter(panel => not @only_open or panel.places.any(place => place.obstacle is none))
+  live shown = @mine.coming.filter(
+    panel => not @only_open or panel.places.any(place => place.obstacle is none)
+  )
   live days = Set.of(@shown.map(panel => panel.sitting.details.slot.day))
 
   <title>"Panels"</title>
@@ -22,9 +24,13 @@ view BoardScreen(edit only_open: Bool = false) at "/panels" in Shell {
     <header>
       <hgroup>
         <h1>"Interview panels"</h1>
-        <p>"Before you take a place, " <a href="/families">"declare any family that you know"</a> "."</p>
+        <p>
+          "Before you take a place, " <a href="/families">"declare any family that you know"</a> "."
+        </p>
       </hgroup>
-      <label><input type="checkbox" role="switch" checked={edit @only_open}/>"Only panels I can join"</label>
+      <label>
+        <input type="checkbox" role="switch" checked={edit @only_open}/>"Only panels I can join"
+      </label>
     </header>
     <div class="beside">
       <aside class="stack">
@@ -33,7 +39,13 @@ view BoardScreen(edit only_open: Bool = false) at "/panels" in Shell {
       </aside>
       <div class="days">
         if @shown.is_empty() {
-          <p class="empty">if @mine.coming.is_empty() { "No panels are coming up." } else { "There's no panel that you can join at the moment." }</p>
+          <p class="empty">
+            if @mine.coming.is_empty() {
+              "No panels are coming up."
+            } else {
+              "There's no panel that you can join at the moment."
+            }
+          </p>
         }
         for day in @days key day {
           <section>
@@ -69,7 +81,9 @@ view OwnPlaces(mine: Board) {
         <OwnPlaceRow place={place} my_id={mine.my_id} on.move={@moving_from = place.sitting}/>
       }
     </ul>
-    if @moving_from is some(from) { <MoveDialog colleague_id={mine.my_id} from={from} on.close={@moving_from = none}/> }
+    if @moving_from is some(from) {
+      <MoveDialog colleague_id={mine.my_id} from={from} on.close={@moving_from = none}/>
+    }
   </div>
 }
 
@@ -92,8 +106,16 @@ view OwnPlaceRow(place: OwnPlace, my_id: Str, on.move) {
         if place.has_begun {
           <span class="badge">"Sat"</span>
         } else {
-          <button class="small" aria-label="Move from {@details.name}" on.click={on.move()}>"Move"</button>
-          <button class="small ghost" aria-label="Give up {@details.name}" on.click={await give_up()}>"Give up"</button>
+          <button class="small" aria-label="Move from {@details.name}" on.click={on.move()}>
+            "Move"
+          </button>
+          <button
+            class="small ghost"
+            aria-label="Give up {@details.name}"
+            on.click={await give_up()}
+          >
+            "Give up"
+          </button>
         }
       </div>
     </div>
@@ -116,7 +138,9 @@ view PanelCard(panel: ComingPanel, my_id: Str) {
       <span class="badge end">{@details.subject.label}</span>
     </div>
     <p class="muted where">"{when.hours(@details.slot)} · {@details.room}"</p>
-    <p class="group">if panel.applicants.is_empty() { "No applicants yet" } else { {panel.applicants.join(", ")} }</p>
+    <p class="group">
+      if panel.applicants.is_empty() { "No applicants yet" } else { {panel.applicants.join(", ")} }
+    </p>
     <ul>
       for place in panel.places {
         <li>
@@ -128,9 +152,17 @@ view PanelCard(panel: ComingPanel, my_id: Str) {
             } else if place.holder is some(name) {
               {name}
             } else if place.obstacle is some(obstacle) {
-              <small class="muted">if @is_mine { "Open" } else { {obstacle.hint()} }</small>
+              <small class="muted">
+                if @is_mine { "Open" } else { {obstacle.hint()} }
+              </small>
             } else {
-              <button class="small" aria-label="Sign up as {place.duty.noun} on {@details.name}" on.click={await sign_up(place.duty)}>"Sign up"</button>
+              <button
+                class="small"
+                aria-label="Sign up as {place.duty.noun} on {@details.name}"
+                on.click={await sign_up(place.duty)}
+              >
+                "Sign up"
+              </button>
             }
           </span>
         </li>

@@ -13,7 +13,9 @@ pub view BusyCard() {
   <div class="card stack busy-times">
     <div class="row">
       <h2>"Busy times"</h2>
-      <button class="small end" aria-label="Add a busy time" on.click={@is_adding = true}>"Add"</button>
+      <button class="small end" aria-label="Add a busy time" on.click={@is_adding = true}>
+        "Add"
+      </button>
     </div>
     if @slots is some(slots) and not slots.is_empty() {
       <ul class="list" tabindex="-1">
@@ -21,7 +23,13 @@ pub view BusyCard() {
           text = when.day_and_hours(slot)
           <li>
             <div>{text}</div>
-            <button class="ghost icon small" aria-label="Remove {text}" on.click={await Server.busy_times.remove(slot)}><Icon name={icons.x}/></button>
+            <button
+              class="ghost icon small"
+              aria-label="Remove {text}"
+              on.click={await Server.busy_times.remove(slot)}
+            >
+              <Icon name={icons.x}/>
+            </button>
           </li>
         }
       </ul>

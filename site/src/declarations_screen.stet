@@ -20,7 +20,9 @@ view DeclarationsScreen() at "/declarations" in Shell {
     <section tabindex="-1">
       <h2>"Alerts"</h2>
       if @waiting.is_empty() {
-        <p class="muted">"Nothing is waiting. You'll be alerted when a declaration empties a place or leaves an appeal short."</p>
+        <p class="muted">
+          "Nothing is waiting. You'll be alerted when a declaration empties a place or leaves an appeal short."
+        </p>
       }
       for alert in @waiting { <AlertCard alert={alert}/> }
     </section>
@@ -40,12 +42,22 @@ view AlertCard(alert: ListedAlert) {
         <p>
           <strong>"{effect.panel_name}:"</strong>
           if effect.released is some(duty) { " Their place as {duty.noun} was released." }
-          if effect.had_sat { <span class="warning">" They had already sat on this panel."</span> }
-          if effect.shortage is some(shortage) { <span class="danger">" {shortage.sentence}"</span> }
+          if effect.had_sat {
+            <span class="warning">" They had already sat on this panel."</span>
+          }
+          if effect.shortage is some(shortage) {
+            <span class="danger">" {shortage.sentence}"</span>
+          }
         </p>
       }
     </div>
-    <button class="end" aria-label="Dismiss {alert.declarer}, {alert.surname}" on.click={await Server.alerts.dismiss(alert.id)}>"Dismiss"</button>
+    <button
+      class="end"
+      aria-label="Dismiss {alert.declarer}, {alert.surname}"
+      on.click={await Server.alerts.dismiss(alert.id)}
+    >
+      "Dismiss"
+    </button>
   </article>
 }
 
@@ -58,11 +70,21 @@ view Register(rows: List<ListedDeclaration>) {
     data_table.column("made_at", "Declared"),
     data_table.actions_column("Actions", width: 110),
   ]
-  live table = data_table.table(rows, row => "{row.declarer_id}/{row.family_id}", @columns, default_sort: "-made_at")
+  live table = data_table.table(
+    rows,
+    row => "{row.declarer_id}/{row.family_id}",
+    @columns,
+    default_sort: "-made_at",
+  )
 
   fn strike_out(row: ListedDeclaration) {
     detail = "Only do this if it was a mistake. {row.declarer} could then interview this family, or hear its appeal."
-    if await dialog.confirm("Strike out this declaration?", detail: detail, accept: "Strike it out", is_destructive: true) {
+    if await dialog.confirm(
+      "Strike out this declaration?",
+      detail: detail,
+      accept: "Strike it out",
+      is_destructive: true,
+    ) {
       await Server.alerts.strike_out(row.declarer_id, row.family_id)
     }
   }
@@ -72,7 +94,13 @@ view Register(rows: List<ListedDeclaration>) {
       match field {
         "declarer" => <strong>{row.declarer}</strong>
         "made_at" => <RelativeTime at={row.made_at} is_past={true}/>
-        "actions" => <button class="small ghost" aria-label="Strike out {row.declarer}, {row.family}" on.click={await strike_out(row)}>"Strike out"</button>
+        "actions" => <button
+          class="small ghost"
+          aria-label="Strike out {row.declarer}, {row.family}"
+          on.click={await strike_out(row)}
+        >
+          "Strike out"
+        </button>
         else => "{@table.cell_text(row, field)}"
       }
     }

@@ -1,7 +1,7 @@
 // Where someone looks through the applicants' families, and declares those that they know.
-import extra/data_table { DataTable }
 import icons { Icon }
 import locale
+import extra/data_table { DataTable }
 import widgets/dialog
 import widgets/toasts
 import ../../src/connections { FamilyRow }
@@ -20,17 +20,26 @@ view FamiliesScreen() at "/families" in Shell {
 
   // With short pages, someone might stop at the first and miss a family that they know.
   var query = data_table.Query { page_size: 100 }
-  live table = data_table.table(@families, family => "{family.id}", @columns, @query, default_sort: "surname", on.query: @query = value)
+  live table = data_table.table(
+    @families,
+    family => "{family.id}",
+    @columns,
+    @query,
+    default_sort: "surname",
+    on.query: @query = value,
+  )
 
   <title>"Families"</title>
   <main class="flow">
     <header>
       <hgroup>
         <h1>"Do you know any of these families?"</h1>
-        <p>"Only you and the registrar can see what you declare. You won't interview the child or hear their appeal."</p>
+        <p>
+          "Only you and the registrar can see what you declare. You won't interview the child or hear their appeal."
+        </p>
       </hgroup>
     </header>
-    <DataTable table={@table} label="Families" empty="Nobody has applied yet." >
+    <DataTable table={@table} label="Families" empty="Nobody has applied yet.">
       view cell(family, field) {
         match field {
           "surname" => <strong>{family.surname}</strong>
@@ -50,7 +59,13 @@ view Connection(family: FamilyRow, on.declare) {
     <span class="badge warning"><Icon name={icons.lock}/>"Declared"</span>
     " {note}"
   } else {
-    <button class="small" aria-label="I know them: {family.surname}, {family.parents}" on.click={on.declare()}>"I know them"</button>
+    <button
+      class="small"
+      aria-label="I know them: {family.surname}, {family.parents}"
+      on.click={on.declare()}
+    >
+      "I know them"
+    </button>
   }
 }
 
@@ -71,7 +86,9 @@ view DeclareDialog(family: FamilyRow, on.close) {
         <p class="alert warning">"This releases your place on {locale.list(family.my_panels)}."</p>
       }
       <div>
-        <label>"How do you know them? (optional)" <textarea name="note" rows="2" autofocus></textarea></label>
+        <label>
+          "How do you know them? (optional)" <textarea name="note" rows="2" autofocus></textarea>
+        </label>
       </div>
       <footer>
         <button type="button" on.click={on.close()}>"Cancel"</button>

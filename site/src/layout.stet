@@ -44,7 +44,10 @@ pub view Shell(children: view()) in Layout {
       <a class="brand" href="/"><Icon name={icons.graduation_cap}/>"Panel Roster"</a>
       <nav>
         if @me.is_registrar {
-          <NavLink section="declarations"><Icon name={icons.bell}/>"Declarations"<AlertCount/></NavLink>
+          <NavLink section="grid"><Icon name={icons.layout_grid}/>"Roster"</NavLink>
+          <NavLink section="declarations">
+            <Icon name={icons.bell}/>"Declarations"<AlertCount/>
+          </NavLink>
           <NavLink section="timetable"><Icon name={icons.calendar_days}/>"Timetable"</NavLink>
           <NavLink section="staff"><Icon name={icons.users}/>"Staff"</NavLink>
         }
@@ -71,7 +74,12 @@ view AlertCount() {
   live waiting = Server.alerts.waiting()
 
   count = @waiting?.size else 0
-  <span role="status">if count > 0 { <span class="badge danger" aria-label={count.with_noun("alert", "alerts")}>"{count}"</span> }</span>
+
+  <span role="status">
+    if count > 0 {
+      <span class="badge danger" aria-label={count.with_noun("alert", "alerts")}>"{count}"</span>
+    }
+  </span>
 }
 
 view NavLink(section: Str, children: view()) {

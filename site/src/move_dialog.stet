@@ -29,14 +29,23 @@ pub view MoveDialog(colleague_id: Str, from: Sitting, on.close) {
       </hgroup>
       if not @refusal.is_empty() { <p class="alert danger" role="alert">{@refusal}</p> }
       if @loaded is some(destinations) {
-        if destinations.is_empty() { <p class="empty">"No other place is possible at the moment."</p> }
+        if destinations.is_empty() {
+          <p class="empty">"No other place is possible at the moment."</p>
+        }
         <ul class="list">
           for row, to in destinations key to.sitting.id {
             details = to.sitting.details
             <li>
               <div>{details.name}<small>{when.day_and_hours(details.slot)}</small></div>
               for column, duty in to.duties key duty {
-                <button class="small" aria-label="Move to {details.name} as {duty.noun}" autofocus={row == 0 and column == 0} on.click={await move_to(to.sitting, duty)}>{duty.label}</button>
+                <button
+                  class="small"
+                  aria-label="Move to {details.name} as {duty.noun}"
+                  autofocus={row == 0 and column == 0}
+                  on.click={await move_to(to.sitting, duty)}
+                >
+                  {duty.label}
+                </button>
               }
             </li>
           }

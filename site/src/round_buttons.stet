@@ -1,17 +1,21 @@
 // The buttons that begin a round of admissions with the sample, and that end one.
-import router
 import widgets/dialog
 import ../../src/round
 import ./layout { Field }
 
-// Offers the sample if the round is empty, and otherwise offers to clear it.
-pub view RoundButton() {
+pub view SampleButton() {
   live is_empty = Server.round.is_empty()
-  var is_clearing = false
 
   if @is_empty == true {
     <button on.click={await Server.round.load_sample()}>"Load a sample school"</button>
-  } else if @is_empty == false {
+  }
+}
+
+pub view ClearButton() {
+  live is_empty = Server.round.is_empty()
+  var is_clearing = false
+
+  if @is_empty == false {
     <button class="ghost" on.click={@is_clearing = true}>"Clear this round"</button>
   }
   if @is_clearing { <ClearDialog on.close={@is_clearing = false}/> }
@@ -29,7 +33,9 @@ view ClearDialog(on.close) {
       }
     >
       <h2>"Clear this round?"</h2>
-      <p>"This deletes every panel, applicant and declaration, and the record of who interviewed whom, for good. So wait until the last appeal has been heard. Your own staff stay on the list."</p>
+      <p>
+        "This deletes every panel, applicant and declaration, and the record of who interviewed whom, for good. So wait until the last appeal has been heard. Your own staff stay on the list."
+      </p>
       <Field label="Type “clear” to confirm" value={edit @typed} autocomplete="off"/>
       <footer>
         <button type="button" on.click={on.close()}>"Cancel"</button>

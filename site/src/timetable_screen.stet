@@ -7,7 +7,7 @@ import ../../src/sitting { Details }
 import ../../src/timetable
 import ./layout { Shell }
 import ./panel_screen { PanelFields }
-import ./round_buttons { RoundButton }
+import ./round_buttons { ClearButton, SampleButton }
 import ./when
 
 view TimetableScreen() at "/timetable" in Shell {
@@ -30,7 +30,8 @@ view TimetableScreen() at "/timetable" in Shell {
         <h1>"Timetable"</h1>
         <p>"Open a panel to change its time or its applicants."</p>
       </hgroup>
-      <RoundButton/>
+      <SampleButton/>
+      <ClearButton/>
       <button class="primary" on.click={@is_adding = true}>"Add a panel"</button>
     </header>
     <DataTable table={@table} label="Panels" empty="There are no panels yet.">
