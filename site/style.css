@@ -9,6 +9,9 @@
 }
 
 .brand, .crest { font-family: var(--font-heading) }
+.shell > header { padding-inline: 1.5rem }
+.shell nav .badge { min-width: 1.25rem; justify-content: center; border-radius: 1rem; background: var(--destructive-fill); color: var(--destructive-foreground) }
+.shell nav [role=status]:empty { position: absolute }
 .badges { display: inline-flex; flex-wrap: wrap; gap: 0.25rem }
 .field-row { display: grid; grid-auto-flow: column; grid-auto-columns: minmax(0, 1fr); gap: 0.75rem; align-items: start }
 

@@ -2,6 +2,7 @@ import calls
 import test_tabs { css }
 import server/scenarios { becomes_true, wait }
 import ./account { signed_in }
+import ./alerts
 import ./main { play }
 import ./people
 import ./places
@@ -104,5 +105,70 @@ test "the keys move the cursor, which stays with its person through a search" wi
     wait(1s)
     expect tab.texts(css("tbody .name")) == ["Ann", "Di"]
     expect tab.attribute(square("Di, Elm"), "aria-selected") == "true"
+  })
+}
+
+test "the registrar fills, changes, moves and releases a place from the keyboard" with test_tabs {
+  play(() => {
+    tab = half_filled_school().registrar.open_tab("/")
+    tab.press("n")
+    expect tab.is_focused(square("Cy, Elm")) and tab.texts(css(".offers")) == ["O", "O"]
+    for key in ["n", "n", "n", "c"] { tab.press(key) }
+    expect tab.is_focused(square("Cy, Yew: Chair")) and tab.is_visible("4 places to fill")
+
+    for key in ["up", "up", "s"] { tab.press(key) }
+    expect tab.is_focused(square("Ann, Yew: Subject interviewer"))
+    tab.press("x")
+    expect tab.is_focused(square("Ann, Yew: Free"))
+    tab.click("Undo")
+    expect tab.count(square("Ann, Yew: Subject interviewer")) == 1
+
+    tab.click(square("Di, Oak"))
+    tab.press("m")
+    tab.click("Move to Elm as subject interviewer")
+    expect tab.count(square("Di, Elm: Subject interviewer")) == 1
+      and tab.is_focused(square("Di, Oak: Free"))
+
+    // Letters that are typed in the search box aren't commands.
+    for key in ["/", "o"] { tab.press(key) }
+    expect tab.value("Find staff") == "o" and tab.is_visible("4 places to fill")
+  })
+}
+
+test "the inspector names the reserve, and a refused key says why" with test_tabs {
+  play(() => {
+    tab = half_filled_school().registrar.open_tab("/")
+    tab.press("down")
+    expect tab.texts(css(".standing, .group"))
+      == ["Knows the Marsh family.", "Ada Okafor, Ben Marsh"]
+    expect tab.texts(css(".appeals dd")) == ["Cy", "Ed"]
+
+    for key in ["down", "o"] { tab.press(key) }
+    expect tab.has_text(css(".choices"), "too few uninvolved")
+      and tab.has_text(css(".toast"), "too few uninvolved")
+    expect tab.is_focused(square("Cy, Oak: Needed"))
+
+    tab.press("right")
+    expect tab.texts(css(".appeals dd")) == ["Ann, Cy", "Di, Ed"]
+    tab.click("Make observer")
+    expect tab.texts(css(".appeals dd")) == ["Ann", "Di, Ed"]
+  })
+}
+
+test "a stand-in, and someone whose late declaration is struck out, stay barred" with test_tabs {
+  play(() => {
+    school = half_filled_school()
+    wait(24h)
+    school.ann.declares("Marsh")
+    family_id = school.registrar.send(Server.alerts.declarations())[0].family_id
+    school.registrar.send(Server.alerts.strike_out(school.ann.id, family_id))
+
+    tab = school.registrar.open_tab("/")
+    expect tab.count(square("Ann, Oak: Has sat")) == 1 and tab.is_visible("4 places to fill")
+    tab.click(square("Ed, Oak"))
+    tab.click("Record as a stand-in")
+    tab.click("They sat")
+    expect tab.texts(css(".appeals dd")) == ["Cy", "Nobody"]
+    expect tab.is_visible("Nobody is left to sit with its appeal chair.")
   })
 }

@@ -1,5 +1,6 @@
 // Where the registrar is in the grid.
 import extra/data_table/cells
+import ../../share/duty { Duty }
 import ../../src/grid { Cell, Column, Row }
 
 // The cursor keeps ids, so that it stays on the same person and panel when the rows are sorted or
@@ -31,6 +32,26 @@ pub fn Cursor.after(self, key: KeyEvent, rows: [Row], columns: [Column]) -> Curs
   from = (try @spot(rows, columns)).at
   to = from.after(move, cells.Cell { line: rows.size - 1, column: columns.size - 1 }, page: 10)
   Cursor(rows[to.line], columns[to.column])
+}
+
+// The next cell whose person could fill one of its panel's places. It looks down each column in
+// turn, and wraps round.
+pub fn Cursor.next_candidate(self, rows: [Row], columns: [Column]) -> Cursor? {
+  from = (try @spot(rows, columns)).at
+  count = rows.size * columns.size
+  for step in 1..=count {
+    position = (from.column * rows.size + from.line + step) % count
+    (row, column) = (rows[position % rows.size], position / rows.size)
+    if not open_duties(row.cells[column]).is_empty() { return Cursor(row, columns[column]) }
+  }
+
+  none
+}
+
+// The places that someone who isn't on this panel could be given.
+pub fn open_duties(cell: Cell) -> List<Duty> {
+  if cell.standing is :seated(_) { return [] }
+  cell.offers.filter(offer => offer.obstacle is none).map(offer => offer.duty)
 }
 
 pub fn Cursor.element_id(self) -> HtmlName { "cell-{@person_id}-{@panel_id}" }

@@ -1,9 +1,16 @@
 // The registrar's home: the whole roster at a glance, to be worked from the keyboard.
+import icons { Icon }
 import extra/data_table
+import widgets/dialog
+import widgets/shortcuts
+import widgets/toasts
 import ../../src/grid { Grid }
-import ./grid_cursor { Cursor }
+import ./grid_commands { Command, commands }
+import ./grid_cursor { Cursor, Spot }
 import ./grid_table { GridTable, Legend }
+import ./inspector { Inspector }
 import ./layout { Shell }
+import ./move_dialog { MoveDialog }
 import ./round_buttons { SampleButton }
 
 view GridScreen() at "/grid" in Shell {
@@ -31,6 +38,10 @@ view Welcome() {
 
 view Roster(whole: Grid) {
   var cursor = Cursor {}
+  var listener = shortcuts.Listener()
+  var moving: Spot? = none
+  var shows_help = false
+
   live searched = [
     data_table.column("profile.name", "Name"),
     data_table.column("profile.subject", "Subject"),
@@ -45,13 +56,56 @@ view Roster(whole: Grid) {
 
   // Senior staff come first, since they're the ones who run out.
   live rows = @staff.matching_rows().sorted_by(row => not row.profile.is_senior)
+  live spot = @cursor.spot(@rows, whole.columns)
 
-  <main class="roster">
+  task focus_at_start { focus_grid() }
+
+  fn go_to(target: Cursor) {
+    @cursor = target
+    Window.focus(target.element_id().text())
+  }
+
+  fn focus_grid() {
+    if @spot is some(spot) { go_to(Cursor(spot.row, spot.column)) }
+  }
+
+  fn press(key: KeyEvent) {
+    if @listener.press(key, commands) is some(command) {
+      run(command)
+    } else if not key.in_text_field and @cursor.after(key, @rows, whole.columns) is some(next) {
+      key.prevent_default()
+      go_to(next)
+    }
+  }
+
+  fn run(command: Command) {
+    focus_grid()
+    match (command, @spot) {
+      (:search, _) => Window.focus_match(".tools input", 0)
+      (:help, _) => @shows_help = true
+      (_, none) => {}
+      (:seat(duty), some(here)) => grid_commands.seat(here, duty)
+      (:release, some(here)) => grid_commands.release(here)
+      (:record_stand_in, some(here)) => grid_commands.record_stand_in(here)
+      (:move, some(here)) => if here.cell.standing is :seated(_) and not here.column.has_begun {
+        @moving = here
+      }
+      (:next_candidate, _) => match @cursor.next_candidate(@rows, whole.columns) {
+        some(next) => go_to(next)
+        none => toasts.show("Nobody here can fill an empty place.")
+      }
+    }
+  }
+
+  <main class="roster" on.keydown={press(event)}>
     <header class="row">
       <h1>"Roster"</h1>
       <Totals whole={whole}/>
       <div class="row end tools">
-        <data_table.Search table={@staff} label="Find staff"/>
+        <data_table.Search table={@staff} label="Find staff" on.keydown.enter={focus_grid()}/>
+        <button class="ghost wide-only" on.click={run(:help)}>
+          <Icon name={icons.keyboard}/>"Keys"
+        </button>
       </div>
     </header>
     <div class="stack sheet">
@@ -59,6 +113,11 @@ view Roster(whole: Grid) {
       if @rows.is_empty() { <p class="empty">"Nobody has that name or subject."</p> }
       <Legend/>
     </div>
+    if @spot is some(spot) { <Inspector spot={spot} on.run={run(value)}/> }
+    if @moving is some(from) {
+      <MoveDialog colleague_id={from.row.id} from={from.column.sitting} on.close={@moving = none}/>
+    }
+    if @shows_help { <KeysDialog on.close={@shows_help = false}/> }
   </main>
 }
 
@@ -81,4 +140,17 @@ view Totals(whole: Grid) {
       <span class="badge danger">"Short for appeals: {@short.join(", ")}"</span>
     }
   </p>
+}
+
+view KeysDialog(on.close) {
+  <dialog.Dialog aria-label="The grid's keys" on.close={on.close()}>
+    <div class="stack">
+      <h2>"The grid's keys"</h2>
+      <p>
+        "The arrows, Home, End, Page Up and Page Down move the cursor. These act on the colleague and the panel that it's on."
+      </p>
+      <shortcuts.Sheet commands={commands}/>
+      <button on.click={on.close()}>"Close"</button>
+    </div>
+  </dialog.Dialog>
 }

@@ -16,6 +16,7 @@ tfoot th, tfoot td { border-top: 1px solid var(--input); border-bottom: 0 }
 th.crossed { background-color: var(--selected) }
 
 .person { position: sticky; left: 0; z-index: 1; width: 1%; padding-inline: 0.75rem; text-align: start; font-size: inherit; font-weight: 500 }
+.person small { margin-inline-start: 0.125rem }
 .load { width: 3.5rem; min-width: 3.5rem; padding-inline-end: 0.75rem; font-size: 0.75rem; line-height: 1.3 }
 .load :global(.load-bar) { height: 0.25rem }
 
@@ -33,6 +34,8 @@ th.crossed { background-color: var(--selected) }
 .cell { cursor: cell; line-height: 0 }
 .cell:hover { background-color: var(--muted) }
 .cell[aria-selected=true] { background-color: var(--selected); outline: 2px solid var(--ring); outline-offset: -2px }
+.offers { display: inline-flex; gap: 2px; vertical-align: middle }
+.offers :global(.duty) { width: 1.05rem; height: 1.05rem; border: 1px dashed var(--duty); border-radius: 3px; color: var(--duty); font-size: 0.625rem }
 .engaged { background-image: repeating-linear-gradient(135deg, var(--accent) 0 1.5px, transparent 1.5px 6px) }
 
 .reserve.tight { background-color: var(--warning-soft); color: var(--warning) }

@@ -2,7 +2,7 @@
 import icons { Icon }
 import ../../share/duty { Duty }
 import ../../share/standing { Standing }
-import ../../src/grid { Column, Row }
+import ../../src/grid { Cell, Column, Row }
 import ./grid_cursor { Cursor }
 import ./marks { DutyMark, LoadBar }
 import ./when
@@ -11,15 +11,7 @@ pub view GridTable(rows: List<Row>, columns: List<Column>, edit cursor: Cursor) 
   live at = @cursor.spot(rows, columns)?.at
 
   <div class="scroller">
-    <table
-      role="grid"
-      aria-label="Staff against panels"
-      on.keydown={
-        @cursor = @cursor.after(event, rows, columns) else return
-        event.prevent_default()
-        Window.focus(@cursor.element_id().text())
-      }
-    >
+    <table role="grid" aria-label="Staff against panels">
       <thead>
         <tr>
           <th scope="col" class="person">"Colleague"</th>
@@ -57,7 +49,7 @@ pub view GridTable(rows: List<Row>, columns: List<Column>, edit cursor: Cursor) 
                 aria-label="{row.profile.name}, {column.sitting.details.name}: {cell.standing.label()}"
                 on.focus={@cursor = Cursor(row, column)}
               >
-                <StandingMark standing={cell.standing}/>
+                <CellMarks cell={cell} shows_offers={@at?.column == i}/>
               </td>
             }
           </tr>
@@ -122,6 +114,19 @@ view ReserveCount(column: Column, ...td) {
     <strong>{@chairs.with_noun("chair", "chairs")}</strong>
     <small>" {@others.with_noun("other", "others")}"</small>
   </td>
+}
+
+// In the cursor's column, dashed letters show who could fill each empty place.
+view CellMarks(cell: Cell, shows_offers: Bool) {
+  duties = grid_cursor.open_duties(cell)
+
+  if shows_offers and not duties.is_empty() {
+    <span class="offers">
+      for duty in duties key duty { <DutyMark duty={duty} is_filled={false}/> }
+    </span>
+  } else {
+    <StandingMark standing={cell.standing}/>
+  }
 }
 
 view StandingMark(standing: Standing) {
