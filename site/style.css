@@ -12,6 +12,7 @@
 .shell > header { padding-inline: 1.5rem }
 .shell nav .badge { min-width: 1.25rem; justify-content: center; border-radius: 1rem; background: var(--destructive-fill); color: var(--destructive-foreground) }
 .shell nav [role=status]:empty { position: absolute }
+.flow section { border-top-color: var(--border) }
 .badges { display: inline-flex; flex-wrap: wrap; gap: 0.25rem }
 .field-row { display: grid; grid-auto-flow: column; grid-auto-columns: minmax(0, 1fr); gap: 0.75rem; align-items: start }
 
@@ -19,6 +20,8 @@
 .porch { width: 100%; max-width: 26rem; margin: 12vh auto 0; padding: 1rem }
 .crest { display: grid; justify-items: center; gap: 0.5rem; font-size: 1.5rem; color: var(--primary-text) }
 .crest svg { width: 3rem; height: 3rem; stroke-width: 1.25 }
+.crest small { font: 0.875rem var(--font-sans); color: var(--muted-foreground) }
+.porch h1 { font-size: 1.35rem }
 .signed-out { visibility: hidden }
 .sign-in-again { width: 26rem; border: 0; background: none; box-shadow: none }
 .sign-in-again[open] { display: grid; gap: 1rem }

@@ -26,6 +26,8 @@ test "the registrar is alerted at once to a released place and a shortage" with 
     tab.click("Dismiss Cy, Okafor")
     expect tab.texts(css("article h3")) == ["Di knows the Okafor family"]
     expect tab.count(css("tbody tr")) == 3
+    tab.click("Yew")
+    expect tab.texts(css("aside h2")) == ["Ann", "Yew"]
   })
 }
 

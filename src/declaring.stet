@@ -7,7 +7,13 @@ pub type Note = Text where it.char_count() <= 500, "Keep the note to 500 charact
 pub data Declaration { note: Note, made_at: Moment }
 
 // What a declaration did to one panel.
-pub data Effect { panel_name: Text, released: Duty?, had_sat: Bool, shortage: Shortage? }
+pub data Effect {
+  panel_id: Int,
+  panel_name: Text,
+  released: Duty?,
+  had_sat: Bool,
+  shortage: Shortage?,
+}
 
 // An alert keeps the names as they were, so that it still makes sense after a panel is deleted.
 pub data Alert { raised_at: Moment, declarer: Text, surname: Text, effects: List<Effect> }
@@ -45,6 +51,7 @@ fn State.step_aside(edit self, id: Str, family_id: Int, now: Moment) -> List<Eff
     released = panel.duty_of(id)
     panel.release(id, now)
     effect = Effect {
+      panel_id,
       panel_name: panel.name,
       released,
       had_sat: panel.also_sat.has(id),

@@ -18,8 +18,8 @@ test "declaring releases the places on each sibling's panel, and no others" {
   school.declare("ann", 1, "", hour(0))
   expect school.panels_of("ann").is_empty() and school.panels_of("ed") == [1, 3]
   expect alerted_effects(school) == [
-    Effect { panel_name: "Panel 1", released: :chair, had_sat: false, shortage: none },
-    Effect { panel_name: "Panel 4", released: :chair, had_sat: false, shortage: none },
+    Effect { panel_id: 1, panel_name: "Panel 1", released: :chair, had_sat: false, shortage: none },
+    Effect { panel_id: 4, panel_name: "Panel 4", released: :chair, had_sat: false, shortage: none },
   ]
 
   school.declare("ed", 1, "", hour(0))
@@ -34,8 +34,15 @@ test "the last appeal chair can still declare, and only that raises an alert, on
   expect school.sign_up("cy", 2, :chair, hour(0)) == :no_reserve
 
   for _ in 0..2 { school.declare("cy", 2, "", hour(0)) }
-  expect alerted_effects(school)
-    == [Effect { panel_name: "Panel 2", released: none, had_sat: false, shortage: :no_chair }]
+  expect alerted_effects(school) == [
+    Effect {
+      panel_id: 2,
+      panel_name: "Panel 2",
+      released: none,
+      had_sat: false,
+      shortage: :no_chair,
+    },
+  ]
   expect school.sign_up("di", 2, :interviewer, hour(0)) == :no_reserve
 }
 
@@ -50,6 +57,13 @@ test "declaring once the panel has begun releases the place, and records that th
   expect school.sign_up("di", 2, :interviewer, hour(0)) is none
   school.declare("di", 2, "", hour(10))
   expect school.load("di") == 0 and school.panels.get(2)?.involves("di") == true
-  expect alerted_effects(school)
-    == [Effect { panel_name: "Panel 2", released: :interviewer, had_sat: true, shortage: none }]
+  expect alerted_effects(school) == [
+    Effect {
+      panel_id: 2,
+      panel_name: "Panel 2",
+      released: :interviewer,
+      had_sat: true,
+      shortage: none,
+    },
+  ]
 }

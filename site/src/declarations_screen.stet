@@ -40,7 +40,7 @@ view AlertCard(alert: ListedAlert) {
       <small class="muted"><RelativeTime at={alert.raised_at} is_past={true}/></small>
       for i, effect in alert.effects key i {
         <p>
-          <strong>"{effect.panel_name}:"</strong>
+          <strong><a href="/grid?panel={effect.panel_id}">{effect.panel_name}</a> ":"</strong>
           if effect.released is some(duty) { " Their place as {duty.noun} was released." }
           if effect.had_sat {
             <span class="warning">" They had already sat on this panel."</span>

@@ -13,14 +13,15 @@ import ./layout { Shell }
 import ./move_dialog { MoveDialog }
 import ./round_buttons { SampleButton }
 
-view GridScreen() at "/grid" in Shell {
+// The cursor starts in the column of `panel`, to which an alert links.
+view GridScreen(panel: Int = 0) at "/grid" in Shell {
   live whole = await Server.grid.whole()
 
   <title>"Roster"</title>
   if @whole.rows.is_empty() or @whole.columns.is_empty() {
     <Welcome/>
   } else {
-    <Roster whole={@whole}/>
+    <Roster whole={@whole} first_panel_id={panel}/>
   }
 }
 
@@ -36,8 +37,8 @@ view Welcome() {
   </main>
 }
 
-view Roster(whole: Grid) {
-  var cursor = Cursor {}
+view Roster(whole: Grid, first_panel_id: Int) {
+  var cursor = Cursor { panel_id: first_panel_id }
   var listener = shortcuts.Listener()
   var moving: Spot? = none
   var shows_help = false

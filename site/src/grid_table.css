@@ -3,10 +3,10 @@
   /* These keep the focused cell clear of the headings that stay in view. */
   scroll-padding: 7rem 0 3.25rem 14rem;
 }
-@media screen { .scroller { max-height: max(24rem, 100dvh - 14.5rem) } }
+@media screen { .scroller { max-height: max(24rem, 100dvh - 10.25rem) } }
 
 table { width: 100%; border-collapse: separate; border-spacing: 0; font-size: 0.8125rem; font-variant-numeric: tabular-nums; print-color-adjust: exact }
-th, td { height: 2rem; padding: 0 0.375rem; border: 0; border-bottom: 1px solid var(--border); background-color: var(--background); color: var(--foreground); vertical-align: middle; white-space: nowrap }
+th, td { height: 1.875rem; padding: 0 0.25rem; border: 0; border-bottom: 1px solid var(--border); background-color: var(--background); color: var(--foreground); vertical-align: middle; white-space: nowrap }
 small { font-size: 0.6875rem; font-weight: 400; color: var(--muted-foreground) }
 thead { position: sticky; top: 0; z-index: 2 }
 tfoot { position: sticky; bottom: 0; z-index: 2 }
@@ -20,7 +20,7 @@ th.crossed { background-color: var(--selected) }
 .load { width: 3.5rem; min-width: 3.5rem; padding-inline-end: 0.75rem; font-size: 0.75rem; line-height: 1.3 }
 .load :global(.load-bar) { height: 0.25rem }
 
-.panel, .cell, .reserve { min-width: 4.25rem; border-inline-start: 1px solid var(--border); text-align: center }
+.panel, .cell, .reserve { min-width: 4rem; border-inline-start: 1px solid var(--border); text-align: center }
 .starts-day { border-inline-start-color: var(--input) }
 .panel > *, .reserve > * { display: block }
 .panel strong { font-family: var(--font-heading); font-size: 1rem; white-space: normal }
@@ -53,6 +53,6 @@ th.crossed { background-color: var(--selected) }
 .legend .mark, .legend :global(.duty) { width: 1.15rem; height: 1.15rem; font-size: 0.625rem }
 
 @media (max-width: 40rem) {
-  .scroller { scroll-padding-left: 9rem }
+  .scroller { max-height: 55dvh; scroll-padding-left: 9rem }
   .person small { display: none }
 }

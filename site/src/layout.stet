@@ -26,9 +26,16 @@ pub view Layout(children: view()) {
 }
 
 // Goes around the screens that a visitor can reach.
-pub view Porch(children: view()) in Layout {
+pub view VisitorLayout(children: view()) in Layout { <Porch>children()</Porch> }
+
+// The error page draws this itself, since it's only given the outermost layout.
+pub view Porch(children: view()) {
   <main class="porch stack">
-    <p class="crest"><Icon name={icons.graduation_cap}/>"Admissions Panel Roster"</p>
+    <p class="crest">
+      <Icon name={icons.graduation_cap}/>
+      "Admissions Panel Roster"
+      <small>"Fill every interview panel, and keep every appeal fair."</small>
+    </p>
     children()
   </main>
 }

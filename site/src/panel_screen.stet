@@ -61,7 +61,7 @@ view PanelScreen(id: Int) at "/timetable/{id}" in Shell {
           <footer><button class="primary">"Save"</button></footer>
         </form>
       </section>
-      <section class="wide">
+      <section>
         <h2>"Applicants"</h2>
         <ApplicantList panel_id={id} has_begun={@panel.has_begun} has_sat={@panel.has_sat}/>
       </section>
