@@ -1,5 +1,5 @@
 // Each panel's group of applicants, which the registrar keeps.
-import calls
+import calls { Edit }
 import unicode
 import server/backend { Tx }
 import ./colleague { Name }
@@ -9,23 +9,44 @@ import ./state { Family, State }
 
 const max_group_size = 12
 
-pub data ListedApplicant { key id: Int, name: Text, parents: Text }
-pub data ListedFamily { key id: Int, surname: Text, parents: Text }
+pub data FamilyNames { surname: Name, parents: Name }
+pub data ListedFamily { key id: Int, names: FamilyNames }
+pub data ListedApplicant { key id: Int, name: Text, family: ListedFamily }
 pub data NewApplicant { first_name: Name, surname: Name, parents: Name }
 
 export query group(_: Registrar, db: State, panel_id: Int) -> List<ListedApplicant> {
   db.panel(panel_id).applicants.map(applicant => ListedApplicant {
     id: applicant.id,
     name: db.full_name(applicant),
-    parents: db.families.get(applicant.family_id)?.parents else "",
+    family: listed_family(db, applicant.family_id),
   })
 }
 
 // This includes the families that have no applicant at present, whose declarations still stand.
 export query families(_: Registrar, db: State) -> List<ListedFamily> {
-  db.families.all()
-    .to_list()
-    .map(((id, Family { surname, parents })) => ListedFamily { id, surname, parents })
+  db.families.all().keys().map(id => listed_family(db, id))
+}
+
+fn listed_family(db: State, id: Int) -> ListedFamily {
+  family = db.families.get(id) else fail calls.not_found("That family is no longer applying.")
+  ListedFamily { id, names: FamilyNames { surname: family.surname, parents: family.parents } }
+}
+
+// Adding a child again under a new spelling would make a new family, which nobody had declared.
+export mutation correct_family(
+  _: Registrar,
+  edit db: State,
+  id: Int,
+  change: Edit<FamilyNames>,
+) -> FamilyNames {
+  names = change.over(listed_family(db, id).names)
+  family = Family { surname: names.surname, parents: names.parents }
+  if find_family(db, family) is some(other_id) and other_id != id {
+    fail calls.invalid("Another family already has that surname and those parents.")
+  }
+
+  db.families.put(id, family)
+  names
 }
 
 export mutation add(
@@ -59,12 +80,16 @@ export mutation add(
 }
 
 // The same surname and parents mean the same family, so a declaration covers a later sibling too.
-fn find_or_add(edit db: State, family: Family) -> Int {
-  known = db.families.all().to_list().first_where(((_, other)) => {
-    is_same_name(other.surname, family.surname) and is_same_name(other.parents, family.parents)
+fn find_family(db: State, family: Family) -> Int? {
+  db.families.all().keys().first_where(id => {
+    db.families.get(id) is some(other)
+      and is_same_name(other.surname, family.surname)
+      and is_same_name(other.parents, family.parents)
   })
+}
 
-  if known is some((id, _)) { return id }
+fn find_or_add(edit db: State, family: Family) -> Int {
+  if find_family(db, family) is some(known_id) { return known_id }
 
   id = db.new_id()
   db.families.insert(id, family)

@@ -46,3 +46,21 @@ test "a group is closed once it's full, or its panel has begun" {
       and e.message == "This panel has begun, so its group is closed."
   })
 }
+
+test "a corrected family keeps its declarations, and can't become another" with test_tabs {
+  play(() => {
+    school = open_school()
+    school.ann.declares("Okafor")
+    tab = school.registrar.open_tab("/timetable/{school.oak.id}")
+    tab.click("Correct Ada Okafor's family")
+    tab.type("Family name", "Singh")
+    tab.type("Parents", "Pat Singh")
+    tab.click("Save family")
+    expect tab.is_visible("Another family already has that surname and those parents.")
+    tab.type("Family name", "Okafor-Singh")
+    tab.click("Save family")
+    expect school.registrar.send(Server.applicants.group(school.yew.id))[0].name
+      == "Obi Okafor-Singh"
+    expect school.ann.takes(school.yew, :chair) fails e and e.message.contains("declared a family")
+  })
+}

@@ -1,11 +1,14 @@
 // A panel's applicants, with the form that adds one.
+import editing { Draft }
 import text_search
 import widgets/combobox { Combobox }
-import ../../src/applicants
+import widgets/dialog
+import ../../src/applicants { ListedFamily }
 import ./layout { Field }
 
 pub view ApplicantList(panel_id: Int, has_begun: Bool, has_sat: Bool) {
   live loaded = Server.applicants.group(panel_id)
+  var correcting_id: Int? = none
 
   group = @loaded else return
 
@@ -13,7 +16,14 @@ pub view ApplicantList(panel_id: Int, has_begun: Bool, has_sat: Bool) {
   <ul class="list applicants" tabindex="-1">
     for applicant in group {
       <li>
-        <div>{applicant.name}<small>"Child of {applicant.parents}"</small></div>
+        <div>{applicant.name}<small>"Child of {applicant.family.names.parents}"</small></div>
+        <button
+          class="ghost small"
+          aria-label="Correct {applicant.name}'s family"
+          on.click={@correcting_id = applicant.id}
+        >
+          "Correct"
+        </button>
         if not has_sat {
           <button
             class="ghost small"
@@ -27,6 +37,33 @@ pub view ApplicantList(panel_id: Int, has_begun: Bool, has_sat: Bool) {
     }
   </ul>
   if not has_begun { <NewApplicantForm panel_id={panel_id}/> }
+  if group.first_where(applicant => applicant.id == @correcting_id) is some(applicant) {
+    <FamilyDialog family={applicant.family} on.close={@correcting_id = none}/>
+  }
+}
+
+view FamilyDialog(family: ListedFamily, on.close) {
+  var draft = Draft.of(family.names)
+
+  <dialog.Dialog aria-label="Correct a family" on.close={on.close()}>
+    <form
+      edits={edit @draft}
+      key={family.id}
+      on.submit={
+        await Server.applicants.correct_family(family.id, form)
+        on.close()
+      }
+    >
+      <h2>"Correct a family"</h2>
+      <p class="muted">"This applies to siblings too, and any declarations still stand."</p>
+      <Field label="Family name" value={edit @draft.surname} required/>
+      <Field label="Parents" value={edit @draft.parents} required/>
+      <footer>
+        <button type="button" on.click={on.close()}>"Cancel"</button>
+        <button class="primary">"Save family"</button>
+      </footer>
+    </form>
+  </dialog.Dialog>
 }
 
 view NewApplicantForm(panel_id: Int) {
@@ -34,7 +71,7 @@ view NewApplicantForm(panel_id: Int) {
   var parents = ""
   live families = Server.applicants.families()
   live matches = (@families else []).filter(
-    listed => not @surname.is_blank() and text_search.contains(listed.surname, @surname)
+    listed => not @surname.is_blank() and text_search.contains(listed.names.surname, @surname)
   )
 
   <form
@@ -57,9 +94,9 @@ view NewApplicantForm(panel_id: Int) {
           options={@matches}
           no_options=""
           on.input={@surname = value}
-          on.pick={(@surname, @parents) = (value.surname, value.parents)}
+          on.pick={(@surname, @parents) = (value.names.surname, value.names.parents)}
         >
-          view row(listed) { "{listed.surname} ({listed.parents})" }
+          view row(listed) { "{listed.names.surname} ({listed.names.parents})" }
         </Combobox>
       </label>
     </div>
