@@ -1,9 +1,14 @@
+import calls { Seen }
 import server/access_test { Customer }
 import server/scenarios { anonymous }
 import server/two_worlds
 import ./account { signed_in }
+import ./busy_times
 import ./main { play }
 import ./people { invited, joined }
+import ./places
+import ./scene { Teacher }
+import ./school_time { slot }
 
 // This fails if a teacher can see or change what's another's, or use what's only for the registrar.
 // It finds each export by itself.
@@ -11,13 +16,20 @@ test "each route keeps users apart" with scenarios {
   set_time_limit(5m)
   access_test.run(play, set_up_users, [
     :shared("/_calls/reset/*"),
-    :shared_reply("/_calls/board/mine"),  // Everyone sees who is on each coming panel.
+
+    // All staff see the same panels and families, and who is on each coming panel. That these
+    // replies give away no declaration is tested in connections.tests.
+    :shared_reply("/_calls/board/mine"),
+    :shared_reply("/_calls/connections/families"),
+    :shared_reply("/_calls/places/destinations"),
+    :shared_input("/_calls/connections/declare", "family_id"),
+    :shared_input("/_calls/places/*", "id"),
     :shared_table("panels"),
   ])
 }
 
-// The test above lets a `:shared` route send anything. This one plays a scene twice, changing only
-// a secret, and fails if any route then sends an outsider something different.
+// This plays a scene twice, changing only a secret, and fails if any route then sends an outsider
+// something different.
 test "only the registrar can tell what someone's email address is" with scenarios {
   set_time_limit(5m)
   two_worlds.run(play, worlds => {
@@ -31,24 +43,41 @@ test "only the registrar can tell what someone's email address is" with scenario
   })
 }
 
+// What a teacher may use is listed after `except`, so that a route that's added later is tested
+// too.
+const only_for_the_registrar = """
+  /_calls/* except /_calls/account/* /_calls/reset/* /_calls/session /_calls/sign_out
+  /_calls/alerts/waiting /_calls/board/* /_calls/busy_times/* /_calls/connections/*
+  /_calls/places/sign_up /_calls/places/give_up /_calls/places/move /_calls/places/destinations
+  """
+
 // This is called for each of two teachers, on one server.
 fn set_up_users(name: Str) -> Customer {
-  (teacher, signed_out, registrar) = (joined(name), joined("old-{name}"), signed_in("registrar"))
+  (registrar, signed_out) = (signed_in("registrar"), joined("old-{name}"))
   expect signed_out.post("/_calls/sign_out", "").status() == 204
-  (leaver, leaver_id) = invited(Profile { name: "left-{name}" })
+  (leaver, leaver_id) = invited(Profile { name: "left-{name}", is_senior: true })
   registrar.send(Server.people.set_role(leaver_id, :registrar))
+
+  (client, id) = invited(Profile { name })
+  teacher = Teacher { client, id }
+
+  // Panels and families are for all to see, so they aren't named after the teacher.
+  surname = if name == access_test.names[0] { "Marsh" } else { "Singh" }
+  first = scene.add_panel(registrar, "Oak", "2027-03-02", "09:00", "10:00", [])
+  second = scene.add_panel(registrar, "Elm", "2027-03-03", "09:00", "10:00", [])
+  third = scene.add_panel(registrar, "Yew", "2027-03-04", "09:00", "10:00", ["Kit {surname}"])
+  for panel in [first, second, third] { teacher.takes(panel, :observer) }
+  client.send(teacher.declaring(surname, note: "A note by {name}"))
+  client.send(Server.places.give_up(id, second.id))
+  client.send(Server.places.move(id, first.id, Seen.of(second), :observer))
+  busy = ["2027-03-05", "2027-03-06"].map(day => slot(day, "09:00", "10:00"))
+  for time in busy { client.send(Server.busy_times.add(time)) }
+  client.send(Server.busy_times.remove(busy[0]))
+
   Customer {
-    people: [teacher],
+    people: [client],
     staff: [copy registrar],
-    staff_only: [
-      "/_calls/alerts/* except /_calls/alerts/waiting",
-      "/_calls/applicants/*",
-      "/_calls/grid/*",
-      "/_calls/people/*",
-      "/_calls/places/record_stand_in",
-      "/_calls/round/*",
-      "/_calls/timetable/*",
-    ],
+    staff_only: [only_for_the_registrar],
     refused: [(signed_out, "/_calls/account/me")],
     leavers: [(leaver, registrar.new_call(Server.people.disable(leaver_id)))],
   }
