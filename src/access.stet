@@ -107,6 +107,9 @@ pub fn State.reserve_for(self, _: Registrar, panel: Panel) -> Reserve {
     (result.chairs.has(id) or result.others.has(id)) == @is_uninvolved(id, panel)
   }
 
+  claim every id in result.chairs { @colleagues.row(id)?.profile.is_senior == true }
+  claim (result.shortage is none) == @leaves_reserve(none, panel)
+
   free = @reserve(panel)
   Reserve {
     chairs: free.filter(id => @is_senior(id)),

@@ -76,7 +76,7 @@ export mutation add(
   }
 
   panel.applicants.push(applicant)
-  db.panels.put(panel_id, panel)
+  db.put_panel(panel_id, panel)
 }
 
 // The same surname and parents mean the same family, so a declaration covers a later sibling too.
@@ -117,5 +117,5 @@ export mutation remove(_: Registrar, edit db: State, edit tx: Tx, panel_id: Int,
   }
 
   panel.applicants.retain(applicant => applicant.id != id)
-  db.panels.put(panel_id, panel)
+  db.put_panel(panel_id, panel)
 }

@@ -6,7 +6,7 @@ spec fn State.meets_brief(self, id: Str, panel: Panel, duty: Duty, now: Moment) 
   @colleagues.row(id) is some(person)
     and @is_eligible(id, person.profile, panel, duty)
     and @is_free(id, person, panel.span)
-    and @panels.rows_with(it => it.holder, id).size() < person.profile.cap
+    and @places_held(id) < person.profile.cap
     and is_open(panel, duty, now)
     and @leaves_reserve(id, panel)
 }
@@ -31,6 +31,19 @@ spec fn State.sits_nowhere_during(self, id: Str, span: Span) -> Bool {
   }
 }
 
+spec fn State.places_held(self, id: Str) -> Int { @panels_seating(id).size }
+
+spec fn State.panels_seating(self, id: Str) -> [Int] {
+  claim result.all_distinct(key => key)
+  claim every key: Int {
+    result.has(key) == (@panels.row(key) is some(panel) and holds_place(id, panel))
+  }
+
+  @panels.contents()
+    .keys()
+    .filter(key => @panels.row(key) is some(panel) and holds_place(id, panel))
+}
+
 spec fn is_open(panel: Panel, duty: Duty, now: Moment) -> Bool {
   now < panel.span.starts and match duty {
     :chair => panel.chair is none
@@ -39,7 +52,8 @@ spec fn is_open(panel: Panel, duty: Duty, now: Moment) -> Bool {
   }
 }
 
-spec fn State.leaves_reserve(self, id: Str, panel: Panel) -> Bool {
+// Whether there's an appeal chair and a colleague, not counting `id`.
+spec fn State.leaves_reserve(self, id: Str?, panel: Panel) -> Bool {
   any chair: Text {
     chair != id
       and @colleagues.row(chair)?.profile.is_senior == true

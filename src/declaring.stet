@@ -24,6 +24,11 @@ const alert_owner = "registrar"
 // This can't be refused. Declaring the same family again only replaces the note.
 pub fn State.declare(edit self, id: Str, family_id: Int, note: Note, now: Moment) fails nothing {
   claim @declarations.has((id, family_id))
+  claim @is_clear_of(id, family_id)
+
+  // Nobody else loses a place, and nor does the declarer on any other family's panel.
+  claim @has_only_released(id, old self, now)
+  claim @spares_other_panels(family_id, old self)
 
   is_repeat = @declarations.has((id, family_id))
   @declarations.put((id, family_id), Private(id, Declaration { note, made_at: now }))
@@ -43,8 +48,25 @@ pub fn State.declare(edit self, id: Str, family_id: Int, note: Note, now: Moment
 
 // Takes someone off a family's panels, and returns what the registrar needs to hear about that.
 fn State.step_aside(edit self, id: Str, family_id: Int, now: Moment) -> List<Effect> {
+  claim identical(self, State { ..old self, panels: @panels })
+  claim @has_only_released(id, old self, now)
+  claim every other: Text { @places_held(other) <= (old self).places_held(other) }
+  claim @is_clear_of(id, family_id)
+  claim @spares_other_panels(family_id, old self)
+
   var effects = List<Effect>()
-  for panel_id in @panels.all().keys() {
+  panel_ids = @panels.all().keys()
+  for done, panel_id in panel_ids {
+    invariant identical(self, State { ..old self, panels: @panels })
+    invariant @has_only_released(id, old self, now)
+    invariant @spares_other_panels(family_id, old self)
+    invariant every other: Text { @places_held(other) <= (old self).places_held(other) }
+    invariant every i in 0..done {
+      if @panels.row(panel_ids[i]) is some(left) and left.interviews(family_id) {
+        not left.seats(id)
+      }
+    }
+
     var panel = @panels.get(panel_id) else continue
     if not panel.interviews(family_id) { continue }
 
@@ -59,10 +81,26 @@ fn State.step_aside(edit self, id: Str, family_id: Int, now: Moment) -> List<Eff
     }
 
     if effect.matters() { effects.push(effect) }
-    @panels.put(panel_id, panel)
+    @put_panel(panel_id, panel)
   }
 
   effects
+}
+
+spec fn State.is_clear_of(self, id: Str, family_id: Int) -> Bool {
+  every panel_id: Int {
+    if @panels.row(panel_id) is some(panel) and holds_place(id, panel) {
+      every child in panel.applicants { child.family_id != family_id }
+    }
+  }
+}
+
+spec fn State.spares_other_panels(self, family_id: Int, before: State) -> Bool {
+  every panel_id: Int {
+    if before.panels.row(panel_id) is some(was) and not was.interviews(family_id) {
+      identical(@panels.row(panel_id), some(was))
+    }
+  }
 }
 
 fn Effect.matters(self) -> Bool { @released is not none or @had_sat or @shortage is not none }

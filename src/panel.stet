@@ -50,6 +50,8 @@ pub fn Panel.duty_of(self, id: Str) -> Duty? { Duty.all.first_where(duty => @hol
 pub fn Panel.empty_duties(self) -> List<Duty> { Duty.all.filter(duty => @holder(duty) is none) }
 
 pub fn Panel.interviews(self, family_id: Int) -> Bool {
+  claim result == any child in @applicants { child.family_id == family_id }
+
   @applicants.any(applicant => applicant.family_id == family_id)
 }
 

@@ -69,7 +69,7 @@ export mutation record_stand_in(
   }
 
   panel.record_sitter(colleague_id)
-  db.panels.put(panel_id, panel)
+  db.put_panel(panel_id, panel)
 }
 
 pub data Destination { sitting: Sitting, duties: List<Duty> }

@@ -16,6 +16,8 @@ fn State.is_senior(self, id: Str) -> Bool { @colleagues.get(id)?.profile.is_seni
 
 // Whether a senior colleague and one other are left to hear this panel's appeals.
 fn State.has_reserve(self, panel: Panel) -> Bool {
+  claim result == @leaves_reserve(none, panel)
+
   everyone = @colleagues.all().keys()
   everyone.any(chair => {
     @is_senior(chair)

@@ -67,7 +67,7 @@ fn add_panel(edit db: State, panel: sample.Panel, family_ids: [Int], monday: tim
   })
 
   (id, span) = (db.new_id(), span_in_week(monday, panel.day, panel.from, panel.to))
-  db.panels.insert(id, Panel {
+  db.put_panel(id, Panel {
     name: panel.title,
     subject: panel.subject,
     room: panel.room,

@@ -1,17 +1,6 @@
 // Taking a place. brief.stet has the conditions that the claim here uses.
 part of state
 
-// How many places someone holds, including those on panels that have sat.
-pub fn State.load(self, id: Str) -> Int { @panels.count_by(it => it.holder, id) }
-
-pub fn State.panels_of(self, id: Str) -> List<Int> {
-  claim every panel_id: Int {
-    result.has(panel_id) == (@panels.row(panel_id) is some(panel) and holds_place(id, panel))
-  }
-
-  @panels.all_with_key(it => it.holder, id).keys()
-}
-
 // The reasons for refusing a place that tell its asker nothing of other people's declarations.
 fn State.personal_obstacle(self, id: Str, panel: Panel, duty: Duty, now: Moment) -> Obstacle? {
   if panel.has_begun(now) { return :begun }
@@ -56,15 +45,51 @@ pub fn State.sign_up(edit self, id: Str, panel_id: Int, duty: Duty, now: Moment)
     identical(self, old self)
   }
 
+  claim identical(self, State { ..old self, panels: @panels })
+  claim @panels.differs_only_at(old @panels, panel_id)
+  claim @is_as_sound_as(old self, now)
+  claim @filled_places_fairly(old self, now)
+
   var panel = @panels.get(panel_id) else never
   if @obstacle(id, panel, duty, now) is some(found) { return found }
   panel.set_holder(duty, id)
-  @panels.put(panel_id, panel)
+  @put_panel(panel_id, panel)
   none
 }
 
 pub fn State.release(edit self, id: Str, panel_id: Int, now: Moment) {
-  _ = @panels.update(panel_id, panel => panel.release(id, now))
+  claim every other: Text { @places_held(other) <= (old self).places_held(other) }
+  claim identical(self, State { ..old self, panels: @panels })
+  claim @has_only_released(id, old self, now)
+  claim @is_as_sound_as(old self, now)
+
+  var panel = @panels.get(panel_id) else return
+  panel.release(id, now)
+  @put_panel(panel_id, panel)
+}
+
+// Each panel is either as it was, or has had this person released from it.
+spec fn State.has_only_released(self, id: Str, before: State, now: Moment) -> Bool {
+  every panel_id: Int {
+    match (before.panels.row(panel_id), @panels.row(panel_id)) {
+      (some(was), some(panel)) => panel == was or is_released_from(id, was, panel, now)
+      (was, panel) => was is none and panel is none
+    }
+  }
+}
+
+spec fn is_released_from(id: Str, was: Panel, panel: Panel, now: Moment) -> Bool {
+  panel.subject == was.subject
+    and panel.span == was.span
+    and panel.applicants == was.applicants
+    and panel.keeps_record_of(was, now)
+    and every duty: Duty {
+      if was.holder(duty) == id {
+        panel.holder(duty) is none
+      } else {
+        panel.holder(duty) == was.holder(duty)
+      }
+    }
 }
 
 // The roster as it would be if someone gave up a place.
@@ -86,6 +111,9 @@ pub fn State.move_place(
 ) -> Obstacle? {
   require @panels.has(to)
   claim if result is none { @panels.row(to)?.holder(duty) == id } else { identical(self, old self) }
+  claim identical(self, State { ..old self, panels: @panels })
+  claim @is_as_sound_as(old self, now)
+  claim @filled_places_fairly(old self, now)
 
   freed = @without_place(id, from, now)
   if freed.obstacle(id, freed.panels.get(to) else never, duty, now) is some(found) { return found }
@@ -95,7 +123,22 @@ pub fn State.move_place(
 }
 
 pub fn State.release_coming_places(edit self, id: Str, now: Moment) {
-  for panel_id in @panels_of(id) {
+  claim identical(self, State { ..old self, panels: @panels })
+  claim @has_only_released(id, old self, now)
+  claim every other: Text { @places_held(other) <= (old self).places_held(other) }
+  claim every panel_id: Int {
+    if @panels.row(panel_id) is some(panel) and panel.seats(id) { panel.has_begun(now) }
+  }
+
+  held = @panels_of(id)
+  for done, panel_id in held {
+    invariant identical(self, State { ..old self, panels: @panels })
+    invariant @has_only_released(id, old self, now)
+    invariant every other: Text { @places_held(other) <= (old self).places_held(other) }
+    invariant every i in 0..done {
+      if @panels.row(held[i]) is some(panel) and panel.seats(id) { panel.has_begun(now) }
+    }
+
     if @panels.get(panel_id)?.has_begun(now) == false { @release(id, panel_id, now) }
   }
 }

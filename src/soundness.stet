@@ -1,52 +1,28 @@
-// What has to be true of the whole roster. Each function's claim says just what it tests.
+// The tests of the whole roster that the rules run. promises.stet says what each one means.
 part of state
 
 fn State.caps_hold(self) -> Bool {
-  claim result == every panel_id: Int {
-    every duty: Duty {
-      if @panels.row(panel_id) is some(panel) and panel.holder(duty) is some(id) {
-        @colleagues.row(id) is some(person) and @load(id) <= person.profile.cap
-      }
-    }
-  }
+  claim result == @nobody_is_over_cap()
 
-  @all_places(
-    (id, _, _, _) => @colleagues.get(id) is some(person) and @load(id) <= person.profile.cap
-  )
+  @all_places((id, _, _, _) => @load(id) <= @cap_of(id))
 }
 
+fn State.cap_of(self, id: Str) -> Int { @colleagues.get(id)?.profile.cap else 0 }
+
 fn State.diaries_hold(self) -> Bool {
-  claim result == every panel_id: Int {
-    every duty: Duty {
-      if @panels.row(panel_id) is some(panel) and panel.holder(duty) is some(id) {
-        @is_only_engagement(id, panel_id, panel)
-      }
-    }
-  }
+  claim result == @nobody_is_double_booked()
 
   @all_places((id, panel_id, panel, _) => @is_only_engagement(id, panel_id, panel))
 }
 
 fn State.is_impartial(self) -> Bool {
-  claim result == every panel_id: Int {
-    every duty: Duty {
-      if @panels.row(panel_id) is some(panel) and panel.holder(duty) is some(id) {
-        @is_stranger_to(id, panel)
-      }
-    }
-  }
+  claim result == @nobody_interviews_a_friend()
 
   @all_places((id, _, panel, _) => not @knows_family_on(id, panel))
 }
 
 fn State.is_qualified(self, now: Moment) -> Bool {
-  claim result == every panel_id: Int {
-    every duty: Duty {
-      if @panels.row(panel_id) is some(panel) and panel.holder(duty) is some(id) {
-        panel.has_begun(now) or @qualifies(id, panel, duty)
-      }
-    }
-  }
+  claim result == @nobody_is_unqualified(now)
 
   @all_places((id, _, panel, duty) => panel.has_begun(now) or @qualifies(id, panel, duty))
 }
@@ -79,16 +55,7 @@ fn State.qualifies(self, id: Str, panel: Panel, duty: Duty) -> Bool {
 
 // Whether someone has nothing else on while this panel sits, not even a second place on it.
 pub fn State.is_only_engagement(self, id: Str, panel_id: Int, panel: Panel) -> Bool {
-  claim result
-    == (not panel.seats_twice(id)
-      and @colleagues.row(id)?.is_busy_during(panel.span) != true
-      and every other_id: Int {
-        if other_id != panel_id
-            and @panels.row(other_id) is some(other)
-            and holds_place(id, other) {
-          are_apart(other.span, panel.span)
-        }
-      })
+  claim result == @has_nothing_else_on(id, panel_id, panel)
 
   not panel.seats_twice(id)
     and @colleagues.get(id)?.is_busy_during(panel.span) != true

@@ -1,6 +1,6 @@
 // What the server saves. Rows are held in memory, and each change is synced to a log on disk before
 // the reply is sent.
-part access, brief, declaring, reserve, rules, seating, soundness
+part access, brief, declaring, loads, promises, reserve, rules, seating, soundness
 
 import calls
 import server/backend { User }
@@ -56,7 +56,14 @@ pub fn State.name_of(self, id: Str) -> Text {
 }
 
 pub fn State.remove_colleague(edit self, id: Str) {
-  for key in @declarations.all().under(id).keys() { @declarations.remove(key) }
+  for key in @declarations.all().under(id).keys() {
+    invariant every left: (Text, Int) {
+      if @declarations.has(left) { (old @declarations).has(left) }
+    }
+
+    @declarations.remove(key)
+  }
+
   @colleagues.remove(id)
 }
 

@@ -36,7 +36,8 @@ export mutation add(_: Registrar, edit db: State, edit tx: Tx, details: Details)
   span = school_time.span_of(slot)
   check_is_coming(span, tx.now)
   id = db.new_id()
-  db.panels.insert(id, Panel { name, subject, room, span })
+  if db.panels.has(id) { panic("ids are never reused") }
+  db.put_panel(id, Panel { name, subject, room, span })
   id
 }
 
@@ -58,7 +59,7 @@ export mutation update(
   }
 
   edited = Panel { ..panel, name, subject, room, span }
-  db.panels.put(id, edited)
+  db.put_panel(id, edited)
   for duty in Duty.all { check_holder_can_stay(db, id, edited, duty, tx.now) }
   Sitting(id, edited).details
 }
@@ -90,5 +91,5 @@ export mutation delete(_: Registrar, edit db: State, edit tx: Tx, seen: Seen<Lis
   }
 
   seen.check_unchanged(listed(db, id, panel, tx.now))
-  db.panels.remove(id)
+  db.remove_panel(id)
 }

@@ -1,0 +1,69 @@
+// How many places each person holds.
+part of state
+
+// This includes their places on panels that have sat.
+pub fn State.load(self, id: Str) -> Int {
+  claim result == @places_held(id)
+
+  held = @panels_of(id)
+
+  // Each list has all of the other's items, and none twice, so they're the same size.
+  proof pigeonhole(held, key => key, @panels_seating(id))
+  proof pigeonhole(@panels_seating(id), key => key, held)
+  held.size
+}
+
+pub fn State.panels_of(self, id: Str) -> List<Int> {
+  claim result.all_distinct(key => key)
+  claim every panel_id: Int {
+    result.has(panel_id) == (@panels.row(panel_id) is some(panel) and holds_place(id, panel))
+  }
+
+  @panels.all_with_key(it => it.holder, id).keys()
+}
+
+// Panels are saved and removed through these two, whose claims say how the loads can change.
+pub fn State.put_panel(edit self, panel_id: Int, panel: Panel) {
+  claim identical(self, State { ..old self, panels: @panels })
+  claim @panels.differs_only_at(old @panels, panel_id)
+  claim identical(@panels.row(panel_id), some(panel))
+  claim every id: Text { @load_grows_only_by_joining(id, panel_id, old self) }
+
+  spec before = self
+  @panels.put(panel_id, panel)
+  prove every id: Text { @load_grows_only_by_joining(id, panel_id, before) } by {
+    one_panel_changed(before, self, panel_id, id)
+  }
+}
+
+pub fn State.remove_panel(edit self, panel_id: Int) {
+  claim identical(self, State { ..old self, panels: @panels })
+  claim @panels.differs_only_at(old @panels, panel_id) and @panels.row(panel_id) is none
+  claim every id: Text { @places_held(id) <= (old self).places_held(id) }
+
+  spec before = self
+  @panels.remove(panel_id)
+  prove every id: Text { @places_held(id) <= before.places_held(id) } by {
+    one_panel_changed(before, self, panel_id, id)
+  }
+}
+
+spec fn State.load_grows_only_by_joining(self, id: Str, panel_id: Int, before: State) -> Bool {
+  @places_held(id)
+    <= before.places_held(id) + (if @has_joined(id, panel_id, before) { 1 } else { 0 })
+}
+
+spec fn State.has_joined(self, id: Str, panel_id: Int, before: State) -> Bool {
+  @panels.row(panel_id)?.seats(id) == true and before.panels.row(panel_id)?.seats(id) != true
+}
+
+proof fn one_panel_changed(before: State, after: State, panel_id: Int, id: Text) {
+  require after.panels.differs_only_at(before.panels, panel_id)
+  claim after.load_grows_only_by_joining(id, panel_id, before)
+
+  if after.has_joined(id, panel_id, before) {
+    pigeonhole(after.panels_seating(id), key => key, before.panels_seating(id) + [panel_id])
+  } else {
+    pigeonhole(after.panels_seating(id), key => key, before.panels_seating(id))
+  }
+}

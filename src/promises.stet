@@ -1,0 +1,70 @@
+// What has to be true of the whole roster, for the proofs. None of this is built.
+part of state
+
+spec fn State.nobody_is_over_cap(self) -> Bool {
+  every id: Text { @places_held(id) <= @cap_of(id) }
+}
+
+spec fn State.nobody_is_double_booked(self) -> Bool {
+  every panel_id: Int {
+    every duty: Duty {
+      if @panels.row(panel_id) is some(panel) and panel.holder(duty) is some(id) {
+        @has_nothing_else_on(id, panel_id, panel)
+      }
+    }
+  }
+}
+
+spec fn State.nobody_interviews_a_friend(self) -> Bool {
+  every panel_id: Int {
+    every duty: Duty {
+      if @panels.row(panel_id) is some(panel) and panel.holder(duty) is some(id) {
+        @is_stranger_to(id, panel)
+      }
+    }
+  }
+}
+
+spec fn State.nobody_is_unqualified(self, now: Moment) -> Bool {
+  every panel_id: Int {
+    every duty: Duty {
+      if @panels.row(panel_id) is some(panel) and panel.holder(duty) is some(id) {
+        panel.has_begun(now) or @qualifies(id, panel, duty)
+      }
+    }
+  }
+}
+
+spec fn State.has_nothing_else_on(self, id: Str, panel_id: Int, panel: Panel) -> Bool {
+  not panel.seats_twice(id)
+    and (if @colleagues.row(id) is some(person) {
+      every busy in person.busy { are_apart(busy, panel.span) }
+    })
+    and every other_id: Int {
+      if other_id != panel_id and @panels.row(other_id) is some(other) and holds_place(id, other) {
+        are_apart(other.span, panel.span)
+      }
+    }
+}
+
+spec fn State.is_as_sound_as(self, before: State, now: Moment) -> Bool {
+  (@nobody_is_over_cap() or not before.nobody_is_over_cap())
+    and (@nobody_is_double_booked() or not before.nobody_is_double_booked())
+    and (@nobody_interviews_a_friend() or not before.nobody_interviews_a_friend())
+    and (@nobody_is_unqualified(now) or not before.nobody_is_unqualified(now))
+}
+
+// Each place that has a new holder was open, and its panel still has an appeal reserve.
+spec fn State.filled_places_fairly(self, before: State, now: Moment) -> Bool {
+  every panel_id: Int {
+    every duty: Duty {
+      if @panels.row(panel_id) is some(panel)
+          and panel.holder(duty) is some(id)
+          and before.panels.row(panel_id)?.holder(duty) != id {
+        before.panels.row(panel_id)?.holder(duty) is none
+          and not panel.has_begun(now)
+          and @leaves_reserve(none, panel)
+      }
+    }
+  }
+}
