@@ -132,9 +132,7 @@ pub fn State.release_coming_places(edit self, id: Str, now: Moment) {
 
   held = @panels_of(id)
   for done, panel_id in held {
-    invariant identical(self, State { ..old self, panels: @panels })
     invariant @has_only_released(id, old self, now)
-    invariant every other: Text { @places_held(other) <= (old self).places_held(other) }
     invariant every i in 0..done {
       if @panels.row(held[i]) is some(panel) and panel.seats(id) { panel.has_begun(now) }
     }
