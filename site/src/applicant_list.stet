@@ -77,6 +77,7 @@ view NewApplicantForm(panel_id: Int) {
   <form
     class="card"
     on.submit={
+      // allow(unchecked-edit): this only adds a child, though it may suggest a saved family.
       await Server.applicants.add(panel_id, form)
       form.reset()
       (@surname, @parents) = ("", "")

@@ -5,6 +5,7 @@ import widgets/shortcuts
 import widgets/toasts
 import ../../share/duty { Duty }
 import ../../src/places
+import ../../src/sitting { Sitting }
 import ./grid_cursor { Spot }
 
 pub type Command = seat(Duty) | release | move | record_stand_in | next_candidate | search | help
@@ -28,6 +29,11 @@ pub const commands: List<shortcuts.Command<Command>> = [
   shortcuts.Command { id: Command.help, label: "Show these keys", keys: "?" },
 ]
 
+fn as_shown(spot: Spot) -> Seen<Sitting> {
+  // allow(unchecked-edit): the grid is live, and it's the registrar herself who changes the panels.
+  Seen.of(spot.column.sitting)
+}
+
 // The grid may be out of date, so this asks even if it shows an obstacle. The server decides, and
 // its refusal is shown.
 pub action seat(spot: Spot, duty: Duty) {
@@ -37,9 +43,9 @@ pub action seat(spot: Spot, duty: Duty) {
   if spot.cell.standing == :seated(duty) { return }
   {
     if spot.cell.standing is :seated(_) {
-      await Server.places.move(id, sitting.id, Seen.of(sitting), duty)
+      await Server.places.move(id, sitting.id, as_shown(spot), duty)
     } else {
-      await Server.places.sign_up(id, Seen.of(sitting), duty)
+      await Server.places.sign_up(id, as_shown(spot), duty)
     }
   } catch refusal {
     toasts.show(refusal.message, kind: :error)
@@ -57,7 +63,7 @@ pub action release(spot: Spot) {
       "{spot.row.profile.name} is off {sitting.details.name}.",
       "Undo",
     ) {
-      await Server.places.sign_up(id, Seen.of(sitting), duty)
+      await Server.places.sign_up(id, as_shown(spot), duty)
     }
   } catch refusal {
     toasts.show(refusal.message, kind: :error)

@@ -3,7 +3,7 @@ import calls { Seen }
 import widgets/dialog
 import widgets/toasts
 import ../../share/duty { Duty }
-import ../../src/places
+import ../../src/places { Destination }
 import ../../src/sitting { Sitting }
 import ./when
 
@@ -11,13 +11,13 @@ pub view MoveDialog(colleague_id: Str, from: Sitting, on.close) {
   live loaded = Server.places.destinations(colleague_id, from.id)
   var refusal = ""
 
-  fn move_to(sitting: Sitting, duty: Duty) {
-    await Server.places.move(colleague_id, from.id, Seen.of(sitting), duty) catch error {
+  fn move_to(seen: Seen<Sitting>, duty: Duty) {
+    await Server.places.move(colleague_id, from.id, seen, duty) catch error {
       @refusal = error.message
       return
     }
 
-    toasts.show("Moved to {sitting.details.name}, as {duty.noun}.", kind: :success)
+    toasts.show("Moved to {seen.value.details.name}, as {duty.noun}.", kind: :success)
     await on.close()
   }
 
@@ -34,24 +34,34 @@ pub view MoveDialog(colleague_id: Str, from: Sitting, on.close) {
         }
         <ul class="list">
           for row, to in destinations key to.sitting.id {
-            details = to.sitting.details
-            <li>
-              <div>{details.name}<small>{when.day_and_hours(details.slot)}</small></div>
-              for column, duty in to.duties key duty {
-                <button
-                  class="small"
-                  aria-label="Move to {details.name} as {duty.noun}"
-                  autofocus={row == 0 and column == 0}
-                  on.click={await move_to(to.sitting, duty)}
-                >
-                  {duty.label}
-                </button>
-              }
-            </li>
+            <DestinationRow
+              to={to}
+              is_first={row == 0}
+              on.choose={await move_to(value.0, value.1)}
+            />
           }
         </ul>
       }
       <div class="row"><button class="end" on.click={on.close()}>"Stay put"</button></div>
     </div>
   </dialog.Dialog>
+}
+
+view DestinationRow(to: Destination, is_first: Bool, on.choose: (Seen<Sitting>, Duty)) {
+  live details = to.sitting.details
+  live decision = calls.deciding_on(to.sitting)
+
+  <li>
+    <div>{@details.name}<small>{when.day_and_hours(@details.slot)}</small></div>
+    for i, duty in to.duties key duty {
+      <button
+        class="small"
+        aria-label="Move to {@details.name} as {duty.noun}"
+        autofocus={is_first and i == 0}
+        on.click={await on.choose((@decision.seen, duty))}
+      >
+        {duty.label}
+      </button>
+    }
+  </li>
 }
