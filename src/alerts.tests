@@ -54,6 +54,7 @@ test "only the registrar can strike out a mistaken declaration" with test_tabs {
     school = open_school()
     ann = school.ann
     ann.client.send(ann.declaring("Okafor", note: "Neighbours"))
+    ann.declares("Okafor")  // A repeat with no note mustn't wipe out the first.
     family_id = school.registrar.send(Server.alerts.declarations())[0].family_id
     expect ann.client.send(Server.alerts.strike_out(ann.id, family_id)) fails e
       and e.kind is :forbidden

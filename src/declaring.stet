@@ -21,7 +21,8 @@ pub data Alert { raised_at: Moment, declarer: Text, surname: Text, effects: List
 // The made-up owner of every alert's private row.
 const alert_owner = "registrar"
 
-// This can't be refused. Declaring the same family again only replaces the note.
+// This can't be refused. Declaring the same family again, as from a stale screen, keeps the first
+// declaration with its note and its date.
 pub fn State.declare(edit self, id: Str, family_id: Int, note: Note, now: Moment) fails nothing {
   claim @declarations.has((id, family_id))
   claim @is_clear_of(id, family_id)
@@ -31,7 +32,10 @@ pub fn State.declare(edit self, id: Str, family_id: Int, note: Note, now: Moment
   claim @spares_other_panels(family_id, old self)
 
   is_repeat = @declarations.has((id, family_id))
-  @declarations.put((id, family_id), Private(id, Declaration { note, made_at: now }))
+  if not is_repeat {
+    @declarations.put((id, family_id), Private(id, Declaration { note, made_at: now }))
+  }
+
   effects = @step_aside(id, family_id, now)
   if is_repeat or effects.is_empty() { return }
 

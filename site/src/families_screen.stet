@@ -87,7 +87,8 @@ view DeclareDialog(family: FamilyRow, on.close) {
       }
       <div>
         <label>
-          "How do you know them? (optional)" <textarea name="note" rows="2" autofocus></textarea>
+          "How do you know them? (optional)"
+          <textarea name="note" rows="2" maxlength="500" autofocus></textarea>
         </label>
       </div>
       <footer>
