@@ -29,3 +29,17 @@ Declarations:
 - Nobody holds a place on a panel that interviews a family they have declared.
 - The registrar is alerted whenever a declaration empties a place or leaves an appeal short.
 - Only the registrar and the declarer can see a declaration.
+
+## Other rules
+- A cap covers the whole round, including panels that have sat.
+- Once a panel has begun, nobody takes, moves or gives up a place on it, and it gets no more applicants. It leaves the teachers' list of panels.
+- The registrar can record a stand-in on a panel that has begun. That bars them from its appeals for good, and doesn't count toward their cap.
+- A panel that has sat can't be deleted or lose an applicant. It can be given a new date, and those who were on it stay barred.
+- While a group's appeals are short, every sign-up for its panel is refused.
+- A sign-up or a move is turned back if the panel's details have changed since they were shown.
+- An edit to a profile, a panel or a group is refused if it would make a held place break a rule, and so is a busy time over one's own place. An edit that only leaves an appeal short goes through, and the grid shows the shortage.
+- A group has up to 12 applicants, and a child is in only one. Children with the same surname and parents are one family.
+- A declaration may have a note of up to 500 characters. Declaring again changes nothing. Only the registrar can strike one out, and that doesn't give back a place.
+- Someone who has been invited counts as staff, and toward the reserve, before they first sign in. The first registrar starts off the roster.
+- Disabling someone takes them off the roster and releases their coming places. Enabling them doesn't put them back on it.
+- Clearing a round deletes its panels, families, declarations and alerts, and the sample's teachers whom nobody has signed in as. The sample loads only into an empty round.
