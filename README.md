@@ -26,7 +26,7 @@ src/rules.stet checks these rules before any change is saved, and each has a tes
 - A panel that has sat keeps its applicants and the record of who met them, until the round is cleared.
 - A teacher changes only what's their own. People declare for themselves, and only the registrar strikes out.
 
-It's also proved that no change breaks those in the first three lines, apart from loading the sample, which is only checked. For an edit to a profile or a panel, that's because the edit checks its own result on every call, and refuses. The last line's two rules aren't proved.
+It's also proved that no change breaks those in the first three lines, apart from loading the sample, which calls `skip_proof` and is only checked. For an edit to a profile or a panel, that's because the edit checks its own result on every call, and refuses. The last line's two rules aren't proved.
 
 The tests also compare the server with a plain model of the brief, and try races, stale screens, lost replies, crashes and direct calls by the wrong person. test/large_school.py runs 100 staff and 80 panels through the built server. They need Node 22.15 or later, and Python 3.
 
