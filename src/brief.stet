@@ -2,6 +2,10 @@
 // seating.stet on purpose, and shares no test with it, so that one slip can't change both.
 part of state
 
+pub spec fn State.may_take(self, id: Str, panel_id: Int, duty: Duty, now: Moment) -> Bool {
+  @panels.row(panel_id) is some(panel) and @meets_brief(id, panel, duty, now)
+}
+
 spec fn State.meets_brief(self, id: Str, panel: Panel, duty: Duty, now: Moment) -> Bool {
   @colleagues.row(id) is some(person)
     and @is_eligible(id, person.profile, panel, duty)

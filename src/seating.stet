@@ -1,4 +1,5 @@
-// Taking a place. brief.stet has the conditions that the claim here uses.
+// Taking, leaving and moving a place. The claims here are in the terms of brief.stet, which says
+// when a place is given, and outcomes.stet, which says what then changes.
 part of state
 
 // The reasons for refusing a place that tell its asker nothing of other people's declarations.
@@ -35,18 +36,13 @@ fn State.obstacle(self, id: Str, panel: Panel, duty: Duty, now: Moment) -> Obsta
 // Gives someone a place, or else changes nothing and says why not.
 pub fn State.sign_up(edit self, id: Str, panel_id: Int, duty: Duty, now: Moment) -> Obstacle? {
   require @panels.has(panel_id)
-  claim if (old @panels).row(panel_id) is some(wanted) {
-    (result is none) == (old self).meets_brief(id, wanted, duty, now)
-  }
-
+  claim (result is none) == (old self).may_take(id, panel_id, duty, now)
   claim if result is none {
-    @panels.row(panel_id)?.holder(duty) == id
+    @has_taken(id, panel_id, duty, old self)
   } else {
     identical(self, old self)
   }
 
-  claim identical(self, State { ..old self, panels: @panels })
-  claim @panels.differs_only_at(old @panels, panel_id)
   claim @is_as_sound_as(old self, now)
   claim @filled_places_fairly(old self, now)
 
@@ -58,8 +54,8 @@ pub fn State.sign_up(edit self, id: Str, panel_id: Int, duty: Duty, now: Moment)
 }
 
 pub fn State.release(edit self, id: Str, panel_id: Int, now: Moment) {
+  claim @has_left(id, panel_id, old self, now)
   claim every other: Text { @places_held(other) <= (old self).places_held(other) }
-  claim identical(self, State { ..old self, panels: @panels })
   claim @has_only_released(id, old self, now)
   claim @is_as_sound_as(old self, now)
 
@@ -68,32 +64,10 @@ pub fn State.release(edit self, id: Str, panel_id: Int, now: Moment) {
   @put_panel(panel_id, panel)
 }
 
-// Each panel is either as it was, or has had this person released from it.
-spec fn State.has_only_released(self, id: Str, before: State, now: Moment) -> Bool {
-  every panel_id: Int {
-    match (before.panels.row(panel_id), @panels.row(panel_id)) {
-      (some(was), some(panel)) => panel == was or is_released_from(id, was, panel, now)
-      (was, panel) => was is none and panel is none
-    }
-  }
-}
-
-spec fn is_released_from(id: Str, was: Panel, panel: Panel, now: Moment) -> Bool {
-  panel.subject == was.subject
-    and panel.span == was.span
-    and panel.applicants == was.applicants
-    and panel.keeps_record_of(was, now)
-    and every duty: Duty {
-      if was.holder(duty) == id {
-        panel.holder(duty) is none
-      } else {
-        panel.holder(duty) == was.holder(duty)
-      }
-    }
-}
-
 // The roster as it would be if someone gave up a place.
 pub fn State.without_place(self, id: Str, panel_id: Int, now: Moment) -> State {
+  claim result.has_left(id, panel_id, self, now)
+
   var freed = copy self
   freed.release(id, panel_id, now)
   freed
@@ -110,8 +84,15 @@ pub fn State.move_place(
   now: Moment,
 ) -> Obstacle? {
   require @panels.has(to)
-  claim if result is none { @panels.row(to)?.holder(duty) == id } else { identical(self, old self) }
-  claim identical(self, State { ..old self, panels: @panels })
+  spec left = (old self).without_place(id, from, now)
+  claim (result is none) == left.may_take(id, to, duty, now)
+  claim if result is none { @has_taken(id, to, duty, left) } else { identical(self, old self) }
+
+  // Nobody comes out of a move with both places.
+  claim if result is none and from != to and @panels.row(from) is some(panel) {
+    not holds_place(id, panel)
+  }
+
   claim @is_as_sound_as(old self, now)
   claim @filled_places_fairly(old self, now)
 

@@ -69,3 +69,11 @@ test "a refused move keeps the original place" {
   expect school.move_place("ann", 1, 4, :chair, hour(0)) == :taken
   expect school.panels_of("ann") == [1]
 }
+
+test "someone who leaves a coming panel can hear its appeals again, but not once it has begun" {
+  var school = small_school()
+  at_hour = each(8, 9)
+  expect school.sign_up("ann", 1, :chair, hour(0)) is none
+  school.release("ann", 1, hour(at_hour))
+  expect school.reserve(school.panel(1)).has("ann") == (at_hour == 8)
+}

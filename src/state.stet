@@ -1,6 +1,6 @@
 // What the server saves. Rows are held in memory, and each change is synced to a log on disk before
 // the reply is sent.
-part access, brief, declaring, loads, promises, reserve, rules, seating, soundness
+part access, brief, declaring, loads, outcomes, promises, reserve, rules, seating, soundness
 
 import calls
 import server/backend { User }

@@ -1,0 +1,63 @@
+// Just what each change to the places does, for the proofs. None of this is built. Like brief.stet,
+// it shares no helper with the code that it describes.
+part of state
+
+// Whether this is `before` with one more place filled, and nothing else changed.
+pub spec fn State.has_taken(self, id: Str, panel_id: Int, duty: Duty, before: State) -> Bool {
+  @differs_only_in_panel(panel_id, before)
+    and before.panels.row(panel_id) is some(was)
+    and identical(@panels.row(panel_id), some(with_place(was, id, duty)))
+}
+
+spec fn with_place(panel: Panel, id: Str, duty: Duty) -> Panel {
+  match duty {
+    :chair => Panel { ..panel, chair: id }
+    :interviewer => Panel { ..panel, interviewer: id }
+    :observer => Panel { ..panel, observer: id }
+  }
+}
+
+// Whether this is `before` with someone released from one panel, and nothing else changed.
+pub spec fn State.has_left(self, id: Str, panel_id: Int, before: State, now: Moment) -> Bool {
+  @differs_only_in_panel(panel_id, before)
+    and match (before.panels.row(panel_id), @panels.row(panel_id)) {
+      (some(was), some(panel)) => is_released_from(id, was, panel, now)
+      (was, panel) => was is none and panel is none
+    }
+}
+
+spec fn State.differs_only_in_panel(self, panel_id: Int, before: State) -> Bool {
+  identical(self, State { ..before, panels: @panels })
+    and @panels.differs_only_at(before.panels, panel_id)
+}
+
+// Each panel is either as it was, or has had this person released from it.
+spec fn State.has_only_released(self, id: Str, before: State, now: Moment) -> Bool {
+  every panel_id: Int {
+    match (before.panels.row(panel_id), @panels.row(panel_id)) {
+      (some(was), some(panel)) => panel == was or is_released_from(id, was, panel, now)
+      (was, panel) => was is none and panel is none
+    }
+  }
+}
+
+// Leaving before the panel begins leaves no trace, so they're free to hear its appeals again.
+spec fn is_released_from(id: Str, was: Panel, panel: Panel, now: Moment) -> Bool {
+  is_newly_barred = holds_place(id, was) and now >= was.span.starts and not was.also_sat.has(id)
+  panel == Panel {
+    ..was,
+    chair: vacated(was.chair, id),
+    interviewer: vacated(was.interviewer, id),
+    observer: vacated(was.observer, id),
+    also_sat: panel.also_sat,
+  }
+    and if is_newly_barred {
+      panel.also_sat == was.also_sat + [id]
+    } else {
+      panel.also_sat == was.also_sat
+    }
+}
+
+spec fn vacated(holder: Text?, id: Str) -> Text? {
+  if holder == id { none } else { holder }
+}
