@@ -29,7 +29,8 @@ pub fn State.full_name(self, applicant: Applicant) -> Text {
 pub check Acting { pub readonly id: Text, pub readonly is_for_self: Bool, is_by_registrar: Bool }
 
 pub fn State.acting_for(self, user: User, colleague_id: Str) -> Acting {
-  claim if succeeds { result.id == user.id or is_registrar(user) }
+  claim succeeds == @may_act_for(user, colleague_id)
+  claim if succeeds { result.id == colleague_id }
 
   is_for_self = colleague_id == user.id
   if not is_for_self and not is_registrar(user) {

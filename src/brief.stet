@@ -1,6 +1,14 @@
-// When a sign-up has to succeed, in the brief's own terms. None of this is built. It repeats
-// seating.stet on purpose, and shares no test with it, so that one slip can't change both.
+// When a request about a place has to succeed, in the brief's own terms. None of this is built. It
+// repeats seating.stet on purpose, and shares no test with it, so that one slip can't change both.
 part of state
+
+pub spec fn State.may_act_for(self, user: User, id: Str) -> Bool {
+  @colleagues.row(id) is not none and (user.id == id or user.role >= Role.registrar.rank())
+}
+
+pub spec fn State.may_leave(self, id: Str, panel_id: Int, now: Moment) -> Bool {
+  @panels.row(panel_id) is some(panel) and holds_place(id, panel) and now < panel.span.starts
+}
 
 pub spec fn State.may_take(self, id: Str, panel_id: Int, duty: Duty, now: Moment) -> Bool {
   @panels.row(panel_id) is some(panel) and @meets_brief(id, panel, duty, now)

@@ -16,6 +16,17 @@ export mutation sign_up(
   seen: Seen<Sitting>,
   duty: Duty,
 ) {
+  spec before = old db
+  claim succeeds
+    == (before.may_act_for(user, colleague_id)
+      and is_as_shown(before, seen.value)
+      and before.may_take(colleague_id, seen.value.id, duty, old tx.now))
+  claim if succeeds {
+    db.has_taken(colleague_id, seen.value.id, duty, before)
+  } else {
+    identical(db, before)
+  }
+
   acting = db.acting_for(user, colleague_id)
   check_as_shown(db, seen)
   if db.sign_up(acting.id, seen.value.id, duty, tx.now) is some(obstacle) {
@@ -30,6 +41,16 @@ export mutation give_up(
   colleague_id: Text,
   panel_id: Int,
 ) {
+  spec before = old db
+  claim succeeds
+    == (before.may_act_for(user, colleague_id)
+      and before.may_leave(colleague_id, panel_id, old tx.now))
+  claim if succeeds {
+    db.has_left(colleague_id, panel_id, before, old tx.now)
+  } else {
+    identical(db, before)
+  }
+
   acting = db.acting_for(user, colleague_id)
   check_can_leave(db, acting, panel_id, tx.now)
   db.release(acting.id, panel_id, tx.now)
@@ -44,6 +65,19 @@ export mutation move(
   to: Seen<Sitting>,
   duty: Duty,
 ) {
+  spec before = old db
+  spec left = before.without_place(colleague_id, from, old tx.now)
+  claim succeeds
+    == (before.may_act_for(user, colleague_id)
+      and before.may_leave(colleague_id, from, old tx.now)
+      and is_as_shown(before, to.value)
+      and left.may_take(colleague_id, to.value.id, duty, old tx.now))
+  claim if succeeds {
+    db.has_taken(colleague_id, to.value.id, duty, left)
+  } else {
+    identical(db, before)
+  }
+
   acting = db.acting_for(user, colleague_id)
   check_can_leave(db, acting, from, tx.now)
   check_as_shown(db, to)
@@ -93,6 +127,10 @@ export query destinations(
 
     if duties.is_empty() { none } else { Destination { sitting: Sitting(id, panel), duties } }
   })
+}
+
+spec fn is_as_shown(db: State, shown: Sitting) -> Bool {
+  db.panels.row(shown.id) is some(panel) and Sitting(shown.id, panel) == shown
 }
 
 fn check_as_shown(db: State, seen: Seen<Sitting>) {
