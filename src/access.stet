@@ -109,7 +109,9 @@ pub fn State.reserve_for(self, _: Registrar, panel: Panel) -> Reserve {
   }
 
   claim every id in result.chairs { @colleagues.row(id)?.profile.is_senior == true }
-  claim (result.shortage is none) == @leaves_reserve(none, panel)
+  claim every id in result.others { @colleagues.row(id)?.profile.is_senior == false }
+  claim result.chairs.all_distinct(id => id) and result.others.all_distinct(id => id)
+  claim result.shortage == @appeals_lack(panel)
 
   free = @reserve(panel)
   Reserve {

@@ -67,13 +67,19 @@ spec fn is_open(panel: Panel, duty: Duty, now: Moment) -> Bool {
 // Whether there's an appeal chair and a colleague, not counting `id`.
 spec fn State.leaves_reserve(self, id: Str?, panel: Panel) -> Bool {
   any chair: Text {
-    chair != id
-      and @colleagues.row(chair)?.profile.is_senior == true
-      and @is_uninvolved(chair, panel)
-      and any second: Text {
-        second != id and second != chair and @is_uninvolved(second, panel)
-      }
+    chair != id and @could_chair_appeal(chair, panel) and any second: Text {
+      second != id and second != chair and @is_uninvolved(second, panel)
+    }
   }
+}
+
+spec fn State.appeals_lack(self, panel: Panel) -> Shortage? {
+  if not any chair: Text { @could_chair_appeal(chair, panel) } { return :no_chair }
+  if @leaves_reserve(none, panel) { none } else { :no_second }
+}
+
+spec fn State.could_chair_appeal(self, id: Str, panel: Panel) -> Bool {
+  @colleagues.row(id)?.profile.is_senior == true and @is_uninvolved(id, panel)
 }
 
 spec fn State.is_uninvolved(self, id: Str, panel: Panel) -> Bool {

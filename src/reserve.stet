@@ -7,6 +7,8 @@ fn State.knows_family_on(self, id: Str, panel: Panel) -> Bool {
 }
 
 fn State.can_hear_appeals(self, id: Str, panel: Panel) -> Bool {
+  claim result == @is_uninvolved(id, panel)
+
   @colleagues.get(id)?.profile.is_on_roster == true
     and not panel.involves(id)
     and not @knows_family_on(id, panel)
@@ -27,10 +29,15 @@ fn State.has_reserve(self, panel: Panel) -> Bool {
 }
 
 fn State.shortage(self, panel: Panel) -> Shortage? {
+  claim result == @appeals_lack(panel)
+
   if @has_reserve(panel) { return none }
   if @reserve(panel).any(id => @is_senior(id)) { :no_second } else { :no_chair }
 }
 
 fn State.reserve(self, panel: Panel) -> List<Text> {
+  claim every id: Text { result.has(id) == @is_uninvolved(id, panel) }
+  claim result.all_distinct(id => id)
+
   @colleagues.all().keys().filter(id => @can_hear_appeals(id, panel))
 }
