@@ -2,7 +2,7 @@
 import calls
 import fields
 import server/backend { Tx, User }
-import ./state { Note, State }
+import ./state { Declaration, Note, State }
 
 pub data FamilyRow {
   key id: Int,
@@ -42,6 +42,10 @@ export query families(user: User, db: State) -> List<FamilyRow> {
 // This takes no Seen, since a declaration has to go through however stale the screen is.
 export mutation declare(user: User, edit db: State, edit tx: Tx, family_id: Int, note: Note) {
   claim succeeds == (old db.families).has(family_id)
+  claim if succeeds {
+    db.has_recorded(user.id, family_id, Declaration { note, made_at: tx.now }, old db)
+      and db.has_stepped_aside(user.id, family_id, old db, tx.now)
+  }
 
   if not db.families.has(family_id) { fail calls.not_found("That family is no longer applying.") }
   db.declare(user.id, family_id, note, tx.now)

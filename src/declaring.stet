@@ -24,12 +24,8 @@ const alert_owner = "registrar"
 // This can't be refused. Declaring the same family again, as from a stale screen, keeps the first
 // declaration with its note and its date.
 pub fn State.declare(edit self, id: Str, family_id: Int, note: Note, now: Moment) fails nothing {
-  claim @declarations.has((id, family_id))
-  claim @is_clear_of(id, family_id)
-
-  // Nobody else loses a place, and nor does the declarer on any other family's panel.
-  claim @has_only_released(id, old self, now)
-  claim @spares_other_panels(family_id, old self)
+  claim @has_recorded(id, family_id, Declaration { note, made_at: now }, old self)
+  claim @has_stepped_aside(id, family_id, old self, now)
 
   is_repeat = @declarations.has((id, family_id))
   if not is_repeat {
@@ -89,22 +85,6 @@ fn State.step_aside(edit self, id: Str, family_id: Int, now: Moment) -> List<Eff
   }
 
   effects
-}
-
-spec fn State.is_clear_of(self, id: Str, family_id: Int) -> Bool {
-  every panel_id: Int {
-    if @panels.row(panel_id) is some(panel) and holds_place(id, panel) {
-      every child in panel.applicants { child.family_id != family_id }
-    }
-  }
-}
-
-spec fn State.spares_other_panels(self, family_id: Int, before: State) -> Bool {
-  every panel_id: Int {
-    if before.panels.row(panel_id) is some(was) and not was.interviews(family_id) {
-      identical(@panels.row(panel_id), some(was))
-    }
-  }
 }
 
 fn Effect.matters(self) -> Bool { @released is not none or @had_sat or @shortage is not none }

@@ -1,6 +1,8 @@
-// Just what each change to the places does, for the proofs. None of this is built. Like brief.stet,
-// it shares no helper with the code that it describes.
+// Just what each of a teacher's changes does, for the proofs. None of this is built. Like
+// brief.stet, it shares no helper with the code that it describes.
 part of state
+
+// ## Places
 
 // Whether this is `before` with one more place filled, and nothing else changed.
 pub spec fn State.has_taken(self, id: Str, panel_id: Int, duty: Duty, before: State) -> Bool {
@@ -60,4 +62,61 @@ spec fn is_released_from(id: Str, was: Panel, panel: Panel, now: Moment) -> Bool
 
 spec fn vacated(holder: Text?, id: Str) -> Text? {
   if holder == id { none } else { holder }
+}
+
+// ## Declaring
+
+// The declaration is saved as its declarer's, unless they'd made it already. No other is touched.
+pub spec fn State.has_recorded(
+  self,
+  id: Str,
+  family_id: Int,
+  made: Declaration,
+  before: State,
+) -> Bool {
+  @declarations.differs_only_at(before.declarations, (id, family_id))
+    and identical(
+      @declarations.row((id, family_id)),
+      some(before.declarations.row((id, family_id)) else Private(id, made)),
+    )
+}
+
+// The declarer is off that family's panels, and nothing else that staff can see has changed.
+pub spec fn State.has_stepped_aside(
+  self,
+  id: Str,
+  family_id: Int,
+  before: State,
+  now: Moment,
+) -> Bool {
+  @is_clear_of(id, family_id)
+    and @has_only_released(id, before, now)
+    and @spares_other_panels(family_id, before)
+    and identical(self, State {
+      ..before,
+      panels: @panels,
+      declarations: @declarations,
+      alerts: @alerts,
+      last_alert_id: @last_alert_id,
+    })
+}
+
+spec fn State.is_clear_of(self, id: Str, family_id: Int) -> Bool {
+  every panel_id: Int {
+    if @panels.row(panel_id) is some(panel) and has_child_of(family_id, panel) {
+      not holds_place(id, panel)
+    }
+  }
+}
+
+spec fn State.spares_other_panels(self, family_id: Int, before: State) -> Bool {
+  every panel_id: Int {
+    if before.panels.row(panel_id) is some(was) and not has_child_of(family_id, was) {
+      identical(@panels.row(panel_id), some(was))
+    }
+  }
+}
+
+spec fn has_child_of(family_id: Int, panel: Panel) -> Bool {
+  any child in panel.applicants { child.family_id == family_id }
 }
