@@ -70,6 +70,9 @@ pub fn State.declaration(self, user: User, declarer_id: Str, family_id: Int) -> 
 
 pub fn State.waiting_alerts(self, user: User) -> List<(Int, Alert)> {
   claim result.is_empty() or user.role >= Role.registrar.rank()
+  claim every id: Int {
+    if user.role >= Role.registrar.rank() and @alert(id) is some(alert) { result.has((id, alert)) }
+  }
 
   if not is_registrar(user) { return [] }
   reader = private_rows.read_as(alert_owner)

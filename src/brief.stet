@@ -74,6 +74,8 @@ spec fn State.leaves_reserve(self, id: Str?, panel: Panel) -> Bool {
 }
 
 spec fn State.appeals_lack(self, panel: Panel) -> Shortage? {
+  opaque
+
   if not any chair: Text { @could_chair_appeal(chair, panel) } { return :no_chair }
   if @leaves_reserve(none, panel) { none } else { :no_second }
 }
@@ -91,6 +93,11 @@ spec fn State.is_uninvolved(self, id: Str, panel: Panel) -> Bool {
 
 spec fn State.is_stranger_to(self, id: Str, panel: Panel) -> Bool {
   every applicant in panel.applicants { @declarations.row((id, applicant.family_id)) is none }
+}
+
+// Whether someone has been in the room with this panel's applicants.
+spec fn has_met(id: Str, panel: Panel, now: Moment) -> Bool {
+  panel.also_sat.has(id) or (holds_place(id, panel) and now >= panel.span.starts)
 }
 
 spec fn holds_place(id: Str, panel: Panel) -> Bool {

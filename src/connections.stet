@@ -45,6 +45,7 @@ export mutation declare(user: User, edit db: State, edit tx: Tx, family_id: Int,
   claim if succeeds {
     db.has_recorded(user.id, family_id, Declaration { note, made_at: tx.now }, old db)
       and db.has_stepped_aside(user.id, family_id, old db, tx.now)
+      and db.has_alerted(user.id, family_id, old db, tx.now)
   }
 
   if not db.families.has(family_id) { fail calls.not_found("That family is no longer applying.") }

@@ -26,15 +26,19 @@ const alert_owner = "registrar"
 pub fn State.declare(edit self, id: Str, family_id: Int, note: Note, now: Moment) fails nothing {
   claim @has_recorded(id, family_id, Declaration { note, made_at: now }, old self)
   claim @has_stepped_aside(id, family_id, old self, now)
+  claim @has_alerted(id, family_id, old self, now)
 
   is_repeat = @declarations.has((id, family_id))
   if not is_repeat {
     @declarations.put((id, family_id), Private(id, Declaration { note, made_at: now }))
   }
 
+  spec declared = self
   effects = @step_aside(id, family_id, now)
+  proof effects_stand(old self, declared, self, id, family_id, now)
   if is_repeat or effects.is_empty() { return }
 
+  spec reported = effects
   alert = Alert {
     raised_at: now,
     declarer: @name_of(id),
@@ -44,15 +48,20 @@ pub fn State.declare(edit self, id: Str, family_id: Int, note: Note, now: Moment
 
   @last_alert_id += 1
   @alerts.put(@last_alert_id, Private(alert_owner, alert))
+  proof effects_stand(old self, declared, self, id, family_id, now)
+  prove @is_full_report(reported, id, family_id, old self, now)
+  prove @alert(@last_alert_id) is some(saved) and identical(saved.effects, reported)
 }
 
 // Takes someone off a family's panels, and returns what the registrar needs to hear about that.
 fn State.step_aside(edit self, id: Str, family_id: Int, now: Moment) -> List<Effect> {
+  proved require @declarations.has((id, family_id))
   claim identical(self, State { ..old self, panels: @panels })
   claim @has_only_released(id, old self, now)
   claim every other: Text { @places_held(other) <= (old self).places_held(other) }
   claim @is_clear_of(id, family_id)
   claim @spares_other_panels(family_id, old self)
+  claim (old self).is_full_report(result, id, family_id, old self, now)
 
   var effects = List<Effect>()
   panel_ids = @panels.all().keys()
@@ -64,6 +73,20 @@ fn State.step_aside(edit self, id: Str, family_id: Int, now: Moment) -> List<Eff
     invariant every i in 0..done {
       if @panels.row(panel_ids[i]) is some(left) and left.interviews(family_id) {
         not left.seats(id)
+      }
+    }
+
+    invariant every i in done..panel_ids.size {
+      identical(@panels.row(panel_ids[i]), (old @panels).row(panel_ids[i]))
+    }
+
+    invariant every effect in effects {
+      (old self).effect_on(effect.panel_id, id, family_id, old self, now) == effect
+    }
+
+    invariant every i in 0..done {
+      if (old self).effect_on(panel_ids[i], id, family_id, old self, now) is some(due) {
+        effects.has(due)
       }
     }
 
@@ -80,8 +103,18 @@ fn State.step_aside(edit self, id: Str, family_id: Int, now: Moment) -> List<Eff
       shortage: @shortage(panel),
     }
 
+    spec was = (old @panels).row(panel_id) else never
+    proof same_reserve_lacks_the_same(old self, was, self, panel)
+    prove (old self).effect_on(panel_id, id, family_id, old self, now)
+      == if effect.matters() { some(effect) } else { none }
     if effect.matters() { effects.push(effect) }
     @put_panel(panel_id, panel)
+  }
+
+  prove every panel_id: Int {
+    if (old self).effect_on(panel_id, id, family_id, old self, now) is not none {
+      panel_ids.has(panel_id)
+    }
   }
 
   effects
@@ -94,3 +127,71 @@ pub fn State.strike_out(edit self, id: Str, family_id: Int) {
 }
 
 pub fn State.dismiss_alert(edit self, id: Int) { @alerts.remove(id) }
+
+// The effects that were worked out once the declaration was saved are still right at the end.
+proof fn effects_stand(
+  before: State,
+  declared: State,
+  after: State,
+  id: Str,
+  family_id: Int,
+  now: Moment,
+) {
+  require identical(declared.panels, before.panels)
+  require identical(after.colleagues, declared.colleagues)
+  require identical(after.declarations, declared.declarations)
+  claim every panel_id: Int {
+    after.effect_on(panel_id, id, family_id, before, now)
+      == declared.effect_on(panel_id, id, family_id, declared, now)
+  } by {
+    if before.panels.row(panel_id) is some(panel) {
+      same_reserve_lacks_the_same(declared, panel, after, panel)
+    }
+  }
+}
+
+// The harm is that the registrar finds out too late. So if a declaration, even a repeated one,
+// changes a panel at all or changes what its appeals lack, a new alert names that panel.
+pub proof fn no_loss_goes_unreported(
+  before: State,
+  after: State,
+  id: Str,
+  family_id: Int,
+  made: Declaration,
+  panel_id: Int,
+  was: Panel,
+  panel: Panel,
+) {
+  require before.nobody_interviews_a_friend()
+  require after.has_recorded(id, family_id, made, before)
+  require after.has_stepped_aside(id, family_id, before, made.made_at)
+  require after.has_alerted(id, family_id, before, made.made_at)
+  require identical(before.panels.row(panel_id), some(was))
+  require identical(after.panels.row(panel_id), some(panel))
+  require panel != was or after.appeals_lack(panel) != before.appeals_lack(was)
+  claim after.last_alert_id > before.last_alert_id
+    and after.alert(after.last_alert_id) is some(alert)
+    and any effect in alert.effects { effect.panel_id == panel_id }
+
+  if not has_child_of(family_id, was) or before.declarations.has((id, family_id)) {
+    prove every duty: Duty {
+      if has_child_of(family_id, was) { was.holder(duty) != id }
+    }
+
+    prove was.holder(:chair) == was.chair
+      and was.holder(:interviewer) == was.interviewer
+      and was.holder(:observer) == was.observer
+    prove panel == was
+    same_reserve_lacks_the_same(before, was, after, panel)
+  } else {
+    if not holds_place(id, was) {
+      prove panel == was
+      same_reserve_lacks_the_same(after, was, after, panel)
+      prove every other: Text {
+        if after.is_uninvolved(other, was) { before.is_uninvolved(other, was) }
+      }
+    }
+
+    prove after.effect_on(panel_id, id, family_id, before, made.made_at) is not none
+  }
+}

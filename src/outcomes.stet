@@ -120,3 +120,66 @@ spec fn State.spares_other_panels(self, family_id: Int, before: State) -> Bool {
 spec fn has_child_of(family_id: Int, panel: Panel) -> Bool {
   any child in panel.applicants { child.family_id == family_id }
 }
+
+// ## Alerts
+
+// A new declaration that affects any panel adds one alert, which tells the registrar all of it.
+pub spec fn State.has_alerted(self, id: Str, family_id: Int, before: State, now: Moment) -> Bool {
+  is_due = before.declarations.row((id, family_id)) is none
+    and any panel_id: Int { @effect_on(panel_id, id, family_id, before, now) is not none }
+  if not is_due { return identical(@alerts, before.alerts) }
+
+  @last_alert_id == before.last_alert_id + 1
+    and @alerts.differs_only_at(before.alerts, @last_alert_id)
+    and @alert(@last_alert_id) is some(alert)
+    and alert.raised_at == now
+    and (if before.colleagues.row(id) is some(person) { alert.declarer == person.profile.name })
+    and (if before.families.row(family_id) is some(family) { alert.surname == family.surname })
+    and @is_full_report(alert.effects, id, family_id, before, now)
+}
+
+spec fn State.alert(self, alert_id: Int) -> Alert? {
+  (try @alerts.row(alert_id)).read(private_rows.read_as(alert_owner))
+}
+
+spec fn State.is_full_report(
+  self,
+  effects: [Effect],
+  id: Str,
+  family_id: Int,
+  before: State,
+  now: Moment,
+) -> Bool {
+  (every effect in effects {
+    @effect_on(effect.panel_id, id, family_id, before, now) == effect
+  })
+    and every panel_id: Int {
+      if @effect_on(panel_id, id, family_id, before, now) is some(due) { effects.has(due) }
+    }
+}
+
+// A declaration affects one of the family's panels if the declarer held a place on it or has sat on
+// it, or if its appeals are now short.
+spec fn State.effect_on(
+  self,
+  panel_id: Int,
+  id: Str,
+  family_id: Int,
+  before: State,
+  now: Moment,
+) -> Effect? {
+  opaque
+
+  panel = try before.panels.row(panel_id)
+  (had_sat, shortage) = (has_met(id, panel, now), @appeals_lack(panel))
+  is_affected = holds_place(id, panel) or had_sat or shortage is not none
+  if not has_child_of(family_id, panel) or not is_affected { return none }
+
+  Effect { panel_id, panel_name: panel.name, released: place_of(id, panel), had_sat, shortage }
+}
+
+spec fn place_of(id: Str, panel: Panel) -> Duty? {
+  if panel.chair == id { return :chair }
+  if panel.interviewer == id { return :interviewer }
+  if panel.observer == id { :observer } else { none }
+}

@@ -41,3 +41,12 @@ fn State.reserve(self, panel: Panel) -> List<Text> {
 
   @colleagues.all().keys().filter(id => @can_hear_appeals(id, panel))
 }
+
+proof fn same_reserve_lacks_the_same(before: State, was: Panel, after: State, panel: Panel) {
+  require identical(after.colleagues, before.colleagues)
+  require every id: Text {
+    after.is_uninvolved(id, panel) == before.is_uninvolved(id, was)
+  }
+
+  claim after.appeals_lack(panel) == before.appeals_lack(was)
+}
