@@ -5,7 +5,7 @@ import server/backend { Tx }
 import ./colleague { Name }
 import ./panel { Applicant }
 import ./roles { Registrar }
-import ./state { Family, State }
+import ./state { Family, nobody_has_met, State }
 
 const max_group_size = 12
 
@@ -111,6 +111,8 @@ fn check_is_unplaced(db: State, applicant: Applicant) {
 fn is_same_name(a: Str, b: Str) -> Bool { unicode.name_key(a) == unicode.name_key(b) }
 
 export mutation remove(_: Registrar, edit db: State, edit tx: Tx, panel_id: Int, id: Int) {
+  claim succeeds == ((old db.panels).row(panel_id) is some(was) and nobody_has_met(was, tx.now))
+
   var panel = db.panel(panel_id)
   if panel.has_sat(tx.now) {
     fail calls.invalid("This panel has sat, so its applicants stay on record.")

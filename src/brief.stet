@@ -96,8 +96,12 @@ spec fn State.is_stranger_to(self, id: Str, panel: Panel) -> Bool {
 }
 
 // Whether someone has been in the room with this panel's applicants.
-spec fn has_met(id: Str, panel: Panel, now: Moment) -> Bool {
+pub spec fn has_met(id: Str, panel: Panel, now: Moment) -> Bool {
   panel.also_sat.has(id) or (holds_place(id, panel) and now >= panel.span.starts)
+}
+
+pub spec fn nobody_has_met(panel: Panel, now: Moment) -> Bool {
+  every id: Text { not has_met(id, panel, now) }
 }
 
 spec fn holds_place(id: Str, panel: Panel) -> Bool {

@@ -3,6 +3,7 @@ import ../share/duty { Duty }
 import ../share/subject { Subject }
 import ./colleague { Name }
 import ./span { Span }
+import ./state { has_met, nobody_has_met }
 
 // Siblings share a family, so one declaration can bear on several panels.
 pub data Applicant { id: Int, first_name: Name, family_id: Int }
@@ -81,6 +82,13 @@ pub fn Panel.seats_twice(self, id: Str) -> Bool {
 
 // Whether anyone has met the applicants. That stays true if the panel is then given a later date.
 pub fn Panel.has_sat(self, now: Moment) -> Bool {
+  claim result != nobody_has_met(self, now)
+
+  prove if not @also_sat.is_empty() { has_met(@also_sat[0], self, now) }
+  prove every duty: Duty {
+    if @holder(duty) is some(id) and @has_begun(now) { has_met(id, self, now) }
+  }
+
   not @also_sat.is_empty() or (@has_begun(now) and Duty.all.any(duty => @holder(duty) is not none))
 }
 

@@ -138,3 +138,16 @@ test "a leaver's coming places are released, and those that have sat stay on rec
       and e.message.contains("stay on record")
   })
 }
+
+test "a stand-in can't be withdrawn, and so can't come back under a new id" with scenarios {
+  play(() => {
+    school = open_school()
+    registrar = school.registrar
+    registrar.send(Server.people.invite(Profile { name: "Flo" }, "flo@example.com"))
+    flo = listed(registrar, "Flo").id
+    wait(24h)
+    registrar.send(Server.places.record_stand_in(flo, school.oak.id))
+    expect registrar.send(Server.people.withdraw(flo)) fails e
+      and e.message.contains("stay on record")
+  })
+}

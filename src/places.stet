@@ -6,7 +6,7 @@ import ../share/duty { Duty }
 import ../share/obstacle { Obstacle }
 import ./roles { Registrar }
 import ./sitting { Sitting }
-import ./state { Acting, State }
+import ./state { Acting, has_met, State }
 
 export mutation sign_up(
   user: User,
@@ -96,6 +96,10 @@ export mutation record_stand_in(
   colleague_id: Text,
   panel_id: Int,
 ) {
+  claim if succeeds {
+    db.panels.row(panel_id) is some(saved) and has_met(colleague_id, saved, tx.now)
+  }
+
   _ = db.colleague(colleague_id)
   var panel = db.panel(panel_id)
   if not panel.has_begun(tx.now) {

@@ -68,3 +68,24 @@ spec fn State.filled_places_fairly(self, before: State, now: Moment) -> Bool {
     }
   }
 }
+
+// Whoever had met a panel's children is still on record as having met them. They stay on the staff
+// list too, since otherwise they could be invited again under a new id.
+spec fn State.remembers_who_met_whom(self, before: State, now: Moment) -> Bool {
+  every panel_id: Int {
+    every id: Text {
+      if before.panels.row(panel_id) is some(was) and has_met(id, was, now) {
+        @panels.row(panel_id) is some(panel)
+          and has_met(id, panel, now)
+          and (every child in was.applicants { panel.applicants.has(child) })
+          and (@colleagues.has(id) or not before.colleagues.has(id))
+      }
+    }
+  }
+}
+
+// That record doesn't lapse between one change and the next, and it keeps them out of the reserve.
+pub proof fn having_met_is_a_bar(db: State, id: Str, panel: Panel, now: Moment, later: Moment) {
+  require has_met(id, panel, now) and later >= now
+  claim has_met(id, panel, later) and not db.is_uninvolved(id, panel)
+}

@@ -70,6 +70,12 @@ pub State is saved_state.Stored {
     )
     proved require kept_record
 
+    // That rule shares `has_sat` with the mutations, so it's proved in other words too.
+    if not tx.skips_proof {
+      proved require (panels.size() == 0 and after.families.size() == 0)
+        or after.remembers_who_met_whom(before, now)
+    }
+
     by_registrar = tx.role >= Role.registrar.rank()
     tx.guard_rule(
       "a teacher changes only what's their own",

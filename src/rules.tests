@@ -71,6 +71,15 @@ test "whoever has interviewed a child stays barred from their appeal" {
   }).contains("barred")
 }
 
+test "a new date or a late declaration doesn't lift that bar" {
+  expect broken_by("registrar", 9, it => {
+    _ = it.panels.update(1, panel => { panel.span = hours(20, 21) })
+  }).contains("barred")
+
+  expect broken_by("ann", 9, it => it.declare("ann", 1, "", hour(9))) == ""
+  expect broken_by("ann", 9, it => it.declare("ann", 1, "", hour(8))).contains("barred")
+}
+
 test "a teacher changes only what's their own" {
   user_id = each("di", "registrar")
   expected = if user_id == "di" { "a teacher changes only what's their own" } else { "" }

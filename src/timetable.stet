@@ -8,7 +8,7 @@ import ./roles { Registrar }
 import ./school_time
 import ./sitting { Details, Sitting }
 import ./span { Span }
-import ./state { State }
+import ./state { nobody_has_met, State }
 
 pub data ListedPanel { sitting: Sitting, applicants: Text, has_begun: Bool, has_sat: Bool }
 
@@ -82,6 +82,11 @@ fn check_holder_can_stay(db: State, panel_id: Int, panel: Panel, duty: Duty, now
 }
 
 export mutation delete(_: Registrar, edit db: State, edit tx: Tx, seen: Seen<ListedPanel>) {
+  claim succeeds
+    == ((old db.panels).row(seen.value.sitting.id) is some(was)
+      and nobody_has_met(was, tx.now)
+      and seen.value == listed(old db, seen.value.sitting.id, was, tx.now))
+
   id = seen.value.sitting.id
   panel = db.panel(id)
   if panel.has_sat(tx.now) {
