@@ -22,6 +22,9 @@ pub fn add_first_registrar() {
     database,
     Role.registrar.rank(),
     (draft, registrar) => {
+      // Only a registrar may add a colleague, and the proof of that rule can't see her role here.
+      if draft.tx.role < Role.registrar.rank() { panic("this change is made as the new registrar") }
+
       profile = Profile { name: "Registrar", cap: 0, is_on_roster: false }
       draft.state.colleagues.insert(registrar.id, Colleague { profile })
     },

@@ -1,5 +1,5 @@
 // The rules that every change has to follow, whichever mutation makes it. If one is broken, nothing
-// is saved. Those with a `proved require` are also proved for every mutation.
+// is saved. Each is also proved, for every change but loading the sample.
 part of state
 
 pub State is saved_state.Stored {
@@ -9,15 +9,8 @@ pub State is saved_state.Stored {
 
   fn rules(before: State, after: State, edit tx: saved_state.Tx) {
     // A new table won't compile until it's listed here.
-    State {
-      colleagues: _,
-      panels,
-      families: _,
-      declarations,
-      alerts: _,
-      last_id: _,
-      last_alert_id: _,
-    } = after
+    State { colleagues: _, panels, families: _, declarations, alerts, last_id: _, last_alert_id } =
+      after
 
     now = tx.now
 
@@ -77,10 +70,11 @@ pub State is saved_state.Stored {
     }
 
     by_registrar = tx.role >= Role.registrar.rank()
-    tx.guard_rule(
+    kept_own_rows = tx.keeps_rule(
       "a teacher changes only what's their own",
       by_registrar or after.differs_only_for(tx.user_id, before),
     )
+    proved require kept_own_rows
 
     // The sample school comes with declarations of its own.
     is_loading_sample = by_registrar and before.families.size() == 0
@@ -88,19 +82,29 @@ pub State is saved_state.Stored {
       if changed is none { by_registrar } else { key.0 == tx.user_id or is_loading_sample }
     })
 
-    tx.guard_rule(
+    kept_own_word = tx.keeps_rule(
       "people declare for themselves, and only the registrar strikes out",
       only_own_word,
     )
+    proved require kept_own_word
+
+    // Each alert gets a number that has never been used, so it can't replace an earlier one.
+    alerts_wait = alerts.all_changes(before.alerts, (id, _, changed) => {
+      if changed is none { by_registrar } else { before.last_alert_id < id <= last_alert_id }
+    })
+
+    kept_alerts = tx.keeps_rule(
+      "an alert waits until the registrar dismisses it",
+      alerts_wait and last_alert_id >= before.last_alert_id,
+    )
+    proved require kept_alerts
   }
 }
 
 // Whether all that has changed in the public tables is this person's places and busy times.
 fn State.differs_only_for(self, user_id: Str, before: State) -> Bool {
   only_own_diary = @colleagues.all_changes(before.colleagues, (id, was, changed) => {
-    // The server adds a registrar from its settings, with no user and outside the roster.
-    is_from_settings = user_id == "" and was is none and changed?.profile.is_on_roster == false
-    is_from_settings or (id == user_id and was?.profile == changed?.profile)
+    id == user_id and was?.profile == changed?.profile
   })
 
   only_own_places = @panels.all_changes(before.panels, (_, was, changed) => {

@@ -2,11 +2,12 @@
 // rule were weakened or removed.
 import ./fixtures { hour, hours, small_school }
 
-// Returns the name of the rule that an edit breaks, or "". Beforehand, Ann chairs panel 1 and Bo
-// has declared family 1.
+// Returns the name of the rule that an edit breaks, or "". Beforehand, Ann chairs panel 1, and Bo
+// has declared family 1, which released his place and raised an alert.
 fn broken_by(user_id: Str, at_hour: Int = 0, make_edit: fn(edit State)) -> Text {
   var before = small_school()
   force(edit before, "ann", 1, :chair)
+  force(edit before, "bo", 4, :chair)
   before.declare("bo", 1, "", hour(0))
 
   role = if user_id == "registrar" { Role.registrar } else { Role.teacher }
@@ -92,10 +93,25 @@ test "a teacher changes only what's their own" {
   expect broken_by("ann", it => edit_ann(edit it, ann => { ann.profile.cap = 9 })).contains("own")
 }
 
+test "a change that has no user can't add to the staff list" {
+  stranger = Colleague { profile: Profile { name: "Flo", is_on_roster: false } }
+  expect broken_by("", it => it.colleagues.put("flo", stranger)).contains("own")
+}
+
 test "people declare for themselves, and only the registrar strikes out" {
   expect broken_by("di", it => it.declare("di", 2, "", hour(0))) == ""
   expect broken_by(each("ed", "registrar"), it => it.declare("di", 2, "", hour(0)))
     .contains("themselves")
   expect broken_by("bo", it => it.declarations.remove(("bo", 1))).contains("strikes out")
   expect broken_by("registrar", it => it.declarations.remove(("bo", 1))) == ""
+}
+
+test "an alert waits until the registrar dismisses it" {
+  expect broken_by("bo", it => it.dismiss_alert(1)).contains("alert")
+  expect broken_by("registrar", it => it.dismiss_alert(1)) == ""
+  expect broken_by("registrar", it => { it.last_alert_id = 0 }).contains("alert")
+
+  blank = Alert { raised_at: hour(0), declarer: "", surname: "", effects: [] }
+  expect broken_by("registrar", it => it.alerts.put(each(1, 2), Private(alert_owner, blank)))
+    .contains("alert")
 }
