@@ -59,6 +59,32 @@ pub fn State.foreseen_obstacle(
 
 // ## Declarations
 
+// The school without the alerts or a colleague's declarations, unless the user is a registrar. A
+// query that works from this can't give one away, whatever it counts, sorts or leaves out.
+pub fn State.as_known_to(self, user: User) -> State {
+  if is_registrar(user) { return copy self }
+
+  keys = @families.all().keys().map(family_id => (user.id, family_id))
+  declarations = table_of(keys, keys.map(key => @declarations.get(key)))
+  State {
+    colleagues: copy @colleagues,
+    panels: copy @panels,
+    families: copy @families,
+    declarations,
+  }
+}
+
+type Declarations = store.Table<(Text, Int), Private<Declaration>>
+
+fn table_of(keys: [(Text, Int)], rows: [Private<Declaration>?]) -> Declarations {
+  var declarations: Declarations = store.Table()
+  for i, key in keys {
+    if rows[i] is some(row) { declarations.put(key, row) }
+  }
+
+  declarations
+}
+
 // This is the only way to read a declaration. To anyone else, it's as if there were none.
 pub fn State.declaration(self, user: User, declarer_id: Str, family_id: Int) -> Declaration? {
   claim if result is not none { user.id == declarer_id or user.role >= Role.registrar.rank() }

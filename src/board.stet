@@ -21,6 +21,10 @@ pub data Board {
 }
 
 export query mine(user: User, db: State, now: Now) -> Board {
+  board_for(user, db.as_known_to(user), now)
+}
+
+fn board_for(user: User, db: State, now: Moment) -> Board {
   acting = db.acting_for(user, user.id)
   var board = Board { my_id: user.id, profile: db.colleague(user.id).profile }
   for (id, panel) in db.timetable() {

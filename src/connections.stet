@@ -16,6 +16,10 @@ pub data FamilyRow {
 pub FamilyRow is fields.Fields
 
 export query families(user: User, db: State) -> List<FamilyRow> {
+  family_rows(user, db.as_known_to(user))
+}
+
+fn family_rows(user: User, db: State) -> List<FamilyRow> {
   timetable = db.timetable().map(((_, panel)) => panel)
   db.families.all().to_list().filter_map(((id, family)) => {
     panels = timetable.filter(panel => panel.interviews(id))

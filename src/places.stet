@@ -120,6 +120,16 @@ export query destinations(
   colleague_id: Text,
   from: Int,
 ) -> List<Destination> {
+  destinations_in(db.as_known_to(user), user, now, colleague_id, from)
+}
+
+fn destinations_in(
+  db: State,
+  user: User,
+  now: Moment,
+  colleague_id: Str,
+  from: Int,
+) -> List<Destination> {
   acting = db.acting_for(user, colleague_id)
   present_duty = db.panels.get(from)?.duty_of(acting.id)
   freed = db.without_place(acting.id, from, now)

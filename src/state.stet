@@ -1,6 +1,16 @@
 // What the server saves. Rows are held in memory, and each change is synced to a log on disk before
 // the reply is sent.
-part access, brief, declaring, loads, outcomes, promises, reserve, rules, seating, soundness
+part access
+part brief
+part declaring
+part loads
+part outcomes
+part promises
+part reserve
+part rules
+part seating
+part secrecy
+part soundness
 
 import calls
 import server/backend { User }
