@@ -12,13 +12,31 @@ import server/earlier_pages
 import server/http
 import server/private_rows
 import server/saved_state
+import ./board
+import ./connections
+import ./grid
 import ./people
+import ./places
 import ./privacy
+import ./round
 import ./routes
 import ./state { database }
 
 // Only these can look inside a private row, and their own claims say for whom.
 claim never uses private_rows.read_as except [state.State.declaration, state.State.waiting_alerts]
+
+// The appeal reserve depends on everyone's declarations, so a new route can't consult it unnoticed.
+// privacy.stet covers those of these that a teacher can call.
+claim never uses state.State.can_hear_appeals except [
+  state.State.rules,
+  board.mine,
+  connections.declare,
+  grid.whole,
+  places.destinations,
+  places.move,
+  places.sign_up,
+  round.load_sample,
+]
 
 fn main() {
   system.private_file_modes()  // so that this machine's other users can't read what it saves

@@ -87,6 +87,7 @@ pub fn State.move_place(
   spec left = (old self).without_place(id, from, now)
   claim (result is none) == left.may_take(id, to, duty, now)
   claim if result is none { @has_taken(id, to, duty, left) } else { identical(self, old self) }
+  claim result == left.reason_against(id, to, duty, now)
 
   // Nobody comes out of a move with both places.
   claim if result is none and from != to and @panels.row(from) is some(panel) {

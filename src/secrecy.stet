@@ -18,3 +18,33 @@ pub spec fn State.looks_alike_to(self, user: User, other: State) -> Bool {
       )
     }
 }
+
+pub spec fn State.reason_against(
+  self,
+  id: Str,
+  panel_id: Int,
+  duty: Duty,
+  now: Moment,
+) -> Obstacle? {
+  opaque
+
+  @obstacle(id, try @panels.row(panel_id), duty, now)
+}
+
+pub proof fn only_the_reserve_differs(
+  user: User,
+  one: State,
+  other: State,
+  panel_id: Int,
+  duty: Duty,
+  now: Moment,
+) {
+  require one.looks_alike_to(user, other)
+  claim match (
+    one.reason_against(user.id, panel_id, duty, now),
+    other.reason_against(user.id, panel_id, duty, now),
+  ) {
+    (none, some(reason)) | (some(reason), none) => reason is :no_reserve
+    (first, second) => first == second
+  }
+}
