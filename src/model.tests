@@ -1,174 +1,182 @@
-// Plays generated weeks on the real server beside a plain model of the brief. They have to agree on
-// which calls succeed, on the alerts, and on what the registrar's grid shows at the end.
-import calls { Seen }
-import server/scenarios { move_clock }
+// A plain model of the brief and of NOTES.md, which weeks.tests compares with the real server.
 import ../share/duty { Duty }
-import ./alerts
-import ./grid
-import ./main { play }
-import ./places
-import ./scene { School, open_school }
+import ../share/shortage { Shortage }
 
-// These repeat the school in scene.tests.
-table Who | is_senior: Bool | teaches_maths: Bool {
-  ann     | true            | true
-  bo      | true            | false
-  cy      | true            | false
-  di      | false           | true
-  ed      | false           | false
+// These repeat the school in scene.tests, and add Ash, which begins as Oak ends.
+pub table Who | is_senior: Bool | teaches_maths: Bool {
+  ann         | true            | true
+  bo          | true            | false
+  cy          | true            | false
+  di          | false           | true
+  ed          | false           | false
 }
 
-table Group | day: Int {
-  oak       | 1
-  elm       | 1
-  yew       | 2
+// `day` is in March, and the others are hours.
+pub table Time | day: Int | from: Int | to: Int {
+  early        | 2        | 9         | 11
+  middle       | 2        | 10        | 12
+  late         | 2        | 11        | 13
+  next_day     | 3        | 9         | 10
+  last         | 3        | 10        | 11
 }
 
-table Kin | surname: Str | groups: [Group] {
-  okafor  | "Okafor"     | [:oak, :yew]
-  marsh   | "Marsh"      | [:oak]
-  singh   | "Singh"      | [:elm]
+fn Time.starts(self) -> Int { @day * 24 + @from }
+fn Time.ends(self) -> Int { @day * 24 + @to }
+
+fn Time.meets(self, other: Time) -> Bool {
+  max(@starts(), other.starts()) < min(@ends(), other.ends())
 }
 
-data Seat { who: Who, group: Group, duty: Duty }
+pub type Kin = okafor | marsh | singh
 
-type Step =
+pub table Group | title: Str | time: Time | kin: [Kin] {
+  ash           | "Ash"      | :late      | [:singh]
+  elm           | "Elm"      | :middle    | [:singh]
+  oak           | "Oak"      | :early     | [:okafor, :marsh]
+  yew           | "Yew"      | :next_day  | [:okafor]
+}
+
+pub data Seat { who: Who, group: Group, duty: Duty }
+
+pub type Step =
   | sign_up(Seat)
   | move(from: Group, to: Seat)
   | give_up(Who, Group)
   | declare(Who, Kin)
-  | begin_oak
+  | mark_busy(Who, Time)
+  | clear_busy(Who, Time)
+  | strike_out(Who, Kin)
+  | stand_in(Who, Group)
+  | dismiss_oldest_alert
+  | pass_time
 
-data Model {
+pub data Loss { group: Group, released: Duty?, had_sat: Bool, shortage: Shortage? }
+pub data Warning { who: Who, kin: Kin, losses: List<Loss> }
+
+pub data Model {
+  hour: Int = 24 + 9,
   seats: List<Seat> = [],
-  sat_on_oak: List<Who> = [],
+  met: List<(Who, Group)> = [],  // Nothing ever leaves this list.
   known: List<(Who, Kin)> = [],
-  has_oak_begun: Bool = false,
-  alert_count: Int = 0,
+  busy: List<(Who, Time)> = [],
+  alerts: List<Warning> = [],
 }
 
-fn Model.is_closed(self, group: Group) -> Bool { group is :oak and @has_oak_begun }
+pub fn Model.has_begun(self, group: Group) -> Bool { @hour >= group.time.starts() }
+pub fn Model.load(self, who: Who) -> Int { @seats.count(seat => seat.who == who) }
 
-fn Model.sits(self, who: Who, group: Group) -> Bool {
-  @seats.any(seat => seat.who == who and seat.group == group)
+pub fn Model.duty(self, who: Who, group: Group) -> Duty? {
+  @seats.first_where(seat => seat.who == who and seat.group == group)?.duty
 }
 
-fn Model.has_met(self, who: Who, group: Group) -> Bool {
-  @sits(who, group) or (group is :oak and @sat_on_oak.has(who))
+pub fn Model.holder(self, group: Group, duty: Duty) -> Who? {
+  @seats.first_where(seat => seat.group == group and seat.duty == duty)?.who
 }
 
-fn Model.knows(self, who: Who, group: Group) -> Bool {
-  @known.any(((declarer, kin)) => declarer == who and kin.groups.has(group))
+pub fn Model.knows(self, who: Who, group: Group) -> Bool {
+  group.kin.any(kin => @known.has((who, kin)))
 }
 
-fn Model.reserve(self, group: Group) -> List<Who> {
-  Who.all.filter(who => not @has_met(who, group) and not @knows(who, group))
+// The senior people who could hear a group's appeals, and then the others.
+pub fn Model.reserve(self, group: Group) -> (List<Who>, List<Who>) {
+  free = Who.all.filter(who => {
+    @duty(who, group) is none and not @met.has((who, group)) and not @knows(who, group)
+  })
+
+  (free.filter(who => who.is_senior), free.filter(who => not who.is_senior))
 }
 
-fn can_hear_appeal(reserve: [Who]) -> Bool {
-  reserve.size >= 2 and reserve.any(who => who.is_senior)
+pub fn Model.shortage(self, group: Group) -> Shortage? {
+  (chairs, others) = @reserve(group)
+  if chairs.is_empty() { return :no_chair }
+  if chairs.size + others.size < 2 { :no_second } else { none }
 }
 
-fn Model.with_seat(take self, seat: Seat) -> Model? {
+// Whether a place that's held keeps every rule.
+fn Model.is_fair(self, seat: Seat) -> Bool {
   Seat { who, group, duty } = seat
-  own = @seats.filter(other => other.who == who)
-  is_eligible = not @knows(who, group)
-    and (duty != :chair or who.is_senior)
-    and (duty != :interviewer or who.teaches_maths)
-  is_free = own.all(other => other.group.day != group.day)
-  is_open =
-    not @is_closed(group) and not @seats.any(other => other.group == group and other.duty == duty)
-
-  @seats.push(seat)
-  if is_eligible and is_free and own.size < 2 and is_open and can_hear_appeal(@reserve(group)) {
-    self
-  } else {
-    none
-  }
+  is_qualified = (duty != :chair or who.is_senior) and (duty != :interviewer or who.teaches_maths)
+  is_free = @seats.count(other => other.who == who and other.group.time.meets(group.time)) == 1
+    and not @busy.any(((other, busy)) => other == who and busy.meets(group.time))
+  is_qualified and is_free and not @knows(who, group) and @load(who) <= 2
 }
 
-fn Model.without_seat(take self, who: Who, group: Group) -> Model? {
-  if @is_closed(group) or not @sits(who, group) { return none }
+// This tests all but the reserve, which a teacher isn't warned of.
+pub fn Model.with_offered_seat(take self, seat: Seat) -> Model? {
+  if @has_begun(seat.group) or @holder(seat.group, seat.duty) is not none { return none }
+  @seats.push(seat)
+  if @is_fair(seat) { self } else { none }
+}
+
+pub fn Model.with_seat(take self, seat: Seat) -> Model? {
+  seated = try @with_offered_seat(seat)
+  if seated.shortage(seat.group) is none { seated } else { none }
+}
+
+pub fn Model.without_seat(take self, who: Who, group: Group) -> Model? {
+  if @has_begun(group) or @duty(who, group) is none { return none }
   @seats.retain(seat => seat.who != who or seat.group != group)
   self
 }
 
-fn Model.with_declaration(take self, who: Who, kin: Kin) -> Model {
-  if @known.has((who, kin)) { return self }
+fn Model.declare(edit self, who: Who, kin: Kin) {
+  if @known.has((who, kin)) { return }
   @known.push((who, kin))
-  if kin.groups.any(group => @has_met(who, group) or not can_hear_appeal(@reserve(group))) {
-    @alert_count += 1
-  }
+  groups = Group.all.filter(group => group.kin.has(kin))
+  losses = groups
+    .map(group => Loss {
+      group,
+      released: @duty(who, group),
+      had_sat: @met.has((who, group)),
+      shortage: @shortage(group),
+    })
+    .filter(loss => loss.released is not none or loss.had_sat or loss.shortage is not none)
 
-  @seats.retain(seat => seat.who != who or not kin.groups.has(seat.group))
-  self
+  if not losses.is_empty() { @alerts.push(Warning { who, kin, losses }) }
+  @seats.retain(seat => seat.who != who or not groups.has(seat.group))
+}
+
+// The clock goes on to the next time at which a panel could begin, but never reaches the last.
+fn Model.pass_time(edit self) {
+  next = Time.all.first_where(time => time != :last and time.starts() > @hour) else return
+  @hour = next.starts()
+  @met += @seats.filter(seat => @has_begun(seat.group)).map(seat => (seat.who, seat.group))
 }
 
 // Returns none if the step should be refused.
-fn Model.after(self, step: Step) -> Model? {
+pub fn Model.after(take self, step: Step) -> Model? {
   match step {
-    :sign_up(seat) => @with_seat(seat)
-    :move(from, to) => (try @without_seat(to.who, from)).with_seat(to)
-    :give_up(who, group) => @without_seat(who, group)
-    :declare(who, kin) => @with_declaration(who, kin)
-    :begin_oak => Model {
-      ..self,
-      has_oak_begun: true,
-      sat_on_oak: Who.all.filter(who => @has_met(who, :oak)),
-    }
+    :sign_up(seat) => return @with_seat(seat)
+    :move(from, to) => return (try @without_seat(to.who, from)).with_seat(to)
+    :give_up(who, group) => return @without_seat(who, group)
+    :declare(who, kin) => @declare(who, kin)
+    :mark_busy(_, time) if time.ends() <= @hour => return none
+    :mark_busy(who, time) => @busy.push((who, time))
+    :clear_busy(who, time) => @busy.retain(it => it != (who, time))
+    :strike_out(who, kin) => @known.retain(it => it != (who, kin))
+    :stand_in(_, group) if not @has_begun(group) => return none
+    :stand_in(who, group) => @met.push((who, group))
+    :dismiss_oldest_alert => if not @alerts.is_empty() { @alerts.remove(0) }
+    :pass_time => @pass_time()
+  }
+
+  if @seats.all(seat => @is_fair(seat)) { self } else { none }
+}
+
+// A step that's drawn blindly seldom names a place or a declaration that exists. This points it at
+// one that does.
+pub fn Model.aim(self, step: Step, pick: u8) -> Step? {
+  seat = picked(@seats, pick)
+  match step {
+    :move(_, to) => :move((try seat).group, Seat { ..to, who: (try seat).who })
+    :give_up(_, _) => :give_up((try seat).who, (try seat).group)
+    :strike_out(_, _) => picked(@known, pick).map(((who, kin)) => Step.strike_out(who, kin))
+    :clear_busy(_, _) => picked(@busy, pick).map(((who, time)) => Step.clear_busy(who, time))
+    :stand_in(who, _) => :stand_in(who, try picked(Group.all.filter(it => @has_begun(it)), pick))
+    else => none
   }
 }
 
-fn succeeds_on_server(school: School, step: Step) -> Bool {
-  staff = [school.ann, school.bo, school.cy, school.di, school.ed]
-  panels = [school.oak, school.elm, school.yew]
-  (who, call) = match step {
-    :sign_up(seat) =>
-      (seat.who, scene.sign_up_call(staff[Int(seat.who)], panels[Int(seat.group)], seat.duty))
-    :move(from, to) => (
-      to.who,
-      Server.places.move(
-        staff[Int(to.who)].id,
-        panels[Int(from)].id,
-        Seen.of(panels[Int(to.group)]),
-        to.duty,
-      ),
-    )
-    :give_up(leaver, group) =>
-      (leaver, Server.places.give_up(staff[Int(leaver)].id, panels[Int(group)].id))
-    :declare(declarer, kin) => (declarer, staff[Int(declarer)].declaring(kin.surname))
-    :begin_oak => return true
-  }
-
-  status = staff[Int(who)].client.post_call(call).status()
-  expect status is 200 | 400
-  status == 200
-}
-
-// The rush of sign-ups gives the later steps some places to act on.
-test "the server agrees with a plain model of the brief" (rush: [Seat; 12], steps: [Step; 16])
-    with scenarios {
-  set_time_limit(10m)
-  play(() => {
-    school = open_school()
-    var model = Model {}
-    for step in rush.map(seat => Step.sign_up(seat)) + steps {
-      if step is :begin_oak and not model.has_oak_begun { move_clock(24h) }
-      next = model.after(step)
-      expect succeeds_on_server(school, step) == (next is not none)
-      if next is some(changed) { model = changed }
-    }
-
-    expect school.registrar.send(Server.alerts.waiting()).size == model.alert_count
-    whole = school.registrar.send(Server.grid.whole())
-    for group in Group.all {
-      column = whole.columns[Int(group)]
-      shown = (column.appeal_chairs + column.appeal_others).map(name => name.lower_ascii())
-      expect shown == model.reserve(group).map(who => Text(who.name))
-      expect (column.shortage is none) == can_hear_appeal(model.reserve(group))
-      expect column.empty_duties == Duty.all.filter(
-        duty => not model.seats.any(seat => seat.group == group and seat.duty == duty)
-      )
-    }
-  })
+fn picked<T: Copy>(items: [T], pick: u8) -> T? {
+  if items.is_empty() { none } else { items[Int(pick) % items.size] }
 }

@@ -1,0 +1,198 @@
+// Plays generated weeks on the real server beside the model in model.tests. They have to agree on
+// which calls succeed, on the grid and the alerts after each, and on the teachers' boards at the
+// end.
+import calls { Seen }
+import server/scenarios { TestClient, move_clock }
+import ../share/duty { Duty }
+import ./alerts
+import ./applicants
+import ./board
+import ./busy_times
+import ./connections
+import ./grid { Cell, Grid }
+import ./main { play }
+import ./model { Group, Kin, Loss, Model, Seat, Step, Time, Warning, Who }
+import ./places
+import ./scene { Teacher }
+import ./school_time { Slot }
+import ./sitting { Details, Sitting }
+
+// The server's side. Each list is in the order of the model's cases.
+data Week {
+  registrar: TestClient,
+  staff: List<Teacher>,
+  panel_ids: List<Int>,
+  family_ids: List<Int>,
+  model: Model = Model {},
+}
+
+fn begin_week() -> Week {
+  school = scene.open_school()
+  ash = scene.add_panel(school.registrar, "Ash", "2027-03-02", "11:00", "13:00", ["Dev Singh"])
+  families = school.registrar.send(Server.applicants.families())
+  Week {
+    registrar: school.registrar,
+    staff: [school.ann, school.bo, school.cy, school.di, school.ed],
+    panel_ids: [ash.id, school.elm.id, school.oak.id, school.yew.id],
+    family_ids: families.sorted_by(family => Int(kin_named(family.names.surname))).map(it => it.id),
+  }
+}
+
+fn who_named(name: Str) -> Who { Who.from_name(name.lower_ascii()) else never }
+fn kin_named(name: Str) -> Kin { Kin.from_name(name.lower_ascii()) else never }
+fn group_named(name: Str) -> Group { Group.from_name(name.lower_ascii()) else never }
+
+fn slot_at(time: Time) -> Slot {
+  school_time.slot("2027-03-0{time.day}", "{time.from.zero_pad(2)}:00", "{time.to}:00")
+}
+
+fn Week.id(self, who: Who) -> Text { @staff[Int(who)].id }
+
+fn Week.sitting(self, group: Group) -> Sitting {
+  details = Details { name: group.title, subject: :maths, room: "Hall", slot: slot_at(group.time) }
+  Sitting { id: @panel_ids[Int(group)], details }
+}
+
+// Returns the reply's status.
+fn Week.send(edit self, step: Step, is_by_registrar: Bool) -> Int {
+  call = match step {
+    :sign_up(seat) => Server.places.sign_up(@id(seat.who), Seen.of(@sitting(seat.group)), seat.duty)
+    :move(from, to) =>
+      Server.places.move(@id(to.who), @sitting(from).id, Seen.of(@sitting(to.group)), to.duty)
+    :give_up(who, group) => Server.places.give_up(@id(who), @sitting(group).id)
+    :declare(_, kin) => Server.connections.declare(@family_ids[Int(kin)], "")
+    :mark_busy(_, time) => Server.busy_times.add(slot_at(time))
+    :clear_busy(_, time) => Server.busy_times.remove(slot_at(time))
+    :strike_out(who, kin) => Server.alerts.strike_out(@id(who), @family_ids[Int(kin)])
+    :stand_in(who, group) => Server.places.record_stand_in(@id(who), @sitting(group).id)
+    :dismiss_oldest_alert =>
+      Server.alerts.dismiss(@registrar.send(Server.alerts.waiting()).last()?.id else 0)
+    :pass_time => return 200
+  }
+
+  sender: Who? = match step {
+    :sign_up(seat) | :move(_, seat) if not is_by_registrar => seat.who
+    :give_up(who, _) if not is_by_registrar => who
+    :declare(who, _) | :mark_busy(who, _) | :clear_busy(who, _) => who
+    else => none
+  }
+
+  client = if sender is some(who) { @staff[Int(who)].client } else { @registrar }
+  client.post_call(call).status()
+}
+
+fn Week.play(edit self, step: Step, is_by_registrar: Bool = false) {
+  next = @model.after(step)
+  expect (step, @send(step, is_by_registrar)) == (step, if next is none { 400 } else { 200 })
+  if next is some(changed) {
+    if changed.hour > @model.hour { move_clock(1h * (changed.hour - @model.hour)) }
+    @model = changed
+  }
+
+  @compare_alerts()
+  @compare_grid()
+}
+
+fn Week.compare_alerts(self) {
+  shown = @registrar.send(Server.alerts.waiting()).map(alert => Warning {
+    who: who_named(alert.declarer),
+    kin: kin_named(alert.surname),
+    losses: alert.effects
+      .map(it => Loss {
+        group: group_named(it.panel_name),
+        released: it.released,
+        had_sat: it.had_sat,
+        shortage: it.shortage,
+      })
+      .sorted_by(loss => Int(loss.group)),
+  })
+
+  expect shown == @model.alerts.reversed()
+}
+
+fn Week.compare_grid(self) {
+  Grid { columns, rows } = @registrar.send(Server.grid.whole())
+  expect columns.size == Group.all.size
+  expect rows.map(row => (who_named(row.profile.name), row.load)).sorted_by(it => Int(it.0))
+    == Who.all.map(who => (who, @model.load(who)))
+
+  for i, column in columns {
+    group = group_named(column.sitting.details.name)
+    expect column.sitting == @sitting(group) and column.has_begun == @model.has_begun(group)
+    expect (
+      column.appeal_chairs.map(it => who_named(it)),
+      column.appeal_others.map(it => who_named(it)),
+    ) == @model.reserve(group)
+    expect column.shortage == @model.shortage(group)
+    expect column.empty_duties == Duty.all.filter(duty => @model.holder(group, duty) is none)
+    for row in rows {
+      compare_cell(row.cells[i], @model, who_named(row.profile.name), group)
+    }
+  }
+}
+
+fn compare_cell(cell: Cell, model: Model, who: Who, group: Group) {
+  if model.duty(who, group) is some(duty) {
+    expect cell.standing == :seated(duty)
+  } else {
+    expect (cell.standing is :sat) == model.met.has((who, group))
+  }
+
+  expect cell.known_families.is_empty() != model.knows(who, group)
+  freed = model.without_seat(who, group) else model
+  expect cell.offers.filter(offer => offer.obstacle is none).map(offer => offer.duty)
+    == Duty.all.filter(duty => freed.with_seat(Seat { who, group, duty }) is not none)
+}
+
+fn Week.compare_board(self, who: Who) {
+  mine = @staff[Int(who)].client.send(Server.board.mine())
+  expect mine.own.size == @model.load(who)
+  for place in mine.own {
+    group = group_named(place.sitting.details.name)
+    expect place.duty == @model.duty(who, group)
+    if not place.has_begun { @compare_destinations(Seat { who, group, duty: place.duty }) }
+  }
+
+  expect mine.coming.size == Group.all.count(group => not @model.has_begun(group))
+  for panel in mine.coming {
+    group = group_named(panel.sitting.details.name)
+    for place in panel.places {
+      expect place.holder.map(it => who_named(it)) == @model.holder(group, place.duty)
+      expect (place.obstacle is none)
+        == (@model.with_offered_seat(Seat { who, group, duty: place.duty }) is not none)
+    }
+  }
+}
+
+fn Week.compare_destinations(self, from: Seat) {
+  asking = Server.places.destinations(@id(from.who), @sitting(from.group).id)
+  listed = @staff[Int(from.who)].client.send(asking)
+  freed = @model.without_seat(from.who, from.group) else never
+  for group in Group.all {
+    for duty in Duty.all {
+      to = Seat { who: from.who, group, duty }
+      expect listed.any(it => it.sitting == @sitting(group) and it.duties.has(duty))
+        == (to != from and freed.with_offered_seat(to) is not none)
+    }
+  }
+}
+
+// `wish` is a sign-up that follows the step, to show what that has opened or closed.
+data Turn { step: Step, pick: u8?, wish: Seat, is_by_registrar: Bool }
+
+// The rush of sign-ups gives the later steps some places to act on.
+test "the server agrees with a plain model of the brief" (rush: [Seat; 12], turns: [Turn; 24])
+    with scenarios {
+  set_time_limit(10m)
+  play(() => {
+    var week = begin_week()
+    for seat in rush { week.play(:sign_up(seat)) }
+    for Turn { step, pick, wish, is_by_registrar } in turns {
+      aimed = if pick is some(n) { week.model.aim(step, n) } else { none }
+      week.play(aimed else step, is_by_registrar)
+      week.play(:sign_up(wish), is_by_registrar)
+    }
+
+    for who in Who.all { week.compare_board(who) }
+  })
+}
