@@ -2,14 +2,8 @@
 import ../share/duty { Duty }
 import ../share/shortage { Shortage }
 
-// These repeat the school in scene.tests, and add Ash, which begins as Oak ends.
-pub table Who | is_senior: Bool | teaches_maths: Bool {
-  ann         | true            | true
-  bo          | true            | false
-  cy          | true            | false
-  di          | false           | true
-  ed          | false           | false
-}
+pub type Who = ann | bo | cy | di | ed
+pub type Kin = okafor | marsh | singh
 
 // `day` is in March, and the others are hours.
 pub table Time | day: Int | from: Int | to: Int {
@@ -27,15 +21,32 @@ fn Time.meets(self, other: Time) -> Bool {
   max(@starts(), other.starts()) < min(@ends(), other.ends())
 }
 
-pub type Kin = okafor | marsh | singh
-
-pub table Group | title: Str | time: Time | kin: [Kin] {
-  ash           | "Ash"      | :late      | [:singh]
-  elm           | "Elm"      | :middle    | [:singh]
-  oak           | "Oak"      | :early     | [:okafor, :marsh]
-  yew           | "Yew"      | :next_day  | [:okafor]
+pub table Child | full_name: Str | kin: Kin {
+  ada           | "Ada Okafor"   | :okafor
+  obi           | "Obi Okafor"   | :okafor
+  ben           | "Ben Marsh"    | :marsh
+  zara          | "Zara Marsh"   | :marsh
+  cal           | "Cal Singh"    | :singh
+  dev           | "Dev Singh"    | :singh
 }
 
+pub table Group | title: Str {
+  ash           | "Ash"
+  elm           | "Elm"
+  oak           | "Oak"
+  yew           | "Yew"
+}
+
+type SmallCap = Int where 0 <= it <= 3
+
+pub data Person {
+  is_senior: Bool,
+  teaches_maths: Bool,
+  cap: SmallCap = 2,
+  is_on_roster: Bool = true,
+}
+
+pub data Plan { time: Time, children: List<Child>, is_maths: Bool = true }
 pub data Seat { who: Who, group: Group, duty: Duty }
 
 pub type Step =
@@ -49,11 +60,31 @@ pub type Step =
   | stand_in(Who, Group)
   | dismiss_oldest_alert
   | pass_time
+  | edit_person(Who, PersonEdit)
+  | disable_and_enable(Who)
+  | reschedule(Group, Time)
+  | switch_subject(Group)
+  | add_child(Group, Child)
+  | remove_first_child(Group)
+  | delete_and_add_again(Group)
+
+pub type PersonEdit = seniority | subject | roster | cap(SmallCap)
 
 pub data Loss { group: Group, released: Duty?, had_sat: Bool, shortage: Shortage? }
 pub data Warning { who: Who, kin: Kin, losses: List<Loss> }
 
+// This begins as the school in scene.tests, with one more panel, Ash, which starts as Oak ends.
 pub data Model {
+  people: List<Person> = Who.all.map(who => Person {
+    is_senior: who is :ann | :bo | :cy,
+    teaches_maths: who is :ann | :di,
+  }),
+  plans: List<Plan> = [
+    Plan { time: :late, children: [:dev] },
+    Plan { time: :middle, children: [:cal] },
+    Plan { time: :early, children: [:ada, :ben] },
+    Plan { time: :next_day, children: [:obi] },
+  ],
   hour: Int = 24 + 9,
   seats: List<Seat> = [],
   met: List<(Who, Group)> = [],  // Nothing ever leaves this list.
@@ -62,7 +93,9 @@ pub data Model {
   alerts: List<Warning> = [],
 }
 
-pub fn Model.has_begun(self, group: Group) -> Bool { @hour >= group.time.starts() }
+pub fn Model.person(self, who: Who) -> Person { @people[Int(who)] }
+pub fn Model.plan(self, group: Group) -> Plan { @plans[Int(group)] }
+pub fn Model.has_begun(self, group: Group) -> Bool { @hour >= @plan(group).time.starts() }
 pub fn Model.load(self, who: Who) -> Int { @seats.count(seat => seat.who == who) }
 
 pub fn Model.duty(self, who: Who, group: Group) -> Duty? {
@@ -74,16 +107,19 @@ pub fn Model.holder(self, group: Group, duty: Duty) -> Who? {
 }
 
 pub fn Model.knows(self, who: Who, group: Group) -> Bool {
-  group.kin.any(kin => @known.has((who, kin)))
+  @plan(group).children.any(child => @known.has((who, child.kin)))
 }
 
 // The senior people who could hear a group's appeals, and then the others.
 pub fn Model.reserve(self, group: Group) -> (List<Who>, List<Who>) {
   free = Who.all.filter(who => {
-    @duty(who, group) is none and not @met.has((who, group)) and not @knows(who, group)
+    @person(who).is_on_roster
+      and @duty(who, group) is none
+      and not @met.has((who, group))
+      and not @knows(who, group)
   })
 
-  (free.filter(who => who.is_senior), free.filter(who => not who.is_senior))
+  (free.filter(who => @person(who).is_senior), free.filter(who => not @person(who).is_senior))
 }
 
 pub fn Model.shortage(self, group: Group) -> Shortage? {
@@ -95,10 +131,17 @@ pub fn Model.shortage(self, group: Group) -> Shortage? {
 // Whether a place that's held keeps every rule.
 fn Model.is_fair(self, seat: Seat) -> Bool {
   Seat { who, group, duty } = seat
-  is_qualified = (duty != :chair or who.is_senior) and (duty != :interviewer or who.teaches_maths)
-  is_free = @seats.count(other => other.who == who and other.group.time.meets(group.time)) == 1
-    and not @busy.any(((other, busy)) => other == who and busy.meets(group.time))
-  is_qualified and is_free and not @knows(who, group) and @load(who) <= 2
+  (person, plan) = (@person(who), @plan(group))
+  is_qualified = person.is_on_roster
+    and (duty != :chair or person.is_senior)
+    and (duty != :interviewer or person.teaches_maths == plan.is_maths)
+  is_free = @seats.count(other => other.who == who and @plan(other.group).time.meets(plan.time))
+      == 1
+    and not @busy.any(((other, busy)) => other == who and busy.meets(plan.time))
+  (is_qualified or @has_begun(group))
+    and is_free
+    and not @knows(who, group)
+    and @load(who) <= person.cap
 }
 
 // This tests all but the reserve, which a teacher isn't warned of.
@@ -122,7 +165,7 @@ pub fn Model.without_seat(take self, who: Who, group: Group) -> Model? {
 fn Model.declare(edit self, who: Who, kin: Kin) {
   if @known.has((who, kin)) { return }
   @known.push((who, kin))
-  groups = Group.all.filter(group => group.kin.has(kin))
+  groups = Group.all.filter(group => @plan(group).children.any(child => child.kin == kin))
   losses = groups
     .map(group => Loss {
       group,
@@ -143,6 +186,17 @@ fn Model.pass_time(edit self) {
   @met += @seats.filter(seat => @has_begun(seat.group)).map(seat => (seat.who, seat.group))
 }
 
+pub fn Person.after(self, change: PersonEdit) -> Person {
+  match change {
+    :seniority => Person { ..self, is_senior: not @is_senior }
+    :subject => Person { ..self, teaches_maths: not @teaches_maths }
+    :roster => Person { ..self, is_on_roster: not @is_on_roster }
+    :cap(cap) => Person { ..self, cap }
+  }
+}
+
+pub const new_plan: Plan = Plan { time: :last, children: [] }
+
 // Returns none if the step should be refused.
 pub fn Model.after(take self, step: Step) -> Model? {
   match step {
@@ -158,13 +212,34 @@ pub fn Model.after(take self, step: Step) -> Model? {
     :stand_in(who, group) => @met.push((who, group))
     :dismiss_oldest_alert => if not @alerts.is_empty() { @alerts.remove(0) }
     :pass_time => @pass_time()
+    :edit_person(who, change) => @people[Int(who)] = @person(who).after(change)
+    :disable_and_enable(who) => {
+      @seats = @seats.filter(seat => seat.who != who or @has_begun(seat.group))
+      @people[Int(who)].is_on_roster = false
+    }
+    :reschedule(group, time) if time != @plan(group).time and time.starts() <= @hour => return none
+    :reschedule(group, time) => @plans[Int(group)].time = time
+    :switch_subject(group) => @plans[Int(group)].is_maths = not @plan(group).is_maths
+    :add_child(group, child) => {
+      if @has_begun(group) or @plans.any(plan => plan.children.has(child)) { return none }
+      @plans[Int(group)].children.push(child)
+    }
+    :remove_first_child(group) | :delete_and_add_again(group) if @met.any(it => it.1 == group) =>
+      return none
+    :remove_first_child(group) => if not @plan(group).children.is_empty() {
+      @plans[Int(group)].children.remove(0)
+    }
+    :delete_and_add_again(group) => {
+      @seats.retain(seat => seat.group != group)
+      @plans[Int(group)] = new_plan
+    }
   }
 
   if @seats.all(seat => @is_fair(seat)) { self } else { none }
 }
 
-// A step that's drawn blindly seldom names a place or a declaration that exists. This points it at
-// one that does.
+// A step that's drawn blindly is mostly refused, or does nothing. This points it at something that
+// it could change.
 pub fn Model.aim(self, step: Step, pick: u8) -> Step? {
   seat = picked(@seats, pick)
   match step {
@@ -173,6 +248,10 @@ pub fn Model.aim(self, step: Step, pick: u8) -> Step? {
     :strike_out(_, _) => picked(@known, pick).map(((who, kin)) => Step.strike_out(who, kin))
     :clear_busy(_, _) => picked(@busy, pick).map(((who, time)) => Step.clear_busy(who, time))
     :stand_in(who, _) => :stand_in(who, try picked(Group.all.filter(it => @has_begun(it)), pick))
+    :add_child(group, _) => {
+      unplaced = Child.all.filter(child => not @plans.any(plan => plan.children.has(child)))
+      :add_child(group, try picked(unplaced, pick))
+    }
     else => none
   }
 }

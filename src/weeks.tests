@@ -1,21 +1,26 @@
 // Plays generated weeks on the real server beside the model in model.tests. They have to agree on
 // which calls succeed, on the grid and the alerts after each, and on the teachers' boards at the
 // end.
-import calls { Seen }
+import calls { Edit, Seen }
 import server/scenarios { TestClient, move_clock }
 import ../share/duty { Duty }
+import ../share/subject { Subject }
+import ./account { signed_in }
 import ./alerts
 import ./applicants
 import ./board
 import ./busy_times
+import ./colleague { Profile }
 import ./connections
 import ./grid { Cell, Grid }
 import ./main { play }
-import ./model { Group, Kin, Loss, Model, Seat, Step, Time, Warning, Who }
+import ./model { Group, Kin, Loss, Model, PersonEdit, Plan, Seat, Step, Time, Warning, Who }
+import ./people
 import ./places
 import ./scene { Teacher }
 import ./school_time { Slot }
 import ./sitting { Details, Sitting }
+import ./timetable
 
 // The server's side. Each list is in the order of the model's cases.
 data Week {
@@ -46,11 +51,23 @@ fn slot_at(time: Time) -> Slot {
   school_time.slot("2027-03-0{time.day}", "{time.from.zero_pad(2)}:00", "{time.to}:00")
 }
 
+fn subject(is_maths: Bool) -> Subject {
+  if is_maths { :maths } else { :english }
+}
+
+fn details(group: Group, plan: Plan) -> Details {
+  Details {
+    name: group.title,
+    subject: subject(plan.is_maths),
+    room: "Hall",
+    slot: slot_at(plan.time),
+  }
+}
+
 fn Week.id(self, who: Who) -> Text { @staff[Int(who)].id }
 
 fn Week.sitting(self, group: Group) -> Sitting {
-  details = Details { name: group.title, subject: :maths, room: "Hall", slot: slot_at(group.time) }
-  Sitting { id: @panel_ids[Int(group)], details }
+  Sitting { id: @panel_ids[Int(group)], details: details(group, @model.plan(group)) }
 }
 
 // Returns the reply's status.
@@ -68,6 +85,20 @@ fn Week.send(edit self, step: Step, is_by_registrar: Bool) -> Int {
     :dismiss_oldest_alert =>
       Server.alerts.dismiss(@registrar.send(Server.alerts.waiting()).last()?.id else 0)
     :pass_time => return 200
+    :edit_person(who, change) => return @edit_person(who, change)
+    :disable_and_enable(who) => return @disable_and_enable(who)
+    :reschedule(group, time) => return @edit_panel(group, Plan { ..@model.plan(group), time })
+    :switch_subject(group) => {
+      plan = @model.plan(group)
+      return @edit_panel(group, Plan { ..plan, is_maths: not plan.is_maths })
+    }
+    :add_child(group, child) =>
+      Server.applicants.add(@sitting(group).id, scene.child(child.full_name))
+    :remove_first_child(group) => {
+      children = @registrar.send(Server.applicants.group(@sitting(group).id))
+      Server.applicants.remove(@sitting(group).id, children.first()?.id else 0)
+    }
+    :delete_and_add_again(group) => return @delete_and_add_again(group)
   }
 
   sender: Who? = match step {
@@ -79,6 +110,43 @@ fn Week.send(edit self, step: Step, is_by_registrar: Bool) -> Int {
 
   client = if sender is some(who) { @staff[Int(who)].client } else { @registrar }
   client.post_call(call).status()
+}
+
+fn Week.edit_person(self, who: Who, change: PersonEdit) -> Int {
+  was = @staff[Int(who)].client.send(Server.board.mine()).profile
+  person = @model.person(who).after(change)
+  profile = Profile {
+    name: was.name,
+    subject: subject(person.teaches_maths),
+    is_senior: person.is_senior,
+    cap: person.cap,
+    is_on_roster: person.is_on_roster,
+  }
+
+  @registrar.post_call(Server.people.update(@id(who), Edit.of(was, profile))).status()
+}
+
+fn Week.disable_and_enable(edit self, who: Who) -> Int {
+  @registrar.send(Server.people.disable(@id(who)))
+  status = @registrar.post_call(Server.people.enable(@id(who))).status()
+  @staff[Int(who)].client = signed_in(who.name)
+  status
+}
+
+fn Week.edit_panel(self, group: Group, plan: Plan) -> Int {
+  was = @sitting(group)
+  change = Edit.of(was.details, details(group, plan))
+  @registrar.post_call(Server.timetable.update(was.id, change)).status()
+}
+
+fn Week.delete_and_add_again(edit self, group: Group) -> Int {
+  seen = Seen.of(@registrar.send(Server.timetable.one(@sitting(group).id)))
+  status = @registrar.post_call(Server.timetable.delete(seen)).status()
+  if status == 200 {
+    @panel_ids[Int(group)] = @registrar.send(Server.timetable.add(details(group, model.new_plan)))
+  }
+
+  status
 }
 
 fn Week.play(edit self, step: Step, is_by_registrar: Bool = false) {
@@ -113,8 +181,10 @@ fn Week.compare_alerts(self) {
 fn Week.compare_grid(self) {
   Grid { columns, rows } = @registrar.send(Server.grid.whole())
   expect columns.size == Group.all.size
+  listed =
+    Who.all.filter(who => @model.person(who).is_on_roster or @model.met.any(it => it.0 == who))
   expect rows.map(row => (who_named(row.profile.name), row.load)).sorted_by(it => Int(it.0))
-    == Who.all.map(who => (who, @model.load(who)))
+    == listed.map(who => (who, @model.load(who)))
 
   for i, column in columns {
     group = group_named(column.sitting.details.name)
