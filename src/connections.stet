@@ -52,6 +52,10 @@ export mutation declare(user: User, edit db: State, edit tx: Tx, family_id: Int,
       and db.has_alerted(user.id, family_id, old db, tx.now)
   }
 
+  // Otherwise a store that's nearly full would refuse it, as it does a teacher's other changes.
+  claim if succeeds { Tx.allow_when_full called }
+
   if not db.families.has(family_id) { fail calls.not_found("That family is no longer applying.") }
+  tx.allow_when_full()
   db.declare(user.id, family_id, note, tx.now)
 }
