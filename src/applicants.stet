@@ -98,6 +98,15 @@ fn find_or_add(edit db: State, family: Family) -> Int {
 
 // A child in two groups could have an appeal heard by someone from their other panel.
 fn check_is_unplaced(db: State, applicant: Applicant) {
+  claim every panel_id: Int {
+    if succeeds and db.panels.row(panel_id) is some(panel) {
+      every other in panel.applicants {
+        other.family_id != applicant.family_id
+          or unicode.name_key(other.first_name) != unicode.name_key(applicant.first_name)
+      }
+    }
+  }
+
   panels = db.panels.all().values()
   placed = panels.first_where(panel => panel.applicants.any(other => {
     other.family_id == applicant.family_id and is_same_name(other.first_name, applicant.first_name)

@@ -69,6 +69,17 @@ pub State is saved_state.Stored {
         or after.remembers_who_met_whom(before, now)
     }
 
+    // The bar is kept for each group, so it only covers a child who is in no other.
+    joins_one_group = panels.all_changes(before.panels, (panel_id, was, changed) => {
+      panel = changed else return true
+      panel.applicants.all(
+        child => was?.applicants.has(child) == true or after.is_only_with(panel_id, child)
+      )
+    })
+
+    kept_groups = tx.keeps_rule("a child is in only one group", joins_one_group)
+    proved require kept_groups
+
     by_registrar = tx.role >= Role.registrar.rank()
     kept_own_rows = tx.keeps_rule(
       "a teacher changes only what's their own",
@@ -99,6 +110,16 @@ pub State is saved_state.Stored {
     )
     proved require kept_alerts
   }
+}
+
+fn State.is_only_with(self, panel_id: Int, child: Applicant) -> Bool {
+  @panels.all().keys().all(other_id => {
+    panel = @panels.get(other_id) else return true
+    other_id == panel_id or panel.applicants.all(other => {
+      other.family_id != child.family_id
+        or unicode.name_key(other.first_name) != unicode.name_key(child.first_name)
+    })
+  })
 }
 
 // Whether all that has changed in the public tables is this person's places and busy times.

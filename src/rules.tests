@@ -81,6 +81,19 @@ test "a new date or a late declaration doesn't lift that bar" {
   expect broken_by("ann", 9, it => it.declare("ann", 1, "", hour(8))).contains("barred")
 }
 
+test "a child is in only one group, though a sibling may be in another" {
+  first_name = each("KIT", "Max")
+  broken = broken_by("registrar", it => {
+    _ = it.panels.update(2, panel => panel.applicants.push(Applicant {
+      id: 9,
+      first_name,
+      family_id: 3,
+    }))
+  })
+
+  expect broken == if first_name == "KIT" { "a child is in only one group" } else { "" }
+}
+
 test "a teacher changes only what's their own" {
   user_id = each("di", "registrar")
   expected = if user_id == "di" { "a teacher changes only what's their own" } else { "" }

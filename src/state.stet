@@ -13,6 +13,7 @@ part secrecy
 part soundness
 
 import calls
+import unicode
 import server/backend { User }
 import server/members
 import server/private_rows { Private }
