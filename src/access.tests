@@ -58,7 +58,7 @@ fn set_up_users(name: Str) -> Customer {
   (leaver, leaver_id) = invited(Profile { name: "left-{name}", is_senior: true })
   registrar.send(Server.people.set_role(leaver_id, :registrar))
 
-  (client, id) = invited(Profile { name })
+  (client, id) = invited(Profile { name, subject: :maths })
   teacher = Teacher { client, id }
 
   // Panels and families are for all to see, so they aren't named after the teacher.

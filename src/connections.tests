@@ -7,6 +7,7 @@ import ./board { places_on }
 import ./main { play }
 import ./places
 import ./scene { child, open_school }
+import ./alerts
 
 with scenarios
 
@@ -54,6 +55,26 @@ test "a declaration that races a sign-up wins, whichever arrives first" {
     simulate(only: [], () => {
       replies = tasks.map_index(2, i => requests[i].0.post_call(requests[i].1))
       expect replies[1].status() == 200 and ann.client.send(Server.board.mine()).own.is_empty()
+    })
+  })
+}
+
+test "a sign-up that races a colleague's declaration is refused, or the shortage is reported" {
+  play(() => {
+    school = open_school()
+    school.ann.takes(school.oak, :chair)
+    requests = [
+      (school.bo.client, scene.sign_up_call(school.bo, school.oak, :observer)),
+      (school.cy.client, school.cy.declaring("Marsh")),
+    ]
+    simulate(only: [], () => {
+      statuses = tasks.map_index(2, i => requests[i].0.post_call(requests[i].1).status())
+      effects = school.registrar.send(Server.alerts.waiting()).flat_map(alert => copy alert.effects)
+      if effects.is_empty() {
+        expect statuses == [400, 200]
+      } else {
+        expect statuses == [200, 200] and effects.map(it => it.shortage) is [some(:no_chair)]
+      }
     })
   })
 }

@@ -7,6 +7,7 @@ import ./scene { open_school, sign_up_call }
 import ./school_time { slot }
 import ./sitting { Details }
 import ./timetable
+import ./board
 
 with scenarios
 
@@ -54,6 +55,27 @@ test "one person on two devices can't take overlapping places" {
         i => school.ed.client.post_call(sign_up_call(school.ed, panels[i], :observer)),
       )
       expect replies.count(reply => reply.status() == 200) == 1
+    })
+  })
+}
+
+test "two people move to one place together, and the loser keeps their own" {
+  play(() => {
+    school = open_school()
+    movers = [(school.di, school.oak), (school.ed, school.elm)]
+    for (mover, from) in movers { mover.takes(from, :observer) }
+    simulate(only: [], () => {
+      statuses = tasks.map_index(2, i => {
+        (mover, from) = movers[i]
+        moving = Server.places.move(mover.id, from.id, Seen.of(school.yew), :observer)
+        mover.client.post_call(moving).status()
+      })
+
+      expect statuses.sorted() == [200, 400]
+      for i, (mover, from) in movers {
+        expect mover.client.send(Server.board.mine()).own.map(place => place.sitting)
+          == [if statuses[i] == 200 { school.yew } else { from }]
+      }
     })
   })
 }
