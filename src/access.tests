@@ -66,7 +66,9 @@ fn set_up_users(name: Str) -> Customer {
   first = scene.add_panel(registrar, "Oak", "2027-03-02", "09:00", "10:00", [])
   second = scene.add_panel(registrar, "Elm", "2027-03-03", "09:00", "10:00", [])
   third = scene.add_panel(registrar, "Yew", "2027-03-04", "09:00", "10:00", ["Kit {surname}"])
-  for panel in [first, second, third] { teacher.takes(panel, :observer) }
+  for panel in [first, second] { teacher.takes(panel, :observer) }
+  teacher.takes(third, :interviewer)
+  client.send(Server.places.move(id, second.id, Seen.of(second), :interviewer))
   client.send(teacher.declaring(surname, note: "A note by {name}"))
   client.send(Server.places.give_up(id, second.id))
   client.send(Server.places.move(id, first.id, Seen.of(second), :observer))
