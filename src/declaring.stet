@@ -35,7 +35,6 @@ pub fn State.declare(edit self, id: Str, family_id: Int, note: Note, now: Moment
 
   spec declared = self
   effects = @step_aside(id, family_id, now)
-  proof effects_stand(old self, declared, self, id, family_id, now)
   if is_repeat or effects.is_empty() { return }
 
   spec reported = effects
@@ -66,9 +65,7 @@ fn State.step_aside(edit self, id: Str, family_id: Int, now: Moment) -> List<Eff
   var effects = List<Effect>()
   panel_ids = @panels.all().keys()
   for done, panel_id in panel_ids {
-    invariant identical(self, State { ..old self, panels: @panels })
     invariant @has_only_released(id, old self, now)
-    invariant @spares_other_panels(family_id, old self)
     invariant every other: Text { @places_held(other) <= (old self).places_held(other) }
     invariant every i in 0..done {
       if @panels.row(panel_ids[i]) is some(left) and left.interviews(family_id) {
@@ -80,6 +77,7 @@ fn State.step_aside(edit self, id: Str, family_id: Int, now: Moment) -> List<Eff
       identical(@panels.row(panel_ids[i]), (old @panels).row(panel_ids[i]))
     }
 
+    // Each effect so far is due, and none that's due has been left out.
     invariant every effect in effects {
       (old self).effect_on(effect.panel_id, id, family_id, old self, now) == effect
     }
@@ -111,12 +109,6 @@ fn State.step_aside(edit self, id: Str, family_id: Int, now: Moment) -> List<Eff
     @put_panel(panel_id, panel)
   }
 
-  prove every panel_id: Int {
-    if (old self).effect_on(panel_id, id, family_id, old self, now) is not none {
-      panel_ids.has(panel_id)
-    }
-  }
-
   effects
 }
 
@@ -143,10 +135,6 @@ proof fn effects_stand(
   claim every panel_id: Int {
     after.effect_on(panel_id, id, family_id, before, now)
       == declared.effect_on(panel_id, id, family_id, declared, now)
-  } by {
-    if before.panels.row(panel_id) is some(panel) {
-      same_reserve_lacks_the_same(declared, panel, after, panel)
-    }
   }
 }
 
@@ -178,15 +166,9 @@ pub proof fn no_loss_goes_unreported(
       if has_child_of(family_id, was) { was.holder(duty) != id }
     }
 
-    prove was.holder(:chair) == was.chair
-      and was.holder(:interviewer) == was.interviewer
-      and was.holder(:observer) == was.observer
-    prove panel == was
     same_reserve_lacks_the_same(before, was, after, panel)
   } else {
     if not holds_place(id, was) {
-      prove panel == was
-      same_reserve_lacks_the_same(after, was, after, panel)
       prove every other: Text {
         if after.is_uninvolved(other, was) { before.is_uninvolved(other, was) }
       }

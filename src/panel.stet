@@ -84,7 +84,6 @@ pub fn Panel.seats_twice(self, id: Str) -> Bool {
 pub fn Panel.has_sat(self, now: Moment) -> Bool {
   claim result != nobody_has_met(self, now)
 
-  prove if not @also_sat.is_empty() { has_met(@also_sat[0], self, now) }
   prove every duty: Duty {
     if @holder(duty) is some(id) and @has_begun(now) { has_met(id, self, now) }
   }

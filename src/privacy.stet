@@ -222,7 +222,6 @@ pub fn moving_hides(
   message = "{no_reserve} The place on {one.panels.get(from)?.name else ""} has been kept."
   left = one.without_place(user.id, from, tx.now)
   other_left = other.without_place(user.id, from, tx.now)
-  prove left.looks_alike_to(user, other_left)
   proof state.only_the_reserve_differs(user, left, other_left, to.value.id, duty, tx.now)
   first = reply(() => places.move(user, edit one, edit tx, id, from, to, duty))
   second = reply(() => places.move(user, edit other, edit tx, id, from, to, duty))

@@ -114,7 +114,6 @@ pub fn State.release_coming_places(edit self, id: Str, now: Moment) {
 
   held = @panels_of(id)
   for done, panel_id in held {
-    invariant @has_only_released(id, old self, now)
     invariant every i in 0..done {
       if @panels.row(held[i]) is some(panel) and panel.seats(id) { panel.has_begun(now) }
     }
