@@ -24,7 +24,11 @@ spec fn State.meets_brief(self, id: Str, panel: Panel, duty: Duty, now: Moment) 
 }
 
 spec fn State.is_eligible(self, id: Str, profile: Profile, panel: Panel, duty: Duty) -> Bool {
-  profile.is_on_roster and @is_stranger_to(id, panel) and match duty {
+  is_fit_for(profile, panel, duty) and @is_stranger_to(id, panel)
+}
+
+spec fn is_fit_for(profile: Profile, panel: Panel, duty: Duty) -> Bool {
+  profile.is_on_roster and match duty {
     :chair => profile.is_senior
     :interviewer => profile.subject == some(panel.subject)
     :observer => true

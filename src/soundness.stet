@@ -47,6 +47,8 @@ pub fn State.suits(self, id: Str, panel_id: Int, now: Moment) -> Bool {
 }
 
 fn State.qualifies(self, id: Str, panel: Panel, duty: Duty) -> Bool {
+  claim result == (@colleagues.row(id) is some(person) and is_fit_for(person.profile, panel, duty))
+
   profile = @colleagues.get(id)?.profile else return false
   profile.is_on_roster
     and (duty is not :chair or profile.is_senior)
