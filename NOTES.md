@@ -1,7 +1,8 @@
 # Notes
 
 ## Open questions
-- **Can a refusal hint at a declaration?** The brief wants a sign-up refused when it would use up the appeal reserve, and someone who knows a family is no part of that reserve. So a teacher who is refused for that reason may guess that a colleague has declared something. The refusal names nobody and no family, and teachers aren't shown the reserve, or warned of this refusal before they ask.
+- **Can a refusal hint at a declaration?** The brief wants a sign-up refused when it would use up the appeal reserve, and someone who knows a family is no part of that reserve. So a teacher who is refused for that reason may guess that a colleague has declared something. The refusal names nobody and no family, and teachers aren't shown the reserve, or warned of this refusal before they ask. Any other reason is given first. But where only one other senior is off the panel, the guess can be about that person.
+- **Can a released place hint at one?** Colleagues see a coming place become empty, just as if it had been given up. If someone leaves two siblings' panels at the same moment, a colleague who is watching may guess why.
 - **Is the reserve kept for each child, or for each group?** For each group, as the registrar's grid shows it. Knowing one family on a panel rules someone out of all of that panel's appeals.
 - **Is an observer involved?** Yes. They were in the room, so they can't hear the appeal.
 - **What does declaring do once the interview has begun?** It still releases the place. The person stays barred from those appeals, and the registrar is told that they had already sat.
@@ -28,6 +29,7 @@ Declarations:
 - Declaring a connection always succeeds, even if it leaves a panel or an appeal short.
 - Nobody holds a place on a panel that interviews a family they have declared.
 - The registrar is alerted whenever a declaration empties a place or leaves an appeal short.
+- An alert stays until she dismisses it or clears the round.
 - Only the registrar and the declarer can see a declaration.
 
 ## Other rules
@@ -39,7 +41,7 @@ Declarations:
 - A sign-up or a move is turned back if the panel's details have changed since they were shown.
 - An edit to a profile, a panel or a group is refused if it would make a held place break a rule, and so is a busy time over one's own place. An edit that only leaves an appeal short goes through, and the grid shows the shortage.
 - A group has up to 12 applicants, and a child is in only one. Children with the same surname and parents are one family.
-- A declaration may have a note of up to 500 characters. Declaring again changes nothing. Only the registrar can strike one out, and that doesn't give back a place.
+- A declaration may have a note of up to 500 characters. It's still saved when the store is too full for a teacher's other changes. Declaring again changes nothing. Only the registrar can strike one out, and that doesn't give back a place.
 - Someone who has been invited counts as staff, and toward the reserve, before they first sign in. The first registrar starts off the roster.
 - Disabling someone takes them off the roster and releases their coming places. Enabling them doesn't put them back on it.
 - Clearing a round deletes its panels, families, declarations and alerts, and the sample's teachers whom nobody has signed in as. The sample loads only into an empty round.

@@ -12,29 +12,34 @@ Times are the school's own. Its zone is Europe/London, which is set in src/schoo
 
 ## What's proved, and what's tested
 
-| Proved | Only tested |
+| Proved | Where that stops, and tests take over |
 |-|-|
-| A sign-up is granted exactly when the person is eligible, free and under their cap, the place is open, and an appeal chair and a colleague are left. src/brief.stet states this apart from the code. | That the request reaches this decision with the right person and panel, and that two clicks together are judged one after the other. A request for a panel whose details have changed is turned back first. |
-| A refused move changes nothing, and one that succeeds gives the new place. | That it frees the old place, and that a move which should succeed does. |
-| The code that takes a declaration never refuses one for a listed family. It releases the declarer's places on that family's panels, and no others. | That the registrar gets the right alerts, and that the two rules of permission below let it be saved. |
-| The reserve that's worked out for a panel is exactly the people on the roster who are uninvolved. Its chairs are senior, and a shortage is reported exactly when it lacks a chair or a colleague. | All that the pages show, including the grid's names and counts. |
-| A declaration's note is only read out for its declarer or a registrar, and an alert only for a registrar. | That a teacher's screens don't give away that a declaration exists. A refused sign-up can hint at one, as NOTES.md explains. |
+| A request to sign up succeeds exactly when it's from that person or a registrar, the panel is as it was shown, the person is eligible, free and under their cap, the place is open, and an appeal chair and a colleague are left. It fills that place and changes nothing else. | Signing in, the details that are shown for a panel, and that two clicks together are judged one after the other. |
+| Its holder or a registrar can give up a place exactly when its panel hasn't begun. That empties it, bars nobody and changes nothing else. A move succeeds exactly when giving up and then signing up would, and has the same result. If any of these is refused, nothing changes. | That a refusal gives the right reason. |
+| Declaring a listed family is never refused. It saves the declarer's word and nobody else's, and releases their places on that family's panels and no others. | A broken disk can still stop the save. That a nearly full store doesn't was only tried by hand. |
+| A declaration that empties a place or leaves an appeal short raises an alert, which lists each panel affected, the place released and the shortage. A registrar can read every alert that's waiting. | Copying an alert into her reply and onto her screen. |
+| A panel's reserve is exactly the people on the roster who are uninvolved, each once, with the senior ones as chairs and the rest as others. It's reported as lacking a chair if it has none, and otherwise a colleague if the chair is alone. | All that the pages show, including the grid's names and counts, and the places that are offered. |
+| A declaration's note is only read out for its declarer or a registrar, and an alert only for a registrar. With the same people on the panels, no teacher's query, reply or refusal depends on a colleague's declarations, with one exception. A sign-up or a move that would otherwise succeed may be refused for the reserve, in fixed words. A place that a declaration releases on a coming panel looks like one that was given up. | That a place released on a panel that has begun stays hidden, the routes for signing in and passwords, and that the registrar's routes refuse teachers. Timing isn't checked. NOTES.md says what a teacher may still guess. |
 
 src/rules.stet checks these rules before any change is saved, and each has a test that breaks it on purpose:
 - Nobody is over their cap, in two places at once, on a panel with a family that they've declared, or unqualified for a coming place.
 - A place is only taken if it's open and leaves an appeal reserve.
-- A panel that has sat keeps its applicants and the record of who met them, until the round is cleared.
-- A teacher changes only what's their own. People declare for themselves, and only the registrar strikes out.
+- A panel that has sat keeps its applicants and the record of who met them, until the round is cleared. A child is in only one group.
+- A teacher changes only what's their own. People declare for themselves, and only the registrar strikes out or dismisses an alert.
 
-It's also proved that no change breaks those in the first three lines, apart from loading the sample, which calls `skip_proof` and is only checked. For an edit to a profile or a panel, that's because the edit checks its own result on every call, and refuses. The last line's two rules aren't proved.
+It's also proved that no change breaks them, apart from loading the fixed sample, which calls `skip_proof` and is only checked as it runs. With the same exception, it's proved that whoever has met a panel's children stays on the staff list and out of that panel's reserve until the round is cleared, so long as the clock doesn't go back. Those proofs have these limits:
+- They cover this build's changes, and not rows that another build saved.
+- An edit to a profile or a panel keeps the rules because it checks its own result on every call, and refuses. That the first registrar is added as a registrar is checked at run time too.
+- That a fair edit by the registrar, or a fair busy time, is accepted and saved is only tested. For deleting a panel and removing an applicant, it's proved exactly when the request is refused.
+- A child is known by first name and family. Matching typed names to a family is only tested.
 
-The tests also compare the server with a plain model of the brief, and try races, stale screens, lost replies, crashes and direct calls by the wrong person. test/large_school.py runs 100 staff and 80 panels through the built server. They need Node 22.15 or later, and Python 3.
+The tests also compare the server with a plain model of the brief, on generated weeks that include busy times, stand-ins, strike-outs and the registrar's edits. They try races, stale screens, lost replies, crashes and direct calls by the wrong person. test/large_school.py runs 100 staff and 80 panels through the built server. They need Node 22.15 or later, and Python 3.
 
     stet prove --thorough && stet test --thorough --scripts
 
 ## Finding your way
 
-Start at src/state.stet, which has the saved data and names its parts. Of those, seating.stet, reserve.stet and declaring.stet make the decisions, and access.stet says who may see what. src/routes.stet lists the files that the screens in site/src/ call.
+Start at src/state.stet, which has the saved data and names its parts. Of those, seating.stet, reserve.stet and declaring.stet make the decisions, and access.stet says who may see what. src/routes.stet lists the files that the screens in site/src/ call. brief.stet, outcomes.stet and promises.stet state what's proved, apart from the code, and privacy.stet proves that declarations stay hidden.
 
 The lists are Stet's extra/data_table. The grid uses its search and its rules for moving among cells, but draws its own markup, since extra/data_table/grid has no slots for column headings or a footer, and takes typed letters as edits. The pane beside the grid has a fixed width, so it needs no divider.
 
