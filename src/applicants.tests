@@ -64,3 +64,17 @@ test "a corrected family keeps its declarations, and can't become another" with 
     expect school.ann.takes(school.yew, :chair) fails e and e.message.contains("declared a family")
   })
 }
+
+test "a declaration covers a sibling whose family is typed with another apostrophe or space" {
+  play(() => {
+    school = open_school()
+    school.registrar.send(Server.applicants.add(school.oak.id, child("Finn O'Neil")))
+    school.ann.declares("O'Neil")
+    school.ann.takes(school.elm, :chair)
+
+    sister =
+      each(child("Orla O’Neil"), NewApplicant { ..child("Orla O'Neil"), parents: "Pat  O'Neil" })
+    expect school.registrar.send(Server.applicants.add(school.elm.id, sister)) fails e
+      and e.message.starts_with("Ann is on this panel, and has declared that family.")
+  })
+}
