@@ -1,5 +1,6 @@
 import test_tabs { css }
 import server/scenarios { wait }
+import ./account { signed_in }
 import ./main { play }
 import ./scene { child, open_school }
 
@@ -76,5 +77,59 @@ test "a declaration covers a sibling whose family is typed with another apostrop
       each(child("Orla O’Neil"), NewApplicant { ..child("Orla O'Neil"), parents: "Pat  O'Neil" })
     expect school.registrar.send(Server.applicants.add(school.elm.id, sister)) fails e
       and e.message.starts_with("Ann is on this panel, and has declared that family.")
+  })
+}
+
+// Each row has the ways in which a keyboard, or a paste from a document, may give one character.
+const typings: List<List<Text>> = [
+  ["o", "O", "o\u{200b}", "\u{ad}o", "o\u{200e}"],
+  ["é", "É", "e\u{301}"],
+  ["fi", "Fi", "ﬁ"],
+  ["李"],
+  [" ", "  ", "\u{a0}", "\t"],
+  ["'", "’", "‘", "ʼ", "`"],
+  ["-", "\u{2011}", "–", " - "],
+]
+
+data Keystroke { row: u8, ways: [u8; 2] }
+
+fn typed(keystrokes: [Keystroke], attempt: Int) -> Text {
+  characters = keystrokes.map(keystroke => {
+    ways = typings[Int(keystroke.row) % typings.size]
+    copy ways[Int(keystroke.ways[attempt]) % ways.size]
+  })
+
+  "N{characters.join("")}"
+}
+
+test "names are told apart by their letters, and not by how they're typed" (
+  names: [[Keystroke; 5]; 3],
+) {
+  play(() => {
+    registrar = signed_in("registrar")
+    oak = scene.add_panel(registrar, "Oak", "2027-03-02", "09:00", "10:00", [])
+    elm = scene.add_panel(registrar, "Elm", "2027-03-03", "09:00", "10:00", [])
+    [first, again] = [0, 1].map(attempt => NewApplicant {
+      first_name: typed(names[0], attempt),
+      surname: typed(names[1], attempt),
+      parents: typed(names[2], attempt),
+    }) else never
+
+    registrar.send(Server.applicants.add(oak.id, first))
+    expect registrar.send(Server.applicants.add(elm.id, again)) fails e
+      and e.message.ends_with("is already with Oak.")
+
+    for letter in ["e", "é", "李"] {
+      for other in [
+        NewApplicant { ..again, first_name: again.first_name + letter },
+        NewApplicant { ..again, surname: again.surname + letter },
+        NewApplicant { ..again, parents: again.parents + letter },
+      ] {
+        registrar.send(Server.applicants.add(elm.id, other))
+      }
+    }
+
+    // Three of those are siblings, and each of the other six has a family of their own.
+    expect registrar.send(Server.applicants.families()).size == 7
   })
 }
