@@ -40,7 +40,7 @@ Declarations:
 - While a group's appeals are short, every sign-up for its panel is refused.
 - A sign-up or a move is turned back if the panel's details have changed since they were shown.
 - An edit to a profile, a panel or a group is refused if it would make a held place break a rule, and so is a busy time over one's own place. An edit that only leaves an appeal short goes through, and the grid shows the shortage.
-- A group has up to 12 applicants, and a child is in only one. Children with the same surname and parents are one family.
+- A group has up to 12 applicants, and a child is in only one. Children with the same surname and parents are one family. Names are compared by their letters and digits, so capitals, spaces and punctuation don't count, but accents do.
 - A declaration may have a note of up to 500 characters. It's still saved when the store is too full for a teacher's other changes. Declaring again changes nothing. Only the registrar can strike one out, and that doesn't give back a place.
 - Someone who has been invited counts as staff, and toward the reserve, before they first sign in. The first registrar starts off the roster.
 - Disabling someone takes them off the roster and releases their coming places. Enabling them doesn't put them back on it.

@@ -1,10 +1,10 @@
 // Each panel's group of applicants, which the registrar keeps.
 import calls { Edit }
-import unicode
 import server/backend { Tx }
 import ./colleague { Name }
 import ./panel { Applicant }
 import ./roles { Registrar }
+import ./spelling
 import ./state { Family, nobody_has_met, State }
 
 const max_group_size = 12
@@ -80,8 +80,12 @@ export mutation add(
 }
 
 // The same surname and parents mean the same family, so a declaration covers a later sibling too.
+// Saved data may have two spellings of one family, so the one that she picked comes first.
 fn find_family(db: State, family: Family) -> Int? {
-  db.families.all().keys().first_where(id => {
+  ids = db.families.all().keys()
+  if ids.first_where(id => db.families.get(id) == family) is some(picked) { return picked }
+
+  ids.first_where(id => {
     db.families.get(id) is some(other)
       and is_same_name(other.surname, family.surname)
       and is_same_name(other.parents, family.parents)
@@ -102,7 +106,7 @@ fn check_is_unplaced(db: State, applicant: Applicant) {
     if succeeds and db.panels.row(panel_id) is some(panel) {
       every other in panel.applicants {
         other.family_id != applicant.family_id
-          or unicode.name_key(other.first_name) != unicode.name_key(applicant.first_name)
+          or spelling.key(other.first_name) != spelling.key(applicant.first_name)
       }
     }
   }
@@ -117,7 +121,7 @@ fn check_is_unplaced(db: State, applicant: Applicant) {
   }
 }
 
-fn is_same_name(a: Str, b: Str) -> Bool { unicode.name_key(a) == unicode.name_key(b) }
+fn is_same_name(a: Str, b: Str) -> Bool { spelling.key(a) == spelling.key(b) }
 
 export mutation remove(_: Registrar, edit db: State, edit tx: Tx, panel_id: Int, id: Int) {
   claim succeeds == ((old db.panels).row(panel_id) is some(was) and nobody_has_met(was, tx.now))

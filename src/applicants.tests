@@ -1,6 +1,7 @@
 import test_tabs { css }
 import server/scenarios { wait }
 import ./account { signed_in }
+import ./fixtures { small_school }
 import ./main { play }
 import ./scene { child, open_school }
 
@@ -132,4 +133,11 @@ test "names are told apart by their letters, and not by how they're typed" (
     // Three of those are siblings, and each of the other six has a family of their own.
     expect registrar.send(Server.applicants.families()).size == 7
   })
+}
+
+test "of two spellings that were saved as separate families, a sibling joins the one that's picked" {
+  var school = small_school()
+  spellings = ["O'Neil", "O’Neil"].map(surname => Family { surname, parents: "Pat" })
+  for i, family in spellings { school.families.put(8 + i, family) }
+  expect spellings.map(family => find_or_add(edit school, family)) == [8, 9]
 }

@@ -117,7 +117,7 @@ fn State.is_only_with(self, panel_id: Int, child: Applicant) -> Bool {
     panel = @panels.get(other_id) else return true
     other_id == panel_id or panel.applicants.all(other => {
       other.family_id != child.family_id
-        or unicode.name_key(other.first_name) != unicode.name_key(child.first_name)
+        or spelling.key(other.first_name) != spelling.key(child.first_name)
     })
   })
 }

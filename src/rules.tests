@@ -82,7 +82,7 @@ test "a new date or a late declaration doesn't lift that bar" {
 }
 
 test "a child is in only one group, though a sibling may be in another" {
-  first_name = each("KIT", "Max")
+  first_name = each("KIT", "K\u{ad}it", "Max")
   broken = broken_by("registrar", it => {
     _ = it.panels.update(2, panel => panel.applicants.push(Applicant {
       id: 9,
@@ -91,7 +91,7 @@ test "a child is in only one group, though a sibling may be in another" {
     }))
   })
 
-  expect broken == if first_name == "KIT" { "a child is in only one group" } else { "" }
+  expect broken == if first_name == "Max" { "" } else { "a child is in only one group" }
 }
 
 test "a teacher changes only what's their own" {

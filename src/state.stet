@@ -13,7 +13,6 @@ part secrecy
 part soundness
 
 import calls
-import unicode
 import server/backend { User }
 import server/members
 import server/private_rows { Private }
@@ -26,6 +25,7 @@ import ./colleague { Colleague, Name, Profile }
 import ./panel { Applicant, Panel }
 import ./roles { Registrar, Role }
 import ./span { Span }
+import ./spelling
 
 // `parents` tells apart two families that have the same surname.
 pub data Family { surname: Name, parents: Name }

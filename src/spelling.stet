@@ -1,0 +1,18 @@
+// How the names of children and their families are compared.
+import unicode
+
+// Two names are the same if they have the same letters and digits. Spaces, apostrophes and dashes
+// vary with the keyboard, and often look alike, so they mustn't tell two families apart.
+pub fn key(name: Str) -> Text {
+  var letters = ""
+  for character in name.chars {
+    if is_significant(character) { letters.push_char(character) }
+  }
+
+  unicode.name_key(letters)
+}
+
+fn is_significant(character: Char) -> Bool {
+  // Unicode counts this apostrophe as a letter.
+  unicode.is_word_char(character) and character != 'ʼ' and not unicode.is_default_ignorable(character)
+}
