@@ -2,9 +2,10 @@ import test_tabs { css }
 import server/scenarios { wait }
 import ./account { signed_in }
 import ./applicants
+import ./grid
 import ./main { play }
 import ./places
-import ./scene { open_school }
+import ./scene { School, child, open_school }
 
 test "the registrar adds a panel, is told of her mistakes, edits it and deletes it"
     with scenarios, test_tabs {
@@ -84,5 +85,43 @@ test "a panel that has sat keeps its record, even when it's given a new date" wi
     ada = registrar.send(Server.applicants.group(oak.id))[0].id
     expect registrar.send(Server.applicants.remove(oak.id, ada)) fails e
       and e.message.contains("has sat")
+  })
+}
+
+// Gives Oak a date in the next week.
+fn put_off_oak(school: School) {
+  was = school.oak.details
+  details = Details { ..was, slot: school_time.slot("2027-03-09", "09:00", "11:00") }
+  _ = school.registrar.send(Server.timetable.update(school.oak.id, Edit.of(was, details)))
+}
+
+test "a panel that has sat gets no more applicants when it's given a new date"
+    with scenarios, test_tabs {
+  play(() => {
+    school = open_school()
+    school.ann.takes(school.oak, :chair)
+    wait(24h)
+    put_off_oak(school)
+
+    expect school.registrar.send(Server.applicants.add(school.oak.id, child("Zara Marsh"))) fails e
+      and e.message == "This panel has sat, so its group is closed."
+    tab = school.registrar.open_tab("/timetable/{school.oak.id}")
+    expect tab.count(css(".applicants li")) == 2 and not tab.is_visible("Add applicant")
+  })
+}
+
+test "a stand-in can still be recorded once their panel has been given a new date"
+    with scenarios, test_tabs {
+  play(() => {
+    school = open_school()
+    school.ann.takes(school.oak, :chair)
+    wait(24h)
+    put_off_oak(school)
+
+    tab = school.registrar.open_tab("/")
+    tab.click(css("td[aria-label^='Bo, Oak']"))
+    tab.click("Record as a stand-in")
+    tab.click("They sat")
+    expect tab.texts(css(".appeals dd")) == ["Cy", "Di, Ed"]
   })
 }
