@@ -96,6 +96,7 @@ pub data Model {
 pub fn Model.person(self, who: Who) -> Person { @people[Int(who)] }
 pub fn Model.plan(self, group: Group) -> Plan { @plans[Int(group)] }
 pub fn Model.has_begun(self, group: Group) -> Bool { @hour >= @plan(group).time.starts() }
+pub fn Model.has_sat(self, group: Group) -> Bool { @met.any(it => it.1 == group) }
 pub fn Model.load(self, who: Who) -> Int { @seats.count(seat => seat.who == who) }
 
 pub fn Model.duty(self, who: Who, group: Group) -> Duty? {
@@ -208,7 +209,7 @@ pub fn Model.after(take self, step: Step) -> Model? {
     :mark_busy(who, time) => @busy.push((who, time))
     :clear_busy(who, time) => @busy.retain(it => it != (who, time))
     :strike_out(who, kin) => @known.retain(it => it != (who, kin))
-    :stand_in(_, group) if not @has_begun(group) => return none
+    :stand_in(_, group) if not @has_begun(group) and not @has_sat(group) => return none
     :stand_in(who, group) => @met.push((who, group))
     :dismiss_oldest_alert => if not @alerts.is_empty() { @alerts.remove(0) }
     :pass_time => @pass_time()
@@ -221,11 +222,11 @@ pub fn Model.after(take self, step: Step) -> Model? {
     :reschedule(group, time) => @plans[Int(group)].time = time
     :switch_subject(group) => @plans[Int(group)].is_maths = not @plan(group).is_maths
     :add_child(group, child) => {
-      if @has_begun(group) or @plans.any(plan => plan.children.has(child)) { return none }
+      if @has_begun(group) or @has_sat(group) { return none }
+      if @plans.any(plan => plan.children.has(child)) { return none }
       @plans[Int(group)].children.push(child)
     }
-    :remove_first_child(group) | :delete_and_add_again(group) if @met.any(it => it.1 == group) =>
-      return none
+    :remove_first_child(group) | :delete_and_add_again(group) if @has_sat(group) => return none
     :remove_first_child(group) => if not @plan(group).children.is_empty() {
       @plans[Int(group)].children.remove(0)
     }
@@ -247,7 +248,8 @@ pub fn Model.aim(self, step: Step, pick: u8) -> Step? {
     :give_up(_, _) => :give_up((try seat).who, (try seat).group)
     :strike_out(_, _) => picked(@known, pick).map(((who, kin)) => Step.strike_out(who, kin))
     :clear_busy(_, _) => picked(@busy, pick).map(((who, time)) => Step.clear_busy(who, time))
-    :stand_in(who, _) => :stand_in(who, try picked(Group.all.filter(it => @has_begun(it)), pick))
+    :stand_in(who, _) =>
+      :stand_in(who, try picked(Group.all.filter(it => @has_begun(it) or @has_sat(it)), pick))
     :add_child(group, _) => {
       unplaced = Child.all.filter(child => not @plans.any(plan => plan.children.has(child)))
       :add_child(group, try picked(unplaced, pick))

@@ -6,7 +6,7 @@ import ../share/duty { Duty }
 import ../share/obstacle { Obstacle }
 import ./roles { Registrar }
 import ./sitting { Sitting }
-import ./state { Acting, has_met, State }
+import ./state { Acting, has_met, nobody_has_met, State }
 
 export mutation sign_up(
   user: User,
@@ -96,6 +96,10 @@ export mutation record_stand_in(
   colleague_id: Text,
   panel_id: Int,
 ) {
+  claim succeeds
+    == ((old db.colleagues).has(colleague_id)
+      and (old db.panels).row(panel_id) is some(was)
+      and (tx.now >= was.span.starts or not nobody_has_met(was, tx.now)))
   claim if succeeds {
     db.panels.row(panel_id) is some(saved) and has_met(colleague_id, saved, tx.now)
   }

@@ -69,6 +69,16 @@ pub State is saved_state.Stored {
         or after.remembers_who_met_whom(before, now)
     }
 
+    // Otherwise its members would be barred from the appeal of a child whom they never met.
+    sat_groups_are_closed = panels.all_changes(before.panels, (_, was, changed) => {
+      (some(earlier), some(panel)) = (was, changed) else return true
+      not earlier.has_sat(now) or panel.applicants.all(child => earlier.applicants.has(child))
+    })
+
+    kept_closed =
+      tx.keeps_rule("a panel that has sat gets no more applicants", sat_groups_are_closed)
+    proved require kept_closed
+
     // The bar is kept for each group, so it only covers a child who is in no other.
     joins_one_group = panels.all_changes(before.panels, (panel_id, was, changed) => {
       panel = changed else return true

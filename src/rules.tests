@@ -81,6 +81,19 @@ test "a new date or a late declaration doesn't lift that bar" {
   expect broken_by("ann", 9, it => it.declare("ann", 1, "", hour(8))).contains("barred")
 }
 
+test "a panel that has sat gets no more applicants" {
+  at_hour = each(8, 9)
+  broken = broken_by("registrar", at_hour, it => {
+    _ = it.panels.update(1, panel => panel.applicants.push(Applicant {
+      id: 9,
+      first_name: "Max",
+      family_id: 3,
+    }))
+  })
+
+  expect broken == if at_hour == 8 { "" } else { "a panel that has sat gets no more applicants" }
+}
+
 test "a child is in only one group, though a sibling may be in another" {
   first_name = each("KIT", "K\u{ad}it", "Max")
   broken = broken_by("registrar", it => {

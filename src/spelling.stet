@@ -14,5 +14,7 @@ pub fn key(name: Str) -> Text {
 
 fn is_significant(character: Char) -> Bool {
   // Unicode counts this apostrophe as a letter.
-  unicode.is_word_char(character) and character != 'ʼ' and not unicode.is_default_ignorable(character)
+  unicode.is_word_char(character)
+    and character != 'ʼ'
+    and not unicode.is_default_ignorable(character)
 }

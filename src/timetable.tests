@@ -2,7 +2,6 @@ import test_tabs { css }
 import server/scenarios { wait }
 import ./account { signed_in }
 import ./applicants
-import ./grid
 import ./main { play }
 import ./places
 import ./scene { School, child, open_school }
