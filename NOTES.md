@@ -35,8 +35,8 @@ Declarations:
 ## Other rules
 - A cap covers the whole round, including panels that have sat.
 - Once a panel has begun, nobody takes, moves or gives up a place on it, and it gets no more applicants. It leaves the teachers' list of panels.
-- The registrar can record a stand-in on a panel that has begun. That bars them from its appeals for good, and doesn't count toward their cap.
-- A panel that has sat can't be deleted or lose an applicant. It can be given a new date, and those who were on it stay barred.
+- The registrar can record a stand-in on a panel that has begun, or that has sat and been given a new date. That bars them from its appeals for good, and doesn't count toward their cap.
+- A panel that has sat can't be deleted, or gain or lose an applicant. It can be given a new date, and those who were on it stay barred.
 - While a group's appeals are short, every sign-up for its panel is refused.
 - A sign-up or a move is turned back if the panel's details have changed since they were shown.
 - An edit to a profile, a panel or a group is refused if it would make a held place break a rule, and so is a busy time over one's own place. An edit that only leaves an appeal short goes through, and the grid shows the shortage.

@@ -24,13 +24,13 @@ Times are the school's own. Its zone is Europe/London, which is set in src/schoo
 src/rules.stet checks these rules before any change is saved, and each has a test that breaks it on purpose:
 - Nobody is over their cap, in two places at once, on a panel with a family that they've declared, or unqualified for a coming place.
 - A place is only taken if it's open and leaves an appeal reserve.
-- A panel that has sat keeps its applicants and the record of who met them, until the round is cleared. A child is in only one group.
+- A panel that has sat keeps its applicants and the record of who met them until the round is cleared, and gets no more applicants. A child is in only one group.
 - A teacher changes only what's their own. People declare for themselves, and only the registrar strikes out or dismisses an alert.
 
 It's also proved that no change breaks them, apart from loading the fixed sample, which calls `skip_proof` and is only checked as it runs. With the same exception, it's proved that whoever has met a panel's children stays on the staff list and out of that panel's reserve until the round is cleared, so long as the clock doesn't go back. Those proofs have these limits:
 - They cover this build's changes, and not rows that another build saved.
 - An edit to a profile or a panel keeps the rules because it checks its own result on every call, and refuses. That the first registrar is added as a registrar is checked at run time too.
-- That a fair edit by the registrar, or a fair busy time, is accepted and saved is only tested. For deleting a panel and removing an applicant, it's proved exactly when the request is refused.
+- That a fair edit by the registrar, or a fair busy time, is accepted and saved is only tested. For deleting a panel, removing an applicant and recording a stand-in, it's proved exactly when the request is refused.
 - A child is known by first name and family. Matching typed names to a family is only tested.
 
 The tests also compare the server with a plain model of the brief, on generated weeks that include busy times, stand-ins, strike-outs and the registrar's edits. They try races, stale screens, lost replies, crashes and direct calls by the wrong person. test/large_school.py runs 100 staff and 80 panels through the built server. They need Node 22.15 or later, and Python 3.

@@ -61,6 +61,11 @@ export mutation add(
     fail calls.invalid("This panel has begun, so its group is closed.")
   }
 
+  // It may have been given a new date since.
+  if panel.has_sat(tx.now) {
+    fail calls.invalid("This panel has sat, so its group is closed.")
+  }
+
   if panel.applicants.size >= max_group_size {
     fail calls.invalid("A panel can interview up to {max_group_size} applicants.")
   }

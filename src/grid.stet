@@ -16,6 +16,7 @@ pub data Grid { columns: List<Column>, rows: List<Row> }
 pub data Column {
   sitting: Sitting,
   has_begun: Bool,
+  has_sat: Bool,
   applicants: List<Text>,
   empty_duties: List<Duty>,
   appeal_chairs: List<Text>,  // The names of the senior staff who could hear its appeals.
@@ -59,6 +60,7 @@ fn column(db: State, surveyed: Surveyed, now: Moment) -> Column {
   Column {
     sitting: Sitting(id, panel),
     has_begun: panel.has_begun(now),
+    has_sat: panel.has_sat(now),
     applicants: panel.applicants.map(applicant => db.full_name(applicant)),
     empty_duties: panel.empty_duties(),
     appeal_chairs: reserve.chairs.map(it => db.name_of(it)).sorted(),

@@ -106,7 +106,7 @@ export mutation record_stand_in(
 
   _ = db.colleague(colleague_id)
   var panel = db.panel(panel_id)
-  if not panel.has_begun(tx.now) {
+  if not panel.has_begun(tx.now) and not panel.has_sat(tx.now) {
     fail calls.invalid("This panel hasn't begun. Give them a place instead.")
   }
 

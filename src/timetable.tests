@@ -117,8 +117,8 @@ test "a stand-in can still be recorded once their panel has been given a new dat
     wait(24h)
     put_off_oak(school)
 
-    tab = school.registrar.open_tab("/")
-    tab.click(css("td[aria-label^='Bo, Oak']"))
+    tab = school.registrar.open_tab("/grid?panel={school.oak.id}")
+    tab.press("down")  // From Ann to Bo.
     tab.click("Record as a stand-in")
     tab.click("They sat")
     expect tab.texts(css(".appeals dd")) == ["Cy", "Di, Ed"]

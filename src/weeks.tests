@@ -189,6 +189,7 @@ fn Week.compare_grid(self) {
   for i, column in columns {
     group = group_named(column.sitting.details.name)
     expect column.sitting == @sitting(group) and column.has_begun == @model.has_begun(group)
+    expect column.has_sat == @model.has_sat(group)
     expect (
       column.appeal_chairs.map(it => who_named(it)),
       column.appeal_others.map(it => who_named(it)),

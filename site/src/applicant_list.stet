@@ -36,7 +36,7 @@ pub view ApplicantList(panel_id: Int, has_begun: Bool, has_sat: Bool) {
       </li>
     }
   </ul>
-  if not has_begun { <NewApplicantForm panel_id={panel_id}/> }
+  if not has_begun and not has_sat { <NewApplicantForm panel_id={panel_id}/> }
   if group.first_where(applicant => applicant.id == @correcting_id) is some(applicant) {
     <FamilyDialog family={applicant.family} on.close={@correcting_id = none}/>
   }

@@ -56,9 +56,6 @@ view Choices(spot: Spot, on.run: Command) {
   <div class="choices">
     if spot.column.has_begun {
       <p class="muted">"This panel has begun, so its places are closed."</p>
-      if spot.cell.standing is not :seated(_) | :sat {
-        <button on.click={on.run(:record_stand_in)}>"Record as a stand-in"</button>
-      }
     } else {
       for offer in spot.cell.offers if offer.obstacle is none {
         <button aria-label="Make {offer.duty.noun}" on.click={on.run(:seat(offer.duty))}>
@@ -73,6 +70,10 @@ view Choices(spot: Spot, on.run: Command) {
       } else {
         for reason in @reasons { <p class="muted">{reason}</p> }
       }
+    }
+    if (spot.column.has_begun or spot.column.has_sat)
+        and spot.cell.standing is not :seated(_) | :sat {
+      <button on.click={on.run(:record_stand_in)}>"Record as a stand-in"</button>
     }
   </div>
 }
