@@ -41,3 +41,16 @@ test "a busy time can't be in the past or over a place, and is listed once, unti
     expect ed.send(Server.busy_times.list()).is_empty()
   })
 }
+
+test "nobody is told to give up a place on a panel that has begun" {
+  play(() => {
+    school = open_school()
+    school.ed.takes(school.oak, :observer)
+    wait(24h)
+    expect school.ed.client.send(
+      Server.busy_times.add(slot("2027-03-02", "08:00", "17:00"))
+    ) fails e
+      and e.message == "That overlaps your place on Oak, which has begun. Choose a later time."
+    school.ed.client.send(Server.busy_times.add(slot("2027-03-02", "11:00", "17:00")))
+  })
+}

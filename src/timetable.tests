@@ -2,7 +2,10 @@ import test_tabs { css }
 import server/scenarios { wait }
 import ./account { signed_in }
 import ./applicants
+import ./busy_times
+import ./grid
 import ./main { play }
+import ./people
 import ./places
 import ./scene { School, child, open_school }
 
@@ -122,5 +125,25 @@ test "a stand-in can still be recorded once their panel has been given a new dat
     tab.click("Record as a stand-in")
     tab.click("They sat")
     expect tab.texts(css(".appeals dd")) == ["Cy", "Di, Ed"]
+  })
+}
+
+test "a panel that has begun can be put off though a member has left, or is busy then"
+    with scenarios {
+  play(() => {
+    school = open_school()
+    school.ann.takes(school.oak, :chair)
+    school.di.takes(school.oak, :interviewer)
+    wait(24h)
+    if each(true, false) {
+      school.registrar.send(Server.people.disable(school.di.id))
+    } else {
+      school.di.client.send(Server.busy_times.add(school_time.slot("2027-03-09", "08:00", "17:00")))
+    }
+
+    put_off_oak(school)
+    oak = school.registrar.send(Server.grid.whole()).columns.last() else never
+    expect oak.empty_duties == [:interviewer, :observer]
+    expect oak.appeal_chairs == ["Bo", "Cy"] and oak.appeal_others == ["Ed"]
   })
 }
