@@ -2,7 +2,7 @@
 // which calls succeed, on the grid and the alerts after each, and on the teachers' boards at the
 // end.
 import calls { Edit, Seen }
-import server/scenarios { TestClient, move_clock }
+import server/scenarios { Reply, TestClient, move_clock }
 import ../share/duty { Duty }
 import ../share/subject { Subject }
 import ./account { signed_in }
@@ -70,8 +70,13 @@ fn Week.sitting(self, group: Group) -> Sitting {
   Sitting { id: @panel_ids[Int(group)], details: details(group, @model.plan(group)) }
 }
 
-// Returns the reply's status.
-fn Week.send(edit self, step: Step, is_by_registrar: Bool) -> Int {
+fn refusal_in(reply: Reply) -> Text? {
+  expect reply.status() is 200 | 400
+  if reply.status() == 200 { none } else { reply.text_at("message") }
+}
+
+// Returns the words of the refusal, if there is one.
+fn Week.send(edit self, step: Step, is_by_registrar: Bool) -> Text? {
   call = match step {
     :sign_up(seat) => Server.places.sign_up(@id(seat.who), Seen.of(@sitting(seat.group)), seat.duty)
     :move(from, to) =>
@@ -84,7 +89,7 @@ fn Week.send(edit self, step: Step, is_by_registrar: Bool) -> Int {
     :stand_in(who, group) => Server.places.record_stand_in(@id(who), @sitting(group).id)
     :dismiss_oldest_alert =>
       Server.alerts.dismiss(@registrar.send(Server.alerts.waiting()).last()?.id else 0)
-    :pass_time => return 200
+    :pass_time => return none
     :edit_person(who, change) => return @edit_person(who, change)
     :disable_and_enable(who) => return @disable_and_enable(who)
     :reschedule(group, time) => return @edit_panel(group, Plan { ..@model.plan(group), time })
@@ -109,10 +114,10 @@ fn Week.send(edit self, step: Step, is_by_registrar: Bool) -> Int {
   }
 
   client = if sender is some(who) { @staff[Int(who)].client } else { @registrar }
-  client.post_call(call).status()
+  refusal_in(client.post_call(call))
 }
 
-fn Week.edit_person(self, who: Who, change: PersonEdit) -> Int {
+fn Week.edit_person(self, who: Who, change: PersonEdit) -> Text? {
   was = @staff[Int(who)].client.send(Server.board.mine()).profile
   person = @model.person(who).after(change)
   profile = Profile {
@@ -123,35 +128,37 @@ fn Week.edit_person(self, who: Who, change: PersonEdit) -> Int {
     is_on_roster: person.is_on_roster,
   }
 
-  @registrar.post_call(Server.people.update(@id(who), Edit.of(was, profile))).status()
+  refusal_in(@registrar.post_call(Server.people.update(@id(who), Edit.of(was, profile))))
 }
 
-fn Week.disable_and_enable(edit self, who: Who) -> Int {
+fn Week.disable_and_enable(edit self, who: Who) -> Text? {
   @registrar.send(Server.people.disable(@id(who)))
-  status = @registrar.post_call(Server.people.enable(@id(who))).status()
+  refusal = refusal_in(@registrar.post_call(Server.people.enable(@id(who))))
   @staff[Int(who)].client = signed_in(who.name)
-  status
+  refusal
 }
 
-fn Week.edit_panel(self, group: Group, plan: Plan) -> Int {
+fn Week.edit_panel(self, group: Group, plan: Plan) -> Text? {
   was = @sitting(group)
   change = Edit.of(was.details, details(group, plan))
-  @registrar.post_call(Server.timetable.update(was.id, change)).status()
+  refusal_in(@registrar.post_call(Server.timetable.update(was.id, change)))
 }
 
-fn Week.delete_and_add_again(edit self, group: Group) -> Int {
+fn Week.delete_and_add_again(edit self, group: Group) -> Text? {
   seen = Seen.of(@registrar.send(Server.timetable.one(@sitting(group).id)))
-  status = @registrar.post_call(Server.timetable.delete(seen)).status()
-  if status == 200 {
+  refusal = refusal_in(@registrar.post_call(Server.timetable.delete(seen)))
+  if refusal is none {
     @panel_ids[Int(group)] = @registrar.send(Server.timetable.add(details(group, model.new_plan)))
   }
 
-  status
+  refusal
 }
 
 fn Week.play(edit self, step: Step, is_by_registrar: Bool = false) {
   next = @model.after(step)
-  expect (step, @send(step, is_by_registrar)) == (step, if next is none { 400 } else { 200 })
+  refusal = @send(step, is_by_registrar)
+  expect (step, refusal is none) == (step, next is not none)
+  if refusal is some(words) { check_advice(words, step, @model) }
   if next is some(changed) {
     if changed.hour > @model.hour { move_clock(1h * (changed.hour - @model.hour)) }
     @model = changed
@@ -159,6 +166,13 @@ fn Week.play(edit self, step: Step, is_by_registrar: Bool = false) {
 
   @compare_alerts()
   @compare_grid()
+}
+
+// If a refusal says to release a place, then releasing those that can be released has to be enough.
+fn check_advice(words: Str, step: Step, model: Model) {
+  if not words.contains("Release") and not words.contains("give it up") { return }
+  released = Model { ..model, seats: model.seats.filter(seat => model.has_begun(seat.group)) }
+  expect (step, words, released.after(step) is not none) == (step, words, true)
 }
 
 fn Week.compare_alerts(self) {
