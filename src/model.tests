@@ -219,7 +219,13 @@ pub fn Model.after(take self, step: Step) -> Model? {
       @people[Int(who)].is_on_roster = false
     }
     :reschedule(group, time) if time != @plan(group).time and time.starts() <= @hour => return none
-    :reschedule(group, time) => @plans[Int(group)].time = time
+    :reschedule(group, time) => {
+      had_begun = @has_begun(group)
+      @plans[Int(group)].time = time
+      if had_begun {
+        @seats = @seats.filter(seat => seat.group != group or @is_fair(seat))
+      }
+    }
     :switch_subject(group) => @plans[Int(group)].is_maths = not @plan(group).is_maths
     :add_child(group, child) => {
       if @has_begun(group) or @has_sat(group) { return none }

@@ -46,7 +46,7 @@ pub fn State.suits(self, id: Str, panel_id: Int, now: Moment) -> Bool {
     or Duty.all.all(duty => panel.holder(duty) != id or @qualifies(id, panel, duty))
 }
 
-fn State.qualifies(self, id: Str, panel: Panel, duty: Duty) -> Bool {
+pub fn State.qualifies(self, id: Str, panel: Panel, duty: Duty) -> Bool {
   claim result == (@colleagues.row(id) is some(person) and is_fit_for(person.profile, panel, duty))
 
   profile = @colleagues.get(id)?.profile else return false

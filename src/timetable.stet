@@ -42,7 +42,8 @@ export mutation add(_: Registrar, edit db: State, edit tx: Tx, details: Details)
 }
 
 // A panel that has begun can be given a new date, as when snow has put it off. Nobody can tell
-// whether its members met the applicants, so they stay barred from the appeals.
+// whether its members met the applicants, so they stay barred from the appeals. Its places
+// can't be released beforehand, so this releases any whose holder couldn't sit on the new date.
 export mutation update(
   _: Registrar,
   edit db: State,
@@ -50,17 +51,31 @@ export mutation update(
   id: Int,
   change: Edit<Details>,
 ) -> Details {
-  var panel = db.panel(id)
-  Details { name, subject, room, slot } = change.over(Sitting(id, panel).details)
-  span = school_time.span_of(slot)
-  if span != panel.span {
-    check_is_coming(span, tx.now)
-    if panel.has_begun(tx.now) { panel.record_holders() }
+  // Nobody loses their place on a coming panel by an edit.
+  claim every duty: Duty {
+    if succeeds and (old db.panels).row(id) is some(was) and tx.now < was.span.starts {
+      db.panels.row(id) is some(saved) and saved.holder(duty) == was.holder(duty)
+    }
   }
 
-  edited = Panel { ..panel, name, subject, room, span }
+  panel = db.panel(id)
+  Details { name, subject, room, slot } = change.over(Sitting(id, panel).details)
+  var edited = Panel { ..panel, name, subject, room, span: school_time.span_of(slot) }
+  if edited.span != panel.span {
+    check_is_coming(edited.span, tx.now)
+    if panel.has_begun(tx.now) {
+      edited.record_holders()
+      edited = without_absentees(db, id, edited, tx.now)
+    }
+  }
+
   db.put_panel(id, edited)
-  for duty in Duty.all { check_holder_can_stay(db, id, edited, duty, tx.now) }
+  for duty in Duty.all {
+    if objection(db, id, edited, duty, tx.now) is some(reason) {
+      fail calls.invalid("{reason} Release their place first.")
+    }
+  }
+
   Sitting(id, edited).details
 }
 
@@ -68,17 +83,31 @@ fn check_is_coming(span: Span, now: Moment) {
   if span.starts <= now { fail calls.invalid("That time has already passed.") }
 }
 
-fn check_holder_can_stay(db: State, panel_id: Int, panel: Panel, duty: Duty, now: Moment) {
-  id = panel.holder(duty) else return
-  if not db.is_only_engagement(id, panel_id, panel) {
-    fail calls.invalid("{db.name_of(id)} isn't free at that time. Release their place first.")
+fn without_absentees(db: State, panel_id: Int, panel: Panel, now: Moment) -> Panel {
+  claim identical(result.applicants, panel.applicants)
+    and identical(result.also_sat, panel.also_sat)
+  claim result.span == panel.span
+  claim every duty: Duty {
+    result.holder(duty) is none or result.holder(duty) == panel.holder(duty)
   }
 
-  if not db.suits(id, panel_id, now) {
-    fail calls.invalid(
-      "{db.name_of(id)} wouldn't qualify as {duty.noun}. Release their place first."
-    )
+  var rest = copy panel
+  for duty in Duty.all {
+    if objection(db, panel_id, panel, duty, now) is not none { rest.set_holder(duty, none) }
   }
+
+  rest
+}
+
+// Why a place's holder couldn't keep it, if the panel were saved like this.
+fn objection(db: State, panel_id: Int, panel: Panel, duty: Duty, now: Moment) -> Text? {
+  id = try panel.holder(duty)
+  if not db.is_only_engagement(id, panel_id, panel) {
+    return "{db.name_of(id)} isn't free at that time."
+  }
+
+  if panel.has_begun(now) or db.qualifies(id, panel, duty) { return none }
+  "{db.name_of(id)} wouldn't qualify as {duty.noun}."
 }
 
 export mutation delete(_: Registrar, edit db: State, edit tx: Tx, seen: Seen<ListedPanel>) {

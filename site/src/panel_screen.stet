@@ -44,6 +44,7 @@ view PanelScreen(id: Int) at "/timetable/{id}" in Shell {
     if @panel.has_sat {
       <p class="alert">
         "This panel has sat. Its members stay barred from these applicants' appeals, even if you give it a new date."
+        if @panel.has_begun { " Anyone who can't sit on that date will lose their place." }
       </p>
     }
     <div class="columns">
