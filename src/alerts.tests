@@ -67,3 +67,21 @@ test "only the registrar can strike out a mistaken declaration" with test_tabs {
     ann.takes(school.oak, :chair)
   })
 }
+
+test "striking out a mistake doesn't remove a declaration that has since replaced it"
+    with test_tabs {
+  play(() => {
+    school = open_school()
+    (registrar, ann) = (school.registrar, school.ann)
+    ann.client.send(ann.declaring("Okafor", note: "Wrong family, sorry"))
+    (slow, quick) = (registrar.open_tab("/declarations"), registrar.open_tab("/declarations"))
+    for tab in [slow, quick] { tab.click("Strike out Ann, Okafor (Pat Okafor)") }
+    quick.click("Strike it out")
+    ann.client.send(ann.declaring("Okafor", note: "They are my cousins after all"))
+
+    wait(5s)
+    slow.click("Strike it out")
+    expect registrar.send(Server.alerts.declarations()).map(it => it.note)
+      == ["They are my cousins after all"]
+  })
+}

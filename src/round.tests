@@ -1,5 +1,5 @@
 import test_tabs { css }
-import server/scenarios { TestClient, anonymous, checkpoint, move_clock }
+import server/scenarios { TestClient, anonymous, checkpoint, move_clock, wait }
 import ./account { mailed_code, signed_in }
 import ./alerts
 import ./board
@@ -7,6 +7,8 @@ import ./grid
 import ./main { play }
 import ./people { joined, listed }
 import ./reset
+import ./scene
+import ./timetable
 
 with scenarios
 
@@ -52,5 +54,24 @@ test "clearing a round that has sat keeps just the staff who have signed in" wit
 
     tab.click("Load a sample school")
     expect tab.count(css("tbody tr")) == 10 and registrar.send(Server.people.list()).size == 16
+  })
+}
+
+test "clearing the sample doesn't delete a real round that has since replaced it" with test_tabs {
+  play(() => {
+    registrar = signed_in("registrar")
+    registrar.send(Server.round.load_sample())
+    (slow, quick) = (registrar.open_tab("/timetable"), registrar.open_tab("/timetable"))
+    for tab in [slow, quick] {
+      tab.click("Clear this round")
+      tab.type("Type “clear” to confirm", "clear")
+    }
+
+    quick.click("Clear it")
+    _ = scene.add_panel(registrar, "Oak", "2027-03-02", "09:00", "10:00", ["Ada Okafor"])
+
+    wait(5s)
+    slow.click("Clear it")
+    expect registrar.send(Server.timetable.list()).map(it => it.applicants) == ["Ada Okafor"]
   })
 }
