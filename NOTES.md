@@ -39,7 +39,7 @@ Declarations:
 - A panel that has sat can't be deleted, or gain or lose an applicant. It can be given a new date, and those who were on it stay barred.
 - Giving a new date to a panel that has begun releases anyone who is no longer free or qualified for it.
 - While a group's appeals are short, every sign-up for its panel is refused.
-- A sign-up or a move is turned back if the panel's details have changed since they were shown.
+- A sign-up or a move is turned back if the panel's details have changed since they were shown. So is a strike-out if the declaration has been made anew, and clearing a round if a panel or an applicant has been added.
 - Any other edit to a profile, a panel or a group is refused if it would make a held place break a rule, and so is a busy time over one's own place. An edit that only leaves an appeal short goes through, and the grid shows the shortage.
 - A group has up to 12 applicants, and a child is in only one. Children with the same surname and parents are one family. Names are compared by their letters and digits, so capitals, spaces and punctuation don't count, but accents do.
 - A declaration may have a note of up to 500 characters. It's still saved when the store is too full for a teacher's other changes. Declaring again changes nothing. Only the registrar can strike one out, and that doesn't give back a place.

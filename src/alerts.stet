@@ -1,4 +1,5 @@
 // What the registrar sees of people's declarations, and of what those have done to the roster.
+import calls { Seen }
 import fields
 import server/backend { User }
 import ./roles { Registrar }
@@ -58,6 +59,13 @@ export query declarations(registrar: Registrar, db: State) -> List<ListedDeclara
 }
 
 // For a declaration that was made by mistake. It doesn't give back a place that was released.
-export mutation strike_out(_: Registrar, edit db: State, declarer_id: Text, family_id: Int) {
+export mutation strike_out(registrar: Registrar, edit db: State, seen: Seen<ListedDeclaration>) {
+  (declarer_id, family_id) = (seen.value.declarer_id, seen.value.family_id)
+  saved = db.declaration(User.of_staff(registrar), declarer_id, family_id) else return
+  seen.check_unchanged(
+    ListedDeclaration { ..seen.value, note: saved.note, made_at: saved.made_at },
+    message: "They have made a new declaration since. Read it, and try again.",
+  )
+
   db.strike_out(declarer_id, family_id)
 }

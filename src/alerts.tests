@@ -55,9 +55,8 @@ test "only the registrar can strike out a mistaken declaration" with test_tabs {
     ann = school.ann
     ann.client.send(ann.declaring("Okafor", note: "Neighbours"))
     ann.declares("Okafor")  // A repeat with no note mustn't wipe out the first.
-    family_id = school.registrar.send(Server.alerts.declarations())[0].family_id
-    expect ann.client.send(Server.alerts.strike_out(ann.id, family_id)) fails e
-      and e.kind is :forbidden
+    seen = Seen.of(school.registrar.send(Server.alerts.declarations())[0])
+    expect ann.client.send(Server.alerts.strike_out(seen)) fails e and e.kind is :forbidden
 
     tab = school.registrar.open_tab("/declarations")
     expect tab.texts(css("tbody td"))[..4]
@@ -83,5 +82,18 @@ test "striking out a mistake doesn't remove a declaration that has since replace
     slow.click("Strike it out")
     expect registrar.send(Server.alerts.declarations()).map(it => it.note)
       == ["They are my cousins after all"]
+  })
+}
+
+test "the server refuses a late strike-out too, even if the new declaration has the same note" {
+  play(() => {
+    school = open_school()
+    school.ann.declares("Okafor")
+    striking =
+      Server.alerts.strike_out(Seen.of(school.registrar.send(Server.alerts.declarations())[0]))
+    for _ in 0..2 { school.registrar.send(striking) }
+    wait(1s)
+    school.ann.declares("Okafor")
+    expect school.registrar.send(striking) fails e and e.message.contains("new declaration")
   })
 }

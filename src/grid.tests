@@ -164,8 +164,9 @@ test "a stand-in, and someone whose late declaration is struck out, stay barred"
     school = half_filled_school()
     wait(24h)
     school.ann.declares("Marsh")
-    family_id = school.registrar.send(Server.alerts.declarations())[0].family_id
-    school.registrar.send(Server.alerts.strike_out(school.ann.id, family_id))
+    register = school.registrar.send(Server.alerts.declarations())
+    by_ann = register.first_where(it => it.declarer == "Ann") else never
+    school.registrar.send(Server.alerts.strike_out(calls.Seen.of(by_ann)))
 
     tab = school.registrar.open_tab("/")
     expect tab.count(square("Ann, Oak: Has sat")) == 1 and tab.is_visible("4 places to fill")

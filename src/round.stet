@@ -1,5 +1,5 @@
 // Starting and ending a round of admissions: loading the sample school, and clearing everything.
-import calls
+import calls { Seen }
 import time
 import server/backend { Tx }
 import server/members
@@ -11,7 +11,12 @@ import ./school_time { Slot }
 import ./span { Span }
 import ./state { database, Family, State }
 
-export query is_empty(_: Registrar, db: State) -> Bool { db.is_round_empty() }
+// `newest_id` changes whenever a panel or an applicant is added.
+pub data Round { is_empty: Bool, newest_id: Int }
+
+export query current(_: Registrar, db: State) -> Round {
+  Round { is_empty: db.is_round_empty(), newest_id: db.newest_id() }
+}
 
 // The sample's panels are in the week after next, so that there's time to try it.
 export mutation load_sample(_: Registrar, edit db: State, edit tx: Tx) {
@@ -88,7 +93,12 @@ fn span_in_week(monday: time.Date, day: Int, from: Str, to: Str) -> Span {
 
 // For when the last appeal has been heard. The staff stay, apart from the sample's teachers whom
 // nobody has signed in as, who would otherwise be counted in a real round's reserve.
-export mutation clear(registrar: Registrar, edit db: State, edit tx: Tx) {
+export mutation clear(registrar: Registrar, edit db: State, edit tx: Tx, seen: Seen<Round>) {
+  seen.check_unchanged(
+    current(registrar, db),
+    message: "The timetable has just changed. Check it, and try again.",
+  )
+
   db.clear_round()
   for teacher in sample.Teacher.all {
     member = tx.members.by_name(teacher.email()) else continue

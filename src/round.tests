@@ -75,3 +75,14 @@ test "clearing the sample doesn't delete a real round that has since replaced it
     expect registrar.send(Server.timetable.list()).map(it => it.applicants) == ["Ada Okafor"]
   })
 }
+
+test "the server refuses a late request to clear, even if the sample has been loaded again" {
+  play(() => {
+    registrar = signed_in("registrar")
+    registrar.send(Server.round.load_sample())
+    clearing = Server.round.clear(Seen.of(registrar.send(Server.round.current())))
+    registrar.send(clearing)
+    registrar.send(Server.round.load_sample())
+    expect registrar.send(clearing) fails e and e.message.contains("has just changed")
+  })
+}

@@ -62,6 +62,8 @@ pub fn State.new_id(edit self) -> Int {
   @last_id
 }
 
+pub fn State.newest_id(self) -> Int { @last_id }
+
 pub fn State.name_of(self, id: Str) -> Text {
   @colleagues.get(id)?.profile.name else "A former colleague"
 }

@@ -85,7 +85,11 @@ fn Week.send(edit self, step: Step, is_by_registrar: Bool) -> Text? {
     :declare(_, kin) => Server.connections.declare(@family_ids[Int(kin)], "")
     :mark_busy(_, time) => Server.busy_times.add(slot_at(time))
     :clear_busy(_, time) => Server.busy_times.remove(slot_at(time))
-    :strike_out(who, kin) => Server.alerts.strike_out(@id(who), @family_ids[Int(kin)])
+    :strike_out(who, kin) => {
+      row = @registrar.send(Server.alerts.declarations())
+        .first_where(it => it.declarer_id == @id(who) and it.family_id == @family_ids[Int(kin)])
+      Server.alerts.strike_out(Seen.of(row else return none))
+    }
     :stand_in(who, group) => Server.places.record_stand_in(@id(who), @sitting(group).id)
     :dismiss_oldest_alert =>
       Server.alerts.dismiss(@registrar.send(Server.alerts.waiting()).last()?.id else 0)

@@ -1,4 +1,5 @@
 // The registrar's alerts, and her register of everyone's declarations.
+import calls
 import extra/data_table { DataTable }
 import widgets/dialog
 import widgets/relative_time { RelativeTime }
@@ -77,7 +78,22 @@ view Register(rows: List<ListedDeclaration>) {
     default_sort: "-made_at",
   )
 
-  fn strike_out(row: ListedDeclaration) {
+  <DataTable table={@table} label="Register" empty="Nobody has declared a family.">
+    view cell(row, field) {
+      match field {
+        "declarer" => <strong>{row.declarer}</strong>
+        "made_at" => <RelativeTime at={row.made_at} is_past={true}/>
+        "actions" => <StrikeOutButton row={row}/>
+        else => "{@table.cell_text(row, field)}"
+      }
+    }
+  </DataTable>
+}
+
+view StrikeOutButton(row: ListedDeclaration) {
+  live decision = calls.deciding_on(row)
+
+  fn strike_out() {
     detail = "Only do this if it was a mistake. {row.declarer} could then interview this family, or hear its appeal."
     if await dialog.confirm(
       "Strike out this declaration?",
@@ -85,24 +101,15 @@ view Register(rows: List<ListedDeclaration>) {
       accept: "Strike it out",
       is_destructive: true,
     ) {
-      await Server.alerts.strike_out(row.declarer_id, row.family_id)
+      await Server.alerts.strike_out(@decision.seen)
     }
   }
 
-  <DataTable table={@table} label="Register" empty="Nobody has declared a family.">
-    view cell(row, field) {
-      match field {
-        "declarer" => <strong>{row.declarer}</strong>
-        "made_at" => <RelativeTime at={row.made_at} is_past={true}/>
-        "actions" => <button
-          class="small ghost"
-          aria-label="Strike out {row.declarer}, {row.family}"
-          on.click={await strike_out(row)}
-        >
-          "Strike out"
-        </button>
-        else => "{@table.cell_text(row, field)}"
-      }
-    }
-  </DataTable>
+  <button
+    class="small ghost"
+    aria-label="Strike out {row.declarer}, {row.family}"
+    on.click={await strike_out()}
+  >
+    "Strike out"
+  </button>
 }

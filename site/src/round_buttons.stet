@@ -1,34 +1,46 @@
 // The buttons that begin a round of admissions with the sample, and that end one.
+import calls
 import widgets/dialog
-import ../../src/round
+import ../../src/round { Round }
 import ./layout { Field }
 
 pub view SampleButton() {
-  live is_empty = Server.round.is_empty()
+  live loaded = Server.round.current()
 
-  if @is_empty == true {
+  if @loaded?.is_empty == true {
     <button on.click={await Server.round.load_sample()}>"Load a sample school"</button>
   }
 }
 
 pub view ClearButton() {
-  live is_empty = Server.round.is_empty()
-  var is_clearing = false
+  live loaded = Server.round.current()
 
-  if @is_empty == false {
-    <button class="ghost" on.click={@is_clearing = true}>"Clear this round"</button>
-  }
-  if @is_clearing { <ClearDialog on.close={@is_clearing = false}/> }
+  if @loaded is some(shown) { <Clearing shown={shown}/> }
 }
 
-view ClearDialog(on.close) {
+view Clearing(shown: Round) {
+  live decision = calls.deciding_on(shown)
+  var is_clearing = false
+
+  if not shown.is_empty {
+    <button class="ghost" on.click={@is_clearing = true}>"Clear this round"</button>
+  }
+  if @is_clearing {
+    <ClearDialog
+      on.clear={await Server.round.clear(@decision.seen)}
+      on.close={@is_clearing = false}
+    />
+  }
+}
+
+view ClearDialog(on.clear, on.close) {
   var typed = ""
 
   <dialog.AlertDialog aria-label="Clear this round?" on.close={on.close()}>
     <form
       data-never-store=""
       on.submit={
-        await Server.round.clear()
+        await on.clear()
         on.close()
       }
     >
