@@ -1,4 +1,4 @@
-import calls { Seen }
+import calls { Edit, Seen }
 import server/access_test { Customer }
 import server/scenarios { anonymous }
 import server/two_worlds
@@ -7,8 +7,10 @@ import ./busy_times
 import ./main { play }
 import ./people { invited, joined }
 import ./places
+import ./round
 import ./scene { Teacher }
 import ./school_time { slot }
+import ./timetable
 
 // This fails if a teacher can see or change what's another's, or use what's only for the registrar.
 // It finds each export by itself.
@@ -33,13 +35,28 @@ test "each route keeps users apart" with scenarios {
 test "only the registrar can tell what someone's email address is" with scenarios {
   set_time_limit(5m)
   two_worlds.run(play, worlds => {
-    (registrar, bo) = (signed_in("registrar"), joined("bo"))
+    (registrar, (bo, bo_id)) = (signed_in("registrar"), invited(Profile { name: "bo" }))
+    oak = scene.add_panel(registrar, "Oak", "2027-03-02", "09:00", "10:00", [])
     _ = worlds.secretly_either(
       owner: registrar,
       outsiders: [bo, anonymous()],
       () => registrar.post_call(Server.people.invite(Profile { name: "Ann" }, "ann@example.com")),
       () => registrar.post_call(Server.people.invite(Profile { name: "Ann" }, "amy@example.com")),
     )
+
+    // The test can't make up arguments for these.
+    shown = Seen.of(registrar.send(Server.timetable.one(oak.id)))
+    for outsider in [bo, anonymous()] {
+      _ = outsider.post_call(Server.places.sign_up(bo_id, Seen.of(oak), :observer))
+      _ = outsider.post_call(Server.places.move(bo_id, oak.id, Seen.of(oak), :observer))
+      _ = outsider.post_call(Server.places.give_up(bo_id, oak.id))
+      _ = outsider.post_call(Server.busy_times.add(slot("2027-03-05", "09:00", "10:00")))
+      _ = outsider.post_call(Server.busy_times.remove(slot("2027-03-05", "09:00", "10:00")))
+      _ = outsider.post_call(Server.timetable.add(oak.details))
+      _ = outsider.post_call(Server.timetable.update(oak.id, Edit.of(oak.details, oak.details)))
+      _ = outsider.post_call(Server.timetable.delete(shown))
+      _ = outsider.post_call(Server.round.load_sample())
+    }
   })
 }
 
