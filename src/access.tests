@@ -37,6 +37,10 @@ test "only the registrar can tell what someone's email address is" with scenario
   two_worlds.run(play, worlds => {
     (registrar, (bo, bo_id)) = (signed_in("registrar"), invited(Profile { name: "bo" }))
     oak = scene.add_panel(registrar, "Oak", "2027-03-02", "09:00", "10:00", [])
+    for name in ["cy", "di"] {  // With this reserve, Bo's requests for a place succeed.
+      registrar.send(Server.people.invite(Profile { name, is_senior: true }, "{name}@example.com"))
+    }
+
     _ = worlds.secretly_either(
       owner: registrar,
       outsiders: [bo, anonymous()],
@@ -50,6 +54,7 @@ test "only the registrar can tell what someone's email address is" with scenario
       _ = outsider.post_call(Server.places.sign_up(bo_id, Seen.of(oak), :observer))
       _ = outsider.post_call(Server.places.move(bo_id, oak.id, Seen.of(oak), :observer))
       _ = outsider.post_call(Server.places.give_up(bo_id, oak.id))
+      _ = outsider.post_call(Server.places.record_stand_in(bo_id, oak.id))
       _ = outsider.post_call(Server.busy_times.add(slot("2027-03-05", "09:00", "10:00")))
       _ = outsider.post_call(Server.busy_times.remove(slot("2027-03-05", "09:00", "10:00")))
       _ = outsider.post_call(Server.timetable.add(oak.details))
