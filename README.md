@@ -16,10 +16,10 @@ Times are the school's own. Its zone is Europe/London, which is set in src/schoo
 |-|-|
 | A request to sign up succeeds exactly when it's from that person or a registrar, the panel is as it was shown, the person is eligible, free and under their cap, the place is open, and an appeal chair and a colleague are left. It fills that place and changes nothing else. | Signing in, the details that are shown for a panel, and that two clicks together are judged one after the other. |
 | Its holder or a registrar can give up a place exactly when its panel hasn't begun. That empties it, bars nobody and changes nothing else. A move succeeds exactly when giving up and then signing up would, and has the same result. If any of these is refused, nothing changes. | That a refusal gives the right reason. |
-| Declaring a listed family is never refused. It saves the declarer's word and nobody else's, and releases their places on that family's panels and no others. | A broken disk can still stop the save. That a nearly full store doesn't was only tried by hand. |
+| Declaring a listed family is never refused. It saves the declarer's word and nobody else's, and releases their places on that family's panels and no others. | A broken disk can still stop the save, as can the server's limit of 100,000 changes a day by one person. That a nearly full store doesn't was only tried by hand. |
 | A declaration that empties a place or leaves an appeal short raises an alert, which lists each panel affected, the place released and the shortage. A registrar can read every alert that's waiting. | Copying an alert into her reply and onto her screen. |
 | A panel's reserve is exactly the people on the roster who are uninvolved, each once, with the senior ones as chairs and the rest as others. It's reported as lacking a chair if it has none, and otherwise a colleague if the chair is alone. | All that the pages show, including the grid's names and counts, and the places that are offered. |
-| A declaration's note is only read out for its declarer or a registrar, and an alert only for a registrar. With the same people on the panels, no teacher's query, reply or refusal depends on a colleague's declarations, with one exception. A sign-up or a move that would otherwise succeed may be refused for the reserve, in fixed words. A place that a declaration releases on a coming panel looks like one that was given up. | That a place released on a panel that has begun stays hidden, the routes for signing in and passwords, and that the registrar's routes refuse teachers. Timing isn't checked. NOTES.md says what a teacher may still guess. |
+| A declaration's note is only read out for its declarer or a registrar, and an alert only for a registrar. With the same people on the panels, no teacher's query, reply or refusal depends on a colleague's declarations, with one exception. A sign-up or a move that would otherwise succeed may be refused for the reserve, in fixed words. A place that a declaration releases on a coming panel looks like one that was given up. | That a place released on a panel that has begun stays hidden until the panel is given a new date, the routes for signing in and passwords, and that the registrar's routes refuse teachers. Timing isn't checked. NOTES.md says what a teacher may still guess. |
 
 src/rules.stet checks these rules before any change is saved, and each has a test that breaks it on purpose:
 - Nobody is over their cap, in two places at once, on a panel with a family that they've declared, or unqualified for a coming place.
@@ -31,7 +31,9 @@ It's also proved that no change breaks them, apart from loading the fixed sample
 - They cover this build's changes, and not rows that another build saved.
 - An edit to a profile or a panel keeps the rules because it checks its own result on every call, and refuses. That the first registrar is added as a registrar is checked at run time too.
 - That a fair edit by the registrar, or a fair busy time, is accepted and saved is only tested. For deleting a panel, removing an applicant and recording a stand-in, it's proved exactly when the request is refused.
-- A child is known by first name and family. Matching typed names to a family is only tested.
+- It's proved that editing a coming panel takes nobody's place away. Who loses theirs when a begun panel is given a new date is only tested.
+- A cap is proved of the places that someone holds, which leaves out standing in, and a place released after they sat.
+- A child is known by first name and family. Matching typed names to a family is only tested, and so is which spellings count as the same name.
 
 The tests also compare the server with a plain model of the brief, on generated weeks that include busy times, stand-ins, strike-outs and the registrar's edits. They try races, stale screens, lost replies, crashes and direct calls by the wrong person. test/large_school.py runs 100 staff and 80 panels through the built server. They need Node 22.15 or later, and Python 3.
 
