@@ -2,14 +2,7 @@
 
 ## Open questions
 - **Should a misspelt family be merged with the real one?** It can't be. If Zara Marsh is entered as Marsch, "Correct" is refused because the Marshes exist. Removing her and adding her again works, but a declaration of the Marschs stays behind, so that teacher could interview her until they declare again. Half-siblings with different surnames are two families too. A merge would carry declarations over and release places, and couldn't be undone.
-- **Can a refusal hint at a declaration?** The brief wants a sign-up refused when it would use up the appeal reserve, and someone who knows a family is no part of that reserve. So a teacher who is refused for that reason may guess that a colleague has declared something. The refusal names nobody and no family, and teachers aren't shown the reserve, or warned of this refusal before they ask. Any other reason is given first. But where only one other senior is off the panel, the guess can be about that person, and a teacher can probe at will by signing up and giving up.
-- **Can a released place hint at one?** Colleagues see a coming place become empty, just as if it had been given up. If someone leaves two siblings' panels at the same moment, a colleague who is watching may guess why. So may one who sees a begun panel come back with a new date and an empty place.
-- **May the server's log say who has declared something?** Its audit line for a declaration has the time and the declarer's account id, but not the family or the note. Turning those lines off would lose the record of every other change too.
-- **Is the reserve kept for each child, or for each group?** For each group, as the registrar's grid shows it. Knowing one family on a panel rules someone out of all of that panel's appeals.
-- **Is an observer involved?** Yes. They were in the room, so they can't hear the appeal.
-- **What does declaring do once the interview has begun?** It still releases the place. The person stays barred from those appeals, and the registrar is told that they had already sat.
 - **Does a cap count places held, or interviews attended?** Places held. So someone who declares a family after sitting gets that part of their cap back, and may sit once more than it says. A stand-in holds no place, so isn't counted, and can sign up for a panel that overlaps the one they're in.
-- **Should the registrar's own edits raise alerts?** They don't. Adding a child whose family the last free senior has declared, or disabling that senior, leaves an appeal short with only the grid to show it.
 
 ## Rules that must always hold
 Who may do what:
@@ -23,6 +16,7 @@ Places:
   - *Free:* they have no other place, and no busy time, that overlaps the panel. Back to back is fine.
   - *Open:* nobody holds the place, and the panel hasn't begun.
   - *Uninvolved:* on the roster, never sat on the panel, holds no place on it and has declared none of its families. An appeal chair is senior. Caps and busy times don't limit appeals.
+- The reserve is kept for each group, so knowing one family on a panel rules someone out of all its appeals. An observer is involved.
 - When two people click together, one goes first, and the other is judged by what's left.
 - No place has two holders, nobody is in two places at once, and nobody is over their cap.
 - Nobody holds a place on a coming panel that they aren't qualified for.
@@ -31,10 +25,11 @@ Places:
 
 Declarations:
 - Declaring a connection always succeeds, even if it leaves a panel or an appeal short.
-- Nobody holds a place on a panel that interviews a family they have declared.
+- Nobody holds a place on a panel that interviews a family they have declared. Declaring after the panel has begun still releases the place, and they stay barred.
 - The registrar is alerted whenever a declaration empties a place or leaves an appeal short.
 - An alert stays until she dismisses it or clears the round.
-- Only the registrar and the declarer can see a declaration.
+- Only the registrar and the declarer can see a declaration. A refusal for the reserve, or an emptied place, may hint at one, but nothing names a declarer or a family to a colleague.
+- The server's log may show which account declared and when, but never the family or the note.
 
 ## Other rules
 - A cap covers the whole round, including places still held on panels that have sat.
@@ -44,8 +39,9 @@ Declarations:
 - Giving a new date to a panel that has begun releases anyone who is no longer free or qualified for it.
 - While a group's appeals are short, every sign-up for its panel is refused.
 - A sign-up or a move is turned back if the panel's details have changed since they were shown. So is a strike-out if the declaration has been made anew, and clearing a round if a panel or an applicant has been added.
-- Any other edit to a profile, a panel or a group is refused if it would make a held place break a rule, and so is a busy time over one's own place. An edit that only leaves an appeal short goes through, and the grid shows the shortage.
-- Whether a panel has begun goes by the server's clock. Setting that back by over a minute can reopen one, and whoever then gives up a place isn't barred.
+- Any other edit to a profile, a panel or a group is refused if it would make a held place break a rule, and so is a busy time over one's own place. An edit that only leaves an appeal short goes through.
+- The registrar's own edits raise no alert, since the top of her grid names every short panel.
+- Whether a panel has begun goes by the server's clock, which is trusted. Setting that back by over a minute can reopen one, and whoever then gives up a place isn't barred.
 - A group has up to 12 applicants, and a child is in only one. Children with the same surname and parents are one family. Names are compared by their letters and digits, so capitals, spaces and punctuation don't count, but accents do.
 - A declaration may have a note of up to 500 characters. It's still saved when the store is too full for a teacher's other changes. Declaring again changes nothing. Only the registrar can strike one out, and that doesn't give back a place.
 - Someone who has been invited counts as staff, and toward the reserve, before they first sign in. The first registrar starts off the roster.

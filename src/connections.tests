@@ -1,6 +1,6 @@
 import tasks
 import test_tabs { css }
-import server/scenarios { anonymous, wait }
+import server/scenarios { anonymous, checkpoint, wait }
 import server/two_worlds
 import ./applicants
 import ./board { places_on }
@@ -76,6 +76,18 @@ test "a sign-up that races a colleague's declaration is refused, or the shortage
         expect statuses == [200, 200] and effects.map(it => it.shortage) is [some(:no_chair)]
       }
     })
+  })
+}
+
+test "the log shows who declared, but not the family or the note" {
+  play(() => {
+    school = open_school()
+    school.ann.takes(school.oak, :chair)
+    (declaring, since) = (school.ann.declaring("Marsh", note: "Neighbours"), checkpoint())
+    school.ann.client.send(declaring)
+    wait(5s)
+    expect since.was_logged(school.ann.id)
+    for secret in ["Marsh", "family_id", "Neighbours"] { expect not since.was_logged(secret) }
   })
 }
 
