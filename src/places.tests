@@ -2,8 +2,9 @@
 import calls { Edit }
 import tasks
 import server/scenarios { anonymous, kill, start, wait }
+import ./grid
 import ./main { play }
-import ./scene { open_school, sign_up_call }
+import ./scene { misspelt_school, open_school, put_off_oak, sign_up_call }
 import ./school_time { slot }
 import ./sitting { Details }
 import ./timetable
@@ -162,5 +163,30 @@ test "once a panel has begun, nobody joins it or leaves it" {
       expect school.registrar.send(call) fails e
         and e.message == "This panel has begun, so its places are closed."
     }
+  })
+}
+
+test "a stand-in isn't free during their panel, until it's given a new date" {
+  play(() => {
+    school = misspelt_school()
+    (registrar, di) = (school.registrar, school.di)
+    ash = scene.add_panel(registrar, "Ash", "2027-03-02", "11:00", "12:00", [])
+    wait(24h + 15m)
+    registrar.send(Server.places.record_stand_in(di.id, school.oak.id))
+    expect registrar.send(Server.grid.whole()).rows.all(row => row.load == 0)
+
+    not_free = "You're standing in on another panel at this time."
+    elm = di.client.send(Server.board.mine()).coming[0]
+    expect elm.sitting == school.elm and elm.places.all(place => place.obstacle is not none)
+    expect di.takes(school.elm, :observer) fails e and e.message == not_free
+
+    di.takes(ash, :observer)
+    expect di.client.send(Server.places.destinations(di.id, ash.id)).map(it => it.sitting)
+      == [ash, school.yew]
+    expect di.client.send(Server.places.move(di.id, ash.id, Seen.of(school.elm), :observer)) fails e
+      and e.message == "{not_free} The place on Ash has been kept."
+
+    put_off_oak(school)
+    di.takes(school.elm, :observer)
   })
 }

@@ -1,11 +1,11 @@
 // A small school on a running server, for the scenes.
-import calls { ExportCall, Seen }
+import calls { Edit, ExportCall, Seen }
 import server/scenarios { TestClient }
 import ../share/duty { Duty }
 import ../share/subject { Subject }
 import ./account { signed_in }
 import ./applicants { NewApplicant }
-import ./colleague { Profile }
+import ./colleague { Cap, Profile }
 import ./connections
 import ./people { invited }
 import ./places
@@ -50,8 +50,31 @@ pub fn open_school() -> School {
   }
 }
 
-fn teacher(name: Str, subject: Subject, is_senior: Bool) -> Teacher {
-  (client, id) = invited(Profile { name, subject, is_senior, cap: 2 })
+// The same people, who here all teach maths and have a cap of 3, unless Ann is given another.
+// Oak has Ben Marsh, and Yew has his sister, who was entered as Zara Marsch. Elm has nobody yet, and
+// runs for the second of Oak's two hours.
+pub fn misspelt_school(anns_cap: Cap = 3) -> School {
+  registrar = signed_in("registrar")
+  oak = add_panel(registrar, "Oak", "2027-03-02", "09:00", "11:00", [])
+  elm = add_panel(registrar, "Elm", "2027-03-02", "10:00", "11:00", [])
+  yew = add_panel(registrar, "Yew", "2027-03-03", "09:00", "10:00", [])
+  registrar.send(Server.applicants.add(oak.id, pats_child("Ben Marsh")))
+  registrar.send(Server.applicants.add(yew.id, pats_child("Zara Marsch")))
+  School {
+    ann: teacher("Ann", :maths, is_senior: true, cap: anns_cap),
+    bo: teacher("Bo", :maths, is_senior: true, cap: 3),
+    cy: teacher("Cy", :maths, is_senior: true, cap: 3),
+    di: teacher("Di", :maths, is_senior: false, cap: 3),
+    ed: teacher("Ed", :maths, is_senior: false, cap: 3),
+    registrar,
+    oak,
+    elm,
+    yew,
+  }
+}
+
+fn teacher(name: Str, subject: Subject, is_senior: Bool, cap: Cap = 2) -> Teacher {
+  (client, id) = invited(Profile { name, subject, is_senior, cap })
   Teacher { client, id }
 }
 
@@ -72,6 +95,17 @@ pub fn add_panel(
 pub fn child(full_name: Str) -> NewApplicant {
   (first_name, some(surname)) = full_name.cut(' ') else never
   NewApplicant { first_name, surname, parents: "Pat {surname}" }
+}
+
+pub fn pats_child(full_name: Str) -> NewApplicant {
+  NewApplicant { ..child(full_name), parents: "Pat" }
+}
+
+// Gives Oak a date in the next week.
+pub fn put_off_oak(school: School) {
+  was = school.oak.details
+  details = Details { ..was, slot: slot("2027-03-09", "09:00", "11:00") }
+  _ = school.registrar.send(Server.timetable.update(school.oak.id, Edit.of(was, details)))
 }
 
 pub fn sign_up_call(person: Teacher, panel: Sitting, duty: Duty) -> ExportCall<()> {

@@ -7,7 +7,7 @@ import ./grid
 import ./main { play }
 import ./people
 import ./places
-import ./scene { School, child, open_school }
+import ./scene { child, open_school, put_off_oak }
 
 test "the registrar adds a panel, is told of her mistakes, edits it and deletes it"
     with scenarios, test_tabs {
@@ -88,13 +88,6 @@ test "a panel that has sat keeps its record, even when it's given a new date" wi
     expect registrar.send(Server.applicants.remove(oak.id, ada)) fails e
       and e.message.contains("has sat")
   })
-}
-
-// Gives Oak a date in the next week.
-fn put_off_oak(school: School) {
-  was = school.oak.details
-  details = Details { ..was, slot: school_time.slot("2027-03-09", "09:00", "11:00") }
-  _ = school.registrar.send(Server.timetable.update(school.oak.id, Edit.of(was, details)))
 }
 
 test "a panel that has sat gets no more applicants when it's given a new date"
