@@ -36,7 +36,17 @@ spec fn is_fit_for(profile: Profile, panel: Panel, duty: Duty) -> Bool {
 }
 
 spec fn State.is_free(self, id: Str, person: Colleague, span: Span) -> Bool {
-  @sits_nowhere_during(id, span) and every busy in person.busy { are_apart(busy, span) }
+  @sits_nowhere_during(id, span)
+    and @stands_in_nowhere_during(id, span)
+    and every busy in person.busy { are_apart(busy, span) }
+}
+
+spec fn State.stands_in_nowhere_during(self, id: Str, span: Span) -> Bool {
+  every panel_id: Int {
+    if @panels.row(panel_id) is some(other) and other.stand_ins.has(id) {
+      are_apart(other.span, span)
+    }
+  }
 }
 
 spec fn State.sits_nowhere_during(self, id: Str, span: Span) -> Bool {

@@ -88,6 +88,7 @@ pub data Model {
   hour: Int = 24 + 9,
   seats: List<Seat> = [],
   met: List<(Who, Group)> = [],  // Nothing ever leaves this list.
+  standing_in: List<(Who, Group)> = [],
   known: List<(Who, Kin)> = [],
   busy: List<(Who, Time)> = [],
   alerts: List<Warning> = [],
@@ -145,9 +146,15 @@ fn Model.is_fair(self, seat: Seat) -> Bool {
     and @load(who) <= person.cap
 }
 
+// This stops someone from taking a place, but doesn't cost them one that they hold.
+fn Model.stands_in_during(self, who: Who, time: Time) -> Bool {
+  @standing_in.any(((other, group)) => other == who and @plan(group).time.meets(time))
+}
+
 // This tests all but the reserve, which a teacher isn't warned of.
 pub fn Model.with_offered_seat(take self, seat: Seat) -> Model? {
   if @has_begun(seat.group) or @holder(seat.group, seat.duty) is not none { return none }
+  if @stands_in_during(seat.who, @plan(seat.group).time) { return none }
   @seats.push(seat)
   if @is_fair(seat) { self } else { none }
 }
@@ -210,7 +217,10 @@ pub fn Model.after(take self, step: Step) -> Model? {
     :clear_busy(who, time) => @busy.retain(it => it != (who, time))
     :strike_out(who, kin) => @known.retain(it => it != (who, kin))
     :stand_in(_, group) if not @has_begun(group) and not @has_sat(group) => return none
-    :stand_in(who, group) => @met.push((who, group))
+    :stand_in(who, group) => {
+      @met.push((who, group))
+      if @has_begun(group) { @standing_in.push((who, group)) }
+    }
     :dismiss_oldest_alert => if not @alerts.is_empty() { @alerts.remove(0) }
     :pass_time => @pass_time()
     :edit_person(who, change) => @people[Int(who)] = @person(who).after(change)
@@ -221,6 +231,7 @@ pub fn Model.after(take self, step: Step) -> Model? {
     :reschedule(group, time) if time != @plan(group).time and time.starts() <= @hour => return none
     :reschedule(group, time) => {
       had_begun = @has_begun(group)
+      if time != @plan(group).time { @standing_in.retain(it => it.1 != group) }
       @plans[Int(group)].time = time
       if had_begun {
         @seats = @seats.filter(seat => seat.group != group or @is_fair(seat))

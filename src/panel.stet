@@ -22,6 +22,9 @@ pub data Panel {
 
   // Those who have met the applicants but hold no place now, such as a stand-in on the day.
   also_sat: List<Text> = [],
+
+  // Those of them who stood in on its present date, and so aren't free while it sits.
+  stand_ins: List<Text> = [],
 }
 
 pub fn Panel.holder(self, duty: Duty) -> Text? {

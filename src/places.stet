@@ -104,6 +104,15 @@ export mutation record_stand_in(
     db.panels.row(panel_id) is some(saved) and has_met(colleague_id, saved, tx.now)
   }
 
+  // They're in that room if the panel has begun, and nobody loses a place for it.
+  claim if succeeds and (old db.panels).row(panel_id) is some(was) {
+    db.panels.differs_only_at(old db.panels, panel_id)
+      and db.panels.row(panel_id) is some(saved)
+      and saved.stand_ins.has(colleague_id)
+        == (tx.now >= was.span.starts or was.stand_ins.has(colleague_id))
+      and every duty: Duty { saved.holder(duty) == was.holder(duty) }
+  }
+
   _ = db.colleague(colleague_id)
   var panel = db.panel(panel_id)
   if not panel.has_begun(tx.now) and not panel.has_sat(tx.now) {
