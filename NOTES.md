@@ -2,7 +2,8 @@
 
 ## Open questions
 - **Should a misspelt family be merged with the real one?** It can't be. If Zara Marsh is entered as Marsch, "Correct" is refused because the Marshes exist. Removing her and adding her again works, but a declaration of the Marschs stays behind, so that teacher could interview her until they declare again. Half-siblings with different surnames are two families too. A merge would carry declarations over and release places, and couldn't be undone.
-- **Does a cap count places held, or interviews attended?** Places held. So someone who declares a family after sitting gets that part of their cap back, and may sit once more than it says. A stand-in holds no place, so isn't counted, and can sign up for a panel that overlaps the one they're in.
+- **Does a cap count places held, or interviews attended?** Places held. So someone who declares a family after sitting gets that part of their cap back, and may sit once more than it says. A stand-in holds no place, so isn't counted.
+- **Should moving a panel be refused if one of its members is standing in elsewhere then?** It isn't. Standing in limits only sign-ups, moves and the places that are offered, so the registrar can still move a panel into that time.
 
 ## Rules that must always hold
 Who may do what:
@@ -13,12 +14,12 @@ Who may do what:
 Places:
 - A sign-up succeeds exactly when the person is eligible, free and under their cap, the place is open, and an appeal chair and one colleague would still be left uninvolved.
   - *Eligible:* they're on the roster and have declared no family on the panel. A chair is senior, and a subject interviewer teaches the panel's subject. Anyone may observe.
-  - *Free:* they have no other place, and no busy time, that overlaps the panel. Back to back is fine.
+  - *Free:* they have no other place, and no busy time, that overlaps the panel, and aren't standing in on one that does. Back to back is fine.
   - *Open:* nobody holds the place, and the panel hasn't begun.
   - *Uninvolved:* on the roster, never sat on the panel, holds no place on it and has declared none of its families. An appeal chair is senior. Caps and busy times don't limit appeals.
 - The reserve is kept for each group, so knowing one family on a panel rules someone out of all its appeals. An observer is involved.
 - When two people click together, one goes first, and the other is judged by what's left.
-- No place has two holders, nobody is in two places at once, and nobody is over their cap.
+- No place has two holders, nobody holds two places at once, and nobody is over their cap.
 - Nobody holds a place on a coming panel that they aren't qualified for.
 - A refused move keeps the original place.
 - Whoever has sat on a panel is barred from its applicants' appeals until the round is cleared.
@@ -34,7 +35,8 @@ Declarations:
 ## Other rules
 - A cap covers the whole round, including places still held on panels that have sat.
 - Once a panel has begun, nobody takes, moves or gives up a place on it, and it gets no more applicants. It leaves the teachers' list of panels.
-- The registrar can record a stand-in on a panel that has begun, or that has sat and been given a new date. That bars them from its appeals for good, and doesn't count toward their cap.
+- The registrar can record a stand-in on a panel that has begun, or that has sat and been given a new date. That bars them from its appeals for good, and doesn't count toward their cap. It's never refused for a clash, and takes away no place.
+- A stand-in who is recorded on a panel that has begun isn't free during it, until it's given a new date.
 - A panel has sat if anyone was on it once it had begun. It then can't be deleted, or gain or lose an applicant. It can be given a new date, and those who were on it stay barred.
 - Giving a new date to a panel that has begun releases anyone who is no longer free or qualified for it.
 - While a group's appeals are short, every sign-up for its panel is refused.

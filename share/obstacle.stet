@@ -9,6 +9,7 @@ pub type Obstacle =
   | other_subject(Subject)
   | taken
   | clash
+  | standing_in
   | busy
   | at_cap
   | no_reserve
@@ -28,6 +29,7 @@ pub fn Obstacle.explain(self, name: Str?) -> Text {
     :other_subject(subject) => "This place is for a teacher of {subject.label}."
     :taken => "This place has been taken."
     :clash => "{they_have} another place at this time."
+    :standing_in => "{they_are} standing in on another panel at this time."
     :busy => "{they_are} busy at this time."
     :at_cap => "{they_have} reached the cap on places."
 
@@ -45,6 +47,7 @@ pub fn Obstacle.hint(self) -> Text {
     :not_senior => "Senior staff"
     :other_subject(subject) => "{subject.label} teachers"
     :clash => "Clashes with your place"
+    :standing_in => "You're standing in"
     :busy => "You're busy"
     :at_cap => "You're at your cap"
   }

@@ -33,6 +33,7 @@ pub data Cell {
   standing: Standing,
   known_families: List<Text>,
   is_engaged: Bool,  // They're busy, or on another panel, at this time.
+  is_stand_in: Bool,
   offers: List<Offer>,
 }
 
@@ -79,11 +80,15 @@ fn cell(
 ) -> Cell {
   panel = surveyed.panel
   known_families = db.families_known(registrar, id, panel)
+  is_stand_in = panel.stand_ins.has(id)
   Cell {
     standing: standing(id, surveyed, knows_family: not known_families.is_empty()),
     known_families,
     is_engaged: not panel.seats(id)
-      and (person.is_busy_during(panel.span) or db.has_place_during(id, panel.span)),
+      and (person.is_busy_during(panel.span)
+        or db.has_place_during(id, panel.span)
+        or (not is_stand_in and db.stands_in_during(id, panel.span))),
+    is_stand_in,
     offers: if panel.seats(id) {
       // For someone who is on the panel already, another of its places would be a move.
       offers(registrar, db.without_place(id, surveyed.id, now), id, surveyed.id, now)

@@ -1,6 +1,6 @@
 import calls
 import test_tabs { css }
-import server/scenarios { becomes_true, wait }
+import server/scenarios { becomes_true, move_clock, wait }
 import ./account { signed_in }
 import ./alerts
 import ./main { play }
@@ -175,5 +175,25 @@ test "a stand-in, and someone whose late declaration is struck out, stay barred"
     tab.click("They sat")
     expect tab.texts(css(".appeals dd")) == ["Cy", "Nobody"]
     expect tab.is_visible("Nobody is left to sit with its appeal chair.")
+  })
+}
+
+test "a stand-in is free on their panel's new date, unless they're recorded again" with test_tabs {
+  play(() => {
+    school = scene.misspelt_school()
+    _ = scene.add_panel(school.registrar, "Ash", "2027-03-09", "10:00", "12:00", [])
+    wait(24h)
+    school.registrar.send(Server.places.record_stand_in(school.ann.id, school.oak.id))
+    scene.put_off_oak(school)
+    move_clock(24h * 7)
+
+    tab = school.registrar.open_tab("/grid?panel={school.oak.id}")  // The cursor starts on Ann.
+    expect tab.count(css("td.engaged")) == 0
+    tab.click("Record as a stand-in")
+    tab.click("They sat")
+    expect not tab.is_visible("Record as a stand-in")
+    expect tab.attribute(css("td.engaged"), "aria-label") == "Ann, Ash: Free for appeals"
+    tab.press("right")
+    expect tab.is_visible("Ann is standing in on another panel at this time.")
   })
 }

@@ -72,6 +72,12 @@ pub fn Panel.record_sitter(edit self, id: Str) {
   if not @also_sat.has(id) { @also_sat.push(id) }
 }
 
+// If the panel has sat and been given a new date, they stood in on the earlier one.
+pub fn Panel.record_stand_in(edit self, id: Str, now: Moment) {
+  @record_sitter(id)
+  if @has_begun(now) and not @stand_ins.has(id) { @stand_ins.push(id) }
+}
+
 pub fn Panel.record_holders(edit self) {
   for duty in Duty.all {
     if @holder(duty) is some(id) { @record_sitter(id) }

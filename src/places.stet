@@ -119,7 +119,7 @@ export mutation record_stand_in(
     fail calls.invalid("This panel hasn't begun. Give them a place instead.")
   }
 
-  panel.record_sitter(colleague_id)
+  panel.record_stand_in(colleague_id, tx.now)
   db.put_panel(panel_id, panel)
 }
 

@@ -190,3 +190,13 @@ test "a stand-in isn't free during their panel, until it's given a new date" {
     di.takes(school.elm, :observer)
   })
 }
+
+test "a stand-in who has a place at the same time is still recorded, and keeps it" {
+  play(() => {
+    school = misspelt_school()
+    school.di.takes(school.elm, :observer)
+    wait(24h + 15m)
+    school.registrar.send(Server.places.record_stand_in(school.di.id, school.oak.id))
+    expect school.di.client.send(Server.board.mine()).own.map(it => it.sitting) == [school.elm]
+  })
+}

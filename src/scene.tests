@@ -51,8 +51,8 @@ pub fn open_school() -> School {
 }
 
 // The same people, who here all teach maths and have a cap of 3, unless Ann is given another.
-// Oak has Ben Marsh, and Yew has his sister, who was entered as Zara Marsch. Elm has nobody yet, and
-// runs for the second of Oak's two hours.
+// Oak has Ben Marsh, and Yew has his sister, who was entered as Zara Marsch. Elm has nobody yet,
+// and runs for the second of Oak's two hours.
 pub fn misspelt_school(anns_cap: Cap = 3) -> School {
   registrar = signed_in("registrar")
   oak = add_panel(registrar, "Oak", "2027-03-02", "09:00", "11:00", [])

@@ -15,6 +15,7 @@ fn State.personal_obstacle(self, id: Str, panel: Panel, duty: Duty, now: Moment)
 
   if panel.holder(duty) is not none { return :taken }
   if @has_place_during(id, panel.span) { return :clash }
+  if @stands_in_during(id, panel.span) { return :standing_in }
   if person.is_busy_during(panel.span) { return :busy }
   if @load(id) >= person.profile.cap { return :at_cap }
   none
@@ -24,6 +25,15 @@ pub fn State.has_place_during(self, id: Str, span: Span) -> Bool {
   claim result != @sits_nowhere_during(id, span)
 
   @panels_of(id).any(panel_id => @panels.get(panel_id) is some(held) and held.span.overlaps(span))
+}
+
+pub fn State.stands_in_during(self, id: Str, span: Span) -> Bool {
+  claim result != @stands_in_nowhere_during(id, span)
+
+  @panels
+    .all_with_key(it => it.stand_in, id)
+    .keys()
+    .any(panel_id => @panels.get(panel_id) is some(other) and other.span.overlaps(span))
 }
 
 fn State.obstacle(self, id: Str, panel: Panel, duty: Duty, now: Moment) -> Obstacle? {

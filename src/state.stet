@@ -30,10 +30,16 @@ import ./spelling
 // `parents` tells apart two families that have the same surname.
 pub data Family { surname: Name, parents: Name }
 
-pub data PanelIndexes { holder: store.Index<Text> }
+pub data PanelIndexes { holder: store.Index<Text>, stand_in: store.Index<Text> }
 
 pub PanelIndexes is store.Indexes<Int, Panel> {
   fn add_keys(edit self, _id: Int, panel: Panel) {
+    claim every id: Text { @holder.has(id) == (old @holder.has(id) or panel.seats(id)) }
+    claim every id: Text {
+      @stand_in.has(id) == (old @stand_in.has(id) or panel.stand_ins.has(id))
+    }
+
+    for id in panel.stand_ins { @stand_in.add(id) }
     if panel.chair is some(id) { @holder.add(id) }
     if panel.interviewer is some(id) { @holder.add(id) }
     if panel.observer is some(id) { @holder.add(id) }

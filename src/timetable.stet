@@ -63,6 +63,7 @@ export mutation update(
   var edited = Panel { ..panel, name, subject, room, span: school_time.span_of(slot) }
   if edited.span != panel.span {
     check_is_coming(edited.span, tx.now)
+    edited.stand_ins.clear()
     if panel.has_begun(tx.now) {
       edited.record_holders()
       edited = without_absentees(db, id, edited, tx.now)

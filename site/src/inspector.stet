@@ -71,11 +71,19 @@ view Choices(spot: Spot, on.run: Command) {
         for reason in @reasons { <p class="muted">{reason}</p> }
       }
     }
-    if (spot.column.has_begun or spot.column.has_sat)
-        and spot.cell.standing is not :seated(_) | :sat {
+    if may_have_stood_in(spot) {
       <button on.click={on.run(:record_stand_in)}>"Record as a stand-in"</button>
     }
   </div>
+}
+
+// Someone who is barred already, as from the panel's earlier date, may be in the room again now.
+fn may_have_stood_in(spot: Spot) -> Bool {
+  match spot.cell.standing {
+    :seated(_) => false
+    :sat => spot.column.has_begun and not spot.cell.is_stand_in
+    else => spot.column.has_begun or spot.column.has_sat
+  }
 }
 
 view ReserveNames(column: Column) {
