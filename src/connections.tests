@@ -4,9 +4,10 @@ import server/scenarios { anonymous, checkpoint, wait }
 import server/two_worlds
 import ./applicants
 import ./board { places_on }
+import ./grid
 import ./main { play }
 import ./places
-import ./scene { child, open_school }
+import ./scene { child, misspelt_school, open_school }
 import ./alerts
 
 with scenarios
@@ -76,6 +77,34 @@ test "a sign-up that races a colleague's declaration is refused, or the shortage
         expect statuses == [200, 200] and effects.map(it => it.shortage) is [some(:no_chair)]
       }
     })
+  })
+}
+
+test "a place that's released once its panel has begun still counts toward the cap" with test_tabs {
+  play(() => {
+    school = misspelt_school(anns_cap: 1)
+    school.ann.takes(school.oak, :chair)
+    wait(24h)
+    school.ann.declares("Marsh")
+    expect school.ann.takes(school.yew, :chair) fails e
+      and e.message == "You have reached the cap on places."
+
+    grid = school.registrar.open_tab("/grid")
+    expect grid.texts(css("tbody .load"))[0] == "1/1" and grid.is_visible("1 at their cap")
+    tab = school.ann.client.open_tab("/panels")
+    expect tab.count(css(".own li")) == 0 and places_on(tab, "Yew")[0] == "You're at your cap"
+    expect tab.is_visible("1 of 1") and tab.count(css(".load-bar .used")) == 1
+  })
+}
+
+test "a place that's released before its panel begins no longer counts" {
+  play(() => {
+    school = misspelt_school(anns_cap: 1)
+    school.ann.takes(school.oak, :chair)
+    school.ann.declares("Marsh")
+    wait(24h)
+    expect school.registrar.send(Server.grid.whole()).rows.all(row => row.load == 0)
+    school.ann.takes(school.yew, :chair)
   })
 }
 
