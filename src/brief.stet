@@ -70,6 +70,24 @@ spec fn State.panels_seating(self, id: Str) -> [Int] {
     .filter(key => @panels.row(key) is some(panel) and holds_place(id, panel))
 }
 
+// The part of someone's cap that has gone on panels where they've met the applicants.
+spec fn State.places_used(self, id: Str, now: Moment) -> Int { @panels_sat(id, now).size }
+
+spec fn State.panels_sat(self, id: Str, now: Moment) -> [Int] {
+  claim result.all_distinct(key => key)
+  claim every key: Int {
+    result.has(key) == (@panels.row(key) is some(panel) and has_sat_in_place(id, panel, now))
+  }
+
+  @panels.contents()
+    .keys()
+    .filter(key => @panels.row(key) is some(panel) and has_sat_in_place(id, panel, now))
+}
+
+spec fn has_sat_in_place(id: Str, panel: Panel, now: Moment) -> Bool {
+  holds_place(id, panel) and has_met(id, panel, now)
+}
+
 spec fn is_open(panel: Panel, duty: Duty, now: Moment) -> Bool {
   now < panel.span.starts and match duty {
     :chair => panel.chair is none

@@ -27,6 +27,7 @@ pub fn State.declare(edit self, id: Str, family_id: Int, note: Note, now: Moment
   claim @has_recorded(id, family_id, Declaration { note, made_at: now }, old self)
   claim @has_stepped_aside(id, family_id, old self, now)
   claim @has_alerted(id, family_id, old self, now)
+  claim @keeps_places_used(old self, now)
 
   is_repeat = @declarations.has((id, family_id))
   if not is_repeat {

@@ -88,6 +88,7 @@ pub data Model {
   hour: Int = 24 + 9,
   seats: List<Seat> = [],
   met: List<(Who, Group)> = [],  // Nothing ever leaves this list.
+  spent: List<Who> = [],  // once for each place that they sat in, and lost by declaring
   standing_in: List<(Who, Group)> = [],
   known: List<(Who, Kin)> = [],
   busy: List<(Who, Time)> = [],
@@ -98,7 +99,8 @@ pub fn Model.person(self, who: Who) -> Person { @people[Int(who)] }
 pub fn Model.plan(self, group: Group) -> Plan { @plans[Int(group)] }
 pub fn Model.has_begun(self, group: Group) -> Bool { @hour >= @plan(group).time.starts() }
 pub fn Model.has_sat(self, group: Group) -> Bool { @met.any(it => it.1 == group) }
-pub fn Model.load(self, who: Who) -> Int { @seats.count(seat => seat.who == who) }
+pub fn Model.held(self, who: Who) -> Int { @seats.count(seat => seat.who == who) }
+pub fn Model.load(self, who: Who) -> Int { @held(who) + @spent.count(it => it == who) }
 
 pub fn Model.duty(self, who: Who, group: Group) -> Duty? {
   @seats.first_where(seat => seat.who == who and seat.group == group)?.duty
@@ -184,6 +186,7 @@ fn Model.declare(edit self, who: Who, kin: Kin) {
     .filter(loss => loss.released is not none or loss.had_sat or loss.shortage is not none)
 
   if not losses.is_empty() { @alerts.push(Warning { who, kin, losses }) }
+  @spent += losses.filter(loss => loss.released is not none and loss.had_sat).map(_ => who)
   @seats.retain(seat => seat.who != who or not groups.has(seat.group))
 }
 
@@ -253,7 +256,8 @@ pub fn Model.after(take self, step: Step) -> Model? {
     }
   }
 
-  if @seats.all(seat => @is_fair(seat)) { self } else { none }
+  are_within_caps = Who.all.all(who => @load(who) <= @person(who).cap)
+  if are_within_caps and @seats.all(seat => @is_fair(seat)) { self } else { none }
 }
 
 // A step that's drawn blindly is mostly refused, or does nothing. This points it at something that
@@ -263,6 +267,7 @@ pub fn Model.aim(self, step: Step, pick: u8) -> Step? {
   match step {
     :move(_, to) => :move((try seat).group, Seat { ..to, who: (try seat).who })
     :give_up(_, _) => :give_up((try seat).who, (try seat).group)
+    :declare(_, _) => :declare((try seat).who, (try @plan((try seat).group).children.first()).kin)
     :strike_out(_, _) => picked(@known, pick).map(((who, kin)) => Step.strike_out(who, kin))
     :clear_busy(_, _) => picked(@busy, pick).map(((who, time)) => Step.clear_busy(who, time))
     :stand_in(who, _) =>

@@ -101,6 +101,11 @@ pub spec fn State.has_stepped_aside(
     })
 }
 
+// Everyone has used as much of their cap by sitting as they had before.
+pub spec fn State.keeps_places_used(self, before: State, now: Moment) -> Bool {
+  every id: Text { @places_used(id, now) == before.places_used(id, now) }
+}
+
 spec fn State.is_clear_of(self, id: Str, family_id: Int) -> Bool {
   every panel_id: Int {
     if @panels.row(panel_id) is some(panel) and has_child_of(family_id, panel) {
