@@ -2,7 +2,7 @@
 
 ## Open questions
 - **Should a misspelt family be merged with the real one?** It can't be. If Zara Marsh is entered as Marsch, "Correct" is refused because the Marshes exist. Removing her and adding her again works, but a declaration of the Marschs stays behind, so that teacher could interview her until they declare again. Half-siblings with different surnames are two families too. A merge would carry declarations over and release places, and couldn't be undone.
-- **Does a cap count places held, or interviews attended?** Places held. So someone who declares a family after sitting gets that part of their cap back, and may sit once more than it says. A stand-in holds no place, so isn't counted.
+- **Does a place count toward the cap once its panel has sat and been put off?** It does while it's held, and still does if a declaration then releases it. But it can be given up like any coming place, or be lost to the new date, and either frees that part of the cap.
 - **Should moving a panel be refused if one of its members is standing in elsewhere then?** It isn't. Standing in limits only sign-ups, moves and the places that are offered, so the registrar can still move a panel into that time.
 
 ## Rules that must always hold
@@ -27,13 +27,14 @@ Places:
 Declarations:
 - Declaring a connection always succeeds, even if it leaves a panel or an appeal short.
 - Nobody holds a place on a panel that interviews a family they have declared. Declaring after the panel has begun still releases the place, and they stay barred.
+- Declaring after a panel has begun never lets anyone take more places than their cap.
 - The registrar is alerted whenever a declaration empties a place or leaves an appeal short.
 - An alert stays until she dismisses it or clears the round.
 - Only the registrar and the declarer can see a declaration. A refusal for the reserve, or an emptied place, may hint at one, but nothing names a declarer or a family to a colleague.
 - The server's log may show which account declared and when, but never the family or the note.
 
 ## Other rules
-- A cap covers the whole round, including places still held on panels that have sat.
+- A cap covers the whole round, including panels that have sat. A place that a declaration releases after its holder has sat counts until the round is cleared, even if the declaration is struck out.
 - Once a panel has begun, nobody takes, moves or gives up a place on it, and it gets no more applicants. It leaves the teachers' list of panels.
 - The registrar can record a stand-in on a panel that has begun, or that has sat and been given a new date. That bars them from its appeals for good, and doesn't count toward their cap. It's never refused for a clash, and takes away no place.
 - A stand-in who is recorded on a panel that has begun isn't free during it, until it's given a new date.

@@ -71,7 +71,14 @@ pub fn State.as_known_to(self, user: User) -> State {
     panels: copy @panels,
     families: copy @families,
     declarations,
+    spent_places: only_row(user.id, @spent_places.get(user.id)),
   }
+}
+
+fn only_row(id: Str, count: Size?) -> store.Table<Text, Size> {
+  var counts: store.Table<Text, Size> = store.Table()
+  if count is some(own) { counts.put(id, own) }
+  counts
 }
 
 type Declarations = store.Table<(Text, Int), Private<Declaration>>

@@ -16,6 +16,7 @@ pub data OwnPlace { sitting: Sitting, duty: Duty, has_begun: Bool }
 pub data Board {
   my_id: Text,
   profile: Profile,
+  load: Int,  // This also counts any place that a declaration released after they had sat.
   own: List<OwnPlace> = [],
   coming: List<ComingPanel> = [],
 }
@@ -26,7 +27,12 @@ export query mine(user: User, db: State, now: Now) -> Board {
 
 fn board_for(user: User, db: State, now: Moment) -> Board {
   acting = db.acting_for(user, user.id)
-  var board = Board { my_id: user.id, profile: db.colleague(user.id).profile }
+  var board = Board {
+    my_id: user.id,
+    profile: db.colleague(user.id).profile,
+    load: db.load(user.id),
+  }
+
   for (id, panel) in db.timetable() {
     has_begun = panel.has_begun(now)
     if panel.duty_of(user.id) is some(duty) {

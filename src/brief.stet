@@ -18,7 +18,7 @@ spec fn State.meets_brief(self, id: Str, panel: Panel, duty: Duty, now: Moment) 
   @colleagues.row(id) is some(person)
     and @is_eligible(id, person.profile, panel, duty)
     and @is_free(id, person, panel.span)
-    and @places_held(id) < person.profile.cap
+    and @places_counted(id) < person.profile.cap
     and is_open(panel, duty, now)
     and @leaves_reserve(id, panel)
 }
@@ -57,6 +57,10 @@ spec fn State.sits_nowhere_during(self, id: Str, span: Span) -> Bool {
   }
 }
 
+spec fn State.places_counted(self, id: Str) -> Int { @places_held(id) + @places_spent(id) }
+
+spec fn State.places_spent(self, id: Str) -> Int { @spent_places.row(id) else 0 }
+
 spec fn State.places_held(self, id: Str) -> Int { @panels_seating(id).size }
 
 spec fn State.panels_seating(self, id: Str) -> [Int] {
@@ -71,7 +75,9 @@ spec fn State.panels_seating(self, id: Str) -> [Int] {
 }
 
 // The part of someone's cap that has gone on panels where they've met the applicants.
-spec fn State.places_used(self, id: Str, now: Moment) -> Int { @panels_sat(id, now).size }
+spec fn State.places_used(self, id: Str, now: Moment) -> Int {
+  @panels_sat(id, now).size + @places_spent(id)
+}
 
 spec fn State.panels_sat(self, id: Str, now: Moment) -> [Int] {
   claim result.all_distinct(key => key)

@@ -50,6 +50,7 @@ export mutation declare(user: User, edit db: State, edit tx: Tx, family_id: Int,
     db.has_recorded(user.id, family_id, Declaration { note, made_at: tx.now }, old db)
       and db.has_stepped_aside(user.id, family_id, old db, tx.now)
       and db.has_alerted(user.id, family_id, old db, tx.now)
+      and db.keeps_places_used(old db, tx.now)
   }
 
   // Otherwise a store that's nearly full would refuse it, as it does a teacher's other changes.

@@ -1,13 +1,17 @@
+import calls { Edit, Seen }
 import tasks
 import test_tabs { css }
-import server/scenarios { anonymous, checkpoint, wait }
+import server/scenarios { anonymous, checkpoint, kill, start, wait }
 import server/two_worlds
 import ./applicants
 import ./board { places_on }
+import ./colleague { Profile }
 import ./grid
 import ./main { play }
+import ./people
 import ./places
-import ./scene { child, misspelt_school, open_school }
+import ./round
+import ./scene { child, misspelt_school, open_school, put_off_oak }
 import ./alerts
 
 with scenarios
@@ -94,6 +98,37 @@ test "a place that's released once its panel has begun still counts toward the c
     tab = school.ann.client.open_tab("/panels")
     expect tab.count(css(".own li")) == 0 and places_on(tab, "Yew")[0] == "You're at your cap"
     expect tab.is_visible("1 of 1") and tab.count(css(".load-bar .used")) == 1
+    expect tab.is_visible("That includes 1 place released after you had sat.")
+  })
+}
+
+test "that place counts through a strike-out, a new date and a restart, until the round is cleared" {
+  play(() => {
+    school = misspelt_school(anns_cap: 1)
+    (registrar, ann) = (school.registrar, school.ann)
+    ann.takes(school.oak, :chair)
+    wait(24h)
+    if each(true, false) {
+      ann.declares("Marsh")
+      put_off_oak(school)
+    } else {
+      put_off_oak(school)
+      ann.declares("Marsh")
+    }
+
+    registrar.send(
+      Server.alerts.strike_out(Seen.of(registrar.send(Server.alerts.declarations())[0]))
+    )
+    kill()
+    start([])
+    mine = ann.client.send(Server.board.mine())
+    expect mine.load == 1 and mine.own.is_empty()
+    lower_cap = Edit.of(mine.profile, Profile { ..mine.profile, cap: 0 })
+    expect registrar.send(Server.people.update(ann.id, lower_cap)) fails e
+      and e.message.contains("over that cap")
+
+    registrar.send(Server.round.clear(Seen.of(registrar.send(Server.round.current()))))
+    expect ann.client.send(Server.board.mine()).load == 0
   })
 }
 

@@ -49,6 +49,7 @@ pub fn State.declare(edit self, id: Str, family_id: Int, note: Note, now: Moment
   @last_alert_id += 1
   @alerts.put(@last_alert_id, Private(alert_owner, alert))
   proof effects_stand(old self, declared, self, id, family_id, now)
+  prove @effect_on(reported[0].panel_id, id, family_id, old self, now) is not none
   prove @is_full_report(reported, id, family_id, old self, now)
   prove @alert(@last_alert_id) is some(saved) and identical(saved.effects, reported)
 }
@@ -56,9 +57,10 @@ pub fn State.declare(edit self, id: Str, family_id: Int, note: Note, now: Moment
 // Takes someone off a family's panels, and returns what the registrar needs to hear about that.
 fn State.step_aside(edit self, id: Str, family_id: Int, now: Moment) -> List<Effect> {
   proved require @declarations.has((id, family_id))
-  claim identical(self, State { ..old self, panels: @panels })
+  claim identical(self, State { ..old self, panels: @panels, spent_places: @spent_places })
+  claim @has_only_spent(id, old self) and @keeps_places_used(old self, now)
   claim @has_only_released(id, old self, now)
-  claim every other: Text { @places_held(other) <= (old self).places_held(other) }
+  claim every other: Text { @places_counted(other) <= (old self).places_counted(other) }
   claim @is_clear_of(id, family_id)
   claim @spares_other_panels(family_id, old self)
   claim (old self).is_full_report(result, id, family_id, old self, now)
@@ -67,7 +69,8 @@ fn State.step_aside(edit self, id: Str, family_id: Int, now: Moment) -> List<Eff
   panel_ids = @panels.all().keys()
   for done, panel_id in panel_ids {
     invariant @has_only_released(id, old self, now)
-    invariant every other: Text { @places_held(other) <= (old self).places_held(other) }
+    invariant @has_only_spent(id, old self) and @keeps_places_used(old self, now)
+    invariant every other: Text { @places_counted(other) <= (old self).places_counted(other) }
     invariant every i in 0..done {
       if @panels.row(panel_ids[i]) is some(left) and left.interviews(family_id) {
         not left.seats(id)
@@ -89,25 +92,23 @@ fn State.step_aside(edit self, id: Str, family_id: Int, now: Moment) -> List<Eff
       }
     }
 
-    var panel = @panels.get(panel_id) else continue
+    panel = @panels.get(panel_id) else continue
     if not panel.interviews(family_id) { continue }
 
-    released = panel.duty_of(id)
-    panel.release(id, now)
     effect = Effect {
       panel_id,
       panel_name: panel.name,
-      released,
-      had_sat: panel.also_sat.has(id),
+      released: panel.duty_of(id),
+      had_sat: panel.was_met_by(id, now),
       shortage: @shortage(panel),
     }
 
     spec was = (old @panels).row(panel_id) else never
-    proof same_reserve_lacks_the_same(old self, was, self, panel)
+    proof same_reserve_lacks_the_same(old self, was, self, was)
     prove (old self).effect_on(panel_id, id, family_id, old self, now)
       == if effect.matters() { some(effect) } else { none }
     if effect.matters() { effects.push(effect) }
-    @put_panel(panel_id, panel)
+    @stand_down(id, panel_id, now)
   }
 
   effects

@@ -56,7 +56,8 @@ test "declaring once the panel has begun releases the place, and records that th
   var school = small_school()
   expect school.sign_up("di", 2, :interviewer, hour(0)) is none
   school.declare("di", 2, "", hour(10))
-  expect school.load("di") == 0 and school.panels.get(2)?.involves("di") == true
+  expect school.panels_of("di").is_empty() and school.load("di") == 1
+  expect school.panels.get(2)?.involves("di") == true
   expect alerted_effects(school) == [
     Effect {
       panel_id: 2,

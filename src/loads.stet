@@ -1,16 +1,35 @@
-// How many places each person holds.
+// How many places count toward each person's cap.
 part of state
 
-// This includes their places on panels that have sat.
+// This includes their places on panels that have sat, even those that a declaration has released.
 pub fn State.load(self, id: Str) -> Int {
-  claim result == @places_held(id)
+  claim result == @places_counted(id)
 
   held = @panels_of(id)
 
   // Each list has all of the other's items, and none twice, so they're the same size.
   proof pigeonhole(held, key => key, @panels_seating(id))
   proof pigeonhole(@panels_seating(id), key => key, held)
-  held.size
+  held.size + (@spent_places.get(id) else 0)
+}
+
+// Takes someone off a panel for a declaration. If they've sat on it, their load stays as it was.
+fn State.stand_down(edit self, id: Str, panel_id: Int, now: Moment) {
+  claim identical(self, State { ..old self, panels: @panels, spent_places: @spent_places })
+  claim State { ..self, spent_places: old @spent_places }.has_left(id, panel_id, old self, now)
+  claim @has_only_spent(id, old self)
+  claim every other: Text { @places_counted(other) <= (old self).places_counted(other) }
+  claim @keeps_places_used(old self, now)
+
+  panel = @panels.get(panel_id) else return
+  is_spent = panel.seats(id) and panel.was_met_by(id, now)
+  spec before = self
+  @release(id, panel_id, now)
+  prove every other: Text { @has_lost_only(other, id, panel_id, before, now) } by {
+    one_place_released(before, self, id, panel_id, now, other)
+  }
+
+  if is_spent { @spent_places.put(id, (@spent_places.get(id) else 0) + 1) }
 }
 
 pub fn State.panels_of(self, id: Str) -> List<Int> {
@@ -66,4 +85,36 @@ proof fn one_panel_changed(before: State, after: State, panel_id: Int, id: Text)
   } else {
     pigeonhole(after.panels_seating(id), key => key, before.panels_seating(id))
   }
+}
+
+// How `other`'s places have changed, now that `id` has been released from one panel.
+spec fn State.has_lost_only(
+  self,
+  other: Str,
+  id: Str,
+  panel_id: Int,
+  before: State,
+  now: Moment,
+) -> Bool {
+  had_sat = other == id and before.panels_sat(id, now).has(panel_id)
+  lost = if had_sat { 1 } else { 0 }
+  @places_held(other) <= before.places_held(other) - lost
+    and @panels_sat(other, now).size == before.panels_sat(other, now).size - lost
+}
+
+proof fn one_place_released(
+  before: State,
+  after: State,
+  id: Str,
+  panel_id: Int,
+  now: Moment,
+  other: Text,
+) {
+  require after.has_left(id, panel_id, before, now)
+  claim after.has_lost_only(other, id, panel_id, before, now)
+
+  lost = if other == id and before.panels_sat(id, now).has(panel_id) { [panel_id] } else { [] }
+  pigeonhole(after.panels_seating(other) + lost, key => key, before.panels_seating(other))
+  pigeonhole(after.panels_sat(other, now) + lost, key => key, before.panels_sat(other, now))
+  pigeonhole(before.panels_sat(other, now), key => key, after.panels_sat(other, now) + lost)
 }

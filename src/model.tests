@@ -88,7 +88,7 @@ pub data Model {
   hour: Int = 24 + 9,
   seats: List<Seat> = [],
   met: List<(Who, Group)> = [],  // Nothing ever leaves this list.
-  spent: List<Who> = [],  // once for each place that they sat in, and lost by declaring
+  spent: List<Who> = [],         // once for each place that they sat in, and lost by declaring
   standing_in: List<(Who, Group)> = [],
   known: List<(Who, Kin)> = [],
   busy: List<(Who, Time)> = [],

@@ -92,13 +92,20 @@ pub spec fn State.has_stepped_aside(
   @is_clear_of(id, family_id)
     and @has_only_released(id, before, now)
     and @spares_other_panels(family_id, before)
+    and @has_only_spent(id, before)
     and identical(self, State {
       ..before,
       panels: @panels,
       declarations: @declarations,
       alerts: @alerts,
       last_alert_id: @last_alert_id,
+      spent_places: @spent_places,
     })
+}
+
+spec fn State.has_only_spent(self, id: Str, before: State) -> Bool {
+  @spent_places.differs_only_at(before.spent_places, id)
+    and @places_spent(id) >= before.places_spent(id)
 }
 
 // Everyone has used as much of their cap by sitting as they had before.

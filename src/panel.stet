@@ -49,6 +49,10 @@ pub fn Panel.involves(self, id: Str) -> Bool { @seats(id) or @also_sat.has(id) }
 
 pub fn Panel.has_begun(self, now: Moment) -> Bool { now >= @span.starts }
 
+pub fn Panel.was_met_by(self, id: Str, now: Moment) -> Bool {
+  @also_sat.has(id) or (@seats(id) and @has_begun(now))
+}
+
 pub fn Panel.duty_of(self, id: Str) -> Duty? { Duty.all.first_where(duty => @holder(duty) == id) }
 
 pub fn Panel.empty_duties(self) -> List<Duty> { Duty.all.filter(duty => @holder(duty) is none) }

@@ -115,8 +115,7 @@ fn check_places_still_suit(db: State, id: Str, profile: Profile, now: Moment) {
 export mutation withdraw(registrar: Registrar, edit db: State, edit tx: Tx, id: Text) {
   members.withdraw_invitation(edit tx, id, members.as_staff(registrar), database)
   db.release_coming_places(id, tx.now)
-  if not db.panels_of(id).is_empty()
-      or db.panels.all().values().any(panel => panel.also_sat.has(id)) {
+  if db.load(id) > 0 or db.panels.all().values().any(panel => panel.also_sat.has(id)) {
     fail calls.invalid(
       "{db.name_of(id)} has sat on a panel, so has to stay on record. Disable them instead."
     )

@@ -2,7 +2,7 @@
 part of state
 
 spec fn State.nobody_is_over_cap(self) -> Bool {
-  every id: Text { @places_held(id) <= @cap_of(id) }
+  every id: Text { @places_counted(id) <= @cap_of(id) }
 }
 
 spec fn State.nobody_is_double_booked(self) -> Bool {
@@ -88,4 +88,13 @@ spec fn State.remembers_who_met_whom(self, before: State, now: Moment) -> Bool {
 pub proof fn having_met_is_a_bar(db: State, id: Str, panel: Panel, now: Moment, later: Moment) {
   require has_met(id, panel, now) and later >= now
   claim has_met(id, panel, later) and not db.is_uninvolved(id, panel)
+}
+
+// What someone has used by sitting, which no declaration lessens, leaves that much less of their
+// cap.
+pub proof fn sitting_uses_up_the_cap(db: State, id: Str, now: Moment) {
+  require db.nobody_is_over_cap()
+  claim db.places_used(id, now) <= db.cap_of(id)
+
+  pigeonhole(db.panels_sat(id, now), key => key, db.panels_seating(id))
 }

@@ -9,8 +9,16 @@ pub State is saved_state.Stored {
 
   fn rules(before: State, after: State, edit tx: saved_state.Tx) {
     // A new table won't compile until it's listed here.
-    State { colleagues: _, panels, families: _, declarations, alerts, last_id: _, last_alert_id } =
-      after
+    State {
+      colleagues: _,
+      panels,
+      families: _,
+      declarations,
+      alerts,
+      spent_places,
+      last_id: _,
+      last_alert_id,
+    } = after
 
     now = tx.now
 
@@ -36,6 +44,16 @@ pub State is saved_state.Stored {
       after.is_qualified(now) or not before.is_qualified(now),
     )
     proved require kept_qualified
+
+    stay_spent = spent_places.all_changes(before.spent_places, (_, was, changed) => {
+      (changed else 0) >= (was else 0)
+    })
+
+    kept_spent = tx.keeps_rule(
+      "a place that's released after sitting counts until the round is cleared",
+      after.is_round_empty() or stay_spent,
+    )
+    proved require kept_spent
 
     sign_ups_are_sound = panels.all_changes(before.panels, (_, was, changed) => {
       panel = changed else return true
@@ -132,7 +150,8 @@ fn State.is_only_with(self, panel_id: Int, child: Applicant) -> Bool {
   })
 }
 
-// Whether all that has changed in the public tables is this person's places and busy times.
+// Whether all that has changed, declarations and alerts aside, is this person's places and busy
+// times.
 fn State.differs_only_for(self, user_id: Str, before: State) -> Bool {
   only_own_diary = @colleagues.all_changes(before.colleagues, (id, was, changed) => {
     id == user_id and was?.profile == changed?.profile
@@ -142,5 +161,9 @@ fn State.differs_only_for(self, user_id: Str, before: State) -> Bool {
     was?.without(user_id) == changed?.without(user_id)
   })
 
-  only_own_diary and only_own_places and @families.all_changes(before.families, (_, _, _) => false)
+  only_own_load = @spent_places.all_changes(before.spent_places, (id, _, _) => id == user_id)
+  only_own_diary
+    and only_own_places
+    and only_own_load
+    and @families.all_changes(before.families, (_, _, _) => false)
 }

@@ -3,12 +3,13 @@
 import ./fixtures { hour, hours, small_school }
 
 // Returns the name of the rule that an edit breaks, or "". Beforehand, Ann chairs panel 1, and Bo
-// has declared family 1, which released his place and raised an alert.
+// has declared family 1, which released his place and raised an alert. Ed has spent a place.
 fn broken_by(user_id: Str, at_hour: Int = 0, make_edit: fn(edit State)) -> Text {
   var before = small_school()
   force(edit before, "ann", 1, :chair)
   force(edit before, "bo", 4, :chair)
   before.declare("bo", 1, "", hour(0))
+  before.spent_places.put("ed", 1)
 
   role = if user_id == "registrar" { Role.registrar } else { Role.teacher }
   var after = copy before, tx = saved_state.fake_tx(user_id, hour(at_hour), role.rank())
@@ -34,6 +35,14 @@ test "nobody is over their cap" {
 
   expect broken_by("registrar", it => edit_ann(edit it, ann => { ann.profile.cap = 0 }))
     .contains("cap")
+  expect broken_by("ann", it => it.spent_places.put("ann", 2)).contains("cap")
+  expect broken_by("di", it => it.spent_places.put("di", 3)).contains("cap")
+}
+
+test "a place that's released after sitting counts until the round is cleared" {
+  expect broken_by("registrar", it => it.spent_places.remove("ed")).contains("after sitting")
+  expect broken_by("ed", it => it.spent_places.put("ed", 0)).contains("after sitting")
+  expect broken_by("registrar", it => it.clear_round()) == ""
 }
 
 test "nobody is in two places at once" {
@@ -114,6 +123,7 @@ test "a teacher changes only what's their own" {
   expect broken_by(user_id, it => force(edit it, "ed", 1, :observer)) == expected
   expect broken_by(user_id, it => edit_ann(edit it, ann => { ann.profile.cap = 9 })) == expected
   expect broken_by(user_id, it => edit_ann(edit it, ann => ann.busy.push(hours(1, 2)))) == expected
+  expect broken_by(user_id, it => it.spent_places.put("ann", 1)) == expected
   expect broken_by(user_id, it => it.panels.remove(2)) == expected
   expect broken_by(user_id, it => it.families.remove(2)) == expected
   expect broken_by("ann", it => edit_ann(edit it, ann => { ann.profile.cap = 9 })).contains("own")

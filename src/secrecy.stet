@@ -2,7 +2,7 @@
 part of state
 
 // Whether the user is a teacher, and two schools differ only in what has to be kept from them: the
-// alerts, and any number of their colleagues' declarations.
+// alerts, any number of their colleagues' declarations, and the places that those have spent.
 pub spec fn State.looks_alike_to(self, user: User, other: State) -> Bool {
   user.role < Role.registrar.rank()
     and identical(self, State {
@@ -10,7 +10,9 @@ pub spec fn State.looks_alike_to(self, user: User, other: State) -> Bool {
       declarations: @declarations,
       alerts: @alerts,
       last_alert_id: @last_alert_id,
+      spent_places: @spent_places,
     })
+    and @spent_places.row(user.id) == other.spent_places.row(user.id)
     and every family_id: Int {
       identical(
         @declarations.row((user.id, family_id)),

@@ -5,6 +5,7 @@ fn State.caps_hold(self) -> Bool {
   claim result == @nobody_is_over_cap()
 
   @all_places((id, _, _, _) => @load(id) <= @cap_of(id))
+    and @spent_places.all().keys().all(id => @load(id) <= @cap_of(id))
 }
 
 fn State.cap_of(self, id: Str) -> Int { @colleagues.get(id)?.profile.cap else 0 }

@@ -55,6 +55,9 @@ pub type State {
   declarations: store.Table<(Text, Int), Private<Declaration>> = store.Table(),
   alerts: store.Table<Int, Private<Alert>> = store.Table(),
 
+  // How many places each person has sat in, and then lost to a declaration. It's as secret as that.
+  spent_places: store.Table<Text, Size> = store.Table(),
+
   last_id: Int = 0,
   last_alert_id: Int = 0,
 }
@@ -93,6 +96,7 @@ pub fn State.clear_round(edit self) {
   @families.clear()
   @declarations.clear()
   @alerts.clear()
+  @spent_places.clear()
 }
 
 pub const database = saved_state.Database<State>.new()

@@ -235,7 +235,7 @@ fn compare_cell(cell: Cell, model: Model, who: Who, group: Group) {
 
 fn Week.compare_board(self, who: Who) {
   mine = @staff[Int(who)].client.send(Server.board.mine())
-  expect mine.own.size == @model.held(who)
+  expect mine.own.size == @model.held(who) and mine.load == @model.load(who)
   for place in mine.own {
     group = group_named(place.sitting.details.name)
     expect place.duty == @model.duty(who, group)

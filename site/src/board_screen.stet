@@ -68,13 +68,17 @@ view OwnPlaces(mine: Board) {
   <div class="card stack own">
     <div class="row">
       <h2>"Your places"</h2>
-      <span class="end muted tally">"{mine.own.size} of {mine.profile.cap}"</span>
+      <span class="end muted tally">"{mine.load} of {mine.profile.cap}"</span>
     </div>
-    <LoadBar load={mine.own.size} cap={mine.profile.cap}/>
+    <LoadBar load={mine.load} cap={mine.profile.cap}/>
     if not mine.profile.is_on_roster {
       <p class="muted">"You're not on the roster. The registrar can add you."</p>
-    } else if mine.own.is_empty() {
+    } else if mine.load == 0 {
       <p class="muted">"You haven't taken a place yet."</p>
+    }
+    if mine.load > mine.own.size {
+      spent = (mine.load - mine.own.size).with_noun("place", "places")
+      <p class="muted">"That includes {spent} released after you had sat."</p>
     }
     <ul tabindex="-1">
       for place in mine.own key place.sitting.id {
