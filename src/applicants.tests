@@ -3,7 +3,7 @@ import server/scenarios { wait }
 import ./account { signed_in }
 import ./fixtures { small_school }
 import ./main { play }
-import ./scene { child, open_school }
+import ./scene { child, misspelt_school, open_school }
 
 with scenarios
 
@@ -140,4 +140,21 @@ test "of two spellings that were saved as separate families, a sibling joins the
   spellings = ["O'Neil", "O’Neil"].map(surname => Family { surname, parents: "Pat" })
   for i, family in spellings { school.families.put(8 + i, family) }
   expect spellings.map(family => find_or_add(edit school, family)) == [8, 9]
+}
+
+test "correcting a misspelt family to the real one keeps its declarations" with test_tabs {
+  play(() => {
+    school = misspelt_school()
+    school.ann.declares("Marsch")
+    tab = school.registrar.open_tab("/timetable/{school.yew.id}")
+    tab.click("Correct Zara Marsch's family")
+    tab.type("Family name", "Marsh")
+    tab.click("Save family")
+    expect not tab.is_visible("Another family already has that surname and those parents.")
+    tab.click("Merge them")
+
+    expect tab.has_text(css(".applicants li"), "Zara Marsh")
+    expect school.ann.takes(each(school.oak, school.yew), :chair) fails e
+      and e.message == "You have declared a family on this panel."
+  })
 }
