@@ -28,7 +28,10 @@ pub table Child | full_name: Str | kin: Kin {
   zara          | "Zara Marsh"   | :marsh
   cal           | "Cal Singh"    | :singh
   dev           | "Dev Singh"    | :singh
+  other_ben     | "Ben Singh"    | :singh
 }
+
+pub fn Child.first_name(self) -> Text { @full_name.cut(' ').0 }
 
 pub table Group | title: Str {
   ash           | "Ash"
@@ -67,10 +70,12 @@ pub type Step =
   | add_child(Group, Child)
   | remove_first_child(Group)
   | delete_and_add_again(Group)
+  | correct_family(from: Kin, to: Kin)
 
 pub type PersonEdit = seniority | subject | roster | cap(SmallCap)
 
 pub data Loss { group: Group, released: Duty?, had_sat: Bool, shortage: Shortage? }
+pub data Word { who: Who, kin: Kin, note: Text }
 pub data Warning { who: Who, kin: Kin, losses: List<Loss> }
 
 // This begins as the school in scene.tests, with one more panel, Ash, which starts as Oak ends.
@@ -90,13 +95,15 @@ pub data Model {
   met: List<(Who, Group)> = [],  // Nothing ever leaves this list.
   spent: List<Who> = [],         // once for each place that they sat in, and lost by declaring
   standing_in: List<(Who, Group)> = [],
-  known: List<(Who, Kin)> = [],
+  known: List<Word> = [],  // oldest first
+  families: List<Kin> = Kin.all,  // what each has become
   busy: List<(Who, Time)> = [],
   alerts: List<Warning> = [],
 }
 
 pub fn Model.person(self, who: Who) -> Person { @people[Int(who)] }
 pub fn Model.plan(self, group: Group) -> Plan { @plans[Int(group)] }
+pub fn Model.family(self, kin: Kin) -> Kin { @families[Int(kin)] }
 pub fn Model.has_begun(self, group: Group) -> Bool { @hour >= @plan(group).time.starts() }
 pub fn Model.has_sat(self, group: Group) -> Bool { @met.any(it => it.1 == group) }
 pub fn Model.held(self, who: Who) -> Int { @seats.count(seat => seat.who == who) }
@@ -111,7 +118,16 @@ pub fn Model.holder(self, group: Group, duty: Duty) -> Who? {
 }
 
 pub fn Model.knows(self, who: Who, group: Group) -> Bool {
-  @plan(group).children.any(child => @known.has((who, child.kin)))
+  @plan(group).children.any(child => @has_declared(who, @family(child.kin)))
+}
+
+fn Model.has_declared(self, who: Who, kin: Kin) -> Bool {
+  @known.any(word => word.who == who and word.kin == kin)
+}
+
+fn Model.first_names(self, kin: Kin) -> List<Text> {
+  children = @plans.flat_map(plan => plan.children.filter(child => @family(child.kin) == kin))
+  children.map(child => child.first_name())
 }
 
 // The senior people who could hear a group's appeals, and then the others.
@@ -172,10 +188,11 @@ pub fn Model.without_seat(take self, who: Who, group: Group) -> Model? {
   self
 }
 
-fn Model.declare(edit self, who: Who, kin: Kin) {
-  if @known.has((who, kin)) { return }
-  @known.push((who, kin))
-  groups = Group.all.filter(group => @plan(group).children.any(child => child.kin == kin))
+// An alert calls the family `shown_as`.
+fn Model.declare(edit self, who: Who, kin: Kin, note: Str, shown_as: Kin) {
+  if @has_declared(who, kin) { return }
+  @known.push(Word { who, kin, note })
+  groups = Group.all.filter(group => @plan(group).children.any(child => @family(child.kin) == kin))
   losses = groups
     .map(group => Loss {
       group,
@@ -185,9 +202,28 @@ fn Model.declare(edit self, who: Who, kin: Kin) {
     })
     .filter(loss => loss.released is not none or loss.had_sat or loss.shortage is not none)
 
-  if not losses.is_empty() { @alerts.push(Warning { who, kin, losses }) }
+  if not losses.is_empty() { @alerts.push(Warning { who, kin: shown_as, losses }) }
   @spent += losses.filter(loss => loss.released is not none and loss.had_sat).map(_ => who)
   @seats.retain(seat => seat.who != who or not groups.has(seat.group))
+}
+
+// Returns false if the families have a first name in common.
+fn Model.merge(edit self, from: Kin, into: Kin) -> Bool {
+  if @first_names(from).any(name => @first_names(into).has(name)) { return false }
+
+  // The server takes people in the order that they joined.
+  for who in [Who.ed, Who.ann, Who.bo, Who.cy, Who.di] {
+    if @has_declared(who, from) { @declare(who, into, "never kept", into) }
+    if @has_declared(who, into) { @declare(who, from, "never kept", into) }
+  }
+
+  @families = @families.map(kin => if kin == from { into } else { kin })
+  for word in replace(edit @known, []) {
+    kin = @family(word.kin)
+    if not @has_declared(word.who, kin) { @known.push(Word { ..word, kin }) }
+  }
+
+  true
 }
 
 // The clock goes on to the next time at which a panel could begin, but never reaches the last.
@@ -214,11 +250,14 @@ pub fn Model.after(take self, step: Step) -> Model? {
     :sign_up(seat) => return @with_seat(seat)
     :move(from, to) => return (try @without_seat(to.who, from)).with_seat(to)
     :give_up(who, group) => return @without_seat(who, group)
-    :declare(who, kin) => @declare(who, kin)
+    :declare(who, kin) => @declare(who, @family(kin), kin.name, @family(kin))
     :mark_busy(_, time) if time.ends() <= @hour => return none
     :mark_busy(who, time) => @busy.push((who, time))
     :clear_busy(who, time) => @busy.retain(it => it != (who, time))
-    :strike_out(who, kin) => @known.retain(it => it != (who, kin))
+    :strike_out(who, kin) => {
+      family = @family(kin)
+      @known.retain(word => word.who != who or word.kin != family)
+    }
     :stand_in(_, group) if not @has_begun(group) and not @has_sat(group) => return none
     :stand_in(who, group) => {
       @met.push((who, group))
@@ -243,7 +282,7 @@ pub fn Model.after(take self, step: Step) -> Model? {
     :switch_subject(group) => @plans[Int(group)].is_maths = not @plan(group).is_maths
     :add_child(group, child) => {
       if @has_begun(group) or @has_sat(group) { return none }
-      if @plans.any(plan => plan.children.has(child)) { return none }
+      if @first_names(@family(child.kin)).has(child.first_name()) { return none }
       @plans[Int(group)].children.push(child)
     }
     :remove_first_child(group) | :delete_and_add_again(group) if @has_sat(group) => return none
@@ -254,6 +293,8 @@ pub fn Model.after(take self, step: Step) -> Model? {
       @seats.retain(seat => seat.group != group)
       @plans[Int(group)] = new_plan
     }
+    :correct_family(from, to) if @family(from) == @family(to) => {}
+    :correct_family(from, to) => if not @merge(@family(from), @family(to)) { return none }
   }
 
   are_within_caps = Who.all.all(who => @load(who) <= @person(who).cap)
@@ -268,7 +309,7 @@ pub fn Model.aim(self, step: Step, pick: u8) -> Step? {
     :move(_, to) => :move((try seat).group, Seat { ..to, who: (try seat).who })
     :give_up(_, _) => :give_up((try seat).who, (try seat).group)
     :declare(_, _) => :declare((try seat).who, (try @plan((try seat).group).children.first()).kin)
-    :strike_out(_, _) => picked(@known, pick).map(((who, kin)) => Step.strike_out(who, kin))
+    :strike_out(_, _) => picked(@known, pick).map(word => Step.strike_out(word.who, word.kin))
     :clear_busy(_, _) => picked(@busy, pick).map(((who, time)) => Step.clear_busy(who, time))
     :stand_in(who, _) =>
       :stand_in(who, try picked(Group.all.filter(it => @has_begun(it) or @has_sat(it)), pick))

@@ -7,14 +7,14 @@ import ../share/duty { Duty }
 import ../share/subject { Subject }
 import ./account { signed_in }
 import ./alerts
-import ./applicants
+import ./applicants { FamilyNames, ListedFamily }
 import ./board
 import ./busy_times
 import ./colleague { Profile }
 import ./connections
 import ./grid { Cell, Grid }
 import ./main { play }
-import ./model { Group, Kin, Loss, Model, PersonEdit, Plan, Seat, Step, Time, Warning, Who }
+import ./model { Group, Kin, Loss, Model, PersonEdit, Plan, Seat, Step, Time, Warning, Who, Word }
 import ./people
 import ./places
 import ./scene { Teacher }
@@ -70,6 +70,11 @@ fn Week.sitting(self, group: Group) -> Sitting {
   Sitting { id: @panel_ids[Int(group)], details: details(group, @model.plan(group)) }
 }
 
+fn Week.family(self, kin: Kin) -> ListedFamily {
+  id = @family_ids[Int(@model.family(kin))]
+  @registrar.send(Server.applicants.families()).first_where(it => it.id == id) else never
+}
+
 fn refusal_in(reply: Reply) -> Text? {
   expect reply.status() is 200 | 400
   if reply.status() == 200 { none } else { reply.text_at("message") }
@@ -82,12 +87,13 @@ fn Week.send(edit self, step: Step, is_by_registrar: Bool) -> Text? {
     :move(from, to) =>
       Server.places.move(@id(to.who), @sitting(from).id, Seen.of(@sitting(to.group)), to.duty)
     :give_up(who, group) => Server.places.give_up(@id(who), @sitting(group).id)
-    :declare(_, kin) => Server.connections.declare(@family_ids[Int(kin)], "")
+    // This keeps to a family's first id, as a screen that was opened before a merge would.
+    :declare(_, kin) => Server.connections.declare(@family_ids[Int(kin)], kin.name)
     :mark_busy(_, time) => Server.busy_times.add(slot_at(time))
     :clear_busy(_, time) => Server.busy_times.remove(slot_at(time))
     :strike_out(who, kin) => {
       row = @registrar.send(Server.alerts.declarations())
-        .first_where(it => it.declarer_id == @id(who) and it.family_id == @family_ids[Int(kin)])
+        .first_where(it => it.declarer_id == @id(who) and it.family_id == @family(kin).id)
       Server.alerts.strike_out(Seen.of(row else return none))
     }
     :stand_in(who, group) => Server.places.record_stand_in(@id(who), @sitting(group).id)
@@ -101,13 +107,16 @@ fn Week.send(edit self, step: Step, is_by_registrar: Bool) -> Text? {
       plan = @model.plan(group)
       return @edit_panel(group, Plan { ..plan, is_maths: not plan.is_maths })
     }
-    :add_child(group, child) =>
-      Server.applicants.add(@sitting(group).id, scene.child(child.full_name))
+    :add_child(group, child) => {
+      full_name = "{child.first_name()} {@family(child.kin).names.surname}"
+      Server.applicants.add(@sitting(group).id, scene.child(full_name))
+    }
     :remove_first_child(group) => {
       children = @registrar.send(Server.applicants.group(@sitting(group).id))
       Server.applicants.remove(@sitting(group).id, children.first()?.id else 0)
     }
     :delete_and_add_again(group) => return @delete_and_add_again(group)
+    :correct_family(from, to) => return @correct_family(@family(from), @family(to).names)
   }
 
   sender: Who? = match step {
@@ -158,6 +167,11 @@ fn Week.delete_and_add_again(edit self, group: Group) -> Text? {
   refusal
 }
 
+fn Week.correct_family(self, family: ListedFamily, names: FamilyNames) -> Text? {
+  change = Edit.of(family.names, names)
+  refusal_in(@registrar.post_call(Server.applicants.correct_family(family.id, change)))
+}
+
 fn Week.play(edit self, step: Step, is_by_registrar: Bool = false) {
   next = @model.after(step)
   refusal = @send(step, is_by_registrar)
@@ -170,6 +184,7 @@ fn Week.play(edit self, step: Step, is_by_registrar: Bool = false) {
 
   @compare_alerts()
   @compare_grid()
+  if step is :correct_family(_, _) | :declare(_, _) { @compare_register() }
 }
 
 // If a refusal says to release a place, then releasing those that can be released has to be enough.
@@ -194,6 +209,17 @@ fn Week.compare_alerts(self) {
   })
 
   expect shown == @model.alerts.reversed()
+}
+
+fn Week.compare_register(self) {
+  rows = @registrar.send(Server.alerts.declarations()).sorted_by(row => row.made_at)
+  shown = rows.map(row => Word {
+    who: who_named(row.declarer),
+    kin: kin_named(row.family.cut(' ').0),
+    note: row.note,
+  })
+
+  expect shown == @model.known
 }
 
 fn Week.compare_grid(self) {
