@@ -1,7 +1,6 @@
 # Notes
 
 ## Open questions
-- **Should a misspelt family be merged with the real one?** It can't be. If Zara Marsh is entered as Marsch, "Correct" is refused because the Marshes exist. Removing her and adding her again works, but a declaration of the Marschs stays behind, so that teacher could interview her until they declare again. Half-siblings with different surnames are two families too. A merge would carry declarations over and release places, and couldn't be undone.
 - **Does a place count toward the cap once its panel has sat and been put off?** It does while it's held, and still does if a declaration then releases it. But it can be given up like any coming place, or be lost to the new date, and either frees that part of the cap.
 - **Should moving a panel be refused if one of its members is standing in elsewhere then?** It isn't. Standing in limits only sign-ups, moves and the places that are offered, so the registrar can still move a panel into that time.
 
@@ -9,7 +8,7 @@
 Who may do what:
 - A visitor sees nothing. People join only by the registrar's invitation.
 - A teacher sees the timetable, the applicants and who is on each coming panel. They take, move and give up their own places, mark their own busy times and declare the families that they know.
-- The registrar also sees the grid, the declarations and the alerts. Only she changes the staff, their caps, the timetable and the applicants, or someone else's place. She is held to the same rules as a teacher when she does.
+- The registrar also sees the grid, the declarations and the alerts. Only she changes the staff, their caps, the timetable, the applicants and their families, or someone else's place. She is held to the same rules as a teacher when she does.
 
 Places:
 - A sign-up succeeds exactly when the person is eligible, free and under their cap, the place is open, and an appeal chair and one colleague would still be left uninvolved.
@@ -27,14 +26,15 @@ Places:
 Declarations:
 - Declaring a connection always succeeds, even if it leaves a panel or an appeal short.
 - Nobody holds a place on a panel that interviews a family they have declared. Declaring after the panel has begun still releases the place, and they stay barred.
+- A merge never loses a connection that someone declared, never credits one to someone who declared neither family, and leaves nobody holding a place with a family they know.
 - Declaring after a panel has begun never lets anyone take more places than their cap.
 - The registrar is alerted whenever a declaration empties a place or leaves an appeal short.
 - An alert stays until she dismisses it or clears the round.
-- Only the registrar and the declarer can see a declaration. A refusal for the reserve, or an emptied place, may hint at one, but nothing names a declarer or a family to a colleague.
+- Only the registrar and the declarer can see a declaration, before a merge and after it. A refusal for the reserve, or an emptied place, may hint at one, but nothing names a declarer or a family to a colleague.
 - The server's log may show which account declared and when, but never the family or the note.
 
 ## Other rules
-- A cap covers the whole round, including panels that have sat. A place that a declaration releases after its holder has sat counts until the round is cleared, even if the declaration is struck out.
+- A cap covers the whole round, including panels that have sat. A place that a declaration or a merge releases after its holder has sat counts until the round is cleared, even if the declaration is struck out.
 - Once a panel has begun, nobody takes, moves or gives up a place on it, and it gets no more applicants. It leaves the teachers' list of panels.
 - The registrar can record a stand-in on a panel that has begun, or that has sat and been given a new date. That bars them from its appeals for good, and doesn't count toward their cap. It's never refused for a clash, and takes away no place.
 - A stand-in who is recorded on a panel that has begun isn't free during it, until it's given a new date.
@@ -43,9 +43,15 @@ Declarations:
 - While a group's appeals are short, every sign-up for its panel is refused.
 - A sign-up or a move is turned back if the panel's details have changed since they were shown. So is a strike-out if the declaration has been made anew, and clearing a round if a panel or an applicant has been added.
 - Any other edit to a profile, a panel or a group is refused if it would make a held place break a rule, and so is a busy time over one's own place. An edit that only leaves an appeal short goes through.
-- The registrar's own edits raise no alert, since the top of her grid names every short panel.
+- Apart from a merge, the registrar's own edits raise no alert, since the top of her grid names every short panel.
 - Whether a panel has begun goes by the server's clock, which is trusted. Setting that back by over a minute can reopen one, and whoever then gives up a place isn't barred.
 - A group has up to 12 applicants, and a child is in only one. Children with the same surname and parents are one family. Names are compared by their letters and digits, so capitals, spaces and punctuation don't count, but accents do.
+- Correcting a family to another's surname and parents merges them, once the registrar has seen both families' children and confirmed. It can't be undone.
+  - The other family's spelling stays, and every child stays on their panel, even one that has sat.
+  - It's refused if the same first name is in both, and turned back if either family's names or children have changed since they were shown. A held place or a shortage never stops it.
+  - Each declaration keeps its note and date. Whoever declared both keeps the earlier, or in a tie that of the family whose spelling stays.
+  - Places are released and alerts raised as if each declarer had now declared the children who are new to them, in the order that they joined the staff.
+  - Declaring the old family, from a screen that was opened before the merge, covers the merged one.
 - A declaration may have a note of up to 500 characters. It's still saved when the store is too full for a teacher's other changes. Declaring again changes nothing. Only the registrar can strike one out, and that doesn't give back a place.
 - Someone who has been invited counts as staff, and toward the reserve, before they first sign in. The first registrar starts off the roster.
 - Disabling someone takes them off the roster and releases their coming places. Enabling them doesn't put them back on it.

@@ -70,6 +70,7 @@ pub fn State.as_known_to(self, user: User) -> State {
     colleagues: copy @colleagues,
     panels: copy @panels,
     families: copy @families,
+    merged_into: copy @merged_into,
     declarations,
     spent_places: only_row(user.id, @spent_places.get(user.id)),
   }

@@ -1,5 +1,5 @@
 // Each panel's group of applicants, which the registrar keeps.
-import calls { Edit }
+import calls { Edit, Seen }
 import server/backend { Tx }
 import ./colleague { Name }
 import ./panel { Applicant }
@@ -33,6 +33,7 @@ fn listed_family(db: State, id: Int) -> ListedFamily {
 }
 
 // Adding a child again under a new spelling would make a new family, which nobody had declared.
+// Giving it another family's names takes `merge`, which she has to confirm.
 export mutation correct_family(
   _: Registrar,
   edit db: State,
@@ -47,6 +48,53 @@ export mutation correct_family(
 
   db.families.put(id, family)
   names
+}
+
+pub data Child { id: Int, first_name: Text }
+pub data Household { family: ListedFamily, children: List<Child> }
+
+// What the registrar is shown before a merge. It's `into` whose spelling stays.
+pub data Merger { from: Household, into: Household }
+
+// The merge that this correction calls for, if another family has these names.
+export query merger(_: Registrar, db: State, id: Int, names: FamilyNames) -> Merger? {
+  other_id = try find_family(db, Family { surname: names.surname, parents: names.parents })
+  if other_id == id { none } else { merger_of(db, id, other_id) }
+}
+
+fn merger_of(db: State, from: Int, into: Int) -> Merger {
+  Merger { from: household(db, from), into: household(db, into) }
+}
+
+fn household(db: State, id: Int) -> Household {
+  Household {
+    family: listed_family(db, id),
+    children: db.children_of(id).map(child => Child { id: child.id, first_name: child.first_name }),
+  }
+}
+
+export mutation merge(registrar: Registrar, edit db: State, edit tx: Tx, seen: Seen<Merger>) {
+  (from, into) = (seen.value.from.family.id, seen.value.into.family.id)
+  if from == into { fail calls.invalid("A family can't be merged with itself.") }
+  seen.check_unchanged(
+    merger_of(db, from, into),
+    message: "One of those families has just changed. Check them, and try again.",
+  )
+
+  check_no_namesakes(db, from, into)
+  db.merge_families(registrar, from, into, tx.now)
+}
+
+// They would be taken for one child, who would then be listed twice.
+fn check_no_namesakes(db: State, from: Int, into: Int) {
+  others = db.children_of(into)
+  for child in db.children_of(from) {
+    if others.any(other => is_same_name(other.first_name, child.first_name)) {
+      fail calls.invalid(
+        "Both families have a child called {child.first_name}. Nothing was merged."
+      )
+    }
+  }
 }
 
 export mutation add(

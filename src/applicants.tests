@@ -3,7 +3,7 @@ import server/scenarios { wait }
 import ./account { signed_in }
 import ./fixtures { small_school }
 import ./main { play }
-import ./scene { child, misspelt_school, open_school }
+import ./scene { child, open_school }
 
 with scenarios
 
@@ -49,16 +49,22 @@ test "a group is closed once it's full, or its panel has begun" {
   })
 }
 
-test "a corrected family keeps its declarations, and can't become another" with test_tabs {
+test "a corrected family keeps its declarations, and can't become another unasked" with test_tabs {
   play(() => {
     school = open_school()
     school.ann.declares("Okafor")
+    [okafor, _, singh] = school.registrar.send(Server.applicants.families()) else never
+    change = Edit.of(okafor.names, singh.names)
+    expect school.registrar.send(Server.applicants.correct_family(okafor.id, change)) fails e
+      and e.message == "Another family already has that surname and those parents."
+
     tab = school.registrar.open_tab("/timetable/{school.oak.id}")
     tab.click("Correct Ada Okafor's family")
     tab.type("Family name", "Singh")
     tab.type("Parents", "Pat Singh")
     tab.click("Save family")
-    expect tab.is_visible("Another family already has that surname and those parents.")
+    tab.click(css("[role=alertdialog] button", text: "Cancel"))
+    expect school.registrar.send(Server.applicants.families()).size == 3
     tab.type("Family name", "Okafor-Singh")
     tab.click("Save family")
     expect school.registrar.send(Server.applicants.group(school.yew.id))[0].name
@@ -140,21 +146,4 @@ test "of two spellings that were saved as separate families, a sibling joins the
   spellings = ["O'Neil", "O’Neil"].map(surname => Family { surname, parents: "Pat" })
   for i, family in spellings { school.families.put(8 + i, family) }
   expect spellings.map(family => find_or_add(edit school, family)) == [8, 9]
-}
-
-test "correcting a misspelt family to the real one keeps its declarations" with test_tabs {
-  play(() => {
-    school = misspelt_school()
-    school.ann.declares("Marsch")
-    tab = school.registrar.open_tab("/timetable/{school.yew.id}")
-    tab.click("Correct Zara Marsch's family")
-    tab.type("Family name", "Marsh")
-    tab.click("Save family")
-    expect not tab.is_visible("Another family already has that surname and those parents.")
-    tab.click("Merge them")
-
-    expect tab.has_text(css(".applicants li"), "Zara Marsh")
-    expect school.ann.takes(each(school.oak, school.yew), :chair) fails e
-      and e.message == "You have declared a family on this panel."
-  })
 }

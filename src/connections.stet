@@ -45,18 +45,20 @@ fn family_rows(user: User, db: State) -> List<FamilyRow> {
 
 // This takes no Seen, since a declaration has to go through however stale the screen is.
 export mutation declare(user: User, edit db: State, edit tx: Tx, family_id: Int, note: Note) {
-  claim succeeds == (old db.families).has(family_id)
-  claim if succeeds {
-    db.has_recorded(user.id, family_id, Declaration { note, made_at: tx.now }, old db)
-      and db.has_stepped_aside(user.id, family_id, old db, tx.now)
-      and db.has_alerted(user.id, family_id, old db, tx.now)
+  spec meant = (old db).family_meant_by(family_id)
+  claim succeeds == (meant is not none)
+  claim if meant is some(id) {
+    db.has_recorded(user.id, id, Declaration { note, made_at: tx.now }, old db)
+      and db.has_stepped_aside(user.id, id, old db, tx.now)
+      and db.has_alerted(user.id, id, old db, tx.now)
       and db.keeps_places_used(old db, tx.now)
   }
 
   // Otherwise a store that's nearly full would refuse it, as it does a teacher's other changes.
   claim if succeeds { Tx.allow_when_full called }
 
-  if not db.families.has(family_id) { fail calls.not_found("That family is no longer applying.") }
+  current_id = db.current_family(family_id)
+  if not db.families.has(current_id) { fail calls.not_found("That family is no longer applying.") }
   tx.allow_when_full()
-  db.declare(user.id, family_id, note, tx.now)
+  db.declare(user.id, current_id, note, tx.now)
 }

@@ -11,7 +11,7 @@ import ./main { play }
 import ./people
 import ./places
 import ./round
-import ./scene { child, misspelt_school, open_school, put_off_oak }
+import ./scene { School, child, misspelt_school, open_school, put_off_oak }
 import ./alerts
 
 with scenarios
@@ -155,6 +155,14 @@ test "the log shows who declared, but not the family or the note" {
   })
 }
 
+// This route has too many arguments for the tests below to try by themselves.
+fn pry_by_merger(school: School) {
+  [okafor, marsh, _] = school.registrar.send(Server.applicants.families()) else never
+  for outsider in [school.ed.client, anonymous()] {
+    _ = outsider.post_call(Server.applicants.merger(okafor.id, marsh.names))
+  }
+}
+
 // Each of these plays a scene twice, changing only the secret. A colleague and a visitor then make
 // every call, and the test fails if any of their replies differ.
 test "a colleague's screens don't show a declaration, even one that uses up the reserve" {
@@ -172,6 +180,7 @@ test "a colleague's screens don't show a declaration, even one that uses up the 
         outsiders: [school.ed.client, anonymous()],
         () => school.ann.client.post_call(declaring),
       )
+      pry_by_merger(school)
     },
     except: ["POST /_calls/account/sign_in"],
   )  // Its reply is a session's random token.
@@ -195,5 +204,6 @@ test "to a colleague, a place that a declaration releases looks like one that wa
       Server.places.move(school.ed.id, school.oak.id, calls.Seen.of(school.elm), :observer)
     )
     school.ed.declares("Marsh")
+    pry_by_merger(school)
   })
 }

@@ -12,6 +12,7 @@ import server/earlier_pages
 import server/http
 import server/private_rows
 import server/saved_state
+import ./applicants
 import ./board
 import ./connections
 import ./grid
@@ -29,6 +30,7 @@ claim never uses private_rows.read_as except [state.State.declaration, state.Sta
 // privacy.stet covers those of these that a teacher can call.
 claim never uses state.State.can_hear_appeals except [
   state.State.rules,
+  applicants.merge,
   board.mine,
   connections.declare,
   grid.whole,

@@ -95,7 +95,7 @@ pub data Model {
   met: List<(Who, Group)> = [],  // Nothing ever leaves this list.
   spent: List<Who> = [],         // once for each place that they sat in, and lost by declaring
   standing_in: List<(Who, Group)> = [],
-  known: List<Word> = [],  // oldest first
+  known: List<Word> = [],         // oldest first
   families: List<Kin> = Kin.all,  // what each has become
   busy: List<(Who, Time)> = [],
   alerts: List<Warning> = [],

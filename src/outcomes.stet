@@ -66,6 +66,13 @@ spec fn vacated(holder: Text?, id: Str) -> Text? {
 
 // ## Declaring
 
+// The family that has this id, or else the one that it was merged into.
+pub spec fn State.family_meant_by(self, id: Int) -> Int? {
+  if @families.has(id) { return id }
+  into = try @merged_into.row(id)
+  if @families.has(into) { into } else { none }
+}
+
 // The declaration is saved as its declarer's, unless they'd made it already. No other is touched.
 pub spec fn State.has_recorded(
   self,

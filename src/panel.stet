@@ -104,14 +104,12 @@ pub fn Panel.has_sat(self, now: Moment) -> Bool {
   not @also_sat.is_empty() or (@has_begun(now) and Duty.all.any(duty => @holder(duty) is not none))
 }
 
-// Whether this still has all of `earlier`'s applicants, and all who had met them.
+// Whether this still has all who had met `earlier`'s applicants.
 pub fn Panel.keeps_record_of(self, earlier: Panel, now: Moment) -> Bool {
-  earlier.applicants.all(applicant => @applicants.has(applicant))
-    and earlier.also_sat.all(id => @also_sat.has(id))
-    and Duty.all.all(duty => {
-      id = earlier.holder(duty) else return true
-      not earlier.has_begun(now) or @also_sat.has(id) or (@has_begun(now) and @seats(id))
-    })
+  earlier.also_sat.all(id => @also_sat.has(id)) and Duty.all.all(duty => {
+    id = earlier.holder(duty) else return true
+    not earlier.has_begun(now) or @also_sat.has(id) or (@has_begun(now) and @seats(id))
+  })
 }
 
 // This panel as if someone had never had anything to do with it.

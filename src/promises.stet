@@ -77,11 +77,18 @@ spec fn State.remembers_who_met_whom(self, before: State, now: Moment) -> Bool {
       if before.panels.row(panel_id) is some(was) and has_met(id, was, now) {
         @panels.row(panel_id) is some(panel)
           and has_met(id, panel, now)
-          and (every child in was.applicants { panel.applicants.has(child) })
+          and (every child in was.applicants { @still_lists(child, panel) })
           and (@colleagues.has(id) or not before.colleagues.has(id))
       }
     }
   }
+}
+
+// A child is still the same child once their family has been merged into another.
+spec fn State.still_lists(self, child: Applicant, panel: Panel) -> Bool {
+  panel.applicants.has(child)
+    or (@family_meant_by(child.family_id) is some(family_id)
+      and panel.applicants.has(Applicant { ..child, family_id }))
 }
 
 // That record doesn't lapse between one change and the next, and it keeps them out of the reserve.

@@ -12,7 +12,8 @@ pub State is saved_state.Stored {
     State {
       colleagues: _,
       panels,
-      families: _,
+      families,
+      merged_into: _,
       declarations,
       alerts,
       spent_places,
@@ -72,7 +73,11 @@ pub State is saved_state.Stored {
 
     sitters_stay_barred = panels.all_changes(before.panels, (_, was, changed) => {
       earlier = was else return true
-      not earlier.has_sat(now) or (changed is some(panel) and panel.keeps_record_of(earlier, now))
+      if not earlier.has_sat(now) { return true }
+      panel = changed else return false
+      panel.keeps_record_of(earlier, now) and earlier.applicants.all(child => {
+        panel.applicants.has(child) or panel.applicants.has(after.as_merged(child))
+      })
     })
 
     kept_record = tx.keeps_rule(
@@ -90,7 +95,9 @@ pub State is saved_state.Stored {
     // Otherwise its members would be barred from the appeal of a child whom they never met.
     sat_groups_are_closed = panels.all_changes(before.panels, (_, was, changed) => {
       (some(earlier), some(panel)) = (was, changed) else return true
-      not earlier.has_sat(now) or panel.applicants.all(child => earlier.applicants.has(child))
+      not earlier.has_sat(now) or panel.applicants.all(child => {
+        earlier.applicants.has(child) or after.had_before_merge(earlier, child)
+      })
     })
 
     kept_closed =
@@ -100,9 +107,14 @@ pub State is saved_state.Stored {
     // The bar is kept for each group, so it only covers a child who is in no other.
     joins_one_group = panels.all_changes(before.panels, (panel_id, was, changed) => {
       panel = changed else return true
-      panel.applicants.all(
-        child => was?.applicants.has(child) == true or after.is_only_with(panel_id, child)
-      )
+      panel.applicants.all(child => {
+        was?.applicants.has(child) == true
+          or after.is_only_with(panel_id, child)
+          // A merge needn't mend two look-alike names that were already saved in one family.
+          or (was is some(earlier)
+            and after.had_before_merge(earlier, child)
+            and before.is_only_with(panel_id, child))
+      })
     })
 
     kept_groups = tx.keeps_rule("a child is in only one group", joins_one_group)
@@ -118,7 +130,8 @@ pub State is saved_state.Stored {
     // The sample school comes with declarations of its own.
     is_loading_sample = by_registrar and before.families.size() == 0
     only_own_word = declarations.all_changes(before.declarations, (key, _, changed) => {
-      if changed is none { by_registrar } else { key.0 == tx.user_id or is_loading_sample }
+      row = changed else return by_registrar
+      key.0 == tx.user_id or is_loading_sample or after.is_carried_over(key, row, before)
     })
 
     kept_own_word = tx.keeps_rule(
@@ -126,6 +139,19 @@ pub State is saved_state.Stored {
       only_own_word,
     )
     proved require kept_own_word
+
+    declarations_follow = families.all_changes(before.families, (id, _, changed) => {
+      into = after.current_family(id)
+      changed is not none or before.declarations.all().keys().all(key => {
+        key.1 != id or (families.has(into) and declarations.has((key.0, into)))
+      })
+    })
+
+    kept_declarations = tx.keeps_rule(
+      "a declared family only goes by a merge, which takes its declarations along",
+      after.is_round_empty() or declarations_follow,
+    )
+    proved require kept_declarations
 
     // Each alert gets a number that has never been used, so it can't replace an earlier one.
     alerts_wait = alerts.all_changes(before.alerts, (id, _, changed) => {
@@ -138,6 +164,21 @@ pub State is saved_state.Stored {
     )
     proved require kept_alerts
   }
+}
+
+fn State.as_merged(self, child: Applicant) -> Applicant {
+  Applicant { ..child, family_id: @current_family(child.family_id) }
+}
+
+fn State.had_before_merge(self, earlier: Panel, child: Applicant) -> Bool {
+  earlier.applicants.any(other => @as_merged(other) == child)
+}
+
+// Whether a row is just what this declarer had saved for a family that's now merged into this one.
+fn State.is_carried_over(self, key: (Text, Int), row: Private<Declaration>, before: State) -> Bool {
+  before.families.all().keys().any(from => {
+    @current_family(from) == key.1 and before.declarations.get((key.0, from)) == row
+  })
 }
 
 fn State.is_only_with(self, panel_id: Int, child: Applicant) -> Bool {
@@ -166,4 +207,5 @@ fn State.differs_only_for(self, user_id: Str, before: State) -> Bool {
     and only_own_places
     and only_own_load
     and @families.all_changes(before.families, (_, _, _) => false)
+    and @merged_into.all_changes(before.merged_into, (_, _, _) => false)
 }

@@ -126,6 +126,7 @@ test "a teacher changes only what's their own" {
   expect broken_by(user_id, it => it.spent_places.put("ann", 1)) == expected
   expect broken_by(user_id, it => it.panels.remove(2)) == expected
   expect broken_by(user_id, it => it.families.remove(2)) == expected
+  expect broken_by(user_id, it => it.merged_into.put(9, 2)) == expected
   expect broken_by("ann", it => edit_ann(edit it, ann => { ann.profile.cap = 9 })).contains("own")
 }
 
@@ -140,6 +141,44 @@ test "people declare for themselves, and only the registrar strikes out" {
     .contains("themselves")
   expect broken_by("bo", it => it.declarations.remove(("bo", 1))).contains("strikes out")
   expect broken_by("registrar", it => it.declarations.remove(("bo", 1))) == ""
+}
+
+// Merges family 1 into another with none of the checks, and gives Bo's declaration to `declarer`.
+fn force_merge(edit school: State, into: Int, declarer: Str?) {
+  row = school.declarations.get(("bo", 1)) else never
+  if declarer is some(id) { school.declarations.put((id, into), row) }
+  school.declarations.remove(("bo", 1))
+  school.move_children(1, into)
+  school.retire_family(1, into)
+}
+
+// Merges family 1 into a new one, which has no children.
+fn force_merge_into_new(edit school: State, declarer: Str?) {
+  school.families.put(9, Family { surname: "New", parents: "Pat" })
+  force_merge(edit school, 9, declarer)
+}
+
+test "a declared family only goes by a merge, which takes its declarations along" {
+  expect broken_by("registrar", each(0, 9), it => force_merge_into_new(edit it, "bo")) == ""
+  expect broken_by("registrar", it => force_merge_into_new(edit it, none)).contains("along")
+  expect broken_by("registrar", it => it.families.remove(1)).contains("along")
+}
+
+test "a merge is no way to credit a declaration to someone else, or to change it" {
+  expect broken_by("registrar", it => {
+    force_merge_into_new(edit it, "bo")
+    row = Private(each("bo", "di"), Declaration { note: "Made up", made_at: hour(0) })
+    it.declarations.put((Text(row.owner), 9), row)
+  }).contains("themselves")
+
+  expect broken_by("registrar", it => {
+    it.declarations.put(("bo", 2), it.declarations.get(("bo", 1)) else never)
+  }).contains("themselves")
+}
+
+test "a merge is no way to list a child twice, or to change the family of one who has been met" {
+  expect broken_by("registrar", it => force_merge(edit it, 2, "bo")).contains("one group")
+  expect broken_by("registrar", 9, it => it.move_children(1, 9)).contains("barred")
 }
 
 test "an alert waits until the registrar dismisses it" {

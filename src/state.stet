@@ -4,6 +4,7 @@ part access
 part brief
 part declaring
 part loads
+part merging
 part outcomes
 part promises
 part reserve
@@ -51,6 +52,9 @@ pub type State {
   pub panels: store.Table<Int, Panel, store.InMemory, PanelIndexes> = store.Table(),
   pub families: store.Table<Int, Family> = store.Table(),
 
+  // Where each merged family went, since a screen that's still open may have its id.
+  merged_into: store.Table<Int, Int> = store.Table(),
+
   // The key is the declarer and the family. That's a secret too, so the whole table is private.
   declarations: store.Table<(Text, Int), Private<Declaration>> = store.Table(),
   alerts: store.Table<Int, Private<Alert>> = store.Table(),
@@ -94,6 +98,7 @@ pub fn State.is_round_empty(self) -> Bool { @panels.size() == 0 and @families.si
 pub fn State.clear_round(edit self) {
   @panels.clear()
   @families.clear()
+  @merged_into.clear()
   @declarations.clear()
   @alerts.clear()
   @spent_places.clear()

@@ -168,6 +168,10 @@ fn Week.delete_and_add_again(edit self, group: Group) -> Text? {
 }
 
 fn Week.correct_family(self, family: ListedFamily, names: FamilyNames) -> Text? {
+  if @registrar.send(Server.applicants.merger(family.id, names)) is some(merger) {
+    return refusal_in(@registrar.post_call(Server.applicants.merge(Seen.of(merger))))
+  }
+
   change = Edit.of(family.names, names)
   refusal_in(@registrar.post_call(Server.applicants.correct_family(family.id, change)))
 }

@@ -1,9 +1,8 @@
 // A panel's applicants, with the form that adds one.
-import editing { Draft }
 import text_search
 import widgets/combobox { Combobox }
-import widgets/dialog
-import ../../src/applicants { ListedFamily }
+import ../../src/applicants
+import ./family_dialog { FamilyDialog }
 import ./layout { Field }
 
 pub view ApplicantList(panel_id: Int, has_begun: Bool, has_sat: Bool) {
@@ -40,30 +39,6 @@ pub view ApplicantList(panel_id: Int, has_begun: Bool, has_sat: Bool) {
   if group.first_where(applicant => applicant.id == @correcting_id) is some(applicant) {
     <FamilyDialog family={applicant.family} on.close={@correcting_id = none}/>
   }
-}
-
-view FamilyDialog(family: ListedFamily, on.close) {
-  var draft = Draft.of(family.names)
-
-  <dialog.Dialog aria-label="Correct a family" on.close={on.close()}>
-    <form
-      edits={edit @draft}
-      key={family.id}
-      on.submit={
-        await Server.applicants.correct_family(family.id, form)
-        on.close()
-      }
-    >
-      <h2>"Correct a family"</h2>
-      <p class="muted">"This applies to siblings too, and any declarations still stand."</p>
-      <Field label="Family name" value={edit @draft.surname} required/>
-      <Field label="Parents" value={edit @draft.parents} required/>
-      <footer>
-        <button type="button" on.click={on.close()}>"Cancel"</button>
-        <button class="primary">"Save family"</button>
-      </footer>
-    </form>
-  </dialog.Dialog>
 }
 
 view NewApplicantForm(panel_id: Int) {

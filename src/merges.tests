@@ -1,0 +1,234 @@
+// Scenes in which the registrar merges a misspelt family with the real one.
+import calls { Edit, ExportCall, Seen }
+import tasks
+import test_tabs { css }
+import server/scenarios { kill, start, wait }
+import ../share/duty { Duty }
+import ../share/shortage { Shortage }
+import ./alerts
+import ./applicants { FamilyNames }
+import ./connections
+import ./grid
+import ./main { play }
+import ./scene { School, Teacher, misspelt_school, pats_child }
+
+with scenarios
+
+// The call that confirms correcting one surname to another, as the families are now.
+fn merging(school: School, from: Str = "Marsch", into: Str = "Marsh") -> ExportCall<()> {
+  families = school.registrar.send(Server.applicants.families())
+  id = families.first_where(it => it.names.surname == from)?.id else never
+  asking = Server.applicants.merger(id, FamilyNames { surname: into, parents: "Pat" })
+  Server.applicants.merge(Seen.of(school.registrar.send(asking) else never))
+}
+
+fn merge(school: School) { school.registrar.send(merging(school)) }
+
+fn surnames(school: School) -> List<Text> {
+  school.registrar.send(Server.applicants.families()).map(it => Text(it.names.surname))
+}
+
+// Each family that a teacher is shown, with its children and their own note.
+fn families_shown(teacher: Teacher) -> List<(Text, Text, Text?)> {
+  teacher.client.send(Server.connections.families())
+    .map(it => (it.surname, it.children, it.my_note))
+}
+
+data Alerted { title: Text, released: Duty? = none, shortage: Shortage? = none }
+
+fn alerted(school: School) -> List<Alerted> {
+  school.registrar.send(Server.alerts.waiting()).reversed().flat_map(alert => {
+    alert.effects.map(effect => Alerted {
+      title: "{alert.declarer}, {alert.surname}, {effect.panel_name}",
+      released: effect.released,
+      shortage: effect.shortage,
+    })
+  })
+}
+
+fn expect_kept_off_both(school: School, teacher: Teacher) {
+  for panel in [school.oak, school.yew] {
+    expect teacher.takes(panel, :observer) fails e
+      and e.message == "You have declared a family on this panel."
+  }
+}
+
+fn remove_last_child(school: School, panel_id: Int) {
+  last = school.registrar.send(Server.applicants.group(panel_id)).last() else never
+  school.registrar.send(Server.applicants.remove(panel_id, last.id))
+}
+
+test "correcting a misspelt family to the real one keeps its declarations" with test_tabs {
+  play(() => {
+    school = misspelt_school()
+    school.ann.declares("Marsch")
+    tab = school.registrar.open_tab("/timetable/{school.yew.id}")
+    tab.click("Correct Zara Marsch's family")
+    tab.type("Family name", "Marsh")
+    tab.click("Save family")
+    for words in ["Marsch (Pat) has Zara. Marsh (Pat) has Ben.", "This can't be undone."] {
+      expect tab.has_text(css("[role=alertdialog]"), words)
+    }
+
+    tab.click("Merge them")
+
+    expect tab.has_text(css(".applicants li"), "Zara Marsh") and tab.count(css("dialog")) == 0
+    expect school.ann.takes(each(school.oak, school.yew), :chair) fails e
+      and e.message == "You have declared a family on this panel."
+  })
+}
+
+test "a declaration covers the merged family, with its note and date, and stays private" {
+  play(() => {
+    school = misspelt_school()
+    school.ann.client.send(school.ann.declaring("Marsch", note: "neighbours"))
+    made_at = school.registrar.send(Server.alerts.declarations())[0].made_at
+    merge(school)
+    if each(false, true) {
+      kill()
+      start([])
+    }
+
+    expect surnames(school) == ["Marsh"] and alerted(school).is_empty()
+    expect families_shown(school.ann) == [("Marsh", "Ben (Oak), Zara (Yew)", some("neighbours"))]
+    expect families_shown(school.di) == [("Marsh", "Ben (Oak), Zara (Yew)", none)]
+    expect school.registrar.send(Server.alerts.declarations()).map(it => it.made_at) == [made_at]
+    expect_kept_off_both(school, school.ann)
+    school.bo.takes(school.yew, :chair)
+  })
+}
+
+test "a merge releases those who knew either family from the other's panels" {
+  play(() => {
+    school = misspelt_school()
+    school.ann.declares("Marsch")
+    school.ann.takes(school.oak, :chair)
+    school.bo.declares("Marsh")
+    school.bo.takes(school.yew, :chair)
+    merge(school)
+
+    expect alerted(school) == [
+      Alerted { title: "Ann, Marsh, Oak", released: :chair },
+      Alerted { title: "Bo, Marsh, Yew", released: :chair },
+    ]
+    [oak, _, yew] = school.registrar.send(Server.grid.whole()).columns else never
+    for column in [oak, yew] {
+      expect column.empty_duties.has(:chair) and column.appeal_chairs == ["Cy"]
+    }
+  })
+}
+
+test "a merge goes through though it leaves no appeal chair, and says so" {
+  play(() => {
+    school = misspelt_school()
+    for senior in [school.ann, school.bo] { senior.declares("Marsch") }
+    school.cy.declares("Marsh")
+    merge(school)
+    expect alerted(school) == [
+      Alerted { title: "Bo, Marsh, Oak", shortage: :no_chair },
+      Alerted { title: "Cy, Marsh, Yew", shortage: :no_chair },
+    ]
+  })
+}
+
+test "whoever declared both keeps the earlier, and an old list still declares the merged family" {
+  play(() => {
+    school = misspelt_school()
+    (first, second) = each(("Marsch", "Marsh"), ("Marsh", "Marsch"))
+    school.ann.client.send(school.ann.declaring(first, note: "neighbours"))
+    school.ann.client.send(school.ann.declaring(second, note: "cousins"))
+    from_old_list = school.di.declaring("Marsch")
+    merge(school)
+    expect school.registrar.send(Server.alerts.declarations()).map(it => it.note) == ["neighbours"]
+
+    school.di.client.send(from_old_list)
+    expect_kept_off_both(school, school.di)
+  })
+}
+
+test "an old list still works after a second merge and a restart" {
+  play(() => {
+    school = misspelt_school()
+    school.registrar.send(Server.applicants.add(school.elm.id, pats_child("Cal March")))
+    from_old_list = school.di.declaring("Marsch")
+    school.registrar.send(merging(school, from: "Marsch", into: "March"))
+    school.registrar.send(merging(school, from: "March", into: "Marsh"))
+    kill()
+    start([])
+    school.di.client.send(from_old_list)
+    expect_kept_off_both(school, school.di)
+  })
+}
+
+test "a merge is refused if both families have a Ben, or if a teacher asks for it" {
+  play(() => {
+    school = misspelt_school()
+    ben = each("Ben", "BEN")
+    school.registrar.send(Server.applicants.add(school.yew.id, pats_child("{ben} Marsch")))
+    expect merge(school) fails e
+      and e.message == "Both families have a child called {ben}. Nothing was merged."
+    expect surnames(school) == ["Marsh", "Marsch"]
+
+    remove_last_child(school, school.yew.id)
+    expect school.ann.client.send(merging(school)) fails e and e.kind is :forbidden
+    merge(school)
+    expect surnames(school) == ["Marsh"]
+  })
+}
+
+test "a merge is turned back if either family's names or children have changed" {
+  play(() => {
+    school = misspelt_school()
+    (registrar, confirming) = (school.registrar, merging(school))
+    (i, panel) = each((0, school.oak), (1, school.yew))
+    family = registrar.send(Server.applicants.families())[i]
+    match each("added", "removed", "renamed") {
+      "added" =>
+        registrar.send(Server.applicants.add(panel.id, pats_child("Cal {family.names.surname}")))
+      "removed" => remove_last_child(school, panel.id)
+      else => {
+        change = Edit.of(family.names, FamilyNames { ..family.names, parents: "Sam" })
+        _ = registrar.send(Server.applicants.correct_family(family.id, change))
+      }
+    }
+
+    expect registrar.send(confirming) fails e and e.message.contains("has just changed")
+    expect surnames(school).size == 2
+  })
+}
+
+test "children stay on panels that have sat, and a place that's released there still counts" {
+  play(() => {
+    school = misspelt_school(anns_cap: 1)
+    (declared, held) = each(("Marsch", school.oak), ("Marsh", school.yew))
+    school.ann.declares(declared)
+    school.ann.takes(held, :chair)
+    wait(48h)
+    merge(school)
+
+    expect alerted(school)
+      == [Alerted { title: "Ann, Marsh, {held.details.name}", released: :chair }]
+    whole = school.registrar.send(Server.grid.whole())
+    expect whole.columns.map(it => it.applicants.join(", ")) == ["Ben Marsh", "", "Zara Marsh"]
+    expect whole.rows[0].load == 1 and whole.rows[0].cells.count(it => it.standing is :sat) == 1
+  })
+}
+
+test "a merge, a declaration of the old family and a sign-up can arrive in any order" {
+  play(() => {
+    school = misspelt_school()
+    ann = school.ann
+    requests = [
+      (school.registrar, merging(school)),
+      (ann.client, ann.declaring("Marsch", note: "neighbours")),
+      (ann.client, scene.sign_up_call(ann, school.oak, :chair)),
+    ]
+    simulate(only: [], () => {
+      statuses = tasks.map_index(3, i => requests[i].0.post_call(requests[i].1).status())
+      expect statuses is [200, 200, 200 | 400]
+      expect alerted(school).size == if statuses[2] == 200 { 1 } else { 0 }
+      expect families_shown(ann) == [("Marsh", "Ben (Oak), Zara (Yew)", some("neighbours"))]
+      expect school.registrar.send(Server.grid.whole()).rows.all(row => row.load == 0)
+    })
+  })
+}
