@@ -47,6 +47,7 @@ Declarations:
 - Whether a panel has begun goes by the server's clock, which is trusted. Setting that back by over a minute can reopen one, and whoever then gives up a place isn't barred.
 - A group has up to 12 applicants, and a child is in only one. Children with the same surname and parents are one family. Names are compared by their letters and digits, so capitals, spaces and punctuation don't count, but accents do.
 - Correcting a family to another's surname and parents merges them, once the registrar has seen both families' children and confirmed. It can't be undone.
+  - She can also correct or merge a declared family that has no applicant left.
   - The other family's spelling stays, and every child stays on their panel, even one that has sat.
   - It's refused if the same first name is in both, and turned back if either family's names or children have changed since they were shown. A held place or a shortage never stops it.
   - Each declaration keeps its note and date. Whoever declared both keeps the earlier, or in a tie that of the family whose spelling stays.

@@ -27,6 +27,14 @@ export query families(_: Registrar, db: State) -> List<ListedFamily> {
   db.families.all().keys().map(id => listed_family(db, id))
 }
 
+// No panel lists these, so this is where she finds them to correct or merge.
+export query declared_without_applicants(registrar: Registrar, db: State) -> List<ListedFamily> {
+  declared = Set.of(db.connections(registrar).map(key => key.1))
+  applying =
+    Set.of(db.panels.all().values().flat_map(panel => panel.applicants.map(it => it.family_id)))
+  families(registrar, db).filter(family => declared.has(family.id) and not applying.has(family.id))
+}
+
 fn listed_family(db: State, id: Int) -> ListedFamily {
   family = db.families.get(id) else fail calls.not_found("That family is no longer applying.")
   ListedFamily { id, names: FamilyNames { surname: family.surname, parents: family.parents } }

@@ -131,6 +131,35 @@ test "a merge goes through though it leaves no appeal chair, and says so" {
   })
 }
 
+test "the registrar finds a declared family that has no applicant left, and merges it"
+    with test_tabs {
+  play(() => {
+    school = misspelt_school()
+    school.ann.declares("Marsch")
+    school.bo.declares("Marsh")
+    school.registrar.send(Server.applicants.add(school.elm.id, pats_child("Cal Undeclared")))
+    for panel in [school.elm, school.yew] { remove_last_child(school, panel.id) }
+    school.registrar.send(Server.applicants.add(school.yew.id, pats_child("Zara Marsh")))
+    school.ann.takes(school.yew, :chair)
+
+    tab = school.registrar.open_tab("/declarations")
+    expect tab.count(css(".childless li")) == 1
+    tab.click("Correct Marsch (Pat)")
+    tab.type("Family name", "March")
+    tab.click("Save family")
+    tab.click("Correct March (Pat)")
+    tab.type("Family name", "marsh")
+    tab.click("Save family")
+    expect tab.has_text(css("[role=alertdialog]"), "March (Pat) has no applicant.")
+    tab.click("Merge them")
+
+    expect tab.texts(css("article h3, article p"))
+      == ["Ann knows the Marsh family", "Yew: Their place as chair was released."]
+    expect tab.count(css(".childless, dialog")) == 0
+    expect_kept_off_both(school, school.ann)
+  })
+}
+
 test "whoever declared both keeps the earlier, and an old list still declares the merged family" {
   play(() => {
     school = misspelt_school()

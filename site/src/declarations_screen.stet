@@ -4,11 +4,14 @@ import extra/data_table { DataTable }
 import widgets/dialog
 import widgets/relative_time { RelativeTime }
 import ../../src/alerts { ListedAlert, ListedDeclaration }
+import ../../src/applicants { ListedFamily }
+import ./family_dialog { FamilyDialog }
 import ./layout { Shell }
 
 view DeclarationsScreen() at "/declarations" in Shell {
   live waiting = await Server.alerts.waiting()
   live register = await Server.alerts.declarations()
+  live childless = await Server.applicants.declared_without_applicants()
 
   <title>"Declarations"</title>
   <main class="flow">
@@ -27,6 +30,7 @@ view DeclarationsScreen() at "/declarations" in Shell {
       }
       for alert in @waiting { <AlertCard alert={alert}/> }
     </section>
+    if not @childless.is_empty() { <ChildlessFamilies families={@childless}/> }
     <section>
       <h2>"Register"</h2>
       <Register rows={@register}/>
@@ -60,6 +64,34 @@ view AlertCard(alert: ListedAlert) {
       "Dismiss"
     </button>
   </article>
+}
+
+view ChildlessFamilies(families: List<ListedFamily>) {
+  var correcting_id: Int? = none
+
+  <section class="childless">
+    <h2>"Declared families with no applicant"</h2>
+    <p class="muted">
+      "If one of these is a misspelling, correct it, so that its declarations cover the real family."
+    </p>
+    <ul class="list" tabindex="-1">
+      for family in families {
+        <li>
+          <div>{family.names.surname}<small>{family.names.parents}</small></div>
+          <button
+            class="ghost small"
+            aria-label="Correct {family.names.surname} ({family.names.parents})"
+            on.click={@correcting_id = family.id}
+          >
+            "Correct"
+          </button>
+        </li>
+      }
+    </ul>
+    if families.first_where(family => family.id == @correcting_id) is some(family) {
+      <FamilyDialog family={family} on.close={@correcting_id = none}/>
+    }
+  </section>
 }
 
 view Register(rows: List<ListedDeclaration>) {
