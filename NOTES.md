@@ -41,7 +41,7 @@ Declarations:
 - A panel has sat if anyone was on it once it had begun. It then can't be deleted, or gain or lose an applicant. It can be given a new date, and those who were on it stay barred.
 - Giving a new date to a panel that has begun releases anyone who is no longer free or qualified for it.
 - While a group's appeals are short, every sign-up for its panel is refused.
-- A sign-up or a move is turned back if the panel's details have changed since they were shown. So is a strike-out if the declaration has been made anew, and clearing a round if a panel or an applicant has been added.
+- A sign-up or a move is turned back if the panel's details have changed since they were shown. So is a strike-out if the declaration has been made anew or its family has been in a merge, and clearing a round if a panel or an applicant has been added.
 - Any other edit to a profile, a panel or a group is refused if it would make a held place break a rule, and so is a busy time over one's own place. An edit that only leaves an appeal short goes through.
 - Apart from a merge, the registrar's own edits raise no alert, since the top of her grid names every short panel.
 - Whether a panel has begun goes by the server's clock, which is trusted. Setting that back by over a minute can reopen one, and whoever then gives up a place isn't barred.

@@ -29,6 +29,7 @@ export mutation dismiss(_: Registrar, edit db: State, id: Int) { db.dismiss_aler
 pub data ListedDeclaration {
   declarer_id: Text,
   family_id: Int,
+  merged_ids: List<Int>,  // the families that have been merged into that one
   declarer: Text,
   family: Text,
   panels: Text,
@@ -46,6 +47,7 @@ export query declarations(registrar: Registrar, db: State) -> List<ListedDeclara
     ListedDeclaration {
       declarer_id,
       family_id,
+      merged_ids: db.ids_merged_into(family_id),
       declarer: db.name_of(declarer_id),
       family: "{family.surname} ({family.parents})",
       panels: timetable
@@ -60,8 +62,15 @@ export query declarations(registrar: Registrar, db: State) -> List<ListedDeclara
 
 // For a declaration that was made by mistake. It doesn't give back a place that was released.
 export mutation strike_out(registrar: Registrar, edit db: State, seen: Seen<ListedDeclaration>) {
-  (declarer_id, family_id) = (seen.value.declarer_id, seen.value.family_id)
+  (declarer_id, family_id) = (seen.value.declarer_id, db.current_family(seen.value.family_id))
   saved = db.declaration(User.of_staff(registrar), declarer_id, family_id) else return
+
+  // After a merge, this row may stand for their declaration of the other family too.
+  seen.check_unchanged(
+    ListedDeclaration { ..seen.value, family_id, merged_ids: db.ids_merged_into(family_id) },
+    message: "That family has been merged with another since. Check it, and try again.",
+  )
+
   seen.check_unchanged(
     ListedDeclaration { ..seen.value, note: saved.note, made_at: saved.made_at },
     message: "They have made a new declaration since. Read it, and try again.",

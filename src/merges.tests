@@ -2,7 +2,7 @@
 import calls { Edit, ExportCall, Seen }
 import tasks
 import test_tabs { css }
-import server/scenarios { kill, start, wait }
+import server/scenarios { becomes_true, kill, start, wait }
 import ../share/duty { Duty }
 import ../share/shortage { Shortage }
 import ./alerts
@@ -186,6 +186,35 @@ test "an old list still works after a second merge and a restart" {
     start([])
     school.di.client.send(from_old_list)
     expect_kept_off_both(school, school.di)
+  })
+}
+
+test "a note that's being typed isn't lost when its family is merged" with test_tabs {
+  play(() => {
+    school = misspelt_school()
+    tab = school.di.client.open_tab("/families")
+    tab.click("I know them: Marsch, Pat")
+    tab.type("How do you know them? (optional)", "neighbours")
+    merge(school)
+    expect becomes_true(5s, () => tab.count(css("tbody tr")) == 1)
+    tab.click("Declare")
+    expect families_shown(school.di) == [("Marsh", "Ben (Oak), Zara (Yew)", some("neighbours"))]
+    expect tab.count(css("dialog")) == 0
+  })
+}
+
+// Ann's mistaken declaration is the earlier, so it's the one that now stands for her true one too.
+test "a strike-out from before a merge is turned back, and loses no connection" {
+  play(() => {
+    school = misspelt_school()
+    (mistaken, known) = each(("Marsch", "Marsh"), ("Marsh", "Marsch"))
+    school.ann.declares(mistaken)
+    seen = Seen.of(school.registrar.send(Server.alerts.declarations())[0])
+    school.ann.declares(known)
+    merge(school)
+    expect school.registrar.send(Server.alerts.strike_out(seen)) fails e
+      and e.message.contains("has been merged")
+    expect_kept_off_both(school, school.ann)
   })
 }
 

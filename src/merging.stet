@@ -6,6 +6,10 @@ pub fn State.current_family(self, id: Int) -> Int {
   if @families.has(id) { id } else { @merged_into.get(id) else id }
 }
 
+pub fn State.ids_merged_into(self, family_id: Int) -> List<Int> {
+  @merged_into.all().keys().filter(id => @merged_into.get(id) == family_id)
+}
+
 pub fn State.children_of(self, family_id: Int) -> List<Applicant> {
   @panels.all().values().flat_map(panel => {
     panel.applicants.filter(child => child.family_id == family_id)
@@ -63,10 +67,7 @@ fn State.move_children(edit self, from: Int, into: Int) {
 }
 
 fn State.retire_family(edit self, from: Int, into: Int) {
-  for id in @merged_into.all().keys() {
-    if @merged_into.get(id) == from { @merged_into.put(id, into) }
-  }
-
+  for id in @ids_merged_into(from) { @merged_into.put(id, into) }
   @merged_into.put(from, into)
   @families.remove(from)
 }

@@ -9,7 +9,7 @@ import ./layout { Shell }
 
 view FamiliesScreen() at "/families" in Shell {
   live families = await Server.connections.families()
-  var declaring_id: Int? = none
+  var chosen: FamilyRow? = none
 
   live columns = [
     data_table.column("surname", "Family"),
@@ -43,13 +43,15 @@ view FamiliesScreen() at "/families" in Shell {
       view cell(family, field) {
         match field {
           "surname" => <strong>{family.surname}</strong>
-          "my_note" => <Connection family={family} on.declare={@declaring_id = family.id}/>
+          "my_note" => <Connection family={family} on.declare={@chosen = family}/>
           else => "{@table.cell_text(family, field)}"
         }
       }
     </DataTable>
-    if @families.first_where(family => family.id == @declaring_id) is some(family) {
-      <DeclareDialog family={family} on.close={@declaring_id = none}/>
+    if @chosen is some(chosen) {
+      // A family leaves the list if it's merged meanwhile, but can still be declared.
+      family = @families.first_where(listed => listed.id == chosen.id) else chosen
+      <DeclareDialog family={family} on.close={@chosen = none}/>
     }
   </main>
 }
