@@ -82,6 +82,21 @@ fn household(db: State, id: Int) -> Household {
 }
 
 export mutation merge(registrar: Registrar, edit db: State, edit tx: Tx, seen: Seen<Merger>) {
+  spec before = old db
+  spec from_id = seen.value.from.family.id
+  spec into_id = seen.value.into.family.id
+  claim succeeds
+    == (from_id != into_id
+      and before.families.has(from_id)
+      and before.families.has(into_id)
+      and seen.value == merger_of(before, from_id, into_id)
+      and before.have_no_namesakes(from_id, into_id))
+  claim if succeeds {
+    db.has_merged(from_id, into_id, before, old tx.now)
+  } else {
+    identical(db, before)
+  }
+
   (from, into) = (seen.value.from.family.id, seen.value.into.family.id)
   if from == into { fail calls.invalid("A family can't be merged with itself.") }
   seen.check_unchanged(
@@ -95,6 +110,8 @@ export mutation merge(registrar: Registrar, edit db: State, edit tx: Tx, seen: S
 
 // They would be taken for one child, who would then be listed twice.
 fn check_no_namesakes(db: State, from: Int, into: Int) {
+  claim succeeds == db.have_no_namesakes(from, into)
+
   others = db.children_of(into)
   for child in db.children_of(from) {
     if others.any(other => is_same_name(other.first_name, child.first_name)) {

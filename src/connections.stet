@@ -45,13 +45,15 @@ fn family_rows(user: User, db: State) -> List<FamilyRow> {
 
 // This takes no Seen, since a declaration has to go through however stale the screen is.
 export mutation declare(user: User, edit db: State, edit tx: Tx, family_id: Int, note: Note) {
-  spec meant = (old db).family_meant_by(family_id)
-  claim succeeds == (meant is not none)
-  claim if meant is some(id) {
+  spec id = (old db).family_meant_by(family_id) else family_id
+  claim succeeds == (old db.families).has(id)
+  claim if fails { identical(db, old db) }
+  claim if succeeds {
     db.has_recorded(user.id, id, Declaration { note, made_at: tx.now }, old db)
       and db.has_stepped_aside(user.id, id, old db, tx.now)
       and db.has_alerted(user.id, id, old db, tx.now)
       and db.keeps_places_used(old db, tx.now)
+      and db.keeps_each_record(old db, tx.now)
   }
 
   // Otherwise a store that's nearly full would refuse it, as it does a teacher's other changes.

@@ -28,6 +28,8 @@ pub fn State.declare(edit self, id: Str, family_id: Int, note: Note, now: Moment
   claim @has_stepped_aside(id, family_id, old self, now)
   claim @has_alerted(id, family_id, old self, now)
   claim @keeps_places_used(old self, now)
+  claim @is_as_sound_as(old self, now) and @keeps_each_record(old self, now)
+  claim every other: Text { @places_counted(other) <= (old self).places_counted(other) }
 
   is_repeat = @declarations.has((id, family_id))
   if not is_repeat {

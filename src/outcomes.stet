@@ -202,3 +202,130 @@ spec fn place_of(id: Str, panel: Panel) -> Duty? {
   if panel.interviewer == id { return :interviewer }
   if panel.observer == id { :observer } else { none }
 }
+
+// ## Merging
+
+pub spec fn State.have_no_namesakes(self, from: Int, into: Int) -> Bool {
+  every one_id: Int {
+    every other_id: Int {
+      if @panels.row(one_id) is some(one) and @panels.row(other_id) is some(other) {
+        every child in one.applicants {
+          every namesake in other.applicants {
+            if child.family_id == from and namesake.family_id == into {
+              spelling.key(child.first_name) != spelling.key(namesake.first_name)
+            }
+          }
+        }
+      }
+    }
+  }
+}
+
+// All that a merge does, apart from what its alerts say.
+pub spec fn State.has_merged(self, from: Int, into: Int, before: State, now: Moment) -> Bool {
+  opaque
+
+  @has_merged_declarations(from, into, before)
+    and @has_merged_panels(from, into, before, now)
+    and @has_retired(from, into, before)
+    and @keeps_places_used(before, now)
+    and identical(@colleagues, before.colleagues)
+}
+
+spec fn State.has_merged_declarations(self, from: Int, into: Int, before: State) -> Bool {
+  every id: Text {
+    every family_id: Int {
+      identical(
+        @declarations.row((id, family_id)),
+        before.merged_declaration(id, family_id, from, into),
+      )
+    }
+  }
+}
+
+// What a merge should leave of someone's word about a family.
+spec fn State.merged_declaration(
+  self,
+  id: Str,
+  family_id: Int,
+  from: Int,
+  into: Int,
+) -> Private<Declaration>? {
+  if family_id == from { return none }
+  if family_id != into { return @declarations.row((id, family_id)) }
+  match (@declarations.row((id, from)), @declarations.row((id, into))) {
+    (some(one), some(other)) => if is_earlier(id, one, other) { one } else { other }
+    (some(only), none) | (none, some(only)) => only
+    (none, none) => none
+  }
+}
+
+spec fn is_earlier(id: Str, one: Private<Declaration>, other: Private<Declaration>) -> Bool {
+  one.read(private_rows.read_as(id)) is some(first)
+    and other.read(private_rows.read_as(id)) is some(second)
+    and first.made_at < second.made_at
+}
+
+// Each child stays where they were, and just those who must leave a panel have left it.
+spec fn State.has_merged_panels(self, from: Int, into: Int, before: State, now: Moment) -> Bool {
+  every panel_id: Int {
+    match (before.panels.row(panel_id), @panels.row(panel_id)) {
+      (some(was), some(panel)) => has_moved_children(from, into, was, panel)
+        and has_only_lost_holders(Panel { ..was, applicants: panel.applicants }, panel, now)
+        and every id: Text {
+          holds_place(id, panel)
+            == (holds_place(id, was) and not before.must_leave(id, was, from, into))
+        }
+      (was, panel) => was is none and panel is none
+    }
+  }
+}
+
+spec fn has_moved_children(from: Int, into: Int, was: Panel, panel: Panel) -> Bool {
+  panel.applicants.size == was.applicants.size
+    and (every child in was.applicants { panel.applicants.has(moved(child, from, into)) })
+    and every child in panel.applicants {
+      any earlier in was.applicants { child == moved(earlier, from, into) }
+    }
+}
+
+spec fn moved(child: Applicant, from: Int, into: Int) -> Applicant {
+  if child.family_id == from { Applicant { ..child, family_id: into } } else { child }
+}
+
+// Places may have been emptied, but the same people have met the applicants.
+spec fn has_only_lost_holders(was: Panel, panel: Panel, now: Moment) -> Bool {
+  panel == Panel {
+    ..was,
+    chair: panel.chair,
+    interviewer: panel.interviewer,
+    observer: panel.observer,
+    also_sat: panel.also_sat,
+  }
+    and (every duty: Duty {
+      panel.holder(duty) is none or panel.holder(duty) == was.holder(duty)
+    })
+    and (every id in was.also_sat { panel.also_sat.has(id) })
+    and every id: Text { has_met(id, panel, now) == has_met(id, was, now) }
+}
+
+spec fn State.must_leave(self, id: Str, panel: Panel, from: Int, into: Int) -> Bool {
+  @has_declared_either(id, from, into) and (has_child_of(from, panel) or has_child_of(into, panel))
+}
+
+spec fn State.has_declared_either(self, id: Str, from: Int, into: Int) -> Bool {
+  @declarations.has((id, from)) or @declarations.has((id, into))
+}
+
+// Only `from` has gone, and each id that meant it now means `into`.
+spec fn State.has_retired(self, from: Int, into: Int, before: State) -> Bool {
+  before.families.has(from)
+    and @families.has(into)
+    and @merged_into.row(from) == into
+    and every id: Int {
+      identical(@families.row(id), if id == from { none } else { before.families.row(id) })
+        and if before.family_meant_by(id) is some(meant) {
+          @family_meant_by(id) == if meant == from { into } else { meant }
+        }
+    }
+}

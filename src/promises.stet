@@ -84,6 +84,48 @@ spec fn State.remembers_who_met_whom(self, before: State, now: Moment) -> Bool {
   }
 }
 
+spec fn State.has_no_namesake_elsewhere(self, panel_id: Int, child: Applicant) -> Bool {
+  every other_id: Int {
+    if other_id != panel_id and @panels.row(other_id) is some(panel) {
+      every other in panel.applicants {
+        other.family_id != child.family_id
+          or spelling.key(other.first_name) != spelling.key(child.first_name)
+      }
+    }
+  }
+}
+
+spec fn State.was_saved_before_merge(
+  self,
+  key: (Text, Int),
+  row: Private<Declaration>,
+  before: State,
+) -> Bool {
+  any from: Int {
+    before.families.has(from)
+      and @current_family(from) == key.1
+      and before.declarations.row((key.0, from)) == row
+  }
+}
+
+spec fn State.keeps_declarers_of(self, family_id: Int, before: State) -> Bool {
+  every id: Text {
+    if before.declarations.has((id, family_id)) {
+      @family_meant_by(family_id) is some(into) and @declarations.has((id, into))
+    }
+  }
+}
+
+pub spec fn State.keeps_each_record(self, before: State, now: Moment) -> Bool {
+  every panel_id: Int {
+    if before.panels.row(panel_id) is some(was) {
+      @panels.row(panel_id) is some(panel)
+        and panel.keeps_record_of(was, now)
+        and @keeps_children_of(was, panel)
+    }
+  }
+}
+
 // A child is still the same child once their family has been merged into another.
 spec fn State.still_lists(self, child: Applicant, panel: Panel) -> Bool {
   panel.applicants.has(child)

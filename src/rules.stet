@@ -73,11 +73,10 @@ pub State is saved_state.Stored {
 
     sitters_stay_barred = panels.all_changes(before.panels, (_, was, changed) => {
       earlier = was else return true
-      if not earlier.has_sat(now) { return true }
-      panel = changed else return false
-      panel.keeps_record_of(earlier, now) and earlier.applicants.all(child => {
-        panel.applicants.has(child) or panel.applicants.has(after.as_merged(child))
-      })
+      not earlier.has_sat(now)
+        or (changed is some(panel)
+          and panel.keeps_record_of(earlier, now)
+          and after.keeps_children_of(earlier, panel))
     })
 
     kept_record = tx.keeps_rule(
@@ -95,9 +94,7 @@ pub State is saved_state.Stored {
     // Otherwise its members would be barred from the appeal of a child whom they never met.
     sat_groups_are_closed = panels.all_changes(before.panels, (_, was, changed) => {
       (some(earlier), some(panel)) = (was, changed) else return true
-      not earlier.has_sat(now) or panel.applicants.all(child => {
-        earlier.applicants.has(child) or after.had_before_merge(earlier, child)
-      })
+      not earlier.has_sat(now) or panel.applicants.all(child => after.was_listed(child, earlier))
     })
 
     kept_closed =
@@ -107,14 +104,9 @@ pub State is saved_state.Stored {
     // The bar is kept for each group, so it only covers a child who is in no other.
     joins_one_group = panels.all_changes(before.panels, (panel_id, was, changed) => {
       panel = changed else return true
-      panel.applicants.all(child => {
-        was?.applicants.has(child) == true
-          or after.is_only_with(panel_id, child)
-          // A merge needn't mend two look-alike names that were already saved in one family.
-          or (was is some(earlier)
-            and after.had_before_merge(earlier, child)
-            and before.is_only_with(panel_id, child))
-      })
+      panel.applicants.all(
+        child => was?.applicants.has(child) == true or after.may_join(panel_id, child, before)
+      )
     })
 
     kept_groups = tx.keeps_rule("a child is in only one group", joins_one_group)
@@ -140,11 +132,8 @@ pub State is saved_state.Stored {
     )
     proved require kept_own_word
 
-    declarations_follow = families.all_changes(before.families, (id, _, changed) => {
-      into = after.current_family(id)
-      changed is not none or before.declarations.all().keys().all(key => {
-        key.1 != id or (families.has(into) and declarations.has((key.0, into)))
-      })
+    declarations_follow = families.all_changes(before.families, (id, was, changed) => {
+      was is none or changed is not none or after.has_taken_over(id, before)
     })
 
     kept_declarations = tx.keeps_rule(
@@ -170,18 +159,51 @@ fn State.as_merged(self, child: Applicant) -> Applicant {
   Applicant { ..child, family_id: @current_family(child.family_id) }
 }
 
-fn State.had_before_merge(self, earlier: Panel, child: Applicant) -> Bool {
-  earlier.applicants.any(other => @as_merged(other) == child)
+fn State.keeps_children_of(self, earlier: Panel, panel: Panel) -> Bool {
+  earlier.applicants.all(
+    child => panel.applicants.has(child) or panel.applicants.has(@as_merged(child))
+  )
+}
+
+// Whether a panel had this child, perhaps in a family that has now been merged.
+fn State.was_listed(self, child: Applicant, earlier: Panel) -> Bool {
+  earlier.applicants.any(other => other == child or @as_merged(other) == child)
 }
 
 // Whether a row is just what this declarer had saved for a family that's now merged into this one.
 fn State.is_carried_over(self, key: (Text, Int), row: Private<Declaration>, before: State) -> Bool {
+  claim result == @was_saved_before_merge(key, row, before)
+
   before.families.all().keys().any(from => {
     @current_family(from) == key.1 and before.declarations.get((key.0, from)) == row
   })
 }
 
+// Whether all who had declared a family have declared the one that it's now merged into.
+fn State.has_taken_over(self, family_id: Int, before: State) -> Bool {
+  claim result == @keeps_declarers_of(family_id, before)
+
+  into = @current_family(family_id)
+  before.declarations.all().keys().all(key => {
+    key.1 != family_id or (@families.has(into) and @declarations.has((key.0, into)))
+  })
+}
+
+// A child who is merged into a family is only compared with those who were in it already, so that
+// two look-alike names that were once saved as siblings can't stop a merge.
+fn State.may_join(self, panel_id: Int, child: Applicant, before: State) -> Bool {
+  claim if @is_merged_safely(panel_id, child, before) { result }
+
+  if before.panels.get(panel_id) is some(earlier) and @was_listed(child, earlier) {
+    return before.is_only_with(panel_id, child)
+  }
+
+  @is_only_with(panel_id, child)
+}
+
 fn State.is_only_with(self, panel_id: Int, child: Applicant) -> Bool {
+  claim result == @has_no_namesake_elsewhere(panel_id, child)
+
   @panels.all().keys().all(other_id => {
     panel = @panels.get(other_id) else return true
     other_id == panel_id or panel.applicants.all(other => {

@@ -5,6 +5,7 @@ part brief
 part declaring
 part loads
 part merging
+part merging_proof
 part outcomes
 part promises
 part reserve

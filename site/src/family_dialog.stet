@@ -17,6 +17,8 @@ pub view FamilyDialog(family: ListedFamily, on.close) {
         names = @draft.value() else return
         if await Server.applicants.merger(family.id, names) is some(merger) {
           if not await confirm_merge(merger) { return }
+
+          // allow(unchecked-edit): this is the very value that the question described.
           await Server.applicants.merge(Seen.of(merger))
         } else {
           await Server.applicants.correct_family(family.id, form)
