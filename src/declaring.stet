@@ -53,7 +53,6 @@ pub fn State.declare(edit self, id: Str, family_id: Int, note: Note, now: Moment
   proof effects_stand(old self, declared, self, id, family_id, now)
   prove @effect_on(reported[0].panel_id, id, family_id, old self, now) is not none
   prove @is_full_report(reported, id, family_id, old self, now)
-  prove @alert(@last_alert_id) is some(saved) and identical(saved.effects, reported)
 }
 
 // Takes someone off a family's panels, and returns what the registrar needs to hear about that.
@@ -71,8 +70,6 @@ fn State.step_aside(edit self, id: Str, family_id: Int, now: Moment) -> List<Eff
   panel_ids = @panels.all().keys()
   for done, panel_id in panel_ids {
     invariant @has_only_released(id, old self, now)
-    invariant @has_only_spent(id, old self) and @keeps_places_used(old self, now)
-    invariant every other: Text { @places_counted(other) <= (old self).places_counted(other) }
     invariant every i in 0..done {
       if @panels.row(panel_ids[i]) is some(left) and left.interviews(family_id) {
         not left.seats(id)

@@ -75,6 +75,9 @@ fn State.merge_declarations(edit self, registrar: Registrar, from: Int, into: In
     }
 
     @declare(id, from, "", now)
+
+    // With this step halfway, the proof needs no long search.
+    prove @has_only_unseated(from, into, before, now)
     @declare(id, into, "", now)
   }
 

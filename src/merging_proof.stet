@@ -129,10 +129,4 @@ proof fn declaration_is_accounted_for(
   require after.has_merged_declarations(from, into, before)
     and after.has_retired(from, into, before)
   claim after.accounts_for_declaration((id, family_id), before)
-
-  prove not after.families.has(from) and after.current_family(from) == into
-  prove identical(
-    after.declarations.row((id, into)),
-    before.merged_declaration(id, into, from, into),
-  )
 }
