@@ -47,7 +47,7 @@ pub fn Obstacle.hint(self) -> Text {
     :not_senior => "Senior staff"
     :other_subject(subject) => "{subject.label} teachers"
     :clash => "Clashes with your place"
-    :standing_in => "You're standing in"
+    :standing_in => "Standing in elsewhere"
     :busy => "You're busy"
     :at_cap => "You're at your cap"
   }

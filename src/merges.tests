@@ -78,6 +78,29 @@ test "correcting a misspelt family to the real one keeps its declarations" with 
   })
 }
 
+test "the form says why a name, or a merge, is refused, and can be sent again" with test_tabs {
+  play(() => {
+    school = misspelt_school()
+    tab = school.registrar.open_tab("/timetable/{school.yew.id}")
+    tab.click("Correct Zara Marsch's family")
+    tab.type("Family name", "x".repeat(61))
+    tab.click("Save family")
+    expect tab.is_visible("Enter a name of up to 60 characters.")
+
+    tab.type("Family name", "Marsh")
+    tab.click("Save family")
+    school.registrar.send(Server.applicants.add(school.oak.id, pats_child("Zara Marsh")))
+    wait(5s)
+    tab.click("Merge them")
+    expect tab.is_visible("One of those families has just changed. Check them, and try again.")
+
+    tab.click("Save family")
+    expect tab.has_text(css("[role=alertdialog]"), "Marsh (Pat) has Ben and Zara.")
+    tab.click("Merge them")
+    expect tab.is_visible("Both families have a child called Zara. Nothing was merged.")
+  })
+}
+
 test "a declaration covers the merged family, with its note and date, and stays private" {
   play(() => {
     school = misspelt_school()

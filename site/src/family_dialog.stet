@@ -14,8 +14,8 @@ pub view FamilyDialog(family: ListedFamily, on.close) {
       edits={edit @draft}
       key={family.id}
       on.submit={
-        names = @draft.value() else return
-        if await Server.applicants.merger(family.id, names) is some(merger) {
+        // allow(unchecked-edit): this only asks whether another family has the names.
+        if await Server.applicants.merger(family.id, form) is some(merger) {
           if not await confirm_merge(merger) { return }
 
           // allow(unchecked-edit): this is the very value that the question described.
