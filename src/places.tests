@@ -4,6 +4,7 @@ import tasks
 import server/scenarios { anonymous, kill, start, wait }
 import ./grid
 import ./main { play }
+import ./people
 import ./scene { misspelt_school, open_school, put_off_oak, sign_up_call }
 import ./school_time { slot }
 import ./sitting { Details }
@@ -131,6 +132,17 @@ test "only the registrar acts for someone else, and she's held to the same rules
     ] {
       expect ed.send(call) fails e and e.kind is :forbidden
     }
+  })
+}
+
+test "someone who has been disabled can't move a place" {
+  play(() => {
+    school = open_school()
+    ann = school.ann
+    ann.takes(school.oak, :chair)
+    school.registrar.send(Server.people.disable(ann.id))
+    moving = Server.places.move(ann.id, school.oak.id, Seen.of(school.yew), :chair)
+    expect ann.client.send(moving) fails e and e.kind is :signed_out
   })
 }
 
