@@ -132,13 +132,14 @@ pub State is saved_state.Stored {
     )
     proved require kept_own_word
 
-    declarations_follow = families.all_changes(before.families, (id, was, changed) => {
-      was is none or changed is not none or after.has_taken_over(id, before)
-    })
+    declarations_follow = after.is_round_empty()
+      or families.all_changes(before.families, (id, was, changed) => {
+        was is none or changed is not none or after.has_taken_over(id, before)
+      })
 
     kept_declarations = tx.keeps_rule(
       "a declared family only goes by a merge, which takes its declarations along",
-      after.is_round_empty() or declarations_follow,
+      declarations_follow,
     )
     proved require kept_declarations
 
