@@ -39,7 +39,7 @@ Declarations:
 - The registrar can record a stand-in on a panel that has begun, or that has sat and been given a new date. That bars them from its appeals for good, and doesn't count toward their cap. It's never refused for a clash, and takes away no place.
 - A stand-in who is recorded on a panel that has begun isn't free during it, until it's given a new date.
 - A panel has sat if anyone was on it once it had begun. It then can't be deleted, or gain or lose an applicant. It can be given a new date, and those who were on it stay barred.
-- Giving a new date to a panel that has begun releases anyone who is no longer free or qualified for it.
+- Giving a new date to a panel that has begun releases anyone who has another place or a busy time then, or is no longer qualified for it.
 - While a group's appeals are short, every sign-up for its panel is refused.
 - A sign-up or a move is turned back if the panel's details have changed since they were shown. So is a strike-out if the declaration has been made anew or its family has been in a merge, and clearing a round if a panel or an applicant has been added.
 - Any other edit to a profile, a panel or a group is refused if it would make a held place break a rule, and so is a busy time over one's own place. An edit that only leaves an appeal short goes through.
