@@ -28,6 +28,7 @@ pub fn State.declare(edit self, id: Str, family_id: Int, note: Note, now: Moment
   claim @has_stepped_aside(id, family_id, old self, now)
   claim @has_alerted(id, family_id, old self, now)
   claim @keeps_places_used(old self, now)
+  claim @has_only_added(old self)
   claim @is_as_sound_as(old self, now) and @keeps_each_record(old self, now)
   claim every other: Text { @places_counted(other) <= (old self).places_counted(other) }
 

@@ -74,11 +74,12 @@ fn State.merge_declarations(edit self, registrar: Registrar, from: Int, into: In
       @is_clear_of(declarers[i].0, from) and @is_clear_of(declarers[i].0, into)
     }
 
+    spec at_start = self
     @declare(id, from, "", now)
-
-    // With this step halfway, the proof needs no long search.
-    prove @has_only_unseated(from, into, before, now)
+    proof unseating_adds_up(before, at_start, self, from, into, id, from, now)
+    spec halfway = self
     @declare(id, into, "", now)
+    proof unseating_adds_up(before, halfway, self, from, into, id, into, now)
   }
 
   for done, (id, _) in declarers {

@@ -38,6 +38,25 @@ spec fn State.has_only_unseated(self, from: Int, into: Int, before: State, now: 
     }
 }
 
+// That stays true when one of those people declares either family.
+proof fn unseating_adds_up(
+  before: State,
+  was: State,
+  after: State,
+  from: Int,
+  into: Int,
+  id: Text,
+  family_id: Int,
+  now: Moment,
+) {
+  require was.has_only_unseated(from, into, before, now)
+  require before.has_declared_either(id, from, into) and (family_id == from or family_id == into)
+  require after.has_stepped_aside(id, family_id, was, now)
+  require after.has_only_added(was) and after.keeps_places_used(was, now)
+  require every other: Text { after.places_counted(other) <= was.places_counted(other) }
+  claim after.has_only_unseated(from, into, before, now)
+}
+
 spec fn State.differs_only_in_declarations_of(self, from: Int, into: Int, before: State) -> Bool {
   every id: Text {
     every family_id: Int {
