@@ -273,11 +273,15 @@ pub fn Model.after(take self, step: Step) -> Model? {
     :reschedule(group, time) if time != @plan(group).time and time.starts() <= @hour => return none
     :reschedule(group, time) => {
       had_begun = @has_begun(group)
-      if time != @plan(group).time { @standing_in.retain(it => it.1 != group) }
+      if time == @plan(group).time { return self }
+      @standing_in.retain(it => it.1 != group)
       @plans[Int(group)].time = time
-      if had_begun {
-        @seats = @seats.filter(seat => seat.group != group or @is_fair(seat))
-      }
+      absent = @seats.filter(seat => {
+        seat.group == group and (not @is_fair(seat) or @stands_in_during(seat.who, time))
+      })
+
+      if not had_begun and not absent.is_empty() { return none }
+      @seats.retain(seat => not absent.has(seat))
     }
     :switch_subject(group) => @plans[Int(group)].is_maths = not @plan(group).is_maths
     :add_child(group, child) => {

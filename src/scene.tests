@@ -108,6 +108,11 @@ pub fn put_off_oak(school: School) {
   _ = school.registrar.send(Server.timetable.update(school.oak.id, Edit.of(was, details)))
 }
 
+pub fn moving(panel: Sitting, day: Str, from: Str, to: Str) -> ExportCall<Details> {
+  details = Details { ..panel.details, slot: slot(day, from, to) }
+  Server.timetable.update(panel.id, Edit.of(panel.details, details))
+}
+
 pub fn sign_up_call(person: Teacher, panel: Sitting, duty: Duty) -> ExportCall<()> {
   Server.places.sign_up(person.id, Seen.of(panel), duty)
 }

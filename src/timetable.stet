@@ -61,18 +61,20 @@ export mutation update(
   panel = db.panel(id)
   Details { name, subject, room, slot } = change.over(Sitting(id, panel).details)
   var edited = Panel { ..panel, name, subject, room, span: school_time.span_of(slot) }
-  if edited.span != panel.span {
+  is_moved = edited.span != panel.span
+  if is_moved {
     check_is_coming(edited.span, tx.now)
     edited.stand_ins.clear()
     if panel.has_begun(tx.now) {
       edited.record_holders()
+      db.put_panel(id, edited)  // so that standing in on this very panel isn't taken for a clash
       edited = without_absentees(db, id, edited, tx.now)
     }
   }
 
   db.put_panel(id, edited)
   for duty in Duty.all {
-    if objection(db, id, edited, duty, tx.now) is some(reason) {
+    if objection(db, id, edited, duty, tx.now, is_moved) is some(reason) {
       fail calls.invalid("{reason} Release their place first.")
     }
   }
@@ -94,16 +96,27 @@ fn without_absentees(db: State, panel_id: Int, panel: Panel, now: Moment) -> Pan
 
   var rest = copy panel
   for duty in Duty.all {
-    if objection(db, panel_id, panel, duty, now) is not none { rest.set_holder(duty, none) }
+    if objection(db, panel_id, panel, duty, now, is_moved: true) is not none {
+      rest.set_holder(duty, none)
+    }
   }
 
   rest
 }
 
-// Why a place's holder couldn't keep it, if the panel were saved like this.
-fn objection(db: State, panel_id: Int, panel: Panel, duty: Duty, now: Moment) -> Text? {
+// Why a place's holder couldn't keep it, if the panel were saved like this. A stand-in can be
+// recorded over a place that they hold, so standing in only counts against a new time.
+fn objection(
+  db: State,
+  panel_id: Int,
+  panel: Panel,
+  duty: Duty,
+  now: Moment,
+  is_moved: Bool,
+) -> Text? {
   id = try panel.holder(duty)
-  if not db.is_only_engagement(id, panel_id, panel) {
+  if not db.is_only_engagement(id, panel_id, panel)
+      or (is_moved and db.stands_in_during(id, panel.span)) {
     return "{db.name_of(id)} isn't free at that time."
   }
 

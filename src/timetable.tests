@@ -7,7 +7,7 @@ import ./grid
 import ./main { play }
 import ./people
 import ./places
-import ./scene { child, open_school, put_off_oak }
+import ./scene { child, moving, open_school, put_off_oak }
 
 test "the registrar adds a panel, is told of her mistakes, edits it and deletes it"
     with scenarios, test_tabs {
@@ -138,5 +138,46 @@ test "a panel that has begun can be put off though a member has left, or is busy
     oak = school.registrar.send(Server.grid.whole()).columns.last() else never
     expect oak.empty_duties == [:interviewer, :observer]
     expect oak.appeal_chairs == ["Bo", "Cy"] and oak.appeal_others == ["Ed"]
+  })
+}
+
+test "a panel can't be moved to a time when a member is standing in on another" with scenarios {
+  play(() => {
+    school = open_school()
+    (registrar, di) = (school.registrar, school.di)
+    di.takes(school.yew, :observer)
+    wait(24h + 15m)
+    registrar.send(Server.places.record_stand_in(di.id, school.oak.id))
+    expect registrar.send(moving(school.yew, "2027-03-02", "10:00", "11:00")) fails e
+      and e.message == "Di isn't free at that time. Release their place first."
+    _ = registrar.send(moving(school.yew, "2027-03-02", "11:00", "12:00"))
+  })
+}
+
+test "standing in on another panel stops no edit that keeps the time" with scenarios {
+  play(() => {
+    school = open_school()
+    (registrar, was) = (school.registrar, school.elm.details)
+    school.di.takes(school.elm, :observer)
+    wait(24h + 15m)
+    registrar.send(Server.places.record_stand_in(school.di.id, school.oak.id))
+    edited = Details { ..was, room: "Library" }
+    expect registrar.send(Server.timetable.update(school.elm.id, Edit.of(was, edited))) == edited
+  })
+}
+
+test "a begun panel's new time releases someone who is standing in elsewhere, and nobody else"
+    with scenarios {
+  play(() => {
+    school = open_school()
+    (registrar, oak) = (school.registrar, school.oak)
+    school.ann.takes(oak, :chair)
+    school.di.takes(oak, :observer)
+    wait(25h)
+    registrar.send(Server.places.record_stand_in(school.ann.id, oak.id))
+    registrar.send(Server.places.record_stand_in(school.di.id, school.elm.id))
+    _ = registrar.send(moving(oak, "2027-03-02", "10:30", "11:30"))
+    moved = registrar.send(Server.grid.whole()).columns[1]
+    expect moved.sitting.id == oak.id and moved.empty_duties == [:interviewer, :observer]
   })
 }
