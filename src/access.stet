@@ -157,3 +157,16 @@ pub fn State.reserve_for(self, _: Registrar, panel: Panel) -> Reserve {
     shortage: @shortage(panel),
   }
 }
+
+// ## Appeals
+
+pub fn State.appeal_for(self, _: Registrar, child_id: Int) -> Appeal { @appeal(child_id) }
+
+// Every appeal with its child's id, earliest first.
+pub fn State.hearings(self, _: Registrar) -> List<(Int, Appeal)> {
+  @appeals.all().to_list().sorted_by(((_, appeal)) => appeal.span.starts)
+}
+
+pub fn State.has_appeal_from(self, _: Registrar, panel_id: Int) -> Bool {
+  @appeals.all().values().any(appeal => appeal.panel_id == panel_id)
+}

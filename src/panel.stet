@@ -49,6 +49,8 @@ pub fn Panel.involves(self, id: Str) -> Bool { @seats(id) or @also_sat.has(id) }
 
 pub fn Panel.has_begun(self, now: Moment) -> Bool { now >= @span.starts }
 
+pub fn Panel.is_over(self, now: Moment) -> Bool { @has_sat(now) and now >= @span.ends }
+
 pub fn Panel.was_met_by(self, id: Str, now: Moment) -> Bool {
   @also_sat.has(id) or (@seats(id) and @has_begun(now))
 }
@@ -62,6 +64,8 @@ pub fn Panel.interviews(self, family_id: Int) -> Bool {
 
   @applicants.any(applicant => applicant.family_id == family_id)
 }
+
+pub fn Panel.lists(self, child_id: Int) -> Bool { @applicants.any(child => child.id == child_id) }
 
 // Empties someone's place. Once the panel has begun they've met its applicants, so they stay
 // barred.

@@ -4,6 +4,7 @@ import server/http
 import ./account
 import ./account_mail
 import ./alerts
+import ./appeals
 import ./applicants
 import ./board
 import ./busy_times
@@ -26,6 +27,7 @@ pub fn config() -> http.Config {
 pub fn add(edit router: backend.Router) {
   account.add_routes(edit router)
   alerts.add_routes(edit router)
+  appeals.add_routes(edit router)
   applicants.add_routes(edit router)
   board.add_routes(edit router)
   busy_times.add_routes(edit router)

@@ -17,6 +17,7 @@ pub State is saved_state.Stored {
       declarations,
       alerts,
       spent_places,
+      appeals: _,
       last_id: _,
       last_alert_id,
     } = after

@@ -1,9 +1,10 @@
 // A small school on a running server, for the scenes.
 import calls { Edit, ExportCall, Seen }
-import server/scenarios { TestClient }
+import server/scenarios { TestClient, move_clock }
 import ../share/duty { Duty }
 import ../share/subject { Subject }
 import ./account { signed_in }
+import ./appeals { Booking, Hearing }
 import ./applicants { NewApplicant }
 import ./colleague { Cap, Profile }
 import ./connections
@@ -71,6 +72,52 @@ pub fn misspelt_school(anns_cap: Cap = 3) -> School {
     elm,
     yew,
   }
+}
+
+pub const monday = "2027-03-08"
+
+// The same people again, at 08:00 on Wednesday 3 March. Ann chaired Oak alone yesterday, which had
+// Ben Marsh and Ada Okafor. On Monday, Yew sees Cal Singh from 09:00 to 10:00, and Elm sees Dev Rao
+// from 10:30 to 11:30. Ben's appeal is to be heard between 09:30 and 10:30.
+pub fn appealing_school() -> (School, Hearing) {
+  registrar = signed_in("registrar")
+  oak = add_panel(registrar, "Oak", "2027-03-02", "09:00", "11:00", [])
+  for name in ["Ben Marsh", "Ada Okafor"] {
+    registrar.send(Server.applicants.add(oak.id, pats_child(name)))
+  }
+
+  school = School {
+    ann: teacher("Ann", :maths, is_senior: true, cap: 3),
+    bo: teacher("Bo", :maths, is_senior: true, cap: 3),
+    cy: teacher("Cy", :maths, is_senior: true, cap: 3),
+    di: teacher("Di", :maths, is_senior: false, cap: 3),
+    ed: teacher("Ed", :maths, is_senior: false, cap: 3),
+    yew: add_panel(registrar, "Yew", monday, "09:00", "10:00", ["Cal Singh"]),
+    elm: add_panel(registrar, "Elm", monday, "10:30", "11:30", ["Dev Rao"]),
+    registrar,
+    oak,
+  }
+
+  school.ann.takes(oak, :chair)
+  move_clock(47h)
+  bens = school.lodges(oak, "Ben Marsh", booking(monday, "09:30", "10:30"))
+  (school, bens)
+}
+
+pub fn booking(day: Str, from: Str, to: Str) -> Booking {
+  Booking { room: "Study", slot: slot(day, from, to) }
+}
+
+pub fn School.lodges(self, panel: Sitting, name: Str, booking: Booking) -> Hearing {
+  group = @registrar.send(Server.applicants.group(panel.id))
+  id = group.first_where(it => it.name == name)?.id else never
+  @registrar.send(Server.appeals.lodge(id, booking))
+  Hearing { id, booking }
+}
+
+pub fn School.moves(self, hearing: Hearing, to: Booking) -> Hearing {
+  moving_it = Server.appeals.move(hearing.id, Edit.of(hearing.booking, to))
+  Hearing { id: hearing.id, booking: @registrar.send(moving_it) }
 }
 
 fn teacher(name: Str, subject: Subject, is_senior: Bool, cap: Cap = 2) -> Teacher {

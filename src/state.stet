@@ -4,6 +4,7 @@ part access
 part brief
 part declaring
 part loads
+part lodging
 part merging
 part merging_proof
 part outcomes
@@ -23,6 +24,7 @@ import server/store
 import ../share/duty { Duty }
 import ../share/obstacle { Obstacle }
 import ../share/shortage { Shortage }
+import ./appeal { Appeal }
 import ./colleague { Colleague, Name, Profile }
 import ./panel { Applicant, Panel }
 import ./roles { Registrar, Role }
@@ -62,6 +64,9 @@ pub type State {
 
   // How many places each person has sat in, and then lost to a declaration. It's as secret as that.
   spent_places: store.Table<Text, Size> = store.Table(),
+
+  // By the child's id. An appeal is kept from teachers, so it mustn't use up an id of its own.
+  appeals: store.Table<Int, Appeal> = store.Table(),
 
   last_id: Int = 0,
   last_alert_id: Int = 0,
@@ -103,6 +108,7 @@ pub fn State.clear_round(edit self) {
   @declarations.clear()
   @alerts.clear()
   @spent_places.clear()
+  @appeals.clear()
 }
 
 pub const database = saved_state.Database<State>.new()

@@ -7,7 +7,6 @@ import ./panel { Panel }
 import ./roles { Registrar }
 import ./school_time
 import ./sitting { Details, Sitting }
-import ./span { Span }
 import ./state { nobody_has_met, State }
 
 pub data ListedPanel { sitting: Sitting, applicants: Text, has_begun: Bool, has_sat: Bool }
@@ -34,7 +33,7 @@ export query one(_: Registrar, db: State, now: Now, id: Int) -> ListedPanel {
 export mutation add(_: Registrar, edit db: State, edit tx: Tx, details: Details) -> Int {
   Details { name, subject, room, slot } = details
   span = school_time.span_of(slot)
-  check_is_coming(span, tx.now)
+  span.check_is_coming(tx.now)
   id = db.new_id()
   if db.panels.has(id) { panic("ids are never reused") }
   db.put_panel(id, Panel { name, subject, room, span })
@@ -45,7 +44,7 @@ export mutation add(_: Registrar, edit db: State, edit tx: Tx, details: Details)
 // whether its members met the applicants, so they stay barred from the appeals. Its places
 // can't be released beforehand, so this releases any whose holder couldn't sit on the new date.
 export mutation update(
-  _: Registrar,
+  registrar: Registrar,
   edit db: State,
   edit tx: Tx,
   id: Int,
@@ -63,7 +62,11 @@ export mutation update(
   var edited = Panel { ..panel, name, subject, room, span: school_time.span_of(slot) }
   is_moved = edited.span != panel.span
   if is_moved {
-    check_is_coming(edited.span, tx.now)
+    if db.has_appeal_from(registrar, id) {
+      fail calls.invalid("One of this panel's children has an appeal, so its date can't change.")
+    }
+
+    edited.span.check_is_coming(tx.now)
     edited.stand_ins.clear()
     if panel.has_begun(tx.now) {
       edited.record_holders()
@@ -80,10 +83,6 @@ export mutation update(
   }
 
   Sitting(id, edited).details
-}
-
-fn check_is_coming(span: Span, now: Moment) {
-  if span.starts <= now { fail calls.invalid("That time has already passed.") }
 }
 
 fn without_absentees(db: State, panel_id: Int, panel: Panel, now: Moment) -> Panel {

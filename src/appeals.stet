@@ -1,0 +1,66 @@
+// The registrar's appeals. An appeal has the id of its child.
+import calls { Edit, Seen }
+import fields
+import server/backend { Now, Tx }
+import ./appeal { Appeal }
+import ./colleague { Name }
+import ./roles { Registrar }
+import ./school_time { Slot }
+import ./state { State }
+
+pub data Booking { room: Name, slot: Slot }
+
+// The page passes this back, so that nothing is decided about a hearing that has since been moved.
+pub data Hearing { key id: Int, booking: Booking }
+
+pub fn Hearing.new(id: Int, appeal: Appeal) -> Hearing {
+  Hearing { id, booking: Booking { room: appeal.room, slot: school_time.slot_of(appeal.span) } }
+}
+
+pub data ListedAppeal { hearing: Hearing, child: Text, panel: Text, has_begun: Bool }
+
+pub ListedAppeal is fields.Fields
+
+export query list(registrar: Registrar, db: State, now: Now) -> List<ListedAppeal> {
+  db.hearings(registrar).map(((id, appeal)) => ListedAppeal {
+    hearing: Hearing(id, appeal),
+    child: db.appellant_name(id, appeal),
+    panel: db.panel(appeal.panel_id).name,
+    has_begun: appeal.has_begun(now),
+  })
+}
+
+pub data Appellant { key id: Int, name: Text, panel: Text }
+
+// The children for whom an appeal could be lodged.
+export query appellants(registrar: Registrar, db: State, now: Now) -> List<Appellant> {
+  lodged = Set.of(db.hearings(registrar).map(it => it.0))
+  db.timetable().filter(((_, panel)) => panel.is_over(now)).flat_map(((_, panel)) => {
+    panel.applicants
+      .filter(child => not lodged.has(child.id))
+      .map(child => Appellant { id: child.id, name: db.full_name(child), panel: panel.name })
+  })
+}
+
+export mutation lodge(_: Registrar, edit db: State, edit tx: Tx, child_id: Int, booking: Booking) {
+  db.lodge(child_id, booking.room, school_time.span_of(booking.slot), tx.now)
+}
+
+export mutation move(registrar: Registrar, edit db: State, edit tx: Tx, id: Int, change: Edit<Booking>) -> Booking {
+  booking = change.over(Hearing(id, db.appeal_for(registrar, id)).booking)
+  db.move_hearing(id, booking.room, school_time.span_of(booking.slot), tx.now)
+  Hearing(id, db.appeal_for(registrar, id)).booking
+}
+
+export mutation withdraw(registrar: Registrar, edit db: State, edit tx: Tx, seen: Seen<Hearing>) {
+  check_as_shown(registrar, db, seen)
+  db.withdraw_appeal(seen.value.id, tx.now)
+}
+
+fn check_as_shown(registrar: Registrar, db: State, seen: Seen<Hearing>) {
+  id = seen.value.id
+  seen.check_unchanged(
+    Hearing(id, db.appeal_for(registrar, id)),
+    message: "That hearing has just been moved. Check it, and try again.",
+  )
+}
