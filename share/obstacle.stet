@@ -10,6 +10,7 @@ pub type Obstacle =
   | taken
   | clash
   | standing_in
+  | hearing
   | busy
   | at_cap
   | no_reserve
@@ -30,6 +31,7 @@ pub fn Obstacle.explain(self, name: Str?) -> Text {
     :taken => "This place has been taken."
     :clash => "{they_have} another place at this time."
     :standing_in => "{they_are} standing in on another panel at this time."
+    :hearing => "{they_have} an appeal to hear at this time."
     :busy => "{they_are} busy at this time."
     :at_cap => "{they_have} reached the cap on places."
 
@@ -48,6 +50,7 @@ pub fn Obstacle.hint(self) -> Text {
     :other_subject(subject) => "{subject.label} teachers"
     :clash => "Clashes with your place"
     :standing_in => "Standing in elsewhere"
+    :hearing => "Clashes with your hearing"
     :busy => "You're busy"
     :at_cap => "You're at your cap"
   }

@@ -170,3 +170,28 @@ pub fn State.hearings(self, _: Registrar) -> List<(Int, Appeal)> {
 pub fn State.has_appeal_from(self, _: Registrar, panel_id: Int) -> Bool {
   @appeals.all().values().any(appeal => appeal.panel_id == panel_id)
 }
+
+// The ids of those who could be given a seat.
+pub fn State.candidates(
+  self,
+  _: Registrar,
+  child_id: Int,
+  appeal: Appeal,
+  seat: AppealSeat,
+  now: Moment,
+) -> List<Text> {
+  @colleagues.all().keys().filter(id => @hindrance(id, child_id, appeal, seat, now) is none)
+}
+
+// Whether anyone could be given an empty seat, if the hearing were at a time that suited them.
+pub fn State.suits_anyone(
+  self,
+  _: Registrar,
+  child_id: Int,
+  appeal: Appeal,
+  seat: AppealSeat,
+  now: Moment,
+) -> Bool {
+  moved = appeal.ready_to_move(now)
+  @colleagues.all().keys().any(id => @lasting_hindrance(id, child_id, moved, seat) is none)
+}

@@ -1,8 +1,66 @@
-// A child's appeal, with its hearing.
+// A child's appeal, with its hearing and its two seats.
+import ../share/appeal_seat { AppealSeat }
+import ../share/obstacle { Obstacle }
 import ./colleague { Name }
 import ./span { Span }
 
-// `panel_id` is the panel that interviewed the child.
-pub data Appeal { panel_id: Int, room: Name, span: Span }
+pub data Appeal {
+  panel_id: Int,  // the panel that interviewed the child
+  room: Name,
+  span: Span,
+
+  // Each seat has its holder's id.
+  chair: Text? = none,
+  colleague: Text? = none,
+}
 
 pub fn Appeal.has_begun(self, now: Moment) -> Bool { now >= @span.starts }
+
+pub fn Appeal.holder(self, seat: AppealSeat) -> Text? {
+  match seat {
+    :chair => @chair
+    :colleague => @colleague
+  }
+}
+
+pub fn Appeal.set_holder(edit self, seat: AppealSeat, take id: Text?) {
+  match seat {
+    :chair => @chair = id
+    :colleague => @colleague = id
+  }
+}
+
+pub fn Appeal.seats(self, id: Str) -> Bool { @chair == id or @colleague == id }
+
+// A hearing only takes its members to a new date if it hasn't begun.
+pub fn Appeal.ready_to_move(self, now: Moment) -> Appeal {
+  if @has_begun(now) { Appeal { ..self, chair: none, colleague: none } } else { copy self }
+}
+
+pub const hearing_has_begun = "This hearing has begun, so it can only be given a new date."
+
+// Why someone can't be given a seat.
+pub type Hindrance =
+  | begun
+  | taken
+  | off_roster
+  | not_senior
+  | in_other_seat
+  | interviewed
+  | knows_family
+  | needed_to_chair
+  | not_free(Obstacle)
+
+pub fn Hindrance.explain(self, name: Str) -> Text {
+  match self {
+    :begun => hearing_has_begun
+    :taken => "This seat has been taken."
+    :off_roster => "{name} is not on the roster."
+    :not_senior => "Only senior staff can chair."
+    :in_other_seat => "{name} has the other seat on this hearing."
+    :interviewed => "{name} sat on this child's panel."
+    :knows_family => "{name} has declared this child's family."
+    :needed_to_chair => "{name} is the only senior colleague who could chair this hearing."
+    :not_free(obstacle) => obstacle.explain(name)
+  }
+}

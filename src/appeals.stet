@@ -2,6 +2,7 @@
 import calls { Edit, Seen }
 import fields
 import server/backend { Now, Tx }
+import ../share/appeal_seat { AppealSeat }
 import ./appeal { Appeal }
 import ./colleague { Name }
 import ./roles { Registrar }
@@ -17,7 +18,19 @@ pub fn Hearing.new(id: Int, appeal: Appeal) -> Hearing {
   Hearing { id, booking: Booking { room: appeal.room, slot: school_time.slot_of(appeal.span) } }
 }
 
-pub data ListedAppeal { hearing: Hearing, child: Text, panel: Text, has_begun: Bool }
+pub data Member { key id: Text, name: Text }
+
+// If nobody could take an empty seat, it's `wrong_time` if someone would qualify at another.
+pub type Filling = held(Member) | open(List<Member>) | wrong_time | nobody_qualifies
+
+pub data ListedAppeal {
+  hearing: Hearing,
+  child: Text,
+  panel: Text,
+  has_begun: Bool,
+  chair: Filling,
+  colleague: Filling,
+}
 
 pub ListedAppeal is fields.Fields
 
@@ -27,8 +40,30 @@ export query list(registrar: Registrar, db: State, now: Now) -> List<ListedAppea
     child: db.appellant_name(id, appeal),
     panel: db.panel(appeal.panel_id).name,
     has_begun: appeal.has_begun(now),
+    chair: filling(registrar, db, id, appeal, :chair, now),
+    colleague: filling(registrar, db, id, appeal, :colleague, now),
   })
 }
+
+fn filling(
+  registrar: Registrar,
+  db: State,
+  child_id: Int,
+  appeal: Appeal,
+  seat: AppealSeat,
+  now: Moment,
+) -> Filling {
+  if appeal.holder(seat) is some(id) { return :held(member(db, id)) }
+  candidates = db.candidates(registrar, child_id, appeal, seat, now).map(id => member(db, id))
+  if not candidates.is_empty() { return :open(candidates.sorted_by(it => it.name[..])) }
+  if db.suits_anyone(registrar, child_id, appeal, seat, now) {
+    :wrong_time
+  } else {
+    :nobody_qualifies
+  }
+}
+
+fn member(db: State, id: Str) -> Member { Member { id, name: db.name_of(id) } }
 
 pub data Appellant { key id: Int, name: Text, panel: Text }
 
@@ -46,7 +81,13 @@ export mutation lodge(_: Registrar, edit db: State, edit tx: Tx, child_id: Int, 
   db.lodge(child_id, booking.room, school_time.span_of(booking.slot), tx.now)
 }
 
-export mutation move(registrar: Registrar, edit db: State, edit tx: Tx, id: Int, change: Edit<Booking>) -> Booking {
+export mutation move(
+  registrar: Registrar,
+  edit db: State,
+  edit tx: Tx,
+  id: Int,
+  change: Edit<Booking>,
+) -> Booking {
   booking = change.over(Hearing(id, db.appeal_for(registrar, id)).booking)
   db.move_hearing(id, booking.room, school_time.span_of(booking.slot), tx.now)
   Hearing(id, db.appeal_for(registrar, id)).booking
@@ -55,6 +96,31 @@ export mutation move(registrar: Registrar, edit db: State, edit tx: Tx, id: Int,
 export mutation withdraw(registrar: Registrar, edit db: State, edit tx: Tx, seen: Seen<Hearing>) {
   check_as_shown(registrar, db, seen)
   db.withdraw_appeal(seen.value.id, tx.now)
+}
+
+export mutation appoint(
+  registrar: Registrar,
+  edit db: State,
+  edit tx: Tx,
+  colleague_id: Text,
+  seen: Seen<Hearing>,
+  seat: AppealSeat,
+) {
+  check_as_shown(registrar, db, seen)
+  if db.appoint(colleague_id, seen.value.id, seat, tx.now) is some(hindrance) {
+    fail calls.invalid(hindrance.explain(db.name_of(colleague_id)))
+  }
+}
+
+export mutation empty_seat(
+  _: Registrar,
+  edit db: State,
+  edit tx: Tx,
+  colleague_id: Text,
+  child_id: Int,
+  seat: AppealSeat,
+) {
+  db.empty_seat(colleague_id, child_id, seat, tx.now)
 }
 
 fn check_as_shown(registrar: Registrar, db: State, seen: Seen<Hearing>) {

@@ -38,6 +38,7 @@ spec fn is_fit_for(profile: Profile, panel: Panel, duty: Duty) -> Bool {
 spec fn State.is_free(self, id: Str, person: Colleague, span: Span) -> Bool {
   @sits_nowhere_during(id, span)
     and @stands_in_nowhere_during(id, span)
+    and @hears_nothing_during(id, span)
     and every busy in person.busy { are_apart(busy, span) }
 }
 
@@ -45,6 +46,14 @@ spec fn State.stands_in_nowhere_during(self, id: Str, span: Span) -> Bool {
   every panel_id: Int {
     if @panels.row(panel_id) is some(other) and other.stand_ins.has(id) {
       are_apart(other.span, span)
+    }
+  }
+}
+
+spec fn State.hears_nothing_during(self, id: Str, span: Span) -> Bool {
+  every child_id: Int {
+    if @appeals.row(child_id) is some(appeal) and holds_seat(id, appeal) {
+      are_apart(appeal.span, span)
     }
   }
 }
@@ -145,5 +154,7 @@ pub spec fn nobody_has_met(panel: Panel, now: Moment) -> Bool {
 spec fn holds_place(id: Str, panel: Panel) -> Bool {
   panel.chair == id or panel.interviewer == id or panel.observer == id
 }
+
+spec fn holds_seat(id: Str, appeal: Appeal) -> Bool { appeal.chair == id or appeal.colleague == id }
 
 spec fn are_apart(a: Span, b: Span) -> Bool { a.ends <= b.starts or b.ends <= a.starts }

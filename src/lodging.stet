@@ -20,7 +20,7 @@ pub fn State.move_hearing(edit self, child_id: Int, room: Name, span: Span, now:
   appeal = @appeal(child_id)
   if span == appeal.span { check_has_not_begun(appeal, now) } else { span.check_is_coming(now) }
 
-  @appeals.put(child_id, Appeal { ..appeal, room, span })
+  @appeals.put(child_id, Appeal { ..appeal.ready_to_move(now), room, span })
 }
 
 pub fn State.withdraw_appeal(edit self, child_id: Int, now: Moment) {
@@ -33,9 +33,7 @@ fn State.appeal(self, child_id: Int) -> Appeal {
 }
 
 fn check_has_not_begun(appeal: Appeal, now: Moment) {
-  if appeal.has_begun(now) {
-    fail calls.invalid("This hearing has begun, so it can only be given a new date.")
-  }
+  if appeal.has_begun(now) { fail calls.invalid(hearing_has_begun) }
 }
 
 pub fn State.appellant_name(self, child_id: Int, appeal: Appeal) -> Text {

@@ -9,9 +9,7 @@ fn State.knows_family_on(self, id: Str, panel: Panel) -> Bool {
 fn State.can_hear_appeals(self, id: Str, panel: Panel) -> Bool {
   claim result == @is_uninvolved(id, panel)
 
-  @colleagues.get(id)?.profile.is_on_roster == true
-    and not panel.involves(id)
-    and not @knows_family_on(id, panel)
+  @is_on_roster(id) and not panel.involves(id) and not @knows_family_on(id, panel)
 }
 
 fn State.is_senior(self, id: Str) -> Bool { @colleagues.get(id)?.profile.is_senior == true }

@@ -1,10 +1,11 @@
 // A small school on a running server, for the scenes.
 import calls { Edit, ExportCall, Seen }
 import server/scenarios { TestClient, move_clock }
+import ../share/appeal_seat { AppealSeat }
 import ../share/duty { Duty }
 import ../share/subject { Subject }
 import ./account { signed_in }
-import ./appeals { Booking, Hearing }
+import ./appeals { Booking, Filling, Hearing }
 import ./applicants { NewApplicant }
 import ./colleague { Cap, Profile }
 import ./connections
@@ -118,6 +119,38 @@ pub fn School.lodges(self, panel: Sitting, name: Str, booking: Booking) -> Heari
 pub fn School.moves(self, hearing: Hearing, to: Booking) -> Hearing {
   moving_it = Server.appeals.move(hearing.id, Edit.of(hearing.booking, to))
   Hearing { id: hearing.id, booking: @registrar.send(moving_it) }
+}
+
+pub fn appointing(person: Teacher, hearing: Hearing, seat: AppealSeat) -> ExportCall<()> {
+  Server.appeals.appoint(person.id, Seen.of(hearing), seat)
+}
+
+pub fn School.appoints(self, person: Teacher, hearing: Hearing, seat: AppealSeat) {
+  @registrar.send(appointing(person, hearing, seat))
+}
+
+// What the registrar is shown of a hearing's chair, and of its colleague.
+pub fn School.seats_on(self, hearing: Hearing) -> (Text, Text) {
+  listed =
+    @registrar.send(Server.appeals.list()).first_where(it => it.hearing.id == hearing.id) else never
+  (describe(listed.chair), describe(listed.colleague))
+}
+
+fn describe(filling: Filling) -> Text {
+  match filling {
+    :held(member) => member.name
+    :open(members) => "offers {members.map(it => copy it.name).join(" ")}"
+    :wrong_time => "wrong time"
+    :nobody_qualifies => "nobody"
+  }
+}
+
+// Bo chairs Ben's appeal, with Di.
+pub fn staffed_appeal() -> (School, Hearing) {
+  (school, bens) = appealing_school()
+  school.appoints(school.bo, bens, :chair)
+  school.appoints(school.di, bens, :colleague)
+  (school, bens)
 }
 
 fn teacher(name: Str, subject: Subject, is_senior: Bool, cap: Cap = 2) -> Teacher {

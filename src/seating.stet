@@ -14,11 +14,19 @@ fn State.personal_obstacle(self, id: Str, panel: Panel, duty: Duty, now: Moment)
   }
 
   if panel.holder(duty) is not none { return :taken }
-  if @has_place_during(id, panel.span) { return :clash }
-  if @stands_in_during(id, panel.span) { return :standing_in }
-  if person.is_busy_during(panel.span) { return :busy }
+  if @engagement(id, person, panel.span) is some(found) { return found }
   if @load(id) >= person.profile.cap { return :at_cap }
   none
+}
+
+// Why someone isn't free at this time, whether for a panel or a hearing.
+fn State.engagement(self, id: Str, person: Colleague, span: Span) -> Obstacle? {
+  claim (result is none) == @is_free(id, person, span)
+
+  if @has_place_during(id, span) { return :clash }
+  if @stands_in_during(id, span) { return :standing_in }
+  if @has_seat_during(id, span) { return :hearing }
+  if person.is_busy_during(span) { :busy } else { none }
 }
 
 pub fn State.has_place_during(self, id: Str, span: Span) -> Bool {

@@ -1,6 +1,7 @@
 // What the server saves. Rows are held in memory, and each change is synced to a log on disk before
 // the reply is sent.
 part access
+part appointing
 part brief
 part declaring
 part loads
@@ -21,10 +22,11 @@ import server/members
 import server/private_rows { Private }
 import server/saved_state
 import server/store
+import ../share/appeal_seat { AppealSeat }
 import ../share/duty { Duty }
 import ../share/obstacle { Obstacle }
 import ../share/shortage { Shortage }
-import ./appeal { Appeal }
+import ./appeal { Appeal, hearing_has_begun, Hindrance }
 import ./colleague { Colleague, Name, Profile }
 import ./panel { Applicant, Panel }
 import ./roles { Registrar, Role }
@@ -50,6 +52,15 @@ pub PanelIndexes is store.Indexes<Int, Panel> {
   }
 }
 
+pub data AppealIndexes { holder: store.Index<Text> }
+
+pub AppealIndexes is store.Indexes<Int, Appeal> {
+  fn add_keys(edit self, _child_id: Int, appeal: Appeal) {
+    if appeal.chair is some(id) { @holder.add(id) }
+    if appeal.colleague is some(id) { @holder.add(id) }
+  }
+}
+
 pub type State {
   pub colleagues: store.Table<Text, Colleague> = store.Table(),  // by account id
   pub panels: store.Table<Int, Panel, store.InMemory, PanelIndexes> = store.Table(),
@@ -66,7 +77,7 @@ pub type State {
   spent_places: store.Table<Text, Size> = store.Table(),
 
   // By the child's id. An appeal is kept from teachers, so it mustn't use up an id of its own.
-  appeals: store.Table<Int, Appeal> = store.Table(),
+  appeals: store.Table<Int, Appeal, store.InMemory, AppealIndexes> = store.Table(),
 
   last_id: Int = 0,
   last_alert_id: Int = 0,

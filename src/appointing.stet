@@ -1,0 +1,99 @@
+// Filling and emptying the seats on an appeal's hearing.
+part of state
+
+// Gives someone a seat, or else changes nothing and says why not.
+pub fn State.appoint(
+  edit self,
+  id: Str,
+  child_id: Int,
+  seat: AppealSeat,
+  now: Moment,
+) -> Hindrance? {
+  require @appeals.has(child_id)
+
+  var appeal = @appeals.get(child_id) else never
+  if @hindrance(id, child_id, appeal, seat, now) is some(found) { return found }
+  appeal.set_holder(seat, id)
+  @appeals.put(child_id, appeal)
+  none
+}
+
+fn State.hindrance(
+  self,
+  id: Str,
+  child_id: Int,
+  appeal: Appeal,
+  seat: AppealSeat,
+  now: Moment,
+) -> Hindrance? {
+  if appeal.has_begun(now) { return :begun }
+  if appeal.holder(seat) is not none { return :taken }
+  if @lasting_hindrance(id, child_id, appeal, seat) is some(found) { return found }
+  person = @colleagues.get(id) else return :off_roster
+  :not_free(try @engagement(id, person, appeal.span))
+}
+
+// The reasons that would stand at any other time too.
+fn State.lasting_hindrance(
+  self,
+  id: Str,
+  child_id: Int,
+  appeal: Appeal,
+  seat: AppealSeat,
+) -> Hindrance? {
+  if not @is_on_roster(id) { return :off_roster }
+  if @partiality(id, child_id, appeal) is some(found) { return found }
+  if seat is :chair and not @is_senior(id) { return :not_senior }
+  if appeal.seats(id) { return :in_other_seat }
+  if seat is :colleague and appeal.chair is none and @is_only_chair(id, child_id, appeal) {
+    return :needed_to_chair
+  }
+
+  none
+}
+
+fn State.partiality(self, id: Str, child_id: Int, appeal: Appeal) -> Hindrance? {
+  panel = try @panels.get(appeal.panel_id)
+  if panel.involves(id) { return :interviewed }
+  knows_family =
+    panel.applicants.any(child => child.id == child_id and @declarations.has((id, child.family_id)))
+  if knows_family { :knows_family } else { none }
+}
+
+fn State.is_only_chair(self, id: Str, child_id: Int, appeal: Appeal) -> Bool {
+  @is_senior(id) and not @colleagues.all().keys().any(other => {
+    other != id
+      and @is_senior(other)
+      and @is_on_roster(other)
+      and @partiality(other, child_id, appeal) is none
+  })
+}
+
+fn State.is_on_roster(self, id: Str) -> Bool { @colleagues.get(id)?.profile.is_on_roster == true }
+
+// This names the holder, so that a stale screen can't take the seat from their successor.
+pub fn State.empty_seat(edit self, id: Str, child_id: Int, seat: AppealSeat, now: Moment) {
+  var appeal = @appeal(child_id)
+  check_has_not_begun(appeal, now)
+  if appeal.holder(seat) != id {
+    fail calls.invalid("{@name_of(id)} no longer has that seat.")
+  }
+
+  appeal.set_holder(seat, none)
+  @appeals.put(child_id, appeal)
+}
+
+pub fn State.has_seat_during(self, id: Str, span: Span) -> Bool {
+  claim result != @hears_nothing_during(id, span)
+
+  @appeals_of(id).any(child_id => @appeals.get(child_id) is some(held) and held.span.overlaps(span))
+}
+
+// The children on whose appeals someone holds a seat.
+fn State.appeals_of(self, id: Str) -> List<Int> {
+  claim every child_id: Int {
+    result.has(child_id) == (@appeals.row(child_id) is some(appeal) and holds_seat(id, appeal))
+  }
+
+  @appeals.all_with_key(it => it.holder, id).keys()
+}
