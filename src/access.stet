@@ -59,13 +59,16 @@ pub fn State.foreseen_obstacle(
 
 // ## Declarations
 
-// The school without the alerts or a colleague's declarations, unless the user is a registrar. A
-// query that works from this can't give one away, whatever it counts, sorts or leaves out.
+// The school without the alerts, a colleague's declarations or seats, or any appeal that the user
+// isn't on, unless they're a registrar. A query that works from this can't give one away, whatever
+// it counts, sorts or leaves out.
 pub fn State.as_known_to(self, user: User) -> State {
   if is_registrar(user) { return copy self }
 
   keys = @families.all().keys().map(family_id => (user.id, family_id))
   declarations = table_of(keys, keys.map(key => @declarations.get(key)))
+  child_ids = @panels.all().values().flat_map(panel => panel.applicants.map(child => child.id))
+  appeals = appeals_table(child_ids, child_ids.map(child_id => @own_part(user.id, child_id)))
   State {
     colleagues: copy @colleagues,
     panels: copy @panels,
@@ -73,7 +76,30 @@ pub fn State.as_known_to(self, user: User) -> State {
     merged_into: copy @merged_into,
     declarations,
     spent_places: only_row(user.id, @spent_places.get(user.id)),
+    appeals,
   }
+}
+
+// All that someone may know of a child's appeal.
+fn State.own_part(self, id: Str, child_id: Int) -> Appeal? {
+  appeal = try @appeals.get(child_id)
+  if not appeal.seats(id) { return none }
+  Appeal {
+    ..appeal,
+    chair: if appeal.chair == id { id } else { none },
+    colleague: if appeal.colleague == id { id } else { none },
+  }
+}
+
+type Appeals = store.Table<Int, Appeal, store.InMemory, AppealIndexes>
+
+fn appeals_table(child_ids: [Int], rows: [Appeal?]) -> Appeals {
+  var appeals: Appeals = store.Table()
+  for i, child_id in child_ids {
+    if rows[i] is some(row) { appeals.put(child_id, row) }
+  }
+
+  appeals
 }
 
 fn only_row(id: Str, count: Size?) -> store.Table<Text, Size> {

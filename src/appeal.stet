@@ -32,6 +32,13 @@ pub fn Appeal.set_holder(edit self, seat: AppealSeat, take id: Text?) {
 
 pub fn Appeal.seats(self, id: Str) -> Bool { @chair == id or @colleague == id }
 
+pub fn Appeal.without(self, id: Str) -> Appeal {
+  var rest = copy self
+  if @chair == id { rest.chair = none }
+  if @colleague == id { rest.colleague = none }
+  rest
+}
+
 // A hearing only takes its members to a new date if it hasn't begun.
 pub fn Appeal.ready_to_move(self, now: Moment) -> Appeal {
   if @has_begun(now) { Appeal { ..self, chair: none, colleague: none } } else { copy self }

@@ -83,6 +83,18 @@ pub fn State.empty_seat(edit self, id: Str, child_id: Int, seat: AppealSeat, now
   @appeals.put(child_id, appeal)
 }
 
+pub fn State.empty_coming_seats(edit self, id: Str, now: Moment) {
+  coming = @appeals_of(id).filter(child_id => @appeals.get(child_id)?.has_begun(now) == false)
+  @unseat(id, coming)
+}
+
+fn State.unseat(edit self, id: Str, child_ids: [Int]) {
+  for child_id in child_ids {
+    appeal = @appeals.get(child_id) else continue
+    @appeals.put(child_id, appeal.without(id))
+  }
+}
+
 pub fn State.has_seat_during(self, id: Str, span: Span) -> Bool {
   claim result != @hears_nothing_during(id, span)
 
@@ -90,7 +102,7 @@ pub fn State.has_seat_during(self, id: Str, span: Span) -> Bool {
 }
 
 // The children on whose appeals someone holds a seat.
-fn State.appeals_of(self, id: Str) -> List<Int> {
+pub fn State.appeals_of(self, id: Str) -> List<Int> {
   claim every child_id: Int {
     result.has(child_id) == (@appeals.row(child_id) is some(appeal) and holds_seat(id, appeal))
   }

@@ -21,6 +21,10 @@ export mutation add(user: User, edit db: State, edit tx: Tx, slot: Slot) {
     fail calls.invalid(explain_overlap(held, span, tx.now))
   }
 
+  if db.has_seat_during(user.id, span) {
+    fail calls.invalid("You have an appeal to hear at that time. Speak to the registrar first.")
+  }
+
   var person = db.colleague(user.id)
   person.busy.retain(other => other.ends > tx.now and other != span)
   if person.busy.size >= max_busy_times {

@@ -32,7 +32,7 @@ pub Row is fields.Fields
 pub data Cell {
   standing: Standing,
   known_families: List<Text>,
-  is_engaged: Bool,  // They're busy, or on another panel, at this time.
+  is_engaged: Bool,  // They're busy, or on another panel or a hearing, at this time.
   is_stand_in: Bool,
   offers: List<Offer>,
 }
@@ -87,6 +87,7 @@ fn cell(
     is_engaged: not panel.seats(id)
       and (person.is_busy_during(panel.span)
         or db.has_place_during(id, panel.span)
+        or db.has_seat_during(id, panel.span)
         or (not is_stand_in and db.stands_in_during(id, panel.span))),
     is_stand_in,
     offers: if panel.seats(id) {

@@ -18,9 +18,22 @@ fn State.panel_of(self, child_id: Int) -> Int? {
 
 pub fn State.move_hearing(edit self, child_id: Int, room: Name, span: Span, now: Moment) {
   appeal = @appeal(child_id)
-  if span == appeal.span { check_has_not_begun(appeal, now) } else { span.check_is_coming(now) }
+  moved = Appeal { ..appeal.ready_to_move(now), room, span }
+  if span == appeal.span {
+    check_has_not_begun(appeal, now)
+  } else {
+    span.check_is_coming(now)
+    for seat in AppealSeat.all { @check_is_free_for(child_id, moved, seat) }
+  }
 
-  @appeals.put(child_id, Appeal { ..appeal.ready_to_move(now), room, span })
+  @appeals.put(child_id, moved)
+}
+
+fn State.check_is_free_for(self, child_id: Int, moved: Appeal, seat: AppealSeat) {
+  id = moved.holder(seat) else return
+  if not @is_only_hearing(id, child_id, moved.span) or @stands_in_during(id, moved.span) {
+    fail calls.invalid("{@name_of(id)} isn't free at that time. Empty their seat first.")
+  }
 }
 
 pub fn State.withdraw_appeal(edit self, child_id: Int, now: Moment) {

@@ -79,7 +79,7 @@ Invitation is backend.Change {
 }
 
 export mutation update(
-  _: Registrar,
+  registrar: Registrar,
   edit db: State,
   edit tx: Tx,
   id: Text,
@@ -93,6 +93,7 @@ export mutation update(
 
   db.colleagues.put(id, person)
   check_places_still_suit(db, id, person.profile, tx.now)
+  check_seats_still_suit(registrar, db, id, tx.now)
   person.profile
 }
 
@@ -111,13 +112,29 @@ fn check_places_still_suit(db: State, id: Str, profile: Profile, now: Moment) {
   }
 }
 
+fn check_seats_still_suit(registrar: Registrar, db: State, id: Str, now: Moment) {
+  if db.appeals_of(id).first_where(it => not db.suits_hearing(id, it, now)) is some(child_id) {
+    child = db.appellant_name(child_id, db.appeal_for(registrar, child_id))
+    fail calls.invalid(
+      "{db.name_of(id)} wouldn't qualify for their seat on {child}'s appeal. Empty it first."
+    )
+  }
+}
+
 // Removes someone who hasn't accepted, which ends their link and frees their address.
 export mutation withdraw(registrar: Registrar, edit db: State, edit tx: Tx, id: Text) {
   members.withdraw_invitation(edit tx, id, members.as_staff(registrar), database)
   db.release_coming_places(id, tx.now)
+  db.empty_coming_seats(id, tx.now)
   if db.load(id) > 0 or db.panels.all().values().any(panel => panel.also_sat.has(id)) {
     fail calls.invalid(
       "{db.name_of(id)} has sat on a panel, so has to stay on record. Disable them instead."
+    )
+  }
+
+  if not db.appeals_of(id).is_empty() {
+    fail calls.invalid(
+      "{db.name_of(id)} has heard an appeal, so has to stay on record. Disable them instead."
     )
   }
 
@@ -132,6 +149,7 @@ export mutation set_role(registrar: Registrar, edit _db: State, edit tx: Tx, id:
 export mutation disable(registrar: Registrar, edit db: State, edit tx: Tx, id: Text) {
   members.disable(edit tx, id, members.as_staff(registrar), database)
   db.release_coming_places(id, tx.now)
+  db.empty_coming_seats(id, tx.now)
   _ = db.colleagues.update(id, leaver => { leaver.profile.is_on_roster = false })
 }
 

@@ -66,3 +66,19 @@ pub fn State.is_only_engagement(self, id: Str, panel_id: Int, panel: Panel) -> B
       other_id => other_id == panel_id or @panels.get(other_id)?.span.overlaps(panel.span) != true
     )
 }
+
+// Whether someone has no place, busy time or other hearing during this one.
+fn State.is_only_hearing(self, id: Str, child_id: Int, span: Span) -> Bool {
+  not @has_place_during(id, span)
+    and @colleagues.get(id)?.is_busy_during(span) != true
+    and @appeals_of(id)
+      .all(other_id => other_id == child_id or @appeals.get(other_id)?.span.overlaps(span) != true)
+}
+
+// Whether someone may keep whatever seat they have on this child's appeal.
+pub fn State.suits_hearing(self, id: Str, child_id: Int, now: Moment) -> Bool {
+  appeal = @appeals.get(child_id) else return true
+  appeal.has_begun(now)
+    or not appeal.seats(id)
+    or (@is_on_roster(id) and (appeal.chair != id or @is_senior(id)))
+}

@@ -115,6 +115,7 @@ fn objection(
 ) -> Text? {
   id = try panel.holder(duty)
   if not db.is_only_engagement(id, panel_id, panel)
+      or db.has_seat_during(id, panel.span)
       or (is_moved and db.stands_in_during(id, panel.span)) {
     return "{db.name_of(id)} isn't free at that time."
   }

@@ -95,7 +95,7 @@ view AccountItems(person: Person) {
   }
 
   fn is_sure_to(verb: Str) -> Bool {
-    detail = "They'll come off the roster, and their places on coming panels will be released."
+    detail = "They'll come off the roster, and lose their places on coming panels and their seats on coming hearings."
     await dialog.confirm("{verb} {@name}?", detail: detail, accept: verb, is_destructive: true)
   }
 
