@@ -3,7 +3,7 @@ import calls { Seen }
 import fields
 import server/backend { User }
 import ./roles { Registrar }
-import ./state { Effect, State }
+import ./state { Effect, LostSeat, State }
 
 pub data ListedAlert {
   key id: Int,
@@ -11,6 +11,8 @@ pub data ListedAlert {
   declarer: Text,
   surname: Text,
   effects: List<Effect>,
+  seats: List<LostSeat>,
+  stood_in_on: Text?,
 }
 
 // The alerts that she hasn't dealt with, newest first. To a teacher there are never any.
@@ -21,6 +23,8 @@ export query waiting(user: User, db: State) -> List<ListedAlert> {
     declarer: alert.declarer,
     surname: alert.surname,
     effects: alert.effects,
+    seats: alert.seats,
+    stood_in_on: alert.stood_in_on,
   })
 }
 

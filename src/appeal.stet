@@ -32,6 +32,10 @@ pub fn Appeal.set_holder(edit self, seat: AppealSeat, take id: Text?) {
 
 pub fn Appeal.seats(self, id: Str) -> Bool { @chair == id or @colleague == id }
 
+pub fn Appeal.seat_of(self, id: Str) -> AppealSeat? {
+  AppealSeat.all.first_where(seat => @holder(seat) == id)
+}
+
 pub fn Appeal.without(self, id: Str) -> Appeal {
   var rest = copy self
   if @chair == id { rest.chair = none }

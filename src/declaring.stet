@@ -16,7 +16,16 @@ pub data Effect {
 }
 
 // An alert keeps the names as they were, so that it still makes sense after a panel is deleted.
-pub data Alert { raised_at: Moment, declarer: Text, surname: Text, effects: List<Effect> }
+pub data Alert {
+  raised_at: Moment,
+  declarer: Text,
+  surname: Text,
+  effects: List<Effect>,
+  seats: List<LostSeat> = [],
+
+  // If this names a panel, `declarer` stood in on it and declared nothing, so there's no surname.
+  stood_in_on: Text? = none,
+}
 
 // The made-up owner of every alert's private row.
 const alert_owner = "registrar"
@@ -32,6 +41,7 @@ pub fn State.declare(edit self, id: Str, family_id: Int, note: Note, now: Moment
   claim @is_as_sound_as(old self, now) and @keeps_each_record(old self, now)
   claim every other: Text { @places_counted(other) <= (old self).places_counted(other) }
 
+  seats = @recuse_from_family(id, family_id, now)
   is_repeat = @declarations.has((id, family_id))
   if not is_repeat {
     @declarations.put((id, family_id), Private(id, Declaration { note, made_at: now }))
@@ -39,21 +49,25 @@ pub fn State.declare(edit self, id: Str, family_id: Int, note: Note, now: Moment
 
   spec declared = self
   effects = @step_aside(id, family_id, now)
-  if is_repeat or effects.is_empty() { return }
+  if is_repeat or (effects.is_empty() and seats.is_empty()) { return }
 
   spec reported = effects
-  alert = Alert {
+  @raise(Alert {
     raised_at: now,
     declarer: @name_of(id),
     surname: @families.get(family_id)?.surname else "",
     effects,
-  }
+    seats,
+  })
 
-  @last_alert_id += 1
-  @alerts.put(@last_alert_id, Private(alert_owner, alert))
   proof effects_stand(old self, declared, self, id, family_id, now)
   prove @effect_on(reported[0].panel_id, id, family_id, old self, now) is not none
   prove @is_full_report(reported, id, family_id, old self, now)
+}
+
+fn State.raise(edit self, take alert: Alert) {
+  @last_alert_id += 1
+  @alerts.put(@last_alert_id, Private(alert_owner, alert))
 }
 
 // Takes someone off a family's panels, and returns what the registrar needs to hear about that.

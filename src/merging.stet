@@ -53,8 +53,9 @@ pub fn State.merge_families(edit self, registrar: Registrar, from: Int, into: In
   proof merge_is_accounted_for(old self, self, from, into, now)
 }
 
-// Whoever has declared either family declares the other, which releases places and raises alerts as
-// usual. Those blank declarations then give way to the ones that people really made.
+// Whoever has declared either family declares the other, which releases places and seats and
+// raises alerts as usual. Those blank declarations then give way to the ones that people really
+// made.
 fn State.merge_declarations(edit self, registrar: Registrar, from: Int, into: Int, now: Moment) {
   proved require from != into
   claim @has_merged_declarations(from, into, old self)

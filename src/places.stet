@@ -121,6 +121,7 @@ export mutation record_stand_in(
 
   panel.record_stand_in(colleague_id, tx.now)
   db.put_panel(panel_id, panel)
+  db.recuse_stand_in(colleague_id, panel_id, tx.now)
 }
 
 pub data Destination { sitting: Sitting, duties: List<Duty> }

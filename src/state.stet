@@ -10,6 +10,7 @@ part merging
 part merging_proof
 part outcomes
 part promises
+part recusing
 part reserve
 part rules
 part seating

@@ -25,7 +25,7 @@ view DeclarationsScreen() at "/declarations" in Shell {
       <h2>"Alerts"</h2>
       if @waiting.is_empty() {
         <p class="muted">
-          "Nothing is waiting. You'll be alerted when a declaration empties a place or leaves an appeal short."
+          "Nothing is waiting. You'll be alerted when a declaration empties a place or leaves an appeal short, and when someone who is hearing an appeal is no longer impartial."
         </p>
       }
       for alert in @waiting { <AlertCard alert={alert}/> }
@@ -41,7 +41,13 @@ view DeclarationsScreen() at "/declarations" in Shell {
 view AlertCard(alert: ListedAlert) {
   <article class="card row" class.short={alert.effects.any(effect => effect.shortage is not none)}>
     <div>
-      <h3>"{alert.declarer} knows the {alert.surname} family"</h3>
+      <h3>
+        if alert.stood_in_on is some(panel) {
+          "{alert.declarer} stood in on {panel}"
+        } else {
+          "{alert.declarer} knows the {alert.surname} family"
+        }
+      </h3>
       <small class="muted"><RelativeTime at={alert.raised_at} is_past={true}/></small>
       for i, effect in alert.effects key i {
         <p>
@@ -55,10 +61,19 @@ view AlertCard(alert: ListedAlert) {
           }
         </p>
       }
+      for lost in alert.seats key lost.child_id {
+        <p>
+          <strong>"{lost.child}'s appeal:"</strong>
+          " Their seat as {lost.seat.noun} was emptied."
+          if lost.had_begun {
+            <span class="danger">" The hearing had begun, so it needs rehearing."</span>
+          }
+        </p>
+      }
     </div>
     <button
       class="end"
-      aria-label="Dismiss {alert.declarer}, {alert.surname}"
+      aria-label="Dismiss {alert.declarer}, {alert.stood_in_on else alert.surname}"
       on.click={await Server.alerts.dismiss(alert.id)}
     >
       "Dismiss"

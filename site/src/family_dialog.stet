@@ -45,7 +45,7 @@ fn confirm_merge(merger: Merger) -> Bool {
   Merger { from, into } = merger
   await dialog.confirm(
     "Merge {from.family.names.surname} into {into.family.names.surname}?",
-    detail: "{describe(from)} {describe(into)} Anyone who has declared either family will lose their places with both. This can't be undone.",
+    detail: "{describe(from)} {describe(into)} Anyone who has declared either family will lose their places with both, and any seat on their appeals. This can't be undone.",
     accept: "Merge them",
     is_destructive: true,
   )
