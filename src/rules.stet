@@ -24,7 +24,7 @@ pub State is saved_state.Stored {
 
     now = tx.now
 
-    // The first four are true of an empty roster, and these keep them true.
+    // The first eight are true of an empty roster, and these keep them true.
     kept_caps =
       tx.keeps_rule("nobody is over their cap", after.caps_hold() or not before.caps_hold())
     proved require kept_caps
@@ -46,6 +46,32 @@ pub State is saved_state.Stored {
       after.is_qualified(now) or not before.is_qualified(now),
     )
     proved require kept_qualified
+
+    kept_appeals = tx.keeps_rule(
+      "an appeal follows its child's panel, which has sat and ended",
+      after.appeals_follow_panels(now) or not before.appeals_follow_panels(now),
+    )
+    proved require kept_appeals
+
+    // This rests on the last rule, by which nobody can take a place on an appellant's panel.
+    kept_hearings_impartial = tx.keeps_rule(
+      "nobody hears the appeal of a child whom they have interviewed or declared",
+      after.hears_impartially()
+        or not (before.hears_impartially() and before.appeals_follow_panels(now)),
+    )
+    proved require kept_hearings_impartial
+
+    kept_seats_apart = tx.keeps_rule(
+      "nobody's seat overlaps another, a place or a busy time",
+      after.seats_fit_diaries() or not before.seats_fit_diaries(),
+    )
+    proved require kept_seats_apart
+
+    kept_hearings_qualified = tx.keeps_rule(
+      "everyone on a coming hearing is qualified for their seat",
+      after.hearings_are_qualified(now) or not before.hearings_are_qualified(now),
+    )
+    proved require kept_hearings_qualified
 
     stay_spent = spent_places.all_changes(before.spent_places, (_, was, changed) => {
       (changed else 0) >= (was else 0)
@@ -216,7 +242,7 @@ fn State.is_only_with(self, panel_id: Int, child: Applicant) -> Bool {
 }
 
 // Whether all that has changed, declarations and alerts aside, is this person's places and busy
-// times.
+// times, and the seats that they've lost.
 fn State.differs_only_for(self, user_id: Str, before: State) -> Bool {
   only_own_diary = @colleagues.all_changes(before.colleagues, (id, was, changed) => {
     id == user_id and was?.profile == changed?.profile
@@ -227,8 +253,11 @@ fn State.differs_only_for(self, user_id: Str, before: State) -> Bool {
   })
 
   only_own_load = @spent_places.all_changes(before.spent_places, (id, _, _) => id == user_id)
+  only_own_seats =
+    @appeals.all_changes(before.appeals, (_, was, changed) => was?.without(user_id) == changed)
   only_own_diary
     and only_own_places
+    and only_own_seats
     and only_own_load
     and @families.all_changes(before.families, (_, _, _) => false)
     and @merged_into.all_changes(before.merged_into, (_, _, _) => false)

@@ -10,7 +10,10 @@ fn broken_by(user_id: Str, at_hour: Int = 0, make_edit: fn(edit State)) -> Text 
   force(edit before, "bo", 4, :chair)
   before.declare("bo", 1, "", hour(0))
   before.spent_places.put("ed", 1)
+  broken_from(before, user_id, at_hour, make_edit)
+}
 
+fn broken_from(before: State, user_id: Str, at_hour: Int, make_edit: fn(edit State)) -> Text {
   role = if user_id == "registrar" { Role.registrar } else { Role.teacher }
   var after = copy before, tx = saved_state.fake_tx(user_id, hour(at_hour), role.rank())
   make_edit(edit after)
@@ -189,4 +192,79 @@ test "an alert waits until the registrar dismisses it" {
   blank = Alert { raised_at: hour(0), declarer: "", surname: "", effects: [] }
   expect broken_by("registrar", it => it.alerts.put(each(1, 2), Private(alert_owner, blank)))
     .contains("alert")
+}
+
+// ## Appeals
+
+// The same for an edit at 11:00. Ann chaired panel 1, which has just ended. Bo is to chair its
+// child's appeal from 14:00, when panel 4 sits too, and Ed has declared that child's family.
+fn appeal_broken_by(user_id: Str, make_edit: fn(edit State)) -> Text {
+  var before = small_school()
+  force(edit before, "ann", 1, :chair)
+  before.declare("ed", 1, "", hour(0))
+  before.appeals.put(1, Appeal { panel_id: 1, room: "Study", span: hours(14, 16), chair: "bo" })
+  broken_from(before, user_id, 11, make_edit)
+}
+
+fn force_seat(edit school: State, id: Text?, seat: AppealSeat) {
+  _ = school.appeals.update(1, appeal => appeal.set_holder(seat, id))
+}
+
+test "an appeal follows its child's panel, which has sat and ended" {
+  (child_id, panel_id) = each((2, 2), (2, 1), (9, 9))
+  appeal = Appeal { panel_id, room: "Study", span: hours(20, 21) }
+  expect appeal_broken_by("registrar", it => it.appeals.put(child_id, appeal)).contains("follows")
+  expect appeal_broken_by("registrar", it => {
+    _ = it.panels.update(1, panel => { panel.span = hours(9, 12) })
+  }).contains("follows")
+}
+
+test "nobody hears the appeal of a child whom they have interviewed or declared" {
+  expect appeal_broken_by("registrar", it => force_seat(edit it, "di", :colleague)) == ""
+  expect appeal_broken_by("registrar", it => force_seat(edit it, each("ann", "ed"), :colleague))
+    .contains("nobody hears")
+  expect appeal_broken_by("registrar", it => {
+    _ = it.panels.update(1, panel => panel.record_sitter("bo"))
+  }).contains("nobody hears")
+
+  expect appeal_broken_by("bo", it => it.declare("bo", 1, "", hour(11))) == ""
+  expect appeal_broken_by("bo", it => {
+    it.declare("bo", 1, "", hour(11))
+    force_seat(edit it, "bo", :chair)
+  }).contains("nobody hears")
+}
+
+test "nobody's seat overlaps another, a place or a busy time" {
+  expect appeal_broken_by("registrar", it => force_seat(edit it, "bo", :colleague))
+    .contains("overlaps")
+  expect appeal_broken_by("bo", it => force(edit it, "bo", 4, :chair)).contains("overlaps")
+  expect appeal_broken_by("bo", it => {
+    _ = it.colleagues.update("bo", bo => bo.busy.push(hours(15, 17)))
+  }).contains("overlaps")
+
+  starts = each(15, 16)
+  broken = appeal_broken_by("registrar", it => {
+    _ = it.panels.update(1, panel => panel.applicants.push(Applicant {
+      id: 9,
+      first_name: "Max",
+      family_id: 3,
+    }))
+
+    it.appeals.put(9, Appeal { panel_id: 1, room: "Study", span: hours(starts, 17), chair: "bo" })
+  })
+
+  expect broken.contains("overlaps") == (starts == 15)
+}
+
+test "everyone on a coming hearing is qualified for their seat" {
+  expect appeal_broken_by("registrar", it => force_seat(edit it, "di", :chair))
+    .contains("their seat")
+  expect appeal_broken_by("registrar", it => it.colleagues.remove("bo")).contains("their seat")
+}
+
+test "a teacher can lose their own seat, and change nothing else about an appeal" {
+  expect appeal_broken_by("bo", it => force_seat(edit it, none, :chair)) == ""
+  expect appeal_broken_by("di", it => force_seat(edit it, none, :chair)).contains("own")
+  expect appeal_broken_by("di", it => force_seat(edit it, "di", :colleague)).contains("own")
+  expect appeal_broken_by("bo", it => it.appeals.remove(1)).contains("own")
 }

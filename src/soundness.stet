@@ -67,6 +67,41 @@ pub fn State.is_only_engagement(self, id: Str, panel_id: Int, panel: Panel) -> B
     )
 }
 
+// ## Appeals
+
+fn State.appeals_follow_panels(self, now: Moment) -> Bool {
+  @appeals.all().keys().all(child_id => {
+    appeal = @appeals.get(child_id) else return true
+    @panels.get(appeal.panel_id) is some(panel) and panel.lists(child_id) and panel.is_over(now)
+  })
+}
+
+fn State.hears_impartially(self) -> Bool {
+  @all_seats((id, child_id, appeal) => @partiality(id, child_id, appeal) is none)
+}
+
+fn State.seats_fit_diaries(self) -> Bool {
+  @all_seats((id, child_id, appeal) => {
+    appeal.chair != appeal.colleague and @is_only_hearing(id, child_id, appeal.span)
+  })
+}
+
+fn State.hearings_are_qualified(self, now: Moment) -> Bool {
+  @all_seats((id, child_id, _) => @suits_hearing(id, child_id, now))
+}
+
+// `holds` is given each holder's id, with the child's id and the appeal.
+fn State.all_seats(self, holds: fn(Text, Int, Appeal) -> Bool) -> Bool {
+  @appeals.all().keys().all(child_id => {
+    appeal = @appeals.get(child_id) else return true
+    AppealSeat.all.all(seat => if appeal.holder(seat) is some(id) {
+      holds(id, child_id, appeal)
+    } else {
+      true
+    })
+  })
+}
+
 // Whether someone has no place, busy time or other hearing during this one.
 fn State.is_only_hearing(self, id: Str, child_id: Int, span: Span) -> Bool {
   not @has_place_during(id, span)
