@@ -186,6 +186,13 @@ pub fn State.reserve_for(self, _: Registrar, panel: Panel) -> Reserve {
 
 // ## Appeals
 
+// The appeals on which the user has a seat, earliest first, with the other seat left empty.
+pub fn State.own_appeals(self, user: User) -> List<(Int, Appeal)> {
+  @appeals_of(user.id)
+    .filter_map(child_id => (child_id, try @own_part(user.id, child_id)))
+    .sorted_by(((_, appeal)) => appeal.span.starts)
+}
+
 pub fn State.appeal_for(self, _: Registrar, child_id: Int) -> Appeal { @appeal(child_id) }
 
 // Every appeal with its child's id, earliest first.

@@ -1,7 +1,9 @@
 // The timetable as one teacher sees it, with their own places and those that they could take.
 import server/backend { Now, User }
+import ../share/appeal_seat { AppealSeat }
 import ../share/duty { Duty }
 import ../share/obstacle { Obstacle }
+import ./appeals { Hearing }
 import ./colleague { Profile }
 import ./panel { Panel }
 import ./sitting { Sitting }
@@ -12,12 +14,14 @@ pub data Place { key duty: Duty, holder: Text?, is_mine: Bool, obstacle: Obstacl
 
 pub data ComingPanel { sitting: Sitting, applicants: List<Text>, places: List<Place> }
 pub data OwnPlace { sitting: Sitting, duty: Duty, has_begun: Bool }
+pub data OwnSeat { hearing: Hearing, child: Text, seat: AppealSeat, has_begun: Bool }
 
 pub data Board {
   my_id: Text,
   profile: Profile,
   load: Int,  // This also counts any place that a declaration released after they had sat.
   own: List<OwnPlace> = [],
+  seats: List<OwnSeat> = [],
   coming: List<ComingPanel> = [],
 }
 
@@ -31,6 +35,12 @@ fn board_for(user: User, db: State, now: Moment) -> Board {
     my_id: user.id,
     profile: db.colleague(user.id).profile,
     load: db.load(user.id),
+    seats: db.own_appeals(user).filter_map(((id, appeal)) => OwnSeat {
+      hearing: Hearing(id, appeal),
+      child: db.appellant_name(id, appeal),
+      seat: try appeal.seat_of(user.id),
+      has_begun: appeal.has_begun(now),
+    }),
   }
 
   for (id, panel) in db.timetable() {

@@ -1,7 +1,9 @@
+import calls
 import test_tabs { BrowserTab, css }
-import server/scenarios { becomes_true, wait }
+import server/scenarios { becomes_true, kill, start, wait }
 import ./main { play }
 import ./people { joined }
+import ./round
 import ./scene { open_school }
 
 with scenarios, test_tabs
@@ -107,5 +109,44 @@ test "a panel that has begun leaves the board, but still counts toward the cap" 
     tab = school.ed.client.open_tab("/")
     expect tab.texts(css(".days h3")) == ["Elm", "Yew"]
     expect tab.is_visible("1 of 2") and tab.is_visible("Sat") and not tab.is_visible("Give up Oak")
+  })
+}
+
+test "a teacher sees their own seats, earliest first, and nothing of anyone else's" {
+  play(() => {
+    (school, _) = scene.staffed_appeal()
+    adas = school.lodges(school.oak, "Ada Okafor", scene.booking(scene.monday, "08:00", "09:00"))
+    school.appoints(school.bo, adas, :colleague)
+    kill()
+    start([])
+
+    [bo, di, ed] =
+      [school.bo, school.di, school.ed].map(it => it.client.open_tab("/panels")) else never
+    seats = css(".own-seats strong, .own-seats small")
+    bens_time = "Mon 8 Mar, 09:30–10:30 · Study"
+    expect bo.texts(seats)
+      == ["Ada Okafor, colleague", "Mon 8 Mar, 08:00–09:00 · Study", "Ben Marsh, chair", bens_time]
+    expect di.texts(seats) == ["Ben Marsh, colleague", bens_time]
+    expect bo.is_visible("0 of 3") and di.is_visible("0 of 3")
+    expect places_on(bo, "Yew")[0] == "Clashes with your hearing"
+    expect not bo.screen().contains("Di") and not di.screen().contains("Bo")
+    expect not ed.screen().contains("appeal") and not ed.screen().contains("Ben")
+
+    bos_screen = bo.screen()
+    di.visit("/families")
+    di.click("I know them: Okafor, Pat")
+    expect not di.has_text(css("dialog"), "your seat")
+    di.click("Cancel")
+    di.click("I know them: Marsh, Pat")
+    expect di.is_visible("This empties your seat on Ben Marsh's appeal.")
+    di.click("Declare")
+    di.visit("/panels")
+    wait(5s)
+    expect di.count(seats) == 0 and bo.screen() == bos_screen
+
+    school.registrar.send(
+      Server.round.clear(calls.Seen.of(school.registrar.send(Server.round.current())))
+    )
+    expect becomes_true(5s, () => bo.count(seats) == 0)
   })
 }

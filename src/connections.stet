@@ -9,8 +9,9 @@ pub data FamilyRow {
   surname: Text,
   parents: Text,
   children: Text,
-  my_note: Text?,         // It's none unless the user has declared this family.
-  my_panels: List<Text>,  // Declaring would release the user's places on these.
+  my_note: Text?,          // It's none unless the user has declared this family.
+  my_panels: List<Text>,   // Declaring would release the user's places on these,
+  my_appeals: List<Text>,  // and their seats on these children's appeals.
 }
 
 pub FamilyRow is fields.Fields
@@ -21,6 +22,7 @@ export query families(user: User, db: State) -> List<FamilyRow> {
 
 fn family_rows(user: User, db: State) -> List<FamilyRow> {
   timetable = db.timetable().map(((_, panel)) => panel)
+  heard = db.own_appeals(user).map(it => it.0)
   db.families.all().to_list().filter_map(((id, family)) => {
     panels = timetable.filter(panel => panel.interviews(id))
     my_note = db.declaration(user, user.id, id)?.note
@@ -39,6 +41,11 @@ fn family_rows(user: User, db: State) -> List<FamilyRow> {
       children: children.join(", "),
       my_note,
       my_panels: panels.filter(panel => panel.seats(user.id)).map(panel => Text(panel.name)),
+      my_appeals: panels.flat_map(panel => {
+        panel.applicants
+          .filter(child => child.family_id == id and heard.has(child.id))
+          .map(child => db.full_name(child))
+      }),
     }
   })
 }

@@ -3,7 +3,7 @@ import calls
 import widgets/dialog
 import widgets/toasts
 import ../../share/duty { Duty }
-import ../../src/board { Board, ComingPanel, OwnPlace }
+import ../../src/board { Board, ComingPanel, OwnPlace, OwnSeat }
 import ../../src/places
 import ../../src/sitting { Sitting }
 import ./busy_card { BusyCard }
@@ -35,6 +35,7 @@ view BoardScreen(edit only_open: Bool = false) at "/panels" in Shell {
     <div class="beside">
       <aside class="stack">
         <OwnPlaces mine={@mine}/>
+        if not @mine.seats.is_empty() { <OwnSeats seats={@mine.seats}/> }
         <BusyCard/>
       </aside>
       <div class="days">
@@ -124,6 +125,25 @@ view OwnPlaceRow(place: OwnPlace, my_id: Str, on.move) {
       </div>
     </div>
   </li>
+}
+
+view OwnSeats(seats: List<OwnSeat>) {
+  <div class="card stack own-seats">
+    <h2>"Your appeal hearings"</h2>
+    <ul class="list">
+      for own in seats key own.hearing.id {
+        booking = own.hearing.booking
+        <li>
+          <div>
+            <strong>"{own.child}, {own.seat.noun}"</strong>
+            <small>"{when.day_and_hours(booking.slot)} · {booking.room}"</small>
+          </div>
+          if own.has_begun { <span class="badge">"Sat"</span> }
+        </li>
+      }
+    </ul>
+    <p class="muted">"These don't count toward your cap."</p>
+  </div>
 }
 
 view PanelCard(panel: ComingPanel, my_id: Str) {

@@ -87,6 +87,9 @@ view DeclareDialog(family: FamilyRow, on.close) {
       if not family.my_panels.is_empty() {
         <p class="alert warning">"This releases your place on {locale.list(family.my_panels)}."</p>
       }
+      for i, child in family.my_appeals key i {
+        <p class="alert warning">"This empties your seat on {child}'s appeal."</p>
+      }
       <div>
         <label>
           "How do you know them? (optional)"
