@@ -36,6 +36,14 @@ pub fn Appeal.seat_of(self, id: Str) -> AppealSeat? {
   AppealSeat.all.first_where(seat => @holder(seat) == id)
 }
 
+// An empty seat can be filled until the hearing begins. After that, it has to be heard again.
+pub type Need = people | rehearing
+
+pub fn Appeal.need(self, now: Moment) -> Need? {
+  if @chair is not none and @colleague is not none { return none }
+  if @has_begun(now) { :rehearing } else { :people }
+}
+
 pub fn Appeal.without(self, id: Str) -> Appeal {
   var rest = copy self
   if @chair == id { rest.chair = none }

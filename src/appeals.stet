@@ -3,7 +3,7 @@ import calls { Edit, Seen }
 import fields
 import server/backend { Now, Tx }
 import ../share/appeal_seat { AppealSeat }
-import ./appeal { Appeal }
+import ./appeal { Appeal, Need }
 import ./colleague { Name }
 import ./roles { Registrar }
 import ./school_time { Slot }
@@ -28,6 +28,7 @@ pub data ListedAppeal {
   child: Text,
   panel: Text,
   has_begun: Bool,
+  need: Need?,
   chair: Filling,
   colleague: Filling,
 }
@@ -40,6 +41,7 @@ export query list(registrar: Registrar, db: State, now: Now) -> List<ListedAppea
     child: db.appellant_name(id, appeal),
     panel: db.panel(appeal.panel_id).name,
     has_begun: appeal.has_begun(now),
+    need: appeal.need(now),
     chair: filling(registrar, db, id, appeal, :chair, now),
     colleague: filling(registrar, db, id, appeal, :colleague, now),
   })
@@ -65,15 +67,17 @@ fn filling(
 
 fn member(db: State, id: Str) -> Member { Member { id, name: db.name_of(id) } }
 
-pub data Appellant { key id: Int, name: Text, panel: Text }
+pub data Appellant { key id: Int, name: Text, parents: Text }
 
 // The children for whom an appeal could be lodged.
 export query appellants(registrar: Registrar, db: State, now: Now) -> List<Appellant> {
   lodged = Set.of(db.hearings(registrar).map(it => it.0))
   db.timetable().filter(((_, panel)) => panel.is_over(now)).flat_map(((_, panel)) => {
-    panel.applicants
-      .filter(child => not lodged.has(child.id))
-      .map(child => Appellant { id: child.id, name: db.full_name(child), panel: panel.name })
+    panel.applicants.filter(child => not lodged.has(child.id)).filter_map(child => Appellant {
+      id: child.id,
+      name: db.full_name(child),
+      parents: (try db.families.get(child.family_id)).parents,
+    })
   })
 }
 

@@ -5,6 +5,7 @@ import site
 import ../../src/account
 import ./layout { Layout, Porch, Shell }
 import ./account_screen
+import ./appeals_screen
 import ./board_screen
 import ./declarations_screen
 import ./families_screen

@@ -63,7 +63,7 @@ view AlertCard(alert: ListedAlert) {
       }
       for lost in alert.seats key lost.child_id {
         <p>
-          <strong>"{lost.child}'s appeal:"</strong>
+          <strong><a href="/appeals">"{lost.child}'s appeal"</a> ":"</strong>
           " Their seat as {lost.seat.noun} was emptied."
           if lost.had_begun {
             <span class="danger">" The hearing had begun, so it needs rehearing."</span>

@@ -55,6 +55,7 @@ pub view Shell(children: view()) in Layout {
           <NavLink section="declarations">
             <Icon name={icons.bell}/>"Declarations"<AlertCount/>
           </NavLink>
+          <NavLink section="appeals"><Icon name={icons.scale}/>"Appeals"</NavLink>
           <NavLink section="timetable"><Icon name={icons.calendar_days}/>"Timetable"</NavLink>
           <NavLink section="staff"><Icon name={icons.users}/>"Staff"</NavLink>
         }

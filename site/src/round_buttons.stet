@@ -46,7 +46,7 @@ view ClearDialog(on.clear, on.close) {
     >
       <h2>"Clear this round?"</h2>
       <p>
-        "This deletes every panel, applicant and declaration, and the record of who interviewed whom, for good. So wait until the last appeal has been heard. Your own staff stay on the list."
+        "This deletes every panel, applicant, appeal and declaration, and the record of who interviewed whom, for good. So wait until the last appeal has been heard. Your own staff stay on the list."
       </p>
       <Field label="Type “clear” to confirm" value={edit @typed} autocomplete="off"/>
       <footer>
