@@ -5,13 +5,15 @@ import ../share/duty { Duty }
 import ../share/obstacle { Obstacle }
 import ../share/shortage { Shortage }
 import ../share/standing { Standing }
+import ./appeal { Need }
 import ./colleague { Colleague, Profile }
 import ./panel { Panel }
 import ./roles { Registrar }
 import ./sitting { Sitting }
 import ./state { Reserve, State }
 
-pub data Grid { columns: List<Column>, rows: List<Row> }
+// `needs` has one for each hearing that has an empty seat.
+pub data Grid { columns: List<Column>, rows: List<Row>, needs: List<Need> }
 
 pub data Column {
   sitting: Sitting,
@@ -43,7 +45,12 @@ pub data Offer { key duty: Duty, obstacle: Obstacle? }
 export query whole(registrar: Registrar, db: State, now: Now) -> Grid {
   panels = db.timetable()
     .map(((id, panel)) => Surveyed { id, panel, reserve: db.reserve_for(registrar, panel) })
-  var grid = Grid { columns: panels.map(surveyed => column(db, surveyed, now)), rows: [] }
+  var grid = Grid {
+    columns: panels.map(surveyed => column(db, surveyed, now)),
+    rows: [],
+    needs: db.hearings(registrar).filter_map(((_, appeal)) => appeal.need(now)),
+  }
+
   for (id, person) in db.colleagues.all().to_list() {
     if not person.profile.is_on_roster and not panels.any(it => it.panel.involves(id)) { continue }
     cells = panels.map(surveyed => cell(registrar, db, id, person, surveyed, now))

@@ -197,3 +197,22 @@ test "a stand-in is free on their panel's new date, unless they're recorded agai
     expect tab.is_visible("Ann is standing in on another panel at this time.")
   })
 }
+
+test "the top of the grid counts the hearings that need people or rehearing, and links to them"
+    with test_tabs {
+  play(() => {
+    (school, _) = scene.staffed_appeal()
+    tab = school.registrar.open_tab("/grid")
+    counts = css(".totals a")
+    expect tab.texts(counts) == ["0 hearings need people"]
+    _ = school.lodges(school.oak, "Ada Okafor", scene.booking("2027-03-09", "09:00", "10:00"))
+    expect becomes_true(5s, () => tab.texts(counts) == ["1 hearing needs people"])
+
+    move_clock(24h * 5 + 3h)
+    school.bo.declares("Marsh")
+    tab.reload()
+    expect tab.texts(counts) == ["1 hearing needs people", "1 hearing needs rehearing"]
+    tab.press_in("1 hearing needs rehearing", "enter")
+    expect tab.texts(css("tbody .badge")) == ["Needs rehearing", "Needs people"]
+  })
+}

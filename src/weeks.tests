@@ -227,7 +227,7 @@ fn Week.compare_register(self) {
 }
 
 fn Week.compare_grid(self) {
-  Grid { columns, rows } = @registrar.send(Server.grid.whole())
+  Grid { columns, rows, .. } = @registrar.send(Server.grid.whole())
   expect columns.size == Group.all.size
   listed =
     Who.all.filter(who => @model.person(who).is_on_roster or @model.met.any(it => it.0 == who))

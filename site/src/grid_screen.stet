@@ -4,6 +4,7 @@ import extra/data_table
 import widgets/dialog
 import widgets/shortcuts
 import widgets/toasts
+import ../../src/appeal { Need }
 import ../../src/grid { Grid }
 import ./grid_commands { Command, commands }
 import ./grid_cursor { Cursor, Spot }
@@ -140,7 +141,22 @@ view Totals(whole: Grid) {
     } else {
       <span class="badge danger">"Short for appeals: {@short.join(", ")}"</span>
     }
+    <HearingCounts needs={whole.needs}/>
   </p>
+}
+
+view HearingCounts(needs: List<Need>) {
+  live unfilled = needs.count(need => need is :people)
+  live to_rehear = needs.count(need => need is :rehearing)
+
+  <a href="/appeals" class="status {if @unfilled == 0 { "success" } else { "warning" }}">
+    "{@unfilled.with_noun("hearing needs", "hearings need")} people"
+  </a>
+  if @to_rehear > 0 {
+    <a href="/appeals" class="status danger">
+      "{@to_rehear.with_noun("hearing needs", "hearings need")} rehearing"
+    </a>
+  }
 }
 
 view KeysDialog(on.close) {
