@@ -56,7 +56,8 @@ test "an empty roster offers the sample, and a teacher can't open the grid" with
     tab.click("Load a sample school")
     expect tab.is_visible("12 places to fill")
     expect tab.texts(css("tbody .name"))[4..6] == ["Ravi Banerjee", "Anna Novak"]  // Seniors first.
-    expect tab.texts(css("thead small"))[..3] == ["Mon 15 Mar", "09:00", "Maths"]
+    expect tab.texts(css("thead small"))[..6]
+      == ["Thu 25 Feb", "Closed", "English", "Mon 15 Mar", "09:00", "Maths"]
     expect tab.count(css("td.engaged[aria-label^='Felix Mbeki']")) == 2  // He's busy all Thursday.
     expect tab.is_visible("Senior, Humanities · 1 of 3 places")
     expect people.joined("ann")

@@ -18,7 +18,8 @@ export query current(_: Registrar, db: State) -> Round {
   Round { is_empty: db.is_round_empty(), newest_id: db.newest_id() }
 }
 
-// The sample's panels are in the week after next, so that there's time to try it.
+// Most of the sample's panels are in the week after next, so that there's time to try it. One has
+// sat already, so that its children can appeal.
 export mutation load_sample(_: Registrar, edit db: State, edit tx: Tx) {
   if not db.is_round_empty() {
     fail calls.invalid("The sample can only be loaded into an empty round.")
@@ -31,6 +32,12 @@ export mutation load_sample(_: Registrar, edit db: State, edit tx: Tx) {
   families = sample.Family.all.map(family => add_family(edit db, family))
   panels = sample.Panel.all.map(panel => add_panel(edit db, panel, families, monday))
 
+  for (panel, teacher) in sample.sitters {
+    var sat = db.panel(panels[Int(panel)])
+    sat.record_stand_in(staff[Int(teacher)], tx.now)
+    db.put_panel(panels[Int(panel)], sat)
+  }
+
   for (panel, duty, teacher) in sample.places {
     // A teacher who is left from an earlier sample may have been edited, and so be refused.
     _ = db.sign_up(staff[Int(teacher)], panels[Int(panel)], duty, tx.now)
@@ -39,6 +46,10 @@ export mutation load_sample(_: Registrar, edit db: State, edit tx: Tx) {
   for (teacher, family, note) in sample.declarations {
     db.declare(staff[Int(teacher)], families[Int(family)], note, tx.now)
   }
+
+  (appealed, room, day, from, to) = sample.appeal
+  child = db.panel(panels[Int(appealed)]).applicants[0]
+  db.lodge(child.id, room, span_in_week(monday, day, from, to), tx.now)
 }
 
 // Their account has no password. To sign in as them, the registrar sends them an invitation.

@@ -2,6 +2,7 @@ import test_tabs { css }
 import server/scenarios { TestClient, anonymous, checkpoint, move_clock, wait }
 import ./account { mailed_code, signed_in }
 import ./alerts
+import ./appeals
 import ./board
 import ./grid
 import ./main { play }
@@ -28,11 +29,27 @@ test "the sample loads once, with every place that it lists but the one that's r
     registrar.send(Server.round.load_sample())
     whole = registrar.send(Server.grid.whole())
     expect whole.rows.size == 14
-      and whole.columns.size == 10
+      and whole.columns.size == 11
       and whole.rows.sum(row => row.load) == 18
     expect registrar.send(Server.alerts.waiting()).map(alert => alert.declarer) == ["Yusuf Idris"]
     expect sample_teacher(:duffy).send(Server.board.mine()).own.size == 2
     expect registrar.send(Server.round.load_sample()) fails e and e.message.contains("empty round")
+  })
+}
+
+test "the sample has an appeal to fill, and another child who could appeal" with test_tabs {
+  play(() => {
+    tab = signed_in("registrar").open_tab("/")
+    tab.click("Load a sample school")
+    tab.click("1 hearing needs people")
+    tab.click("Chair for Femi Adeyemi: Appoint")
+
+    // Of the other seniors, Grace Eze sat on Ash, and two are on panels at that time.
+    expect tab.texts(css("[role=menuitem]")) == ["Miriam Castellan", "Ravi Banerjee"]
+    tab.click("Ravi Banerjee")
+    expect tab.is_visible("Chair for Femi Adeyemi: Ravi Banerjee")
+    expect signed_in("registrar").send(Server.appeals.appellants()).map(it => it.name)
+      == ["Greta Brandt"]
   })
 }
 
@@ -53,7 +70,7 @@ test "clearing a round that has sat keeps just the staff who have signed in" wit
     expect registrar.send(Server.alerts.waiting()).is_empty()
 
     tab.click("Load a sample school")
-    expect tab.count(css("tbody tr")) == 10 and registrar.send(Server.people.list()).size == 16
+    expect tab.count(css("tbody tr")) == 11 and registrar.send(Server.people.list()).size == 16
   })
 }
 

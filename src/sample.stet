@@ -19,8 +19,9 @@ pub table Teacher | full_name: Str     | subject: Subject | is_senior: Bool | ca
   novak           | "Anna Novak"       | :art             | false           | 4
 }
 
-// `day` counts from Monday, which is 0.
+// `day` counts from the Monday of the week after next, which is 0. So Ash sat last week.
 pub table Panel | title: Str | subject: Subject | room: Str      | day: Int | from: Str | to: Str {
+  ash           | "Ash"      | :english         | "Room 7"       | -18      | "09:00"   | "10:30"
   alder         | "Alder"    | :maths           | "Old Library"  | 0        | "09:00"   | "10:30"
   birch         | "Birch"    | :english         | "Room 12"      | 0        | "09:30"   | "11:00"
   cedar         | "Cedar"    | :science         | "Lab 2"        | 0        | "14:00"   | "15:30"
@@ -59,10 +60,13 @@ pub table Family | surname: Str | parents: Str {
   whitlock       | "Whitlock"   | "James and Priya Whitlock"
   yilmaz         | "Yilmaz"     | "Deniz and Elif Yilmaz"
   zielinski      | "Zielinski"  | "Marta Zielinska"
+  adeyemi        | "Adeyemi"    | "Tunde and Rose Adeyemi"
+  brandt         | "Brandt"     | "Ulrike Brandt"
 }
 
 // The Abaras and the Hallams have twins, who are on different panels.
 pub const applicants: List<(Panel, Str, Family)> = [
+  (:ash, "Femi", :adeyemi), (:ash, "Greta", :brandt),
   (:alder, "Ada", :abara), (:alder, "Theo", :bellamy), (:alder, "Lily", :chen),
   (:birch, "Ciaran", :doyle), (:birch, "Poppy", :ellery), (:birch, "Omar", :farouk),
   (:cedar, "Isla", :greer), (:cedar, "George", :hallam), (:cedar, "Meera", :iyer),
@@ -86,6 +90,13 @@ pub const places: List<(Panel, Duty, Teacher)> = [
   (:oak, :interviewer, :jansen),
   (:willow, :observer, :gill),
 ]
+
+// Nobody can take a place on a panel that has begun, so these are recorded as stand-ins.
+pub const sitters: List<(Panel, Teacher)> = [(:ash, :eze), (:ash, :holt), (:ash, :gill)]
+
+// The first child on this panel has appealed, and is to be heard in this room, on this day, from
+// and until these times. That's while Alder and Birch sit, so not everyone is offered.
+pub const appeal: (Panel, Str, Int, Str, Str) = (:ash, "Head's Study", 0, "10:00", "11:00")
 
 // These are made after the places are taken, so the last releases one, and raises an alert.
 pub const declarations: List<(Teacher, Family, Str)> = [
