@@ -16,13 +16,15 @@ export query list(user: User, db: State, now: Now) -> List<Slot> {
 export mutation add(user: User, edit db: State, edit tx: Tx, slot: Slot) {
   span = school_time.span_of(slot)
   if span.ends <= tx.now { fail calls.invalid("That time has already passed.") }
+
+  // This comes first, since giving up a place wouldn't help then.
+  if db.has_seat_during(user.id, span) {
+    fail calls.invalid("You have an appeal to hear at that time. Speak to the registrar first.")
+  }
+
   if db.has_place_during(user.id, span) {
     held = db.panels_of(user.id).filter_map(id => db.panels.get(id))
     fail calls.invalid(explain_overlap(held, span, tx.now))
-  }
-
-  if db.has_seat_during(user.id, span) {
-    fail calls.invalid("You have an appeal to hear at that time. Speak to the registrar first.")
   }
 
   var person = db.colleague(user.id)

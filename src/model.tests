@@ -1,4 +1,5 @@
 // A plain model of the brief and of NOTES.md, which weeks.tests compares with the real server.
+import ../share/appeal_seat { AppealSeat }
 import ../share/duty { Duty }
 import ../share/shortage { Shortage }
 
@@ -12,6 +13,7 @@ pub table Time | day: Int | from: Int | to: Int {
   late         | 2        | 11        | 13
   next_day     | 3        | 9         | 10
   last         | 3        | 10        | 11
+  long         | 3        | 9         | 12
 }
 
 fn Time.starts(self) -> Int { @day * 24 + @from }
@@ -52,6 +54,11 @@ pub data Person {
 pub data Plan { time: Time, children: List<Child>, is_maths: Bool = true }
 pub data Seat { who: Who, group: Group, duty: Duty }
 
+pub data Case { child: Child, time: Time }
+pub data Post { who: Who, child: Child, seat: AppealSeat }  // a seat on an appeal
+
+pub type AppealStep = lodge(Case) | move(Case) | withdraw(Child) | appoint(Post) | empty(Post)
+
 pub type Step =
   | sign_up(Seat)
   | move(from: Group, to: Seat)
@@ -71,12 +78,15 @@ pub type Step =
   | remove_first_child(Group)
   | delete_and_add_again(Group)
   | correct_family(from: Kin, to: Kin)
+  | appeal(AppealStep)
 
 pub type PersonEdit = seniority | subject | roster | cap(SmallCap)
 
 pub data Loss { group: Group, released: Duty?, had_sat: Bool, shortage: Shortage? }
 pub data Word { who: Who, kin: Kin, note: Text }
-pub data Warning { who: Who, kin: Kin, losses: List<Loss> }
+
+// `kin` is none for a stand-in.
+pub data Warning { who: Who, kin: Kin?, losses: List<Loss>, posts: List<Post> }
 
 // This begins as the school in scene.tests, with one more panel, Ash, which starts as Oak ends.
 pub data Model {
@@ -99,6 +109,8 @@ pub data Model {
   families: List<Kin> = Kin.all,  // what each has become
   busy: List<(Who, Time)> = [],
   alerts: List<Warning> = [],
+  cases: List<Case> = [],
+  posts: List<Post> = [],
 }
 
 pub fn Model.person(self, who: Who) -> Person { @people[Int(who)] }
@@ -158,6 +170,7 @@ fn Model.is_fair(self, seat: Seat) -> Bool {
   is_free = @seats.count(other => other.who == who and @plan(other.group).time.meets(plan.time))
       == 1
     and not @busy.any(((other, busy)) => other == who and busy.meets(plan.time))
+    and @hearings_during(who, plan.time) == 0
   (is_qualified or @has_begun(group))
     and is_free
     and not @knows(who, group)
@@ -202,7 +215,11 @@ fn Model.declare(edit self, who: Who, kin: Kin, note: Str, shown_as: Kin) {
     })
     .filter(loss => loss.released is not none or loss.had_sat or loss.shortage is not none)
 
-  if not losses.is_empty() { @alerts.push(Warning { who, kin: shown_as, losses }) }
+  posts = @take_posts(@posts.filter(post => post.who == who and @family(post.child.kin) == kin))
+  if not losses.is_empty() or not posts.is_empty() {
+    @alerts.push(Warning { who, kin: shown_as, losses, posts })
+  }
+
   @spent += losses.filter(loss => loss.released is not none and loss.had_sat).map(_ => who)
   @seats.retain(seat => seat.who != who or not groups.has(seat.group))
 }
@@ -228,7 +245,7 @@ fn Model.merge(edit self, from: Kin, into: Kin) -> Bool {
 
 // The clock goes on to the next time at which a panel could begin, but never reaches the last.
 fn Model.pass_time(edit self) {
-  next = Time.all.first_where(time => time != :last and time.starts() > @hour) else return
+  next = Time.all.first_where(time => @hour < time.starts() < Time.last.starts()) else return
   @hour = next.starts()
   @met += @seats.filter(seat => @has_begun(seat.group)).map(seat => (seat.who, seat.group))
 }
@@ -262,18 +279,22 @@ pub fn Model.after(take self, step: Step) -> Model? {
     :stand_in(who, group) => {
       @met.push((who, group))
       if @has_begun(group) { @standing_in.push((who, group)) }
+      posts = @take_posts(@posts.filter(it => it.who == who and @group_of(it.child) == group))
+      if not posts.is_empty() { @alerts.push(Warning { who, kin: none, losses: [], posts }) }
     }
     :dismiss_oldest_alert => if not @alerts.is_empty() { @alerts.remove(0) }
     :pass_time => @pass_time()
     :edit_person(who, change) => @people[Int(who)] = @person(who).after(change)
     :disable_and_enable(who) => {
       @seats = @seats.filter(seat => seat.who != who or @has_begun(seat.group))
+      @posts = @posts.filter(post => post.who != who or @is_heard(post.child))
       @people[Int(who)].is_on_roster = false
     }
     :reschedule(group, time) if time != @plan(group).time and time.starts() <= @hour => return none
     :reschedule(group, time) => {
       had_begun = @has_begun(group)
       if time == @plan(group).time { return self }
+      if @cases.any(case => @group_of(case.child) == group) { return none }
       @standing_in.retain(it => it.1 != group)
       @plans[Int(group)].time = time
       absent = @seats.filter(seat => {
@@ -299,11 +320,116 @@ pub fn Model.after(take self, step: Step) -> Model? {
     }
     :correct_family(from, to) if @family(from) == @family(to) => {}
     :correct_family(from, to) => if not @merge(@family(from), @family(to)) { return none }
+    :appeal(appeal_step) => return @after_appeal_step(appeal_step)
   }
 
+  if not @posts.all(post => @may_keep(post)) { return none }
   are_within_caps = Who.all.all(who => @load(who) <= @person(who).cap)
   if are_within_caps and @seats.all(seat => @is_fair(seat)) { self } else { none }
 }
+
+// ## Appeals
+
+pub fn Model.group_of(self, child: Child) -> Group? {
+  Group.all.first_where(group => @plan(group).children.has(child))
+}
+
+pub fn Model.hearing(self, child: Child) -> Time? {
+  @cases.first_where(it => it.child == child)?.time
+}
+
+pub fn Model.is_heard(self, child: Child) -> Bool {
+  @hearing(child) is some(time) and @hour >= time.starts()
+}
+
+pub fn Model.member(self, child: Child, seat: AppealSeat) -> Who? {
+  @posts.first_where(post => post.child == child and post.seat == seat)?.who
+}
+
+pub fn Model.may_appeal(self, child: Child) -> Bool {
+  @hearing(child) is none
+    and @group_of(child) is some(group)
+    and @has_sat(group)
+    and @hour >= @plan(group).time.ends()
+}
+
+fn Model.hearings_during(self, who: Who, time: Time) -> Int {
+  @posts.count(post => post.who == who and @hearing(post.child)?.meets(time) == true)
+}
+
+fn Model.take_posts(edit self, take lost: List<Post>) -> List<Post> {
+  @posts.retain(post => not lost.has(post))
+  lost.sorted_by(post => Int(post.child))
+}
+
+fn Model.is_impartial(self, who: Who, child: Child) -> Bool {
+  not @met.has((who, @group_of(child) else never)) and not @has_declared(who, @family(child.kin))
+}
+
+fn Model.is_fit_for(self, who: Who, seat: AppealSeat) -> Bool {
+  @person(who).is_on_roster and (seat != :chair or @person(who).is_senior)
+}
+
+// Whether a seat that's held keeps every rule.
+fn Model.may_keep(self, post: Post) -> Bool {
+  Post { who, child, seat } = post
+  time = @hearing(child) else never
+  (@is_fit_for(who, seat) or @is_heard(child))
+    and @is_impartial(who, child)
+    and @hearings_during(who, time) == 1
+    and not @seats.any(place => place.who == who and @plan(place.group).time.meets(time))
+    and not @busy.any(((other, busy)) => other == who and busy.meets(time))
+}
+
+fn Model.may_take_up(self, post: Post) -> Bool {
+  @may_keep(post) and not @stands_in_during(post.who, @hearing(post.child) else never)
+}
+
+fn Model.would_qualify(self, post: Post) -> Bool {
+  Post { who, child, seat } = post
+  chairs = Who.all.filter(other => @is_fit_for(other, :chair) and @is_impartial(other, child))
+  @is_fit_for(who, seat)
+    and @is_impartial(who, child)
+    and not @posts.any(other => other.who == who and other.child == child)
+    and not (seat == :colleague and @member(child, :chair) is none and chairs == [who])
+}
+
+pub fn Model.suits_another_time(take self, child: Child, seat: AppealSeat) -> Bool {
+  if @is_heard(child) { @posts.retain(post => post.child != child) }
+  Who.all.any(who => @would_qualify(Post { who, child, seat }))
+}
+
+pub fn Model.after_appeal_step(take self, step: AppealStep) -> Model? {
+  match step {
+    :lodge(case) => {
+      if not @may_appeal(case.child) or case.time.starts() <= @hour { return none }
+      @cases.push(case)
+    }
+    :move(Case { child, time }) => {
+      if time.starts() <= @hour { return none }
+      if time == try @hearing(child) { return self }
+      if @is_heard(child) { @posts.retain(post => post.child != child) }
+      @cases = @cases.map(case => if case.child == child { Case { child, time } } else { case })
+      if not @posts.all(post => post.child != child or @may_take_up(post)) { return none }
+    }
+    :withdraw(child) | :appoint(Post { child, .. }) | :empty(Post { child, .. })
+      if @hearing(child) is none or @is_heard(child) => return none
+    :withdraw(child) => {
+      @cases.retain(case => case.child != child)
+      @posts.retain(post => post.child != child)
+    }
+    :appoint(post) => {
+      if @member(post.child, post.seat) is not none or not @would_qualify(post) { return none }
+      @posts.push(post)
+      if not @may_take_up(post) { return none }
+    }
+    :empty(post) => @posts.remove(try @posts.find(post))
+  }
+
+  self
+}
+
+// ## Aiming
 
 // A step that's drawn blindly is mostly refused, or does nothing. This points it at something that
 // it could change.
@@ -321,6 +447,33 @@ pub fn Model.aim(self, step: Step, pick: u8) -> Step? {
       unplaced = Child.all.filter(child => not @plans.any(plan => plan.children.has(child)))
       :add_child(group, try picked(unplaced, pick))
     }
+    :appeal(appeal_step) => :appeal(try @aim_at_appeal(appeal_step, pick))
+    else => none
+  }
+}
+
+fn Model.aim_at_appeal(self, step: AppealStep, pick: u8) -> AppealStep? {
+  lodged = picked(@cases, pick)?.child
+  match step {
+    :lodge(case) =>
+      :lodge(Case { ..case, child: try picked(Child.all.filter(it => @may_appeal(it)), pick) })
+    :move(case) => :move(Case { ..case, child: try lodged })
+    :withdraw(_) => :withdraw(try lodged)
+    :appoint(post) => :appoint(Post { ..post, child: try lodged })
+    :empty(_) => :empty(try picked(@posts, pick))
+  }
+}
+
+// This points a step at someone who holds a seat on an appeal.
+pub fn Model.aim_at_member(self, step: Step, pick: u8) -> Step? {
+  Post { who, child, .. } = try picked(@posts, pick)
+  match step {
+    :sign_up(seat) => :sign_up(Seat { ..seat, who })
+    :declare(_, _) => :declare(who, child.kin)
+    :mark_busy(_, time) => :mark_busy(who, time)
+    :stand_in(_, _) => :stand_in(who, try @group_of(child))
+    :edit_person(_, change) => :edit_person(who, change)
+    :disable_and_enable(_) => :disable_and_enable(who)
     else => none
   }
 }

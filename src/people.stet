@@ -92,8 +92,8 @@ export mutation update(
   }
 
   db.colleagues.put(id, person)
-  check_places_still_suit(db, id, person.profile, tx.now)
   check_seats_still_suit(registrar, db, id, tx.now)
+  check_places_still_suit(db, id, person.profile, tx.now)
   person.profile
 }
 

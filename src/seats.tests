@@ -46,6 +46,13 @@ test "a seat takes up its holder's time, but none of their cap" {
     expect bo.client.send(
       Server.places.move(bo.id, school.elm.id, Seen.of(school.yew), :chair)
     ) fails e and e.message == "{not_free} The place on Elm has been kept."
+
+    // Giving up Elm wouldn't be enough for either of these, so they name the seat.
+    expect bo.client.send(Server.busy_times.add(slot(monday, "10:00", "11:00"))) fails e
+      and e.message.starts_with("You have an appeal to hear")
+    expect edit_profile(school, "Bo", it => { it.is_senior = false }) fails e
+      and e.message.contains("their seat")
+
     expect registrar.send(moving(school.elm, monday, "10:00", "11:30")) fails e
       and e.message == "Bo isn't free at that time. Release their place first."
     expect school.moves(bens, booking(monday, "09:30", "11:00")) fails e

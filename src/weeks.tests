@@ -1,12 +1,14 @@
 // Plays generated weeks on the real server beside the model in model.tests. They have to agree on
-// which calls succeed, on the grid and the alerts after each, and on the teachers' boards at the
-// end.
+// which calls succeed, on the grid, the appeals and the alerts after each, and on the teachers'
+// boards at the end.
 import calls { Edit, Seen }
 import server/scenarios { Reply, TestClient, move_clock }
+import ../share/appeal_seat { AppealSeat }
 import ../share/duty { Duty }
 import ../share/subject { Subject }
 import ./account { signed_in }
 import ./alerts
+import ./appeals { Booking, Filling, Hearing }
 import ./applicants { FamilyNames, ListedFamily }
 import ./board
 import ./busy_times
@@ -14,7 +16,10 @@ import ./colleague { Profile }
 import ./connections
 import ./grid { Cell, Grid }
 import ./main { play }
-import ./model { Group, Kin, Loss, Model, PersonEdit, Plan, Seat, Step, Time, Warning, Who, Word }
+import ./model {
+  AppealStep, Case, Child, Group, Kin, Loss, Model, PersonEdit, Plan, Post, Seat, Step, Time,
+  Warning, Who, Word,
+}
 import ./people
 import ./places
 import ./scene { Teacher }
@@ -28,6 +33,7 @@ data Week {
   staff: List<Teacher>,
   panel_ids: List<Int>,
   family_ids: List<Int>,
+  child_ids: List<Int> = Child.all.map(_ => 0),  // as each was when it last tried to appeal
   model: Model = Model {},
 }
 
@@ -117,6 +123,7 @@ fn Week.send(edit self, step: Step, is_by_registrar: Bool) -> Text? {
     }
     :delete_and_add_again(group) => return @delete_and_add_again(group)
     :correct_family(from, to) => return @correct_family(@family(from), @family(to).names)
+    :appeal(appeal_step) => return @send_appeal_step(appeal_step)
   }
 
   sender: Who? = match step {
@@ -128,6 +135,47 @@ fn Week.send(edit self, step: Step, is_by_registrar: Bool) -> Text? {
 
   client = if sender is some(who) { @staff[Int(who)].client } else { @registrar }
   refusal_in(client.post_call(call))
+}
+
+fn booking_at(time: Time) -> Booking { Booking { room: "Study", slot: slot_at(time) } }
+
+fn Week.child_with(self, id: Int) -> Child { Child.all[@child_ids.find(id) else never] }
+
+fn Week.hearing(self, child: Child) -> Hearing {
+  Hearing { id: @child_ids[Int(child)], booking: booking_at(@model.hearing(child) else :last) }
+}
+
+fn Week.send_appeal_step(edit self, step: AppealStep) -> Text? {
+  if step is :lodge(case) and @model.group_of(case.child) is some(group) {
+    position = @model.plan(group).children.find(case.child) else never
+    children = @registrar.send(Server.applicants.group(@sitting(group).id))
+    @child_ids[Int(case.child)] = children[position].id
+  }
+
+  reply = match step {
+    :lodge(case) =>
+      @registrar.post_call(Server.appeals.lodge(@hearing(case.child).id, booking_at(case.time)))
+    :move(case) => {
+      was = @hearing(case.child)
+      @registrar.post_call(Server.appeals.move(was.id, Edit.of(was.booking, booking_at(case.time))))
+    }
+    :withdraw(child) => @registrar.post_call(Server.appeals.withdraw(Seen.of(@hearing(child))))
+    :appoint(Post { who, child, seat }) =>
+      @registrar.post_call(Server.appeals.appoint(@id(who), Seen.of(@hearing(child)), seat))
+    :empty(Post { who, child, seat }) =>
+      @registrar.post_call(Server.appeals.empty_seat(@id(who), @hearing(child).id, seat))
+  }
+
+  is_missing = match step {
+    :lodge(case) => @model.group_of(case.child) is none
+    :move(Case { child, .. })
+      | :withdraw(child)
+      | :appoint(Post { child, .. })
+      | :empty(Post { child, .. }) => @model.hearing(child) is none
+  }
+
+  expect (reply.status() == 404) == is_missing
+  if is_missing { reply.text_at("message") } else { refusal_in(reply) }
 }
 
 fn Week.edit_person(self, who: Who, change: PersonEdit) -> Text? {
@@ -188,6 +236,7 @@ fn Week.play(edit self, step: Step, is_by_registrar: Bool = false) {
 
   @compare_alerts()
   @compare_grid()
+  if step is :appeal(_) or not @model.cases.is_empty() { @compare_appeals() }
   if step is :correct_family(_, _) | :declare(_, _) { @compare_register() }
 }
 
@@ -201,7 +250,14 @@ fn check_advice(words: Str, step: Step, model: Model) {
 fn Week.compare_alerts(self) {
   shown = @registrar.send(Server.alerts.waiting()).map(alert => Warning {
     who: who_named(alert.declarer),
-    kin: kin_named(alert.surname),
+    kin: if alert.stood_in_on is none { kin_named(alert.surname) } else { none },
+    posts: alert.seats
+      .map(it => Post {
+        who: who_named(alert.declarer),
+        child: @child_with(it.child_id),
+        seat: it.seat,
+      })
+      .sorted_by(post => Int(post.child)),
     losses: alert.effects
       .map(it => Loss {
         group: group_named(it.panel_name),
@@ -227,7 +283,10 @@ fn Week.compare_register(self) {
 }
 
 fn Week.compare_grid(self) {
-  Grid { columns, rows, .. } = @registrar.send(Server.grid.whole())
+  Grid { columns, rows, needs } = @registrar.send(Server.grid.whole())
+  short = @model.cases.filter(case => @model.posts.count(post => post.child == case.child) < 2)
+  expect needs.size == short.size
+  expect needs.count(need => need is :rehearing) == short.count(it => @model.is_heard(it.child))
   expect columns.size == Group.all.size
   listed =
     Who.all.filter(who => @model.person(who).is_on_roster or @model.met.any(it => it.0 == who))
@@ -263,8 +322,45 @@ fn compare_cell(cell: Cell, model: Model, who: Who, group: Group) {
     == Duty.all.filter(duty => freed.with_seat(Seat { who, group, duty }) is not none)
 }
 
+fn Week.compare_appeals(self) {
+  listed = @registrar.send(Server.appeals.list())
+  expect listed.size == @model.cases.size
+  starts = listed.map(it => (it.hearing.booking.slot.day, it.hearing.booking.slot.from))
+  expect starts == starts.sorted()
+  for appeal in listed {
+    child = @child_with(appeal.hearing.id)
+    expect appeal.hearing == @hearing(child) and appeal.has_begun == @model.is_heard(child)
+    expect appeal.child.lower_ascii()
+      == "{child.first_name().lower_ascii()} {@model.family(child.kin).name}"
+    compare_filling(appeal.chair, @model, child, :chair)
+    compare_filling(appeal.colleague, @model, child, :colleague)
+  }
+}
+
+fn compare_filling(filling: Filling, model: Model, child: Child, seat: AppealSeat) {
+  if model.member(child, seat) is some(who) {
+    expect filling is :held(member) and who_named(member.name) == who
+    return
+  }
+
+  offered =
+    Who.all.filter(who => model.after_appeal_step(:appoint(Post { who, child, seat })) is not none)
+  if not offered.is_empty() {
+    expect filling is :open(members) and members.map(it => who_named(it.name)) == offered
+  } else if model.suits_another_time(child, seat) {
+    expect filling is :wrong_time
+  } else {
+    expect filling is :nobody_qualifies
+  }
+}
+
 fn Week.compare_board(self, who: Who) {
   mine = @staff[Int(who)].client.send(Server.board.mine())
+  expect mine.seats.map(it => (it.hearing, it.seat)).sorted_by(it => it.0.id)
+    == @model.posts
+      .filter(it => it.who == who)
+      .map(it => (@hearing(it.child), it.seat))
+      .sorted_by(it => it.0.id)
   expect mine.own.size == @model.held(who) and mine.load == @model.load(who)
   for place in mine.own {
     group = group_named(place.sitting.details.name)
@@ -315,3 +411,37 @@ test "the server agrees with a plain model of the brief" (rush: [Seat; 12], turn
     for who in Who.all { week.compare_board(who) }
   })
 }
+
+data AppealTurn {
+  step: Step,
+  appeal_step: AppealStep,
+  wishes: [Post; 2],
+  pick: u8,
+  is_at_member: Bool,
+}
+
+// This week begins with Ada's and Ben's appeals lodged, for times that overlap Yew and each other.
+test "the server agrees with the model once there are appeals" (
+  rush: [Seat; 4],
+  turns: [AppealTurn; 16],
+) with scenarios {
+  set_time_limit(10m)
+  play(() => {
+    var week = begin_week()
+    week.play(:sign_up(Seat { who: :ann, group: :oak, duty: :chair }))
+    for seat in rush { week.play(:sign_up(seat)) }
+    for _ in 0..3 { week.play(:pass_time) }
+    week.play(:appeal(:lodge(Case { child: :ada, time: :next_day })))
+    week.play(:appeal(:lodge(Case { child: :ben, time: :long })))
+    for AppealTurn { step, appeal_step, wishes, pick, is_at_member } in turns {
+      for wish in wishes { week.play_aimed(:appeal(:appoint(wish)), pick) }
+      at_member = if is_at_member { week.model.aim_at_member(step, pick) } else { none }
+      week.play(at_member else step)
+      week.play_aimed(:appeal(appeal_step), pick)
+    }
+
+    for who in Who.all { week.compare_board(who) }
+  })
+}
+
+fn Week.play_aimed(edit self, step: Step, pick: u8) { @play(@model.aim(step, pick) else step) }
