@@ -1,5 +1,5 @@
 #!/usr/bin/env python3
-"""Runs the built server with a large school, where many requests compete for the same places."""
+"""Runs the built server with a large school, where many requests compete for places and seats."""
 import json
 import os
 import subprocess
@@ -7,11 +7,15 @@ import time
 import urllib.error
 import urllib.request
 from concurrent.futures import ThreadPoolExecutor
+from datetime import datetime, timedelta
 from uuid import uuid4
+from zoneinfo import ZoneInfo
 
 STAFF, SENIORS, CAP, PANELS, GROUP_SIZE = 100, 20, 4, 80, 4
+PAST_PANELS, FULL_GROUP = 20, 12
 DUTIES = ["chair", "interviewer", "observer"]
 LOGIN = {"email": "registrar@example.com", "password": "a-long-test-password"}
+SCHOOL_ZONE = ZoneInfo("Europe/London")
 ORIGIN = os.environ["URL"].rstrip("/")
 
 browser = urllib.request.build_opener(
@@ -51,14 +55,18 @@ def set_up_school():
             call("applicants/add", panel_id=panel_id, child=child)
 
 
-def signs_up(wish):
-    row, column, duty = wish
+def is_granted(route, **arguments):
     try:
-        call("places/sign_up", colleague_id=row["id"], seen=column["sitting"], duty=duty)
+        call(route, **arguments)
         return True
     except urllib.error.HTTPError as refusal:
         assert refusal.code == 400, refusal.read()
         return False
+
+
+def signs_up(wish):
+    row, column, duty = wish
+    return is_granted("places/sign_up", colleague_id=row["id"], seen=column["sitting"], duty=duty)
 
 
 def rush_for_places():
@@ -84,6 +92,53 @@ def check_grid(places_filled):
     assert free == STAFF * PANELS - places_filled
 
 
+def slot_that_soon_ends():
+    """One second that begins in ten, by the school's clock, which may have to pass midnight first."""
+    while True:
+        starts = datetime.fromtimestamp(int(time.time()) + 10, SCHOOL_ZONE)
+        ends = starts + timedelta(seconds=1)
+        if ends.date() == starts.date():
+            return {"day": f"{starts:%F}", "from": f"{starts:%T}", "to": f"{ends:%T}"}
+        time.sleep(1)
+
+
+def lodge_appeals():
+    panel_ids = []
+    for n in range(PAST_PANELS):
+        details = dict(name=f"Past {n}", subject="maths", room="Hall", slot=slot_that_soon_ends())
+        panel_ids.append(call("timetable/add", details=details))
+        for k in range(FULL_GROUP):
+            child = dict(first_name="Lou", surname=f"Appellant {n}-{k:02}", parents="Pat")
+            call("applicants/add", panel_id=panel_ids[-1], child=child)
+    time.sleep(12)
+    stand_in = next(row for row in call("grid/whole")["rows"] if not row["profile"]["is_senior"])
+    for panel_id in panel_ids:
+        call("places/record_stand_in", colleague_id=stand_in["id"], panel_id=panel_id)
+
+    # Two hearings share each hour.
+    for n, child in enumerate(call("appeals/appellants")):
+        day, hour = datetime(2099, 6, 1) + timedelta(days=n // 16), 10 + n // 2 % 8
+        slot = {"day": f"{day:%F}", "from": f"{hour}:00", "to": f"{hour + 1}:00"}
+        call("appeals/lodge", child_id=child["id"], booking=dict(room="Study", slot=slot))
+
+
+def rush_for_seats():
+    started = time.monotonic()
+    appeals = call("appeals/list")
+    print(f"With {len(appeals)} appeals to fill, their list took {time.monotonic() - started:.2f} s.")
+    assert len(appeals) == PAST_PANELS * FULL_GROUP
+
+    # Each senior is asked to chair both hearings in an hour, and can only chair one.
+    seniors = [row for row in call("grid/whole")["rows"] if row["profile"]["is_senior"]]
+
+    def chairs(n):
+        senior, hearing = seniors[n // 2 % SENIORS], appeals[n]["hearing"]
+        return is_granted("appeals/appoint", colleague_id=senior["id"], seen=hearing, seat="chair")
+
+    with ThreadPoolExecutor(8) as pool:
+        assert sum(pool.map(chairs, range(len(appeals)))) == len(appeals) // 2
+
+
 settings = dict(os.environ, SMTP="log", ADMIN_EMAIL=LOGIN["email"], ADMIN_PASSWORD=LOGIN["password"])
 with open("server.log", "w") as log:
     server = subprocess.Popen([os.environ["PROGRAM"]], env=settings, stdout=log, stderr=log)
@@ -94,6 +149,11 @@ try:
     check_grid(0)
     rush_for_places()
     check_grid(PANELS * len(DUTIES))
+
+    # When the clocks go back, a time in the repeated hour is read as the first, which has passed.
+    if not any(datetime.fromtimestamp(time.time() + s, SCHOOL_ZONE).fold for s in (0, 600)):
+        lodge_appeals()
+        rush_for_seats()
 finally:
     server.terminate()
     server.wait()
