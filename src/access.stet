@@ -213,6 +213,8 @@ pub fn State.candidates(
   seat: AppealSeat,
   now: Moment,
 ) -> List<Text> {
+  claim every id: Text { result.has(id) == @may_hear(id, child_id, appeal, seat, now) }
+
   @colleagues.all().keys().filter(id => @hindrance(id, child_id, appeal, seat, now) is none)
 }
 
@@ -225,6 +227,10 @@ pub fn State.suits_anyone(
   seat: AppealSeat,
   now: Moment,
 ) -> Bool {
+  spec emptied = Appeal { ..appeal, chair: none, colleague: none }
+  spec on_new_date = if now < appeal.span.starts { appeal } else { emptied }
+  claim result == any id: Text { @would_qualify(id, child_id, on_new_date, seat) }
+
   moved = appeal.ready_to_move(now)
   @colleagues.all().keys().any(id => @lasting_hindrance(id, child_id, moved, seat) is none)
 }

@@ -110,6 +110,16 @@ export mutation appoint(
   seen: Seen<Hearing>,
   seat: AppealSeat,
 ) {
+  spec before = old db
+  claim succeeds
+    == (is_as_shown(before, seen.value)
+      and before.may_be_appointed(colleague_id, seen.value.id, seat, old tx.now))
+  claim if succeeds {
+    db.has_seated(colleague_id, seen.value.id, seat, before)
+  } else {
+    identical(db, before)
+  }
+
   check_as_shown(registrar, db, seen)
   if db.appoint(colleague_id, seen.value.id, seat, tx.now) is some(hindrance) {
     fail calls.invalid(hindrance.explain(db.name_of(colleague_id)))
@@ -125,6 +135,10 @@ export mutation empty_seat(
   seat: AppealSeat,
 ) {
   db.empty_seat(colleague_id, child_id, seat, tx.now)
+}
+
+spec fn is_as_shown(db: State, shown: Hearing) -> Bool {
+  db.saved_appeal(shown.id) is some(appeal) and Hearing(shown.id, appeal) == shown
 }
 
 fn check_as_shown(registrar: Registrar, db: State, seen: Seen<Hearing>) {

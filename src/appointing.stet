@@ -1,4 +1,4 @@
-// Filling and emptying the seats on an appeal's hearing.
+// Filling and emptying the seats on an appeal's hearing. brief.stet says when a seat is given.
 part of state
 
 // Gives someone a seat, or else changes nothing and says why not.
@@ -10,6 +10,14 @@ pub fn State.appoint(
   now: Moment,
 ) -> Hindrance? {
   require @appeals.has(child_id)
+  claim (result is none) == (old self).may_be_appointed(id, child_id, seat, now)
+  claim if result is none {
+    @has_seated(id, child_id, seat, old self)
+  } else {
+    identical(self, old self)
+  }
+
+  claim @hears_as_soundly_as(old self, now)
 
   var appeal = @appeals.get(child_id) else never
   if @hindrance(id, child_id, appeal, seat, now) is some(found) { return found }
@@ -26,6 +34,8 @@ fn State.hindrance(
   seat: AppealSeat,
   now: Moment,
 ) -> Hindrance? {
+  claim (result is none) == @may_hear(id, child_id, appeal, seat, now)
+
   if appeal.has_begun(now) { return :begun }
   if appeal.holder(seat) is not none { return :taken }
   if @lasting_hindrance(id, child_id, appeal, seat) is some(found) { return found }
@@ -41,6 +51,8 @@ fn State.lasting_hindrance(
   appeal: Appeal,
   seat: AppealSeat,
 ) -> Hindrance? {
+  claim (result is none) == @would_qualify(id, child_id, appeal, seat)
+
   if not @is_on_roster(id) { return :off_roster }
   if @partiality(id, child_id, appeal) is some(found) { return found }
   if seat is :chair and not @is_senior(id) { return :not_senior }
@@ -53,6 +65,8 @@ fn State.lasting_hindrance(
 }
 
 fn State.partiality(self, id: Str, child_id: Int, appeal: Appeal) -> Hindrance? {
+  claim (result is none) == @is_impartial_to(id, child_id, appeal)
+
   panel = try @panels.get(appeal.panel_id)
   if panel.involves(id) { return :interviewed }
   knows_family =
@@ -73,6 +87,16 @@ fn State.is_on_roster(self, id: Str) -> Bool { @colleagues.get(id)?.profile.is_o
 
 // This names the holder, so that a stale screen can't take the seat from their successor.
 pub fn State.empty_seat(edit self, id: Str, child_id: Int, seat: AppealSeat, now: Moment) {
+  claim succeeds
+    == ((old @appeals).row(child_id) is some(was)
+      and now < was.span.starts
+      and occupant(was, seat) == id)
+  claim if succeeds {
+    @has_seated(none, child_id, seat, old self)
+  } else {
+    identical(self, old self)
+  }
+
   var appeal = @appeal(child_id)
   check_has_not_begun(appeal, now)
   if appeal.holder(seat) != id {
@@ -84,14 +108,34 @@ pub fn State.empty_seat(edit self, id: Str, child_id: Int, seat: AppealSeat, now
 }
 
 pub fn State.empty_coming_seats(edit self, id: Str, now: Moment) {
+  claim identical(self, State { ..old self, appeals: @appeals })
+  claim @has_left_appeals(id, :not_begun_by(now), old self)
+  claim @is_as_sound_as(old self, now)
+  claim @hears_as_soundly_as(old self, now)
+
   coming = @appeals_of(id).filter(child_id => @appeals.get(child_id)?.has_begun(now) == false)
   @unseat(id, coming)
 }
 
 fn State.unseat(edit self, id: Str, child_ids: [Int]) {
-  for child_id in child_ids {
+  claim identical(self, State { ..old self, appeals: @appeals })
+  claim @has_unseated(id, child_ids, old self)
+
+  for done, child_id in child_ids {
+    invariant @has_unseated(id, child_ids[..done], old self)
+
     appeal = @appeals.get(child_id) else continue
     @appeals.put(child_id, appeal.without(id))
+  }
+}
+
+spec fn State.has_unseated(self, id: Str, child_ids: [Int], before: State) -> Bool {
+  every child_id: Int {
+    match (before.appeals.row(child_id), @appeals.row(child_id)) {
+      (some(was), some(appeal)) => appeal
+        == if child_ids.has(child_id) { with_seats_vacated(was, id) } else { was }
+      (was, appeal) => was is none and appeal is none
+    }
   }
 }
 

@@ -1,5 +1,6 @@
-// When a request about a place has to succeed, in the brief's own terms. None of this is built. It
-// repeats seating.stet on purpose, and shares no test with it, so that one slip can't change both.
+// When a request about a place or an appeal has to succeed, in the owner's own terms. None of this
+// is built. It repeats the code on purpose, and shares no test with it, so that one slip can't
+// change both.
 part of state
 
 pub spec fn State.may_act_for(self, user: User, id: Str) -> Bool {
@@ -155,6 +156,101 @@ spec fn holds_place(id: Str, panel: Panel) -> Bool {
   panel.chair == id or panel.interviewer == id or panel.observer == id
 }
 
-spec fn holds_seat(id: Str, appeal: Appeal) -> Bool { appeal.chair == id or appeal.colleague == id }
-
 spec fn are_apart(a: Span, b: Span) -> Bool { a.ends <= b.starts or b.ends <= a.starts }
+
+// ## Appeals
+
+pub spec fn State.saved_appeal(self, child_id: Int) -> Appeal? { @appeals.row(child_id) }
+
+spec fn State.can_appeal_from(self, child_id: Int, panel_id: Int, now: Moment) -> Bool {
+  @panels.row(panel_id) is some(panel)
+    and (any child in panel.applicants { child.id == child_id })
+    and not nobody_has_met(panel, now)
+    and now >= panel.span.ends
+}
+
+spec fn State.may_move_hearing(self, child_id: Int, to: Span, now: Moment) -> Bool {
+  appeal = @appeals.row(child_id) else return false
+  now < to.starts
+    and (now >= appeal.span.starts or to == appeal.span or every id: Text {
+      if holds_seat(id, appeal) {
+        @has_only_this_hearing(id, child_id, to) and @stands_in_nowhere_during(id, to)
+      }
+    })
+}
+
+spec fn State.has_only_this_hearing(self, id: Str, child_id: Int, span: Span) -> Bool {
+  @sits_nowhere_during(id, span)
+    and (if @colleagues.row(id) is some(person) {
+      every busy in person.busy { are_apart(busy, span) }
+    })
+    and every other_id: Int {
+      if other_id != child_id and @appeals.row(other_id) is some(other) and holds_seat(id, other) {
+        are_apart(other.span, span)
+      }
+    }
+}
+
+pub spec fn State.may_be_appointed(
+  self,
+  id: Str,
+  child_id: Int,
+  seat: AppealSeat,
+  now: Moment,
+) -> Bool {
+  @appeals.row(child_id) is some(appeal) and @may_hear(id, child_id, appeal, seat, now)
+}
+
+spec fn State.may_hear(
+  self,
+  id: Str,
+  child_id: Int,
+  appeal: Appeal,
+  seat: AppealSeat,
+  now: Moment,
+) -> Bool {
+  now < appeal.span.starts
+    and occupant(appeal, seat) is none
+    and @would_qualify(id, child_id, appeal, seat)
+    and @colleagues.row(id) is some(person)
+    and @is_free(id, person, appeal.span)
+}
+
+spec fn State.would_qualify(
+  self,
+  id: Str,
+  child_id: Int,
+  appeal: Appeal,
+  seat: AppealSeat,
+) -> Bool {
+  @colleagues.row(id)?.profile.is_on_roster == true
+    and @is_impartial_to(id, child_id, appeal)
+    and not holds_seat(id, appeal)
+    and match seat {
+      :chair => @could_chair(id, child_id, appeal)
+      :colleague => appeal.chair is not none
+        or not @could_chair(id, child_id, appeal)
+        or any other: Text { other != id and @could_chair(other, child_id, appeal) }
+    }
+}
+
+spec fn State.could_chair(self, id: Str, child_id: Int, appeal: Appeal) -> Bool {
+  @colleagues.row(id) is some(person)
+    and person.profile.is_on_roster
+    and person.profile.is_senior
+    and @is_impartial_to(id, child_id, appeal)
+}
+
+spec fn State.is_impartial_to(self, id: Str, child_id: Int, appeal: Appeal) -> Bool {
+  if @panels.row(appeal.panel_id) is some(panel) {
+    not holds_place(id, panel) and not panel.also_sat.has(id) and every child in panel.applicants {
+      if child.id == child_id { @declarations.row((id, child.family_id)) is none }
+    }
+  }
+}
+
+spec fn occupant(appeal: Appeal, seat: AppealSeat) -> Text? {
+  if seat == :chair { appeal.chair } else { appeal.colleague }
+}
+
+spec fn holds_seat(id: Str, appeal: Appeal) -> Bool { appeal.chair == id or appeal.colleague == id }

@@ -39,6 +39,7 @@ pub fn State.declare(edit self, id: Str, family_id: Int, note: Note, now: Moment
   claim @keeps_places_used(old self, now)
   claim @has_only_added(old self)
   claim @is_as_sound_as(old self, now) and @keeps_each_record(old self, now)
+  claim @hears_as_soundly_as(old self, now)
   claim every other: Text { @places_counted(other) <= (old self).places_counted(other) }
 
   seats = @recuse_from_family(id, family_id, now)
@@ -49,9 +50,11 @@ pub fn State.declare(edit self, id: Str, family_id: Int, note: Note, now: Moment
 
   spec declared = self
   effects = @step_aside(id, family_id, now)
+  proof declaring_is_sound(old self, self, id, family_id, Declaration { note, made_at: now }, now)
   if is_repeat or (effects.is_empty() and seats.is_empty()) { return }
 
   spec reported = effects
+  spec lost = seats
   @raise(Alert {
     raised_at: now,
     declarer: @name_of(id),
@@ -61,8 +64,17 @@ pub fn State.declare(edit self, id: Str, family_id: Int, note: Note, now: Moment
   })
 
   proof effects_stand(old self, declared, self, id, family_id, now)
-  prove @effect_on(reported[0].panel_id, id, family_id, old self, now) is not none
+  prove reported.is_empty()
+    or @effect_on(reported[0].panel_id, id, family_id, old self, now) is not none
   prove @is_full_report(reported, id, family_id, old self, now)
+  prove @alert(@last_alert_id) is some(alert)
+    and identical(alert.seats, lost)
+    and identical(alert.effects, reported)
+  prove (old self).lists_each_seat(lost, id, :of_family(family_id), now)
+  prove not reported.is_empty() or (old self).has_seat_among(id, :of_family(family_id))
+  prove any panel_id: Int {
+    reported.is_empty() or @effect_on(panel_id, id, family_id, old self, now) is not none
+  }
 }
 
 fn State.raise(edit self, take alert: Alert) {
@@ -135,6 +147,19 @@ pub fn State.strike_out(edit self, id: Str, family_id: Int) {
 }
 
 pub fn State.dismiss_alert(edit self, id: Int) { @alerts.remove(id) }
+
+proof fn declaring_is_sound(
+  before: State,
+  after: State,
+  id: Str,
+  family_id: Int,
+  made: Declaration,
+  now: Moment,
+) {
+  require after.has_recorded(id, family_id, made, before)
+  require after.has_stepped_aside(id, family_id, before, now)
+  claim after.hears_as_soundly_as(before, now)
+}
 
 // The effects that were worked out once the declaration was saved are still right at the end.
 proof fn effects_stand(

@@ -2,6 +2,19 @@
 part of state
 
 pub fn State.lodge(edit self, child_id: Int, room: Name, span: Span, now: Moment) {
+  claim succeeds
+    == ((old self).panel_of(child_id) is some(found)
+      and (old self).can_appeal_from(child_id, found, now)
+      and not (old @appeals).has(child_id)
+      and now < span.starts)
+  claim if fails { identical(self, old self) }
+  claim if succeeds {
+    @differs_only_in_appeal(child_id, old self)
+      and (old self).panel_of(child_id) is some(found)
+      and @appeals.row(child_id)
+        == Appeal { panel_id: found, room, span, chair: none, colleague: none }
+  }
+
   panel_id = @panel_of(child_id) else fail calls.not_found("That child is no longer applying.")
   if not @panel(panel_id).is_over(now) {
     fail calls.invalid("A child can only appeal once their panel has sat and ended.")
@@ -13,10 +26,27 @@ pub fn State.lodge(edit self, child_id: Int, room: Name, span: Span, now: Moment
 }
 
 fn State.panel_of(self, child_id: Int) -> Int? {
+  claim if result is some(panel_id) { @panels.row(panel_id)?.lists(child_id) == true }
+  claim every panel_id: Int {
+    if @panels.row(panel_id)?.lists(child_id) == true { result is not none }
+  }
+
   @panels.all().keys().first_where(panel_id => @panels.get(panel_id)?.lists(child_id) == true)
 }
 
 pub fn State.move_hearing(edit self, child_id: Int, room: Name, span: Span, now: Moment) {
+  claim succeeds == (old self).may_move_hearing(child_id, span, now)
+  claim if fails { identical(self, old self) }
+  claim if succeeds and (old @appeals).row(child_id) is some(was) {
+    @differs_only_in_appeal(child_id, old self)
+      and @appeals.row(child_id)
+        == if now < was.span.starts {
+          Appeal { ..was, room, span }
+        } else {
+          Appeal { ..was, room, span, chair: none, colleague: none }
+        }
+  }
+
   appeal = @appeal(child_id)
   moved = Appeal { ..appeal.ready_to_move(now), room, span }
   if span == appeal.span {
@@ -37,6 +67,10 @@ fn State.check_is_free_for(self, child_id: Int, moved: Appeal, seat: AppealSeat)
 }
 
 pub fn State.withdraw_appeal(edit self, child_id: Int, now: Moment) {
+  claim succeeds == ((old @appeals).row(child_id) is some(was) and now < was.span.starts)
+  claim @differs_only_in_appeal(child_id, old self)
+  claim if succeeds { not @appeals.has(child_id) } else { identical(self, old self) }
+
   check_has_not_begun(@appeal(child_id), now)
   @appeals.remove(child_id)
 }

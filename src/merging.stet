@@ -32,6 +32,7 @@ pub fn State.merge_families(edit self, registrar: Registrar, from: Int, into: In
   claim @has_merged(from, into, old self, now)
   claim @accounts_for_merge(old self, now)
   claim @is_as_sound_as(old self, now)
+  claim @hears_as_soundly_as(old self, now)
   claim @has_only_added(old self)
 
   // This comes first so that the alerts have the spelling that stays.
@@ -51,6 +52,7 @@ pub fn State.merge_families(edit self, registrar: Registrar, from: Int, into: In
 
   prove @has_merged(from, into, old self, now)
   proof merge_is_accounted_for(old self, self, from, into, now)
+  proof merge_keeps_hearings_sound(old self, self, from, into, now)
 }
 
 // Whoever has declared either family declares the other, which releases places and seats and
@@ -60,6 +62,7 @@ fn State.merge_declarations(edit self, registrar: Registrar, from: Int, into: In
   proved require from != into
   claim @has_merged_declarations(from, into, old self)
   claim @has_only_unseated(from, into, old self, now)
+  claim @has_merged_seats(from, into, old self)
   claim every id: Text {
     if (old self).has_declared_either(id, from, into) {
       @is_clear_of(id, from) and @is_clear_of(id, into)
@@ -70,17 +73,24 @@ fn State.merge_declarations(edit self, registrar: Registrar, from: Int, into: In
   declarers = @connections(registrar).filter(key => key.1 == from or key.1 == into)
   for done, (id, _) in declarers {
     invariant @has_only_unseated(from, into, before, now)
+    invariant @has_only_recused(from, into, before)
     invariant @differs_only_in_declarations_of(from, into, before)
     invariant every i in 0..done {
       @is_clear_of(declarers[i].0, from) and @is_clear_of(declarers[i].0, into)
     }
 
+    invariant every i in 0..done {
+      @hears_none_of(declarers[i].0, from, before) and @hears_none_of(declarers[i].0, into, before)
+    }
+
     spec at_start = self
     @declare(id, from, "", now)
     proof unseating_adds_up(before, at_start, self, from, into, id, from, now)
+    proof recusing_adds_up(before, at_start, self, from, into, id, from, now)
     spec halfway = self
     @declare(id, into, "", now)
     proof unseating_adds_up(before, halfway, self, from, into, id, into, now)
+    proof recusing_adds_up(before, halfway, self, from, into, id, into, now)
   }
 
   for done, (id, _) in declarers {

@@ -22,6 +22,7 @@ spec fn State.has_only_unseated(self, from: Int, into: Int, before: State, now: 
     alerts: @alerts,
     last_alert_id: @last_alert_id,
     spent_places: @spent_places,
+    appeals: @appeals,
   })
     and @has_only_added(before)
     and @keeps_places_used(before, now)
@@ -55,6 +56,51 @@ proof fn unseating_adds_up(
   require after.has_only_added(was) and after.keeps_places_used(was, now)
   require every other: Text { after.places_counted(other) <= was.places_counted(other) }
   claim after.has_only_unseated(from, into, before, now)
+}
+
+// The same for seats: some of those who must lose one have, and nobody else.
+spec fn State.has_only_recused(self, from: Int, into: Int, before: State) -> Bool {
+  every child_id: Int {
+    match (before.appeals.row(child_id), @appeals.row(child_id)) {
+      (some(was), some(appeal)) => has_only_lost_members(was, appeal) and every id: Text {
+        if holds_seat(id, was) {
+          holds_seat(id, appeal) or before.must_recuse(id, child_id, was, from, into)
+        }
+      }
+      (was, appeal) => was is none and appeal is none
+    }
+  }
+}
+
+spec fn State.hears_none_of(self, id: Str, family_id: Int, before: State) -> Bool {
+  every child_id: Int {
+    if @appeals.row(child_id) is some(appeal)
+        and before.is_among(child_id, appeal, :of_family(family_id)) {
+      not holds_seat(id, appeal)
+    }
+  }
+}
+
+proof fn recusing_adds_up(
+  before: State,
+  was: State,
+  after: State,
+  from: Int,
+  into: Int,
+  id: Text,
+  family_id: Int,
+  now: Moment,
+) {
+  require was.has_only_unseated(from, into, before, now)
+    and was.has_only_recused(from, into, before)
+  require before.has_declared_either(id, from, into) and (family_id == from or family_id == into)
+  require after.has_left_appeals(id, :of_family(family_id), was)
+  claim after.has_only_recused(from, into, before) and after.hears_none_of(id, family_id, before)
+  claim every other: Text {
+    every known: Int {
+      if was.hears_none_of(other, known, before) { after.hears_none_of(other, known, before) }
+    }
+  }
 }
 
 spec fn State.differs_only_in_declarations_of(self, from: Int, into: Int, before: State) -> Bool {
@@ -135,6 +181,17 @@ proof fn merge_is_accounted_for(before: State, after: State, from: Int, into: In
   prove after.keeps_each_record(before, now)
   prove after.filled_places_fairly(before, now)
   prove after.remembers_who_met_whom(before, now)
+}
+
+proof fn merge_keeps_hearings_sound(
+  before: State,
+  after: State,
+  from: Int,
+  into: Int,
+  now: Moment,
+) {
+  require after.has_merged(from, into, before, now)
+  claim after.hears_as_soundly_as(before, now)
 }
 
 proof fn declaration_is_accounted_for(

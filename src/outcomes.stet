@@ -1,4 +1,4 @@
-// Just what each of a teacher's changes does, for the proofs. None of this is built. Like
+// Just what each change does, for the proofs. None of this is built. Like
 // brief.stet, it shares no helper with the code that it describes.
 part of state
 
@@ -88,7 +88,15 @@ pub spec fn State.has_recorded(
     )
 }
 
-// The declarer is off that family's panels, and nothing else that staff can see has changed.
+spec fn State.has_only_lost_declarations(self, before: State) -> Bool {
+  every key: (Text, Int) {
+    @declarations.row(key) is none
+      or identical(@declarations.row(key), before.declarations.row(key))
+  }
+}
+
+// The declarer is off that family's panels and appeals, and nothing else that staff can see has
+// changed.
 pub spec fn State.has_stepped_aside(
   self,
   id: Str,
@@ -100,6 +108,7 @@ pub spec fn State.has_stepped_aside(
     and @has_only_released(id, before, now)
     and @spares_other_panels(family_id, before)
     and @has_only_spent(id, before)
+    and @has_left_appeals(id, :of_family(family_id), before)
     and identical(self, State {
       ..before,
       panels: @panels,
@@ -107,6 +116,7 @@ pub spec fn State.has_stepped_aside(
       alerts: @alerts,
       last_alert_id: @last_alert_id,
       spent_places: @spent_places,
+      appeals: @appeals,
     })
 }
 
@@ -142,10 +152,12 @@ spec fn has_child_of(family_id: Int, panel: Panel) -> Bool {
 
 // ## Alerts
 
-// A new declaration that affects any panel adds one alert, which tells the registrar all of it.
+// A new declaration that affects any panel or seat adds one alert, which tells the registrar all of
+// it.
 pub spec fn State.has_alerted(self, id: Str, family_id: Int, before: State, now: Moment) -> Bool {
   is_due = before.declarations.row((id, family_id)) is none
-    and any panel_id: Int { @effect_on(panel_id, id, family_id, before, now) is not none }
+    and ((any panel_id: Int { @effect_on(panel_id, id, family_id, before, now) is not none })
+      or before.has_seat_among(id, :of_family(family_id)))
   if not is_due { return identical(@alerts, before.alerts) }
 
   @last_alert_id == before.last_alert_id + 1
@@ -154,7 +166,9 @@ pub spec fn State.has_alerted(self, id: Str, family_id: Int, before: State, now:
     and alert.raised_at == now
     and (if before.colleagues.row(id) is some(person) { alert.declarer == person.profile.name })
     and (if before.families.row(family_id) is some(family) { alert.surname == family.surname })
+    and alert.stood_in_on is none
     and @is_full_report(alert.effects, id, family_id, before, now)
+    and before.lists_each_seat(alert.seats, id, :of_family(family_id), now)
 }
 
 spec fn State.alert(self, alert_id: Int) -> Alert? {
@@ -227,6 +241,7 @@ pub spec fn State.has_merged(self, from: Int, into: Int, before: State, now: Mom
 
   @has_merged_declarations(from, into, before)
     and @has_merged_panels(from, into, before, now)
+    and @has_merged_seats(from, into, before)
     and @has_retired(from, into, before)
     and @keeps_places_used(before, now)
     and identical(@colleagues, before.colleagues)
@@ -281,6 +296,38 @@ spec fn State.has_merged_panels(self, from: Int, into: Int, before: State, now: 
   }
 }
 
+// Each appeal stays, and just those who now know its child's family have lost their seats.
+spec fn State.has_merged_seats(self, from: Int, into: Int, before: State) -> Bool {
+  every child_id: Int {
+    match (before.appeals.row(child_id), @appeals.row(child_id)) {
+      (some(was), some(appeal)) => has_only_lost_members(was, appeal) and every id: Text {
+        holds_seat(id, appeal)
+          == (holds_seat(id, was) and not before.must_recuse(id, child_id, was, from, into))
+      }
+      (was, appeal) => was is none and appeal is none
+    }
+  }
+}
+
+spec fn has_only_lost_members(was: Appeal, appeal: Appeal) -> Bool {
+  appeal == Appeal { ..was, chair: appeal.chair, colleague: appeal.colleague }
+    and (appeal.chair is none or appeal.chair == was.chair)
+    and (appeal.colleague is none or appeal.colleague == was.colleague)
+}
+
+spec fn State.must_recuse(
+  self,
+  id: Str,
+  child_id: Int,
+  appeal: Appeal,
+  from: Int,
+  into: Int,
+) -> Bool {
+  @has_declared_either(id, from, into)
+    and (@is_among(child_id, appeal, :of_family(from))
+      or @is_among(child_id, appeal, :of_family(into)))
+}
+
 spec fn has_moved_children(from: Int, into: Int, was: Panel, panel: Panel) -> Bool {
   panel.applicants.size == was.applicants.size
     and (every child in was.applicants { panel.applicants.has(moved(child, from, into)) })
@@ -328,4 +375,111 @@ spec fn State.has_retired(self, from: Int, into: Int, before: State) -> Bool {
           @family_meant_by(id) == if meant == from { into } else { meant }
         }
     }
+}
+
+// ## Appeals
+
+spec fn State.differs_only_in_appeal(self, child_id: Int, before: State) -> Bool {
+  identical(self, State { ..before, appeals: @appeals })
+    and @appeals.differs_only_at(before.appeals, child_id)
+}
+
+// Whether this is `before` with one seat given to `id`, or emptied, and nothing else changed.
+pub spec fn State.has_seated(
+  self,
+  id: Text?,
+  child_id: Int,
+  seat: AppealSeat,
+  before: State,
+) -> Bool {
+  @differs_only_in_appeal(child_id, before)
+    and before.appeals.row(child_id) is some(was)
+    and @appeals.row(child_id) == match seat {
+      :chair => Appeal { ..was, chair: id }
+      :colleague => Appeal { ..was, colleague: id }
+    }
+}
+
+// The appeals on which someone has to lose any seat.
+pub spec type Affected = of_family(Int) | from_panel(Int) | not_begun_by(Moment)
+
+spec fn State.is_among(self, child_id: Int, appeal: Appeal, affected: Affected) -> Bool {
+  match affected {
+    :of_family(family_id) => @panels.row(appeal.panel_id) is some(panel)
+      and any child in panel.applicants { child.id == child_id and child.family_id == family_id }
+    :from_panel(panel_id) => appeal.panel_id == panel_id
+    :not_begun_by(now) => now < appeal.span.starts
+  }
+}
+
+// Their seats on those appeals are empty, and every appeal is otherwise as it was.
+pub spec fn State.has_left_appeals(self, id: Str, affected: Affected, before: State) -> Bool {
+  every child_id: Int {
+    match (before.appeals.row(child_id), @appeals.row(child_id)) {
+      (some(was), some(appeal)) => appeal
+        == if before.is_among(child_id, was, affected) { with_seats_vacated(was, id) } else { was }
+      (was, appeal) => was is none and appeal is none
+    }
+  }
+}
+
+spec fn with_seats_vacated(appeal: Appeal, id: Str) -> Appeal {
+  Appeal { ..appeal, chair: vacated(appeal.chair, id), colleague: vacated(appeal.colleague, id) }
+}
+
+spec fn State.has_seat_among(self, id: Str, affected: Affected) -> Bool {
+  opaque
+
+  any child_id: Int { @is_seated_among(id, child_id, affected) }
+}
+
+spec fn State.is_seated_among(self, id: Str, child_id: Int, affected: Affected) -> Bool {
+  @appeals.row(child_id) is some(appeal)
+    and holds_seat(id, appeal)
+    and @is_among(child_id, appeal, affected)
+}
+
+// An alert lists each seat that they lose, and no other.
+spec fn State.lists_each_seat(
+  self,
+  seats: [LostSeat],
+  id: Str,
+  affected: Affected,
+  now: Moment,
+) -> Bool {
+  opaque
+
+  (every lost in seats {
+    @is_seated_among(id, lost.child_id, affected) and @describes_seat(lost, id, now)
+  })
+    and every child_id: Int {
+      if @is_seated_among(id, child_id, affected) {
+        any lost in seats { lost.child_id == child_id }
+      }
+    }
+}
+
+spec fn State.describes_seat(self, lost: LostSeat, id: Str, now: Moment) -> Bool {
+  @appeals.row(lost.child_id) is some(appeal)
+    and occupant(appeal, lost.seat) == id
+    and lost.had_begun == (now >= appeal.span.starts)
+}
+
+// A stand-in who loses a seat adds one alert, which says so.
+pub spec fn State.has_reported_stand_in(
+  self,
+  id: Str,
+  panel_id: Int,
+  before: State,
+  now: Moment,
+) -> Bool {
+  if not before.has_seat_among(id, :from_panel(panel_id)) {
+    return identical(@alerts, before.alerts)
+  }
+
+  @last_alert_id == before.last_alert_id + 1
+    and @alerts.differs_only_at(before.alerts, @last_alert_id)
+    and @alert(@last_alert_id) is some(alert)
+    and (if before.colleagues.row(id) is some(person) { alert.declarer == person.profile.name })
+    and before.lists_each_seat(alert.seats, id, :from_panel(panel_id), now)
 }

@@ -139,6 +139,7 @@ export mutation withdraw(registrar: Registrar, edit db: State, edit tx: Tx, id: 
   }
 
   db.remove_colleague(id)
+  prove db.keeps_each_record(old db, tx.now)
 }
 
 export mutation set_role(registrar: Registrar, edit _db: State, edit tx: Tx, id: Text, role: Role) {

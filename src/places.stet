@@ -113,6 +113,16 @@ export mutation record_stand_in(
       and every duty: Duty { saved.holder(duty) == was.holder(duty) }
   }
 
+  // They lose their seats on just that panel's appeals, and the registrar is told.
+  claim if succeeds {
+    db.has_left_appeals(colleague_id, :from_panel(panel_id), old db)
+      and db.has_reported_stand_in(colleague_id, panel_id, old db, tx.now)
+  }
+
+  claim if succeeds {
+    db.hears_as_soundly_as(old db, tx.now) and db.remembers_who_met_whom(old db, tx.now)
+  }
+
   _ = db.colleague(colleague_id)
   var panel = db.panel(panel_id)
   if not panel.has_begun(tx.now) and not panel.has_sat(tx.now) {
@@ -122,6 +132,7 @@ export mutation record_stand_in(
   panel.record_stand_in(colleague_id, tx.now)
   db.put_panel(panel_id, panel)
   db.recuse_stand_in(colleague_id, panel_id, tx.now)
+  proof state.standing_in_is_sound(old db, db, colleague_id, panel_id, tx.now)
 }
 
 pub data Destination { sitting: Sitting, duties: List<Duty> }

@@ -1,5 +1,6 @@
-// Proves that a teacher's replies don't give away a colleague's declarations. Each function makes
-// one call in two schools, and compares what comes back. Nothing calls them.
+// Proves that a teacher's replies don't give away a colleague's declarations or seats, or an
+// appeal that they aren't on. Each function makes one call in two schools, and compares what comes
+// back. Nothing calls them.
 import calls { CallError, Seen }
 import error
 import server/backend { Now, Tx, User }
@@ -201,6 +202,7 @@ pub fn signing_up_hides(
   proved require one.looks_alike_to(user, other)
   claim result
 
+  proof state.only_the_reserve_differs(user, one, other, seen.value.id, duty, tx.now)
   first = reply(() => places.sign_up(user, edit one, edit tx, id, seen, duty))
   second = reply(() => places.sign_up(user, edit other, edit tx, id, seen, duty))
   proof_only(differ_only_by(no_reserve, first, second))

@@ -54,6 +54,54 @@ spec fn State.is_as_sound_as(self, before: State, now: Moment) -> Bool {
     and (@nobody_is_unqualified(now) or not before.nobody_is_unqualified(now))
 }
 
+spec fn State.every_appeal_has_grounds(self, now: Moment) -> Bool {
+  every child_id: Int {
+    if @appeals.row(child_id) is some(appeal) { @can_appeal_from(child_id, appeal.panel_id, now) }
+  }
+}
+
+spec fn State.every_member_is_impartial(self) -> Bool {
+  every child_id: Int {
+    every id: Text {
+      if @appeals.row(child_id) is some(appeal) and holds_seat(id, appeal) {
+        @is_impartial_to(id, child_id, appeal)
+      }
+    }
+  }
+}
+
+spec fn State.no_seat_overlaps(self) -> Bool {
+  every child_id: Int {
+    every id: Text {
+      if @appeals.row(child_id) is some(appeal) and holds_seat(id, appeal) {
+        appeal.chair != appeal.colleague and @has_only_this_hearing(id, child_id, appeal.span)
+      }
+    }
+  }
+}
+
+spec fn State.every_member_is_qualified(self, now: Moment) -> Bool {
+  every child_id: Int {
+    every id: Text {
+      if @appeals.row(child_id) is some(appeal)
+          and holds_seat(id, appeal)
+          and now < appeal.span.starts {
+        @colleagues.row(id) is some(person)
+          and person.profile.is_on_roster
+          and (appeal.chair != id or person.profile.is_senior)
+      }
+    }
+  }
+}
+
+pub spec fn State.hears_as_soundly_as(self, before: State, now: Moment) -> Bool {
+  (@every_appeal_has_grounds(now) or not before.every_appeal_has_grounds(now))
+    and (@every_member_is_impartial()
+      or not (before.every_member_is_impartial() and before.every_appeal_has_grounds(now)))
+    and (@no_seat_overlaps() or not before.no_seat_overlaps())
+    and (@every_member_is_qualified(now) or not before.every_member_is_qualified(now))
+}
+
 // Each place that has a new holder was open, and its panel still has an appeal reserve.
 spec fn State.filled_places_fairly(self, before: State, now: Moment) -> Bool {
   every panel_id: Int {
@@ -71,7 +119,7 @@ spec fn State.filled_places_fairly(self, before: State, now: Moment) -> Bool {
 
 // Whoever had met a panel's children is still on record as having met them. They stay on the staff
 // list too, since otherwise they could be invited again under a new id.
-spec fn State.remembers_who_met_whom(self, before: State, now: Moment) -> Bool {
+pub spec fn State.remembers_who_met_whom(self, before: State, now: Moment) -> Bool {
   every panel_id: Int {
     every id: Text {
       if before.panels.row(panel_id) is some(was) and has_met(id, was, now) {

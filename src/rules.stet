@@ -17,7 +17,7 @@ pub State is saved_state.Stored {
       declarations,
       alerts,
       spent_places,
-      appeals: _,
+      appeals,
       last_id: _,
       last_alert_id,
     } = after
@@ -146,6 +146,16 @@ pub State is saved_state.Stored {
     )
     proved require kept_own_rows
 
+    only_own_seats = appeals.all_changes(before.appeals, (_, was, changed) => {
+      changed == was or changed == was?.without(tx.user_id)
+    })
+
+    kept_own_seats = tx.keeps_rule(
+      "a teacher changes nothing about an appeal, but by losing their own seat",
+      by_registrar or only_own_seats,
+    )
+    proved require kept_own_seats
+
     // The sample school comes with declarations of its own.
     is_loading_sample = by_registrar and before.families.size() == 0
     only_own_word = declarations.all_changes(before.declarations, (key, _, changed) => {
@@ -241,8 +251,8 @@ fn State.is_only_with(self, panel_id: Int, child: Applicant) -> Bool {
   })
 }
 
-// Whether all that has changed, declarations and alerts aside, is this person's places and busy
-// times, and the seats that they've lost.
+// Whether all that has changed, declarations, alerts and appeals aside, is this person's places and
+// busy times.
 fn State.differs_only_for(self, user_id: Str, before: State) -> Bool {
   only_own_diary = @colleagues.all_changes(before.colleagues, (id, was, changed) => {
     id == user_id and was?.profile == changed?.profile
@@ -253,11 +263,8 @@ fn State.differs_only_for(self, user_id: Str, before: State) -> Bool {
   })
 
   only_own_load = @spent_places.all_changes(before.spent_places, (id, _, _) => id == user_id)
-  only_own_seats =
-    @appeals.all_changes(before.appeals, (_, was, changed) => was?.without(user_id) == changed)
   only_own_diary
     and only_own_places
-    and only_own_seats
     and only_own_load
     and @families.all_changes(before.families, (_, _, _) => false)
     and @merged_into.all_changes(before.merged_into, (_, _, _) => false)

@@ -4,6 +4,8 @@ part of state
 
 // The reasons for refusing a place that tell its asker nothing of other people's declarations.
 fn State.personal_obstacle(self, id: Str, panel: Panel, duty: Duty, now: Moment) -> Obstacle? {
+  claim result == @own_reason_against(id, panel, duty, now)
+
   if panel.has_begun(now) { return :begun }
   person = @colleagues.get(id) else return :off_roster
   if not person.profile.is_on_roster { return :off_roster }
@@ -62,7 +64,9 @@ pub fn State.sign_up(edit self, id: Str, panel_id: Int, duty: Duty, now: Moment)
   }
 
   claim @is_as_sound_as(old self, now)
+  claim @hears_as_soundly_as(old self, now)
   claim @filled_places_fairly(old self, now)
+  claim result == (old self).reason_against(id, panel_id, duty, now)
 
   var panel = @panels.get(panel_id) else never
   if @obstacle(id, panel, duty, now) is some(found) { return found }
@@ -76,6 +80,7 @@ pub fn State.release(edit self, id: Str, panel_id: Int, now: Moment) {
   claim every other: Text { @places_held(other) <= (old self).places_held(other) }
   claim @has_only_released(id, old self, now)
   claim @is_as_sound_as(old self, now)
+  claim @hears_as_soundly_as(old self, now)
 
   var panel = @panels.get(panel_id) else return
   panel.release(id, now)
@@ -113,6 +118,7 @@ pub fn State.move_place(
   }
 
   claim @is_as_sound_as(old self, now)
+  claim @hears_as_soundly_as(old self, now)
   claim @filled_places_fairly(old self, now)
 
   freed = @without_place(id, from, now)
@@ -125,6 +131,8 @@ pub fn State.move_place(
 pub fn State.release_coming_places(edit self, id: Str, now: Moment) {
   claim identical(self, State { ..old self, panels: @panels })
   claim @has_only_released(id, old self, now)
+  claim @is_as_sound_as(old self, now) and @hears_as_soundly_as(old self, now)
+  claim @keeps_each_record(old self, now)
   claim every other: Text { @places_held(other) <= (old self).places_held(other) }
   claim every panel_id: Int {
     if @panels.row(panel_id) is some(panel) and panel.seats(id) { panel.has_begun(now) }

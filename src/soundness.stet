@@ -70,6 +70,8 @@ pub fn State.is_only_engagement(self, id: Str, panel_id: Int, panel: Panel) -> B
 // ## Appeals
 
 fn State.appeals_follow_panels(self, now: Moment) -> Bool {
+  claim result == @every_appeal_has_grounds(now)
+
   @appeals.all().keys().all(child_id => {
     appeal = @appeals.get(child_id) else return true
     @panels.get(appeal.panel_id) is some(panel) and panel.lists(child_id) and panel.is_over(now)
@@ -77,16 +79,22 @@ fn State.appeals_follow_panels(self, now: Moment) -> Bool {
 }
 
 fn State.hears_impartially(self) -> Bool {
+  claim result == @every_member_is_impartial()
+
   @all_seats((id, child_id, appeal) => @partiality(id, child_id, appeal) is none)
 }
 
 fn State.seats_fit_diaries(self) -> Bool {
+  claim result == @no_seat_overlaps()
+
   @all_seats((id, child_id, appeal) => {
     appeal.chair != appeal.colleague and @is_only_hearing(id, child_id, appeal.span)
   })
 }
 
 fn State.hearings_are_qualified(self, now: Moment) -> Bool {
+  claim result == @every_member_is_qualified(now)
+
   @all_seats((id, child_id, _) => @suits_hearing(id, child_id, now))
 }
 
@@ -104,6 +112,8 @@ fn State.all_seats(self, holds: fn(Text, Int, Appeal) -> Bool) -> Bool {
 
 // Whether someone has no place, busy time or other hearing during this one.
 fn State.is_only_hearing(self, id: Str, child_id: Int, span: Span) -> Bool {
+  claim result == @has_only_this_hearing(id, child_id, span)
+
   not @has_place_during(id, span)
     and @colleagues.get(id)?.is_busy_during(span) != true
     and @appeals_of(id)

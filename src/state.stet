@@ -100,10 +100,13 @@ pub fn State.name_of(self, id: Str) -> Text {
 }
 
 pub fn State.remove_colleague(edit self, id: Str) {
+  claim identical(self, State { ..old self, colleagues: @colleagues, declarations: @declarations })
+  claim @colleagues.differs_only_at(old @colleagues, id) and not @colleagues.has(id)
+  claim @has_only_lost_declarations(old self)
+  claim @nobody_is_double_booked() or not (old self).nobody_is_double_booked()
+
   for key in @declarations.all().under(id).keys() {
-    invariant every left: (Text, Int) {
-      if @declarations.has(left) { (old @declarations).has(left) }
-    }
+    invariant @has_only_lost_declarations(old self)
 
     @declarations.remove(key)
   }
