@@ -64,7 +64,7 @@ Declarations:
 - A panel that nobody was on hasn't sat, so its children can't appeal until a stand-in is recorded.
 - An appointment or a withdrawal is turned back if the hearing's room or time has changed since it was shown. Emptying a seat is turned back if its holder has.
 - If nobody could take a seat, the page says whether anyone would qualify at another time. That leaves out whoever has the other seat, unless the hearing has begun.
-- Whether a panel or a hearing has begun goes by the server's clock, which is trusted. Setting that back by over a minute can reopen one, and whoever then gives up a place isn't barred.
+- Whether a panel or a hearing has begun goes by the server's clock, which is trusted. Setting that back by over a minute can reopen either, and whoever then gives up a place isn't barred.
 - A group has up to 12 applicants, and a child is in only one. Children with the same surname and parents are one family. Names are compared by their letters and digits, so capitals, spaces and punctuation don't count, but accents do.
 - Correcting a family to another's surname and parents merges them, once the registrar has seen both families' children and confirmed. It can't be undone.
   - She can also correct or merge a declared family that has no applicant left.

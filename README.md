@@ -1,12 +1,12 @@
 # Admissions Panel Roster
 
-Staff sign up for admissions interview panels, while the roster keeps enough uninvolved colleagues in reserve to hear each group's appeals. Teachers take, move and give up places, mark when they're busy, and privately declare the families that they know. The registrar keeps the staff list and the timetable, is alerted to shortages, and works from a live grid of staff against panels. [NOTES.md](NOTES.md) has the rules and the open questions.
+Staff sign up for admissions interview panels, while the roster keeps enough uninvolved colleagues in reserve to hear each group's appeals. Teachers take, move and give up places, mark when they're busy, and privately declare the families that they know. The registrar keeps the staff list and the timetable, is alerted to shortages, works from a live grid of staff against panels, and arranges each appeal's hearing. [NOTES.md](NOTES.md) has the rules and the open questions.
 
 ## Trying it
 
     ADMIN_EMAIL=you@example.com ADMIN_PASSWORD=… stet run    # then open http://127.0.0.1:8080
 
-Sign in with those details, as the registrar, and press **Load a sample school**. In the grid, the arrows move, C, S and O give out places, N finds the next person who could fill one, and ? lists the other keys. To mend a misspelt family, choose **Correct** beside a child under Timetable, or under Declarations if it has no applicant left. To see a teacher's side, choose **Send an invitation** beside them under Staff, and open the link that `stet run` prints. **Clear this round**, under Timetable, removes the sample.
+Sign in with those details, as the registrar, and press **Load a sample school**. In the grid, the arrows move, C, S and O give out places, N finds the next person who could fill one, and ? lists the other keys. Under **Appeals**, one hearing is waiting for its two seats to be filled, and a second child could appeal. Tab reaches each seat, Enter opens it, and the arrows or a name's first letters choose someone. To mend a misspelt family, choose **Correct** beside a child under Timetable, or under Declarations if it has no applicant left. To see a teacher's side, choose **Send an invitation** beside them under Staff, and open the link that `stet run` prints. **Clear this round**, under Timetable, removes the sample.
 
 Times are the school's own. Its zone is Europe/London, which is set in src/school_time.stet. A registrar can appoint others, who see every declaration too, and can demote or disable her.
 
@@ -14,37 +14,43 @@ Times are the school's own. Its zone is Europe/London, which is set in src/schoo
 
 | Proved | Where that stops, and tests take over |
 |-|-|
-| A request to sign up succeeds exactly when it's from that person or a registrar, the panel is as it was shown, the person is eligible, free and under their cap, the place is open, and an appeal chair and a colleague are left. Someone who is standing in at that time isn't free. It fills that place and changes nothing else. | Signing in, the details that are shown for a panel, that two clicks together are judged one after the other, and that a new date frees a panel's stand-ins. |
+| A request to sign up succeeds exactly when it's from that person or a registrar, the panel is as it was shown, the person is eligible, free and under their cap, the place is open, and an appeal chair and a colleague are left. Someone who is standing in, or has a seat on a hearing, at that time isn't free. It fills that place and changes nothing else. | Signing in, the details that are shown for a panel, that two clicks together are judged one after the other, that a new date frees a panel's stand-ins, and that standing in counts against another panel's new time. |
 | Its holder or a registrar can give up a place exactly when its panel hasn't begun. That empties it, bars nobody and changes nothing else. A move succeeds exactly when giving up and then signing up would, and has the same result. If any of these is refused, nothing changes. | That a refusal gives the right reason. |
 | Declaring a listed family, or one that has since been merged, is never refused. It saves the declarer's word and nobody else's, and releases their places on that family's panels and no others. Any that they had sat in still count toward their cap, and the rest don't. | A broken disk can still stop the save, as can the server's limit of 100,000 changes a day by one person. That a nearly full store doesn't was only tried by hand. |
 | A declaration that empties a place or leaves an appeal short raises an alert, which lists each panel affected, the place released and the shortage. A registrar can read every alert that's waiting. | Copying an alert into her reply and onto her screen. |
 | A merge succeeds exactly when the two families are as they were shown and have no first name in common, and otherwise changes nothing. Whoever declared either then has their earlier declaration, unchanged, for the merged family, and nobody else has one. Just those people lose places, and just on the two families' panels, where a place that was sat in still counts. Every child stays on their panel. | The alerts that a merge raises, finding the family that the typed names match, what the question shows, and that a teacher can't ask for one. |
+| An appeal can be lodged exactly when the child has none, their panel has sat and ended, and the hearing is in the future. It can be withdrawn, or a seat emptied, exactly when the hearing hasn't begun. A hearing can be moved exactly when the new time is in the future and, unless it has begun or keeps its time, its members are free then. It keeps them, unless it had begun. None of these changes anything else. | Reading the typed day and times, turning back a stale move or withdrawal, and that only a registrar can ask. |
+| An appointment succeeds exactly when the hearing is as it was shown and hasn't begun, the seat is empty, and the person is qualified, impartial, free and not needed for the chair. It fills that seat and changes nothing else. The candidates that are worked out for a seat are exactly those people, and it's worked out exactly whether anyone would qualify at another time. | That a refusal gives the right reason, copying those answers onto the Appeals page, its order, and the grid's counts of hearings. |
+| A declaration empties just the declarer's seats on that family's appeals, and recording a stand-in just theirs on that panel's. A new one of either adds an alert that names the person and lists each such seat. A merge empties just the seats, on either family's appeals, of those who declared either. | The child's name in an alert, and the alerts that a merge raises. |
 | A panel's reserve is exactly the people on the roster who are uninvolved, each once, with the senior ones as chairs and the rest as others. It's reported as lacking a chair if it has none, and otherwise a colleague if the chair is alone. | All that the pages show, including the grid's names and counts, and the places that are offered. |
-| A declaration's note is only read out for its declarer or a registrar, and an alert only for a registrar. With the same people on the panels, no teacher's query, reply or refusal depends on a colleague's declarations, with one exception. A sign-up or a move that would otherwise succeed may be refused for the reserve, in fixed words. A place that a declaration releases on a coming panel looks like one that was given up. | That a place released on a panel that has begun stays hidden until the panel is given a new date, the routes for signing in and passwords, and that the registrar's routes refuse teachers. Timing isn't checked. NOTES.md says what may still hint at a declaration. |
+| A declaration's note is only read out for its declarer or a registrar, and an alert only for a registrar. With the same people on the panels, no teacher's query, reply or refusal depends on a colleague's declarations or seats, or on an appeal that the teacher isn't on, with one exception. A sign-up or a move that would otherwise succeed may be refused for the reserve, in fixed words. A place that a declaration releases on a coming panel looks like one that was given up. | That a teacher is shown their own seats, that a place released on a panel that has begun stays hidden until the panel is given a new date, the routes for signing in and passwords, and that the registrar's routes refuse teachers. Timing isn't checked. NOTES.md says what may still hint at a declaration. |
 
 src/rules.stet checks these rules before any change is saved, and each has a test that breaks it on purpose:
 - Nobody is over their cap, holds two places at once, is on a panel with a family that they've declared, or is unqualified for a coming place.
 - A place that a declaration has released after its holder sat goes on counting until the round is cleared.
 - A place is only taken if it's open and leaves an appeal reserve.
 - A panel that has sat keeps its applicants and the record of who met them until the round is cleared, and gets no more applicants. A child is in only one group.
-- A teacher changes only what's their own. People declare for themselves, and only the registrar strikes out or dismisses an alert.
+- An appeal's panel has sat and ended. Nobody holds a seat on the appeal of a child whom they've interviewed or whose family they've declared, or is unqualified for a coming seat.
+- Nobody's seat overlaps another of their seats, a place or a busy time.
+- A teacher changes only what's their own, and nothing about an appeal but by losing their seat. People declare for themselves, and only the registrar strikes out or dismisses an alert.
 - A declared family only goes by a merge, which takes its declarations along, or when the round is cleared.
 
 It's also proved that no change breaks them, apart from loading the fixed sample, which calls `skip_proof` and is only checked as it runs. With the same exception, it's proved that whoever has met a panel's children stays on the staff list and out of that panel's reserve until the round is cleared, so long as the clock doesn't go back. Those proofs have these limits:
 - They cover this build's changes, and not rows that another build saved.
+- The rules about an appeal's panel and its members' impartiality rest on the clock. If it's set back to before that panel ended, they aren't enforced until it has caught up.
 - An edit to a profile or a panel keeps the rules because it checks its own result on every call, and refuses. That the first registrar is added as a registrar is checked at run time too.
 - That a fair edit by the registrar, or a fair busy time, is accepted and saved is only tested. For deleting a panel, removing an applicant and recording a stand-in, it's proved exactly when the request is refused.
 - It's proved that editing a coming panel takes nobody's place away. Who loses theirs when a begun panel is given a new date is only tested.
 - A cap is proved of the places that someone holds, and those that a declaration or a merge released after they sat. That leaves out standing in, and a place that's given up or lost once its panel has a new date.
 - A child is known by first name and family. Matching typed names to a family is only tested, and so is which spellings count as the same name.
 
-The tests also compare the server with a plain model of the brief, on generated weeks that include busy times, stand-ins, strike-outs, merges and the registrar's edits. They try races, stale screens, lost replies, crashes and direct calls by the wrong person. test/large_school.py runs 100 staff and 80 panels through the built server. They need Node 22.15 or later, and Python 3.
+The tests also compare the server with a plain model of the brief, on generated weeks that include busy times, stand-ins, strike-outs, merges, appeals and the registrar's edits. They try races, stale screens, lost replies, crashes and direct calls by the wrong person. test/large_school.py runs 100 staff, 100 panels and 240 appeals through the built server. They need Node 22.15 or later, and Python 3.9 or later.
 
     stet prove --thorough && stet test --thorough --scripts
 
 ## Finding your way
 
-Start at src/state.stet, which has the saved data and names its parts. Of those, seating.stet, reserve.stet, declaring.stet and merging.stet make the decisions, and access.stet says who may see what. src/routes.stet lists the files that the screens in site/src/ call. brief.stet, outcomes.stet and promises.stet state what's proved, apart from the code, and privacy.stet proves that declarations stay hidden.
+Start at src/state.stet, which has the saved data and names its parts. Of those, seating.stet, reserve.stet, declaring.stet and merging.stet make the decisions about places, lodging.stet, appointing.stet and recusing.stet those about appeals, and access.stet says who may see what. src/routes.stet lists the files that the screens in site/src/ call. brief.stet, outcomes.stet and promises.stet state what's proved, apart from the code, and privacy.stet proves that declarations and appeals stay hidden.
 
 The lists are Stet's extra/data_table. The grid uses its search and its rules for moving among cells, but draws its own markup, since extra/data_table/grid has no slots for column headings or a footer, and takes typed letters as edits. The pane beside the grid has a fixed width, so it needs no divider.
 
