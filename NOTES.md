@@ -1,14 +1,14 @@
 # Notes
 
 ## Open questions
-- **Should a colleague lose their seat on becoming the only impartial senior, while the chair is empty?** They don't, since the ticket tests that only when they're appointed. The Appeals page then says that nobody would qualify to chair, until the registrar empties their seat.
-- **Should a new date for a hearing that has been heard keep a record of who heard it?** It doesn't. Both seats are emptied, the same people can be appointed again, and the appeal can then be withdrawn.
+- **Should a child be moved to a panel where someone who holds a place has declared their family?** It's refused, as adding the child would be, until the registrar releases that place. The ticket doesn't list this refusal, but a move changes nobody's places, and nobody may interview a family that they've declared.
+- **Should a child be moved off, or onto, a panel that has sat and been put off to a coming date?** Both are refused, though the ticket only refuses a panel that has begun. Its group is the record of whose appeals its members can't hear. Its children have no Move, and choosing it says why it's closed.
 
 ## Rules that must always hold
 Who may do what:
 - A visitor sees nothing. People join only by the registrar's invitation.
 - A teacher sees the timetable, the applicants and who is on each coming panel, and their own seats on appeals. They take, move and give up their own places, mark their own busy times and declare the families that they know.
-- The registrar also sees the grid, the declarations, the alerts and the appeals. Only she changes the staff, their caps, the timetable, the applicants and their families, the appeals and their seats, or someone else's place. She is held to the same rules as a teacher when she does.
+- The registrar also sees the grid, the declarations, the alerts and the appeals. Only she changes the staff, their caps, the timetable, the applicants with their families and their panels, the appeals and their seats, or someone else's place. She is held to the same rules as a teacher when she does.
 
 Places:
 - A sign-up succeeds exactly when the person is eligible, free and under their cap, the place is open, and an appeal chair and one colleague would still be left uninvolved.
@@ -22,6 +22,10 @@ Places:
 - Nobody holds a place on a coming panel that they aren't qualified for.
 - A refused move keeps the original place.
 - Whoever has sat on a panel is barred from its applicants' appeals until the round is cleared.
+
+Moving a child:
+- A moved child is in exactly one group, of at most 12, even when two moves are made together.
+- A move changes nobody's places, load or declarations, and a refused one changes nothing at all.
 
 Appeals:
 - A child has at most one appeal, and only once their panel has sat and ended. That panel can't be given a new date while the appeal stands.
@@ -58,14 +62,20 @@ Declarations:
 - A sign-up or a move is turned back if the panel's details have changed since they were shown. So is a strike-out if the declaration has been made anew or its family has been in a merge, and clearing a round if a panel or an applicant has been added.
 - Any other edit to a profile, a panel or a group is refused if it would make a held place or seat break a rule, and so is a busy time over one's own place or seat. An edit that only leaves an appeal short goes through.
 - Apart from a merge, or a stand-in who loses a seat, the registrar's own edits raise no alert. The top of her grid names every short panel, and counts the hearings that need people or rehearing.
+- A colleague who becomes the only impartial senior keeps their seat. While the chair is empty, the Appeals page then says that nobody would qualify for it.
 - A hearing has a room, and is set for a future time. Rooms aren't checked for clashes.
 - A coming hearing keeps its members when it's moved, and the move is refused if one isn't free then. Changing just its room is never refused for that.
-- Once a hearing has begun, it can only be given a new date, with any room, which empties both seats. Until then, it needs rehearing if a seat is empty.
+- Once a hearing has begun, it can only be given a new date, with any room, which empties both seats and keeps no record of who heard it. Until then, it needs rehearing if a seat is empty.
 - A panel that nobody was on hasn't sat, so its children can't appeal until a stand-in is recorded.
 - An appointment or a withdrawal is turned back if the hearing's room or time has changed since it was shown. Emptying a seat is turned back if its holder has.
 - If nobody could take a seat, the page says whether anyone would qualify at another time. That leaves out whoever has the other seat, unless the hearing has begun.
 - Whether a panel or a hearing has begun goes by the server's clock, which is trusted. Setting that back by over a minute can reopen either, and whoever then gives up a place isn't barred.
 - A group has up to 12 applicants, and a child is in only one. Children with the same surname and parents are one family. Names are compared by their letters and digits, so capitals, spaces and punctuation don't count, but accents do.
+- The registrar can move a child from one coming panel to another, whatever their subjects. She chooses from the other coming panels, earliest first, each with its day, time, subject and number of children.
+  - The child goes last in the new group, with the same name and family. Siblings stay where they are, and the old panel stays even if it's empty.
+  - It's refused if the new group has 12 children, if either panel has begun or has sat, or if someone with a place on the new one has declared the family. A shortage never stops it.
+  - It's turned back if the child is no longer on the old panel, or the new panel's details have changed since they were shown. Its number of children isn't one of those details.
+  - Removing a child is turned back if they've been moved to another panel since they were shown.
 - Correcting a family to another's surname and parents merges them, once the registrar has seen both families' children and confirmed. It can't be undone.
   - She can also correct or merge a declared family that has no applicant left.
   - The other family's spelling stays, and every child stays on their panel, even one that has sat.
