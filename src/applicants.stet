@@ -2,8 +2,10 @@
 import calls { Edit, Seen }
 import server/backend { Tx }
 import ./colleague { Name }
-import ./panel { Applicant }
+import ./panel { Applicant, Panel }
+import ./places
 import ./roles { Registrar }
+import ./sitting { Sitting }
 import ./spelling
 import ./state { Family, nobody_has_met, State }
 
@@ -130,15 +132,7 @@ export mutation add(
   child: NewApplicant,
 ) {
   var panel = db.panel(panel_id)
-  if panel.has_begun(tx.now) {
-    fail calls.invalid("This panel has begun, so its group is closed.")
-  }
-
-  // It may have been given a new date since.
-  if panel.has_sat(tx.now) {
-    fail calls.invalid("This panel has sat, so its group is closed.")
-  }
-
+  check_is_open(panel, "This panel", tx.now)
   if panel.applicants.size >= max_group_size {
     fail calls.invalid("A panel can interview up to {max_group_size} applicants.")
   }
@@ -155,6 +149,63 @@ export mutation add(
 
   panel.applicants.push(applicant)
   db.put_panel(panel_id, panel)
+}
+
+// A refusal calls the panel `title`.
+fn check_is_open(panel: Panel, title: Str, now: Moment) {
+  if panel.has_begun(now) {
+    fail calls.invalid("{title} has begun, so its group is closed.")
+  }
+
+  // It may have been given a new date since.
+  if panel.has_sat(now) {
+    fail calls.invalid("{title} has sat, so its group is closed.")
+  }
+}
+
+// This is one transaction, so of two moves that arrive together, the second sees the first.
+export mutation move(
+  registrar: Registrar,
+  edit db: State,
+  edit tx: Tx,
+  id: Int,
+  from_id: Int,
+  seen: Seen<Sitting>,
+) {
+  var from = db.panel(from_id)
+  child = from.applicants.first_where(applicant => applicant.id == id)
+    else fail calls.invalid("That child is no longer with {from.name}.")
+  check_is_open(from, from.name, tx.now)
+  places.check_as_shown(db, seen)
+
+  var to = db.panel(seen.value.id)
+  check_is_open(to, to.name, tx.now)
+  if to.lists(id) {
+    fail calls.invalid("{db.full_name(child)} is already with {to.name}.")
+  }
+
+  if to.applicants.size >= max_group_size {
+    fail calls.invalid(
+      "{to.name} is full. A panel can interview up to {max_group_size} applicants."
+    )
+  }
+
+  from.applicants.retain(applicant => applicant.id != id)
+  var left = copy db
+  // allow(lost-edit): this is a dry run, since the move may still be refused.
+  left.put_panel(from_id, from)
+
+  // Saved data may have two spellings of one child, which mustn't end up in different groups.
+  check_is_unplaced(left, child)
+  if db.holder_who_knows(registrar, to, child.family_id) is some(holder) {
+    fail calls.invalid(
+      "{db.name_of(holder)} is on {to.name}, and has declared that family. Release their place first."
+    )
+  }
+
+  to.applicants.push(child)
+  db.put_panel(from_id, from)
+  db.put_panel(seen.value.id, to)
 }
 
 // The same surname and parents mean the same family, so a declaration covers a later sibling too.

@@ -172,7 +172,7 @@ spec fn is_as_shown(db: State, shown: Sitting) -> Bool {
   db.panels.row(shown.id) is some(panel) and Sitting(shown.id, panel) == shown
 }
 
-fn check_as_shown(db: State, seen: Seen<Sitting>) {
+pub fn check_as_shown(db: State, seen: Seen<Sitting>) {
   id = seen.value.id
   seen.check_unchanged(
     Sitting(id, db.panel(id)),

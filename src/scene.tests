@@ -105,6 +105,29 @@ pub fn appealing_school() -> (School, Hearing) {
   (school, bens)
 }
 
+// The same people again. Next week, from 09:00 to 10:00, Oak sees Ben Marsh and Ada Okafor on
+// Monday, Yew sees Cal Singh on Tuesday, and Elm sees 11 others on Wednesday. Ann chairs Oak, and Bo
+// chairs Yew.
+pub fn crowded_school() -> School {
+  registrar = signed_in("registrar")
+  eleven = List.filled_by(11, n => "Kit Other{n}")
+  school = School {
+    elm: add_panel(registrar, "Elm", "2027-03-10", "09:00", "10:00", eleven.map(it => it[..])),
+    oak: add_panel(registrar, "Oak", monday, "09:00", "10:00", ["Ben Marsh", "Ada Okafor"]),
+    yew: add_panel(registrar, "Yew", "2027-03-09", "09:00", "10:00", ["Cal Singh"]),
+    ann: teacher("Ann", :maths, is_senior: true, cap: 3),
+    bo: teacher("Bo", :maths, is_senior: true, cap: 3),
+    cy: teacher("Cy", :maths, is_senior: true, cap: 3),
+    di: teacher("Di", :maths, is_senior: false, cap: 3),
+    ed: teacher("Ed", :maths, is_senior: false, cap: 3),
+    registrar,
+  }
+
+  school.ann.takes(school.oak, :chair)
+  school.bo.takes(school.yew, :chair)
+  school
+}
+
 pub fn booking(day: Str, from: Str, to: Str) -> Booking {
   Booking { room: "Study", slot: slot(day, from, to) }
 }

@@ -1,0 +1,244 @@
+// Moving a child from one panel to another.
+import calls { Edit, ExportCall, Seen }
+import tasks
+import server/scenarios { anonymous, move_clock }
+import ../share/duty { Duty }
+import ./alerts { ListedDeclaration }
+import ./appeals
+import ./applicants
+import ./board
+import ./grid { Column }
+import ./main { play }
+import ./places
+import ./scene { booking, child, crowded_school, moving, put_off_oak, School }
+import ./sitting { Details, Sitting }
+import ./timetable
+
+with scenarios
+
+fn id_of(school: School, name: Str, panel: Sitting) -> Int {
+  group = school.registrar.send(Server.applicants.group(panel.id))
+  group.first_where(it => it.name == name)?.id else never
+}
+
+fn transfer(school: School, name: Str, from: Sitting, to: Sitting) -> ExportCall<()> {
+  Server.applicants.move(id_of(school, name, from), from.id, Seen.of(to))
+}
+
+fn move_child(school: School, name: Str, from: Sitting, to: Sitting) {
+  school.registrar.send(transfer(school, name, from, to))
+}
+
+fn column(school: School, panel: Sitting) -> Column {
+  columns = school.registrar.send(Server.grid.whole()).columns
+  columns.first_where(it => it.sitting.id == panel.id) else never
+}
+
+fn children(school: School, panel: Sitting) -> List<Text> { column(school, panel).applicants }
+
+// Returns the words of a refusal, which has to leave the whole grid as it was.
+fn refusal(school: School, call: ExportCall<()>) -> Text {
+  before = school.registrar.send(Server.grid.whole())
+  school.registrar.send(call) catch error {
+    expect school.registrar.send(Server.grid.whole()) == before
+    return error.message
+  }
+
+  "It went through."
+}
+
+test "a child goes last and keeps their family, while their sister and the emptied panel stay" {
+  play(() => {
+    school = crowded_school()
+    School { registrar, oak, yew, elm, .. } = school
+    registrar.send(Server.applicants.add(oak.id, child("Mia Marsh")))
+    [ben, ada, mia] = registrar.send(Server.applicants.group(oak.id)) else never
+    [cal] = registrar.send(Server.applicants.group(yew.id)) else never
+    move_child(school, "Ben Marsh", oak, yew)
+    expect registrar.send(Server.applicants.group(oak.id)) == [ada, mia]
+    expect registrar.send(Server.applicants.group(yew.id)) == [cal, ben]
+    expect ben.family == mia.family
+
+    move_child(school, "Cal Singh", yew, oak)
+    move_child(school, "Ben Marsh", yew, elm)
+    expect children(school, oak) == ["Ada Okafor", "Mia Marsh", "Cal Singh"]
+    expect children(school, elm)[11..] == ["Ben Marsh"] and children(school, yew).is_empty()
+    expect school.bo.client.send(Server.board.mine()).own.map(it => (it.sitting, it.duty))
+      == [(yew, Duty.chair)]
+  })
+}
+
+test "a declaration follows the child, and its declarer is back in the old panel's reserve" {
+  play(() => {
+    school = crowded_school()
+    School { registrar, ed, oak, yew, .. } = school
+    ed.client.send(ed.declaring("Marsh", note: "neighbours"))
+    [was] = registrar.send(Server.alerts.declarations()) else never
+    expect (was.note, was.panels) == ("neighbours", "Oak")
+    move_clock(1h)
+    move_child(school, "Ben Marsh", oak, yew)
+    expect registrar.send(Server.alerts.declarations())
+      == [ListedDeclaration { ..was, panels: "Yew" }]
+    expect column(school, oak).appeal_others == ["Di", "Ed"]
+    expect column(school, yew).appeal_others == ["Di"]
+    ed.takes(oak, :observer)
+  })
+}
+
+test "a move that leaves a group's appeals short goes through, and raises no alert" {
+  play(() => {
+    school = crowded_school()
+    school.ann.declares("Singh")
+    school.cy.declares("Okafor")
+    move_child(school, "Ada Okafor", school.oak, school.yew)
+    expect school.registrar.send(Server.alerts.waiting()).is_empty()
+    expect column(school, school.yew).shortage == :no_chair
+
+    move_child(school, "Ada Okafor", school.yew, school.elm)
+    expect school.registrar.send(Server.grid.whole()).columns.all(it => it.shortage is none)
+  })
+}
+
+test "a child isn't moved to a panel on which someone has declared their family" {
+  play(() => {
+    school = crowded_school()
+    School { oak, yew, ed, .. } = school
+    ed.takes(yew, each(Duty.interviewer, Duty.observer))
+    ed.declares("Marsh")
+    expect refusal(school, transfer(school, "Ben Marsh", oak, yew))
+      == "Ed is on Yew, and has declared that family. Release their place first."
+    school.registrar.send(Server.places.give_up(ed.id, yew.id))
+    move_child(school, "Ben Marsh", oak, yew)
+  })
+}
+
+const elm_is_full = "Elm is full. A panel can interview up to 12 applicants."
+
+test "of two children who are moved to the last space together, one stays where they were" {
+  play(() => {
+    school = crowded_school()
+    School { registrar, oak, yew, elm, .. } = school
+    names = ["Ben Marsh", "Ada Okafor"]
+    moves = names.map(name => transfer(school, name, oak, elm))
+    simulate(only: [], () => {
+      replies = tasks.map_index(2, i => registrar.post_call(moves[i]))
+      winner = replies.find_where(reply => reply.status() == 200) else never
+      expect replies[1 - winner].text_at("message") == elm_is_full
+      expect children(school, elm)[11..] == [names[winner]]
+      expect children(school, oak) == [names[1 - winner]]
+    })
+
+    expect refusal(school, transfer(school, "Cal Singh", yew, elm)) == elm_is_full
+    expect children(school, yew) == ["Cal Singh"]
+  })
+}
+
+test "a child who is moved to two panels together ends up on one" {
+  play(() => {
+    school = crowded_school()
+    panels = [school.yew, school.elm]
+    moves = panels.map(to => transfer(school, "Ben Marsh", school.oak, to))
+    simulate(only: [], () => {
+      replies = tasks.map_index(2, i => school.registrar.post_call(moves[i]))
+      expect replies.map(reply => reply.status()).sorted() == [200, 400]
+      expect children(school, school.oak) == ["Ada Okafor"]
+      for i, panel in panels {
+        expect children(school, panel).has("Ben Marsh") == (replies[i].status() == 200)
+      }
+    })
+  })
+}
+
+test "a move races a sign-up by someone who knows the family, and just one succeeds" {
+  play(() => {
+    school = crowded_school()
+    school.ed.declares("Marsh")
+    requests = [
+      transfer(school, "Ben Marsh", school.oak, school.yew),
+      scene.sign_up_call(school.ed, school.yew, :observer),
+    ]
+
+    simulate(only: [], () => {
+      statuses = tasks.map_index(2, i => school.registrar.post_call(requests[i]).status())
+      expect statuses.sorted() == [200, 400]
+    })
+  })
+}
+
+test "a child is moved once, even if the server crashes or its disk fails" {
+  play(() => {
+    school = crowded_school()
+    call = transfer(school, "Ben Marsh", school.oak, school.yew)
+    same_call = school.registrar.with_header("idempotency-key", "the-move")
+    _ = simulate(() => same_call.post_call(call))
+    same_call.send(call)
+    expect children(school, school.oak) == ["Ada Okafor"]
+    expect children(school, school.yew) == ["Cal Singh", "Ben Marsh"]
+  })
+}
+
+test "a move is turned back if the new panel has changed, or the child has left the old one" {
+  play(() => {
+    school = crowded_school()
+    School { registrar, oak, yew, elm, .. } = school
+    ben = id_of(school, "Ben Marsh", oak)
+    details = registrar.send(moving(yew, "2027-03-11", "09:00", "10:00"))
+    expect refusal(school, Server.applicants.move(ben, oak.id, Seen.of(yew)))
+      == "That panel's details have just changed. Check them, and try again."
+    expect refusal(school, Server.applicants.move(ben, oak.id, Seen.of(oak)))
+      == "Ben Marsh is already with Oak."
+
+    move_child(school, "Ben Marsh", oak, elm)
+    thursday = Sitting { id: yew.id, details }
+    expect refusal(school, Server.applicants.move(ben, oak.id, Seen.of(thursday)))
+      == "That child is no longer with Oak."
+    expect children(school, elm).last() == "Ben Marsh"
+  })
+}
+
+test "only the registrar moves a child, and she can do it between subjects" {
+  play(() => {
+    school = crowded_school()
+    was = school.yew.details
+    change = Edit.of(was, Details { ..was, subject: :english })
+    details = school.registrar.send(Server.timetable.update(school.yew.id, change))
+    call = transfer(school, "Ada Okafor", school.oak, Sitting { id: school.yew.id, details })
+    expect school.di.client.send(call) fails e and e.kind is :forbidden
+    expect anonymous().send(call) fails e and e.kind is :signed_out
+    school.registrar.send(call)
+  })
+}
+
+test "a panel that has begun neither gains nor loses a child, even once it's put off" {
+  play(() => {
+    school = crowded_school()
+    School { oak, yew, elm, .. } = school
+    move_clock(24h * 7)
+    for call in [transfer(school, "Ben Marsh", oak, yew), transfer(school, "Cal Singh", yew, oak)] {
+      expect refusal(school, call) == "Oak has begun, so its group is closed."
+    }
+
+    put_off_oak(school)
+    later = column(school, oak).sitting
+    for call in [
+      transfer(school, "Ben Marsh", oak, yew),
+      transfer(school, "Cal Singh", yew, later),
+    ] {
+      expect refusal(school, call) == "Oak has sat, so its group is closed."
+    }
+
+    move_child(school, "Cal Singh", yew, elm)
+  })
+}
+
+test "a moved child's appeal is barred to the panel that saw them, and not the one that they left" {
+  play(() => {
+    school = crowded_school()
+    move_child(school, "Ben Marsh", school.oak, school.yew)
+    move_clock(24h * 8 + 1h)
+    bens = school.lodges(school.yew, "Ben Marsh", booking("2027-03-15", "09:00", "10:00"))
+    expect school.registrar.send(Server.appeals.list()).map(it => (it.child, it.panel))
+      == [("Ben Marsh", "Yew")]
+    expect school.seats_on(bens).0 == "offers Ann Cy"
+  })
+}
