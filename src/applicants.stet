@@ -192,6 +192,7 @@ export mutation move(
 
   from.applicants.retain(applicant => applicant.id != id)
   var left = copy db
+
   // allow(lost-edit): this is a dry run, since the move may still be refused.
   left.put_panel(from_id, from)
 
@@ -253,11 +254,19 @@ fn check_is_unplaced(db: State, applicant: Applicant) {
 fn is_same_name(a: Str, b: Str) -> Bool { spelling.key(a) == spelling.key(b) }
 
 export mutation remove(_: Registrar, edit db: State, edit tx: Tx, panel_id: Int, id: Int) {
-  claim succeeds == ((old db.panels).row(panel_id) is some(was) and nobody_has_met(was, tx.now))
+  claim succeeds
+    == ((old db.panels).row(panel_id) is some(was)
+      and nobody_has_met(was, tx.now)
+      and (was.lists(id) or (old db).panel_of(id) is none))
 
   var panel = db.panel(panel_id)
   if panel.has_sat(tx.now) {
     fail calls.invalid("This panel has sat, so its applicants stay on record.")
+  }
+
+  // Otherwise they would vanish from her page as if they'd been removed, and still be expected.
+  if not panel.lists(id) and db.panel_of(id) is some(other_id) {
+    fail calls.invalid("That child has just been moved to {db.panel(other_id).name}.")
   }
 
   panel.applicants.retain(applicant => applicant.id != id)

@@ -25,7 +25,7 @@ pub fn State.lodge(edit self, child_id: Int, room: Name, span: Span, now: Moment
   @appeals.put(child_id, Appeal { panel_id, room, span })
 }
 
-fn State.panel_of(self, child_id: Int) -> Int? {
+pub fn State.panel_of(self, child_id: Int) -> Int? {
   claim if result is some(panel_id) { @panels.row(panel_id)?.lists(child_id) == true }
   claim every panel_id: Int {
     if @panels.row(panel_id)?.lists(child_id) == true { result is not none }

@@ -196,6 +196,20 @@ test "a move is turned back if the new panel has changed, or the child has left 
   })
 }
 
+test "removing a child is turned back if they've been moved since, but not if they've gone" {
+  play(() => {
+    school = crowded_school()
+    School { registrar, oak, yew, .. } = school
+    ben = id_of(school, "Ben Marsh", oak)
+    move_child(school, "Ben Marsh", oak, yew)
+    expect refusal(school, Server.applicants.remove(oak.id, ben))
+      == "That child has just been moved to Yew."
+
+    for panel in [yew, yew, oak] { registrar.send(Server.applicants.remove(panel.id, ben)) }
+    expect children(school, yew) == ["Cal Singh"]
+  })
+}
+
 test "only the registrar moves a child, and she can do it between subjects" {
   play(() => {
     school = crowded_school()
