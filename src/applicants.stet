@@ -1,6 +1,6 @@
 // Each panel's group of applicants, which the registrar keeps.
 import calls { Edit, Seen }
-import server/backend { Tx }
+import server/backend { Now, Tx }
 import ./colleague { Name }
 import ./panel { Applicant, Panel }
 import ./places
@@ -161,6 +161,19 @@ fn check_is_open(panel: Panel, title: Str, now: Moment) {
   if panel.has_sat(now) {
     fail calls.invalid("{title} has sat, so its group is closed.")
   }
+}
+
+pub data OtherPanel { sitting: Sitting, group_size: Int }
+
+// The coming panels but `from_id`, earliest first. One that would refuse a child is listed too, so
+// that choosing it tells her why.
+export query other_panels(_: Registrar, db: State, now: Now, from_id: Int) -> List<OtherPanel> {
+  db.timetable()
+    .filter(((id, panel)) => id != from_id and not panel.has_begun(now))
+    .map(((id, panel)) => OtherPanel {
+      sitting: Sitting(id, panel),
+      group_size: panel.applicants.size,
+    })
 }
 
 // This is one transaction, so of two moves that arrive together, the second sees the first.

@@ -1,7 +1,8 @@
 // Moving a child from one panel to another.
 import calls { Edit, ExportCall, Seen }
 import tasks
-import server/scenarios { anonymous, move_clock }
+import test_tabs { BrowserTab, css }
+import server/scenarios { anonymous, becomes_true, kill, move_clock, start, wait }
 import ../share/duty { Duty }
 import ./alerts { ListedDeclaration }
 import ./appeals
@@ -85,17 +86,21 @@ test "a declaration follows the child, and its declarer is back in the old panel
   })
 }
 
-test "a move that leaves a group's appeals short goes through, and raises no alert" {
+test "a move that leaves a group's appeals short goes through, and raises no alert" with test_tabs {
   play(() => {
     school = crowded_school()
     school.ann.declares("Singh")
     school.cy.declares("Okafor")
+    tab = school.registrar.open_tab("/grid?panel={school.yew.id}")
     move_child(school, "Ada Okafor", school.oak, school.yew)
     expect school.registrar.send(Server.alerts.waiting()).is_empty()
     expect column(school, school.yew).shortage == :no_chair
+    expect becomes_true(5s, () => tab.is_visible("Short for appeals: Yew"))
+    expect tab.is_visible("No senior colleague is left to chair its appeals.")
 
     move_child(school, "Ada Okafor", school.yew, school.elm)
     expect school.registrar.send(Server.grid.whole()).columns.all(it => it.shortage is none)
+    expect becomes_true(5s, () => not tab.screen().contains("Short for appeals"))
   })
 }
 
@@ -254,5 +259,110 @@ test "a moved child's appeal is barred to the panel that saw them, and not the o
     expect school.registrar.send(Server.appeals.list()).map(it => (it.child, it.panel))
       == [("Ben Marsh", "Yew")]
     expect school.seats_on(bens).0 == "offers Ann Cy"
+  })
+}
+
+// ## The page
+
+fn open_move(school: School, name: Str, from: Sitting) -> BrowserTab {
+  tab = school.registrar.open_tab("/timetable/{from.id}")
+  tab.click("Move {name}")
+  tab
+}
+
+fn refusal_on(tab: BrowserTab) -> List<Text> { tab.texts(css("dialog [role=alert]")) }
+
+test "the registrar moves a child from the keyboard, and open pages follow" with test_tabs {
+  play(() => {
+    school = crowded_school()
+    timetable_tab = school.registrar.open_tab("/timetable")
+    dis_tab = school.di.client.open_tab("/")
+    tab = school.registrar.open_tab("/timetable/{school.oak.id}")
+    tab.press_in("Correct Ben Marsh's family", "tab")
+    expect tab.is_focused("Move Ben Marsh")
+    tab.press("enter")
+    expect tab.texts(css("dialog li small")) == [
+      "Tue 9 Mar, 09:00–10:00 · Maths · 1 child",
+      "Wed 10 Mar, 09:00–10:00 · Maths · 11 children",
+    ]
+    expect tab.is_focused("Move here, to Yew")
+    tab.press("tab")
+    expect tab.is_focused("Move here, to Elm")
+    tab.press("escape")
+    expect tab.is_focused("Move Ben Marsh")
+
+    wait(1s)  // Any sooner would be taken for a double press.
+    for _ in 0..2 { tab.press("enter") }
+    expect tab.is_visible("Ben Marsh is now with Yew.") and tab.count(css("dialog")) == 0
+    expect tab.texts(css(".applicants small")) == ["Child of Pat Okafor"]
+    expect tab.is_focused(css(".applicants"))
+
+    groups: List<Text> = ["Ada Okafor", "Cal Singh, Ben Marsh"]
+    expect becomes_true(5s, () => timetable_tab.texts(css("tbody td:last-child"))[..2] == groups)
+    expect becomes_true(5s, () => dis_tab.texts(css(".group"))[..2] == groups)
+
+    kill()
+    start([])
+    dis_tab.reload()
+    expect dis_tab.texts(css(".group"))[..2] == groups
+    expect [school.oak, school.yew].map(panel => children(school, panel).join(", ")) == groups
+    for (chair, panel) in [(school.ann, school.oak), (school.bo, school.yew)] {
+      mine = chair.client.send(Server.board.mine())
+      expect mine.load == 1 and mine.own.map(it => (it.sitting, it.duty)) == [(panel, Duty.chair)]
+    }
+  })
+}
+
+test "a page that was opened before the new panel changed says so, and then moves" with test_tabs {
+  play(() => {
+    school = crowded_school()
+    tab = open_move(school, "Ben Marsh", school.oak)
+    _ = school.registrar.send(moving(school.yew, "2027-03-11", "09:00", "10:00"))
+    expect becomes_true(5s, () => tab.texts(css("dialog li small"))[1].starts_with("Thu 11 Mar"))
+
+    // Elm is first now, but Enter mustn't send him there.
+    expect tab.is_focused("Move here, to Yew")
+    tab.press("enter")
+    expect tab.has_text(css("dialog [role=alert]"), "this has changed since you opened it")
+    expect children(school, school.yew) == ["Cal Singh"]
+
+    wait(1s)
+    tab.click("Move here, to Yew")
+    expect children(school, school.yew) == ["Cal Singh", "Ben Marsh"]
+  })
+}
+
+test "the dialog stays to say that the child has left, or that a group is full" with test_tabs {
+  play(() => {
+    school = crowded_school()
+    bens_tab = open_move(school, "Ben Marsh", school.oak)
+    cals_tab = open_move(school, "Cal Singh", school.yew)
+    move_child(school, "Ben Marsh", school.oak, school.elm)
+    expect becomes_true(5s, () => bens_tab.count(css(".applicants li")) == 1)
+    bens_tab.click("Move here, to Yew")
+    expect refusal_on(bens_tab) == ["That child is no longer with Oak."]
+
+    expect cals_tab.texts(css("dialog li small"))[1].ends_with("12 children")
+    cals_tab.click("Move here, to Elm")
+    expect refusal_on(cals_tab) == [elm_is_full]
+    expect children(school, school.yew) == ["Cal Singh"]
+  })
+}
+
+test "a panel that has begun isn't offered, and its children have no Move" with test_tabs {
+  play(() => {
+    school = crowded_school()
+    move_clock(24h * 7)
+    expect open_move(school, "Cal Singh", school.yew).texts(css("dialog li small"))
+      == ["Wed 10 Mar, 09:00–10:00 · Maths · 11 children"]
+    tab = school.registrar.open_tab("/timetable/{school.oak.id}")
+    expect tab.texts(css(".applicants button")) == ["Correct", "Correct"]
+
+    move_clock(24h)
+    expect open_move(school, "Kit Other0", school.elm).is_visible("No other panel is coming up.")
+
+    _ = school.registrar.send(moving(school.oak, "2027-03-12", "09:00", "10:00"))
+    tab.reload()
+    expect tab.texts(css(".applicants button")) == ["Correct", "Correct"]
   })
 }

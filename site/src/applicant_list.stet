@@ -1,13 +1,17 @@
 // A panel's applicants, with the form that adds one.
 import text_search
 import widgets/combobox { Combobox }
-import ../../src/applicants
+import ../../src/applicants { ListedApplicant }
 import ./family_dialog { FamilyDialog }
 import ./layout { Field }
+import ./transfer_dialog { TransferDialog }
 
 pub view ApplicantList(panel_id: Int, has_begun: Bool, has_sat: Bool) {
   live loaded = Server.applicants.group(panel_id)
   var correcting_id: Int? = none
+
+  // This is a copy, so that if they leave the group meanwhile, the dialog stays to tell her so.
+  var moving: ListedApplicant? = none
 
   group = @loaded else return
 
@@ -23,6 +27,15 @@ pub view ApplicantList(panel_id: Int, has_begun: Bool, has_sat: Bool) {
         >
           "Correct"
         </button>
+        if not has_begun and not has_sat {
+          <button
+            class="ghost small"
+            aria-label="Move {applicant.name}"
+            on.click={@moving = applicant}
+          >
+            "Move"
+          </button>
+        }
         if not has_sat {
           <button
             class="ghost small"
@@ -38,6 +51,9 @@ pub view ApplicantList(panel_id: Int, has_begun: Bool, has_sat: Bool) {
   if not has_begun and not has_sat { <NewApplicantForm panel_id={panel_id}/> }
   if group.first_where(applicant => applicant.id == @correcting_id) is some(applicant) {
     <FamilyDialog family={applicant.family} on.close={@correcting_id = none}/>
+  }
+  if @moving is some(child) {
+    <TransferDialog child={child} from_id={panel_id} on.close={@moving = none}/>
   }
 }
 
