@@ -75,6 +75,7 @@ pub type Step =
   | reschedule(Group, Time)
   | switch_subject(Group)
   | add_child(Group, Child)
+  | move_child(Child, to: Group)
   | remove_first_child(Group)
   | delete_and_add_again(Group)
   | correct_family(from: Kin, to: Kin)
@@ -310,6 +311,12 @@ pub fn Model.after(take self, step: Step) -> Model? {
       if @first_names(@family(child.kin)).has(child.first_name()) { return none }
       @plans[Int(group)].children.push(child)
     }
+    :move_child(child, to) => {
+      from = try @group_of(child)
+      if from == to or [from, to].any(group => @has_begun(group) or @has_sat(group)) { return none }
+      @plans[Int(from)].children.retain(other => other != child)
+      @plans[Int(to)].children.push(child)
+    }
     :remove_first_child(group) | :delete_and_add_again(group) if @has_sat(group) => return none
     :remove_first_child(group) => if not @plan(group).children.is_empty() {
       @plans[Int(group)].children.remove(0)
@@ -446,6 +453,10 @@ pub fn Model.aim(self, step: Step, pick: u8) -> Step? {
     :add_child(group, _) => {
       unplaced = Child.all.filter(child => not @plans.any(plan => plan.children.has(child)))
       :add_child(group, try picked(unplaced, pick))
+    }
+    :move_child(_, to) => {
+      others = Child.all.filter(child => @group_of(child) is some(group) and group != to)
+      :move_child(try picked(others, pick), to)
     }
     :appeal(appeal_step) => :appeal(try @aim_at_appeal(appeal_step, pick))
     else => none

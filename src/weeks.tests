@@ -81,6 +81,12 @@ fn Week.family(self, kin: Kin) -> ListedFamily {
   @registrar.send(Server.applicants.families()).first_where(it => it.id == id) else never
 }
 
+fn Week.id_if_listed(self, child: Child) -> Int? {
+  group = try @model.group_of(child)
+  position = @model.plan(group).children.find(child) else never
+  @registrar.send(Server.applicants.group(@sitting(group).id))[position].id
+}
+
 fn refusal_in(reply: Reply) -> Text? {
   expect reply.status() is 200 | 400
   if reply.status() == 200 { none } else { reply.text_at("message") }
@@ -117,6 +123,10 @@ fn Week.send(edit self, step: Step, is_by_registrar: Bool) -> Text? {
       full_name = "{child.first_name()} {@family(child.kin).names.surname}"
       Server.applicants.add(@sitting(group).id, scene.child(full_name))
     }
+    :move_child(child, to) => {
+      from = @sitting(@model.group_of(child) else to)
+      Server.applicants.move(@id_if_listed(child) else 0, from.id, Seen.of(@sitting(to)))
+    }
     :remove_first_child(group) => {
       children = @registrar.send(Server.applicants.group(@sitting(group).id))
       Server.applicants.remove(@sitting(group).id, children.first()?.id else 0)
@@ -146,10 +156,8 @@ fn Week.hearing(self, child: Child) -> Hearing {
 }
 
 fn Week.send_appeal_step(edit self, step: AppealStep) -> Text? {
-  if step is :lodge(case) and @model.group_of(case.child) is some(group) {
-    position = @model.plan(group).children.find(case.child) else never
-    children = @registrar.send(Server.applicants.group(@sitting(group).id))
-    @child_ids[Int(case.child)] = children[position].id
+  if step is :lodge(case) and @id_if_listed(case.child) is some(id) {
+    @child_ids[Int(case.child)] = id
   }
 
   reply = match step {
@@ -282,6 +290,11 @@ fn Week.compare_register(self) {
   expect shown == @model.known
 }
 
+// This is in lower case, and has the surname of any family that theirs was merged into.
+fn Week.name_of(self, child: Child) -> Text {
+  "{child.first_name().lower_ascii()} {@model.family(child.kin).name}"
+}
+
 fn Week.compare_grid(self) {
   Grid { columns, rows, needs } = @registrar.send(Server.grid.whole())
   short = @model.cases.filter(case => @model.posts.count(post => post.child == case.child) < 2)
@@ -297,6 +310,8 @@ fn Week.compare_grid(self) {
     group = group_named(column.sitting.details.name)
     expect column.sitting == @sitting(group) and column.has_begun == @model.has_begun(group)
     expect column.has_sat == @model.has_sat(group)
+    expect column.applicants.map(name => name.lower_ascii())
+      == @model.plan(group).children.map(child => @name_of(child))
     expect (
       column.appeal_chairs.map(it => who_named(it)),
       column.appeal_others.map(it => who_named(it)),
@@ -330,8 +345,7 @@ fn Week.compare_appeals(self) {
   for appeal in listed {
     child = @child_with(appeal.hearing.id)
     expect appeal.hearing == @hearing(child) and appeal.has_begun == @model.is_heard(child)
-    expect appeal.child.lower_ascii()
-      == "{child.first_name().lower_ascii()} {@model.family(child.kin).name}"
+    expect appeal.child.lower_ascii() == @name_of(child)
     compare_filling(appeal.chair, @model, child, :chair)
     compare_filling(appeal.colleague, @model, child, :colleague)
   }
@@ -406,6 +420,27 @@ test "the server agrees with a plain model of the brief" (rush: [Seat; 12], turn
       aimed = if pick is some(n) { week.model.aim(step, n) } else { none }
       week.play(aimed else step, is_by_registrar)
       week.play(:sign_up(wish), is_by_registrar)
+    }
+
+    for who in Who.all { week.compare_board(who) }
+  })
+}
+
+// Among so many kinds of step, a child's move seldom meets a declaration or a panel that has sat.
+test "the server agrees with the model when children keep being moved" (
+  rush: [Seat; 8],
+  turns: [(Step, Who, Kin, Group, u8); 10],
+) with scenarios {
+  set_time_limit(10m)
+  play(() => {
+    var week = begin_week()
+    for seat in rush { week.play(:sign_up(seat)) }
+    for i, (step, who, kin, to, pick) in turns {
+      if i % 3 == 0 { week.play(:declare(who, kin)) }
+      if i == 6 { week.play(:pass_time) }
+      if i == 8 { week.play(:reschedule(:oak, :last)) }
+      week.play_aimed(step, pick)
+      week.play_aimed(:move_child(:ada, to), pick)
     }
 
     for who in Who.all { week.compare_board(who) }
