@@ -1,5 +1,5 @@
 #!/usr/bin/env python3
-"""Runs the built server with a large school, where many requests compete for places and seats."""
+"""Runs the built server with a large school, where many requests compete for places, groups and seats."""
 import json
 import os
 import subprocess
@@ -92,6 +92,34 @@ def check_grid(places_filled):
     assert free == STAFF * PANELS - places_filled
 
 
+def rush_for_groups():
+    def groups():
+        return [column["applicants"] for column in call("grid/whole")["columns"]]
+
+    def moves(wish):
+        child, panel, to = wish
+        return is_granted("applicants/move", id=child["id"], from_id=panel["id"], seen=to)
+
+    before = groups()
+    first_id = call("timetable/list")[0]["sitting"]["id"]
+    panels = [it["sitting"] for it in call("applicants/other_panels", from_id=first_id)]
+    assert len(panels) == PANELS - 1
+
+    # Each child on the later panels is sent to two of the first ten, which haven't room for all.
+    wanted = 10
+    wishes = [
+        (child, panel, panels[(n + k) % wanted])
+        for n, panel in enumerate(panels[wanted:])
+        for child in call("applicants/group", panel_id=panel["id"])
+        for k in range(2)
+    ]
+    with ThreadPoolExecutor(8) as pool:
+        assert sum(pool.map(moves, wishes)) == wanted * (FULL_GROUP - GROUP_SIZE)
+    after = groups()
+    assert [len(group) for group in after[1 : wanted + 1]] == [FULL_GROUP] * wanted
+    assert sorted(sum(after, [])) == sorted(sum(before, []))
+
+
 def slot_that_soon_ends():
     """One second that begins in ten, by the school's clock, which may have to pass midnight first."""
     while True:
@@ -148,6 +176,7 @@ try:
     set_up_school()
     check_grid(0)
     rush_for_places()
+    rush_for_groups()
     check_grid(PANELS * len(DUTIES))
 
     # When the clocks go back, a time in the repeated hour is read as the first, which has passed.
