@@ -185,6 +185,27 @@ export mutation move(
   from_id: Int,
   seen: Seen<Sitting>,
 ) {
+  spec before = old db
+  spec to_id = seen.value.id
+  claim succeeds
+    == (before.child_on(from_id, id) is some(listed)
+      and places.is_as_shown(before, seen.value)
+      and before.may_move_child(listed, from_id, to_id, old tx.now))
+  claim if fails { identical(db, before) }
+  claim if succeeds and before.child_on(from_id, id) is some(listed) {
+    db.has_moved_child(listed, from_id, to_id, before)
+  }
+
+  // No child is lost, listed twice or squeezed into a full group, and nobody's load changes.
+  claim if succeeds and before.child_on(from_id, id) is some(listed) {
+    db.is_seen_only_by(to_id, listed)
+  }
+
+  claim db.keeps_every_load(before)
+
+  // This is what the store's rule about groups needs to know.
+  claim db.has_grouped_soundly(before)
+
   var from = db.panel(from_id)
   child = from.applicants.first_where(applicant => applicant.id == id)
     else fail calls.invalid("That child is no longer with {from.name}.")
@@ -217,9 +238,11 @@ export mutation move(
     )
   }
 
+  spec moved = child
   to.applicants.push(child)
   db.put_panel(from_id, from)
   db.put_panel(seen.value.id, to)
+  proof state.moving_a_child_is_sound(before, db, moved, from_id, to_id, tx.now)
 }
 
 // The same surname and parents mean the same family, so a declaration covers a later sibling too.
@@ -245,8 +268,8 @@ fn find_or_add(edit db: State, family: Family) -> Int {
 
 // A child in two groups could have an appeal heard by someone from their other panel.
 fn check_is_unplaced(db: State, applicant: Applicant) {
-  claim every panel_id: Int {
-    if succeeds and db.panels.row(panel_id) is some(panel) {
+  claim succeeds == every panel_id: Int {
+    if db.panels.row(panel_id) is some(panel) {
       every other in panel.applicants {
         other.family_id != applicant.family_id
           or spelling.key(other.first_name) != spelling.key(applicant.first_name)

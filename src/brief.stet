@@ -1,6 +1,6 @@
-// When a request about a place or an appeal has to succeed, in the owner's own terms. None of this
-// is built. It repeats the code on purpose, and shares no test with it, so that one slip can't
-// change both.
+// When a request about a place, a child's move or an appeal has to succeed, in the owner's own
+// terms. None of this is built. It repeats the code on purpose, and shares no test with it, so that
+// one slip can't change both.
 part of state
 
 pub spec fn State.may_act_for(self, user: User, id: Str) -> Bool {
@@ -157,6 +157,51 @@ spec fn holds_place(id: Str, panel: Panel) -> Bool {
 }
 
 spec fn are_apart(a: Span, b: Span) -> Bool { a.ends <= b.starts or b.ends <= a.starts }
+
+// ## Moving a child
+
+pub spec fn State.child_on(self, panel_id: Int, child_id: Int) -> Applicant? {
+  (try @panels.row(panel_id)).applicants.first_where(child => child.id == child_id)
+}
+
+pub spec fn State.may_move_child(
+  self,
+  child: Applicant,
+  from_id: Int,
+  to_id: Int,
+  now: Moment,
+) -> Bool {
+  @panels.row(from_id) is some(from)
+    and @panels.row(to_id) is some(to)
+    and is_yet_to_sit(from, now)
+    and is_yet_to_sit(to, now)
+    and to.applicants.size < 12
+    and (every other in to.applicants { other.id != child.id })
+    and @has_no_double(child, from_id)
+    and every id: Text {
+      if holds_place(id, to) { @declarations.row((id, child.family_id)) is none }
+    }
+}
+
+spec fn is_yet_to_sit(panel: Panel, now: Moment) -> Bool {
+  now < panel.span.starts and nobody_has_met(panel, now)
+}
+
+// Whether no other entry, on their own panel or any other, would be taken for this child.
+spec fn State.has_no_double(self, child: Applicant, own_panel_id: Int) -> Bool {
+  every panel_id: Int {
+    if @panels.row(panel_id) is some(panel) {
+      every other in panel.applicants {
+        if is_same_child(other, child) { panel_id == own_panel_id and other.id == child.id }
+      }
+    }
+  }
+}
+
+spec fn is_same_child(one: Applicant, other: Applicant) -> Bool {
+  one.family_id == other.family_id
+    and spelling.key(one.first_name) == spelling.key(other.first_name)
+}
 
 // ## Appeals
 

@@ -64,6 +64,32 @@ spec fn vacated(holder: Text?, id: Str) -> Text? {
   if holder == id { none } else { holder }
 }
 
+// ## Moving a child
+
+// Whether this is `before` with one child taken from a group and put last in another, and nothing
+// else changed.
+pub spec fn State.has_moved_child(
+  self,
+  child: Applicant,
+  from_id: Int,
+  to_id: Int,
+  before: State,
+) -> Bool {
+  identical(self, State { ..before, panels: @panels }) and every panel_id: Int {
+    match (before.panels.row(panel_id), @panels.row(panel_id)) {
+      (some(was), some(panel)) => identical(panel, Panel { ..was, applicants: panel.applicants })
+        and if panel_id == from_id {
+          panel.applicants == was.applicants.filter(other => other.id != child.id)
+        } else if panel_id == to_id {
+          panel.applicants == was.applicants + [child]
+        } else {
+          panel.applicants == was.applicants
+        }
+      (was, panel) => was is none and panel is none
+    }
+  }
+}
+
 // ## Declaring
 
 // The family that has this id, or else the one that it was merged into.

@@ -168,7 +168,7 @@ fn destinations_in(
   })
 }
 
-spec fn is_as_shown(db: State, shown: Sitting) -> Bool {
+pub spec fn is_as_shown(db: State, shown: Sitting) -> Bool {
   db.panels.row(shown.id) is some(panel) and Sitting(shown.id, panel) == shown
 }
 

@@ -143,6 +143,49 @@ spec fn State.has_no_namesake_elsewhere(self, panel_id: Int, child: Applicant) -
   }
 }
 
+// Whether a child is listed just once, and that's in this group, which has at most 12.
+pub spec fn State.is_seen_only_by(self, panel_id: Int, child: Applicant) -> Bool {
+  @panels.row(panel_id) is some(panel)
+    and panel.applicants.count(other => is_same_child(other, child)) == 1
+    and panel.applicants.size <= 12
+    and @has_no_namesake_elsewhere(panel_id, child)
+}
+
+pub spec fn State.keeps_every_load(self, before: State) -> Bool {
+  every id: Text { @places_counted(id) == before.places_counted(id) }
+}
+
+// Each child who is new to a group is one whom the rules let join it.
+pub spec fn State.has_grouped_soundly(self, before: State) -> Bool {
+  every panel_id: Int {
+    if @panels.row(panel_id) is some(panel) {
+      before.panels.row(panel_id) is some(was) and every child in panel.applicants {
+        was.applicants.has(child)
+          or (not @was_listed(child, was) and @has_no_namesake_elsewhere(panel_id, child))
+      }
+    }
+  }
+}
+
+pub proof fn moving_a_child_is_sound(
+  before: State,
+  after: State,
+  child: Applicant,
+  from_id: Int,
+  to_id: Int,
+  now: Moment,
+) {
+  require from_id != to_id and before.may_move_child(child, from_id, to_id, now)
+  require after.has_moved_child(child, from_id, to_id, before)
+  claim after.keeps_every_load(before)
+  claim after.has_grouped_soundly(before)
+
+  prove every id: Text { after.places_held(id) == before.places_held(id) } by {
+    pigeonhole(after.panels_seating(id), key => key, before.panels_seating(id))
+    pigeonhole(before.panels_seating(id), key => key, after.panels_seating(id))
+  }
+}
+
 spec fn State.was_saved_before_merge(
   self,
   key: (Text, Int),

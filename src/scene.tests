@@ -106,8 +106,8 @@ pub fn appealing_school() -> (School, Hearing) {
 }
 
 // The same people again. Next week, from 09:00 to 10:00, Oak sees Ben Marsh and Ada Okafor on
-// Monday, Yew sees Cal Singh on Tuesday, and Elm sees 11 others on Wednesday. Ann chairs Oak, and Bo
-// chairs Yew.
+// Monday, Yew sees Cal Singh on Tuesday, and Elm sees 11 others on Wednesday. Ann chairs Oak, and
+// Bo chairs Yew.
 pub fn crowded_school() -> School {
   registrar = signed_in("registrar")
   eleven = List.filled_by(11, n => "Kit Other{n}")

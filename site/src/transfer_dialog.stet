@@ -42,7 +42,11 @@ view PanelList(panels: List<OtherPanel>, on.choose: Seen<Sitting>) {
   if panels.is_empty() { <p class="empty">"No other panel is coming up."</p> }
   <ul class="list" tabindex="-1">
     for to in panels key to.sitting.id {
-      <PanelRow to={to} takes_focus={to.sitting.id == @first_id} on.choose={await on.choose(value)}/>
+      <PanelRow
+        to={to}
+        takes_focus={to.sitting.id == @first_id}
+        on.choose={await on.choose(value)}
+      />
     }
   </ul>
 }
