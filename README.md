@@ -1,12 +1,12 @@
 # Admissions Panel Roster
 
-Staff sign up for admissions interview panels, while the roster keeps enough uninvolved colleagues in reserve to hear each group's appeals. Teachers take, move and give up places, mark when they're busy, and privately declare the families that they know. The registrar keeps the staff list and the timetable, is alerted to shortages, works from a live grid of staff against panels, and arranges each appeal's hearing. [NOTES.md](NOTES.md) has the rules and the open questions.
+Staff sign up for admissions interview panels, while the roster keeps enough uninvolved colleagues in reserve to hear each group's appeals. Teachers take, move and give up places, mark when they're busy, and privately declare the families that they know. The registrar keeps the staff list and the timetable, moves children between panels, is alerted to shortages, works from a live grid of staff against panels, and arranges each appeal's hearing. [NOTES.md](NOTES.md) has the rules and the open questions.
 
 ## Trying it
 
     ADMIN_EMAIL=you@example.com ADMIN_PASSWORD=… stet run    # then open http://127.0.0.1:8080
 
-Sign in with those details, as the registrar, and press **Load a sample school**. In the grid, the arrows move, C, S and O give out places, N finds the next person who could fill one, and ? lists the other keys. Under **Appeals**, one hearing is waiting for its two seats to be filled, and a second child could appeal. Tab reaches each seat, Enter opens it, and the arrows or a name's first letters choose someone. To mend a misspelt family, choose **Correct** beside a child under Timetable, or under Declarations if it has no applicant left. To see a teacher's side, choose **Send an invitation** beside them under Staff, and open the link that `stet run` prints. **Clear this round**, under Timetable, removes the sample.
+Sign in with those details, as the registrar, and press **Load a sample school**. In the grid, the arrows move, C, S and O give out places, N finds the next person who could fill one, and ? lists the other keys. Under **Appeals**, one hearing is waiting for its two seats to be filled, and a second child could appeal. Tab reaches each seat, Enter opens it, and the arrows or a name's first letters choose someone. To give a child another day, open their panel under Timetable and choose **Move** beside them. Tab goes through the other panels, and Enter picks one. To mend a misspelt family, choose **Correct** beside a child under Timetable, or under Declarations if it has no applicant left. To see a teacher's side, choose **Send an invitation** beside them under Staff, and open the link that `stet run` prints. **Clear this round**, under Timetable, removes the sample.
 
 Times are the school's own. Its zone is Europe/London, which is set in src/school_time.stet. A registrar can appoint others, who see every declaration too, and can demote or disable her.
 
@@ -19,6 +19,7 @@ Times are the school's own. Its zone is Europe/London, which is set in src/schoo
 | Declaring a listed family, or one that has since been merged, is never refused. It saves the declarer's word and nobody else's, and releases their places on that family's panels and no others. Any that they had sat in still count toward their cap, and the rest don't. | A broken disk can still stop the save, as can the server's limit of 100,000 changes a day by one person. That a nearly full store doesn't was only tried by hand. |
 | A declaration that empties a place or leaves an appeal short raises an alert, which lists each panel affected, the place released and the shortage. A registrar can read every alert that's waiting. | Copying an alert into her reply and onto her screen. |
 | A merge succeeds exactly when the two families are as they were shown and have no first name in common, and otherwise changes nothing. Whoever declared either then has their earlier declaration, unchanged, for the merged family, and nobody else has one. Just those people lose places, and just on the two families' panels, where a place that was sat in still counts. Every child stays on their panel. | The alerts that a merge raises, finding the family that the typed names match, what the question shows, and that a teacher can't ask for one. |
+| A child's move succeeds exactly when they're still on the old panel, the new one is another and is as it was shown, neither has begun or sat, the new group has fewer than 12, nobody with a place on it has declared the family, and the child isn't entered twice. They're then listed just once, last in the new group, which has at most 12. Nothing else changes, so every place, load, declaration and alert stays as it was. A refused move changes nothing. | The panels that are offered and what's shown of them, that a refusal gives the right reason, that two moves together are judged one after the other, that open pages follow, and that only a registrar can ask. |
 | An appeal can be lodged exactly when the child has none, their panel has sat and ended, and the hearing is in the future. It can be withdrawn, or a seat emptied, exactly when the hearing hasn't begun. A hearing can be moved exactly when the new time is in the future and, unless it has begun or keeps its time, its members are free then. It keeps them, unless it had begun. None of these changes anything else. | Reading the typed day and times, turning back a stale move or withdrawal, and that only a registrar can ask. |
 | An appointment succeeds exactly when the hearing is as it was shown and hasn't begun, the seat is empty, and the person is qualified, impartial, free and not needed for the chair. It fills that seat and changes nothing else. The candidates that are worked out for a seat are exactly those people, and it's worked out exactly whether anyone would qualify at another time. | That a refusal gives the right reason, copying those answers onto the Appeals page, its order, and the grid's counts of hearings. |
 | A declaration empties just the declarer's seats on that family's appeals, and recording a stand-in just theirs on that panel's. A new one of either adds an alert that names the person and lists each such seat. A merge empties just the seats, on either family's appeals, of those who declared either. | The child's name in an alert, and the alerts that a merge raises. |
@@ -44,15 +45,15 @@ It's also proved that no change breaks them, apart from loading the fixed sample
 - A cap is proved of the places that someone holds, and those that a declaration or a merge released after they sat. That leaves out standing in, and a place that's given up or lost once its panel has a new date.
 - A child is known by first name and family. Matching typed names to a family is only tested, and so is which spellings count as the same name.
 
-The tests also compare the server with a plain model of the brief, on generated weeks that include busy times, stand-ins, strike-outs, merges, appeals and the registrar's edits. They try races, stale screens, lost replies, crashes and direct calls by the wrong person. test/large_school.py runs 100 staff, 100 panels and 240 appeals through the built server. They need Node 22.15 or later, and Python 3.9 or later.
+The tests also compare the server with a plain model of the brief, on generated weeks that include busy times, stand-ins, strike-outs, merges, children's moves, appeals and the registrar's edits. They try races, stale screens, lost replies, crashes and direct calls by the wrong person. test/large_school.py runs 100 staff, 100 panels, competing moves of children and 240 appeals through the built server. They need Node 22.15 or later, and Python 3.9 or later.
 
     stet prove --thorough && stet test --thorough --scripts
 
 ## Finding your way
 
-Start at src/state.stet, which has the saved data and names its parts. Of those, seating.stet, reserve.stet, declaring.stet and merging.stet make the decisions about places, lodging.stet, appointing.stet and recusing.stet those about appeals, and access.stet says who may see what. src/routes.stet lists the files that the screens in site/src/ call. brief.stet, outcomes.stet and promises.stet state what's proved, apart from the code, and privacy.stet proves that declarations and appeals stay hidden.
+Start at src/state.stet, which has the saved data and names its parts. Of those, seating.stet, reserve.stet, declaring.stet and merging.stet make the decisions about places, lodging.stet, appointing.stet and recusing.stet those about appeals, and access.stet says who may see what. src/applicants.stet adds, moves and removes children. src/routes.stet lists the files that the screens in site/src/ call. brief.stet, outcomes.stet and promises.stet state what's proved, apart from the code, and privacy.stet proves that declarations and appeals stay hidden.
 
-The lists are Stet's extra/data_table. The grid uses its search and its rules for moving among cells, but draws its own markup, since extra/data_table/grid has no slots for column headings or a footer, and takes typed letters as edits. The pane beside the grid has a fixed width, so it needs no divider.
+The lists are Stet's extra/data_table. The grid uses its search and its rules for moving among cells, but draws its own markup, since extra/data_table/grid has no slots for column headings or a footer, and takes typed letters as edits. The pane beside the grid has a fixed width, so it needs no divider. A child's Move opens a dialog with a button for each panel, as a teacher's does. A menu would close before a refusal came. A combobox has one handler for all its options, and here each row has to notice a change to its own panel.
 
 ## Putting it online
 Stet's pages are experimental, and `stet doc KNOWN.pages` lists their known bugs.
