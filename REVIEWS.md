@@ -1,0 +1,37 @@
+# Reviews
+
+## 2027-01-08, of c81c2eb
+I read the server, the page and the claims, and then ran the built server, with the page in Chromium. I tried:
+- A stranger and a teacher on the registrar's routes, a demotion with a page open, Back after signing out, and two registrars demoting each other.
+- Races for a place and for a group's last space, and a killed server.
+- Double clicks, the grid's keys behind its dialogs, and dialogs and menus whose lists change while they're open.
+- A merge during a child's move, hearings that begin with a page open, and loading and clearing the sample.
+- Odd names and notes, the clock changes, and far dates.
+- 150 staff, 300 panels and 1,200 children, where the grid opened in 6 s and a key took up to 0.6 s. With 100 staff and 100 panels, those were 2 s and 0.2 s.
+
+I found two bugs. Below, Ann, Bo and Cy are senior, Di and Ed aren't, and all teach maths. Oak, Yew and Elm are coming maths panels, on successive days.
+
+### Bugs
+
+**1. A colleague's click can make Move give someone a place that they didn't choose.**
+- *Input:* Di observes Oak, and Ed is its subject interviewer. Di presses Move beside Oak, and tabs to Elm's Observer button. Ed gives up his place. A second or two later, Di presses Enter.
+- *Right answer:* Di observes Elm. She chose that place, it's still open, and nothing about Elm has changed.
+- *What it did:* The focus jumped to Oak's Subject interviewer button, and Enter gave her that place, with the message "Moved to Oak, as subject interviewer." Her old place was then open to anyone.
+- The same happens to the registrar, in the dialog that M opens on the grid.
+- A sign-up does it too. With Di on Elm's Observer button, a colleague took Yew's interviewer place, and Enter made her Yew's observer.
+- So does losing a race, where a refused move should keep the original place. Di was on Yew's only open place when a colleague took it. Enter moved her to Elm, with no refusal.
+
+**2. A Turkish surname in capitals makes a second family, which the declaration doesn't cover.** This is much rarer.
+- *Input:* Emre Yılmaz (parents Pat) is on Oak, and Ann declares that family. The registrar adds Ela YILMAZ (parents Pat) to Yew, by typing the names and not picking the family that's suggested. Ann signs up to chair Yew.
+- *Right answer:* They're one family, and Ann is refused. NOTES.md says that capitals don't count, and YILMAZ is how Yılmaz is written in capitals.
+- *What it did:* It listed two families, and Ann got the chair. It also let Emre YILMAZ be added to Elm while Emre Yılmaz was on Oak, though a child is in only one group. Strauß and STRAUSS were rightly matched.
+
+### For the owner to decide
+I saw each of these. Most look deliberate, but each could hurt someone.
+- **A hearing can lose its last possible chair with no alert.** Ann chaired Ben's panel. Bo is the colleague on Ben's appeal, whose chair is empty, and Cy declares the family. Bo rightly keeps his seat, but no alert is raised, and the grid says "Every appeal can be heard" beside "1 hearing needs people". Only the Appeals page says that nobody would qualify.
+- **An invented teacher can be a real round's only appeal chair.** README.md suggests signing in as a sample teacher, who then survives Clear this round and can only be disabled or taken off the roster. With Helen Ashworth left over, and Bo and Cy having declared the Marshes, Ann was allowed to chair Ben Marsh's panel, and no shortage showed.
+- **A refusal can tell a teacher who declared.** With Ann chairing Oak, Bo could observe it. Once Cy had declared one of its families, he was refused for the reserve. If Bo knows that Cy is the only other senior, he knows who declared, and with one child on the panel, which family.
+- **"Pat and Jo" and "Pat & Jo" are different parents.** Siblings who are entered like that are two families, with no warning, so each has to be declared.
+- **Someone who has sat can win back that part of their cap.** Bo chaired Yew, which was then given a new date. He gave up the place, and his load went from 1 to 0.
+- **The lists show no year.** A panel that's mistyped as 12 January 2072 is accepted, and is listed as "Tue 12 Jan", just as one in 2027 is.
+- **If the panel under the grid's cursor is deleted from another tab, the keys act on the first panel.** X then released Bo's place there, though it did offer Undo.
