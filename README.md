@@ -12,21 +12,58 @@ Times are the school's own. Its zone is Europe/London, which is set in src/schoo
 
 ## What's proved, and what's tested
 
-| Proved | Where that stops, and tests take over |
-|-|-|
-| A request to sign up succeeds exactly when it's from that person or a registrar, the panel is as it was shown, the person is eligible, free and under their cap, the place is open, and an appeal chair and a colleague are left. Someone who is standing in, or has a seat on a hearing, at that time isn't free. It fills that place and changes nothing else. | Signing in, the details that are shown for a panel, that two clicks together are judged one after the other, that a new date frees a panel's stand-ins, and that standing in counts against another panel's new time. |
-| Its holder or a registrar can give up a place exactly when its panel hasn't begun. That empties it, bars nobody and changes nothing else. A move succeeds exactly when giving up and then signing up would, and has the same result. If any of these is refused, nothing changes. | That a refusal gives the right reason. |
-| Declaring a listed family, or one that has since been merged, is never refused. It saves the declarer's word and nobody else's, and releases their places on that family's panels and no others. Any that they had sat in still count toward their cap, and the rest don't. | A broken disk can still stop the save, as can the server's limit of 100,000 changes a day by one person. That a nearly full store doesn't was only tried by hand. |
-| A declaration that empties a place or leaves an appeal short raises an alert, which lists each panel affected, the place released and the shortage. A registrar can read every alert that's waiting. | Copying an alert into her reply and onto her screen. |
-| A merge succeeds exactly when the two families are as they were shown and have no first name in common, and otherwise changes nothing. Whoever declared either then has their earlier declaration, unchanged, for the merged family, and nobody else has one. Just those people lose places, and just on the two families' panels, where a place that was sat in still counts. Every child stays on their panel. | The alerts that a merge raises, finding the family that the typed names match, what the question shows, and that a teacher can't ask for one. |
-| A child's move succeeds exactly when they're still on the old panel, the new one is another and is as it was shown, neither has begun or sat, the new group has fewer than 12, nobody with a place on it has declared the family, and the child isn't entered twice. They're then listed just once, last in the new group, which has at most 12. Nothing else changes, so every place, load, declaration and alert stays as it was. A refused move changes nothing. | The panels that are offered and what's shown of them, that a refusal gives the right reason, that two moves together are judged one after the other, that open pages follow, and that only a registrar can ask. |
-| An appeal can be lodged exactly when the child has none, their panel has sat and ended, and the hearing is in the future. It can be withdrawn, or a seat emptied, exactly when the hearing hasn't begun. A hearing can be moved exactly when the new time is in the future and, unless it has begun or keeps its time, its members are free then. It keeps them, unless it had begun. None of these changes anything else. | Reading the typed day and times, turning back a stale move or withdrawal, and that only a registrar can ask. |
-| An appointment succeeds exactly when the hearing is as it was shown and hasn't begun, the seat is empty, and the person is qualified, impartial, free and not needed for the chair. It fills that seat and changes nothing else. The candidates that are worked out for a seat are exactly those people, and it's worked out exactly whether anyone would qualify at another time. | That a refusal gives the right reason, copying those answers onto the Appeals page, its order, and the grid's counts of hearings. |
-| A declaration empties just the declarer's seats on that family's appeals, and recording a stand-in just theirs on that panel's. A new one of either adds an alert that names the person and lists each such seat. A merge empties just the seats, on either family's appeals, of those who declared either. | The child's name in an alert, and the alerts that a merge raises. |
-| A panel's reserve is exactly the people on the roster who are uninvolved, each once, with the senior ones as chairs and the rest as others. It's reported as lacking a chair if it has none, and otherwise a colleague if the chair is alone. | All that the pages show, including the grid's names and counts, and the places that are offered. |
-| A declaration's note is only read out for its declarer or a registrar, and an alert only for a registrar. With the same people on the panels, no teacher's query, reply or refusal depends on a colleague's declarations or seats, or on an appeal that the teacher isn't on, with one exception. A sign-up or a move that would otherwise succeed may be refused for the reserve, in fixed words. A place that a declaration releases on a coming panel looks like one that was given up. | That a teacher is shown their own seats, that a place released on a panel that has begun stays hidden until the panel is given a new date, the routes for signing in and passwords, and that the registrar's routes refuse teachers. Timing isn't checked. NOTES.md says what may still hint at a declaration. |
+The proofs are about what the server does with a request. These are only tested, for every rule below:
+- **The pages.** That covers all that they show, and that a key or a click asks for what the person chose. [REVIEWS.md](REVIEWS.md) has a case where Move doesn't.
+- **Who is asking.** That covers signing in, passwords, and that the registrar's routes refuse teachers.
+- **Requests that arrive together.** The proofs take them one after the other, as the store is meant to.
+- **What's typed.** That covers days and times, matching names to a family, and which spellings count as the same name. A child is known by first name and family. If one family is saved under two spellings, the proofs see two families, and a declaration covers only one. REVIEWS.md has examples.
+- **That a refusal gives the right reason.**
 
-src/rules.stet checks these rules before any change is saved, and each has a test that breaks it on purpose:
+The rest of this section is proved, except where it says otherwise.
+
+**Places**
+- A sign-up succeeds exactly when the person is eligible, free and under their cap, the place is open, and an appeal chair and a colleague are left. It has to come from that person or a registrar, with the panel's present details. It fills that place and changes nothing else.
+- Someone who is standing in, or has a seat on a hearing, isn't free at that time. It's only tested that a panel's new date frees its stand-ins, and that standing in counts against another panel's new time.
+- Its holder or a registrar can give up a place exactly when its panel hasn't begun. That empties it, bars nobody and changes nothing else.
+- Moving a place succeeds exactly when giving up and then signing up would, and has the same result.
+- If any of these is refused, nothing changes.
+- A group's reserve is exactly the uninvolved people on the roster, each listed once, with the senior ones as chairs. The group is reported as *short* exactly when its reserve has no chair, or nobody to sit with the chair.
+
+**Declarations and alerts**
+- Declaring a listed family, or one that has since been merged, is never refused, and saves nobody's word but the declarer's. A broken disk can still stop the save, as can the server's limit of 100,000 changes a day by one person. That a nearly full store doesn't was only tried by hand.
+- It releases just their places on that family's panels, and empties just their seats on its appeals. A released place still counts toward their cap only if they had sat in it.
+- If a new declaration empties a place or a seat, or leaves a group short, it raises an alert that lists each of those. A shortage is judged by the group's reserve, and not by a hearing's seats. So no alert is promised when the only senior left for a hearing's chair already has its other seat.
+- Recording a stand-in empties just their seats on that panel's appeals. If they had any, an alert names them and lists each seat.
+- A registrar can read every alert that's waiting. Copying it into her reply, and the child's name in it, are only tested.
+
+**Merging two families**
+- A merge succeeds exactly when both families are as they were shown, and no first name is in both. Otherwise nothing changes.
+- Whoever declared either family has then declared the merged one, and nobody else has. Their note and date stay, and someone who declared both keeps the earlier.
+- Just those people lose places and seats, and just on the two families' panels and appeals. A place that was sat in still counts, and every child stays on their panel.
+- The alerts that a merge raises are only tested.
+
+**Moving a child**
+- A move succeeds exactly when all of these hold. The child is still on the old panel, and isn't entered twice. Neither panel has begun or sat. The new one is a different panel, is as it was shown and has fewer than 12 children. Nobody with a place on it has declared the family.
+- The child is then listed just once, last in the new group. Every place, load, declaration and alert stays as it was, and a refused move changes nothing.
+- Which panels are offered is only tested. So is the limit of 12 when a child is added.
+
+**Appeals**
+- An appeal can be lodged exactly when the child has none, their panel has sat and ended, and the hearing is in the future.
+- The registrar can withdraw it, or take someone off it, exactly when the hearing hasn't begun.
+- A coming hearing can be moved to any future time when its members are free, and keeps them. Its room alone can always be changed. One that has begun can be given any future time, which empties both seats. No other move succeeds.
+- An appointment succeeds exactly when the hearing is as it was shown and hasn't begun, the seat is empty, and the person is qualified, impartial, free and not needed for the chair.
+- None of these changes anything else. Turning back a move or a withdrawal from a stale page is only tested.
+- A seat's candidates are exactly the people who could be appointed. The answer to whether anyone would qualify at another time is exact too.
+
+**Privacy**
+- A declaration's note is only read out for its declarer or a registrar, and an alert only for a registrar.
+- Apart from who is on each panel, no reply to a teacher depends on a colleague's declarations or seats, or on an appeal that the teacher isn't on. The one exception is that a sign-up or a move may be refused for the reserve. That refusal names nobody, but where few colleagues are left, a teacher could work out who has declared.
+- A place that a declaration releases on a coming panel looks like one that was given up. On a panel that has begun, it stays hidden until the panel is given a new date, but that's only tested. So is showing a teacher their own seats.
+- Nothing checks what the timing of a change gives away.
+
+**Rules that every change keeps**
+
+src/rules.stet checks these before any change is saved, and each has a test that breaks it on purpose:
 - Nobody is over their cap, holds two places at once, is on a panel with a family that they've declared, or is unqualified for a coming place.
 - A place that a declaration has released after its holder sat goes on counting until the round is cleared.
 - A place is only taken if it's open and leaves an appeal reserve.
@@ -36,14 +73,14 @@ src/rules.stet checks these rules before any change is saved, and each has a tes
 - A teacher changes only what's their own, and nothing about an appeal but by losing their seat. People declare for themselves, and only the registrar strikes out or dismisses an alert.
 - A declared family only goes by a merge, which takes its declarations along, or when the round is cleared.
 
-It's also proved that no change breaks them, apart from loading the fixed sample, which calls `skip_proof` and is only checked as it runs. With the same exception, it's proved that whoever has met a panel's children stays on the staff list and out of that panel's reserve until the round is cleared, so long as the clock doesn't go back. Those proofs have these limits:
+It's proved that no change breaks those rules. It's also proved that whoever has met a panel's children stays on the staff list, and out of that panel's reserve, until the round is cleared. Those proofs have these limits:
+- They leave out loading the fixed sample, which calls `skip_proof` and is only checked as it runs.
 - They cover this build's changes, and not rows that another build saved.
-- The rules about an appeal's panel and its members' impartiality rest on the clock. If it's set back to before that panel ended, they aren't enforced until it has caught up.
+- They trust the server's clock. If it's set back to before a panel began, its members can leave without being barred. If it's set back to before an appeal's panel ended, the rules on that panel and on impartial seats aren't enforced until it has caught up.
 - An edit to a profile or a panel keeps the rules because it checks its own result on every call, and refuses. That the first registrar is added as a registrar is checked at run time too.
 - That a fair edit by the registrar, or a fair busy time, is accepted and saved is only tested. For deleting a panel, removing an applicant and recording a stand-in, it's proved exactly when the request is refused.
 - It's proved that editing a coming panel takes nobody's place away. Who loses theirs when a begun panel is given a new date is only tested.
 - A cap is proved of the places that someone holds, and those that a declaration or a merge released after they sat. That leaves out standing in, and a place that's given up or lost once its panel has a new date.
-- A child is known by first name and family. Matching typed names to a family is only tested, and so is which spellings count as the same name.
 
 The tests also compare the server with a plain model of the brief, on generated weeks that include busy times, stand-ins, strike-outs, merges, children's moves, appeals and the registrar's edits. They try races, stale screens, lost replies, crashes and direct calls by the wrong person. test/large_school.py runs 100 staff, 100 panels, competing moves of children and 240 appeals through the built server. They need Node 22.15 or later, and Python 3.9 or later.
 
