@@ -35,3 +35,35 @@ I saw each of these. Most look deliberate, but each could hurt someone.
 - **Someone who has sat can win back that part of their cap.** Bo chaired Yew, which was then given a new date. He gave up the place, and his load went from 1 to 0.
 - **The lists show no year.** A panel that's mistyped as 12 January 2072 is accepted, and is listed as "Tue 12 Jan", just as one in 2027 is.
 - **If the panel under the grid's cursor is deleted from another tab, the keys act on the first panel.** X then released Bo's place there, though it did offer Undo.
+
+## 2027-01-08, of e2c0cae
+The code is the same as in the review above, so its two bugs are still open. I looked where it didn't, with the built server and the page in Chromium. I tried:
+- Lost replies to a sign-up, a move and a new panel, declaring while offline, and a write that fails, followed by a restart.
+- Data saved by the build of 521a8c9, restarts with another ADMIN_EMAIL, and, in a scene, a clock that's set back.
+- Invitations that are repeated, disabled, removed or in other capitals, and clearing and reloading a sample whose teachers had been changed.
+- A shared computer, a session that ends behind an open dialog, ten tabs, and what the log and a teacher's live updates give away.
+- Enter held down, quick keys on the grid, two edits of one panel or profile, Back between panels, searches, sorting, other time zones and a phone's width.
+- Stand-ins on panels that are put off, and 40 teachers making 1,600 requests to change things among 60 panels, all at once.
+
+I found two small bugs. I didn't try a backup, a real mail relay or a proxy. The people and panels are as above.
+
+### Bugs
+
+**1. Declaring can use up a stand-in's cap, for a place that they never sat in.**
+- *Input:* Di's cap is 1. Oak, which sees Ben Marsh, has begun, and the registrar records Di as a stand-in. Oak is then given a new date. Di, whose load is 0, signs up to observe it. Before that date, she declares the Marshes, and then asks to observe Yew.
+- *Right answer:* Her load is 0 again, and she gets the place on Yew. NOTES.md says that standing in doesn't count toward a cap, and README.md calls it proved that a released place still counts "only if they had sat in it". NOTES.md's "after its holder has sat" is looser, and could be read either way.
+- *What it did:* Her load stayed at 1, with "That includes 1 place released after you had sat", and Yew was refused with "You have reached the cap on places." Striking out the declaration didn't free it. With her cap raised, signing up and declaring again made her load 2, though she had only ever stood in once.
+
+**2. The grid silently drops a key that quickly corrects the one before.**
+- *Input:* With the cursor on Bo and Oak, where he has no place, the registrar presses C, and X 0.2 s later. Either the network takes 150 ms to answer, or the school has 100 staff and 100 panels.
+- *Right answer:* Bo is made chair and then released, as he is when the keys are 0.35 s apart. Failing that, she's told that X did nothing.
+- *What it did:* Bo stayed in the chair, with no message. Starting with Bo in the chair, O and then C left him as the observer, and X and then C left him off the panel. The grid did show each result. With 60 staff and 50 panels on a local server, no key was lost.
+
+### For the owner to decide
+I saw each of these too.
+- **A child who misses their interview can't be seen by another panel.** Once Ada's panel had begun with its chair, moving her, removing her and adding her to Yew were all refused. All that's left is a new date for her whole group, or entering her under another spelling, which hides her from the rules.
+- **Undo can't always put back a place that X released.** Yew's appeals were short when the registrar pressed X on Ed. It didn't ask first, and Undo was refused for the reserve, since a short group takes no sign-ups.
+- **The grid can't record a stand-in who is off the roster.** They have no row until they're put on it. If she forgets to record them then, nothing bars them from that panel's appeals.
+- **Two colleagues with the same name look alike on the Appeals page.** A seat's menu offered "Cy" and "Cy", with no subject or address.
+- **A room can be booked twice with no warning,** as NOTES.md says. Two panels and a hearing were all accepted for the Hall at the same hour.
+- **Setting the clock back can lift a bar,** as README.md says. Ten minutes into Oak, it was set back an hour. Ann, its chair, gave up her place, and was then listed as able to chair its appeals.
