@@ -67,3 +67,6 @@ I saw each of these too.
 - **Two colleagues with the same name look alike on the Appeals page.** A seat's menu offered "Cy" and "Cy", with no subject or address.
 - **A room can be booked twice with no warning,** as NOTES.md says. Two panels and a hearing were all accepted for the Hall at the same hour.
 - **Setting the clock back can lift a bar,** as README.md says. Ten minutes into Oak, it was set back an hour. Ann, its chair, gave up her place, and was then listed as able to chair its appeals.
+
+### The gate sometimes fails for no fault of the app
+test/play.sh, which is the starter's and unchanged, sometimes ends with "screenshots.mjs stopped: Error: ENOTEMPTY: directory not empty, rmdir '…/browser-…/Default'". That's Stet's own script failing to delete Chromium's temporary profile, probably while Chromium still writes to it. It turned the gate red once, on a commit that changed only this file. Run by itself with `stet test --scripts --only play.sh`, it failed 1 time in 119 on an idle machine and 4 in 97 on a busy one, always with that error. So it doesn't come from test/large_school.py running beside it. I left the script as it is.
