@@ -7,6 +7,7 @@ import ../share/subject { Subject }
 import ./account { signed_in }
 import ./appeals { Booking, Filling, Hearing }
 import ./applicants { NewApplicant }
+import ./board
 import ./colleague { Cap, Profile }
 import ./connections
 import ./people { invited }
@@ -72,6 +73,25 @@ pub fn misspelt_school(anns_cap: Cap = 3) -> School {
     oak,
     elm,
     yew,
+  }
+}
+
+// The same people again. Oak, Yew and Elm run from 09:00 to 10:00 on successive days, starting
+// tomorrow. Oak sees Ben Marsh, and the others have nobody yet.
+pub fn quiet_school(dis_cap: Cap = 3) -> School {
+  registrar = signed_in("registrar")
+  oak = add_panel(registrar, "Oak", "2027-03-02", "09:00", "10:00", [])
+  registrar.send(Server.applicants.add(oak.id, pats_child("Ben Marsh")))
+  School {
+    yew: add_panel(registrar, "Yew", "2027-03-03", "09:00", "10:00", []),
+    elm: add_panel(registrar, "Elm", "2027-03-04", "09:00", "10:00", []),
+    ann: teacher("Ann", :maths, is_senior: true, cap: 3),
+    bo: teacher("Bo", :maths, is_senior: true, cap: 3),
+    cy: teacher("Cy", :maths, is_senior: true, cap: 3),
+    di: teacher("Di", :maths, is_senior: false, cap: dis_cap),
+    ed: teacher("Ed", :maths, is_senior: false, cap: 3),
+    registrar,
+    oak,
   }
 }
 
@@ -222,6 +242,13 @@ pub fn sign_up_call(person: Teacher, panel: Sitting, duty: Duty) -> ExportCall<(
 
 pub fn Teacher.takes(self, panel: Sitting, duty: Duty) {
   @client.send(sign_up_call(self, panel, duty))
+}
+
+pub fn Teacher.gives_up(self, panel: Sitting) { @client.send(Server.places.give_up(@id, panel.id)) }
+
+// Each is like "Oak, observer", and the earliest is first.
+pub fn Teacher.places(self) -> List<Text> {
+  @client.send(Server.board.mine()).own.map(it => "{it.sitting.details.name}, {it.duty.noun}")
 }
 
 pub fn Teacher.declaring(self, surname: Str, note: Str = "") -> ExportCall<()> {
