@@ -7,6 +7,7 @@ import ./main { play }
 import ./people
 import ./places
 import ./scene { School, open_school }
+import ./timetable
 
 with scenarios
 
@@ -137,6 +138,32 @@ test "the registrar fills, changes, moves and releases a place from the keyboard
     // Letters that are typed in the search box aren't commands.
     for key in ["/", "o"] { tab.press(key) }
     expect tab.value("Find staff") == "o" and tab.is_visible("4 places to fill")
+  })
+}
+
+test "if the cursor's panel or person goes, keys change nothing until she chooses another cell"
+    with test_tabs {
+  play(() => {
+    school = scene.quiet_school()
+    registrar = school.registrar
+    school.ann.takes(school.oak, :chair)
+    tab = registrar.open_tab("/")
+    if each(true, false) {
+      tab.click(square("Ann, Yew"))
+      yew = registrar.send(Server.timetable.one(school.yew.id))
+      registrar.send(Server.timetable.delete(calls.Seen.of(yew)))
+    } else {
+      tab.click(square("Bo, Oak"))
+      registrar.send(Server.people.disable(school.bo.id))
+    }
+
+    wait(5s)
+    for key in ["x", "o", "s", "m"] { tab.press(key) }
+    expect school.ann.places() == ["Oak, chair"] and tab.count(css("dialog")) == 0
+    expect tab.has_text(css(".toast"), "no longer on the grid")
+
+    for key in ["left", "o"] { tab.press(key) }
+    expect school.ann.places() == ["Oak, observer"]
   })
 }
 

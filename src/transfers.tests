@@ -332,6 +332,22 @@ test "a page that was opened before the new panel changed says so, and then move
   })
 }
 
+test "a panel that leaves the list and comes back doesn't take the focus" with test_tabs {
+  play(() => {
+    school = crowded_school()
+    today = school.registrar.send(moving(school.yew, "2027-03-01", "09:30", "10:00"))
+    tab = open_move(school, "Ben Marsh", school.oak)
+    tab.press("tab")
+    move_clock(30m)
+    wait(5s)
+    expect tab.count(css("dialog li")) == 1
+    yew = Sitting { id: school.yew.id, details: today }
+    _ = school.registrar.send(moving(yew, "2027-03-09", "09:00", "10:00"))
+    expect becomes_true(5s, () => tab.count(css("dialog li")) == 2)
+    expect tab.is_focused("Move here, to Elm")
+  })
+}
+
 test "the dialog stays to say that the child has left, or that a group is full" with test_tabs {
   play(() => {
     school = crowded_school()
