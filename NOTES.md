@@ -1,8 +1,7 @@
 # Notes
 
 ## Open questions
-- **Should a child be moved to a panel where someone who holds a place has declared their family?** It's refused, as adding the child would be, until the registrar releases that place. The ticket doesn't list this refusal, but a move changes nobody's places, and nobody may interview a family that they've declared.
-- **Should a child be moved off, or onto, a panel that has sat and been put off to a coming date?** Both are refused, though the ticket only refuses a panel that has begun. Its group is the record of whose appeals its members can't hear. Its children have no Move, and choosing it says why it's closed.
+None.
 
 ## Rules that must always hold
 Who may do what:
@@ -21,6 +20,7 @@ Places:
 - No place has two holders, nobody holds two places at once, and nobody is over their cap.
 - Nobody holds a place on a coming panel that they aren't qualified for.
 - A refused move keeps the original place.
+- A key gives or releases only the place that was chosen, however quickly it's pressed.
 - Whoever has sat on a panel is barred from its applicants' appeals until the round is cleared.
 
 Moving a child:
@@ -58,6 +58,8 @@ Declarations:
 - A stand-in who is recorded on a panel that has begun isn't free during it, until it's given a new date.
 - A panel has sat if anyone was on it once it had begun. It then can't be deleted, or gain or lose an applicant. It can be given a new date, and those who were on it stay barred.
 - Giving a new date to a panel that has begun releases anyone who isn't free then, or is no longer qualified for it. A coming panel's new time is refused if a member isn't free then. Standing in on another panel counts for both, but stops no edit that keeps the time.
+- In Move, the focus starts on the first place, and nobody else's change moves it to another. If its place goes, the dialog says so, and Enter changes nothing until another is chosen, even if that place comes back.
+- If the panel or the person under the grid's cursor leaves the grid, the keys that change places say so, and do nothing until she chooses another cell.
 - While a group's appeals are short, every sign-up for its panel is refused.
 - A sign-up or a move is turned back if the panel's details have changed since they were shown. So is a strike-out if the declaration has been made anew or its family has been in a merge, and clearing a round if a panel or an applicant has been added.
 - Any other edit to a profile, a panel or a group is refused if it would make a held place or seat break a rule, and so is a busy time over one's own place or seat. An edit that only leaves an appeal short goes through.
@@ -73,7 +75,7 @@ Declarations:
 - A group has up to 12 applicants, and a child is in only one. Children with the same surname and parents are one family. Names are compared by their letters and digits, so capitals, spaces and punctuation don't count, but accents do.
 - The registrar can move a child from one coming panel to another, whatever their subjects. She chooses from the other coming panels, earliest first, each with its day, time, subject and number of children.
   - The child goes last in the new group, with the same name and family. Siblings stay where they are, and the old panel stays even if it's empty.
-  - It's refused if the new group has 12 children, if either panel has begun or has sat, or if someone with a place on the new one has declared the family. A shortage never stops it.
+  - It's refused if the new group has 12 children, if either panel has begun or has sat, even if it has since been put off, or if someone with a place on the new one has declared the family. A shortage never stops it.
   - It's turned back if the child is no longer on the old panel, or the new panel's details have changed since they were shown. Its number of children isn't one of those details.
   - Removing a child is turned back if they've been moved to another panel since they were shown.
 - Correcting a family to another's surname and parents merges them, once the registrar has seen both families' children and confirmed. It can't be undone.

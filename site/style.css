@@ -47,3 +47,6 @@
 .load-bar.at-cap .used { background: var(--warning-mark) }
 
 dialog.move { width: 36rem }
+
+/* A long timetable scrolls by itself, so that a refusal stays in sight. The padding is for the focus ring. */
+dialog.move ul { max-height: 50dvh; overflow-y: auto; margin-inline: -0.25rem; padding-inline: 0.25rem; scroll-padding-block: 1rem }

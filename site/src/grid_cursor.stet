@@ -1,7 +1,7 @@
 // Where the registrar is in the grid.
 import extra/data_table/cells
 import ../../share/duty { Duty }
-import ../../src/grid { Cell, Column, Row }
+import ../../src/grid { Cell, Column, Grid, Row }
 
 // The cursor keeps ids, so that it stays on the same person and panel when the rows are sorted or
 // someone else changes the roster.
@@ -23,6 +23,13 @@ pub fn Cursor.spot(self, rows: [Row], columns: [Column]) -> Spot? {
 
   row = try rows.get(at.line)
   Spot { at, row, column: try columns.get(at.column), cell: row.cells[at.column] }
+}
+
+// Whether the person or the panel that it was put on has since left the grid.
+pub fn Cursor.is_stranded(self, grid: Grid) -> Bool {
+  is_listed = grid.rows.any(row => row.id == @person_id)
+    and grid.columns.any(column => column.sitting.id == @panel_id)
+  not @person_id.is_empty() and not is_listed
 }
 
 // Returns where a key such as an arrow takes the cursor, or none for any other key.

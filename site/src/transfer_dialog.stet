@@ -36,11 +36,11 @@ pub view TransferDialog(child: ListedApplicant, from_id: Int, on.close) {
 }
 
 view PanelList(panels: List<OtherPanel>, on.choose: Seen<Sitting>) {
-  // This doesn't follow the list, so that someone else's edit can't put the focus on another panel.
+  // This doesn't follow the list, and is used once, so that no one else's edit can move the focus.
   var first_id = panels.first()?.sitting.id
 
   if panels.is_empty() { <p class="empty">"No other panel is coming up."</p> }
-  <ul class="list" tabindex="-1">
+  <ul class="list" tabindex="-1" on.focusin={@first_id = none}>
     for to in panels key to.sitting.id {
       <PanelRow
         to={to}
