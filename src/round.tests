@@ -1,9 +1,10 @@
 import test_tabs { css }
-import server/scenarios { TestClient, anonymous, checkpoint, move_clock, wait }
+import server/scenarios { TestClient, anonymous, checkpoint, kill, move_clock, start, wait }
 import ./account { mailed_code, signed_in }
 import ./alerts
 import ./appeals
 import ./board
+import ./connections
 import ./grid
 import ./main { play }
 import ./people { joined, listed }
@@ -71,6 +72,66 @@ test "clearing a round that has sat keeps just the staff who have signed in" wit
 
     tab.click("Load a sample school")
     expect tab.count(css("tbody tr")) == 11 and registrar.send(Server.people.list()).size == 16
+  })
+}
+
+fn clear_round(registrar: TestClient) {
+  registrar.send(Server.round.clear(Seen.of(registrar.send(Server.round.current()))))
+}
+
+fn staff_names(registrar: TestClient) -> List<Text> {
+  registrar.send(Server.people.list()).map(it => Text(it.profile.name)).sorted()
+}
+
+test "an invented teacher who has signed in goes with the round, and loses their access"
+    with test_tabs {
+  play(() => {
+    school = scene.quiet_school()
+    registrar = school.registrar
+    clear_round(registrar)
+    registrar.send(Server.round.load_sample())
+    helen = sample_teacher(:ashworth)
+    helens_tab = helen.open_tab("/families")
+    clear_round(registrar)
+    if each(false, true) {
+      kill()
+      start([])
+    }
+
+    expect staff_names(registrar) == ["Ann", "Bo", "Cy", "Di", "Ed", "Registrar"]
+    oak = scene.add_panel(registrar, "Oak", "2027-03-02", "09:00", "10:00", ["Ben Marsh"])
+    for senior in [school.bo, school.cy] { senior.declares("Marsh") }
+    expect school.ann.takes(oak, :chair) fails e and e.message.contains("too few uninvolved")
+
+    wait(10s)
+    expect not helens_tab.received_text().contains("Marsh")
+    expect helens_tab.title() == "Sign in again"
+    expect helen.send(Server.connections.families()) fails e and e.kind is :signed_out
+    signing_in = Server.account.sign_in(sample.Teacher.ashworth.email(), "a-password")
+    expect anonymous().send(signing_in) fails e and e.message.contains("don't match an account")
+
+    clear_round(registrar)
+    registrar.send(Server.round.load_sample())
+    expect staff_names(registrar).size == 6 + 14
+    expect registrar.open_tab("/grid").is_visible("12 places to fill")
+  })
+}
+
+test "an invented teacher who clears the round herself stays that time, off the roster" {
+  play(() => {
+    registrar = signed_in("registrar")
+    registrar.send(Server.round.load_sample())
+    helen = sample_teacher(:ashworth)
+    registrar.send(Server.people.set_role(listed(registrar, "Helen Ashworth").id, :registrar))
+    clear_round(helen)
+    me = helen.send(Server.account.me())
+    expect me.is_registrar and not me.is_on_roster
+    expect staff_names(helen) == ["Helen Ashworth", "Registrar"]
+
+    _ = scene.add_panel(registrar, "Oak", "2027-03-02", "09:00", "10:00", [])
+    clear_round(registrar)
+    expect staff_names(registrar) == ["Registrar"]
+    expect helen.send(Server.account.me()) fails e and e.kind is :signed_out
   })
 }
 
