@@ -1,3 +1,4 @@
+import calls { Edit }
 import test_tabs { css }
 import server/scenarios { TestClient, anonymous, checkpoint, kill, move_clock, start, wait }
 import ./account { mailed_code, signed_in }
@@ -132,6 +133,67 @@ test "an invented teacher who clears the round herself stays that time, off the 
     clear_round(registrar)
     expect staff_names(registrar) == ["Registrar"]
     expect helen.send(Server.account.me()) fails e and e.kind is :signed_out
+  })
+}
+
+// What the registrar may have done with one of the sample's teachers, in this order.
+data Treatment {
+  teacher: sample.Teacher,
+  is_removed_and_invited_again: Bool,
+  is_signed_in_as: Bool,
+  is_promoted: Bool,
+  is_renamed: Bool,
+  is_disabled: Bool,
+}
+
+// Returns a client if they could now clear the round themselves.
+fn Treatment.apply(self, registrar: TestClient) -> TestClient? {
+  var person = listed(registrar, @teacher.full_name)
+  if @is_removed_and_invited_again and not sample.sitters.any(it => it.1 == @teacher) {
+    registrar.send(Server.people.withdraw(person.id))
+    registrar.send(Server.people.invite(person.profile, person.email))
+    person = listed(registrar, @teacher.full_name)
+  }
+
+  client = if @is_signed_in_as { some(sample_teacher(@teacher)) } else { none }
+  if @is_promoted {
+    registrar.send(Server.people.set_role(person.id, :registrar))
+  }
+
+  if @is_renamed {
+    renaming = Edit.of(person.profile, Profile { ..person.profile, name: "Someone real" })
+    _ = registrar.send(Server.people.update(person.id, renaming))
+  }
+
+  if @is_disabled { registrar.send(Server.people.disable(person.id)) }
+  if @is_promoted and not @is_disabled { client } else { none }
+}
+
+test "whatever was done with the sample's teachers, the next round's reserve is just the real staff" (
+  treatments: [Treatment; 4],
+  is_cleared_by_one_of_them: Bool,
+) {
+  set_time_limit(5m)
+  play(() => {
+    registrar = signed_in("registrar")
+    registrar.send(Server.round.load_sample())
+    var clearer = copy registrar
+    var addresses: List<Text> = ["helen@example.com", "registrar@example.com"]
+    for i, treatment in treatments {
+      if treatments[..i].any(it => it.teacher == treatment.teacher) { continue }
+      if treatment.apply(registrar) is some(client) and is_cleared_by_one_of_them {
+        clearer = client
+        addresses = addresses[..2] + [treatment.teacher.email()]
+      }
+    }
+
+    // This one is real, and only shares a name.
+    registrar.send(Server.people.invite(Profile { name: "Helen Ashworth" }, "helen@example.com"))
+    clear_round(clearer)
+    _ = scene.add_panel(clearer, "Oak", "2027-03-02", "09:00", "10:00", ["Ben Marsh"])
+    oak = registrar.send(Server.grid.whole()).columns[0]
+    expect oak.appeal_chairs + oak.appeal_others == ["Helen Ashworth"]
+    expect registrar.send(Server.people.list()).map(it => it.email).sorted() == addresses.sorted()
   })
 }
 
