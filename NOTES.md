@@ -16,6 +16,7 @@ Places:
   - *Open:* nobody holds the place, and the panel hasn't begun.
   - *Uninvolved:* on the roster, never sat on the panel, holds no place on it and has declared none of its families. An appeal chair is senior. Caps and busy times don't limit the reserve.
 - The reserve is kept for each group, so knowing one family on a panel rules someone out of its whole reserve. An observer is involved.
+- No invented teacher is left in a reserve once the round is cleared.
 - When two people click together, one goes first, and the other is judged by what's left.
 - No place has two holders, nobody holds two places at once, and nobody is over their cap.
 - Nobody holds a place on a coming panel that they aren't qualified for.
@@ -88,4 +89,6 @@ Declarations:
 - A declaration may have a note of up to 500 characters. It's still saved when the store is too full for a teacher's other changes. Declaring again changes nothing. Only the registrar can strike one out, and that doesn't give back a place or a seat.
 - Someone who has been invited counts as staff, and toward the reserve, before they first sign in. The first registrar starts off the roster.
 - Disabling someone takes them off the roster and releases their coming places and seats. Enabling them doesn't put them back on it. Removing an invitation releases those too, and is refused if they've sat on a panel or hold a seat on a hearing that has begun.
-- Clearing a round deletes its panels, families, appeals, declarations and alerts, and the sample's teachers whom nobody has signed in as. The sample loads only into an empty round.
+- Clearing a round deletes its panels, families, appeals, declarations and alerts, and removes the sample's teachers with their accounts, even those who have been signed in as, edited or made registrars. They're known by their addresses.
+  - A registrar who is one of them and clears the round herself keeps her account that time, and comes off the roster. Loading the sample again doesn't put her back on it.
+- The sample loads only into an empty round.

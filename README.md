@@ -6,7 +6,7 @@ Staff sign up for admissions interview panels, while the roster keeps enough uni
 
     ADMIN_EMAIL=you@example.com ADMIN_PASSWORD=… stet run    # then open http://127.0.0.1:8080
 
-Sign in with those details, as the registrar, and press **Load a sample school**. In the grid, the arrows move, C, S and O give out places, N finds the next person who could fill one, and ? lists the other keys. Under **Appeals**, one hearing is waiting for its two seats to be filled, and a second child could appeal. Tab reaches each seat, Enter opens it, and the arrows or a name's first letters choose someone. To give a child another day, open their panel under Timetable and choose **Move** beside them. Tab goes through the other panels, and Enter picks one. To mend a misspelt family, choose **Correct** beside a child under Timetable, or under Declarations if it has no applicant left. To see a teacher's side, choose **Send an invitation** beside them under Staff, and open the link that `stet run` prints. **Clear this round**, under Timetable, removes the sample.
+Sign in with those details, as the registrar, and press **Load a sample school**. In the grid, the arrows move, C, S and O give out places, N finds the next person who could fill one, and ? lists the other keys. Under **Appeals**, one hearing is waiting for its two seats to be filled, and a second child could appeal. Tab reaches each seat, Enter opens it, and the arrows or a name's first letters choose someone. To give a child another day, open their panel under Timetable and choose **Move** beside them. Tab goes through the other panels, and Enter picks one. To mend a misspelt family, choose **Correct** beside a child under Timetable, or under Declarations if it has no applicant left. To see a teacher's side, choose **Send an invitation** beside them under Staff, and open the link that `stet run` prints. **Clear this round**, under Timetable, removes the sample, with all of its teachers and their accounts.
 
 Times are the school's own. Its zone is Europe/London, which is set in src/school_time.stet. A registrar can appoint others, who see every declaration too, and can demote or disable her.
 

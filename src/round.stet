@@ -5,7 +5,7 @@ import server/backend { Tx }
 import server/members
 import ./colleague { Colleague, Profile }
 import ./panel { Applicant, Panel }
-import ./roles { Registrar }
+import ./roles { Registrar, Role }
 import ./sample
 import ./school_time { Slot }
 import ./span { Span }
@@ -102,8 +102,8 @@ fn span_in_week(monday: time.Date, day: Int, from: Str, to: Str) -> Span {
   })
 }
 
-// For when the last appeal has been heard. The staff stay, apart from the sample's teachers whom
-// nobody has signed in as, who would otherwise be counted in a real round's reserve.
+// For when the last appeal has been heard. The staff stay, apart from the sample's teachers, who
+// would otherwise be counted in a real round's reserve, and could read its families.
 export mutation clear(registrar: Registrar, edit db: State, edit tx: Tx, seen: Seen<Round>) {
   seen.check_unchanged(
     current(registrar, db),
@@ -113,8 +113,16 @@ export mutation clear(registrar: Registrar, edit db: State, edit tx: Tx, seen: S
   db.clear_round()
   for teacher in sample.Teacher.all {
     member = tx.members.by_name(teacher.email()) else continue
-    if not member.invited { continue }
-    members.withdraw_invitation(edit tx, member.id, members.as_staff(registrar), database)
+    if member.id == registrar.id {
+      // She may be the only registrar, so she keeps her account.
+      _ = db.colleagues.update(member.id, herself => { herself.profile.is_on_roster = false })
+      continue
+    }
+
+    // One registrar can't remove another without first demoting them.
+    permission = members.as_staff(registrar)
+    members.set_role(edit tx, member.id, Role.teacher.rank(), permission, database)
+    members.remove_account(edit tx, member.id, permission, database)
     db.colleagues.remove(member.id)
   }
 }

@@ -55,7 +55,8 @@ test "the sample has an appeal to fill, and another child who could appeal" with
   })
 }
 
-test "clearing a round that has sat keeps just the staff who have signed in" with test_tabs {
+test "clearing a round that has sat keeps just the school's own staff, and says so first"
+    with test_tabs {
   play(() => {
     (registrar, _) = (signed_in("registrar"), joined("ann"))
     registrar.send(Server.round.load_sample())
@@ -64,10 +65,11 @@ test "clearing a round that has sat keeps just the staff who have signed in" wit
 
     tab = registrar.open_tab("/timetable")
     tab.click("Clear this round")
+    expect tab.has_text(css("dialog"), "the sample's invented teachers will go")
     expect tab.is_disabled("Clear it")
     tab.type("Type “clear” to confirm", "clear")
     tab.click("Clear it")
-    expect registrar.send(Server.people.list()).size == 3
+    expect staff_names(registrar) == ["Registrar", "ann"]
     expect registrar.send(Server.alerts.declarations()).is_empty()
     expect registrar.send(Server.alerts.waiting()).is_empty()
 

@@ -48,6 +48,9 @@ view ClearDialog(on.clear, on.close) {
       <p>
         "This deletes every panel, applicant, appeal and declaration, and the record of who interviewed whom, for good. So wait until the last appeal has been heard. Your own staff stay on the list."
       </p>
+      <p>
+        "Any of the sample's invented teachers will go, and can no longer sign in. If you're signed in as one, you keep your account this time, and come off the roster."
+      </p>
       <Field label="Type “clear” to confirm" value={edit @typed} autocomplete="off"/>
       <footer>
         <button type="button" on.click={on.close()}>"Cancel"</button>
