@@ -60,6 +60,7 @@ Declarations:
 - A panel has sat if anyone was on it once it had begun. It then can't be deleted, or gain or lose an applicant. It can be given a new date, and those who were on it stay barred.
 - Giving a new date to a panel that has begun releases anyone who isn't free then, or is no longer qualified for it. A coming panel's new time is refused if a member isn't free then. Standing in on another panel counts for both, but stops no edit that keeps the time.
 - In Move, the focus starts on the first place, and nobody else's change moves it to another. If its place goes, the dialog says so, and Enter changes nothing until another is chosen, even if that place comes back.
+- The grid's C, S, O and X, and Undo, take effect in the order pressed, each on the cell where it was pressed, as if she had waited between them. One that's refused says why, and doesn't stop those after it.
 - If the panel or the person under the grid's cursor leaves the grid, the keys that change places say so, and do nothing until she chooses another cell.
 - While a group's appeals are short, every sign-up for its panel is refused.
 - A sign-up or a move is turned back if the panel's details have changed since they were shown. So is a strike-out if the declaration has been made anew or its family has been in a merge, and clearing a round if a panel or an applicant has been added.

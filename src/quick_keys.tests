@@ -70,19 +70,17 @@ fn work_grid(school: School, bursts: [Burst], is_patient: Bool) -> (List<List<Te
     }
 
     tab.press(key.name)
-    watch(tab, if is_patient { 2 } else { press.pause }, edit reasons)
+    watch(tab, if is_patient { 200ms } else { 100ms * press.pause }, edit reasons)
   }
 
-  watch(tab, 60, edit reasons)
+  for _ in 0..2 { watch(tab, 3s, edit reasons) }  // A refusal shows for five seconds.
   tab.close()
   (staff(school).map(it => it.places()), reasons.map(it => it).sorted())
 }
 
-fn watch(tab: BrowserTab, tenths: Int, edit reasons: Set<Text>) {
-  for _ in 0..tenths {
-    wait(100ms)
-    for reason in tab.texts(css(".toast[data-kind=error]")) { reasons.add(reason) }
-  }
+fn watch(tab: BrowserTab, time: Duration, edit reasons: Set<Text>) {
+  wait(time)
+  for reason in tab.texts(css(".toast[data-kind=error]")) { reasons.add(reason) }
 }
 
 fn staff(school: School) -> List<Teacher> {

@@ -4,9 +4,11 @@ import widgets/dialog
 import widgets/shortcuts
 import widgets/toasts
 import ../../share/duty { Duty }
+import ../../share/standing { Standing }
+import ../../src/grid
 import ../../src/places
 import ../../src/sitting { Sitting }
-import ./grid_cursor { Spot }
+import ./grid_cursor { Cursor, Spot }
 
 pub type Command = seat(Duty) | release | move | record_stand_in | next_candidate | search | help
 
@@ -34,40 +36,56 @@ fn as_shown(spot: Spot) -> Seen<Sitting> {
   Seen.of(spot.column.sitting)
 }
 
+pub type Change = seat(Duty) | release | put_back(Duty)
+
+// The cell of each change that hasn't been answered, oldest first.
+var unanswered: List<Cursor> = []
+
+// Changes are made in the order that they're asked for, each as if she had waited for the last.
+pub fn ask_for(change: Change, spot: Spot) {
+  cell = Cursor(spot.row, spot.column)
+  is_outdated = @unanswered.has(cell)
+  @unanswered.push(cell)
+  make_in_turn(change, spot, is_outdated)
+}
+
 // The grid may be out of date, so this asks even if it shows an obstacle. The server decides, and
 // its refusal is shown.
-pub action seat(spot: Spot, duty: Duty) {
+action make_in_turn(change: Change, spot: Spot, is_outdated: Bool) {
   queue if running
 
-  (id, sitting) = (spot.row.id, spot.column.sitting)
-  if spot.cell.standing == :seated(duty) { return }
+  on_exit(() => @unanswered.remove(0))
+  (id, panel_id) = (spot.row.id, spot.column.sitting.id)
   {
-    if spot.cell.standing is :seated(_) {
-      await Server.places.move(id, sitting.id, as_shown(spot), duty)
-    } else {
-      await Server.places.sign_up(id, as_shown(spot), duty)
+    standing = if is_outdated { await present_standing(spot) } else { some(spot.cell.standing) }
+    match (change, standing) {
+      (:seat(duty), some(:seated(held))) => if duty != held {
+        await Server.places.move(id, panel_id, as_shown(spot), duty)
+      }
+      (:seat(duty) | :put_back(duty), _) => await Server.places.sign_up(id, as_shown(spot), duty)
+      (:release, some(:seated(held))) => {
+        await Server.places.give_up(id, panel_id)
+        offer_undo(spot, held)
+      }
+      (:release, _) => {}
     }
   } catch refusal {
     toasts.show(refusal.message, kind: :error)
   }
 }
 
-pub action release(spot: Spot) {
+// This asks the server, since she may have left the grid by now, and then it isn't refreshed.
+fn present_standing(spot: Spot) -> Standing? {
+  whole = await Server.grid.whole()
+  row = try whole.rows.first_where(row => row.id == spot.row.id)
+  row.cells[try whole.columns.find_where(it => it.sitting.id == spot.column.sitting.id)].standing
+}
+
+action offer_undo(spot: Spot, duty: Duty) {
   overlap if running
 
-  :seated(duty) = spot.cell.standing else return
-  (id, sitting) = (spot.row.id, spot.column.sitting)
-  {
-    await Server.places.give_up(id, sitting.id)
-    if await toasts.show_with_button(
-      "{spot.row.profile.name} is off {sitting.details.name}.",
-      "Undo",
-    ) {
-      await Server.places.sign_up(id, as_shown(spot), duty)
-    }
-  } catch refusal {
-    toasts.show(refusal.message, kind: :error)
-  }
+  news = "{spot.row.profile.name} is off {spot.column.sitting.details.name}."
+  if await toasts.show_with_button(news, "Undo") { ask_for(:put_back(duty), spot) }
 }
 
 pub action record_stand_in(spot: Spot) {

@@ -92,8 +92,8 @@ view Roster(whole: Grid, first_panel_id: Int) {
       (:search, _) => Window.focus_match(".tools input", 0)
       (:help, _) => @shows_help = true
       (_, none) => {}
-      (:seat(duty), some(here)) => grid_commands.seat(here, duty)
-      (:release, some(here)) => grid_commands.release(here)
+      (:seat(duty), some(here)) => grid_commands.ask_for(:seat(duty), here)
+      (:release, some(here)) => grid_commands.ask_for(:release, here)
       (:record_stand_in, some(here)) => grid_commands.record_stand_in(here)
       (:move, some(here)) => if here.cell.standing is :seated(_) and not here.column.has_begun {
         @moving = here
