@@ -1,9 +1,9 @@
 import test_tabs { css }
-import server/scenarios { wait }
+import server/scenarios { TestClient, wait }
 import ./account { signed_in }
 import ./fixtures { small_school }
 import ./main { play }
-import ./scene { child, open_school }
+import ./scene { child, open_school, pats_child }
 
 with scenarios
 
@@ -85,6 +85,39 @@ test "a declaration covers a sibling whose family is typed with another apostrop
     expect school.registrar.send(Server.applicants.add(school.elm.id, sister)) fails e
       and e.message.starts_with("Ann is on this panel, and has declared that family.")
   })
+}
+
+test "a Turkish surname in capitals is the same family, and its child the same child"
+    with test_tabs {
+  play(() => {
+    school = scene.quiet_school()
+    registrar = school.registrar
+    registrar.send(Server.applicants.add(school.oak.id, pats_child("Emre Yılmaz")))
+    school.ann.declares("Yılmaz")
+
+    tab = registrar.open_tab("/timetable/{school.yew.id}")
+    tab.type("First name", "Ela")
+    tab.type("Surname", "YILMAZ")
+    tab.type("Parents or guardians", "Pat")
+    tab.click("Add applicant")
+    expect surnames(registrar) == ["Marsh", "Yılmaz"]
+    expect tab.has_text(css(".applicants li"), "Ela Yılmaz")
+    expect school.ann.takes(school.yew, :chair) fails e and e.message.contains("declared a family")
+    for name in ["Emre YILMAZ", "Emre Yilmaz"] {
+      expect registrar.send(Server.applicants.add(school.elm.id, pats_child(name))) fails e
+        and e.message == "Emre Yılmaz is already with Oak."
+    }
+
+    for name in ["Al Çelik", "Bea ÇELİK", "Cem Strauß", "Dee STRAUSS", "Eva Müller", "Fay Muller"] {
+      registrar.send(Server.applicants.add(school.elm.id, pats_child(name)))
+    }
+
+    expect surnames(registrar) == ["Marsh", "Yılmaz", "Çelik", "Strauß", "Müller", "Muller"]
+  })
+}
+
+fn surnames(registrar: TestClient) -> List<Text> {
+  registrar.send(Server.applicants.families()).map(it => Text(it.names.surname))
 }
 
 // Each row has the ways in which a keyboard, or a paste from a document, may give one character.
