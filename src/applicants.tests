@@ -125,6 +125,8 @@ const typings: List<List<Text>> = [
   ["o", "O", "o\u{200b}", "\u{ad}o", "o\u{200e}"],
   ["é", "É", "e\u{301}"],
   ["fi", "Fi", "ﬁ"],
+  ["i", "I", "ı", "İ", "I\u{307}", "i\u{307}"],
+  ["î", "Î", "ı\u{302}"],
   ["李"],
   [" ", "  ", "\u{a0}", "\t"],
   ["'", "’", "‘", "ʼ", "`"],
