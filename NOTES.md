@@ -74,7 +74,9 @@ Declarations:
 - An appointment or a withdrawal is turned back if the hearing's room or time has changed since it was shown. Emptying a seat is turned back if its holder has.
 - If nobody could take a seat, the page says whether anyone would qualify at another time. That leaves out whoever has the other seat, unless the hearing has begun.
 - Whether a panel or a hearing has begun goes by the server's clock, which is trusted. Setting that back by over a minute can reopen either, and whoever then gives up a place isn't barred.
-- A group has up to 12 applicants, and a child is in only one. Children with the same surname and parents are one family. Names are compared by their letters and digits, so capitals, spaces and punctuation don't count, but accents do.
+- A group has up to 12 applicants, and a child is in only one. Children with the same surname and parents are one family. Names are compared by their letters and digits, so capitals, spaces and punctuation don't count, but accents do. The letters i, I, ı and İ are one.
+  - Families that were saved apart stay apart until she merges them. A typed name goes to the one that's spelt exactly so, or else to one that has ı and İ in the same places, or else to the oldest.
+  - If two children were saved in one family under first names that now count as the same, neither can be moved until the other is removed.
 - The registrar can move a child from one coming panel to another, whatever their subjects. She chooses from the other coming panels, earliest first, each with its day, time, subject and number of children.
   - The child goes last in the new group, with the same name and family. Siblings stay where they are, and the old panel stays even if it's empty.
   - It's refused if the new group has 12 children, if either panel has begun or has sat, even if it has since been put off, or if someone with a place on the new one has declared the family. A shortage never stops it.

@@ -8,6 +8,12 @@ Staff sign up for admissions interview panels, while the roster keeps enough uni
 
 Sign in with those details, as the registrar, and press **Load a sample school**. In the grid, the arrows move, C, S and O give out places, N finds the next person who could fill one, and ? lists the other keys. Under **Appeals**, one hearing is waiting for its two seats to be filled, and a second child could appeal. Tab reaches each seat, Enter opens it, and the arrows or a name's first letters choose someone. To give a child another day, open their panel under Timetable and choose **Move** beside them. Tab goes through the other panels, and Enter picks one. To mend a misspelt family, choose **Correct** beside a child under Timetable, or under Declarations if it has no applicant left. To see a teacher's side, choose **Send an invitation** beside them under Staff, and open the link that `stet run` prints. **Clear this round**, under Timetable, removes the sample, with all of its teachers and their accounts.
 
+Children are one family if their surname and parents have the same letters and digits, in the same order. Capitals, spaces and punctuation don't count, and i, I, ı and İ are one letter, so Yılmaz, YILMAZ and Yilmaz are one family, as are Strauß and STRAUSS. These still make two, each of which has to be declared until you merge them with **Correct**:
+- Any other accent, whether it's left off or spelt out, as in Müller, Muller and Mueller, or Çelik and Celik. Greek capitals that drop their accent do it too.
+- Other words for the parents, or another order, as in "Pat and Jo", "Pat & Jo" and "Jo and Pat".
+- Any other letters, as in Marsh and Marsch, or a look-alike from another alphabet.
+- Two spellings that are already saved as two families, such as Yılmaz and YILMAZ.
+
 Times are the school's own. Its zone is Europe/London, which is set in src/school_time.stet. A registrar can appoint others, who see every declaration too, and can demote or disable her.
 
 ## What's proved, and what's tested
@@ -16,7 +22,7 @@ The proofs are about what the server does with a request. These are only tested,
 - **The pages.** That covers all that they show, and that a key or a click asks for what the person chose. [REVIEWS.md](REVIEWS.md) has a case where Move doesn't.
 - **Who is asking.** That covers signing in, passwords, and that the registrar's routes refuse teachers.
 - **Requests that arrive together.** The proofs take them one after the other, as the store is meant to.
-- **What's typed.** That covers days and times, matching names to a family, and which spellings count as the same name. A child is known by first name and family. If one family is saved under two spellings, the proofs see two families, and a declaration covers only one. REVIEWS.md has examples.
+- **What's typed.** That covers days and times, matching names to a family, and which spellings count as the same name. A child is known by first name and family. If one family is saved under two spellings, the proofs see two families, and a declaration covers only one.
 - **That a refusal gives the right reason.**
 
 The rest of this section is proved, except where it says otherwise.

@@ -246,16 +246,26 @@ export mutation move(
 }
 
 // The same surname and parents mean the same family, so a declaration covers a later sibling too.
-// Saved data may have two spellings of one family, so the one that she picked comes first.
+// Saved data may have two spellings of one family, so the one that she picked comes first, and then
+// the one that's closest to what she typed.
 fn find_family(db: State, family: Family) -> Int? {
   ids = db.families.all().keys()
   if ids.first_where(id => db.families.get(id) == family) is some(picked) { return picked }
 
-  ids.first_where(id => {
+  (surname, parents) = (spelling.key(family.surname), spelling.key(family.parents))
+  alike = ids.filter(id => {
     db.families.get(id) is some(other)
-      and is_same_name(other.surname, family.surname)
-      and is_same_name(other.parents, family.parents)
+      and spelling.key(other.surname) == surname
+      and spelling.key(other.parents) == parents
   })
+
+  closest = alike.first_where(id => {
+    db.families.get(id) is some(other)
+      and spelling.strict_key(other.surname) == spelling.strict_key(family.surname)
+      and spelling.strict_key(other.parents) == spelling.strict_key(family.parents)
+  })
+
+  if closest is none { alike.first() } else { closest }
 }
 
 fn find_or_add(edit db: State, family: Family) -> Int {

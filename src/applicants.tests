@@ -182,3 +182,14 @@ test "of two spellings that were saved as separate families, a sibling joins the
   for i, family in spellings { school.families.put(8 + i, family) }
   expect spellings.map(family => find_or_add(edit school, family)) == [8, 9]
 }
+
+test "of two families that were saved with different i's, a sibling joins the closer" {
+  var school = small_school()
+  for i, surname in ["YILMAZ", "Yılmaz"] {
+    school.families.put(8 + i, Family { surname, parents: "Pat" })
+  }
+
+  typed_names = ["Yılmaz", "yılmaz ", "YILMAZ", "Yilmaz", "YİLMAZ"]
+  expect typed_names.map(surname => find_or_add(edit school, Family { surname, parents: "pat" }))
+    == [9, 9, 8, 8, 8]
+}

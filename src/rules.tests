@@ -119,6 +119,24 @@ test "a child is in only one group, though a sibling may be in another" {
   expect broken == if first_name == "Max" { "" } else { "a child is in only one group" }
 }
 
+test "a child who was saved under two spellings stops no sign-up, declaration or merge" {
+  var before = small_school()
+  for (panel_id, first_name) in [(2, "Işık"), (3, "IŞIK")] {
+    twice = Applicant { id: 10 + panel_id, first_name, family_id: 9 }
+    _ = before.panels.update(panel_id, panel => panel.applicants.push(twice))
+  }
+
+  before.families.put(9, Family { surname: "Yılmaz", parents: "Pat" })
+  before.families.put(10, Family { surname: "YILMAZ", parents: "Pat" })
+  expect broken_from(before, "ann", 0, it => force(edit it, "ann", 2, :chair)) == ""
+  expect broken_from(before, "bo", 0, it => it.declare("bo", 9, "", hour(0))) == ""
+  (from, into) = each((9, 10), (10, 9))
+  expect broken_from(before, "registrar", 0, it => {
+    it.move_children(from, into)
+    it.retire_family(from, into)
+  }) == ""
+}
+
 test "a teacher changes only what's their own" {
   user_id = each("di", "registrar")
   expected = if user_id == "di" { "a teacher changes only what's their own" } else { "" }
