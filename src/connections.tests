@@ -1,7 +1,7 @@
 import calls { Edit, Seen }
 import tasks
 import test_tabs { css }
-import server/scenarios { anonymous, checkpoint, kill, start, wait }
+import server/scenarios { anonymous, checkpoint, kill, move_clock, start, wait }
 import server/two_worlds
 import ./applicants
 import ./board { places_on }
@@ -11,7 +11,9 @@ import ./main { play }
 import ./people
 import ./places
 import ./round
-import ./scene { School, child, misspelt_school, open_school, put_off_oak }
+import ./scene { School, Teacher, child, misspelt_school, open_school, put_off_oak }
+import ./sitting { Sitting }
+import ./timetable
 import ./alerts
 
 with scenarios
@@ -140,6 +142,60 @@ test "a place that's released before its panel begins no longer counts" {
     wait(24h)
     expect school.registrar.send(Server.grid.whole()).rows.all(row => row.load == 0)
     school.ann.takes(school.yew, :chair)
+  })
+}
+
+fn load_of(teacher: Teacher) -> Int { teacher.client.send(Server.board.mine()).load }
+
+// Oak begins with Ann in the chair, and perhaps Di standing in, and is then put off for a week.
+fn sit_and_put_off(school: School, with_stand_in: Bool) -> Sitting {
+  school.ann.takes(school.oak, :chair)
+  move_clock(24h)
+  if with_stand_in {
+    school.registrar.send(Server.places.record_stand_in(school.di.id, school.oak.id))
+  }
+
+  put_off_oak(school)
+  school.registrar.send(Server.timetable.one(school.oak.id)).sitting
+}
+
+test "declaring uses up the cap of whoever has held a place since sitting, but not a stand-in's" {
+  play(() => {
+    school = scene.quiet_school(dis_cap: 1)
+    School { registrar, ann, di, .. } = school
+    oak = sit_and_put_off(school, with_stand_in: true)
+    di.takes(oak, :observer)
+    di.declares("Marsh")
+    expect load_of(di) == 0
+    di.takes(school.yew, :observer)
+
+    registrar.send(
+      Server.alerts.strike_out(Seen.of(registrar.send(Server.alerts.declarations())[0]))
+    )
+    column = registrar.send(Server.grid.whole()).columns.last() else never
+    expect column.sitting == oak and column.appeal_others == ["Ed"]
+
+    for has_declared in [false, true] {
+      kill()
+      start([])
+      expect load_of(ann) == 1 and ann.places().is_empty() == has_declared
+      ann.declares("Marsh")
+    }
+  })
+}
+
+test "a place that was given up and taken again only goes on counting once it's sat in again" {
+  play(() => {
+    school = scene.quiet_school()
+    oak = sit_and_put_off(school, with_stand_in: false)
+    school.ann.gives_up(oak)
+    expect load_of(school.ann) == 0
+    school.ann.takes(oak, :chair)
+
+    has_begun_again = each(false, true)
+    if has_begun_again { move_clock(24h * 7) }
+    school.ann.declares("Marsh")
+    expect load_of(school.ann) == if has_begun_again { 1 } else { 0 }
   })
 }
 
