@@ -100,7 +100,7 @@ spec fn State.panels_sat(self, id: Str, now: Moment) -> [Int] {
     .filter(key => @panels.row(key) is some(panel) and has_sat_in_place(id, panel, now))
 }
 
-spec fn has_sat_in_place(id: Str, panel: Panel, now: Moment) -> Bool {
+pub spec fn has_sat_in_place(id: Str, panel: Panel, now: Moment) -> Bool {
   holds_place(id, panel) and has_met(id, panel, now)
 }
 

@@ -104,6 +104,7 @@ pub data Model {
   hour: Int = 24 + 9,
   seats: List<Seat> = [],
   met: List<(Who, Group)> = [],  // Nothing ever leaves this list.
+  sat_in: List<Seat> = [],  // the places that have been held ever since their holders sat in them
   spent: List<Who> = [],         // once for each place that they sat in, and lost by declaring
   standing_in: List<(Who, Group)> = [],
   known: List<Word> = [],         // oldest first
@@ -199,6 +200,7 @@ pub fn Model.with_seat(take self, seat: Seat) -> Model? {
 pub fn Model.without_seat(take self, who: Who, group: Group) -> Model? {
   if @has_begun(group) or @duty(who, group) is none { return none }
   @seats.retain(seat => seat.who != who or seat.group != group)
+  @sat_in = @sat_in.filter(seat => @seats.has(seat))
   self
 }
 
@@ -221,8 +223,9 @@ fn Model.declare(edit self, who: Who, kin: Kin, note: Str, shown_as: Kin) {
     @alerts.push(Warning { who, kin: shown_as, losses, posts })
   }
 
-  @spent += losses.filter(loss => loss.released is not none and loss.had_sat).map(_ => who)
-  @seats.retain(seat => seat.who != who or not groups.has(seat.group))
+  released = @seats.filter(seat => seat.who == who and groups.has(seat.group))
+  @spent += released.filter(seat => @sat_in.has(seat)).map(_ => who)
+  @seats.retain(seat => not released.has(seat))
 }
 
 // Returns false if the families have a first name in common.
@@ -248,7 +251,9 @@ fn Model.merge(edit self, from: Kin, into: Kin) -> Bool {
 fn Model.pass_time(edit self) {
   next = Time.all.first_where(time => @hour < time.starts() < Time.last.starts()) else return
   @hour = next.starts()
-  @met += @seats.filter(seat => @has_begun(seat.group)).map(seat => (seat.who, seat.group))
+  sitting = @seats.filter(seat => @has_begun(seat.group))
+  @met += sitting.map(seat => (seat.who, seat.group))
+  @sat_in += sitting
 }
 
 pub fn Person.after(self, change: PersonEdit) -> Person {
@@ -330,6 +335,7 @@ pub fn Model.after(take self, step: Step) -> Model? {
     :appeal(appeal_step) => return @after_appeal_step(appeal_step)
   }
 
+  @sat_in = @sat_in.filter(seat => @seats.has(seat))
   if not @posts.all(post => @may_keep(post)) { return none }
   are_within_caps = Who.all.all(who => @load(who) <= @person(who).cap)
   if are_within_caps and @seats.all(seat => @is_fair(seat)) { self } else { none }

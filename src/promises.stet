@@ -132,6 +132,22 @@ pub spec fn State.remembers_who_met_whom(self, before: State, now: Moment) -> Bo
   }
 }
 
+// Whoever counts as having sat in a place did so before this change too, in that same place. So
+// only a panel's beginning makes a place count as sat in, and only for as long as it's held.
+spec fn State.invents_no_sitting(self, before: State, now: Moment) -> Bool {
+  every panel_id: Int {
+    every duty: Duty {
+      if @panels.row(panel_id) is some(panel)
+          and panel.holder(duty) is some(id)
+          and has_sat_in_place(id, panel, now) {
+        before.panels.row(panel_id) is some(was)
+          and was.holder(duty) == id
+          and has_sat_in_place(id, was, now)
+      }
+    }
+  }
+}
+
 spec fn State.has_no_namesake_elsewhere(self, panel_id: Int, child: Applicant) -> Bool {
   every other_id: Int {
     if other_id != panel_id and @panels.row(other_id) is some(panel) {

@@ -83,6 +83,11 @@ pub State is saved_state.Stored {
     )
     proved require kept_spent
 
+    // Otherwise a declaration could use up someone's cap for a place that they never sat in.
+    if not tx.skips_proof {
+      proved require after.invents_no_sitting(before, now)
+    }
+
     sign_ups_are_sound = panels.all_changes(before.panels, (_, was, changed) => {
       panel = changed else return true
       Duty.all.all(duty => {

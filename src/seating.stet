@@ -66,6 +66,7 @@ pub fn State.sign_up(edit self, id: Str, panel_id: Int, duty: Duty, now: Moment)
   claim @is_as_sound_as(old self, now)
   claim @hears_as_soundly_as(old self, now)
   claim @filled_places_fairly(old self, now)
+  claim @invents_no_sitting(old self, now)
   claim result == (old self).reason_against(id, panel_id, duty, now)
 
   var panel = @panels.get(panel_id) else never
@@ -120,6 +121,7 @@ pub fn State.move_place(
   claim @is_as_sound_as(old self, now)
   claim @hears_as_soundly_as(old self, now)
   claim @filled_places_fairly(old self, now)
+  claim @invents_no_sitting(old self, now)
 
   freed = @without_place(id, from, now)
   if freed.obstacle(id, freed.panels.get(to) else never, duty, now) is some(found) { return found }

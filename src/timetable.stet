@@ -7,7 +7,7 @@ import ./panel { Panel }
 import ./roles { Registrar }
 import ./school_time
 import ./sitting { Details, Sitting }
-import ./state { nobody_has_met, State }
+import ./state { has_sat_in_place, nobody_has_met, State }
 
 pub data ListedPanel { sitting: Sitting, applicants: Text, has_begun: Bool, has_sat: Bool }
 
@@ -54,6 +54,16 @@ export mutation update(
   claim every duty: Duty {
     if succeeds and (old db.panels).row(id) is some(was) and tx.now < was.span.starts {
       db.panels.row(id) is some(saved) and saved.holder(duty) == was.holder(duty)
+    }
+  }
+
+  // Whoever keeps their place has sat in it just if they had before, whatever the new date.
+  claim every holder: Text {
+    if succeeds
+        and (old db.panels).row(id) is some(was)
+        and db.panels.row(id) is some(saved)
+        and saved.seats(holder) {
+      has_sat_in_place(holder, saved, tx.now) == has_sat_in_place(holder, was, tx.now)
     }
   }
 

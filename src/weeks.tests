@@ -447,6 +447,42 @@ test "the server agrees with the model when children keep being moved" (
   })
 }
 
+type OakStep = take_place | change_place | leave | stand_in | put_off_again | wait_for_it
+
+// Oak sits and is put off, and its places change hands. Everyone then turns out to know the
+// Marshes.
+test "the server agrees with the model on loads once a panel has been put off" (
+  rush: [(Who, Duty); 4],
+  turns: [(OakStep, Who, Duty, u8); 8],
+  is_by_merge: Bool,
+) with scenarios {
+  set_time_limit(10m)
+  play(() => {
+    var week = begin_week()
+    for (who, duty) in rush { week.play(:sign_up(Seat { who, group: :oak, duty })) }
+    week.play(:pass_time)
+    week.play(:stand_in(turns[0].1, :oak))
+    week.play(:reschedule(:oak, :late))
+    for (step, who, duty, pick) in turns {
+      seat = Seat { who, group: :oak, duty }
+      match step {
+        :take_place => week.play(:sign_up(seat))
+        :change_place => week.play_aimed(:move(:oak, seat), pick)
+        :leave => week.play_aimed(:give_up(who, :oak), pick)
+        :stand_in => week.play(:stand_in(who, :oak))
+        :put_off_again => week.play(:reschedule(:oak, :next_day))
+        :wait_for_it => for _ in 0..2 { week.play(:pass_time) }
+      }
+    }
+
+    for who in Who.all {
+      week.play(:declare(who, if is_by_merge { :singh } else { :marsh }))
+    }
+
+    if is_by_merge { week.play(:correct_family(:singh, :marsh)) }
+  })
+}
+
 data AppealTurn {
   step: Step,
   appeal_step: AppealStep,
