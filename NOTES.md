@@ -45,13 +45,16 @@ Declarations:
 - Nobody holds a place on a panel that interviews a family they have declared. Declaring after the panel has begun still releases the place, and they stay barred.
 - A merge never loses a connection that someone declared, never credits one to someone who declared neither family, and leaves nobody holding a place with a family they know.
 - Declaring after a panel has begun never lets anyone take more places than their cap.
+- Declaring never frees a part of someone's cap that they sat in, or uses up one that they didn't.
 - The registrar is alerted whenever a declaration empties a place or leaves an appeal short, and whenever someone loses a seat by no longer being impartial. That alert names the person, the child and the seat.
 - An alert stays until she dismisses it or clears the round.
 - Only the registrar and the declarer can see a declaration, before a merge and after it. A refusal for the reserve, or an emptied place, may hint at one, but nothing names a declarer or a family to a colleague.
 - The server's log may show which account declared and when, but never the family or the note.
 
 ## Other rules
-- A cap covers the whole round, including panels that have sat. A place that a declaration or a merge releases after its holder has sat counts until the round is cleared, even if the declaration is struck out.
+- A cap covers the whole round, including panels that have sat. A place that a declaration or a merge releases goes on counting only if its holder sat in it and has held it ever since. It then counts until the round is cleared, even if the declaration is struck out.
+  - Moving to another place on the same panel is giving one up and taking another.
+  - Older saved rounds don't record who only stood in, or who left and came back. A place that such a person already held when the server was upgraded is taken to have been sat in.
 - A place on a panel that has sat and been put off counts while it's held. Giving it up, or losing it to the new date, frees that part of the cap.
 - Seats don't count toward a cap, aren't limited by one, and don't take anyone out of a reserve.
 - Once a panel has begun, nobody takes, moves or gives up a place on it, and it gets no more applicants. It leaves the teachers' list of panels.

@@ -84,7 +84,7 @@ spec fn State.panels_seating(self, id: Str) -> [Int] {
     .filter(key => @panels.row(key) is some(panel) and holds_place(id, panel))
 }
 
-// The part of someone's cap that has gone on panels where they've met the applicants.
+// The part of someone's cap that has gone on places that they've sat in.
 spec fn State.places_used(self, id: Str, now: Moment) -> Int {
   @panels_sat(id, now).size + @places_spent(id)
 }
@@ -100,8 +100,9 @@ spec fn State.panels_sat(self, id: Str, now: Moment) -> [Int] {
     .filter(key => @panels.row(key) is some(panel) and has_sat_in_place(id, panel, now))
 }
 
+// `invents_no_sitting`, and a claim about a panel's new date, say who `earlier_holders` can be.
 pub spec fn has_sat_in_place(id: Str, panel: Panel, now: Moment) -> Bool {
-  holds_place(id, panel) and has_met(id, panel, now)
+  holds_place(id, panel) and (now >= panel.span.starts or panel.earlier_holders.has(id))
 }
 
 spec fn is_open(panel: Panel, duty: Duty, now: Moment) -> Bool {

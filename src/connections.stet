@@ -62,6 +62,7 @@ export mutation declare(user: User, edit db: State, edit tx: Tx, family_id: Int,
       and db.keeps_places_used(old db, tx.now)
       and db.keeps_each_record(old db, tx.now)
       and db.hears_as_soundly_as(old db, tx.now)
+      and db.filled_places_fairly(old db, tx.now)
   }
 
   // Otherwise a store that's nearly full would refuse it, as it does a teacher's other changes.

@@ -39,7 +39,7 @@ pub fn State.declare(edit self, id: Str, family_id: Int, note: Note, now: Moment
   claim @keeps_places_used(old self, now)
   claim @has_only_added(old self)
   claim @is_as_sound_as(old self, now) and @keeps_each_record(old self, now)
-  claim @hears_as_soundly_as(old self, now)
+  claim @hears_as_soundly_as(old self, now) and @filled_places_fairly(old self, now)
   claim every other: Text { @places_counted(other) <= (old self).places_counted(other) }
 
   seats = @recuse_from_family(id, family_id, now)

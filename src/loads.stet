@@ -13,7 +13,7 @@ pub fn State.load(self, id: Str) -> Int {
   held.size + (@spent_places.get(id) else 0)
 }
 
-// Takes someone off a panel for a declaration. If they've sat on it, their load stays as it was.
+// Takes someone off a panel for a declaration. If they sat in that place, their load is unchanged.
 fn State.stand_down(edit self, id: Str, panel_id: Int, now: Moment) {
   claim identical(self, State { ..old self, panels: @panels, spent_places: @spent_places })
   claim State { ..self, spent_places: old @spent_places }.has_left(id, panel_id, old self, now)
@@ -22,7 +22,7 @@ fn State.stand_down(edit self, id: Str, panel_id: Int, now: Moment) {
   claim @keeps_places_used(old self, now)
 
   panel = @panels.get(panel_id) else return
-  is_spent = panel.seats(id) and panel.was_met_by(id, now)
+  is_spent = panel.has_sat_in_place(id, now)
   spec before = self
   @release(id, panel_id, now)
   prove every other: Text { @has_lost_only(other, id, panel_id, before, now) } by {

@@ -138,6 +138,7 @@ spec fn State.accounts_for_merge(self, before: State, now: Moment) -> Bool {
     and @keeps_each_record(before, now)
     and @filled_places_fairly(before, now)
     and @remembers_who_met_whom(before, now)
+    and @invents_no_sitting(before, now)
 }
 
 spec fn State.accounts_for_group(self, panel_id: Int, before: State) -> Bool {

@@ -105,7 +105,7 @@ pub data Model {
   seats: List<Seat> = [],
   met: List<(Who, Group)> = [],  // Nothing ever leaves this list.
   sat_in: List<Seat> = [],  // the places that have been held ever since their holders sat in them
-  spent: List<Who> = [],         // once for each place that they sat in, and lost by declaring
+  spent: List<Who> = [],  // once for each place that they sat in, and lost by declaring
   standing_in: List<(Who, Group)> = [],
   known: List<Word> = [],         // oldest first
   families: List<Kin> = Kin.all,  // what each has become

@@ -2,7 +2,6 @@
 import test_tabs { BrowserTab, css }
 import server/scenarios { wait }
 import ../share/duty { Duty }
-import ./grid
 import ./main { play }
 import ./scene { School, quiet_school }
 import ./sitting { Sitting }

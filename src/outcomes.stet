@@ -12,10 +12,11 @@ pub spec fn State.has_taken(self, id: Str, panel_id: Int, duty: Duty, before: St
 }
 
 spec fn with_place(panel: Panel, id: Str, duty: Duty) -> Panel {
+  earlier_holders = panel.earlier_holders.filter(other => other != id)
   match duty {
-    :chair => Panel { ..panel, chair: id }
-    :interviewer => Panel { ..panel, interviewer: id }
-    :observer => Panel { ..panel, observer: id }
+    :chair => Panel { ..panel, earlier_holders, chair: id }
+    :interviewer => Panel { ..panel, earlier_holders, interviewer: id }
+    :observer => Panel { ..panel, earlier_holders, observer: id }
   }
 }
 

@@ -1,4 +1,5 @@
 // An interview panel, with its applicants and its three places.
+import server/store
 import ../share/duty { Duty }
 import ../share/subject { Subject }
 import ./colleague { Name }
@@ -25,7 +26,47 @@ pub data Panel {
 
   // Those of them who stood in on its present date, and so aren't free while it sits.
   stand_ins: List<Text> = [],
+
+  // Those who held a place when it last sat and was put off, and haven't taken one on it since. So
+  // any place that they hold here is the one that they sat in.
+  earlier_holders: List<Text> = [],
 }
+
+pub Panel is store.Row {
+  version = 2
+
+  // The first version didn't record which of them had only stood in, so all their places count.
+  fn upgrade(take old: PanelV1) -> Panel {
+    Panel {
+      name: old.name,
+      subject: old.subject,
+      room: old.room,
+      span: old.span,
+      applicants: old.applicants,
+      chair: old.chair,
+      interviewer: old.interviewer,
+      observer: old.observer,
+      also_sat: old.also_sat,
+      stand_ins: old.stand_ins,
+      earlier_holders: old.also_sat,
+    }
+  }
+}
+
+data PanelV1 {
+  name: Name,
+  subject: Subject,
+  room: Name,
+  span: Span,
+  applicants: List<Applicant> = [],
+  chair: Text? = none,
+  interviewer: Text? = none,
+  observer: Text? = none,
+  also_sat: List<Text> = [],
+  stand_ins: List<Text> = [],
+}
+
+pub PanelV1 is store.Row
 
 pub fn Panel.holder(self, duty: Duty) -> Text? {
   match duty {
@@ -43,6 +84,15 @@ pub fn Panel.set_holder(edit self, duty: Duty, take id: Text?) {
   }
 }
 
+// This is a new place for them, even if they once sat in it.
+pub fn Panel.give_place(edit self, duty: Duty, id: Str) {
+  claim if (old self).holder(duty) is none { @without(id) == (old self).without(id) }
+
+  @set_holder(duty, id)
+  @earlier_holders.retain(other => other != id)
+  proof filter_all(@earlier_holders, other => other != id)
+}
+
 pub fn Panel.seats(self, id: Str) -> Bool { @chair == id or @interviewer == id or @observer == id }
 
 pub fn Panel.involves(self, id: Str) -> Bool { @seats(id) or @also_sat.has(id) }
@@ -53,6 +103,11 @@ pub fn Panel.is_over(self, now: Moment) -> Bool { @has_sat(now) and now >= @span
 
 pub fn Panel.was_met_by(self, id: Str, now: Moment) -> Bool {
   @also_sat.has(id) or (@seats(id) and @has_begun(now))
+}
+
+// Whether someone has sat in their place, and has held it ever since.
+pub fn Panel.has_sat_in_place(self, id: Str, now: Moment) -> Bool {
+  @seats(id) and (@has_begun(now) or @earlier_holders.has(id))
 }
 
 pub fn Panel.duty_of(self, id: Str) -> Duty? { Duty.all.first_where(duty => @holder(duty) == id) }
@@ -87,8 +142,11 @@ pub fn Panel.record_stand_in(edit self, id: Str, now: Moment) {
 }
 
 pub fn Panel.record_holders(edit self) {
+  @earlier_holders.clear()
   for duty in Duty.all {
-    if @holder(duty) is some(id) { @record_sitter(id) }
+    id = @holder(duty) else continue
+    @record_sitter(id)
+    @earlier_holders.push(id)
   }
 }
 
@@ -121,5 +179,6 @@ pub fn Panel.without(self, id: Str) -> Panel {
   var rest = copy self
   rest.release(id, @span.starts)
   rest.also_sat.retain(other => other != id)
+  rest.earlier_holders.retain(other => other != id)
   rest
 }

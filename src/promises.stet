@@ -103,7 +103,7 @@ pub spec fn State.hears_as_soundly_as(self, before: State, now: Moment) -> Bool 
 }
 
 // Each place that has a new holder was open, and its panel still has an appeal reserve.
-spec fn State.filled_places_fairly(self, before: State, now: Moment) -> Bool {
+pub spec fn State.filled_places_fairly(self, before: State, now: Moment) -> Bool {
   every panel_id: Int {
     every duty: Duty {
       if @panels.row(panel_id) is some(panel)

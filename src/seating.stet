@@ -69,9 +69,14 @@ pub fn State.sign_up(edit self, id: Str, panel_id: Int, duty: Duty, now: Moment)
   claim @invents_no_sitting(old self, now)
   claim result == (old self).reason_against(id, panel_id, duty, now)
 
+  // No panel changes for anyone else.
+  claim every any_id: Int {
+    @panels.row(any_id)?.without(id) == (old @panels).row(any_id)?.without(id)
+  }
+
   var panel = @panels.get(panel_id) else never
   if @obstacle(id, panel, duty, now) is some(found) { return found }
-  panel.set_holder(duty, id)
+  panel.give_place(duty, id)
   @put_panel(panel_id, panel)
   none
 }
@@ -123,10 +128,16 @@ pub fn State.move_place(
   claim @filled_places_fairly(old self, now)
   claim @invents_no_sitting(old self, now)
 
+  // No panel changes for anyone else.
+  claim every any_id: Int {
+    @panels.row(any_id)?.without(id) == (old @panels).row(any_id)?.without(id)
+  }
+
   freed = @without_place(id, from, now)
   if freed.obstacle(id, freed.panels.get(to) else never, duty, now) is some(found) { return found }
 
   @release(id, from, now)
+  prove @panels.row(from)?.without(id) == (old @panels).row(from)?.without(id)
   @sign_up(id, to, duty, now)
 }
 

@@ -98,7 +98,7 @@ export mutation update(
 fn without_absentees(db: State, panel_id: Int, panel: Panel, now: Moment) -> Panel {
   claim identical(result.applicants, panel.applicants)
     and identical(result.also_sat, panel.also_sat)
-  claim result.span == panel.span
+  claim result.span == panel.span and identical(result.earlier_holders, panel.earlier_holders)
   claim every duty: Duty {
     result.holder(duty) is none or result.holder(duty) == panel.holder(duty)
   }

@@ -83,7 +83,10 @@ view Roster(whole: Grid, first_panel_id: Int) {
   fn run(command: Command) {
     // Another cell stands in for the one that has gone, but she hasn't chosen it.
     if @cursor.is_stranded(whole) and command is not :next_candidate | :search | :help {
-      toasts.show("That colleague or panel is no longer on the grid. Choose another cell.", kind: :error)
+      toasts.show(
+        "That colleague or panel is no longer on the grid. Choose another cell.",
+        kind: :error,
+      )
       return
     }
 

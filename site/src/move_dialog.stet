@@ -71,7 +71,9 @@ view DestinationList(
   // The first place only takes the focus as the list opens, so that no colleague can move it.
   var is_opening = not destinations.is_empty()
 
-  if destinations.is_empty() { <p class="empty">"No other place is possible at the moment."</p> }
+  if destinations.is_empty() {
+    <p class="empty">"No other place is possible at the moment."</p>
+  }
 
   // If the place that has the focus goes, the list gets it, and Enter does nothing there.
   <ul class="list" tabindex="-1" on.focusin={@is_opening = false}>
