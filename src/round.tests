@@ -95,6 +95,7 @@ test "an invented teacher who has signed in goes with the round, and loses their
     registrar.send(Server.round.load_sample())
     helen = sample_teacher(:ashworth)
     helens_tab = helen.open_tab("/families")
+    expect helens_tab.is_visible("Abara")
     clear_round(registrar)
     if each(false, true) {
       kill()
@@ -108,7 +109,7 @@ test "an invented teacher who has signed in goes with the round, and loses their
 
     wait(10s)
     expect not helens_tab.received_text().contains("Marsh")
-    expect helens_tab.title() == "Sign in again"
+    expect helens_tab.is_visible("Sign in") and not helens_tab.is_visible("Abara")
     expect helen.send(Server.connections.families()) fails e and e.kind is :signed_out
     signing_in = Server.account.sign_in(sample.Teacher.ashworth.email(), "a-password")
     expect anonymous().send(signing_in) fails e and e.message.contains("don't match an account")
