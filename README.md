@@ -1,6 +1,6 @@
 # Admissions Panel Roster
 
-Staff sign up for admissions interview panels, while the roster keeps enough uninvolved colleagues in reserve to hear each group's appeals. Teachers take, move and give up places, mark when they're busy, and privately declare the families that they know. The registrar keeps the staff list and the timetable, moves children between panels, is alerted to shortages, works from a live grid of staff against panels, and arranges each appeal's hearing. [NOTES.md](NOTES.md) has the rules and the open questions.
+Staff sign up for admissions interview panels, while the roster keeps enough uninvolved colleagues in reserve to hear each group's appeals. Teachers take, move and give up places, mark when they're busy, and privately declare the families that they know. The registrar keeps the staff list and the timetable, moves children between panels, is alerted to shortages, works from a live grid of staff against panels, and arranges each appeal's hearing. [NOTES.md](NOTES.md) has the rules, and [REVIEWS.md](REVIEWS.md) what the reviews found.
 
 ## Trying it
 
@@ -19,11 +19,12 @@ Times are the school's own. Its zone is Europe/London, which is set in src/schoo
 ## What's proved, and what's tested
 
 The proofs are about what the server does with a request. These are only tested, for every rule below:
-- **The pages.** That covers all that they show, and that a key or a click asks for what the person chose. [REVIEWS.md](REVIEWS.md) has a case where Move doesn't.
+- **The pages.** That covers all that they show, and that a key or a click asks for what the person chose. So it covers where Move keeps the focus, and the order of the grid's keys.
 - **Who is asking.** That covers signing in, passwords, and that the registrar's routes refuse teachers.
 - **Requests that arrive together.** The proofs take them one after the other, as the store is meant to.
 - **What's typed.** That covers days and times, matching names to a family, and which spellings count as the same name. A child is known by first name and family. If one family is saved under two spellings, the proofs see two families, and a declaration covers only one.
 - **That a refusal gives the right reason.**
+- **That clearing a round removes the sample's teachers,** and ends their access.
 
 The rest of this section is proved, except where it says otherwise.
 
@@ -37,7 +38,9 @@ The rest of this section is proved, except where it says otherwise.
 
 **Declarations and alerts**
 - Declaring a listed family, or one that has since been merged, is never refused, and saves nobody's word but the declarer's. A broken disk can still stop the save, as can the server's limit of 100,000 changes a day by one person. That a nearly full store doesn't was only tried by hand.
-- It releases just their places on that family's panels, and empties just their seats on its appeals. A released place still counts toward their cap only if they had sat in it.
+- It releases just their places on that family's panels, and empties just their seats on its appeals.
+- A released place still counts toward their cap only if they sat in it and have held it ever since. Standing in isn't enough, and nor is having sat in a place that they then gave up. This leaves out loading the sample, and places that were already held on a put-off panel in an older saved round, which NOTES.md describes.
+- A place that has been held since it was sat in does still count, even after its panel is given a new date. It's only tested that other changes to that panel, such as recording a stand-in, don't forget the sitting.
 - If a new declaration empties a place or a seat, or leaves a group short, it raises an alert that lists each of those. A shortage is judged by the group's reserve, and not by a hearing's seats. So no alert is promised when the only senior left for a hearing's chair already has its other seat.
 - Recording a stand-in empties just their seats on that panel's appeals. If they had any, an alert names them and lists each seat.
 - A registrar can read every alert that's waiting. Copying it into her reply, and the child's name in it, are only tested.
@@ -71,7 +74,7 @@ The rest of this section is proved, except where it says otherwise.
 
 src/rules.stet checks these before any change is saved, and each has a test that breaks it on purpose:
 - Nobody is over their cap, holds two places at once, is on a panel with a family that they've declared, or is unqualified for a coming place.
-- A place that a declaration has released after its holder sat goes on counting until the round is cleared.
+- A place that a declaration has released after its holder sat in it goes on counting until the round is cleared.
 - A place is only taken if it's open and leaves an appeal reserve.
 - A panel that has sat keeps its applicants and the record of who met them until the round is cleared, and gets no more applicants. A child is in only one group.
 - An appeal's panel has sat and ended. Nobody holds a seat on the appeal of a child whom they've interviewed or whose family they've declared, or is unqualified for a coming seat.
@@ -86,9 +89,9 @@ It's proved that no change breaks those rules. It's also proved that whoever has
 - An edit to a profile or a panel keeps the rules because it checks its own result on every call, and refuses. That the first registrar is added as a registrar is checked at run time too.
 - That a fair edit by the registrar, or a fair busy time, is accepted and saved is only tested. For deleting a panel, removing an applicant and recording a stand-in, it's proved exactly when the request is refused.
 - It's proved that editing a coming panel takes nobody's place away. Who loses theirs when a begun panel is given a new date is only tested.
-- A cap is proved of the places that someone holds, and those that a declaration or a merge released after they sat. That leaves out standing in, and a place that's given up or lost once its panel has a new date.
+- A cap is proved of the places that someone holds, and those that a declaration or a merge released after they sat in them. That leaves out standing in, and a place that's given up or lost once its panel has a new date.
 
-The tests also compare the server with a plain model of the brief, on generated weeks that include busy times, stand-ins, strike-outs, merges, children's moves, appeals and the registrar's edits. They try races, stale screens, lost replies, crashes and direct calls by the wrong person. test/large_school.py runs 100 staff, 100 panels, competing moves of children and 240 appeals through the built server. They need Node 22.15 or later, and Python 3.9 or later.
+The tests also compare the server with a plain model of the brief, on generated weeks that include busy times, stand-ins, strike-outs, merges, children's moves, appeals and the registrar's edits. They try races, stale screens, keys that outrun the server, lost replies, crashes and direct calls by the wrong person. test/large_school.py runs 100 staff, 100 panels, competing moves of children and 240 appeals through the built server. They need Node 22.15 or later, and Python 3.9 or later.
 
     stet prove --thorough && stet test --thorough --scripts
 

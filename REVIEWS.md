@@ -1,5 +1,7 @@
 # Reviews
 
+Each review describes the commit that it names. The four bugs below have since been fixed. So have two of the points for the owner: the invented teacher who outlived a round, and the grid's keys acting on the first panel.
+
 ## 2027-01-08, of c81c2eb
 I read the server, the page and the claims, and then ran the built server, with the page in Chromium. I tried:
 - A stranger and a teacher on the registrar's routes, a demotion with a page open, Back after signing out, and two registrars demoting each other.
