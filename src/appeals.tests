@@ -184,7 +184,7 @@ test "an appointment from a page that missed the hearing's move is turned back" 
     tab.click("Chair for Ben Marsh: Appoint")
     tab.set_network(:late_request(5s))
     tab.click("Cy")
-    _ = school.moves(bens, booking("2027-03-09", "09:30", "10:30"))
+    _ = school.moves_hearing(bens, booking("2027-03-09", "09:30", "10:30"))
     wait(6s)
     expect tab.has_text(css(".toast"), "That hearing has just been moved.")
     expect school.seats_on(bens).0 == "offers Bo Cy"

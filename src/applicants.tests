@@ -3,7 +3,7 @@ import server/scenarios { TestClient, wait }
 import ./account { signed_in }
 import ./fixtures { small_school }
 import ./main { play }
-import ./scene { child, open_school, pats_child }
+import ./scene { child, open_school }
 
 with scenarios
 
@@ -92,7 +92,7 @@ test "a Turkish surname in capitals is the same family, and its child the same c
   play(() => {
     school = scene.quiet_school()
     registrar = school.registrar
-    registrar.send(Server.applicants.add(school.oak.id, pats_child("Emre Yılmaz")))
+    registrar.send(Server.applicants.add(school.oak.id, child("Emre Yılmaz", parents: "Pat")))
     school.ann.declares("Yılmaz")
 
     tab = registrar.open_tab("/timetable/{school.yew.id}")
@@ -104,12 +104,13 @@ test "a Turkish surname in capitals is the same family, and its child the same c
     expect tab.has_text(css(".applicants li"), "Ela Yılmaz")
     expect school.ann.takes(school.yew, :chair) fails e and e.message.contains("declared a family")
     for name in ["Emre YILMAZ", "Emre Yilmaz"] {
-      expect registrar.send(Server.applicants.add(school.elm.id, pats_child(name))) fails e
-        and e.message == "Emre Yılmaz is already with Oak."
+      expect registrar.send(
+        Server.applicants.add(school.elm.id, child(name, parents: "Pat"))
+      ) fails e and e.message == "Emre Yılmaz is already with Oak."
     }
 
     for name in ["Al Çelik", "Bea ÇELİK", "Cem Strauß", "Dee STRAUSS", "Eva Müller", "Fay Muller"] {
-      registrar.send(Server.applicants.add(school.elm.id, pats_child(name)))
+      registrar.send(Server.applicants.add(school.elm.id, child(name, parents: "Pat")))
     }
 
     expect surnames(registrar) == ["Marsh", "Yılmaz", "Çelik", "Strauß", "Müller", "Muller"]

@@ -6,7 +6,7 @@ import ./grid
 import ./main { play }
 import ./people
 import ./places
-import ./scene { appealing_school, appointing, booking, monday, moving, staffed_appeal }
+import ./scene { appealing_school, appointing, booking, monday, rescheduling, staffed_appeal }
 import ./school_time { slot }
 
 with scenarios
@@ -78,10 +78,10 @@ test "nobody is offered or given a seat over a place, a busy time or standing in
     ash = scene.add_panel(registrar, "Ash", "2027-03-03", "09:00", "11:00", [])
     move_clock(75m)
     registrar.send(Server.places.record_stand_in(di.id, ash.id))
-    expect registrar.send(moving(school.yew, "2027-03-03", "10:00", "11:00")) fails e
+    expect registrar.send(rescheduling(school.yew, "2027-03-03", "10:00", "11:00")) fails e
       and e.message.starts_with("Di isn't free")
-    _ = registrar.send(moving(school.yew, "2027-03-03", "11:00", "12:00"))
-    today = school.moves(bens, booking("2027-03-03", "10:00", "11:00"))
+    _ = registrar.send(rescheduling(school.yew, "2027-03-03", "11:00", "12:00"))
+    today = school.moves_hearing(bens, booking("2027-03-03", "10:00", "11:00"))
     expect school.seats_on(today) == ("offers Bo Cy", "offers Bo Cy Ed")
     expect school.appoints(di, today, :colleague) fails e and e.message.contains("standing in")
   })
@@ -127,7 +127,7 @@ test "a seat is emptied only for the holder who was shown, and before the hearin
 test "nobody is appointed for a time that the registrar wasn't shown" {
   play(() => {
     (school, bens) = appealing_school()
-    moved = school.moves(bens, booking("2027-03-09", "09:30", "10:30"))
+    moved = school.moves_hearing(bens, booking("2027-03-09", "09:30", "10:30"))
     expect school.appoints(school.cy, bens, :chair) fails e
       and e.message.contains("just been moved")
     school.appoints(school.cy, moved, :chair)

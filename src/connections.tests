@@ -88,7 +88,8 @@ test "a sign-up that races a colleague's declaration is refused, or the shortage
 
 test "a place that's released once its panel has begun still counts toward the cap" with test_tabs {
   play(() => {
-    school = misspelt_school(anns_cap: 1)
+    school = misspelt_school()
+    school.edits_profile("Ann", it => { it.cap = 1 })
     school.ann.takes(school.oak, :chair)
     wait(24h)
     school.ann.declares("Marsh")
@@ -106,7 +107,8 @@ test "a place that's released once its panel has begun still counts toward the c
 
 test "that place counts through a strike-out, a new date and a restart, until the round is cleared" {
   play(() => {
-    school = misspelt_school(anns_cap: 1)
+    school = misspelt_school()
+    school.edits_profile("Ann", it => { it.cap = 1 })
     (registrar, ann) = (school.registrar, school.ann)
     ann.takes(school.oak, :chair)
     wait(24h)
@@ -136,7 +138,8 @@ test "that place counts through a strike-out, a new date and a restart, until th
 
 test "a place that's released before its panel begins no longer counts" {
   play(() => {
-    school = misspelt_school(anns_cap: 1)
+    school = misspelt_school()
+    school.edits_profile("Ann", it => { it.cap = 1 })
     school.ann.takes(school.oak, :chair)
     school.ann.declares("Marsh")
     wait(24h)
@@ -161,7 +164,8 @@ fn sit_and_put_off(school: School, with_stand_in: Bool) -> Sitting {
 
 test "declaring uses up the cap of whoever has held a place since sitting, but not a stand-in's" {
   play(() => {
-    school = scene.quiet_school(dis_cap: 1)
+    school = scene.quiet_school()
+    school.edits_profile("Di", it => { it.cap = 1 })
     School { registrar, ann, di, .. } = school
     oak = sit_and_put_off(school, with_stand_in: true)
     di.takes(oak, :observer)

@@ -4,7 +4,7 @@ import ./appeals { Booking }
 import ./main { play }
 import ./places
 import ./round
-import ./scene { appealing_school, booking, monday, moving, open_school }
+import ./scene { appealing_school, booking, monday, rescheduling, open_school }
 import ./sitting { Details, Sitting }
 import ./timetable
 
@@ -57,11 +57,12 @@ test "a panel keeps its date until its children's appeals are withdrawn" {
     registrar = school.registrar
     details = Details { ..school.oak.details, room: "Library" }
     _ = registrar.send(Server.timetable.update(school.oak.id, Edit.of(school.oak.details, details)))
-    putting_off = moving(Sitting { id: school.oak.id, details }, "2027-03-09", "09:00", "11:00")
+    putting_off =
+      rescheduling(Sitting { id: school.oak.id, details }, "2027-03-09", "09:00", "11:00")
     expect registrar.send(putting_off) fails e and e.message.contains("has an appeal")
-    _ = registrar.send(moving(school.yew, "2027-03-09", "09:00", "11:00"))
+    _ = registrar.send(rescheduling(school.yew, "2027-03-09", "09:00", "11:00"))
 
-    moved = school.moves(bens, booking("2027-03-09", "14:00", "15:00"))
+    moved = school.moves_hearing(bens, booking("2027-03-09", "14:00", "15:00"))
     expect registrar.send(Server.appeals.withdraw(Seen.of(bens))) fails e
       and e.message.contains("just been moved")
     registrar.send(Server.appeals.withdraw(Seen.of(moved)))
@@ -76,12 +77,13 @@ test "a hearing that has begun can only be given a new date, or go with the roun
     registrar = school.registrar
     move_clock(24h * 5 + 90m)
     expect registrar.send(Server.appeals.withdraw(Seen.of(bens))) fails e and e.message == has_begun
-    expect school.moves(bens, Booking { ..bens.booking, room: "Hall" }) fails e
+    expect school.moves_hearing(bens, Booking { ..bens.booking, room: "Hall" }) fails e
       and e.message == has_begun
-    expect school.moves(bens, booking(monday, "09:30", "11:00")) fails e
+    expect school.moves_hearing(bens, booking(monday, "09:30", "11:00")) fails e
       and e.message == "That time has already passed."
 
-    moved = school.moves(bens, Booking { ..booking(monday, "14:00", "15:00"), room: "Hall" })
+    moved =
+      school.moves_hearing(bens, Booking { ..booking(monday, "14:00", "15:00"), room: "Hall" })
     expect registrar.send(Server.appeals.list()).map(it => (it.hearing, it.has_begun))
       == [(moved, false)]
     registrar.send(Server.round.clear(Seen.of(registrar.send(Server.round.current()))))

@@ -10,7 +10,7 @@ import ./applicants { FamilyNames }
 import ./connections
 import ./grid
 import ./main { play }
-import ./scene { School, Teacher, misspelt_school, pats_child }
+import ./scene { School, Teacher, child, misspelt_school }
 
 with scenarios
 
@@ -89,7 +89,7 @@ test "the form says why a name, or a merge, is refused, and can be sent again" w
 
     tab.type("Family name", "Marsh")
     tab.click("Save family")
-    school.registrar.send(Server.applicants.add(school.oak.id, pats_child("Zara Marsh")))
+    school.registrar.send(Server.applicants.add(school.oak.id, child("Zara Marsh", parents: "Pat")))
     wait(5s)
     tab.click("Merge them")
     expect tab.is_visible("One of those families has just changed. Check them, and try again.")
@@ -160,9 +160,11 @@ test "the registrar finds a declared family that has no applicant left, and merg
     school = misspelt_school()
     school.ann.declares("Marsch")
     school.bo.declares("Marsh")
-    school.registrar.send(Server.applicants.add(school.elm.id, pats_child("Cal Undeclared")))
+    school.registrar.send(
+      Server.applicants.add(school.elm.id, child("Cal Undeclared", parents: "Pat"))
+    )
     for panel in [school.elm, school.yew] { remove_last_child(school, panel.id) }
-    school.registrar.send(Server.applicants.add(school.yew.id, pats_child("Zara Marsh")))
+    school.registrar.send(Server.applicants.add(school.yew.id, child("Zara Marsh", parents: "Pat")))
     school.ann.takes(school.yew, :chair)
 
     tab = school.registrar.open_tab("/declarations")
@@ -201,7 +203,7 @@ test "whoever declared both keeps the earlier, and an old list still declares th
 test "an old list still works after a second merge and a restart" {
   play(() => {
     school = misspelt_school()
-    school.registrar.send(Server.applicants.add(school.elm.id, pats_child("Cal March")))
+    school.registrar.send(Server.applicants.add(school.elm.id, child("Cal March", parents: "Pat")))
     from_old_list = school.di.declaring("Marsch")
     school.registrar.send(merging(school, from: "Marsch", into: "March"))
     school.registrar.send(merging(school, from: "March", into: "Marsh"))
@@ -245,7 +247,9 @@ test "a merge is refused if both families have a Ben, or if a teacher asks for i
   play(() => {
     school = misspelt_school()
     ben = each("Ben", "BEN")
-    school.registrar.send(Server.applicants.add(school.yew.id, pats_child("{ben} Marsch")))
+    school.registrar.send(
+      Server.applicants.add(school.yew.id, child("{ben} Marsch", parents: "Pat"))
+    )
     expect merge(school) fails e
       and e.message == "Both families have a child called {ben}. Nothing was merged."
     expect surnames(school) == ["Marsh", "Marsch"]
@@ -264,8 +268,9 @@ test "a merge is turned back if either family's names or children have changed" 
     (i, panel) = each((0, school.oak), (1, school.yew))
     family = registrar.send(Server.applicants.families())[i]
     match each("added", "removed", "renamed") {
-      "added" =>
-        registrar.send(Server.applicants.add(panel.id, pats_child("Cal {family.names.surname}")))
+      "added" => registrar.send(
+        Server.applicants.add(panel.id, child("Cal {family.names.surname}", parents: "Pat"))
+      )
       "removed" => remove_last_child(school, panel.id)
       else => {
         change = Edit.of(family.names, FamilyNames { ..family.names, parents: "Sam" })
@@ -280,7 +285,8 @@ test "a merge is turned back if either family's names or children have changed" 
 
 test "children stay on panels that have sat, and a place that's released there still counts" {
   play(() => {
-    school = misspelt_school(anns_cap: 1)
+    school = misspelt_school()
+    school.edits_profile("Ann", it => { it.cap = 1 })
     (declared, held) = each(("Marsch", school.oak), ("Marsh", school.yew))
     school.ann.declares(declared)
     school.ann.takes(held, :chair)
@@ -291,7 +297,8 @@ test "children stay on panels that have sat, and a place that's released there s
       == [Alerted { title: "Ann, Marsh, {held.details.name}", released: :chair }]
     whole = school.registrar.send(Server.grid.whole())
     expect whole.columns.map(it => it.applicants.join(", ")) == ["Ben Marsh", "", "Zara Marsh"]
-    expect whole.rows[0].load == 1 and whole.rows[0].cells.count(it => it.standing is :sat) == 1
+    row = whole.rows.first_where(it => it.id == school.ann.id) else never
+    expect row.load == 1 and row.cells.count(it => it.standing is :sat) == 1
   })
 }
 

@@ -77,7 +77,7 @@ test "declaring after the hearing empties the seat, and a new date empties both"
       "Ben Marsh's appeal: Their seat as chair was emptied. The hearing had begun, so it needs rehearing.",
     ]
 
-    again = school.moves(bens, booking("2027-03-09", "09:30", "10:30"))
+    again = school.moves_hearing(bens, booking("2027-03-09", "09:30", "10:30"))
     expect school.seats_on(again) == ("offers Cy", "offers Di Ed")
     expect school.appoints(school.bo, again, :chair) fails e and e.message.contains("has declared")
     school.appoints(school.cy, again, :chair)

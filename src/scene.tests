@@ -1,26 +1,25 @@
-// A small school on a running server, for the scenes.
+// A small school on a running server, and what its people do, for the scenes.
 import calls { Edit, ExportCall, Seen }
 import server/scenarios { TestClient, move_clock }
 import ../share/appeal_seat { AppealSeat }
 import ../share/duty { Duty }
-import ../share/subject { Subject }
 import ./account { signed_in }
 import ./appeals { Booking, Filling, Hearing }
 import ./applicants { NewApplicant }
 import ./board
 import ./colleague { Cap, Profile }
 import ./connections
-import ./people { invited }
+import ./people { invited, listed }
 import ./places
-import ./school_time { slot }
+import ./school_time { slot, Slot }
 import ./sitting { Details, Sitting }
 import ./timetable
 
+// ## The school
+
 pub data Teacher { client: TestClient, id: Text }
 
-// Ann, Bo and Cy are senior, and Di and Ed aren't. Ann and Di teach maths, and each cap is 2.
-// All three panels are for maths. Oak and Elm overlap tomorrow, and Yew is the day after.
-// Oak has Ada Okafor and Ben Marsh, Elm has Cal Singh, and Yew has Ada's twin, Obi.
+// Ann, Bo and Cy are senior, and Di and Ed aren't. All three panels are for maths.
 pub data School {
   registrar: TestClient,
   ann: Teacher,
@@ -33,159 +32,120 @@ pub data School {
   yew: Sitting,
 }
 
-pub fn open_school() -> School {
-  registrar = signed_in("registrar")
+data Plan { slot: Slot, children: List<Text> = [], parents: Text? = none }
 
-  // These are added out of order, so that a list which isn't sorted shows up.
-  yew = add_panel(registrar, "Yew", "2027-03-03", "09:00", "10:00", ["Obi Okafor"])
-  oak = add_panel(registrar, "Oak", "2027-03-02", "09:00", "11:00", ["Ada Okafor", "Ben Marsh"])
-  elm = add_panel(registrar, "Elm", "2027-03-02", "10:00", "12:00", ["Cal Singh"])
-  School {
-    ed: teacher("Ed", :english, is_senior: false),
-    ann: teacher("Ann", :maths, is_senior: true),
-    bo: teacher("Bo", :english, is_senior: true),
-    cy: teacher("Cy", :english, is_senior: true),
-    di: teacher("Di", :maths, is_senior: false),
+// Everyone teaches maths and has a cap of 3, unless this is told otherwise. The panels and the
+// people are added out of order, so that a list which isn't sorted shows up.
+fn set_up(oak: Plan, yew: Plan, elm: Plan, cap: Cap = 3, teach_english: [Str] = []) -> School {
+  registrar = signed_in("registrar")
+  [ed, ann, bo, cy, di] = ["Ed", "Ann", "Bo", "Cy", "Di"].map(name => {
+    (client, id) = invited(Profile {
+      name,
+      subject: if teach_english.has(name) { :english } else { :maths },
+      is_senior: name is "Ann" | "Bo" | "Cy",
+      cap,
+    })
+
+    Teacher { client, id }
+  }) else never
+
+  school = School {
+    elm: add_empty_panel(registrar, "Elm", elm.slot),
+    yew: add_empty_panel(registrar, "Yew", yew.slot),
+    oak: add_empty_panel(registrar, "Oak", oak.slot),
     registrar,
-    oak,
-    elm,
-    yew,
+    ann,
+    bo,
+    cy,
+    di,
+    ed,
   }
+
+  for (panel, plan) in [(school.oak, oak), (school.yew, yew), (school.elm, elm)] {
+    for name in plan.children {
+      registrar.send(Server.applicants.add(panel.id, child(name, parents: plan.parents)))
+    }
+  }
+
+  school
 }
 
-// The same people, who here all teach maths and have a cap of 3, unless Ann is given another.
-// Oak has Ben Marsh, and Yew has his sister, who was entered as Zara Marsch. Elm has nobody yet,
-// and runs for the second of Oak's two hours.
-pub fn misspelt_school(anns_cap: Cap = 3) -> School {
-  registrar = signed_in("registrar")
-  oak = add_panel(registrar, "Oak", "2027-03-02", "09:00", "11:00", [])
-  elm = add_panel(registrar, "Elm", "2027-03-02", "10:00", "11:00", [])
-  yew = add_panel(registrar, "Yew", "2027-03-03", "09:00", "10:00", [])
-  registrar.send(Server.applicants.add(oak.id, pats_child("Ben Marsh")))
-  registrar.send(Server.applicants.add(yew.id, pats_child("Zara Marsch")))
-  School {
-    ann: teacher("Ann", :maths, is_senior: true, cap: anns_cap),
-    bo: teacher("Bo", :maths, is_senior: true, cap: 3),
-    cy: teacher("Cy", :maths, is_senior: true, cap: 3),
-    di: teacher("Di", :maths, is_senior: false, cap: 3),
-    ed: teacher("Ed", :maths, is_senior: false, cap: 3),
-    registrar,
-    oak,
-    elm,
-    yew,
-  }
-}
-
-// The same people again. Oak, Yew and Elm run from 09:00 to 10:00 on successive days, starting
-// tomorrow. Oak sees Ben Marsh, and the others have nobody yet.
-pub fn quiet_school(dis_cap: Cap = 3) -> School {
-  registrar = signed_in("registrar")
-  oak = add_panel(registrar, "Oak", "2027-03-02", "09:00", "10:00", [])
-  registrar.send(Server.applicants.add(oak.id, pats_child("Ben Marsh")))
-  School {
-    yew: add_panel(registrar, "Yew", "2027-03-03", "09:00", "10:00", []),
-    elm: add_panel(registrar, "Elm", "2027-03-04", "09:00", "10:00", []),
-    ann: teacher("Ann", :maths, is_senior: true, cap: 3),
-    bo: teacher("Bo", :maths, is_senior: true, cap: 3),
-    cy: teacher("Cy", :maths, is_senior: true, cap: 3),
-    di: teacher("Di", :maths, is_senior: false, cap: dis_cap),
-    ed: teacher("Ed", :maths, is_senior: false, cap: 3),
-    registrar,
-    oak,
-  }
-}
-
+// Scenes start on Monday 1 March. This is the Monday after.
 pub const monday = "2027-03-08"
 
-// The same people again, at 08:00 on Wednesday 3 March. Ann chaired Oak alone yesterday, which had
-// Ben Marsh and Ada Okafor. On Monday, Yew sees Cal Singh from 09:00 to 10:00, and Elm sees Dev Rao
-// from 10:30 to 11:30. Ben's appeal is to be heard between 09:30 and 10:30.
-pub fn appealing_school() -> (School, Hearing) {
-  registrar = signed_in("registrar")
-  oak = add_panel(registrar, "Oak", "2027-03-02", "09:00", "11:00", [])
-  for name in ["Ben Marsh", "Ada Okafor"] {
-    registrar.send(Server.applicants.add(oak.id, pats_child(name)))
-  }
-
-  school = School {
-    ann: teacher("Ann", :maths, is_senior: true, cap: 3),
-    bo: teacher("Bo", :maths, is_senior: true, cap: 3),
-    cy: teacher("Cy", :maths, is_senior: true, cap: 3),
-    di: teacher("Di", :maths, is_senior: false, cap: 3),
-    ed: teacher("Ed", :maths, is_senior: false, cap: 3),
-    yew: add_panel(registrar, "Yew", monday, "09:00", "10:00", ["Cal Singh"]),
-    elm: add_panel(registrar, "Elm", monday, "10:30", "11:30", ["Dev Rao"]),
-    registrar,
-    oak,
-  }
-
-  school.ann.takes(oak, :chair)
-  move_clock(47h)
-  bens = school.lodges(oak, "Ben Marsh", booking(monday, "09:30", "10:30"))
-  (school, bens)
+// Oak, Yew and Elm are on successive days, starting tomorrow, and only Oak has a child.
+pub fn quiet_school() -> School {
+  set_up(
+    oak: Plan {
+      slot: slot("2027-03-02", "09:00", "10:00"),
+      children: ["Ben Marsh"],
+      parents: "Pat",
+    },
+    yew: Plan { slot: slot("2027-03-03", "09:00", "10:00") },
+    elm: Plan { slot: slot("2027-03-04", "09:00", "10:00") },
+  )
 }
 
-// The same people again. Next week, from 09:00 to 10:00, Oak sees Ben Marsh and Ada Okafor on
-// Monday, Yew sees Cal Singh on Tuesday, and Elm sees 11 others on Wednesday. Ann chairs Oak, and
-// Bo chairs Yew.
+// Plenty is refused here. Oak and Elm overlap, Ada's twin is on Yew, only Ann and Di teach maths,
+// and each cap is 2.
+pub fn open_school() -> School {
+  set_up(
+    oak: Plan { slot: slot("2027-03-02", "09:00", "11:00"), children: ["Ada Okafor", "Ben Marsh"] },
+    yew: Plan { slot: slot("2027-03-03", "09:00", "10:00"), children: ["Obi Okafor"] },
+    elm: Plan { slot: slot("2027-03-02", "10:00", "12:00"), children: ["Cal Singh"] },
+    cap: 2,
+    teach_english: ["Bo", "Cy", "Ed"],
+  )
+}
+
+// Ben's sister was entered as Zara Marsch. Elm runs for the second of Oak's two hours.
+pub fn misspelt_school() -> School {
+  set_up(
+    oak: Plan {
+      slot: slot("2027-03-02", "09:00", "11:00"),
+      children: ["Ben Marsh"],
+      parents: "Pat",
+    },
+    yew: Plan {
+      slot: slot("2027-03-03", "09:00", "10:00"),
+      children: ["Zara Marsch"],
+      parents: "Pat",
+    },
+    elm: Plan { slot: slot("2027-03-02", "10:00", "11:00") },
+  )
+}
+
+// The panels are next week, and Elm has room for one more child. Ann chairs Oak, and Bo chairs Yew.
 pub fn crowded_school() -> School {
-  registrar = signed_in("registrar")
   eleven = List.filled_by(11, n => "Kit Other{n}")
-  school = School {
-    elm: add_panel(registrar, "Elm", "2027-03-10", "09:00", "10:00", eleven.map(it => it[..])),
-    oak: add_panel(registrar, "Oak", monday, "09:00", "10:00", ["Ben Marsh", "Ada Okafor"]),
-    yew: add_panel(registrar, "Yew", "2027-03-09", "09:00", "10:00", ["Cal Singh"]),
-    ann: teacher("Ann", :maths, is_senior: true, cap: 3),
-    bo: teacher("Bo", :maths, is_senior: true, cap: 3),
-    cy: teacher("Cy", :maths, is_senior: true, cap: 3),
-    di: teacher("Di", :maths, is_senior: false, cap: 3),
-    ed: teacher("Ed", :maths, is_senior: false, cap: 3),
-    registrar,
-  }
+  school = set_up(
+    oak: Plan { slot: slot(monday, "09:00", "10:00"), children: ["Ben Marsh", "Ada Okafor"] },
+    yew: Plan { slot: slot("2027-03-09", "09:00", "10:00"), children: ["Cal Singh"] },
+    elm: Plan { slot: slot("2027-03-10", "09:00", "10:00"), children: eleven },
+  )
 
   school.ann.takes(school.oak, :chair)
   school.bo.takes(school.yew, :chair)
   school
 }
 
-pub fn booking(day: Str, from: Str, to: Str) -> Booking {
-  Booking { room: "Study", slot: slot(day, from, to) }
-}
+// It's 08:00 on Wednesday 3 March, and Ann chaired Oak alone yesterday. Ben's appeal is to be heard
+// on Monday, at a time that overlaps Yew and ends as Elm begins.
+pub fn appealing_school() -> (School, Hearing) {
+  school = set_up(
+    oak: Plan {
+      slot: slot("2027-03-02", "09:00", "11:00"),
+      children: ["Ben Marsh", "Ada Okafor"],
+      parents: "Pat",
+    },
+    yew: Plan { slot: slot(monday, "09:00", "10:00"), children: ["Cal Singh"] },
+    elm: Plan { slot: slot(monday, "10:30", "11:30"), children: ["Dev Rao"] },
+  )
 
-pub fn School.lodges(self, panel: Sitting, name: Str, booking: Booking) -> Hearing {
-  group = @registrar.send(Server.applicants.group(panel.id))
-  id = group.first_where(it => it.name == name)?.id else never
-  @registrar.send(Server.appeals.lodge(id, booking))
-  Hearing { id, booking }
-}
-
-pub fn School.moves(self, hearing: Hearing, to: Booking) -> Hearing {
-  moving_it = Server.appeals.move(hearing.id, Edit.of(hearing.booking, to))
-  Hearing { id: hearing.id, booking: @registrar.send(moving_it) }
-}
-
-pub fn appointing(person: Teacher, hearing: Hearing, seat: AppealSeat) -> ExportCall<()> {
-  Server.appeals.appoint(person.id, Seen.of(hearing), seat)
-}
-
-pub fn School.appoints(self, person: Teacher, hearing: Hearing, seat: AppealSeat) {
-  @registrar.send(appointing(person, hearing, seat))
-}
-
-// What the registrar is shown of a hearing's chair, and of its colleague.
-pub fn School.seats_on(self, hearing: Hearing) -> (Text, Text) {
-  listed =
-    @registrar.send(Server.appeals.list()).first_where(it => it.hearing.id == hearing.id) else never
-  (describe(listed.chair), describe(listed.colleague))
-}
-
-fn describe(filling: Filling) -> Text {
-  match filling {
-    :held(member) => member.name
-    :open(members) => "offers {members.map(it => copy it.name).join(" ")}"
-    :wrong_time => "wrong time"
-    :nobody_qualifies => "nobody"
-  }
+  school.ann.takes(school.oak, :chair)
+  move_clock(47h)
+  bens = school.lodges(school.oak, "Ben Marsh", booking(monday, "09:30", "10:30"))
+  (school, bens)
 }
 
 // Bo chairs Ben's appeal, with Di.
@@ -196,9 +156,18 @@ pub fn staffed_appeal() -> (School, Hearing) {
   (school, bens)
 }
 
-fn teacher(name: Str, subject: Subject, is_senior: Bool, cap: Cap = 2) -> Teacher {
-  (client, id) = invited(Profile { name, subject, is_senior, cap })
-  Teacher { client, id }
+// ## Staff, panels and children
+
+pub fn School.edits_profile(self, name: Str, make_edit: fn(edit Profile)) {
+  person = listed(@registrar, name)
+  var profile = copy person.profile
+  make_edit(edit profile)
+  _ = @registrar.send(Server.people.update(person.id, Edit.of(person.profile, profile)))
+}
+
+fn add_empty_panel(registrar: TestClient, name: Str, at: Slot) -> Sitting {
+  details = Details { name, subject: :maths, room: "Hall", slot: at }
+  Sitting { id: registrar.send(Server.timetable.add(details)), details }
 }
 
 pub fn add_panel(
@@ -209,32 +178,36 @@ pub fn add_panel(
   to: Str,
   children: [Str],
 ) -> Sitting {
-  details = Details { name, subject: :maths, room: "Hall", slot: slot(day, from, to) }
-  id = registrar.send(Server.timetable.add(details))
-  for full_name in children { registrar.send(Server.applicants.add(id, child(full_name))) }
-  Sitting { id, details }
+  panel = add_empty_panel(registrar, name, slot(day, from, to))
+  for full_name in children {
+    registrar.send(Server.applicants.add(panel.id, child(full_name)))
+  }
+
+  panel
 }
 
-pub fn child(full_name: Str) -> NewApplicant {
+// Ben Marsh's parents are "Pat Marsh", unless they're given.
+pub fn child(full_name: Str, parents: Text? = none) -> NewApplicant {
   (first_name, some(surname)) = full_name.cut(' ') else never
-  NewApplicant { first_name, surname, parents: "Pat {surname}" }
+  NewApplicant { first_name, surname, parents: parents else "Pat {surname}" }
 }
 
-pub fn pats_child(full_name: Str) -> NewApplicant {
-  NewApplicant { ..child(full_name), parents: "Pat" }
+pub fn School.child_id(self, name: Str, panel: Sitting) -> Int {
+  group = @registrar.send(Server.applicants.group(panel.id))
+  group.first_where(it => it.name == name)?.id else never
+}
+
+pub fn rescheduling(panel: Sitting, day: Str, from: Str, to: Str) -> ExportCall<Details> {
+  details = Details { ..panel.details, slot: slot(day, from, to) }
+  Server.timetable.update(panel.id, Edit.of(panel.details, details))
 }
 
 // Gives Oak a date in the next week.
 pub fn put_off_oak(school: School) {
-  was = school.oak.details
-  details = Details { ..was, slot: slot("2027-03-09", "09:00", "11:00") }
-  _ = school.registrar.send(Server.timetable.update(school.oak.id, Edit.of(was, details)))
+  _ = school.registrar.send(rescheduling(school.oak, "2027-03-09", "09:00", "11:00"))
 }
 
-pub fn moving(panel: Sitting, day: Str, from: Str, to: Str) -> ExportCall<Details> {
-  details = Details { ..panel.details, slot: slot(day, from, to) }
-  Server.timetable.update(panel.id, Edit.of(panel.details, details))
-}
+// ## Places and declarations
 
 pub fn sign_up_call(person: Teacher, panel: Sitting, duty: Duty) -> ExportCall<()> {
   Server.places.sign_up(person.id, Seen.of(panel), duty)
@@ -257,3 +230,44 @@ pub fn Teacher.declaring(self, surname: Str, note: Str = "") -> ExportCall<()> {
 }
 
 pub fn Teacher.declares(self, surname: Str) { @client.send(@declaring(surname)) }
+
+// ## Appeals
+
+pub fn booking(day: Str, from: Str, to: Str) -> Booking {
+  Booking { room: "Study", slot: slot(day, from, to) }
+}
+
+pub fn School.lodges(self, panel: Sitting, name: Str, booking: Booking) -> Hearing {
+  id = @child_id(name, panel)
+  @registrar.send(Server.appeals.lodge(id, booking))
+  Hearing { id, booking }
+}
+
+pub fn School.moves_hearing(self, hearing: Hearing, to: Booking) -> Hearing {
+  moving = Server.appeals.move(hearing.id, Edit.of(hearing.booking, to))
+  Hearing { id: hearing.id, booking: @registrar.send(moving) }
+}
+
+pub fn appointing(person: Teacher, hearing: Hearing, seat: AppealSeat) -> ExportCall<()> {
+  Server.appeals.appoint(person.id, Seen.of(hearing), seat)
+}
+
+pub fn School.appoints(self, person: Teacher, hearing: Hearing, seat: AppealSeat) {
+  @registrar.send(appointing(person, hearing, seat))
+}
+
+// What the registrar is shown of a hearing's chair, and of its colleague.
+pub fn School.seats_on(self, hearing: Hearing) -> (Text, Text) {
+  appeal =
+    @registrar.send(Server.appeals.list()).first_where(it => it.hearing.id == hearing.id) else never
+  (describe(appeal.chair), describe(appeal.colleague))
+}
+
+fn describe(filling: Filling) -> Text {
+  match filling {
+    :held(member) => member.name
+    :open(members) => "offers {members.map(it => copy it.name).join(" ")}"
+    :wrong_time => "wrong time"
+    :nobody_qualifies => "nobody"
+  }
+}

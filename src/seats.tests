@@ -10,23 +10,16 @@ import ./grid
 import ./main { play }
 import ./people { listed }
 import ./places
-import ./scene { School, appealing_school, booking, monday, moving, staffed_appeal }
+import ./scene { School, appealing_school, booking, monday, rescheduling, staffed_appeal }
 import ./school_time { slot }
 
 with scenarios
-
-fn edit_profile(school: School, name: Str, make_edit: fn(edit Profile)) {
-  person = listed(school.registrar, name)
-  var profile = copy person.profile
-  make_edit(edit profile)
-  _ = school.registrar.send(Server.people.update(person.id, Edit.of(person.profile, profile)))
-}
 
 test "a seat takes up its holder's time, but none of their cap" {
   play(() => {
     (school, bens) = appealing_school()
     (registrar, bo) = (school.registrar, school.bo)
-    edit_profile(school, "Cy", it => { it.cap = 0 })
+    school.edits_profile("Cy", it => { it.cap = 0 })
     school.appoints(school.cy, bens, :colleague)
     school.appoints(bo, bens, :chair)
 
@@ -50,12 +43,12 @@ test "a seat takes up its holder's time, but none of their cap" {
     // Giving up Elm wouldn't be enough for either of these, so they name the seat.
     expect bo.client.send(Server.busy_times.add(slot(monday, "10:00", "11:00"))) fails e
       and e.message.starts_with("You have an appeal to hear")
-    expect edit_profile(school, "Bo", it => { it.is_senior = false }) fails e
+    expect school.edits_profile("Bo", it => { it.is_senior = false }) fails e
       and e.message.contains("their seat")
 
-    expect registrar.send(moving(school.elm, monday, "10:00", "11:30")) fails e
+    expect registrar.send(rescheduling(school.elm, monday, "10:00", "11:30")) fails e
       and e.message == "Bo isn't free at that time. Release their place first."
-    expect school.moves(bens, booking(monday, "09:30", "11:00")) fails e
+    expect school.moves_hearing(bens, booking(monday, "09:30", "11:00")) fails e
       and e.message == "Bo isn't free at that time. Empty their seat first."
   })
 }
@@ -67,7 +60,7 @@ test "a begun panel's new date releases a member who has a hearing then" {
     school.bo.takes(ash, :chair)
     school.ed.takes(ash, :observer)
     move_clock(1h)
-    _ = school.registrar.send(moving(ash, monday, "10:00", "10:15"))
+    _ = school.registrar.send(rescheduling(ash, monday, "10:00", "10:15"))
     column = school.registrar.send(Server.grid.whole()).columns[2]
     expect column.sitting.id == ash.id and column.empty_duties == [:chair, :interviewer]
     expect school.seats_on(bens) == ("Bo", "Di")
@@ -81,23 +74,23 @@ test "a coming hearing takes its members to any time when they're free" {
     adas = school.lodges(school.oak, "Ada Okafor", booking(monday, "12:00", "13:00"))
     school.appoints(di, adas, :colleague)
     di.client.send(Server.busy_times.add(slot(monday, "14:00", "15:00")))
-    today = school.moves(bens, booking("2027-03-03", "10:00", "11:00"))
+    today = school.moves_hearing(bens, booking("2027-03-03", "10:00", "11:00"))
     ash = scene.add_panel(registrar, "Ash", "2027-03-03", "09:00", "11:00", [])
     move_clock(75m)
     registrar.send(Server.places.record_stand_in(di.id, ash.id))
 
     // Standing in elsewhere has cost Di no seat, and doesn't stop a change of room.
-    in_hall = school.moves(today, Booking { ..today.booking, room: "Hall" })
+    in_hall = school.moves_hearing(today, Booking { ..today.booking, room: "Hall" })
     for to in [
       booking(monday, "12:59", "13:30"),
       booking(monday, "13:30", "14:01"),
       booking("2027-03-03", "10:59", "12:00"),
     ] {
-      expect school.moves(in_hall, to) fails e and e.message.starts_with("Di isn't free")
+      expect school.moves_hearing(in_hall, to) fails e and e.message.starts_with("Di isn't free")
     }
 
-    between = school.moves(in_hall, booking(monday, "13:00", "14:00"))
-    _ = school.moves(between, booking(monday, "13:30", "14:00"))
+    between = school.moves_hearing(in_hall, booking(monday, "13:00", "14:00"))
+    _ = school.moves_hearing(between, booking(monday, "13:30", "14:00"))
     expect school.seats_on(bens) == ("Bo", "Di")
   })
 }
@@ -105,17 +98,17 @@ test "a coming hearing takes its members to any time when they're free" {
 test "a member has to stay qualified until their hearing, and a leaver's seat is emptied" {
   play(() => {
     (school, bens) = staffed_appeal()
-    expect edit_profile(school, "Bo", it => { it.is_senior = false }) fails e
+    expect school.edits_profile("Bo", it => { it.is_senior = false }) fails e
       and e.message == "Bo wouldn't qualify for their seat on Ben Marsh's appeal. Empty it first."
-    expect edit_profile(school, "Di", it => { it.is_on_roster = false }) fails e
+    expect school.edits_profile("Di", it => { it.is_on_roster = false }) fails e
       and e.message.starts_with("Di wouldn't qualify")
-    edit_profile(school, "Di", it => { it.cap = 0 })
+    school.edits_profile("Di", it => { it.cap = 0 })
     school.registrar.send(Server.people.disable(school.bo.id))
     expect school.seats_on(bens) == ("offers Cy", "Di")
 
     school.appoints(school.cy, bens, :chair)
     move_clock(24h * 5 + 90m)
-    edit_profile(school, "Cy", it => { it.is_senior = false })
+    school.edits_profile("Cy", it => { it.is_senior = false })
     school.registrar.send(Server.people.disable(school.di.id))
     expect school.seats_on(bens) == ("Cy", "Di")
   })

@@ -7,7 +7,7 @@ import ./grid
 import ./main { play }
 import ./people
 import ./places
-import ./scene { child, moving, open_school, put_off_oak }
+import ./scene { child, rescheduling, open_school, put_off_oak }
 
 test "the registrar adds a panel, is told of her mistakes, edits it and deletes it"
     with scenarios, test_tabs {
@@ -148,9 +148,9 @@ test "a panel can't be moved to a time when a member is standing in on another" 
     di.takes(school.yew, :observer)
     wait(24h + 15m)
     registrar.send(Server.places.record_stand_in(di.id, school.oak.id))
-    expect registrar.send(moving(school.yew, "2027-03-02", "10:00", "11:00")) fails e
+    expect registrar.send(rescheduling(school.yew, "2027-03-02", "10:00", "11:00")) fails e
       and e.message == "Di isn't free at that time. Release their place first."
-    _ = registrar.send(moving(school.yew, "2027-03-02", "11:00", "12:00"))
+    _ = registrar.send(rescheduling(school.yew, "2027-03-02", "11:00", "12:00"))
   })
 }
 
@@ -176,7 +176,7 @@ test "a begun panel's new time releases someone who is standing in elsewhere, an
     wait(25h)
     registrar.send(Server.places.record_stand_in(school.ann.id, oak.id))
     registrar.send(Server.places.record_stand_in(school.di.id, school.elm.id))
-    _ = registrar.send(moving(oak, "2027-03-02", "10:30", "11:30"))
+    _ = registrar.send(rescheduling(oak, "2027-03-02", "10:30", "11:30"))
     moved = registrar.send(Server.grid.whole()).columns[1]
     expect moved.sitting.id == oak.id and moved.empty_duties == [:interviewer, :observer]
   })

@@ -11,19 +11,14 @@ import ./board
 import ./grid { Column }
 import ./main { play }
 import ./places
-import ./scene { booking, child, crowded_school, moving, put_off_oak, School }
+import ./scene { booking, child, crowded_school, rescheduling, put_off_oak, School }
 import ./sitting { Details, Sitting }
 import ./timetable
 
 with scenarios
 
-fn id_of(school: School, name: Str, panel: Sitting) -> Int {
-  group = school.registrar.send(Server.applicants.group(panel.id))
-  group.first_where(it => it.name == name)?.id else never
-}
-
 fn transfer(school: School, name: Str, from: Sitting, to: Sitting) -> ExportCall<()> {
-  Server.applicants.move(id_of(school, name, from), from.id, Seen.of(to))
+  Server.applicants.move(school.child_id(name, from), from.id, Seen.of(to))
 }
 
 fn move_child(school: School, name: Str, from: Sitting, to: Sitting) {
@@ -186,8 +181,8 @@ test "a move is turned back if the new panel has changed, or the child has left 
   play(() => {
     school = crowded_school()
     School { registrar, oak, yew, elm, .. } = school
-    ben = id_of(school, "Ben Marsh", oak)
-    details = registrar.send(moving(yew, "2027-03-11", "09:00", "10:00"))
+    ben = school.child_id("Ben Marsh", oak)
+    details = registrar.send(rescheduling(yew, "2027-03-11", "09:00", "10:00"))
     expect refusal(school, Server.applicants.move(ben, oak.id, Seen.of(yew)))
       == "That panel's details have just changed. Check them, and try again."
     expect refusal(school, Server.applicants.move(ben, oak.id, Seen.of(oak)))
@@ -205,7 +200,7 @@ test "removing a child is turned back if they've been moved since, but not if th
   play(() => {
     school = crowded_school()
     School { registrar, oak, yew, .. } = school
-    ben = id_of(school, "Ben Marsh", oak)
+    ben = school.child_id("Ben Marsh", oak)
     move_child(school, "Ben Marsh", oak, yew)
     expect refusal(school, Server.applicants.remove(oak.id, ben))
       == "That child has just been moved to Yew."
@@ -317,7 +312,7 @@ test "a page that was opened before the new panel changed says so, and then move
   play(() => {
     school = crowded_school()
     tab = open_move(school, "Ben Marsh", school.oak)
-    _ = school.registrar.send(moving(school.yew, "2027-03-11", "09:00", "10:00"))
+    _ = school.registrar.send(rescheduling(school.yew, "2027-03-11", "09:00", "10:00"))
     expect becomes_true(5s, () => tab.texts(css("dialog li small"))[1].starts_with("Thu 11 Mar"))
 
     // Elm is first now, but Enter mustn't send him there.
@@ -335,14 +330,14 @@ test "a page that was opened before the new panel changed says so, and then move
 test "a panel that leaves the list and comes back doesn't take the focus" with test_tabs {
   play(() => {
     school = crowded_school()
-    today = school.registrar.send(moving(school.yew, "2027-03-01", "09:30", "10:00"))
+    today = school.registrar.send(rescheduling(school.yew, "2027-03-01", "09:30", "10:00"))
     tab = open_move(school, "Ben Marsh", school.oak)
     tab.press("tab")
     move_clock(30m)
     wait(5s)
     expect tab.count(css("dialog li")) == 1
     yew = Sitting { id: school.yew.id, details: today }
-    _ = school.registrar.send(moving(yew, "2027-03-09", "09:00", "10:00"))
+    _ = school.registrar.send(rescheduling(yew, "2027-03-09", "09:00", "10:00"))
     expect becomes_true(5s, () => tab.count(css("dialog li")) == 2)
     expect tab.is_focused("Move here, to Elm")
   })
@@ -377,7 +372,7 @@ test "a panel that has begun isn't offered, and its children have no Move" with 
     move_clock(24h)
     expect open_move(school, "Kit Other0", school.elm).is_visible("No other panel is coming up.")
 
-    _ = school.registrar.send(moving(school.oak, "2027-03-12", "09:00", "10:00"))
+    _ = school.registrar.send(rescheduling(school.oak, "2027-03-12", "09:00", "10:00"))
     tab.reload()
     expect tab.texts(css(".applicants button")) == ["Correct", "Correct"]
   })
