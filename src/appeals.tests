@@ -6,7 +6,9 @@ import ./busy_times
 import ./main { play }
 import ./places
 import ./round
-import ./scene { School, Teacher, appealing_school, appointing, booking, monday, staffed_appeal }
+import ./scene {
+  School, Teacher, appealing_school, appointing, booking, clear_round, monday, staffed_appeal,
+}
 import ./timetable
 
 with scenarios
@@ -210,9 +212,7 @@ test "a hearing that has lost a member since it sat needs rehearing, on a new da
     tab.click("Move it")
     expect row(tab, 1)[2..] == ["Appoint", "Appoint", "Needs people"]
 
-    school.registrar.send(
-      Server.round.clear(Seen.of(school.registrar.send(Server.round.current())))
-    )
+    clear_round(school.registrar)
     expect becomes_true(5s, () => tab.is_visible("No appeal has been lodged."))
   })
 }

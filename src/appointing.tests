@@ -1,4 +1,3 @@
-import tasks
 import server/scenarios { kill, move_clock, start }
 import ./appeals
 import ./busy_times
@@ -6,7 +5,9 @@ import ./grid
 import ./main { play }
 import ./people
 import ./places
-import ./scene { appealing_school, appointing, booking, monday, rescheduling, staffed_appeal }
+import ./scene {
+  appealing_school, appointing, booking, monday, race, rescheduling, staffed_appeal, statuses,
+}
 import ./school_time { slot }
 
 with scenarios
@@ -141,10 +142,9 @@ test "an appointment races a sign-up for the same time, and just one succeeds" {
       (school.registrar, appointing(school.di, bens, :colleague)),
       (school.di.client, scene.sign_up_call(school.di, school.yew, :observer)),
     ]
-    simulate(only: [], () => {
-      statuses = tasks.map_index(2, i => requests[i].0.post_call(requests[i].1).status())
-      expect statuses.sorted() == [200, 400]
-      expect (school.seats_on(bens).1 == "Di") == (statuses[0] == 200)
+    race(requests, replies => {
+      expect statuses(replies).sorted() == [200, 400]
+      expect (school.seats_on(bens).1 == "Di") == (replies[0].status() == 200)
     })
   })
 }

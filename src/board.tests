@@ -1,10 +1,8 @@
-import calls
 import test_tabs { BrowserTab, css }
 import server/scenarios { becomes_true, kill, start, wait }
 import ./main { play }
 import ./people { joined }
-import ./round
-import ./scene { open_school }
+import ./scene { clear_round, open_school }
 
 with scenarios, test_tabs
 
@@ -144,9 +142,7 @@ test "a teacher sees their own seats, earliest first, and nothing of anyone else
     wait(5s)
     expect di.count(seats) == 0 and bo.screen() == bos_screen
 
-    school.registrar.send(
-      Server.round.clear(calls.Seen.of(school.registrar.send(Server.round.current())))
-    )
+    clear_round(school.registrar)
     expect becomes_true(5s, () => bo.count(seats) == 0)
   })
 }

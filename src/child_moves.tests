@@ -1,6 +1,5 @@
 // Moving a child from one panel to another.
 import calls { Edit, ExportCall, Seen }
-import tasks
 import test_tabs { BrowserTab, css }
 import server/scenarios { anonymous, becomes_true, kill, move_clock, start, wait }
 import ../share/duty { Duty }
@@ -11,7 +10,7 @@ import ./board
 import ./grid { Column }
 import ./main { play }
 import ./places
-import ./scene { booking, child, crowded_school, rescheduling, put_off_oak, School }
+import ./scene { School, booking, child, crowded_school, put_off_oak, race, rescheduling, statuses }
 import ./sitting { Details, Sitting }
 import ./timetable
 
@@ -119,9 +118,7 @@ test "of two children who are moved to the last space together, one stays where 
     school = crowded_school()
     School { registrar, oak, yew, elm, .. } = school
     names = ["Ben Marsh", "Ada Okafor"]
-    moves = names.map(name => transfer(school, name, oak, elm))
-    simulate(only: [], () => {
-      replies = tasks.map_index(2, i => registrar.post_call(moves[i]))
+    race(names.map(name => (registrar, transfer(school, name, oak, elm))), replies => {
       winner = replies.find_where(reply => reply.status() == 200) else never
       expect replies[1 - winner].text_at("message") == elm_is_full
       expect children(school, elm)[11..] == [names[winner]]
@@ -137,10 +134,9 @@ test "a child who is moved to two panels together ends up on one" {
   play(() => {
     school = crowded_school()
     panels = [school.yew, school.elm]
-    moves = panels.map(to => transfer(school, "Ben Marsh", school.oak, to))
-    simulate(only: [], () => {
-      replies = tasks.map_index(2, i => school.registrar.post_call(moves[i]))
-      expect replies.map(reply => reply.status()).sorted() == [200, 400]
+    requests = panels.map(to => (school.registrar, transfer(school, "Ben Marsh", school.oak, to)))
+    race(requests, replies => {
+      expect statuses(replies).sorted() == [200, 400]
       expect children(school, school.oak) == ["Ada Okafor"]
       for i, panel in panels {
         expect children(school, panel).has("Ben Marsh") == (replies[i].status() == 200)
@@ -154,14 +150,11 @@ test "a move races a sign-up by someone who knows the family, and just one succe
     school = crowded_school()
     school.ed.declares("Marsh")
     requests = [
-      transfer(school, "Ben Marsh", school.oak, school.yew),
-      scene.sign_up_call(school.ed, school.yew, :observer),
+      (school.registrar, transfer(school, "Ben Marsh", school.oak, school.yew)),
+      (school.registrar, scene.sign_up_call(school.ed, school.yew, :observer)),
     ]
 
-    simulate(only: [], () => {
-      statuses = tasks.map_index(2, i => school.registrar.post_call(requests[i]).status())
-      expect statuses.sorted() == [200, 400]
-    })
+    race(requests, replies => { expect statuses(replies).sorted() == [200, 400] })
   })
 }
 

@@ -1,5 +1,4 @@
 import calls { Edit, Seen }
-import tasks
 import test_tabs { css }
 import server/scenarios { anonymous, checkpoint, kill, move_clock, start, wait }
 import server/two_worlds
@@ -10,8 +9,9 @@ import ./grid
 import ./main { play }
 import ./people
 import ./places
-import ./round
-import ./scene { School, Teacher, child, misspelt_school, open_school, put_off_oak }
+import ./scene {
+  School, Teacher, child, clear_round, misspelt_school, open_school, put_off_oak, race, statuses,
+}
 import ./sitting { Sitting }
 import ./timetable
 import ./alerts
@@ -59,8 +59,7 @@ test "a declaration that races a sign-up wins, whichever arrives first" {
       (school.registrar, scene.sign_up_call(ann, school.oak, :chair)),
       (ann.client, ann.declaring("Marsh")),
     ]
-    simulate(only: [], () => {
-      replies = tasks.map_index(2, i => requests[i].0.post_call(requests[i].1))
+    race(requests, replies => {
       expect replies[1].status() == 200 and ann.client.send(Server.board.mine()).own.is_empty()
     })
   })
@@ -74,13 +73,13 @@ test "a sign-up that races a colleague's declaration is refused, or the shortage
       (school.bo.client, scene.sign_up_call(school.bo, school.oak, :observer)),
       (school.cy.client, school.cy.declaring("Marsh")),
     ]
-    simulate(only: [], () => {
-      statuses = tasks.map_index(2, i => requests[i].0.post_call(requests[i].1).status())
+    race(requests, replies => {
       effects = school.registrar.send(Server.alerts.waiting()).flat_map(alert => copy alert.effects)
       if effects.is_empty() {
-        expect statuses == [400, 200]
+        expect statuses(replies) == [400, 200]
       } else {
-        expect statuses == [200, 200] and effects.map(it => it.shortage) is [some(:no_chair)]
+        expect statuses(replies) == [200, 200]
+          and effects.map(it => it.shortage) is [some(:no_chair)]
       }
     })
   })
@@ -131,7 +130,7 @@ test "that place counts through a strike-out, a new date and a restart, until th
     expect registrar.send(Server.people.update(ann.id, lower_cap)) fails e
       and e.message.contains("over that cap")
 
-    registrar.send(Server.round.clear(Seen.of(registrar.send(Server.round.current()))))
+    clear_round(registrar)
     expect ann.client.send(Server.board.mine()).load == 0
   })
 }

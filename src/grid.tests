@@ -6,7 +6,7 @@ import ./alerts
 import ./main { play }
 import ./people
 import ./places
-import ./scene { School, open_school }
+import ./scene { School, open_school, square }
 import ./timetable
 
 with scenarios
@@ -97,9 +97,6 @@ test "the grid shows the empty places, the loads and who is left for appeals" wi
       and tab.count(square("Ed, Yew: Free for appeals")) == 1
   })
 }
-
-// The cell whose label begins with this.
-fn square(label: Str) -> Text { css("td[aria-label^='{label}']") }
 
 test "the keys move the cursor, which stays with its person through a search" with test_tabs {
   play(() => {

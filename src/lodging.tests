@@ -3,8 +3,7 @@ import server/scenarios { kill, move_clock, start }
 import ./appeals { Booking }
 import ./main { play }
 import ./places
-import ./round
-import ./scene { appealing_school, booking, monday, rescheduling, open_school }
+import ./scene { appealing_school, booking, clear_round, monday, open_school, rescheduling }
 import ./sitting { Details, Sitting }
 import ./timetable
 
@@ -86,7 +85,7 @@ test "a hearing that has begun can only be given a new date, or go with the roun
       school.moves_hearing(bens, Booking { ..booking(monday, "14:00", "15:00"), room: "Hall" })
     expect registrar.send(Server.appeals.list()).map(it => (it.hearing, it.has_begun))
       == [(moved, false)]
-    registrar.send(Server.round.clear(Seen.of(registrar.send(Server.round.current()))))
+    clear_round(registrar)
     expect registrar.send(Server.appeals.list()).is_empty()
   })
 }

@@ -1,6 +1,5 @@
 // Scenes in which the registrar merges a misspelt family with the real one.
 import calls { Edit, ExportCall, Seen }
-import tasks
 import test_tabs { css }
 import server/scenarios { becomes_true, kill, start, wait }
 import ../share/duty { Duty }
@@ -10,7 +9,7 @@ import ./applicants { FamilyNames }
 import ./connections
 import ./grid
 import ./main { play }
-import ./scene { School, Teacher, child, misspelt_school }
+import ./scene { School, Teacher, child, misspelt_school, race, statuses }
 
 with scenarios
 
@@ -311,10 +310,9 @@ test "a merge, a declaration of the old family and a sign-up can arrive in any o
       (ann.client, ann.declaring("Marsch", note: "neighbours")),
       (ann.client, scene.sign_up_call(ann, school.oak, :chair)),
     ]
-    simulate(only: [], () => {
-      statuses = tasks.map_index(3, i => requests[i].0.post_call(requests[i].1).status())
-      expect statuses is [200, 200, 200 | 400]
-      expect alerted(school).size == if statuses[2] == 200 { 1 } else { 0 }
+    race(requests, replies => {
+      expect statuses(replies) is [200, 200, 200 | 400]
+      expect alerted(school).size == if replies[2].status() == 200 { 1 } else { 0 }
       expect families_shown(ann) == [("Marsh", "Ben (Oak), Zara (Yew)", some("neighbours"))]
       expect school.registrar.send(Server.grid.whole()).rows.all(row => row.load == 0)
     })

@@ -3,7 +3,7 @@ import test_tabs { BrowserTab, css }
 import server/scenarios { wait }
 import ../share/duty { Duty }
 import ./main { play }
-import ./scene { School, quiet_school }
+import ./scene { School, quiet_school, square }
 import ./sitting { Sitting }
 
 with scenarios, test_tabs
@@ -17,7 +17,7 @@ fn open_move(school: School, is_on_grid: Bool) -> BrowserTab {
   }
 
   tab = school.registrar.open_tab("/grid")
-  tab.press_in(css("td[aria-label^='Di, Oak']"), "m")
+  tab.press_in(square("Di, Oak"), "m")
   tab
 }
 

@@ -1,11 +1,10 @@
 // What happens between people who call the server directly, as anyone could.
 import calls { Edit }
-import tasks
 import server/scenarios { anonymous, kill, start, wait }
 import ./grid
 import ./main { play }
 import ./people
-import ./scene { misspelt_school, open_school, put_off_oak, sign_up_call }
+import ./scene { misspelt_school, open_school, put_off_oak, race, sign_up_call, statuses }
 import ./school_time { slot }
 import ./sitting { Details }
 import ./timetable
@@ -19,11 +18,7 @@ test "five people race for one place, and just one gets it" {
   play(() => {
     school = open_school()
     racers = [school.ann, school.bo, school.cy, school.di, school.ed]
-    simulate(only: [], () => {
-      replies = tasks.map_index(
-        5,
-        i => racers[i].client.post_call(sign_up_call(racers[i], school.oak, :observer)),
-      )
+    race(racers.map(it => (it.client, sign_up_call(it, school.oak, :observer))), replies => {
       expect replies.count(reply => reply.status() == 200) == 1
       expect replies.count(reply => reply.contains("This place has been taken.")) == 4
     })
@@ -35,12 +30,9 @@ test "the last two seniors race for different places, and one is kept in reserve
     school = open_school()
     school.bo.takes(school.oak, :chair)
     wishes = [(school.ann, Duty.interviewer), (school.cy, Duty.observer)]
-    simulate(only: [], () => {
-      replies = tasks.map_index(2, i => {
-        (senior, duty) = wishes[i]
-        senior.client.post_call(sign_up_call(senior, school.oak, duty))
-      })
-
+    requests =
+      wishes.map(((senior, duty)) => (senior.client, sign_up_call(senior, school.oak, duty)))
+    race(requests, replies => {
       expect replies.count(reply => reply.status() == 200) == 1
       expect replies.count(reply => reply.contains("too few uninvolved")) == 1
     })
@@ -51,11 +43,7 @@ test "one person on two devices can't take overlapping places" {
   play(() => {
     school = open_school()
     panels = [school.oak, school.elm]
-    simulate(only: [], () => {
-      replies = tasks.map_index(
-        2,
-        i => school.ed.client.post_call(sign_up_call(school.ed, panels[i], :observer)),
-      )
+    race(panels.map(it => (school.ed.client, sign_up_call(school.ed, it, :observer))), replies => {
       expect replies.count(reply => reply.status() == 200) == 1
     })
   })
@@ -66,17 +54,15 @@ test "two people move to one place together, and the loser keeps their own" {
     school = open_school()
     movers = [(school.di, school.oak), (school.ed, school.elm)]
     for (mover, from) in movers { mover.takes(from, :observer) }
-    simulate(only: [], () => {
-      statuses = tasks.map_index(2, i => {
-        (mover, from) = movers[i]
-        moving = Server.places.move(mover.id, from.id, Seen.of(school.yew), :observer)
-        mover.client.post_call(moving).status()
-      })
+    requests = movers.map(((mover, from)) => {
+      (mover.client, Server.places.move(mover.id, from.id, Seen.of(school.yew), :observer))
+    })
 
-      expect statuses.sorted() == [200, 400]
+    race(requests, replies => {
+      expect statuses(replies).sorted() == [200, 400]
       for i, (mover, from) in movers {
         expect mover.client.send(Server.board.mine()).own.map(place => place.sitting)
-          == [if statuses[i] == 200 { school.yew } else { from }]
+          == [if replies[i].status() == 200 { school.yew } else { from }]
       }
     })
   })

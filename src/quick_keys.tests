@@ -3,13 +3,13 @@ import test_tabs { BrowserTab, css }
 import server/scenarios { wait }
 import ./board
 import ./main { play }
-import ./scene { School, Teacher, quiet_school }
+import ./scene { School, Teacher, quiet_school, square }
 
 with scenarios, test_tabs
 
 fn open_grid_at(school: School, name: Str) -> BrowserTab {
   tab = school.registrar.open_tab("/grid")
-  tab.click(css("td[aria-label^='{name}, Oak']"))
+  tab.click(square("{name}, Oak"))
   tab
 }
 
@@ -122,7 +122,7 @@ test "a key that follows Undo isn't dropped" {
     tab.press("x")
     tab.set_network(:late_request(300ms))
     tab.click("Undo")
-    tab.press_in(css("td[aria-label^='Bo, Oak']"), "o")
+    tab.press_in(square("Bo, Oak"), "o")
     wait(3s)
     expect school.bo.places() == ["Oak, observer"]
   })

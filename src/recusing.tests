@@ -1,5 +1,4 @@
 import calls { Seen }
-import tasks
 import test_tabs { css }
 import server/scenarios { kill, move_clock, start }
 import ./alerts
@@ -8,7 +7,7 @@ import ./applicants
 import ./board
 import ./main { play }
 import ./places
-import ./scene { School, appealing_school, appointing, booking, monday, staffed_appeal }
+import ./scene { School, appealing_school, appointing, booking, monday, race, staffed_appeal }
 
 with scenarios
 
@@ -92,10 +91,10 @@ test "a declaration that races an appointment wins, whichever arrives first" {
       (school.registrar, appointing(school.bo, bens, :chair)),
       (school.bo.client, school.bo.declaring("Marsh")),
     ]
-    simulate(only: [], () => {
-      statuses = tasks.map_index(2, i => requests[i].0.post_call(requests[i].1).status())
-      expect statuses[1] == 200 and school.seats_on(bens).0 == "offers Cy"
-      expect school.registrar.send(Server.alerts.waiting()).is_empty() == (statuses[0] == 400)
+    race(requests, replies => {
+      expect replies[1].status() == 200 and school.seats_on(bens).0 == "offers Cy"
+      expect school.registrar.send(Server.alerts.waiting()).is_empty()
+        == (replies[0].status() == 400)
     })
   })
 }

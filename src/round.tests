@@ -10,7 +10,7 @@ import ./grid
 import ./main { play }
 import ./people { joined, listed }
 import ./reset
-import ./scene
+import ./scene { clear_round }
 import ./timetable
 
 with scenarios
@@ -76,10 +76,6 @@ test "clearing a round that has sat keeps just the school's own staff, and says 
     tab.click("Load a sample school")
     expect tab.count(css("tbody tr")) == 11 and registrar.send(Server.people.list()).size == 16
   })
-}
-
-fn clear_round(registrar: TestClient) {
-  registrar.send(Server.round.clear(Seen.of(registrar.send(Server.round.current()))))
 }
 
 fn staff_names(registrar: TestClient) -> List<Text> {

@@ -1,6 +1,8 @@
 // A small school on a running server, and what its people do, for the scenes.
 import calls { Edit, ExportCall, Seen }
-import server/scenarios { TestClient, move_clock }
+import tasks
+import test_tabs { css }
+import server/scenarios { Reply, TestClient, move_clock }
 import ../share/appeal_seat { AppealSeat }
 import ../share/duty { Duty }
 import ./account { signed_in }
@@ -11,6 +13,7 @@ import ./colleague { Cap, Profile }
 import ./connections
 import ./people { invited, listed }
 import ./places
+import ./round
 import ./school_time { slot, Slot }
 import ./sitting { Details, Sitting }
 import ./timetable
@@ -207,6 +210,10 @@ pub fn put_off_oak(school: School) {
   _ = school.registrar.send(rescheduling(school.oak, "2027-03-09", "09:00", "11:00"))
 }
 
+pub fn clear_round(registrar: TestClient) {
+  registrar.send(Server.round.clear(Seen.of(registrar.send(Server.round.current()))))
+}
+
 // ## Places and declarations
 
 pub fn sign_up_call(person: Teacher, panel: Sitting, duty: Duty) -> ExportCall<()> {
@@ -271,3 +278,17 @@ fn describe(filling: Filling) -> Text {
     :nobody_qualifies => "nobody"
   }
 }
+
+// ## Races and the grid
+
+// Sends the requests together, and checks their replies in each order that they could arrive in.
+pub fn race(requests: [(TestClient, ExportCall<()>)], check_replies: fn([Reply])) {
+  simulate(only: [], () => {
+    check_replies(tasks.map_index(requests.size, i => requests[i].0.post_call(requests[i].1)))
+  })
+}
+
+pub fn statuses(replies: [Reply]) -> List<Int> { replies.map(reply => Int(reply.status())) }
+
+// The grid's cell whose label begins with this, such as "Ann, Oak".
+pub fn square(label: Str) -> Text { css("td[aria-label^='{label}']") }
