@@ -2,6 +2,8 @@ import test_tabs { css }
 import server/scenarios { becomes_true, kill, start, wait }
 import ./main { play }
 import ./scene { open_school }
+import ./places
+import ./grid
 
 with scenarios
 
@@ -95,5 +97,20 @@ test "the server refuses a late strike-out too, even if the new declaration has 
     wait(1s)
     school.ann.declares("Okafor")
     expect school.registrar.send(striking) fails e and e.message.contains("new declaration")
+  })
+}
+
+// A tab that's open during a deploy stays on the old release, and reads its replies by these names.
+test "alerts and the grid are sent under the names that earlier pages know" {
+  play(() => {
+    (school, _) = scene.staffed_appeal()
+    registrar = school.registrar
+    school.bo.declares("Marsh")
+    registrar.send(Server.places.record_stand_in(school.di.id, school.oak.id))
+    waiting = registrar.post_call(Server.alerts.waiting())
+    expect waiting.contains(`"declarer":"Bo","surname":"Marsh","effects":`)
+    expect waiting.contains(`"declarer":"Di","surname":"","effects":[]`)
+    expect waiting.contains(`"stood_in_on":"Oak"`)
+    expect registrar.post_call(Server.grid.whole()).contains(`"standing":{"seated":"chair"}`)
   })
 }

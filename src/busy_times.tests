@@ -54,3 +54,15 @@ test "nobody is told to give up a place on a panel that has begun" {
     school.ed.client.send(Server.busy_times.add(slot("2027-03-02", "11:00", "17:00")))
   })
 }
+
+test "someone can have 200 busy times, and can still mark one of those again" {
+  play(() => {
+    di = scene.quiet_school().di.client
+    slots = List.filled_by(201, n => slot("{2028 + n}-01-10", "09:00", "10:00"))
+    for busy in slots[..200] { di.send(Server.busy_times.add(busy)) }
+    expect di.send(Server.busy_times.add(slots[200])) fails e
+      and e.message == "You can mark up to 200 busy times."
+    di.send(Server.busy_times.add(slots[7]))
+    expect di.send(Server.busy_times.list()) == slots[..200]
+  })
+}

@@ -113,6 +113,33 @@ test "a child isn't moved to a panel on which someone has declared their family"
 
 const elm_is_full = "Elm is full. A panel can interview up to 12 applicants."
 
+test "adding a child and moving one are refused for the same reasons, each in its own words" {
+  play(() => {
+    school = scene.quiet_school()
+    School { registrar, ann, oak, elm, .. } = school
+    for n in 0..12 {
+      registrar.send(Server.applicants.add(elm.id, child("Kit Other{n}", parents: "Pat")))
+    }
+
+    ann.declares("Marsh")
+    ann.takes(elm, :chair)
+    requests = [
+      Server.applicants.add(elm.id, child("Ben Marsh", parents: "Pat")),
+      Server.applicants.add(elm.id, child("Zara Marsh", parents: "Pat")),
+      transfer(school, "Ben Marsh", oak, elm),
+    ]
+
+    limit = "A panel can interview up to 12 applicants."
+    expect requests.map(call => refusal(school, call)) == [limit, limit, elm_is_full]
+    registrar.send(Server.applicants.remove(elm.id, school.child_id("Kit Other0", elm)))
+    expect requests.map(call => refusal(school, call)) == [
+      "Ben Marsh is already with Oak.",
+      "Ann is on this panel, and has declared that family. Release their place first.",
+      "Ann is on Elm, and has declared that family. Release their place first.",
+    ]
+  })
+}
+
 test "of two children who are moved to the last space together, one stays where they were" {
   play(() => {
     school = crowded_school()
@@ -333,6 +360,21 @@ test "a panel that leaves the list and comes back doesn't take the focus" with t
     _ = school.registrar.send(rescheduling(yew, "2027-03-09", "09:00", "10:00"))
     expect becomes_true(5s, () => tab.count(css("dialog li")) == 2)
     expect tab.is_focused("Move here, to Elm")
+  })
+}
+
+test "if the panel that has the focus is deleted, Enter moves nobody" with test_tabs {
+  play(() => {
+    school = scene.quiet_school()
+    registrar = school.registrar
+    tab = open_move(school, "Ben Marsh", school.oak)
+    expect tab.is_focused("Move here, to Yew")
+    yew = registrar.send(Server.timetable.one(school.yew.id))
+    registrar.send(Server.timetable.delete(Seen.of(yew)))
+    wait(5s)
+    tab.press("enter")
+    expect tab.count(css("dialog li")) == 1 and tab.is_visible("Move here, to Elm")
+    expect children(school, school.oak) == ["Ben Marsh"]
   })
 }
 

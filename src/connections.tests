@@ -1,4 +1,5 @@
 import calls { Edit, Seen }
+import json
 import test_tabs { css }
 import server/scenarios { anonymous, checkpoint, kill, move_clock, start, wait }
 import server/two_worlds
@@ -199,6 +200,48 @@ test "a place that was given up and taken again only goes on counting once it's 
     if has_begun_again { move_clock(24h * 7) }
     school.ann.declares("Marsh")
     expect load_of(school.ann) == if has_begun_again { 1 } else { 0 }
+  })
+}
+
+test "all who met the children are reported to have sat, but only a place that was kept counts"
+    with test_tabs {
+  play(() => {
+    school = scene.quiet_school()
+    School { registrar, ann, di, ed, .. } = school
+    ann.takes(school.oak, :chair)
+    di.takes(school.oak, :observer)
+    move_clock(24h)
+    registrar.send(Server.places.record_stand_in(ed.id, school.oak.id))
+    put_off_oak(school)
+    oak = registrar.send(Server.timetable.one(school.oak.id)).sitting
+    di.client.send(Server.places.move(di.id, oak.id, Seen.of(oak), :interviewer))
+    ed.takes(oak, :observer)
+    kill()
+    start([])
+
+    for teacher in [ann, di, ed] { teacher.declares("Marsh") }
+    expect [ann, di, ed].map(teacher => load_of(teacher)) == [1, 0, 0]
+    expect registrar.open_tab("/declarations").texts(css("article p"))
+      == ["observer", "subject interviewer", "chair"].map(
+        duty => "Oak: Their place as {duty} was released. They had already sat on this panel."
+      )
+  })
+}
+
+// The page's field stops at 500, so this calls the server as a script would.
+test "a note may have 500 characters, however many bytes they take" {
+  play(() => {
+    school = scene.quiet_school()
+    (registrar, ann) = (school.registrar, school.ann)
+    [marsh] = registrar.send(Server.applicants.families()) else never
+    too_long = json.fill(`{"family_id": ?, "note": ?}`, marsh.id, "é".repeat(501))
+    expect ann.client.with_header("idempotency-key", "the-long-note")
+      .post("/_calls/connections/declare", too_long)
+      .contains("Keep the note to 500 characters.")
+    expect registrar.send(Server.alerts.declarations()).is_empty()
+
+    ann.client.send(ann.declaring("Marsh", note: "é".repeat(500)))
+    expect registrar.send(Server.alerts.declarations()).map(it => it.note) == ["é".repeat(500)]
   })
 }
 

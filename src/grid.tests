@@ -138,6 +138,41 @@ test "the registrar fills, changes, moves and releases a place from the keyboard
   })
 }
 
+test "Undo is refused if the group's appeals are short" with test_tabs {
+  play(() => {
+    school = scene.quiet_school()
+    school.ed.takes(school.oak, :observer)
+    for senior in [school.ann, school.bo, school.cy] { senior.declares("Marsh") }
+    tab = school.registrar.open_tab("/grid")
+    tab.press_in(square("Ed, Oak"), "x")
+    tab.click("Undo")
+    expect tab.is_visible(
+      "That would leave too few uninvolved colleagues to hear this group's appeals."
+    )
+    expect school.ed.places().is_empty()
+  })
+}
+
+test "the grid lists its keys, and says when a search or N finds nobody" with test_tabs {
+  play(() => {
+    school = scene.quiet_school()
+    for panel in [school.oak, school.yew, school.elm] { school.di.takes(panel, :observer) }
+    tab = school.registrar.open_tab("/grid")
+    tab.press("?")
+    expect tab.texts(css("dialog h2")) == ["The grid's keys"]
+    expect tab.count(css("dialog dt")) == 8
+    tab.click("Close")
+
+    tab.type("Find staff", "zz")
+    wait(1s)
+    expect tab.is_visible("Nobody has that name or subject.")
+    tab.type("Find staff", "Di")
+    wait(1s)
+    for key in ["enter", "n"] { tab.press(key) }
+    expect tab.is_visible("Nobody here can fill an empty place.")
+  })
+}
+
 test "if the cursor's panel or person goes, keys change nothing until she chooses another cell"
     with test_tabs {
   play(() => {
@@ -220,6 +255,22 @@ test "a stand-in is free on their panel's new date, unless they're recorded agai
     expect tab.attribute(css("td.engaged"), "aria-label") == "Ann, Ash: Free for appeals"
     tab.press("right")
     expect tab.is_visible("Ann is standing in on another panel at this time.")
+  })
+}
+
+test "a stand-in's own cell is shaded for a place at that time, but not for more standing in"
+    with test_tabs {
+  play(() => {
+    school = scene.misspelt_school()
+    School { registrar, di, ed, oak, elm, .. } = school
+    ed.takes(elm, :observer)
+    move_clock(25h)
+    for (stand_in, panel) in [(di, oak), (di, elm), (ed, oak)] {
+      registrar.send(Server.places.record_stand_in(stand_in.id, panel.id))
+    }
+
+    expect registrar.open_tab("/grid").attribute(css("td.engaged"), "aria-label")
+      == "Ed, Oak: Has sat, so barred"
   })
 }
 

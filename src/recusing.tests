@@ -62,6 +62,7 @@ test "a stand-in on the child's panel loses their seats there, for good" with te
       "Ben Marsh's appeal: Their seat as colleague was emptied.",
       "Ada Okafor's appeal: Their seat as colleague was emptied.",
     ]
+    expect registrar.open_tab("/declarations").is_visible("Dismiss Di, Oak")
   })
 }
 

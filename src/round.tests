@@ -135,6 +135,20 @@ test "an invented teacher who clears the round herself stays that time, off the 
   })
 }
 
+test "loading the sample again doesn't put her back on the roster" with test_tabs {
+  play(() => {
+    registrar = signed_in("registrar")
+    registrar.send(Server.round.load_sample())
+    registrar.send(Server.people.set_role(listed(registrar, "Helen Ashworth").id, :registrar))
+    clear_round(sample_teacher(:ashworth))
+    registrar.send(Server.round.load_sample())
+    tab = registrar.open_tab("/grid")
+    names = tab.texts(css("tbody .name"))
+    expect names.size == 13 and not names.has("Helen Ashworth")
+    expect tab.is_visible("13 places to fill")
+  })
+}
+
 // What the registrar may have done with one of the sample's teachers, in this order.
 data Treatment {
   teacher: sample.Teacher,
