@@ -97,7 +97,7 @@ The tests also compare the server with a plain model of the brief, on generated 
 
 ## Finding your way
 
-Start at src/state.stet, which has the saved data and names its parts. Of those, seating.stet, reserve.stet, declaring.stet and merging.stet make the decisions about places, lodging.stet, appointing.stet and recusing.stet those about appeals, and access.stet says who may see what. src/applicants.stet adds, moves and removes children. src/routes.stet lists the files that the screens in site/src/ call. brief.stet, outcomes.stet and promises.stet state what's proved, apart from the code, and privacy.stet proves that declarations and appeals stay hidden.
+Start at src/state.stet, which has the saved data and names its parts. Of those, placing.stet, reserve.stet, declaring.stet and merging.stet make the decisions about places, lodging.stet, appointing.stet and recusing.stet those about appeals, and access.stet says who may see what. src/applicants.stet adds, moves and removes children. src/routes.stet lists the files that the screens in site/src/ call. brief.stet, outcomes.stet and promises.stet state what's proved, apart from the code, and privacy.stet proves that declarations and appeals stay hidden.
 
 The lists are Stet's extra/data_table. The grid uses its search and its rules for moving among cells, but draws its own markup, since extra/data_table/grid has no slots for column headings or a footer, and takes typed letters as edits. The pane beside the grid has a fixed width, so it needs no divider. A child's Move opens a dialog with a button for each panel, as a teacher's does. A menu would close before a refusal came. A combobox has one handler for all its options, and here each row has to notice a change to its own panel.
 

@@ -1,11 +1,15 @@
 // How someone stands toward one panel and its appeals.
+import json { Json }
 import ./duty { Duty }
 
-pub type Standing = seated(Duty) | sat | knows_family | off_roster | reserve | last_reserve
+pub type Standing = placed(Duty) | sat | knows_family | off_roster | reserve | last_reserve
+
+// A tab that was opened before a deploy knows this case by its earlier name.
+pub Standing is Json { placed as "seated" }
 
 pub fn Standing.label(self) -> Text {
   match self {
-    :seated(duty) => duty.label
+    :placed(duty) => duty.label
     :sat => "Has sat, so barred"
     :knows_family => "Knows a family"
     :off_roster => "Off the roster"

@@ -71,9 +71,9 @@ spec fn State.places_counted(self, id: Str) -> Int { @places_held(id) + @places_
 
 spec fn State.places_spent(self, id: Str) -> Int { @spent_places.row(id) else 0 }
 
-spec fn State.places_held(self, id: Str) -> Int { @panels_seating(id).size }
+spec fn State.places_held(self, id: Str) -> Int { @panels_held(id).size }
 
-spec fn State.panels_seating(self, id: Str) -> [Int] {
+spec fn State.panels_held(self, id: Str) -> [Int] {
   claim result.all_distinct(key => key)
   claim every key: Int {
     result.has(key) == (@panels.row(key) is some(panel) and holds_place(id, panel))

@@ -40,7 +40,7 @@ fn family_rows(user: User, db: State) -> List<FamilyRow> {
       parents: family.parents,
       children: children.join(", "),
       my_note,
-      my_panels: panels.filter(panel => panel.seats(user.id)).map(panel => Text(panel.name)),
+      my_panels: panels.filter(panel => panel.has_holder(user.id)).map(panel => Text(panel.name)),
       my_appeals: panels.flat_map(panel => {
         panel.applicants
           .filter(child => child.family_id == id and heard.has(child.id))

@@ -99,7 +99,7 @@ fn State.step_aside(edit self, id: Str, family_id: Int, now: Moment) -> List<Eff
     invariant @has_only_released(id, old self, now)
     invariant every i in 0..done {
       if @panels.row(panel_ids[i]) is some(left) and left.interviews(family_id) {
-        not left.seats(id)
+        not left.has_holder(id)
       }
     }
 

@@ -91,13 +91,13 @@ fn cell(
   Cell {
     standing: standing(id, surveyed, knows_family: not known_families.is_empty()),
     known_families,
-    is_engaged: not panel.seats(id)
+    is_engaged: not panel.has_holder(id)
       and (person.is_busy_during(panel.span)
         or db.has_place_during(id, panel.span)
         or db.has_seat_during(id, panel.span)
         or (not is_stand_in and db.stands_in_during(id, panel.span))),
     is_stand_in,
-    offers: if panel.seats(id) {
+    offers: if panel.has_holder(id) {
       // For someone who is on the panel already, another of its places would be a move.
       offers(registrar, db.without_place(id, surveyed.id, now), id, surveyed.id, now)
     } else {
@@ -108,7 +108,7 @@ fn cell(
 
 fn standing(id: Str, surveyed: Surveyed, knows_family: Bool) -> Standing {
   Surveyed { panel, reserve, .. } = surveyed
-  if panel.duty_of(id) is some(duty) { return :seated(duty) }
+  if panel.duty_of(id) is some(duty) { return :placed(duty) }
   if panel.involves(id) { return :sat }
   if knows_family { return :knows_family }
   if not reserve.chairs.has(id) and not reserve.others.has(id) { return :off_roster }

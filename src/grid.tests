@@ -30,7 +30,7 @@ test "the grid offers a place just when the server would give it" {
     var given = 0
     for row in grid.rows {
       for i, Column { sitting, .. } in grid.columns {
-        if row.cells[i].standing is :seated(_) { continue }
+        if row.cells[i].standing is :placed(_) { continue }
         for duty in Duty.all {
           is_offered = row.cells[i].offers.has(Offer { duty, obstacle: none })
           reply = registrar.post_call(Server.places.sign_up(row.id, calls.Seen.of(sitting), duty))

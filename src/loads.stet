@@ -8,8 +8,8 @@ pub fn State.load(self, id: Str) -> Int {
   held = @panels_of(id)
 
   // Each list has all of the other's items, and none twice, so they're the same size.
-  proof pigeonhole(held, key => key, @panels_seating(id))
-  proof pigeonhole(@panels_seating(id), key => key, held)
+  proof pigeonhole(held, key => key, @panels_held(id))
+  proof pigeonhole(@panels_held(id), key => key, held)
   held.size + (@spent_places.get(id) else 0)
 }
 
@@ -73,7 +73,8 @@ spec fn State.load_grows_only_by_joining(self, id: Str, panel_id: Int, before: S
 }
 
 spec fn State.has_joined(self, id: Str, panel_id: Int, before: State) -> Bool {
-  @panels.row(panel_id)?.seats(id) == true and before.panels.row(panel_id)?.seats(id) != true
+  @panels.row(panel_id)?.has_holder(id) == true
+    and before.panels.row(panel_id)?.has_holder(id) != true
 }
 
 proof fn one_panel_changed(before: State, after: State, panel_id: Int, id: Text) {
@@ -81,9 +82,9 @@ proof fn one_panel_changed(before: State, after: State, panel_id: Int, id: Text)
   claim after.load_grows_only_by_joining(id, panel_id, before)
 
   if after.has_joined(id, panel_id, before) {
-    pigeonhole(after.panels_seating(id), key => key, before.panels_seating(id) + [panel_id])
+    pigeonhole(after.panels_held(id), key => key, before.panels_held(id) + [panel_id])
   } else {
-    pigeonhole(after.panels_seating(id), key => key, before.panels_seating(id))
+    pigeonhole(after.panels_held(id), key => key, before.panels_held(id))
   }
 }
 
@@ -114,7 +115,7 @@ proof fn one_place_released(
   claim after.has_lost_only(other, id, panel_id, before, now)
 
   lost = if other == id and before.panels_sat(id, now).has(panel_id) { [panel_id] } else { [] }
-  pigeonhole(after.panels_seating(other) + lost, key => key, before.panels_seating(other))
+  pigeonhole(after.panels_held(other) + lost, key => key, before.panels_held(other))
   pigeonhole(after.panels_sat(other, now) + lost, key => key, before.panels_sat(other, now))
   pigeonhole(before.panels_sat(other, now), key => key, after.panels_sat(other, now) + lost)
 }

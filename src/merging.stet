@@ -38,16 +38,16 @@ pub fn State.merge_families(edit self, registrar: Registrar, from: Int, into: In
   // This comes first so that the alerts have the spelling that stays.
   @families.put(from, @families.get(into) else never)
   @merge_declarations(registrar, from, into, now)
-  spec unseated = self
+  spec released = self
   @move_children(from, into)
   @retire_family(from, into)
   prove every id: Text {
-    @places_held(id) <= unseated.places_held(id)
-      and @places_used(id, now) == unseated.places_used(id, now)
+    @places_held(id) <= released.places_held(id)
+      and @places_used(id, now) == released.places_used(id, now)
   } by {
-    pigeonhole(@panels_seating(id), key => key, unseated.panels_seating(id))
-    pigeonhole(@panels_sat(id, now), key => key, unseated.panels_sat(id, now))
-    pigeonhole(unseated.panels_sat(id, now), key => key, @panels_sat(id, now))
+    pigeonhole(@panels_held(id), key => key, released.panels_held(id))
+    pigeonhole(@panels_sat(id, now), key => key, released.panels_sat(id, now))
+    pigeonhole(released.panels_sat(id, now), key => key, @panels_sat(id, now))
   }
 
   prove @has_merged(from, into, old self, now)
@@ -61,7 +61,7 @@ pub fn State.merge_families(edit self, registrar: Registrar, from: Int, into: In
 fn State.merge_declarations(edit self, registrar: Registrar, from: Int, into: Int, now: Moment) {
   proved require from != into
   claim @has_merged_declarations(from, into, old self)
-  claim @has_only_unseated(from, into, old self, now)
+  claim @has_only_released_declarers(from, into, old self, now)
   claim @has_merged_seats(from, into, old self)
   claim every id: Text {
     if (old self).has_declared_either(id, from, into) {
@@ -72,7 +72,7 @@ fn State.merge_declarations(edit self, registrar: Registrar, from: Int, into: In
   before = copy self
   declarers = @connections(registrar).filter(key => key.1 == from or key.1 == into)
   for done, (id, _) in declarers {
-    invariant @has_only_unseated(from, into, before, now)
+    invariant @has_only_released_declarers(from, into, before, now)
     invariant @has_only_recused(from, into, before)
     invariant @differs_only_in_declarations_of(from, into, before)
     invariant every i in 0..done {
@@ -85,11 +85,11 @@ fn State.merge_declarations(edit self, registrar: Registrar, from: Int, into: In
 
     spec at_start = self
     @declare(id, from, "", now)
-    proof unseating_adds_up(before, at_start, self, from, into, id, from, now)
+    proof releasing_adds_up(before, at_start, self, from, into, id, from, now)
     proof recusing_adds_up(before, at_start, self, from, into, id, from, now)
     spec halfway = self
     @declare(id, into, "", now)
-    proof unseating_adds_up(before, halfway, self, from, into, id, into, now)
+    proof releasing_adds_up(before, halfway, self, from, into, id, into, now)
     proof recusing_adds_up(before, halfway, self, from, into, id, into, now)
   }
 

@@ -14,7 +14,13 @@ spec fn State.has_only_added(self, before: State) -> Bool {
 }
 
 // Some of those who must leave a panel have been released, and nobody else.
-spec fn State.has_only_unseated(self, from: Int, into: Int, before: State, now: Moment) -> Bool {
+spec fn State.has_only_released_declarers(
+  self,
+  from: Int,
+  into: Int,
+  before: State,
+  now: Moment,
+) -> Bool {
   identical(self, State {
     ..before,
     panels: @panels,
@@ -40,7 +46,7 @@ spec fn State.has_only_unseated(self, from: Int, into: Int, before: State, now: 
 }
 
 // That stays true when one of those people declares either family.
-proof fn unseating_adds_up(
+proof fn releasing_adds_up(
   before: State,
   was: State,
   after: State,
@@ -50,12 +56,12 @@ proof fn unseating_adds_up(
   family_id: Int,
   now: Moment,
 ) {
-  require was.has_only_unseated(from, into, before, now)
+  require was.has_only_released_declarers(from, into, before, now)
   require before.has_declared_either(id, from, into) and (family_id == from or family_id == into)
   require after.has_stepped_aside(id, family_id, was, now)
   require after.has_only_added(was) and after.keeps_places_used(was, now)
   require every other: Text { after.places_counted(other) <= was.places_counted(other) }
-  claim after.has_only_unseated(from, into, before, now)
+  claim after.has_only_released_declarers(from, into, before, now)
 }
 
 // The same for seats: some of those who must lose one have, and nobody else.
@@ -91,7 +97,7 @@ proof fn recusing_adds_up(
   family_id: Int,
   now: Moment,
 ) {
-  require was.has_only_unseated(from, into, before, now)
+  require was.has_only_released_declarers(from, into, before, now)
     and was.has_only_recused(from, into, before)
   require before.has_declared_either(id, from, into) and (family_id == from or family_id == into)
   require after.has_left_appeals(id, :of_family(family_id), was)

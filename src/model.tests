@@ -52,16 +52,16 @@ pub data Person {
 }
 
 pub data Plan { time: Time, children: List<Child>, is_maths: Bool = true }
-pub data Seat { who: Who, group: Group, duty: Duty }
+pub data Place { who: Who, group: Group, duty: Duty }
 
 pub data Case { child: Child, time: Time }
-pub data Post { who: Who, child: Child, seat: AppealSeat }  // a seat on an appeal
+pub data Seat { who: Who, child: Child, role: AppealSeat }
 
-pub type AppealStep = lodge(Case) | move(Case) | withdraw(Child) | appoint(Post) | empty(Post)
+pub type AppealStep = lodge(Case) | move(Case) | withdraw(Child) | appoint(Seat) | empty(Seat)
 
 pub type Step =
-  | sign_up(Seat)
-  | move(from: Group, to: Seat)
+  | sign_up(Place)
+  | move(from: Group, to: Place)
   | give_up(Who, Group)
   | declare(Who, Kin)
   | mark_busy(Who, Time)
@@ -87,7 +87,7 @@ pub data Loss { group: Group, released: Duty?, had_sat: Bool, shortage: Shortage
 pub data Word { who: Who, kin: Kin, note: Text }
 
 // `kin` is none for a stand-in.
-pub data Warning { who: Who, kin: Kin?, losses: List<Loss>, posts: List<Post> }
+pub data Warning { who: Who, kin: Kin?, losses: List<Loss>, seats: List<Seat> }
 
 // This begins as the school in scene.tests, with one more panel, Ash, which starts as Oak ends.
 pub data Model {
@@ -102,9 +102,9 @@ pub data Model {
     Plan { time: :next_day, children: [:obi] },
   ],
   hour: Int = 24 + 9,
-  seats: List<Seat> = [],
+  places: List<Place> = [],
   met: List<(Who, Group)> = [],  // Nothing ever leaves this list.
-  sat_in: List<Seat> = [],  // the places that have been held ever since their holders sat in them
+  sat_in: List<Place> = [],  // the places that have been held ever since their holders sat in them
   spent: List<Who> = [],  // once for each place that they sat in, and lost by declaring
   standing_in: List<(Who, Group)> = [],
   known: List<Word> = [],         // oldest first
@@ -112,7 +112,7 @@ pub data Model {
   busy: List<(Who, Time)> = [],
   alerts: List<Warning> = [],
   cases: List<Case> = [],
-  posts: List<Post> = [],
+  seats: List<Seat> = [],
 }
 
 pub fn Model.person(self, who: Who) -> Person { @people[Int(who)] }
@@ -120,15 +120,15 @@ pub fn Model.plan(self, group: Group) -> Plan { @plans[Int(group)] }
 pub fn Model.family(self, kin: Kin) -> Kin { @families[Int(kin)] }
 pub fn Model.has_begun(self, group: Group) -> Bool { @hour >= @plan(group).time.starts() }
 pub fn Model.has_sat(self, group: Group) -> Bool { @met.any(it => it.1 == group) }
-pub fn Model.held(self, who: Who) -> Int { @seats.count(seat => seat.who == who) }
+pub fn Model.held(self, who: Who) -> Int { @places.count(place => place.who == who) }
 pub fn Model.load(self, who: Who) -> Int { @held(who) + @spent.count(it => it == who) }
 
 pub fn Model.duty(self, who: Who, group: Group) -> Duty? {
-  @seats.first_where(seat => seat.who == who and seat.group == group)?.duty
+  @places.first_where(place => place.who == who and place.group == group)?.duty
 }
 
 pub fn Model.holder(self, group: Group, duty: Duty) -> Who? {
-  @seats.first_where(seat => seat.group == group and seat.duty == duty)?.who
+  @places.first_where(place => place.group == group and place.duty == duty)?.who
 }
 
 pub fn Model.knows(self, who: Who, group: Group) -> Bool {
@@ -163,13 +163,13 @@ pub fn Model.shortage(self, group: Group) -> Shortage? {
 }
 
 // Whether a place that's held keeps every rule.
-fn Model.is_fair(self, seat: Seat) -> Bool {
-  Seat { who, group, duty } = seat
+fn Model.is_fair(self, place: Place) -> Bool {
+  Place { who, group, duty } = place
   (person, plan) = (@person(who), @plan(group))
   is_qualified = person.is_on_roster
     and (duty != :chair or person.is_senior)
     and (duty != :interviewer or person.teaches_maths == plan.is_maths)
-  is_free = @seats.count(other => other.who == who and @plan(other.group).time.meets(plan.time))
+  is_free = @places.count(other => other.who == who and @plan(other.group).time.meets(plan.time))
       == 1
     and not @busy.any(((other, busy)) => other == who and busy.meets(plan.time))
     and @hearings_during(who, plan.time) == 0
@@ -185,22 +185,22 @@ fn Model.stands_in_during(self, who: Who, time: Time) -> Bool {
 }
 
 // This tests all but the reserve, which a teacher isn't warned of.
-pub fn Model.with_offered_seat(take self, seat: Seat) -> Model? {
-  if @has_begun(seat.group) or @holder(seat.group, seat.duty) is not none { return none }
-  if @stands_in_during(seat.who, @plan(seat.group).time) { return none }
-  @seats.push(seat)
-  if @is_fair(seat) { self } else { none }
+pub fn Model.with_offered_place(take self, place: Place) -> Model? {
+  if @has_begun(place.group) or @holder(place.group, place.duty) is not none { return none }
+  if @stands_in_during(place.who, @plan(place.group).time) { return none }
+  @places.push(place)
+  if @is_fair(place) { self } else { none }
 }
 
-pub fn Model.with_seat(take self, seat: Seat) -> Model? {
-  seated = try @with_offered_seat(seat)
-  if seated.shortage(seat.group) is none { seated } else { none }
+pub fn Model.with_place(take self, place: Place) -> Model? {
+  placed = try @with_offered_place(place)
+  if placed.shortage(place.group) is none { placed } else { none }
 }
 
-pub fn Model.without_seat(take self, who: Who, group: Group) -> Model? {
+pub fn Model.without_place(take self, who: Who, group: Group) -> Model? {
   if @has_begun(group) or @duty(who, group) is none { return none }
-  @seats.retain(seat => seat.who != who or seat.group != group)
-  @sat_in = @sat_in.filter(seat => @seats.has(seat))
+  @places.retain(place => place.who != who or place.group != group)
+  @sat_in = @sat_in.filter(place => @places.has(place))
   self
 }
 
@@ -218,14 +218,14 @@ fn Model.declare(edit self, who: Who, kin: Kin, note: Str, shown_as: Kin) {
     })
     .filter(loss => loss.released is not none or loss.had_sat or loss.shortage is not none)
 
-  posts = @take_posts(@posts.filter(post => post.who == who and @family(post.child.kin) == kin))
-  if not losses.is_empty() or not posts.is_empty() {
-    @alerts.push(Warning { who, kin: shown_as, losses, posts })
+  seats = @take_seats(@seats.filter(seat => seat.who == who and @family(seat.child.kin) == kin))
+  if not losses.is_empty() or not seats.is_empty() {
+    @alerts.push(Warning { who, kin: shown_as, losses, seats })
   }
 
-  released = @seats.filter(seat => seat.who == who and groups.has(seat.group))
-  @spent += released.filter(seat => @sat_in.has(seat)).map(_ => who)
-  @seats.retain(seat => not released.has(seat))
+  released = @places.filter(place => place.who == who and groups.has(place.group))
+  @spent += released.filter(place => @sat_in.has(place)).map(_ => who)
+  @places.retain(place => not released.has(place))
 }
 
 // Returns false if the families have a first name in common.
@@ -251,8 +251,8 @@ fn Model.merge(edit self, from: Kin, into: Kin) -> Bool {
 fn Model.pass_time(edit self) {
   next = Time.all.first_where(time => @hour < time.starts() < Time.last.starts()) else return
   @hour = next.starts()
-  sitting = @seats.filter(seat => @has_begun(seat.group))
-  @met += sitting.map(seat => (seat.who, seat.group))
+  sitting = @places.filter(place => @has_begun(place.group))
+  @met += sitting.map(place => (place.who, place.group))
   @sat_in += sitting
 }
 
@@ -270,9 +270,9 @@ pub const new_plan: Plan = Plan { time: :last, children: [] }
 // Returns none if the step should be refused.
 pub fn Model.after(take self, step: Step) -> Model? {
   match step {
-    :sign_up(seat) => return @with_seat(seat)
-    :move(from, to) => return (try @without_seat(to.who, from)).with_seat(to)
-    :give_up(who, group) => return @without_seat(who, group)
+    :sign_up(place) => return @with_place(place)
+    :move(from, to) => return (try @without_place(to.who, from)).with_place(to)
+    :give_up(who, group) => return @without_place(who, group)
     :declare(who, kin) => @declare(who, @family(kin), kin.name, @family(kin))
     :mark_busy(_, time) if time.ends() <= @hour => return none
     :mark_busy(who, time) => @busy.push((who, time))
@@ -285,15 +285,15 @@ pub fn Model.after(take self, step: Step) -> Model? {
     :stand_in(who, group) => {
       @met.push((who, group))
       if @has_begun(group) { @standing_in.push((who, group)) }
-      posts = @take_posts(@posts.filter(it => it.who == who and @group_of(it.child) == group))
-      if not posts.is_empty() { @alerts.push(Warning { who, kin: none, losses: [], posts }) }
+      seats = @take_seats(@seats.filter(it => it.who == who and @group_of(it.child) == group))
+      if not seats.is_empty() { @alerts.push(Warning { who, kin: none, losses: [], seats }) }
     }
     :dismiss_oldest_alert => if not @alerts.is_empty() { @alerts.remove(0) }
     :pass_time => @pass_time()
     :edit_person(who, change) => @people[Int(who)] = @person(who).after(change)
     :disable_and_enable(who) => {
-      @seats = @seats.filter(seat => seat.who != who or @has_begun(seat.group))
-      @posts = @posts.filter(post => post.who != who or @is_heard(post.child))
+      @places = @places.filter(place => place.who != who or @has_begun(place.group))
+      @seats = @seats.filter(seat => seat.who != who or @is_heard(seat.child))
       @people[Int(who)].is_on_roster = false
     }
     :reschedule(group, time) if time != @plan(group).time and time.starts() <= @hour => return none
@@ -303,12 +303,12 @@ pub fn Model.after(take self, step: Step) -> Model? {
       if @cases.any(case => @group_of(case.child) == group) { return none }
       @standing_in.retain(it => it.1 != group)
       @plans[Int(group)].time = time
-      absent = @seats.filter(seat => {
-        seat.group == group and (not @is_fair(seat) or @stands_in_during(seat.who, time))
+      absent = @places.filter(place => {
+        place.group == group and (not @is_fair(place) or @stands_in_during(place.who, time))
       })
 
       if not had_begun and not absent.is_empty() { return none }
-      @seats.retain(seat => not absent.has(seat))
+      @places.retain(place => not absent.has(place))
     }
     :switch_subject(group) => @plans[Int(group)].is_maths = not @plan(group).is_maths
     :add_child(group, child) => {
@@ -327,7 +327,7 @@ pub fn Model.after(take self, step: Step) -> Model? {
       @plans[Int(group)].children.remove(0)
     }
     :delete_and_add_again(group) => {
-      @seats.retain(seat => seat.group != group)
+      @places.retain(place => place.group != group)
       @plans[Int(group)] = new_plan
     }
     :correct_family(from, to) if @family(from) == @family(to) => {}
@@ -335,10 +335,10 @@ pub fn Model.after(take self, step: Step) -> Model? {
     :appeal(appeal_step) => return @after_appeal_step(appeal_step)
   }
 
-  @sat_in = @sat_in.filter(seat => @seats.has(seat))
-  if not @posts.all(post => @may_keep(post)) { return none }
+  @sat_in = @sat_in.filter(place => @places.has(place))
+  if not @seats.all(seat => @may_keep(seat)) { return none }
   are_within_caps = Who.all.all(who => @load(who) <= @person(who).cap)
-  if are_within_caps and @seats.all(seat => @is_fair(seat)) { self } else { none }
+  if are_within_caps and @places.all(place => @is_fair(place)) { self } else { none }
 }
 
 // ## Appeals
@@ -355,8 +355,8 @@ pub fn Model.is_heard(self, child: Child) -> Bool {
   @hearing(child) is some(time) and @hour >= time.starts()
 }
 
-pub fn Model.member(self, child: Child, seat: AppealSeat) -> Who? {
-  @posts.first_where(post => post.child == child and post.seat == seat)?.who
+pub fn Model.member(self, child: Child, role: AppealSeat) -> Who? {
+  @seats.first_where(seat => seat.child == child and seat.role == role)?.who
 }
 
 pub fn Model.may_appeal(self, child: Child) -> Bool {
@@ -367,49 +367,49 @@ pub fn Model.may_appeal(self, child: Child) -> Bool {
 }
 
 fn Model.hearings_during(self, who: Who, time: Time) -> Int {
-  @posts.count(post => post.who == who and @hearing(post.child)?.meets(time) == true)
+  @seats.count(seat => seat.who == who and @hearing(seat.child)?.meets(time) == true)
 }
 
-fn Model.take_posts(edit self, take lost: List<Post>) -> List<Post> {
-  @posts.retain(post => not lost.has(post))
-  lost.sorted_by(post => Int(post.child))
+fn Model.take_seats(edit self, take lost: List<Seat>) -> List<Seat> {
+  @seats.retain(seat => not lost.has(seat))
+  lost.sorted_by(seat => Int(seat.child))
 }
 
 fn Model.is_impartial(self, who: Who, child: Child) -> Bool {
   not @met.has((who, @group_of(child) else never)) and not @has_declared(who, @family(child.kin))
 }
 
-fn Model.is_fit_for(self, who: Who, seat: AppealSeat) -> Bool {
-  @person(who).is_on_roster and (seat != :chair or @person(who).is_senior)
+fn Model.is_fit_for(self, who: Who, role: AppealSeat) -> Bool {
+  @person(who).is_on_roster and (role != :chair or @person(who).is_senior)
 }
 
 // Whether a seat that's held keeps every rule.
-fn Model.may_keep(self, post: Post) -> Bool {
-  Post { who, child, seat } = post
+fn Model.may_keep(self, seat: Seat) -> Bool {
+  Seat { who, child, role } = seat
   time = @hearing(child) else never
-  (@is_fit_for(who, seat) or @is_heard(child))
+  (@is_fit_for(who, role) or @is_heard(child))
     and @is_impartial(who, child)
     and @hearings_during(who, time) == 1
-    and not @seats.any(place => place.who == who and @plan(place.group).time.meets(time))
+    and not @places.any(place => place.who == who and @plan(place.group).time.meets(time))
     and not @busy.any(((other, busy)) => other == who and busy.meets(time))
 }
 
-fn Model.may_take_up(self, post: Post) -> Bool {
-  @may_keep(post) and not @stands_in_during(post.who, @hearing(post.child) else never)
+fn Model.may_take_up(self, seat: Seat) -> Bool {
+  @may_keep(seat) and not @stands_in_during(seat.who, @hearing(seat.child) else never)
 }
 
-fn Model.would_qualify(self, post: Post) -> Bool {
-  Post { who, child, seat } = post
+fn Model.would_qualify(self, seat: Seat) -> Bool {
+  Seat { who, child, role } = seat
   chairs = Who.all.filter(other => @is_fit_for(other, :chair) and @is_impartial(other, child))
-  @is_fit_for(who, seat)
+  @is_fit_for(who, role)
     and @is_impartial(who, child)
-    and not @posts.any(other => other.who == who and other.child == child)
-    and not (seat == :colleague and @member(child, :chair) is none and chairs == [who])
+    and not @seats.any(other => other.who == who and other.child == child)
+    and not (role == :colleague and @member(child, :chair) is none and chairs == [who])
 }
 
-pub fn Model.suits_another_time(take self, child: Child, seat: AppealSeat) -> Bool {
-  if @is_heard(child) { @posts.retain(post => post.child != child) }
-  Who.all.any(who => @would_qualify(Post { who, child, seat }))
+pub fn Model.suits_another_time(take self, child: Child, role: AppealSeat) -> Bool {
+  if @is_heard(child) { @seats.retain(seat => seat.child != child) }
+  Who.all.any(who => @would_qualify(Seat { who, child, role }))
 }
 
 pub fn Model.after_appeal_step(take self, step: AppealStep) -> Model? {
@@ -421,22 +421,22 @@ pub fn Model.after_appeal_step(take self, step: AppealStep) -> Model? {
     :move(Case { child, time }) => {
       if time.starts() <= @hour { return none }
       if time == try @hearing(child) { return self }
-      if @is_heard(child) { @posts.retain(post => post.child != child) }
+      if @is_heard(child) { @seats.retain(seat => seat.child != child) }
       @cases = @cases.map(case => if case.child == child { Case { child, time } } else { case })
-      if not @posts.all(post => post.child != child or @may_take_up(post)) { return none }
+      if not @seats.all(seat => seat.child != child or @may_take_up(seat)) { return none }
     }
-    :withdraw(child) | :appoint(Post { child, .. }) | :empty(Post { child, .. })
+    :withdraw(child) | :appoint(Seat { child, .. }) | :empty(Seat { child, .. })
       if @hearing(child) is none or @is_heard(child) => return none
     :withdraw(child) => {
       @cases.retain(case => case.child != child)
-      @posts.retain(post => post.child != child)
+      @seats.retain(seat => seat.child != child)
     }
-    :appoint(post) => {
-      if @member(post.child, post.seat) is not none or not @would_qualify(post) { return none }
-      @posts.push(post)
-      if not @may_take_up(post) { return none }
+    :appoint(seat) => {
+      if @member(seat.child, seat.role) is not none or not @would_qualify(seat) { return none }
+      @seats.push(seat)
+      if not @may_take_up(seat) { return none }
     }
-    :empty(post) => @posts.remove(try @posts.find(post))
+    :empty(seat) => @seats.remove(try @seats.find(seat))
   }
 
   self
@@ -447,11 +447,11 @@ pub fn Model.after_appeal_step(take self, step: AppealStep) -> Model? {
 // A step that's drawn blindly is mostly refused, or does nothing. This points it at something that
 // it could change.
 pub fn Model.aim(self, step: Step, pick: u8) -> Step? {
-  seat = picked(@seats, pick)
+  place = picked(@places, pick)
   match step {
-    :move(_, to) => :move((try seat).group, Seat { ..to, who: (try seat).who })
-    :give_up(_, _) => :give_up((try seat).who, (try seat).group)
-    :declare(_, _) => :declare((try seat).who, (try @plan((try seat).group).children.first()).kin)
+    :move(_, to) => :move((try place).group, Place { ..to, who: (try place).who })
+    :give_up(_, _) => :give_up((try place).who, (try place).group)
+    :declare(_, _) => :declare((try place).who, (try @plan((try place).group).children.first()).kin)
     :strike_out(_, _) => picked(@known, pick).map(word => Step.strike_out(word.who, word.kin))
     :clear_busy(_, _) => picked(@busy, pick).map(((who, time)) => Step.clear_busy(who, time))
     :stand_in(who, _) =>
@@ -476,16 +476,16 @@ fn Model.aim_at_appeal(self, step: AppealStep, pick: u8) -> AppealStep? {
       :lodge(Case { ..case, child: try picked(Child.all.filter(it => @may_appeal(it)), pick) })
     :move(case) => :move(Case { ..case, child: try lodged })
     :withdraw(_) => :withdraw(try lodged)
-    :appoint(post) => :appoint(Post { ..post, child: try lodged })
-    :empty(_) => :empty(try picked(@posts, pick))
+    :appoint(seat) => :appoint(Seat { ..seat, child: try lodged })
+    :empty(_) => :empty(try picked(@seats, pick))
   }
 }
 
 // This points a step at someone who holds a seat on an appeal.
 pub fn Model.aim_at_member(self, step: Step, pick: u8) -> Step? {
-  Post { who, child, .. } = try picked(@posts, pick)
+  Seat { who, child, .. } = try picked(@seats, pick)
   match step {
-    :sign_up(seat) => :sign_up(Seat { ..seat, who })
+    :sign_up(place) => :sign_up(Place { ..place, who })
     :declare(_, _) => :declare(who, child.kin)
     :mark_busy(_, time) => :mark_busy(who, time)
     :stand_in(_, _) => :stand_in(who, try @group_of(child))

@@ -93,21 +93,23 @@ pub fn Panel.give_place(edit self, duty: Duty, id: Str) {
   proof filter_all(@earlier_holders, other => other != id)
 }
 
-pub fn Panel.seats(self, id: Str) -> Bool { @chair == id or @interviewer == id or @observer == id }
+pub fn Panel.has_holder(self, id: Str) -> Bool {
+  @chair == id or @interviewer == id or @observer == id
+}
 
-pub fn Panel.involves(self, id: Str) -> Bool { @seats(id) or @also_sat.has(id) }
+pub fn Panel.involves(self, id: Str) -> Bool { @has_holder(id) or @also_sat.has(id) }
 
 pub fn Panel.has_begun(self, now: Moment) -> Bool { now >= @span.starts }
 
 pub fn Panel.is_over(self, now: Moment) -> Bool { @has_sat(now) and now >= @span.ends }
 
 pub fn Panel.was_met_by(self, id: Str, now: Moment) -> Bool {
-  @also_sat.has(id) or (@seats(id) and @has_begun(now))
+  @also_sat.has(id) or (@has_holder(id) and @has_begun(now))
 }
 
 // Whether someone has sat in their place, and has held it ever since.
 pub fn Panel.has_sat_in_place(self, id: Str, now: Moment) -> Bool {
-  @seats(id) and (@has_begun(now) or @earlier_holders.has(id))
+  @has_holder(id) and (@has_begun(now) or @earlier_holders.has(id))
 }
 
 pub fn Panel.duty_of(self, id: Str) -> Duty? { Duty.all.first_where(duty => @holder(duty) == id) }
@@ -125,7 +127,7 @@ pub fn Panel.lists(self, child_id: Int) -> Bool { @applicants.any(child => child
 // Empties someone's place. Once the panel has begun they've met its applicants, so they stay
 // barred.
 pub fn Panel.release(edit self, id: Str, now: Moment) {
-  if @seats(id) and @has_begun(now) { @record_sitter(id) }
+  if @has_holder(id) and @has_begun(now) { @record_sitter(id) }
   if @chair == id { @chair = none }
   if @interviewer == id { @interviewer = none }
   if @observer == id { @observer = none }
@@ -150,7 +152,7 @@ pub fn Panel.record_holders(edit self) {
   }
 }
 
-pub fn Panel.seats_twice(self, id: Str) -> Bool {
+pub fn Panel.has_holder_twice(self, id: Str) -> Bool {
   (@chair == id and (@interviewer == id or @observer == id))
     or (@interviewer == id and @observer == id)
 }
@@ -170,7 +172,7 @@ pub fn Panel.has_sat(self, now: Moment) -> Bool {
 pub fn Panel.keeps_record_of(self, earlier: Panel, now: Moment) -> Bool {
   earlier.also_sat.all(id => @also_sat.has(id)) and Duty.all.all(duty => {
     id = earlier.holder(duty) else return true
-    not earlier.has_begun(now) or @also_sat.has(id) or (@has_begun(now) and @seats(id))
+    not earlier.has_begun(now) or @also_sat.has(id) or (@has_begun(now) and @has_holder(id))
   })
 }
 

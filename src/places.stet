@@ -182,7 +182,7 @@ pub fn check_as_shown(db: State, seen: Seen<Sitting>) {
 
 fn check_can_leave(db: State, acting: Acting, panel_id: Int, now: Moment) {
   panel = db.panel(panel_id)
-  if not panel.seats(acting.id) {
+  if not panel.has_holder(acting.id) {
     fail calls.invalid("That place on {panel.name} has already been released.")
   }
 

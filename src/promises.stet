@@ -36,7 +36,7 @@ spec fn State.nobody_is_unqualified(self, now: Moment) -> Bool {
 }
 
 spec fn State.has_nothing_else_on(self, id: Str, panel_id: Int, panel: Panel) -> Bool {
-  not panel.seats_twice(id)
+  not panel.has_holder_twice(id)
     and (if @colleagues.row(id) is some(person) {
       every busy in person.busy { are_apart(busy, panel.span) }
     })
@@ -197,8 +197,8 @@ pub proof fn moving_a_child_is_sound(
   claim after.has_grouped_soundly(before)
 
   prove every id: Text { after.places_held(id) == before.places_held(id) } by {
-    pigeonhole(after.panels_seating(id), key => key, before.panels_seating(id))
-    pigeonhole(before.panels_seating(id), key => key, after.panels_seating(id))
+    pigeonhole(after.panels_held(id), key => key, before.panels_held(id))
+    pigeonhole(before.panels_held(id), key => key, after.panels_held(id))
   }
 }
 
@@ -252,5 +252,5 @@ pub proof fn sitting_uses_up_the_cap(db: State, id: Str, now: Moment) {
   require db.nobody_is_over_cap()
   claim db.places_used(id, now) <= db.cap_of(id)
 
-  pigeonhole(db.panels_sat(id, now), key => key, db.panels_seating(id))
+  pigeonhole(db.panels_sat(id, now), key => key, db.panels_held(id))
 }

@@ -60,7 +60,7 @@ pub fn State.qualifies(self, id: Str, panel: Panel, duty: Duty) -> Bool {
 pub fn State.is_only_engagement(self, id: Str, panel_id: Int, panel: Panel) -> Bool {
   claim result == @has_nothing_else_on(id, panel_id, panel)
 
-  not panel.seats_twice(id)
+  not panel.has_holder_twice(id)
     and @colleagues.get(id)?.is_busy_during(panel.span) != true
     and @panels_of(id).all(
       other_id => other_id == panel_id or @panels.get(other_id)?.span.overlaps(panel.span) != true

@@ -13,7 +13,7 @@ part promises
 part recusing
 part reserve
 part rules
-part seating
+part placing
 part secrecy
 part soundness
 
@@ -41,7 +41,10 @@ pub data PanelIndexes { holder: store.Index<Text>, stand_in: store.Index<Text> }
 
 pub PanelIndexes is store.Indexes<Int, Panel> {
   fn add_keys(edit self, _id: Int, panel: Panel) {
-    claim every id: Text { @holder.has(id) == (old @holder.has(id) or panel.seats(id)) }
+    claim every id: Text {
+      @holder.has(id) == (old @holder.has(id) or panel.has_holder(id))
+    }
+
     claim every id: Text {
       @stand_in.has(id) == (old @stand_in.has(id) or panel.stand_ins.has(id))
     }

@@ -62,7 +62,7 @@ export mutation update(
     if succeeds
         and (old db.panels).row(id) is some(was)
         and db.panels.row(id) is some(saved)
-        and saved.seats(holder) {
+        and saved.has_holder(holder) {
       has_sat_in_place(holder, saved, tx.now) == has_sat_in_place(holder, was, tx.now)
     }
   }

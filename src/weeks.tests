@@ -17,7 +17,7 @@ import ./connections
 import ./grid { Cell, Grid }
 import ./main { play }
 import ./model {
-  AppealStep, Case, Child, Group, Kin, Loss, Model, PersonEdit, Plan, Post, Seat, Step, Time,
+  AppealStep, Case, Child, Group, Kin, Loss, Model, PersonEdit, Plan, Seat, Place, Step, Time,
   Warning, Who, Word,
 }
 import ./people
@@ -95,7 +95,8 @@ fn refusal_in(reply: Reply) -> Text? {
 // Returns the words of the refusal, if there is one.
 fn Week.send(edit self, step: Step, is_by_registrar: Bool) -> Text? {
   call = match step {
-    :sign_up(seat) => Server.places.sign_up(@id(seat.who), Seen.of(@sitting(seat.group)), seat.duty)
+    :sign_up(place) =>
+      Server.places.sign_up(@id(place.who), Seen.of(@sitting(place.group)), place.duty)
     :move(from, to) =>
       Server.places.move(@id(to.who), @sitting(from).id, Seen.of(@sitting(to.group)), to.duty)
     :give_up(who, group) => Server.places.give_up(@id(who), @sitting(group).id)
@@ -137,7 +138,7 @@ fn Week.send(edit self, step: Step, is_by_registrar: Bool) -> Text? {
   }
 
   sender: Who? = match step {
-    :sign_up(seat) | :move(_, seat) if not is_by_registrar => seat.who
+    :sign_up(place) | :move(_, place) if not is_by_registrar => place.who
     :give_up(who, _) if not is_by_registrar => who
     :declare(who, _) | :mark_busy(who, _) | :clear_busy(who, _) => who
     else => none
@@ -168,18 +169,18 @@ fn Week.send_appeal_step(edit self, step: AppealStep) -> Text? {
       @registrar.post_call(Server.appeals.move(was.id, Edit.of(was.booking, booking_at(case.time))))
     }
     :withdraw(child) => @registrar.post_call(Server.appeals.withdraw(Seen.of(@hearing(child))))
-    :appoint(Post { who, child, seat }) =>
-      @registrar.post_call(Server.appeals.appoint(@id(who), Seen.of(@hearing(child)), seat))
-    :empty(Post { who, child, seat }) =>
-      @registrar.post_call(Server.appeals.empty_seat(@id(who), @hearing(child).id, seat))
+    :appoint(Seat { who, child, role }) =>
+      @registrar.post_call(Server.appeals.appoint(@id(who), Seen.of(@hearing(child)), role))
+    :empty(Seat { who, child, role }) =>
+      @registrar.post_call(Server.appeals.empty_seat(@id(who), @hearing(child).id, role))
   }
 
   is_missing = match step {
     :lodge(case) => @model.group_of(case.child) is none
     :move(Case { child, .. })
       | :withdraw(child)
-      | :appoint(Post { child, .. })
-      | :empty(Post { child, .. }) => @model.hearing(child) is none
+      | :appoint(Seat { child, .. })
+      | :empty(Seat { child, .. }) => @model.hearing(child) is none
   }
 
   expect (reply.status() == 404) == is_missing
@@ -251,7 +252,7 @@ fn Week.play(edit self, step: Step, is_by_registrar: Bool = false) {
 // If a refusal says to release a place, then releasing those that can be released has to be enough.
 fn check_advice(words: Str, step: Step, model: Model) {
   if not words.contains("Release") and not words.contains("give it up") { return }
-  released = Model { ..model, seats: model.seats.filter(seat => model.has_begun(seat.group)) }
+  released = Model { ..model, places: model.places.filter(place => model.has_begun(place.group)) }
   expect (step, words, released.after(step) is not none) == (step, words, true)
 }
 
@@ -259,13 +260,13 @@ fn Week.compare_alerts(self) {
   shown = @registrar.send(Server.alerts.waiting()).map(alert => Warning {
     who: who_named(alert.declarer),
     kin: if alert.stood_in_on is none { kin_named(alert.surname) } else { none },
-    posts: alert.seats
-      .map(it => Post {
+    seats: alert.seats
+      .map(it => Seat {
         who: who_named(alert.declarer),
         child: @child_with(it.child_id),
-        seat: it.seat,
+        role: it.seat,
       })
-      .sorted_by(post => Int(post.child)),
+      .sorted_by(seat => Int(seat.child)),
     losses: alert.effects
       .map(it => Loss {
         group: group_named(it.panel_name),
@@ -297,7 +298,7 @@ fn Week.name_of(self, child: Child) -> Text {
 
 fn Week.compare_grid(self) {
   Grid { columns, rows, needs } = @registrar.send(Server.grid.whole())
-  short = @model.cases.filter(case => @model.posts.count(post => post.child == case.child) < 2)
+  short = @model.cases.filter(case => @model.seats.count(seat => seat.child == case.child) < 2)
   expect needs.size == short.size
   expect needs.count(need => need is :rehearing) == short.count(it => @model.is_heard(it.child))
   expect columns.size == Group.all.size
@@ -326,15 +327,15 @@ fn Week.compare_grid(self) {
 
 fn compare_cell(cell: Cell, model: Model, who: Who, group: Group) {
   if model.duty(who, group) is some(duty) {
-    expect cell.standing == :seated(duty)
+    expect cell.standing == :placed(duty)
   } else {
     expect (cell.standing is :sat) == model.met.has((who, group))
   }
 
   expect cell.known_families.is_empty() != model.knows(who, group)
-  freed = model.without_seat(who, group) else model
+  freed = model.without_place(who, group) else model
   expect cell.offers.filter(offer => offer.obstacle is none).map(offer => offer.duty)
-    == Duty.all.filter(duty => freed.with_seat(Seat { who, group, duty }) is not none)
+    == Duty.all.filter(duty => freed.with_place(Place { who, group, duty }) is not none)
 }
 
 fn Week.compare_appeals(self) {
@@ -351,17 +352,17 @@ fn Week.compare_appeals(self) {
   }
 }
 
-fn compare_filling(filling: Filling, model: Model, child: Child, seat: AppealSeat) {
-  if model.member(child, seat) is some(who) {
+fn compare_filling(filling: Filling, model: Model, child: Child, role: AppealSeat) {
+  if model.member(child, role) is some(who) {
     expect filling is :held(member) and who_named(member.name) == who
     return
   }
 
   offered =
-    Who.all.filter(who => model.after_appeal_step(:appoint(Post { who, child, seat })) is not none)
+    Who.all.filter(who => model.after_appeal_step(:appoint(Seat { who, child, role })) is not none)
   if not offered.is_empty() {
     expect filling is :open(members) and members.map(it => who_named(it.name)) == offered
-  } else if model.suits_another_time(child, seat) {
+  } else if model.suits_another_time(child, role) {
     expect filling is :wrong_time
   } else {
     expect filling is :nobody_qualifies
@@ -371,15 +372,17 @@ fn compare_filling(filling: Filling, model: Model, child: Child, seat: AppealSea
 fn Week.compare_board(self, who: Who) {
   mine = @staff[Int(who)].client.send(Server.board.mine())
   expect mine.seats.map(it => (it.hearing, it.seat)).sorted_by(it => it.0.id)
-    == @model.posts
+    == @model.seats
       .filter(it => it.who == who)
-      .map(it => (@hearing(it.child), it.seat))
+      .map(it => (@hearing(it.child), it.role))
       .sorted_by(it => it.0.id)
   expect mine.own.size == @model.held(who) and mine.load == @model.load(who)
   for place in mine.own {
     group = group_named(place.sitting.details.name)
     expect place.duty == @model.duty(who, group)
-    if not place.has_begun { @compare_destinations(Seat { who, group, duty: place.duty }) }
+    if not place.has_begun {
+      @compare_destinations(Place { who, group, duty: place.duty })
+    }
   }
 
   expect mine.coming.size == Group.all.count(group => not @model.has_begun(group))
@@ -388,34 +391,34 @@ fn Week.compare_board(self, who: Who) {
     for place in panel.places {
       expect place.holder.map(it => who_named(it)) == @model.holder(group, place.duty)
       expect (place.obstacle is none)
-        == (@model.with_offered_seat(Seat { who, group, duty: place.duty }) is not none)
+        == (@model.with_offered_place(Place { who, group, duty: place.duty }) is not none)
     }
   }
 }
 
-fn Week.compare_destinations(self, from: Seat) {
+fn Week.compare_destinations(self, from: Place) {
   asking = Server.places.destinations(@id(from.who), @sitting(from.group).id)
   listed = @staff[Int(from.who)].client.send(asking)
-  freed = @model.without_seat(from.who, from.group) else never
+  freed = @model.without_place(from.who, from.group) else never
   for group in Group.all {
     for duty in Duty.all {
-      to = Seat { who: from.who, group, duty }
+      to = Place { who: from.who, group, duty }
       expect listed.any(it => it.sitting == @sitting(group) and it.duties.has(duty))
-        == (to != from and freed.with_offered_seat(to) is not none)
+        == (to != from and freed.with_offered_place(to) is not none)
     }
   }
 }
 
 // `wish` is a sign-up that follows the step, to show what that has opened or closed.
-data Turn { step: Step, pick: u8?, wish: Seat, is_by_registrar: Bool }
+data Turn { step: Step, pick: u8?, wish: Place, is_by_registrar: Bool }
 
 // The rush of sign-ups gives the later steps some places to act on.
-test "the server agrees with a plain model of the brief" (rush: [Seat; 12], turns: [Turn; 24])
+test "the server agrees with a plain model of the brief" (rush: [Place; 12], turns: [Turn; 24])
     with scenarios {
   set_time_limit(10m)
   play(() => {
     var week = begin_week()
-    for seat in rush { week.play(:sign_up(seat)) }
+    for place in rush { week.play(:sign_up(place)) }
     for Turn { step, pick, wish, is_by_registrar } in turns {
       aimed = if pick is some(n) { week.model.aim(step, n) } else { none }
       week.play(aimed else step, is_by_registrar)
@@ -428,13 +431,13 @@ test "the server agrees with a plain model of the brief" (rush: [Seat; 12], turn
 
 // Among so many kinds of step, a child's move seldom meets a declaration or a panel that has sat.
 test "the server agrees with the model when children keep being moved" (
-  rush: [Seat; 8],
+  rush: [Place; 8],
   turns: [(Step, Who, Kin, Group, u8); 10],
 ) with scenarios {
   set_time_limit(10m)
   play(() => {
     var week = begin_week()
-    for seat in rush { week.play(:sign_up(seat)) }
+    for place in rush { week.play(:sign_up(place)) }
     for i, (step, who, kin, to, pick) in turns {
       if i % 3 == 0 { week.play(:declare(who, kin)) }
       if i == 6 { week.play(:pass_time) }
@@ -459,15 +462,15 @@ test "the server agrees with the model on loads once a panel has been put off" (
   set_time_limit(10m)
   play(() => {
     var week = begin_week()
-    for (who, duty) in rush { week.play(:sign_up(Seat { who, group: :oak, duty })) }
+    for (who, duty) in rush { week.play(:sign_up(Place { who, group: :oak, duty })) }
     week.play(:pass_time)
     week.play(:stand_in(turns[0].1, :oak))
     week.play(:reschedule(:oak, :late))
     for (step, who, duty, pick) in turns {
-      seat = Seat { who, group: :oak, duty }
+      place = Place { who, group: :oak, duty }
       match step {
-        :take_place => week.play(:sign_up(seat))
-        :change_place => week.play_aimed(:move(:oak, seat), pick)
+        :take_place => week.play(:sign_up(place))
+        :change_place => week.play_aimed(:move(:oak, place), pick)
         :leave => week.play_aimed(:give_up(who, :oak), pick)
         :stand_in => week.play(:stand_in(who, :oak))
         :put_off_again => week.play(:reschedule(:oak, :next_day))
@@ -486,21 +489,21 @@ test "the server agrees with the model on loads once a panel has been put off" (
 data AppealTurn {
   step: Step,
   appeal_step: AppealStep,
-  wishes: [Post; 2],
+  wishes: [Seat; 2],
   pick: u8,
   is_at_member: Bool,
 }
 
 // This week begins with Ada's and Ben's appeals lodged, for times that overlap Yew and each other.
 test "the server agrees with the model once there are appeals" (
-  rush: [Seat; 4],
+  rush: [Place; 4],
   turns: [AppealTurn; 16],
 ) with scenarios {
   set_time_limit(10m)
   play(() => {
     var week = begin_week()
-    week.play(:sign_up(Seat { who: :ann, group: :oak, duty: :chair }))
-    for seat in rush { week.play(:sign_up(seat)) }
+    week.play(:sign_up(Place { who: :ann, group: :oak, duty: :chair }))
+    for place in rush { week.play(:sign_up(place)) }
     for _ in 0..3 { week.play(:pass_time) }
     week.play(:appeal(:lodge(Case { child: :ada, time: :next_day })))
     week.play(:appeal(:lodge(Case { child: :ben, time: :long })))

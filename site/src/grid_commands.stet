@@ -10,16 +10,16 @@ import ../../src/places
 import ../../src/sitting { Sitting }
 import ./grid_cursor { Cursor, Spot }
 
-pub type Command = seat(Duty) | release | move | record_stand_in | next_candidate | search | help
+pub type Command = give(Duty) | release | move | record_stand_in | next_candidate | search | help
 
 pub const commands: List<shortcuts.Command<Command>> = [
-  shortcuts.Command { id: Command.seat(:chair), label: "Make them the chair", keys: "c" },
+  shortcuts.Command { id: Command.give(:chair), label: "Make them the chair", keys: "c" },
   shortcuts.Command {
-    id: Command.seat(:interviewer),
+    id: Command.give(:interviewer),
     label: "Make them the subject interviewer",
     keys: "s",
   },
-  shortcuts.Command { id: Command.seat(:observer), label: "Make them the observer", keys: "o" },
+  shortcuts.Command { id: Command.give(:observer), label: "Make them the observer", keys: "o" },
   shortcuts.Command { id: Command.move, label: "Move their place", keys: "m" },
   shortcuts.Command { id: Command.release, label: "Release their place", keys: "x" },
   shortcuts.Command {
@@ -36,7 +36,7 @@ fn as_shown(spot: Spot) -> Seen<Sitting> {
   Seen.of(spot.column.sitting)
 }
 
-pub type Change = seat(Duty) | release | put_back(Duty)
+pub type Change = give(Duty) | release | put_back(Duty)
 
 // The cell of each change that hasn't been answered, oldest first.
 var unanswered: List<Cursor> = []
@@ -59,11 +59,11 @@ action make_in_turn(change: Change, spot: Spot, is_outdated: Bool) {
   {
     standing = if is_outdated { await present_standing(spot) } else { some(spot.cell.standing) }
     match (change, standing) {
-      (:seat(duty), some(:seated(held))) => if duty != held {
+      (:give(duty), some(:placed(held))) => if duty != held {
         await Server.places.move(id, panel_id, as_shown(spot), duty)
       }
-      (:seat(duty) | :put_back(duty), _) => await Server.places.sign_up(id, as_shown(spot), duty)
-      (:release, some(:seated(held))) => {
+      (:give(duty) | :put_back(duty), _) => await Server.places.sign_up(id, as_shown(spot), duty)
+      (:release, some(:placed(held))) => {
         await Server.places.give_up(id, panel_id)
         offer_undo(spot, held)
       }

@@ -57,7 +57,7 @@ pub fn Cursor.next_candidate(self, rows: [Row], columns: [Column]) -> Cursor? {
 
 // The places that someone who isn't on this panel could be given.
 pub fn open_duties(cell: Cell) -> List<Duty> {
-  if cell.standing is :seated(_) { return [] }
+  if cell.standing is :placed(_) { return [] }
   cell.offers.filter(offer => offer.obstacle is none).map(offer => offer.duty)
 }
 

@@ -95,10 +95,10 @@ view Roster(whole: Grid, first_panel_id: Int) {
       (:search, _) => Window.focus_match(".tools input", 0)
       (:help, _) => @shows_help = true
       (_, none) => {}
-      (:seat(duty), some(here)) => grid_commands.ask_for(:seat(duty), here)
+      (:give(duty), some(here)) => grid_commands.ask_for(:give(duty), here)
       (:release, some(here)) => grid_commands.ask_for(:release, here)
       (:record_stand_in, some(here)) => grid_commands.record_stand_in(here)
-      (:move, some(here)) => if here.cell.standing is :seated(_) and not here.column.has_begun {
+      (:move, some(here)) => if here.cell.standing is :placed(_) and not here.column.has_begun {
         @moving = here
       }
       (:next_candidate, _) => match @cursor.next_candidate(@rows, whole.columns) {

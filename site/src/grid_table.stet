@@ -131,7 +131,7 @@ view CellMarks(cell: Cell, shows_offers: Bool) {
 
 view StandingMark(standing: Standing) {
   match standing {
-    :seated(duty) => <DutyMark duty={duty}/>
+    :placed(duty) => <DutyMark duty={duty}/>
     :sat => <span class="mark"><Icon name={icons.ban}/></span>
     :knows_family => <span class="mark knows"><Icon name={icons.handshake}/></span>
     :off_roster => <span class="mark"></span>
@@ -141,7 +141,7 @@ view StandingMark(standing: Standing) {
 }
 
 const explained: List<Standing> = [
-  :seated(:chair), :seated(:interviewer), :seated(:observer), :reserve, :last_reserve,
+  :placed(:chair), :placed(:interviewer), :placed(:observer), :reserve, :last_reserve,
   :knows_family, :sat,
 ]
 

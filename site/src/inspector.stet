@@ -37,7 +37,7 @@ fn describe_standing(spot: Spot) -> Text {
   panel = spot.column.sitting.details.name
   known = spot.cell.known_families
   match spot.cell.standing {
-    :seated(duty) => "{duty.label} on {panel}."
+    :placed(duty) => "{duty.label} on {panel}."
     :sat => "Has sat on {panel}, so can't hear its appeals."
     :knows_family =>
       "Knows the {locale.list(known)} {if known.size == 1 { "family" } else { "families" }}."
@@ -58,11 +58,11 @@ view Choices(spot: Spot, on.run: Command) {
       <p class="muted">"This panel has begun, so its places are closed."</p>
     } else {
       for offer in spot.cell.offers if offer.obstacle is none {
-        <button aria-label="Make {offer.duty.noun}" on.click={on.run(:seat(offer.duty))}>
+        <button aria-label="Make {offer.duty.noun}" on.click={on.run(:give(offer.duty))}>
           "Make {offer.duty.noun}" <kbd>{offer.duty.letter}</kbd>
         </button>
       }
-      if spot.cell.standing is :seated(_) {
+      if spot.cell.standing is :placed(_) {
         <button aria-label="Move" on.click={on.run(:move)}>"Move" <kbd>"M"</kbd></button>
         <button aria-label="Release" on.click={on.run(:release)}>"Release" <kbd>"X"</kbd></button>
       } else if spot.cell.offers.is_empty() {
@@ -80,7 +80,7 @@ view Choices(spot: Spot, on.run: Command) {
 // Someone who is barred already, as from the panel's earlier date, may be in the room again now.
 fn may_have_stood_in(spot: Spot) -> Bool {
   match spot.cell.standing {
-    :seated(_) => false
+    :placed(_) => false
     :sat => spot.column.has_begun and not spot.cell.is_stand_in
     else => spot.column.has_begun or spot.column.has_sat
   }

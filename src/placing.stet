@@ -148,13 +148,13 @@ pub fn State.release_coming_places(edit self, id: Str, now: Moment) {
   claim @keeps_each_record(old self, now)
   claim every other: Text { @places_held(other) <= (old self).places_held(other) }
   claim every panel_id: Int {
-    if @panels.row(panel_id) is some(panel) and panel.seats(id) { panel.has_begun(now) }
+    if @panels.row(panel_id) is some(panel) and panel.has_holder(id) { panel.has_begun(now) }
   }
 
   held = @panels_of(id)
   for done, panel_id in held {
     invariant every i in 0..done {
-      if @panels.row(held[i]) is some(panel) and panel.seats(id) { panel.has_begun(now) }
+      if @panels.row(held[i]) is some(panel) and panel.has_holder(id) { panel.has_begun(now) }
     }
 
     if @panels.get(panel_id)?.has_begun(now) == false { @release(id, panel_id, now) }
