@@ -39,8 +39,7 @@ fn State.hindrance(
   if appeal.has_begun(now) { return :begun }
   if appeal.holder(seat) is not none { return :taken }
   if @lasting_hindrance(id, child_id, appeal, seat) is some(found) { return found }
-  person = @colleagues.get(id) else return :off_roster
-  :not_free(try @engagement(id, person, appeal.span))
+  :not_free(try @engagement(id, appeal.span))
 }
 
 // The reasons that would stand at any other time too.
@@ -84,6 +83,14 @@ fn State.is_only_chair(self, id: Str, child_id: Int, appeal: Appeal) -> Bool {
 }
 
 fn State.is_on_roster(self, id: Str) -> Bool { @colleagues.get(id)?.profile.is_on_roster == true }
+
+// Whether someone may keep whatever seat they have on this child's appeal.
+pub fn State.suits_hearing(self, id: Str, child_id: Int, now: Moment) -> Bool {
+  appeal = @appeals.get(child_id) else return true
+  appeal.has_begun(now)
+    or not appeal.seats(id)
+    or (@is_on_roster(id) and (appeal.chair != id or @is_senior(id)))
+}
 
 // This names the holder, so that a stale screen can't take the seat from their successor.
 pub fn State.empty_seat(edit self, id: Str, child_id: Int, seat: AppealSeat, now: Moment) {
@@ -137,12 +144,6 @@ spec fn State.has_unseated(self, id: Str, child_ids: [Int], before: State) -> Bo
       (was, appeal) => was is none and appeal is none
     }
   }
-}
-
-pub fn State.has_seat_during(self, id: Str, span: Span) -> Bool {
-  claim result != @hears_nothing_during(id, span)
-
-  @appeals_of(id).any(child_id => @appeals.get(child_id) is some(held) and held.span.overlaps(span))
 }
 
 // The children on whose appeals someone holds a seat.

@@ -20,5 +20,3 @@ pub data Profile {
 
 // `busy` has the times at which they've said that they can't sit.
 pub data Colleague { profile: Profile, busy: List<Span> = [] }
-
-pub fn Colleague.is_busy_during(self, span: Span) -> Bool { @busy.any(busy => busy.overlaps(span)) }

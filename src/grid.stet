@@ -6,7 +6,7 @@ import ../share/obstacle { Obstacle }
 import ../share/shortage { Shortage }
 import ../share/standing { Standing }
 import ./appeal { Need }
-import ./colleague { Colleague, Profile }
+import ./colleague { Profile }
 import ./panel { Panel }
 import ./roles { Registrar }
 import ./sitting { Sitting }
@@ -53,7 +53,7 @@ export query whole(registrar: Registrar, db: State, now: Now) -> Grid {
 
   for (id, person) in db.colleagues.all().to_list() {
     if not person.profile.is_on_roster and not panels.any(it => it.panel.involves(id)) { continue }
-    cells = panels.map(surveyed => cell(registrar, db, id, person, surveyed, now))
+    cells = panels.map(surveyed => cell(registrar, db, id, surveyed, now))
     grid.rows.push(Row { id, profile: person.profile, load: db.load(id), cells })
   }
 
@@ -77,26 +77,14 @@ fn column(db: State, surveyed: Surveyed, now: Moment) -> Column {
   }
 }
 
-fn cell(
-  registrar: Registrar,
-  db: State,
-  id: Str,
-  person: Colleague,
-  surveyed: Surveyed,
-  now: Moment,
-) -> Cell {
+fn cell(registrar: Registrar, db: State, id: Str, surveyed: Surveyed, now: Moment) -> Cell {
   panel = surveyed.panel
   known_families = db.families_known(registrar, id, panel)
-  is_stand_in = panel.stand_ins.has(id)
   Cell {
     standing: standing(id, surveyed, knows_family: not known_families.is_empty()),
     known_families,
-    is_engaged: not panel.has_holder(id)
-      and (person.is_busy_during(panel.span)
-        or db.has_place_during(id, panel.span)
-        or db.has_seat_during(id, panel.span)
-        or (not is_stand_in and db.stands_in_during(id, panel.span))),
-    is_stand_in,
+    is_engaged: is_engaged_elsewhere(db, id, panel),
+    is_stand_in: panel.stand_ins.has(id),
     offers: if panel.has_holder(id) {
       // For someone who is on the panel already, another of its places would be a move.
       offers(registrar, db.without_place(id, surveyed.id, now), id, surveyed.id, now)
@@ -104,6 +92,14 @@ fn cell(
       offers(registrar, db, id, surveyed.id, now)
     },
   }
+}
+
+fn is_engaged_elsewhere(db: State, id: Str, panel: Panel) -> Bool {
+  if panel.has_holder(id) { return false }
+
+  // Its stand-ins are in the room already, so only a booking shows against them.
+  if panel.stand_ins.has(id) { return db.is_booked(id, panel.span) }
+  db.engagement(id, panel.span) is not none
 }
 
 fn standing(id: Str, surveyed: Surveyed, knows_family: Bool) -> Standing {

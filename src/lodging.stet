@@ -53,17 +53,15 @@ pub fn State.move_hearing(edit self, child_id: Int, room: Name, span: Span, now:
     check_has_not_begun(appeal, now)
   } else {
     span.check_is_coming(now)
-    for seat in AppealSeat.all { @check_is_free_for(child_id, moved, seat) }
+    for seat in AppealSeat.all {
+      id = moved.holder(seat) else continue
+      if @engagement(id, span, apart_from: :hearing(child_id)) is not none {
+        fail calls.invalid("{@name_of(id)} isn't free at that time. Empty their seat first.")
+      }
+    }
   }
 
   @appeals.put(child_id, moved)
-}
-
-fn State.check_is_free_for(self, child_id: Int, moved: Appeal, seat: AppealSeat) {
-  id = moved.holder(seat) else return
-  if not @is_only_hearing(id, child_id, moved.span) or @stands_in_during(id, moved.span) {
-    fail calls.invalid("{@name_of(id)} isn't free at that time. Empty their seat first.")
-  }
 }
 
 pub fn State.withdraw_appeal(edit self, child_id: Int, now: Moment) {

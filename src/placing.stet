@@ -16,34 +16,9 @@ fn State.personal_obstacle(self, id: Str, panel: Panel, duty: Duty, now: Moment)
   }
 
   if panel.holder(duty) is not none { return :taken }
-  if @engagement(id, person, panel.span) is some(found) { return found }
+  if @engagement(id, panel.span) is some(found) { return found }
   if @load(id) >= person.profile.cap { return :at_cap }
   none
-}
-
-// Why someone isn't free at this time, whether for a panel or a hearing.
-fn State.engagement(self, id: Str, person: Colleague, span: Span) -> Obstacle? {
-  claim (result is none) == @is_free(id, person, span)
-
-  if @has_place_during(id, span) { return :clash }
-  if @stands_in_during(id, span) { return :standing_in }
-  if @has_seat_during(id, span) { return :hearing }
-  if person.is_busy_during(span) { :busy } else { none }
-}
-
-pub fn State.has_place_during(self, id: Str, span: Span) -> Bool {
-  claim result != @sits_nowhere_during(id, span)
-
-  @panels_of(id).any(panel_id => @panels.get(panel_id) is some(held) and held.span.overlaps(span))
-}
-
-pub fn State.stands_in_during(self, id: Str, span: Span) -> Bool {
-  claim result != @stands_in_nowhere_during(id, span)
-
-  @panels
-    .all_with_key(it => it.stand_in, id)
-    .keys()
-    .any(panel_id => @panels.get(panel_id) is some(other) and other.span.overlaps(span))
 }
 
 fn State.obstacle(self, id: Str, panel: Panel, duty: Duty, now: Moment) -> Obstacle? {
@@ -139,6 +114,22 @@ pub fn State.move_place(
   @release(id, from, now)
   prove @panels.row(from)?.without(id) == (old @panels).row(from)?.without(id)
   @sign_up(id, to, duty, now)
+}
+
+// Whether someone may keep whatever place they have on this panel.
+pub fn State.suits(self, id: Str, panel_id: Int, now: Moment) -> Bool {
+  panel = @panels.get(panel_id) else return true
+  panel.has_begun(now)
+    or Duty.all.all(duty => panel.holder(duty) != id or @qualifies(id, panel, duty))
+}
+
+pub fn State.qualifies(self, id: Str, panel: Panel, duty: Duty) -> Bool {
+  claim result == (@colleagues.row(id) is some(person) and is_fit_for(person.profile, panel, duty))
+
+  profile = @colleagues.get(id)?.profile else return false
+  profile.is_on_roster
+    and (duty is not :chair or profile.is_senior)
+    and (duty is not :interviewer or profile.subject == panel.subject)
 }
 
 pub fn State.release_coming_places(edit self, id: Str, now: Moment) {

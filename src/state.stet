@@ -4,6 +4,7 @@ part access
 part appointing
 part brief
 part declaring
+part diary
 part loads
 part lodging
 part merging

@@ -80,7 +80,6 @@ export mutation update(
     edited.stand_ins.clear()
     if panel.has_begun(tx.now) {
       edited.record_holders()
-      db.put_panel(id, edited)  // so that standing in on this very panel isn't taken for a clash
       edited = without_absentees(db, id, edited, tx.now)
     }
   }
@@ -124,11 +123,13 @@ fn objection(
   is_moved: Bool,
 ) -> Text? {
   id = try panel.holder(duty)
-  if not db.is_only_engagement(id, panel_id, panel)
-      or db.has_seat_during(id, panel.span)
-      or (is_moved and db.stands_in_during(id, panel.span)) {
-    return "{db.name_of(id)} isn't free at that time."
+  is_engaged = if is_moved {
+    db.engagement(id, panel.span, apart_from: :panel(panel_id)) is not none
+  } else {
+    db.is_booked(id, panel.span, apart_from: :panel(panel_id))
   }
+
+  if is_engaged { return "{db.name_of(id)} isn't free at that time." }
 
   if panel.has_begun(now) or db.qualifies(id, panel, duty) { return none }
   "{db.name_of(id)} wouldn't qualify as {duty.noun}."
