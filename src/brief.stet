@@ -45,7 +45,7 @@ spec fn State.is_free(self, id: Str, person: Colleague, span: Span) -> Bool {
 
 spec fn State.stands_in_nowhere_during(self, id: Str, span: Span) -> Bool {
   every panel_id: Int {
-    if @panels.row(panel_id) is some(other) and other.stand_ins.has(id) {
+    if @panels.row(panel_id) is some(other) and stands_in_on(id, other) {
       are_apart(other.span, span)
     }
   }
@@ -100,9 +100,10 @@ spec fn State.panels_sat(self, id: Str, now: Moment) -> [Int] {
     .filter(key => @panels.row(key) is some(panel) and has_sat_in_place(id, panel, now))
 }
 
-// `invents_no_sitting`, and a claim about a panel's new date, say who `earlier_holders` can be.
+// `invents_no_sitting`, and a claim about a panel's new date, say who can be an earlier holder.
 pub spec fn has_sat_in_place(id: Str, panel: Panel, now: Moment) -> Bool {
-  holds_place(id, panel) and (now >= panel.span.starts or panel.earlier_holders.has(id))
+  holds_place(id, panel)
+    and (now >= panel.span.starts or panel.sitters.get(id)?.is_earlier_holder == true)
 }
 
 spec fn is_open(panel: Panel, duty: Duty, now: Moment) -> Bool {
@@ -136,7 +137,7 @@ spec fn State.could_chair_appeal(self, id: Str, panel: Panel) -> Bool {
 spec fn State.is_uninvolved(self, id: Str, panel: Panel) -> Bool {
   @colleagues.row(id)?.profile.is_on_roster == true
     and not holds_place(id, panel)
-    and not panel.also_sat.has(id)
+    and not panel.sitters.has(id)
     and @is_stranger_to(id, panel)
 }
 
@@ -146,7 +147,7 @@ spec fn State.is_stranger_to(self, id: Str, panel: Panel) -> Bool {
 
 // Whether someone has been in the room with this panel's applicants.
 pub spec fn has_met(id: Str, panel: Panel, now: Moment) -> Bool {
-  panel.also_sat.has(id) or (holds_place(id, panel) and now >= panel.span.starts)
+  panel.sitters.has(id) or (holds_place(id, panel) and now >= panel.span.starts)
 }
 
 pub spec fn nobody_has_met(panel: Panel, now: Moment) -> Bool {
@@ -155,6 +156,10 @@ pub spec fn nobody_has_met(panel: Panel, now: Moment) -> Bool {
 
 spec fn holds_place(id: Str, panel: Panel) -> Bool {
   panel.chair == id or panel.interviewer == id or panel.observer == id
+}
+
+pub spec fn stands_in_on(id: Str, panel: Panel) -> Bool {
+  panel.sitters.get(id) is some(sitter) and sitter.is_standing_in
 }
 
 spec fn are_apart(a: Span, b: Span) -> Bool { a.ends <= b.starts or b.ends <= a.starts }
@@ -289,7 +294,7 @@ spec fn State.could_chair(self, id: Str, child_id: Int, appeal: Appeal) -> Bool 
 
 spec fn State.is_impartial_to(self, id: Str, child_id: Int, appeal: Appeal) -> Bool {
   if @panels.row(appeal.panel_id) is some(panel) {
-    not holds_place(id, panel) and not panel.also_sat.has(id) and every child in panel.applicants {
+    not holds_place(id, panel) and not panel.sitters.has(id) and every child in panel.applicants {
       if child.id == child_id { @declarations.row((id, child.family_id)) is none }
     }
   }

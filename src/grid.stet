@@ -84,7 +84,7 @@ fn cell(registrar: Registrar, db: State, id: Str, surveyed: Surveyed, now: Momen
     standing: standing(id, surveyed, knows_family: not known_families.is_empty()),
     known_families,
     is_engaged: is_engaged_elsewhere(db, id, panel),
-    is_stand_in: panel.stand_ins.has(id),
+    is_stand_in: panel.has_stand_in(id),
     offers: if panel.has_holder(id) {
       // For someone who is on the panel already, another of its places would be a move.
       offers(registrar, db.without_place(id, surveyed.id, now), id, surveyed.id, now)
@@ -98,7 +98,7 @@ fn is_engaged_elsewhere(db: State, id: Str, panel: Panel) -> Bool {
   if panel.has_holder(id) { return false }
 
   // Its stand-ins are in the room already, so only a booking shows against them.
-  if panel.stand_ins.has(id) { return db.is_booked(id, panel.span) }
+  if panel.has_stand_in(id) { return db.is_booked(id, panel.span) }
   db.engagement(id, panel.span) is not none
 }
 

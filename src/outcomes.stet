@@ -8,15 +8,23 @@ part of state
 pub spec fn State.has_taken(self, id: Str, panel_id: Int, duty: Duty, before: State) -> Bool {
   @differs_only_in_panel(panel_id, before)
     and before.panels.row(panel_id) is some(was)
-    and identical(@panels.row(panel_id), some(with_place(was, id, duty)))
+    and @panels.row(panel_id) is some(panel)
+    and identical(panel, Panel { ..with_place(was, id, duty), sitters: panel.sitters })
+    and every other: Text {
+      panel.sitters.get(other)
+        == if other == id and was.sitters.get(id) is some(sitter) {
+          Sitter { ..sitter, is_earlier_holder: false }
+        } else {
+          was.sitters.get(other)
+        }
+    }
 }
 
 spec fn with_place(panel: Panel, id: Str, duty: Duty) -> Panel {
-  earlier_holders = panel.earlier_holders.filter(other => other != id)
   match duty {
-    :chair => Panel { ..panel, earlier_holders, chair: id }
-    :interviewer => Panel { ..panel, earlier_holders, interviewer: id }
-    :observer => Panel { ..panel, earlier_holders, observer: id }
+    :chair => Panel { ..panel, chair: id }
+    :interviewer => Panel { ..panel, interviewer: id }
+    :observer => Panel { ..panel, observer: id }
   }
 }
 
@@ -46,18 +54,17 @@ spec fn State.has_only_released(self, id: Str, before: State, now: Moment) -> Bo
 
 // Leaving before the panel begins leaves no trace, so they're free to hear its appeals again.
 spec fn is_released_from(id: Str, was: Panel, panel: Panel, now: Moment) -> Bool {
-  is_newly_barred = holds_place(id, was) and now >= was.span.starts and not was.also_sat.has(id)
+  is_newly_barred = holds_place(id, was) and now >= was.span.starts and not was.sitters.has(id)
   panel == Panel {
     ..was,
     chair: vacated(was.chair, id),
     interviewer: vacated(was.interviewer, id),
     observer: vacated(was.observer, id),
-    also_sat: panel.also_sat,
+    sitters: panel.sitters,
   }
-    and if is_newly_barred {
-      panel.also_sat == was.also_sat + [id]
-    } else {
-      panel.also_sat == was.also_sat
+    and every other: Text {
+      panel.sitters.get(other)
+        == if other == id and is_newly_barred { Sitter {} } else { was.sitters.get(other) }
     }
 }
 
@@ -374,12 +381,15 @@ spec fn has_only_lost_holders(was: Panel, panel: Panel, now: Moment) -> Bool {
     chair: panel.chair,
     interviewer: panel.interviewer,
     observer: panel.observer,
-    also_sat: panel.also_sat,
+    sitters: panel.sitters,
   }
     and (every duty: Duty {
       panel.holder(duty) is none or panel.holder(duty) == was.holder(duty)
     })
-    and (every id in was.also_sat { panel.also_sat.has(id) })
+    and (every id: Text {
+      panel.sitters.get(id) == was.sitters.get(id)
+        or (not was.sitters.has(id) and panel.sitters.get(id) == Sitter {})
+    })
     and every id: Text { has_met(id, panel, now) == has_met(id, was, now) }
 }
 

@@ -1,4 +1,6 @@
-// An interview panel, with its applicants and its three places.
+// An interview panel, with its applicants, its three places and the history of who has sat on it.
+part panel_versions
+
 import server/store
 import ../share/duty { Duty }
 import ../share/subject { Subject }
@@ -21,52 +23,22 @@ pub data Panel {
   interviewer: Text? = none,
   observer: Text? = none,
 
-  // Those who have met the applicants but hold no place now, such as a stand-in on the day.
-  also_sat: List<Text> = [],
-
-  // Those of them who stood in on its present date, and so aren't free while it sits.
-  stand_ins: List<Text> = [],
-
-  // Those who held a place when it last sat and was put off, and haven't taken one on it since. So
-  // any place that they hold here is the one that they sat in.
-  earlier_holders: List<Text> = [],
+  // The panel's history, which has each person who is on record as having met its applicants, by
+  // id. Once it has begun, its holders have met them too. They're written down here when their
+  // place would no longer show that, which is when they lose it or the panel is put off.
+  sitters: Map<Text, Sitter> = Map(),
 }
 
-pub Panel is store.Row {
-  version = 2
+pub data Sitter {
+  // They stood in on its present date, and so aren't free while it sits.
+  is_standing_in: Bool = false,
 
-  // The first version didn't record which of them had only stood in, so all their places count.
-  fn upgrade(take old: PanelV1) -> Panel {
-    Panel {
-      name: old.name,
-      subject: old.subject,
-      room: old.room,
-      span: old.span,
-      applicants: old.applicants,
-      chair: old.chair,
-      interviewer: old.interviewer,
-      observer: old.observer,
-      also_sat: old.also_sat,
-      stand_ins: old.stand_ins,
-      earlier_holders: old.also_sat,
-    }
-  }
+  // They held a place when it was put off, and haven't taken one on it since. So if they hold one
+  // now, they've sat in it.
+  is_earlier_holder: Bool = false,
 }
 
-data PanelV1 {
-  name: Name,
-  subject: Subject,
-  room: Name,
-  span: Span,
-  applicants: List<Applicant> = [],
-  chair: Text? = none,
-  interviewer: Text? = none,
-  observer: Text? = none,
-  also_sat: List<Text> = [],
-  stand_ins: List<Text> = [],
-}
-
-pub PanelV1 is store.Row
+// ## Places
 
 pub fn Panel.holder(self, duty: Duty) -> Text? {
   match duty {
@@ -84,37 +56,28 @@ pub fn Panel.set_holder(edit self, duty: Duty, take id: Text?) {
   }
 }
 
-// This is a new place for them, even if they once sat in it.
-pub fn Panel.give_place(edit self, duty: Duty, id: Str) {
-  claim if (old self).holder(duty) is none { @without(id) == (old self).without(id) }
-
-  @set_holder(duty, id)
-  @earlier_holders.retain(other => other != id)
-  proof filter_all(@earlier_holders, other => other != id)
-}
+pub fn Panel.holders(self) -> List<Text> { Duty.all.filter_map(duty => @holder(duty)) }
 
 pub fn Panel.has_holder(self, id: Str) -> Bool {
   @chair == id or @interviewer == id or @observer == id
 }
 
-pub fn Panel.involves(self, id: Str) -> Bool { @has_holder(id) or @also_sat.has(id) }
-
-pub fn Panel.has_begun(self, now: Moment) -> Bool { now >= @span.starts }
-
-pub fn Panel.is_over(self, now: Moment) -> Bool { @has_sat(now) and now >= @span.ends }
-
-pub fn Panel.was_met_by(self, id: Str, now: Moment) -> Bool {
-  @also_sat.has(id) or (@has_holder(id) and @has_begun(now))
-}
-
-// Whether someone has sat in their place, and has held it ever since.
-pub fn Panel.has_sat_in_place(self, id: Str, now: Moment) -> Bool {
-  @has_holder(id) and (@has_begun(now) or @earlier_holders.has(id))
+pub fn Panel.has_holder_twice(self, id: Str) -> Bool {
+  (@chair == id and (@interviewer == id or @observer == id))
+    or (@interviewer == id and @observer == id)
 }
 
 pub fn Panel.duty_of(self, id: Str) -> Duty? { Duty.all.first_where(duty => @holder(duty) == id) }
 
 pub fn Panel.empty_duties(self) -> List<Duty> { Duty.all.filter(duty => @holder(duty) is none) }
+
+fn Panel.vacate(edit self, id: Str) {
+  if @chair == id { @chair = none }
+  if @interviewer == id { @interviewer = none }
+  if @observer == id { @observer = none }
+}
+
+// ## Applicants
 
 pub fn Panel.interviews(self, family_id: Int) -> Bool {
   claim result == any child in @applicants { child.family_id == family_id }
@@ -124,40 +87,11 @@ pub fn Panel.interviews(self, family_id: Int) -> Bool {
 
 pub fn Panel.lists(self, child_id: Int) -> Bool { @applicants.any(child => child.id == child_id) }
 
-// Empties someone's place. Once the panel has begun they've met its applicants, so they stay
-// barred.
-pub fn Panel.release(edit self, id: Str, now: Moment) {
-  if @has_holder(id) and @has_begun(now) { @record_sitter(id) }
-  if @chair == id { @chair = none }
-  if @interviewer == id { @interviewer = none }
-  if @observer == id { @observer = none }
-}
+// ## What its history says
 
-pub fn Panel.record_sitter(edit self, id: Str) {
-  if not @also_sat.has(id) { @also_sat.push(id) }
-}
+pub fn Panel.has_begun(self, now: Moment) -> Bool { now >= @span.starts }
 
-// If the panel has sat and been given a new date, they stood in on the earlier one.
-pub fn Panel.record_stand_in(edit self, id: Str, now: Moment) {
-  @record_sitter(id)
-  if @has_begun(now) and not @stand_ins.has(id) { @stand_ins.push(id) }
-}
-
-pub fn Panel.record_holders(edit self) {
-  @earlier_holders.clear()
-  for duty in Duty.all {
-    id = @holder(duty) else continue
-    @record_sitter(id)
-    @earlier_holders.push(id)
-  }
-}
-
-pub fn Panel.has_holder_twice(self, id: Str) -> Bool {
-  (@chair == id and (@interviewer == id or @observer == id))
-    or (@interviewer == id and @observer == id)
-}
-
-// Whether anyone has met the applicants. That stays true if the panel is then given a later date.
+// Whether anyone has met the applicants. That stays true if the panel is then put off.
 pub fn Panel.has_sat(self, now: Moment) -> Bool {
   claim result != nobody_has_met(self, now)
 
@@ -165,22 +99,84 @@ pub fn Panel.has_sat(self, now: Moment) -> Bool {
     if @holder(duty) is some(id) and @has_begun(now) { has_met(id, self, now) }
   }
 
-  not @also_sat.is_empty() or (@has_begun(now) and Duty.all.any(duty => @holder(duty) is not none))
+  not @sitters.is_empty() or (@has_begun(now) and Duty.all.any(duty => @holder(duty) is not none))
+}
+
+pub fn Panel.is_over(self, now: Moment) -> Bool { @has_sat(now) and now >= @span.ends }
+
+pub fn Panel.involves(self, id: Str) -> Bool { @has_holder(id) or @sitters.has(id) }
+
+pub fn Panel.was_met_by(self, id: Str, now: Moment) -> Bool {
+  @sitters.has(id) or (@has_holder(id) and @has_begun(now))
+}
+
+pub fn Panel.has_stand_in(self, id: Str) -> Bool { @sitters.get(id)?.is_standing_in == true }
+
+// Whether someone has sat in their place, and has held it ever since.
+pub fn Panel.has_sat_in_place(self, id: Str, now: Moment) -> Bool {
+  @has_holder(id) and (@has_begun(now) or @sitters.get(id)?.is_earlier_holder == true)
 }
 
 // Whether this still has all who had met `earlier`'s applicants.
 pub fn Panel.keeps_record_of(self, earlier: Panel, now: Moment) -> Bool {
-  earlier.also_sat.all(id => @also_sat.has(id)) and Duty.all.all(duty => {
+  earlier.sitters.all((id, _) => @sitters.has(id)) and Duty.all.all(duty => {
     id = earlier.holder(duty) else return true
-    not earlier.has_begun(now) or @also_sat.has(id) or (@has_begun(now) and @has_holder(id))
+    not earlier.has_begun(now) or @was_met_by(id, now)
   })
 }
 
-// This panel as if someone had never had anything to do with it.
+// This panel without all that someone's own requests can change, for the rule that a teacher
+// changes nothing else. Their standing in stays, since only the registrar records that.
 pub fn Panel.without(self, id: Str) -> Panel {
   var rest = copy self
-  rest.release(id, @span.starts)
-  rest.also_sat.retain(other => other != id)
-  rest.earlier_holders.retain(other => other != id)
+  rest.vacate(id)
+  if @has_stand_in(id) {
+    rest.sitters[id] = Sitter { is_standing_in: true }
+  } else {
+    _ = rest.sitters.swap_remove(id)
+  }
+
   rest
+}
+
+// ## The four changes that write its history
+
+// This is a new place for them, even if they once sat in it.
+pub fn Panel.give_place(edit self, duty: Duty, id: Str) {
+  claim if (old self).holder(duty) is none { @without(id) == (old self).without(id) }
+
+  @set_holder(duty, id)
+  if edit @sitters.get(id) is some(sitter) { sitter.is_earlier_holder = false }
+}
+
+// Empties someone's place. If they've met the applicants, they stay barred.
+pub fn Panel.release(edit self, id: Str, now: Moment) {
+  if @was_met_by(id, now) and not @sitters.has(id) { @sitters[id] = Sitter {} }
+  @vacate(id)
+}
+
+// If the panel has been put off and hasn't begun again, they stood in on its earlier date.
+pub fn Panel.record_stand_in(edit self, id: Str, now: Moment) {
+  has_begun = @has_begun(now)
+  edit sitter = @sitters.get_or_insert(id, Sitter {})
+  if has_begun { sitter.is_standing_in = true }
+}
+
+// Whoever has met the applicants stays on record, but nobody is standing in on the new date.
+pub fn Panel.reschedule(edit self, span: Span, now: Moment) {
+  claim identical(self, Panel { ..old self, span, sitters: @sitters })
+  claim every id: Text { @sitters.get(id) == (old self).carried_over(id, now) }
+
+  var sitters = Map<Text, Sitter>()
+  for id in @sitters.keys() + @holders() {
+    if @carried_over(id, now) is some(sitter) { sitters[id] = sitter }
+  }
+
+  @sitters = sitters
+  @span = span
+}
+
+fn Panel.carried_over(self, id: Str, now: Moment) -> Sitter? {
+  if not @was_met_by(id, now) { return none }
+  Sitter { is_earlier_holder: @has_sat_in_place(id, now) }
 }

@@ -126,7 +126,7 @@ export mutation withdraw(registrar: Registrar, edit db: State, edit tx: Tx, id: 
   members.withdraw_invitation(edit tx, id, members.as_staff(registrar), database)
   db.release_coming_places(id, tx.now)
   db.empty_coming_seats(id, tx.now)
-  if db.load(id) > 0 or db.panels.all().values().any(panel => panel.also_sat.has(id)) {
+  if db.load(id) > 0 or db.panels.all().values().any(panel => panel.sitters.has(id)) {
     fail calls.invalid(
       "{db.name_of(id)} has sat on a panel, so has to stay on record. Disable them instead."
     )

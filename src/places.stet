@@ -6,7 +6,7 @@ import ../share/duty { Duty }
 import ../share/obstacle { Obstacle }
 import ./roles { Registrar }
 import ./sitting { Sitting }
-import ./state { Acting, has_met, nobody_has_met, State }
+import ./state { Acting, has_met, nobody_has_met, stands_in_on, State }
 
 export mutation sign_up(
   user: User,
@@ -108,8 +108,8 @@ export mutation record_stand_in(
   claim if succeeds and (old db.panels).row(panel_id) is some(was) {
     db.panels.differs_only_at(old db.panels, panel_id)
       and db.panels.row(panel_id) is some(saved)
-      and saved.stand_ins.has(colleague_id)
-        == (tx.now >= was.span.starts or was.stand_ins.has(colleague_id))
+      and stands_in_on(colleague_id, saved)
+        == (tx.now >= was.span.starts or stands_in_on(colleague_id, was))
       and every duty: Duty { saved.holder(duty) == was.holder(duty) }
   }
 

@@ -100,9 +100,9 @@ pub proof fn standing_in_is_sound(
   require after.panels.differs_only_at(before.panels, panel_id)
   require before.panels.row(panel_id) is some(was)
     and after.panels.row(panel_id) is some(panel)
-    and identical(panel, Panel { ..was, also_sat: panel.also_sat, stand_ins: panel.stand_ins })
+    and identical(panel, Panel { ..was, sitters: panel.sitters })
     and every other: Text {
-      panel.also_sat.has(other) == (other == id or was.also_sat.has(other))
+      panel.sitters.has(other) == (other == id or was.sitters.has(other))
     }
 
   require after.has_left_appeals(id, :from_panel(panel_id), before)

@@ -151,6 +151,15 @@ test "a teacher changes only what's their own" {
   expect broken_by("ann", it => edit_ann(edit it, ann => { ann.profile.cap = 9 })).contains("own")
 }
 
+test "a teacher can't record or end their own standing in" {
+  var standing_in = small_school()
+  _ = standing_in.panels.update(1, panel => panel.record_stand_in("di", hour(9)))
+  expect broken_from(small_school(), "di", 9, it => { it = copy standing_in }).contains("own")
+  expect broken_from(standing_in, "di", 9, it => {
+    _ = it.panels.update(1, panel => { panel.sitters["di"] = Sitter {} })
+  }).contains("own")
+}
+
 test "a change that has no user can't add to the staff list" {
   stranger = Colleague { profile: Profile { name: "Flo", is_on_roster: false } }
   expect broken_by("", it => it.colleagues.put("flo", stranger)).contains("own")
@@ -242,7 +251,7 @@ test "nobody hears the appeal of a child whom they have interviewed or declared"
   expect appeal_broken_by("registrar", it => force_seat(edit it, each("ann", "ed"), :colleague))
     .contains("nobody hears")
   expect appeal_broken_by("registrar", it => {
-    _ = it.panels.update(1, panel => panel.record_sitter("bo"))
+    _ = it.panels.update(1, panel => panel.record_stand_in("bo", hour(11)))
   }).contains("nobody hears")
 
   expect appeal_broken_by("bo", it => it.declare("bo", 1, "", hour(11))) == ""

@@ -30,7 +30,7 @@ import ../share/obstacle { Obstacle }
 import ../share/shortage { Shortage }
 import ./appeal { Appeal, hearing_has_begun, Hindrance }
 import ./colleague { Colleague, Name, Profile }
-import ./panel { Applicant, Panel }
+import ./panel { Applicant, Panel, Sitter }
 import ./roles { Registrar, Role }
 import ./span { Span }
 import ./spelling
@@ -47,10 +47,13 @@ pub PanelIndexes is store.Indexes<Int, Panel> {
     }
 
     claim every id: Text {
-      @stand_in.has(id) == (old @stand_in.has(id) or panel.stand_ins.has(id))
+      @stand_in.has(id) == (old @stand_in.has(id) or panel.has_stand_in(id))
     }
 
-    for id in panel.stand_ins { @stand_in.add(id) }
+    for id, sitter in panel.sitters {
+      if sitter.is_standing_in { @stand_in.add(id) }
+    }
+
     if panel.chair is some(id) { @holder.add(id) }
     if panel.interviewer is some(id) { @holder.add(id) }
     if panel.observer is some(id) { @holder.add(id) }

@@ -7,6 +7,7 @@ import ./panel { Panel }
 import ./roles { Registrar }
 import ./school_time
 import ./sitting { Details, Sitting }
+import ./span { Span }
 import ./state { has_sat_in_place, nobody_has_met, State }
 
 pub data ListedPanel { sitting: Sitting, applicants: Text, has_begun: Bool, has_sat: Bool }
@@ -40,9 +41,6 @@ export mutation add(_: Registrar, edit db: State, edit tx: Tx, details: Details)
   id
 }
 
-// A panel that has begun can be given a new date, as when snow has put it off. Nobody can tell
-// whether its members met the applicants, so they stay barred from the appeals. Its places
-// can't be released beforehand, so this releases any whose holder couldn't sit on the new date.
 export mutation update(
   registrar: Registrar,
   edit db: State,
@@ -69,69 +67,77 @@ export mutation update(
 
   panel = db.panel(id)
   Details { name, subject, room, slot } = change.over(Sitting(id, panel).details)
-  var edited = Panel { ..panel, name, subject, room, span: school_time.span_of(slot) }
-  is_moved = edited.span != panel.span
-  if is_moved {
-    if db.has_appeal_from(registrar, id) {
-      fail calls.invalid("One of this panel's children has an appeal, so its date can't change.")
-    }
-
-    edited.span.check_is_coming(tx.now)
-    edited.stand_ins.clear()
-    if panel.has_begun(tx.now) {
-      edited.record_holders()
-      edited = without_absentees(db, id, edited, tx.now)
-    }
+  span = school_time.span_of(slot)
+  var edited = Panel { ..panel, name, subject, room }
+  if span != panel.span {
+    give_new_date(registrar, db, id, edit edited, span, tx.now)
+  } else if not panel.has_begun(tx.now) {
+    check_holders(duty => why_unqualified(db, edited, duty))
   }
 
   db.put_panel(id, edited)
-  for duty in Duty.all {
-    if objection(db, id, edited, duty, tx.now, is_moved) is some(reason) {
-      fail calls.invalid("{reason} Release their place first.")
-    }
-  }
-
   Sitting(id, edited).details
 }
 
-fn without_absentees(db: State, panel_id: Int, panel: Panel, now: Moment) -> Panel {
-  claim identical(result.applicants, panel.applicants)
-    and identical(result.also_sat, panel.also_sat)
-  claim result.span == panel.span and identical(result.earlier_holders, panel.earlier_holders)
+// A panel that has begun can be put off, as when it snows. Nobody can tell whether its members met
+// the applicants, so they stay barred from the appeals. Its places can't be released beforehand, so
+// this releases any whose holder couldn't sit on the new date, where a coming panel would refuse.
+fn give_new_date(
+  registrar: Registrar,
+  db: State,
+  id: Int,
+  edit panel: Panel,
+  span: Span,
+  now: Moment,
+) {
+  if db.has_appeal_from(registrar, id) {
+    fail calls.invalid("One of this panel's children has an appeal, so its date can't change.")
+  }
+
+  span.check_is_coming(now)
+  is_put_off = panel.has_begun(now)
+  panel.reschedule(span, now)
+  if is_put_off {
+    panel = without_absentees(db, id, panel)
+  } else {
+    check_holders(duty => why_absent(db, id, panel, duty))
+  }
+}
+
+fn without_absentees(db: State, panel_id: Int, panel: Panel) -> Panel {
+  claim identical(result.applicants, panel.applicants) and identical(result.sitters, panel.sitters)
+  claim result.span == panel.span
   claim every duty: Duty {
     result.holder(duty) is none or result.holder(duty) == panel.holder(duty)
   }
 
   var rest = copy panel
   for duty in Duty.all {
-    if objection(db, panel_id, panel, duty, now, is_moved: true) is not none {
-      rest.set_holder(duty, none)
-    }
+    if why_absent(db, panel_id, panel, duty) is not none { rest.set_holder(duty, none) }
   }
 
   rest
 }
 
-// Why a place's holder couldn't keep it, if the panel were saved like this. A stand-in can be
-// recorded over a place that they hold, so standing in only counts against a new time.
-fn objection(
-  db: State,
-  panel_id: Int,
-  panel: Panel,
-  duty: Duty,
-  now: Moment,
-  is_moved: Bool,
-) -> Text? {
+fn check_holders(objection: fn(Duty) -> Text?) {
+  for duty in Duty.all {
+    if objection(duty) is some(reason) { fail calls.invalid("{reason} Release their place first.") }
+  }
+}
+
+// Why a place's holder couldn't sit on the panel's new date.
+fn why_absent(db: State, panel_id: Int, panel: Panel, duty: Duty) -> Text? {
   id = try panel.holder(duty)
-  is_engaged = if is_moved {
-    db.engagement(id, panel.span, apart_from: :panel(panel_id)) is not none
-  } else {
-    db.is_booked(id, panel.span, apart_from: :panel(panel_id))
+  if db.engagement(id, panel.span, apart_from: :panel(panel_id)) is not none {
+    return "{db.name_of(id)} isn't free at that time."
   }
 
-  if is_engaged { return "{db.name_of(id)} isn't free at that time." }
+  why_unqualified(db, panel, duty)
+}
 
-  if panel.has_begun(now) or db.qualifies(id, panel, duty) { return none }
+fn why_unqualified(db: State, panel: Panel, duty: Duty) -> Text? {
+  id = try panel.holder(duty)
+  if db.qualifies(id, panel, duty) { return none }
   "{db.name_of(id)} wouldn't qualify as {duty.noun}."
 }
 
