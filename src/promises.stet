@@ -1,4 +1,5 @@
-// What has to be true of the whole roster, for the proofs. None of this is built.
+// What has to be true of the whole roster, for the proofs. None of this is built. Where a
+// rule checks one of these as the server runs, that check has the same name after `verify_`.
 part of state
 
 spec fn State.nobody_is_over_cap(self) -> Bool {

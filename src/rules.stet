@@ -24,52 +24,55 @@ pub State is saved_state.Stored {
 
     now = tx.now
 
-    // The first eight are true of an empty roster, and these keep them true.
-    kept_caps =
-      tx.keeps_rule("nobody is over their cap", after.caps_hold() or not before.caps_hold())
+    kept_caps = tx.keeps_rule(
+      "nobody is over their cap",
+      after.verify_nobody_is_over_cap() or not before.verify_nobody_is_over_cap(),
+    )
     proved require kept_caps
 
     kept_diaries = tx.keeps_rule(
       "nobody is in two places at once",
-      after.diaries_hold() or not before.diaries_hold(),
+      after.verify_nobody_is_double_booked() or not before.verify_nobody_is_double_booked(),
     )
     proved require kept_diaries
 
     kept_impartial = tx.keeps_rule(
       "nobody interviews a family that they have declared",
-      after.is_impartial() or not before.is_impartial(),
+      after.verify_nobody_interviews_a_friend() or not before.verify_nobody_interviews_a_friend(),
     )
     proved require kept_impartial
 
     kept_qualified = tx.keeps_rule(
       "everyone on a coming panel is qualified for their place",
-      after.is_qualified(now) or not before.is_qualified(now),
+      after.verify_nobody_is_unqualified(now) or not before.verify_nobody_is_unqualified(now),
     )
     proved require kept_qualified
 
     kept_appeals = tx.keeps_rule(
       "an appeal follows its child's panel, which has sat and ended",
-      after.appeals_follow_panels(now) or not before.appeals_follow_panels(now),
+      after.verify_every_appeal_has_grounds(now) or not before.verify_every_appeal_has_grounds(now),
     )
     proved require kept_appeals
 
-    // This rests on the last rule, by which nobody can take a place on an appellant's panel.
+    // An appeal's panel has to have sat for this, or someone could still take a place on it.
     kept_hearings_impartial = tx.keeps_rule(
       "nobody hears the appeal of a child whom they have interviewed or declared",
-      after.hears_impartially()
-        or not (before.hears_impartially() and before.appeals_follow_panels(now)),
+      after.verify_every_member_is_impartial()
+        or not (before.verify_every_member_is_impartial()
+          and before.verify_every_appeal_has_grounds(now)),
     )
     proved require kept_hearings_impartial
 
     kept_seats_apart = tx.keeps_rule(
       "nobody's seat overlaps another, a place or a busy time",
-      after.seats_fit_diaries() or not before.seats_fit_diaries(),
+      after.verify_no_seat_overlaps() or not before.verify_no_seat_overlaps(),
     )
     proved require kept_seats_apart
 
     kept_hearings_qualified = tx.keeps_rule(
       "everyone on a coming hearing is qualified for their seat",
-      after.hearings_are_qualified(now) or not before.hearings_are_qualified(now),
+      after.verify_every_member_is_qualified(now)
+        or not before.verify_every_member_is_qualified(now),
     )
     proved require kept_hearings_qualified
 
@@ -117,7 +120,7 @@ pub State is saved_state.Stored {
     )
     proved require kept_record
 
-    // That rule shares `has_sat` with the mutations, so it's proved in other words too.
+    // That shares `has_sat` with the mutations, so the bar is proved in other words too.
     if not tx.skips_proof {
       proved require (panels.size() == 0 and after.families.size() == 0)
         or after.remembers_who_met_whom(before, now)
@@ -165,7 +168,9 @@ pub State is saved_state.Stored {
     is_loading_sample = by_registrar and before.families.size() == 0
     only_own_word = declarations.all_changes(before.declarations, (key, _, changed) => {
       row = changed else return by_registrar
-      key.0 == tx.user_id or is_loading_sample or after.is_carried_over(key, row, before)
+      key.0 == tx.user_id
+        or is_loading_sample
+        or after.verify_was_saved_before_merge(key, row, before)
     })
 
     kept_own_word = tx.keeps_rule(
@@ -176,7 +181,7 @@ pub State is saved_state.Stored {
 
     declarations_follow = after.is_round_empty()
       or families.all_changes(before.families, (id, was, changed) => {
-        was is none or changed is not none or after.has_taken_over(id, before)
+        was is none or changed is not none or after.verify_keeps_declarers_of(id, before)
       })
 
     kept_declarations = tx.keeps_rule(
@@ -214,7 +219,12 @@ fn State.was_listed(self, child: Applicant, earlier: Panel) -> Bool {
 }
 
 // Whether a row is just what this declarer had saved for a family that's now merged into this one.
-fn State.is_carried_over(self, key: (Text, Int), row: Private<Declaration>, before: State) -> Bool {
+fn State.verify_was_saved_before_merge(
+  self,
+  key: (Text, Int),
+  row: Private<Declaration>,
+  before: State,
+) -> Bool {
   claim result == @was_saved_before_merge(key, row, before)
 
   before.families.all().keys().any(from => {
@@ -223,7 +233,7 @@ fn State.is_carried_over(self, key: (Text, Int), row: Private<Declaration>, befo
 }
 
 // Whether all who had declared a family have declared the one that it's now merged into.
-fn State.has_taken_over(self, family_id: Int, before: State) -> Bool {
+fn State.verify_keeps_declarers_of(self, family_id: Int, before: State) -> Bool {
   claim result == @keeps_declarers_of(family_id, before)
 
   into = @current_family(family_id)
@@ -238,13 +248,13 @@ fn State.may_join(self, panel_id: Int, child: Applicant, before: State) -> Bool 
   claim if @is_merged_safely(panel_id, child, before) { result }
 
   if before.panels.get(panel_id) is some(earlier) and @was_listed(child, earlier) {
-    return before.is_only_with(panel_id, child)
+    return before.verify_has_no_namesake_elsewhere(panel_id, child)
   }
 
-  @is_only_with(panel_id, child)
+  @verify_has_no_namesake_elsewhere(panel_id, child)
 }
 
-fn State.is_only_with(self, panel_id: Int, child: Applicant) -> Bool {
+fn State.verify_has_no_namesake_elsewhere(self, panel_id: Int, child: Applicant) -> Bool {
   claim result == @has_no_namesake_elsewhere(panel_id, child)
 
   @panels.all().keys().all(other_id => {

@@ -1,7 +1,7 @@
 // The tests of the whole roster that the rules run. promises.stet says what each one means.
 part of state
 
-fn State.caps_hold(self) -> Bool {
+fn State.verify_nobody_is_over_cap(self) -> Bool {
   claim result == @nobody_is_over_cap()
 
   @all_places((id, _, _, _) => @load(id) <= @cap_of(id))
@@ -10,19 +10,19 @@ fn State.caps_hold(self) -> Bool {
 
 fn State.cap_of(self, id: Str) -> Int { @colleagues.get(id)?.profile.cap else 0 }
 
-fn State.diaries_hold(self) -> Bool {
+fn State.verify_nobody_is_double_booked(self) -> Bool {
   claim result == @nobody_is_double_booked()
 
   @all_places((id, panel_id, panel, _) => not @is_double_booked(id, panel_id, panel))
 }
 
-fn State.is_impartial(self) -> Bool {
+fn State.verify_nobody_interviews_a_friend(self) -> Bool {
   claim result == @nobody_interviews_a_friend()
 
   @all_places((id, _, panel, _) => not @knows_family_on(id, panel))
 }
 
-fn State.is_qualified(self, now: Moment) -> Bool {
+fn State.verify_nobody_is_unqualified(self, now: Moment) -> Bool {
   claim result == @nobody_is_unqualified(now)
 
   @all_places((id, _, panel, duty) => panel.has_begun(now) or @qualifies(id, panel, duty))
@@ -42,7 +42,7 @@ fn State.all_places(self, holds: fn(Text, Int, Panel, Duty) -> Bool) -> Bool {
 
 // ## Appeals
 
-fn State.appeals_follow_panels(self, now: Moment) -> Bool {
+fn State.verify_every_appeal_has_grounds(self, now: Moment) -> Bool {
   claim result == @every_appeal_has_grounds(now)
 
   @appeals.all().keys().all(child_id => {
@@ -51,13 +51,13 @@ fn State.appeals_follow_panels(self, now: Moment) -> Bool {
   })
 }
 
-fn State.hears_impartially(self) -> Bool {
+fn State.verify_every_member_is_impartial(self) -> Bool {
   claim result == @every_member_is_impartial()
 
   @all_seats((id, child_id, appeal) => @partiality(id, child_id, appeal) is none)
 }
 
-fn State.seats_fit_diaries(self) -> Bool {
+fn State.verify_no_seat_overlaps(self) -> Bool {
   claim result == @no_seat_overlaps()
 
   @all_seats((id, child_id, appeal) => {
@@ -66,7 +66,7 @@ fn State.seats_fit_diaries(self) -> Bool {
   })
 }
 
-fn State.hearings_are_qualified(self, now: Moment) -> Bool {
+fn State.verify_every_member_is_qualified(self, now: Moment) -> Bool {
   claim result == @every_member_is_qualified(now)
 
   @all_seats((id, child_id, _) => @suits_hearing(id, child_id, now))
