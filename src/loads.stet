@@ -13,6 +13,8 @@ pub fn State.load(self, id: Str) -> Int {
   held.size + (@spent_places.get(id) else 0)
 }
 
+fn State.cap_of(self, id: Str) -> Int { @colleagues.get(id)?.profile.cap else 0 }
+
 // Takes someone off a panel for a declaration. If they sat in that place, their load is unchanged.
 fn State.stand_down(edit self, id: Str, panel_id: Int, now: Moment) {
   claim identical(self, State { ..old self, panels: @panels, spent_places: @spent_places })

@@ -1,22 +1,32 @@
 // What the server saves. Rows are held in memory, and each change is synced to a log on disk before
 // the reply is sent.
+
+// The changes, and what they decide by
 part access
 part appointing
-part brief
 part declaring
 part diary
 part loads
 part lodging
 part merging
+part placing
+part recusing
+part reserve
+
+// The rules that every change is checked by
+part rules
+part access_rules
+part appeal_rules
+part declaration_rules
+part group_rules
+part place_rules
+
+// What's proved, which is written apart from the code
+part brief
 part merging_proof
 part outcomes
 part promises
-part recusing
-part reserve
-part rules
-part placing
 part secrecy
-part soundness
 
 import calls
 import server/backend { User }
