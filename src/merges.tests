@@ -5,11 +5,12 @@ import server/scenarios { becomes_true, kill, start, wait }
 import ../share/duty { Duty }
 import ../share/shortage { Shortage }
 import ./alerts
-import ./applicants { FamilyNames }
+import ./applicants
 import ./connections
 import ./grid
 import ./main { play }
 import ./scene { School, Teacher, child, misspelt_school, race, statuses }
+import ./state { Family }
 
 with scenarios
 
@@ -17,7 +18,7 @@ with scenarios
 fn merging(school: School, from: Str = "Marsch", into: Str = "Marsh") -> ExportCall<()> {
   families = school.registrar.send(Server.applicants.families())
   id = families.first_where(it => it.names.surname == from)?.id else never
-  asking = Server.applicants.merger(id, FamilyNames { surname: into, parents: "Pat" })
+  asking = Server.applicants.merger(id, Family { surname: into, parents: "Pat" })
   Server.applicants.merge(Seen.of(school.registrar.send(asking) else never))
 }
 
@@ -272,7 +273,7 @@ test "a merge is turned back if either family's names or children have changed" 
       )
       "removed" => remove_last_child(school, panel.id)
       else => {
-        change = Edit.of(family.names, FamilyNames { ..family.names, parents: "Sam" })
+        change = Edit.of(family.names, Family { ..family.names, parents: "Sam" })
         _ = registrar.send(Server.applicants.correct_family(family.id, change))
       }
     }

@@ -29,6 +29,7 @@ part promises
 part secrecy
 
 import calls
+import json { Json }
 import server/backend { User }
 import server/members
 import server/private_rows { Private }
@@ -47,6 +48,10 @@ import ./spelling
 
 // `parents` tells apart two families that have the same surname.
 pub data Family { surname: Name, parents: Name }
+
+// The registrar's page is sent the whole row, and edits it, so it mustn't gain a field that she
+// can't set.
+pub Family is Json
 
 pub data PanelIndexes { holder: store.Index<Text>, stand_in: store.Index<Text> }
 

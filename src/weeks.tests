@@ -9,7 +9,7 @@ import ../share/subject { Subject }
 import ./account { signed_in }
 import ./alerts
 import ./appeals { Booking, Filling, Hearing }
-import ./applicants { FamilyNames, ListedFamily }
+import ./applicants { ListedFamily }
 import ./board
 import ./busy_times
 import ./colleague { Profile }
@@ -25,6 +25,7 @@ import ./places
 import ./scene { Teacher }
 import ./school_time { Slot }
 import ./sitting { Details, Sitting }
+import ./state { Family }
 import ./timetable
 
 // The server's side. Each list is in the order of the model's cases.
@@ -224,7 +225,7 @@ fn Week.delete_and_add_again(edit self, group: Group) -> Text? {
   refusal
 }
 
-fn Week.correct_family(self, family: ListedFamily, names: FamilyNames) -> Text? {
+fn Week.correct_family(self, family: ListedFamily, names: Family) -> Text? {
   if @registrar.send(Server.applicants.merger(family.id, names)) is some(merger) {
     return refusal_in(@registrar.post_call(Server.applicants.merge(Seen.of(merger))))
   }
