@@ -32,35 +32,13 @@ export mutation add(
   child: NewApplicant,
 ) {
   var panel = db.panel(panel_id)
-  check_is_open(panel, "This panel", tx.now)
-  if panel.applicants.size >= max_group_size {
-    fail calls.invalid("A panel can interview up to {max_group_size} applicants.")
-  }
-
+  check_has_room(panel, :added, tx.now)
   NewApplicant { first_name, surname, parents } = child
   family_id = find_or_add(edit db, Family { surname, parents })
   applicant = Applicant { id: db.new_id(), first_name, family_id }
-  check_is_unplaced(db, applicant)
-  if db.holder_who_knows(registrar, panel, family_id) is some(id) {
-    fail calls.invalid(
-      "{db.name_of(id)} is on this panel, and has declared that family. Release their place first."
-    )
-  }
-
+  check_may_join(registrar, db, applicant, panel, :added)
   panel.applicants.push(applicant)
   db.put_panel(panel_id, panel)
-}
-
-// A refusal calls the panel `title`.
-fn check_is_open(panel: Panel, title: Str, now: Moment) {
-  if panel.has_begun(now) {
-    fail calls.invalid("{title} has begun, so its group is closed.")
-  }
-
-  // It may have been given a new date since.
-  if panel.has_sat(now) {
-    fail calls.invalid("{title} has sat, so its group is closed.")
-  }
 }
 
 pub data OtherPanel { sitting: Sitting, group_size: Int }
@@ -113,60 +91,20 @@ export mutation move(
   places.check_as_shown(db, seen)
 
   var to = db.panel(seen.value.id)
-  check_is_open(to, to.name, tx.now)
   if to.lists(id) {
     fail calls.invalid("{db.full_name(child)} is already with {to.name}.")
   }
 
-  if to.applicants.size >= max_group_size {
-    fail calls.invalid(
-      "{to.name} is full. A panel can interview up to {max_group_size} applicants."
-    )
-  }
-
-  from.applicants.retain(applicant => applicant.id != id)
-  var left = copy db
-
-  // allow(lost-edit): this is a dry run, since the move may still be refused.
-  left.put_panel(from_id, from)
-
-  // Saved data may have two spellings of one child, which mustn't end up in different groups.
-  check_is_unplaced(left, child)
-  if db.holder_who_knows(registrar, to, child.family_id) is some(holder) {
-    fail calls.invalid(
-      "{db.name_of(holder)} is on {to.name}, and has declared that family. Release their place first."
-    )
-  }
+  check_has_room(to, :moved_from(from_id), tx.now)
+  check_may_join(registrar, db, child, to, :moved_from(from_id))
 
   spec moved = child
+  from.applicants.retain(applicant => applicant.id != id)
   to.applicants.push(child)
   db.put_panel(from_id, from)
   db.put_panel(seen.value.id, to)
   proof state.moving_a_child_is_sound(before, db, moved, from_id, to_id, tx.now)
 }
-
-// A child in two groups could have an appeal heard by someone from their other panel.
-fn check_is_unplaced(db: State, applicant: Applicant) {
-  claim succeeds == every panel_id: Int {
-    if db.panels.row(panel_id) is some(panel) {
-      every other in panel.applicants {
-        other.family_id != applicant.family_id
-          or spelling.key(other.first_name) != spelling.key(applicant.first_name)
-      }
-    }
-  }
-
-  panels = db.panels.all().values()
-  placed = panels.first_where(panel => panel.applicants.any(other => {
-    other.family_id == applicant.family_id and is_same_name(other.first_name, applicant.first_name)
-  }))
-
-  if placed is some(panel) {
-    fail calls.invalid("{db.full_name(applicant)} is already with {panel.name}.")
-  }
-}
-
-fn is_same_name(a: Str, b: Str) -> Bool { spelling.key(a) == spelling.key(b) }
 
 export mutation remove(_: Registrar, edit db: State, edit tx: Tx, panel_id: Int, id: Int) {
   claim succeeds
@@ -187,3 +125,76 @@ export mutation remove(_: Registrar, edit db: State, edit tx: Tx, panel_id: Int,
   panel.applicants.retain(applicant => applicant.id != id)
   db.put_panel(panel_id, panel)
 }
+
+// ## What adding and moving both check
+
+// She adds a child on the panel's own page, but chooses where to move one from a list. So only a
+// move's refusals name the panel.
+type Arrival = added | moved_from(panel_id: Int)
+
+fn check_has_room(panel: Panel, arrival: Arrival, now: Moment) {
+  check_is_open(panel, if arrival is :added { "This panel" } else { panel.name }, now)
+  if panel.applicants.size >= max_group_size {
+    limit = "A panel can interview up to {max_group_size} applicants."
+    fail calls.invalid(if arrival is :added { limit } else { "{panel.name} is full. {limit}" })
+  }
+}
+
+// A refusal calls the panel `title`.
+fn check_is_open(panel: Panel, title: Str, now: Moment) {
+  if panel.has_begun(now) {
+    fail calls.invalid("{title} has begun, so its group is closed.")
+  }
+
+  // It may have been given a new date since.
+  if panel.has_sat(now) {
+    fail calls.invalid("{title} has sat, so its group is closed.")
+  }
+}
+
+fn check_may_join(
+  registrar: Registrar,
+  db: State,
+  child: Applicant,
+  panel: Panel,
+  arrival: Arrival,
+) {
+  check_is_unplaced(db, child, arrival)
+  if db.holder_who_knows(registrar, panel, child.family_id) is some(id) {
+    title: Str = if arrival is :added { "this panel" } else { panel.name }
+    fail calls.invalid(
+      "{db.name_of(id)} is on {title}, and has declared that family. Release their place first."
+    )
+  }
+}
+
+// A child in two groups could have an appeal heard by someone from their other panel. One who is
+// being moved is checked too, but for the entry that they leave, since saved data may have them
+// under a second spelling.
+fn check_is_unplaced(db: State, child: Applicant, arrival: Arrival) {
+  claim succeeds == every panel_id: Int {
+    if db.panels.row(panel_id) is some(panel) {
+      every other in panel.applicants {
+        other.family_id != child.family_id
+          or spelling.key(other.first_name) != spelling.key(child.first_name)
+          or (arrival == :moved_from(panel_id) and other.id == child.id)
+      }
+    }
+  }
+
+  panels = db.panels.all().to_list()
+  placed = panels.first_where(((panel_id, panel)) => {
+    panel.applicants.any(other => {
+      is_leaving = arrival == :moved_from(panel_id) and other.id == child.id
+      not is_leaving
+        and other.family_id == child.family_id
+        and is_same_name(other.first_name, child.first_name)
+    })
+  })
+
+  if placed is some((_, panel)) {
+    fail calls.invalid("{db.full_name(child)} is already with {panel.name}.")
+  }
+}
+
+fn is_same_name(a: Str, b: Str) -> Bool { spelling.key(a) == spelling.key(b) }

@@ -1,5 +1,6 @@
 import test_tabs { css }
 import server/scenarios { TestClient, wait }
+import ./fixtures { small_school }
 import ./main { play }
 import ./scene { child, open_school }
 
@@ -45,4 +46,15 @@ test "a group is closed once it's full, or its panel has begun" {
     expect school.registrar.send(Server.applicants.add(school.oak.id, child("Zara Marsh"))) fails e
       and e.message == "This panel has begun, so its group is closed."
   })
+}
+
+test "a child's own entry doesn't stop their move, but a second spelling of them does" {
+  var school = small_school()
+  kit = school.panel(2).applicants[0]
+  check_is_unplaced(school, kit, :moved_from(2))
+  panel_id = each(2, 3)
+  twice = Applicant { ..kit, id: 9, first_name: "KIT" }
+  _ = school.panels.update(panel_id, panel => panel.applicants.push(twice))
+  expect check_is_unplaced(school, kit, :moved_from(2)) fails e
+    and e.message == "Kit Family 2 is already with Panel {panel_id}."
 }
