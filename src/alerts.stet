@@ -2,29 +2,19 @@
 import calls { Seen }
 import fields
 import server/backend { User }
+import ../share/alert { ListedAlert }
 import ./roles { Registrar }
-import ./state { Effect, LostSeat, State }
-
-pub data ListedAlert {
-  key id: Int,
-  raised_at: Moment,
-  declarer: Text,
-  surname: Text,
-  effects: List<Effect>,
-  seats: List<LostSeat>,
-  stood_in_on: Text?,
-}
+import ./state { State }
 
 // The alerts that she hasn't dealt with, newest first. To a teacher there are never any.
 export query waiting(user: User, db: State) -> List<ListedAlert> {
   db.waiting_alerts(user).reversed().map(((id, alert)) => ListedAlert {
     id,
     raised_at: alert.raised_at,
-    declarer: alert.declarer,
-    surname: alert.surname,
+    colleague: alert.colleague,
+    cause: alert.cause,
     effects: alert.effects,
     seats: alert.seats,
-    stood_in_on: alert.stood_in_on,
   })
 }
 

@@ -46,7 +46,7 @@ test "dismissing an alert twice doesn't lose a later one, and alerts outlast a r
 
     kill()
     start([])
-    expect school.registrar.send(Server.alerts.waiting()).map(alert => alert.declarer) == ["Bo"]
+    expect school.registrar.send(Server.alerts.waiting()).map(alert => alert.colleague) == ["Bo"]
     expect school.ed.client.send(Server.alerts.waiting()).is_empty()
   })
 }

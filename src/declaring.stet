@@ -6,30 +6,6 @@ pub type Note = Text where it.char_count() <= 500, "Keep the note to 500 charact
 // Someone's word that they know a family.
 pub data Declaration { note: Note, made_at: Moment }
 
-// What a declaration did to one panel.
-pub data Effect {
-  panel_id: Int,
-  panel_name: Text,
-  released: Duty?,
-  had_sat: Bool,
-  shortage: Shortage?,
-}
-
-// An alert keeps the names as they were, so that it still makes sense after a panel is deleted.
-pub data Alert {
-  raised_at: Moment,
-  declarer: Text,
-  surname: Text,
-  effects: List<Effect>,
-  seats: List<LostSeat> = [],
-
-  // If this names a panel, `declarer` stood in on it and declared nothing, so there's no surname.
-  stood_in_on: Text? = none,
-}
-
-// The made-up owner of every alert's private row.
-const alert_owner = "registrar"
-
 // This can't be refused. Declaring the same family again, as from a stale screen, keeps the first
 // declaration with its note and its date.
 pub fn State.declare(edit self, id: Str, family_id: Int, note: Note, now: Moment) fails nothing {
@@ -57,8 +33,8 @@ pub fn State.declare(edit self, id: Str, family_id: Int, note: Note, now: Moment
   spec lost = seats
   @raise(Alert {
     raised_at: now,
-    declarer: @name_of(id),
-    surname: @families.get(family_id)?.surname else "",
+    colleague: @name_of(id),
+    cause: :declared(@families.get(family_id)?.surname else ""),
     effects,
     seats,
   })
@@ -75,11 +51,6 @@ pub fn State.declare(edit self, id: Str, family_id: Int, note: Note, now: Moment
   prove any panel_id: Int {
     reported.is_empty() or @effect_on(panel_id, id, family_id, old self, now) is not none
   }
-}
-
-fn State.raise(edit self, take alert: Alert) {
-  @last_alert_id += 1
-  @alerts.put(@last_alert_id, Private(alert_owner, alert))
 }
 
 // Takes someone off a family's panels, and returns what the registrar needs to hear about that.
@@ -140,13 +111,9 @@ fn State.step_aside(edit self, id: Str, family_id: Int, now: Moment) -> List<Eff
   effects
 }
 
-fn Effect.matters(self) -> Bool { @released is not none or @had_sat or @shortage is not none }
-
 pub fn State.strike_out(edit self, id: Str, family_id: Int) {
   @declarations.remove((id, family_id))
 }
-
-pub fn State.dismiss_alert(edit self, id: Int) { @alerts.remove(id) }
 
 proof fn declaring_is_sound(
   before: State,

@@ -38,8 +38,9 @@ data Alerted { title: Text, released: Duty? = none, shortage: Shortage? = none }
 
 fn alerted(school: School) -> List<Alerted> {
   school.registrar.send(Server.alerts.waiting()).reversed().flat_map(alert => {
+    :declared(surname) = alert.cause else never
     alert.effects.map(effect => Alerted {
-      title: "{alert.declarer}, {alert.surname}, {effect.panel_name}",
+      title: "{alert.colleague}, {surname}, {effect.panel_name}",
       released: effect.released,
       shortage: effect.shortage,
     })

@@ -198,9 +198,9 @@ pub spec fn State.has_alerted(self, id: Str, family_id: Int, before: State, now:
     and @alerts.differs_only_at(before.alerts, @last_alert_id)
     and @alert(@last_alert_id) is some(alert)
     and alert.raised_at == now
-    and (if before.colleagues.row(id) is some(person) { alert.declarer == person.profile.name })
-    and (if before.families.row(family_id) is some(family) { alert.surname == family.surname })
-    and alert.stood_in_on is none
+    and (if before.colleagues.row(id) is some(person) { alert.colleague == person.profile.name })
+    and alert.cause is :declared(surname)
+    and (if before.families.row(family_id) is some(family) { surname == family.surname })
     and @is_full_report(alert.effects, id, family_id, before, now)
     and before.lists_each_seat(alert.seats, id, :of_family(family_id), now)
 }
@@ -517,6 +517,6 @@ pub spec fn State.has_reported_stand_in(
   @last_alert_id == before.last_alert_id + 1
     and @alerts.differs_only_at(before.alerts, @last_alert_id)
     and @alert(@last_alert_id) is some(alert)
-    and (if before.colleagues.row(id) is some(person) { alert.declarer == person.profile.name })
+    and (if before.colleagues.row(id) is some(person) { alert.colleague == person.profile.name })
     and before.lists_each_seat(alert.seats, id, :from_panel(panel_id), now)
 }

@@ -1,9 +1,6 @@
 // Taking a seat from someone who is no longer impartial, even after its hearing.
 part of state
 
-// What an alert says of such a seat.
-pub data LostSeat { child_id: Int, child: Text, seat: AppealSeat, had_begun: Bool }
-
 fn State.recuse_from_family(edit self, id: Str, family_id: Int, now: Moment) -> List<LostSeat> {
   claim identical(self, State { ..old self, appeals: @appeals })
   claim @has_left_appeals(id, :of_family(family_id), old self)
@@ -39,11 +36,10 @@ pub fn State.recuse_stand_in(edit self, id: Str, panel_id: Int, now: Moment) {
 
   @raise(Alert {
     raised_at: now,
-    declarer: @name_of(id),
-    surname: "",
+    colleague: @name_of(id),
+    cause: :stood_in(@panels.get(panel_id)?.name else ""),
     effects: [],
     seats,
-    stood_in_on: @panels.get(panel_id).map(panel => Text(panel.name)),
   })
 }
 

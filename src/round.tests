@@ -33,7 +33,7 @@ test "the sample loads once, with every place that it lists but the one that's r
     expect whole.rows.size == 14
       and whole.columns.size == 11
       and whole.rows.sum(row => row.load) == 18
-    expect registrar.send(Server.alerts.waiting()).map(alert => alert.declarer) == ["Yusuf Idris"]
+    expect registrar.send(Server.alerts.waiting()).map(alert => alert.colleague) == ["Yusuf Idris"]
     expect sample_teacher(:duffy).send(Server.board.mine()).own.size == 2
     expect registrar.send(Server.round.load_sample()) fails e and e.message.contains("empty round")
   })

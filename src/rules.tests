@@ -216,7 +216,7 @@ test "an alert waits until the registrar dismisses it" {
   expect broken_by("registrar", it => it.dismiss_alert(1)) == ""
   expect broken_by("registrar", it => { it.last_alert_id = 0 }).contains("alert")
 
-  blank = Alert { raised_at: hour(0), declarer: "", surname: "", effects: [] }
+  blank = Alert { raised_at: hour(0), colleague: "", cause: :declared(""), effects: [], seats: [] }
   expect broken_by("registrar", it => it.alerts.put(each(1, 2), Private(alert_owner, blank)))
     .contains("alert")
 }

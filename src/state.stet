@@ -3,6 +3,7 @@
 
 // The changes, and what they decide by
 part access
+part alerting
 part appointing
 part declaring
 part diary
@@ -35,6 +36,7 @@ import server/members
 import server/private_rows { Private }
 import server/saved_state
 import server/store
+import ../share/alert { Cause, Effect, LostSeat }
 import ../share/appeal_seat { AppealSeat }
 import ../share/duty { Duty }
 import ../share/obstacle { Obstacle }

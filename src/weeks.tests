@@ -259,11 +259,11 @@ fn check_advice(words: Str, step: Step, model: Model) {
 
 fn Week.compare_alerts(self) {
   shown = @registrar.send(Server.alerts.waiting()).map(alert => Warning {
-    who: who_named(alert.declarer),
-    kin: if alert.stood_in_on is none { kin_named(alert.surname) } else { none },
+    who: who_named(alert.colleague),
+    kin: if alert.cause is :declared(surname) { kin_named(surname) } else { none },
     seats: alert.seats
       .map(it => Seat {
-        who: who_named(alert.declarer),
+        who: who_named(alert.colleague),
         child: @child_with(it.child_id),
         role: it.seat,
       })

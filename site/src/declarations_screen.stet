@@ -3,7 +3,8 @@ import calls
 import extra/data_table { DataTable }
 import widgets/dialog
 import widgets/relative_time { RelativeTime }
-import ../../src/alerts { ListedAlert, ListedDeclaration }
+import ../../share/alert { ListedAlert }
+import ../../src/alerts { ListedDeclaration }
 import ../../src/applicants { ListedFamily }
 import ./family_dialog { FamilyDialog }
 import ./layout { Shell }
@@ -39,13 +40,16 @@ view DeclarationsScreen() at "/declarations" in Shell {
 }
 
 view AlertCard(alert: ListedAlert) {
+  subject = match alert.cause {
+    :declared(name) | :stood_in(name) => name
+  }
+
   <article class="card row" class.short={alert.effects.any(effect => effect.shortage is not none)}>
     <div>
       <h3>
-        if alert.stood_in_on is some(panel) {
-          "{alert.declarer} stood in on {panel}"
-        } else {
-          "{alert.declarer} knows the {alert.surname} family"
+        match alert.cause {
+          :declared(surname) => "{alert.colleague} knows the {surname} family"
+          :stood_in(panel) => "{alert.colleague} stood in on {panel}"
         }
       </h3>
       <small class="muted"><RelativeTime at={alert.raised_at} is_past={true}/></small>
@@ -73,7 +77,7 @@ view AlertCard(alert: ListedAlert) {
     </div>
     <button
       class="end"
-      aria-label="Dismiss {alert.declarer}, {alert.stood_in_on else alert.surname}"
+      aria-label="Dismiss {alert.colleague}, {subject}"
       on.click={await Server.alerts.dismiss(alert.id)}
     >
       "Dismiss"
