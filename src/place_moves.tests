@@ -29,6 +29,21 @@ fn tab_to(tab: BrowserTab, label: Str) {
   expect tab.is_focused(label)
 }
 
+test "the focus starts on the first place, even if the list is slow to come" {
+  play(() => {
+    school = quiet_school()
+    school.di.takes(school.oak, :observer)
+    tab = school.di.client.open_tab("/panels")
+    tab.set_network(each(:ok, :late_request(2s)), optional: true)
+    tab.press_in("Move from Oak", "enter")
+    wait(3s)
+    expect tab.is_focused("Move to Oak as subject interviewer")
+    tab.press("enter")
+    wait(3s)
+    expect school.di.places() == ["Oak, subject interviewer"]
+  })
+}
+
 test "Enter gives the place that was chosen, though a colleague has left or taken another" {
   play(() => {
     school = quiet_school()

@@ -4,7 +4,7 @@ import widgets/combobox { Combobox }
 import ../../src/applicants { ListedApplicant }
 import ./family_dialog { FamilyDialog }
 import ./layout { Field }
-import ./transfer_dialog { TransferDialog }
+import ./child_move_dialog { ChildMoveDialog }
 
 pub view ApplicantList(panel_id: Int, has_begun: Bool, has_sat: Bool) {
   live loaded = Server.applicants.group(panel_id)
@@ -53,7 +53,7 @@ pub view ApplicantList(panel_id: Int, has_begun: Bool, has_sat: Bool) {
     <FamilyDialog family={applicant.family} on.close={@correcting_id = none}/>
   }
   if @moving is some(child) {
-    <TransferDialog child={child} from_id={panel_id} on.close={@moving = none}/>
+    <ChildMoveDialog child={child} from_id={panel_id} on.close={@moving = none}/>
   }
 }
 

@@ -9,7 +9,7 @@ import ../../src/sitting { Sitting }
 import ./busy_card { BusyCard }
 import ./layout { Shell }
 import ./marks { DutyMark, LoadBar }
-import ./move_dialog { MoveDialog }
+import ./place_move_dialog { PlaceMoveDialog }
 import ./when
 
 view BoardScreen(edit only_open: Bool = false) at "/panels" in Shell {
@@ -87,7 +87,7 @@ view OwnPlaces(mine: Board) {
       }
     </ul>
     if @moving_from is some(from) {
-      <MoveDialog colleague_id={mine.my_id} from={from} on.close={@moving_from = none}/>
+      <PlaceMoveDialog colleague_id={mine.my_id} from={from} on.close={@moving_from = none}/>
     }
   </div>
 }

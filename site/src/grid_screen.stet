@@ -11,7 +11,7 @@ import ./grid_cursor { Cursor, Spot }
 import ./grid_table { GridTable, Legend }
 import ./inspector { Inspector }
 import ./layout { Shell }
-import ./move_dialog { MoveDialog }
+import ./place_move_dialog { PlaceMoveDialog }
 import ./round_buttons { SampleButton }
 
 // The cursor starts in the column of `panel`, to which an alert links.
@@ -126,7 +126,11 @@ view Roster(whole: Grid, first_panel_id: Int) {
     </div>
     if @spot is some(spot) { <Inspector spot={spot} on.run={run(value)}/> }
     if @moving is some(from) {
-      <MoveDialog colleague_id={from.row.id} from={from.column.sitting} on.close={@moving = none}/>
+      <PlaceMoveDialog
+        colleague_id={from.row.id}
+        from={from.column.sitting}
+        on.close={@moving = none}
+      />
     }
     if @shows_help { <KeysDialog on.close={@shows_help = false}/> }
   </main>
