@@ -6,6 +6,7 @@ import widgets/shortcuts
 import widgets/toasts
 import ../../src/appeal { Need }
 import ../../src/grid { Grid }
+import ./grid_changes
 import ./grid_commands { Command, commands }
 import ./grid_cursor { Cursor, Spot }
 import ./grid_table { GridTable, Legend }
@@ -95,8 +96,7 @@ view Roster(whole: Grid, first_panel_id: Int) {
       (:search, _) => Window.focus_match(".tools input", 0)
       (:help, _) => @shows_help = true
       (_, none) => {}
-      (:give(duty), some(here)) => grid_commands.ask_for(:give(duty), here)
-      (:release, some(here)) => grid_commands.ask_for(:release, here)
+      (:change(change), some(here)) => grid_changes.ask_for(change, here)
       (:record_stand_in, some(here)) => grid_commands.record_stand_in(here)
       (:move, some(here)) => if here.cell.standing is :placed(_) and not here.column.has_begun {
         @moving = here

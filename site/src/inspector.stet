@@ -58,13 +58,15 @@ view Choices(spot: Spot, on.run: Command) {
       <p class="muted">"This panel has begun, so its places are closed."</p>
     } else {
       for offer in spot.cell.offers if offer.obstacle is none {
-        <button aria-label="Make {offer.duty.noun}" on.click={on.run(:give(offer.duty))}>
+        <button aria-label="Make {offer.duty.noun}" on.click={on.run(:change(:give(offer.duty)))}>
           "Make {offer.duty.noun}" <kbd>{offer.duty.letter}</kbd>
         </button>
       }
       if spot.cell.standing is :placed(_) {
         <button aria-label="Move" on.click={on.run(:move)}>"Move" <kbd>"M"</kbd></button>
-        <button aria-label="Release" on.click={on.run(:release)}>"Release" <kbd>"X"</kbd></button>
+        <button aria-label="Release" on.click={on.run(:change(:release))}>
+          "Release" <kbd>"X"</kbd>
+        </button>
       } else if spot.cell.offers.is_empty() {
         <p class="muted">"This panel is full."</p>
       } else {
