@@ -28,7 +28,7 @@ fn State.differs_only_for(self, user_id: Str, before: State) -> Bool {
   })
 
   only_own_places = @panels.all_changes(before.panels, (_, was, changed) => {
-    was?.without(user_id) == changed?.without(user_id)
+    was is some(earlier) and changed is some(panel) and panel.differs_only_for(user_id, earlier)
   })
 
   only_own_load = @spent_places.all_changes(before.spent_places, (id, _, _) => id == user_id)

@@ -182,18 +182,16 @@ fn check_is_unplaced(db: State, child: Applicant, arrival: Arrival) {
     }
   }
 
-  panels = db.panels.all().to_list()
-  placed = panels.first_where(((panel_id, panel)) => {
-    panel.applicants.any(other => {
-      is_leaving = arrival == :moved_from(panel_id) and other.id == child.id
-      not is_leaving
-        and other.family_id == child.family_id
+  placed = db.panels.all().keys().first_where(panel_id => {
+    db.panels.get(panel_id) is some(panel) and panel.applicants.any(other => {
+      other.family_id == child.family_id
         and is_same_name(other.first_name, child.first_name)
+        and not (arrival == :moved_from(panel_id) and other.id == child.id)
     })
   })
 
-  if placed is some((_, panel)) {
-    fail calls.invalid("{db.full_name(child)} is already with {panel.name}.")
+  if placed is some(panel_id) {
+    fail calls.invalid("{db.full_name(child)} is already with {db.panel(panel_id).name}.")
   }
 }
 

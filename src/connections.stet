@@ -61,6 +61,7 @@ export mutation declare(user: User, edit db: State, edit tx: Tx, family_id: Int,
       and db.has_alerted(user.id, id, old db, tx.now)
       and db.keeps_places_used(old db, tx.now)
       and db.keeps_each_record(old db, tx.now)
+      and db.changes_panels_only_for(user.id, old db)
       and db.hears_as_soundly_as(old db, tx.now)
       and db.filled_places_fairly(old db, tx.now)
   }

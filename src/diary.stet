@@ -13,6 +13,10 @@ pub fn State.engagement(self, id: Str, span: Span, apart_from: Meeting? = none) 
     (result is none) == @is_free(id, person, span)
   }
 
+  claim if apart_from is some(:panel(panel_id)) and result is none {
+    @has_no_other_booking(id, panel_id, span)
+  }
+
   if @has_place_during(id, span, apart_from: apart_from) { return :clash }
   if @stands_in_during(id, span, apart_from: apart_from) { return :standing_in }
   if @has_seat_during(id, span, apart_from: apart_from) { return :hearing }

@@ -17,12 +17,6 @@ fn keep_group_rules(before: State, after: State, edit tx: saved_state.Tx) {
   )
   proved require kept_record
 
-  // That shares `has_sat` with the mutations, so the bar is proved in other words too.
-  if not tx.skips_proof {
-    proved require (after.panels.size() == 0 and after.families.size() == 0)
-      or after.remembers_who_met_whom(before, now)
-  }
-
   // Otherwise its members would be barred from the appeal of a child whom they never met.
   sat_groups_are_closed = after.panels.all_changes(before.panels, (_, was, changed) => {
     (some(earlier), some(panel)) = (was, changed) else return true

@@ -93,6 +93,21 @@ fn State.merge_declarations(edit self, registrar: Registrar, from: Int, into: In
     proof recusing_adds_up(before, halfway, self, from, into, id, into, now)
   }
 
+  prove every id: Text {
+    if before.has_declared_either(id, from, into) {
+      any i in 0..declarers.size { declarers[i].0 == id }
+    }
+  }
+
+  prove every id: Text {
+    if before.has_declared_either(id, from, into) {
+      @is_clear_of(id, from)
+        and @is_clear_of(id, into)
+        and @hears_none_of(id, from, before)
+        and @hears_none_of(id, into, before)
+    }
+  }
+
   for done, (id, _) in declarers {
     invariant @differs_only_in_declarations_of(from, into, before)
     invariant every i in 0..done {

@@ -46,7 +46,7 @@ spec fn State.differs_only_in_panel(self, panel_id: Int, before: State) -> Bool 
 spec fn State.has_only_released(self, id: Str, before: State, now: Moment) -> Bool {
   every panel_id: Int {
     match (before.panels.row(panel_id), @panels.row(panel_id)) {
-      (some(was), some(panel)) => panel == was or is_released_from(id, was, panel, now)
+      (some(was), some(panel)) => identical(panel, was) or is_released_from(id, was, panel, now)
       (was, panel) => was is none and panel is none
     }
   }
@@ -55,16 +55,19 @@ spec fn State.has_only_released(self, id: Str, before: State, now: Moment) -> Bo
 // Leaving before the panel begins leaves no trace, so they're free to hear its appeals again.
 spec fn is_released_from(id: Str, was: Panel, panel: Panel, now: Moment) -> Bool {
   is_newly_barred = holds_place(id, was) and now >= was.span.starts and not was.sitters.has(id)
-  panel == Panel {
+  identical(panel, Panel {
     ..was,
     chair: vacated(was.chair, id),
     interviewer: vacated(was.interviewer, id),
     observer: vacated(was.observer, id),
     sitters: panel.sitters,
-  }
-    and every other: Text {
-      panel.sitters.get(other)
-        == if other == id and is_newly_barred { Sitter {} } else { was.sitters.get(other) }
+  })
+    and if is_newly_barred {
+      panel.sitters.keys() == was.sitters.keys() + [id] and every other: Text {
+        panel.sitters.get(other) == if other == id { Sitter {} } else { was.sitters.get(other) }
+      }
+    } else {
+      identical(panel.sitters, was.sitters)
     }
 }
 
@@ -376,13 +379,13 @@ spec fn moved(child: Applicant, from: Int, into: Int) -> Applicant {
 
 // Places may have been emptied, but the same people have met the applicants.
 spec fn has_only_lost_holders(was: Panel, panel: Panel, now: Moment) -> Bool {
-  panel == Panel {
+  identical(panel, Panel {
     ..was,
     chair: panel.chair,
     interviewer: panel.interviewer,
     observer: panel.observer,
     sitters: panel.sitters,
-  }
+  })
     and (every duty: Duty {
       panel.holder(duty) is none or panel.holder(duty) == was.holder(duty)
     })

@@ -71,12 +71,6 @@ pub fn Panel.duty_of(self, id: Str) -> Duty? { Duty.all.first_where(duty => @hol
 
 pub fn Panel.empty_duties(self) -> List<Duty> { Duty.all.filter(duty => @holder(duty) is none) }
 
-fn Panel.vacate(edit self, id: Str) {
-  if @chair == id { @chair = none }
-  if @interviewer == id { @interviewer = none }
-  if @observer == id { @observer = none }
-}
-
 // ## Applicants
 
 pub fn Panel.interviews(self, family_id: Int) -> Bool {
@@ -125,25 +119,33 @@ pub fn Panel.keeps_record_of(self, earlier: Panel, now: Moment) -> Bool {
   })
 }
 
-// This panel without all that someone's own requests can change, for the rule that a teacher
-// changes nothing else. Their standing in stays, since only the registrar records that.
-pub fn Panel.without(self, id: Str) -> Panel {
-  var rest = copy self
-  rest.vacate(id)
-  if @has_stand_in(id) {
-    rest.sitters[id] = Sitter { is_standing_in: true }
-  } else {
-    _ = rest.sitters.swap_remove(id)
-  }
+// Whether all that has changed is someone's own place, and the record of their sitting. Their
+// standing in isn't theirs to change, since only the registrar records that.
+pub fn Panel.differs_only_for(self, id: Str, earlier: Panel) -> Bool {
+  // A new field won't compile until it's listed here.
+  Panel { name, subject, room, span, applicants, chair: _, interviewer: _, observer: _, sitters } =
+    earlier
 
-  rest
+  @name == name
+    and @subject == subject
+    and @room == room
+    and @span == span
+    and @applicants == applicants
+    and Duty.all.all(duty => @holder_other_than(id, duty) == earlier.holder_other_than(id, duty))
+    and @sitters.all((other, _) => other == id or sitters.has(other))
+    and sitters.all((other, sitter) => other == id or @sitters.get(other) == sitter)
+    and @has_stand_in(id) == earlier.has_stand_in(id)
+}
+
+fn Panel.holder_other_than(self, id: Str, duty: Duty) -> Text? {
+  if @holder(duty) == id { none } else { @holder(duty) }
 }
 
 // ## The four changes that write its history
 
 // This is a new place for them, even if they once sat in it.
 pub fn Panel.give_place(edit self, duty: Duty, id: Str) {
-  claim if (old self).holder(duty) is none { @without(id) == (old self).without(id) }
+  claim if (old self).holder(duty) is none { @differs_only_for(id, old self) }
 
   @set_holder(duty, id)
   if edit @sitters.get(id) is some(sitter) { sitter.is_earlier_holder = false }
@@ -152,11 +154,15 @@ pub fn Panel.give_place(edit self, duty: Duty, id: Str) {
 // Empties someone's place. If they've met the applicants, they stay barred.
 pub fn Panel.release(edit self, id: Str, now: Moment) {
   if @was_met_by(id, now) and not @sitters.has(id) { @sitters[id] = Sitter {} }
-  @vacate(id)
+  if @chair == id { @chair = none }
+  if @interviewer == id { @interviewer = none }
+  if @observer == id { @observer = none }
 }
 
 // If the panel has been put off and hasn't begun again, they stood in on its earlier date.
 pub fn Panel.record_stand_in(edit self, id: Str, now: Moment) {
+  claim identical(self, Panel { ..old self, sitters: @sitters })
+
   has_begun = @has_begun(now)
   edit sitter = @sitters.get_or_insert(id, Sitter {})
   if has_begun { sitter.is_standing_in = true }
@@ -168,7 +174,12 @@ pub fn Panel.reschedule(edit self, span: Span, now: Moment) {
   claim every id: Text { @sitters.get(id) == (old self).carried_over(id, now) }
 
   var sitters = Map<Text, Sitter>()
-  for id in @sitters.keys() + @holders() {
+  ids = @sitters.keys() + @holders()
+  for done, id in ids {
+    invariant every other: Text {
+      sitters.get(other) == if ids[..done].has(other) { @carried_over(other, now) } else { none }
+    }
+
     if @carried_over(id, now) is some(sitter) { sitters[id] = sitter }
   }
 

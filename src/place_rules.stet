@@ -17,11 +17,6 @@ fn keep_cap_rules(before: State, after: State, edit tx: saved_state.Tx) {
     after.is_round_empty() or stay_spent,
   )
   proved require kept_spent
-
-  // Otherwise a declaration could use up someone's cap for a place that they never sat in.
-  if not tx.skips_proof {
-    proved require after.invents_no_sitting(before, tx.now)
-  }
 }
 
 fn keep_place_rules(before: State, after: State, edit tx: saved_state.Tx) {

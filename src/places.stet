@@ -120,7 +120,9 @@ export mutation record_stand_in(
   }
 
   claim if succeeds {
-    db.hears_as_soundly_as(old db, tx.now) and db.remembers_who_met_whom(old db, tx.now)
+    db.is_as_sound_as(old db, tx.now)
+      and db.hears_as_soundly_as(old db, tx.now)
+      and db.remembers_who_met_whom(old db, tx.now)
   }
 
   _ = db.colleague(colleague_id)

@@ -43,11 +43,7 @@ pub fn State.sign_up(edit self, id: Str, panel_id: Int, duty: Duty, now: Moment)
   claim @filled_places_fairly(old self, now)
   claim @invents_no_sitting(old self, now)
   claim result == (old self).reason_against(id, panel_id, duty, now)
-
-  // No panel changes for anyone else.
-  claim every any_id: Int {
-    @panels.row(any_id)?.without(id) == (old @panels).row(any_id)?.without(id)
-  }
+  claim @changes_panels_only_for(id, old self)
 
   var panel = @panels.get(panel_id) else never
   if @obstacle(id, panel, duty, now) is some(found) { return found }
@@ -102,17 +98,13 @@ pub fn State.move_place(
   claim @hears_as_soundly_as(old self, now)
   claim @filled_places_fairly(old self, now)
   claim @invents_no_sitting(old self, now)
-
-  // No panel changes for anyone else.
-  claim every any_id: Int {
-    @panels.row(any_id)?.without(id) == (old @panels).row(any_id)?.without(id)
-  }
+  claim @changes_panels_only_for(id, old self)
+  claim @keeps_each_record(old self, now) and @remembers_who_met_whom(old self, now)
 
   freed = @without_place(id, from, now)
   if freed.obstacle(id, freed.panels.get(to) else never, duty, now) is some(found) { return found }
 
   @release(id, from, now)
-  prove @panels.row(from)?.without(id) == (old @panels).row(from)?.without(id)
   @sign_up(id, to, duty, now)
 }
 

@@ -221,6 +221,7 @@ pub fn moving_hides(
   proved require one.looks_alike_to(user, other)
   claim result
 
+  proof maps_go_by_entries()
   message = "{no_reserve} The place on {one.panels.get(from)?.name else ""} has been kept."
   left = one.without_place(user.id, from, tx.now)
   other_left = other.without_place(user.id, from, tx.now)

@@ -48,7 +48,7 @@ spec fn State.has_nothing_else_on(self, id: Str, panel_id: Int, panel: Panel) ->
     }
 }
 
-spec fn State.is_as_sound_as(self, before: State, now: Moment) -> Bool {
+pub spec fn State.is_as_sound_as(self, before: State, now: Moment) -> Bool {
   (@nobody_is_over_cap() or not before.nobody_is_over_cap())
     and (@nobody_is_double_booked() or not before.nobody_is_double_booked())
     and (@nobody_interviews_a_friend() or not before.nobody_interviews_a_friend())
@@ -114,6 +114,16 @@ pub spec fn State.filled_places_fairly(self, before: State, now: Moment) -> Bool
           and not panel.has_begun(now)
           and @leaves_reserve(none, panel)
       }
+    }
+  }
+}
+
+// No panel changes for anyone else.
+pub spec fn State.changes_panels_only_for(self, id: Str, before: State) -> Bool {
+  every panel_id: Int {
+    match (before.panels.row(panel_id), @panels.row(panel_id)) {
+      (some(was), some(panel)) => panel.differs_only_for(id, was)
+      (was, panel) => was is none and panel is none
     }
   }
 }
@@ -201,6 +211,71 @@ pub proof fn moving_a_child_is_sound(
     pigeonhole(after.panels_held(id), key => key, before.panels_held(id))
     pigeonhole(before.panels_held(id), key => key, after.panels_held(id))
   }
+}
+
+// What the rules need to know of a panel that has been given a new date.
+pub spec fn State.may_reschedule(
+  self,
+  panel_id: Int,
+  was: Panel,
+  panel: Panel,
+  now: Moment,
+) -> Bool {
+  identical(panel.applicants, was.applicants)
+    and panel.keeps_record_of(was, now)
+    and (every child_id: Int { @appeals.row(child_id)?.panel_id != panel_id })
+    and every duty: Duty {
+      panel.holder(duty) is none
+        or (panel.holder(duty) == was.holder(duty) and @could_sit(panel_id, panel, duty))
+    }
+}
+
+pub spec fn State.could_sit(self, panel_id: Int, panel: Panel, duty: Duty) -> Bool {
+  if panel.holder(duty) is some(id) {
+    @qualifies(id, panel, duty) and @has_no_other_booking(id, panel_id, panel.span)
+  }
+}
+
+spec fn State.has_no_other_booking(self, id: Str, panel_id: Int, span: Span) -> Bool {
+  @hears_nothing_during(id, span)
+    and (if @colleagues.row(id) is some(person) {
+      every busy in person.busy { are_apart(busy, span) }
+    })
+    and every other_id: Int {
+      if other_id != panel_id and @panels.row(other_id) is some(other) and holds_place(id, other) {
+        are_apart(other.span, span)
+      }
+    }
+}
+
+pub proof fn editing_a_panel_is_sound(
+  before: State,
+  after: State,
+  panel_id: Int,
+  was: Panel,
+  panel: Panel,
+  now: Moment,
+) {
+  require after.differs_only_in_panel(panel_id, before)
+  require identical(before.panels.row(panel_id), some(was))
+  require identical(after.panels.row(panel_id), some(panel))
+  require before.may_reschedule(panel_id, was, panel, now)
+    or (identical(panel, Panel {
+      ..was,
+      name: panel.name,
+      subject: panel.subject,
+      room: panel.room,
+    })
+      and every duty: Duty {
+        if panel.holder(duty) is some(id) {
+          panel.has_begun(now) or before.qualifies(id, panel, duty)
+        }
+      })
+
+  require every id: Text { after.load_grows_only_by_joining(id, panel_id, before) }
+  claim after.is_as_sound_as(before, now)
+  claim after.hears_as_soundly_as(before, now)
+  claim after.keeps_each_record(before, now)
 }
 
 spec fn State.was_saved_before_merge(

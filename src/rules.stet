@@ -31,5 +31,17 @@ pub State is saved_state.Stored {
     keep_group_rules(before, after, edit tx)
     keep_access_rules(before, after, edit tx)
     keep_declaration_rules(before, after, edit tx)
+
+    // These two are only proved, and never run. It's because this function has such lines of its
+    // own that the rules above are passed on, to be proved of each change.
+    if not tx.skips_proof {
+      // Otherwise a declaration could use up someone's cap for a place that they never sat in.
+      proved require after.invents_no_sitting(before, tx.now)
+
+      // The rule that bars sitters shares `has_sat` with the mutations, so this says it in other
+      // words.
+      proved require (after.panels.size() == 0 and after.families.size() == 0)
+        or after.remembers_who_met_whom(before, tx.now)
+    }
   }
 }

@@ -128,6 +128,7 @@ pub fn State.remove_colleague(edit self, id: Str) {
   claim @colleagues.differs_only_at(old @colleagues, id) and not @colleagues.has(id)
   claim @has_only_lost_declarations(old self)
   claim @nobody_is_double_booked() or not (old self).nobody_is_double_booked()
+  claim @nobody_interviews_a_friend() or not (old self).nobody_interviews_a_friend()
 
   for key in @declarations.all().under(id).keys() {
     invariant @has_only_lost_declarations(old self)

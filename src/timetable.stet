@@ -65,6 +65,12 @@ export mutation update(
     }
   }
 
+  claim if succeeds {
+    db.is_as_sound_as(old db, tx.now)
+      and db.hears_as_soundly_as(old db, tx.now)
+      and db.keeps_each_record(old db, tx.now)
+  }
+
   panel = db.panel(id)
   Details { name, subject, room, slot } = change.over(Sitting(id, panel).details)
   span = school_time.span_of(slot)
@@ -75,7 +81,10 @@ export mutation update(
     check_holders(duty => why_unqualified(db, edited, duty))
   }
 
+  spec before = db
+  spec saved = edited
   db.put_panel(id, edited)
+  proof state.editing_a_panel_is_sound(before, db, id, panel, saved, tx.now)
   Sitting(id, edited).details
 }
 
@@ -90,6 +99,8 @@ fn give_new_date(
   span: Span,
   now: Moment,
 ) {
+  claim if succeeds { db.may_reschedule(id, old panel, panel, now) }
+
   if db.has_appeal_from(registrar, id) {
     fail calls.invalid("One of this panel's children has an appeal, so its date can't change.")
   }
@@ -105,10 +116,16 @@ fn give_new_date(
 }
 
 fn without_absentees(db: State, panel_id: Int, panel: Panel) -> Panel {
-  claim identical(result.applicants, panel.applicants) and identical(result.sitters, panel.sitters)
-  claim result.span == panel.span
+  claim identical(result, Panel {
+    ..panel,
+    chair: result.chair,
+    interviewer: result.interviewer,
+    observer: result.observer,
+  })
+
   claim every duty: Duty {
-    result.holder(duty) is none or result.holder(duty) == panel.holder(duty)
+    result.holder(duty) is none
+      or (result.holder(duty) == panel.holder(duty) and db.could_sit(panel_id, panel, duty))
   }
 
   var rest = copy panel
@@ -127,6 +144,8 @@ fn check_holders(objection: fn(Duty) -> Text?) {
 
 // Why a place's holder couldn't sit on the panel's new date.
 fn why_absent(db: State, panel_id: Int, panel: Panel, duty: Duty) -> Text? {
+  claim if result is none { db.could_sit(panel_id, panel, duty) }
+
   id = try panel.holder(duty)
   if db.engagement(id, panel.span, apart_from: :panel(panel_id)) is not none {
     return "{db.name_of(id)} isn't free at that time."
