@@ -39,6 +39,20 @@ test "the sample loads once, with every place that it lists but the one that's r
   })
 }
 
+test "README.md's example goes as it says" with test_tabs {
+  play(() => {
+    tab = signed_in("registrar").open_tab("/")
+    tab.click("Load a sample school")
+    expect tab.is_visible("12 places to fill")
+    tab.press_in(scene.square("Helen Ashworth, Elm"), "right")  // Hazel is the next column.
+    expect tab.texts(css(".appeals dd"))[0]
+      == "Grace Eze, Helen Ashworth, Owen Duffy, Ravi Banerjee"
+    tab.press("c")
+    expect tab.is_visible("11 places to fill")
+    expect tab.texts(css(".appeals dd"))[0] == "Grace Eze, Owen Duffy, Ravi Banerjee"
+  })
+}
+
 test "the sample has an appeal to fill, and another child who could appeal" with test_tabs {
   play(() => {
     tab = signed_in("registrar").open_tab("/")
